@@ -1,0 +1,93 @@
+// A table's rows in memory, and the indexes that find them.
+import ./values { Kind, Value }
+
+// A row is shared by its table, that table's indexes and any batch that has changed it.
+pub type Row = Frozen<List<Value>>
+
+pub data Column { name: Text, kind: Kind }
+
+// `key` has the positions of the primary key's columns.
+pub data Schema { name: Text, columns: List<Column>, key: List<Int> }
+
+pub fn Schema.position_of(self, name: Str) -> Int? {
+  @columns.find_where(column => column.name == name)
+}
+
+// Returns what a row has in these columns.
+pub fn project(row: Row, columns: [Int]) -> List<Value> { columns.map(column => row[column]) }
+
+// Orders lists of the same kinds by the first value in which they differ.
+pub fn comes_before(first: [Value], second: [Value]) -> Bool {
+  for at, value in first {
+    if value != second[at] { return value.is_at_most(second[at]) }
+  }
+
+  false
+}
+
+// Rows, grouped by what they have in some columns.
+type Index { columns: List<Int>, groups: Map<List<Value>, Set<Row>> = Map() }
+
+fn Index.add(edit self, row: Row) {
+  @groups.get_or_insert(project(row, @columns), Set()).add(row)
+}
+
+fn Index.remove(edit self, row: Row) {
+  values = project(row, @columns)
+  edit group = @groups.get(values) else panic("every row is in every index")
+  group.swap_remove(row)
+  if group.is_empty() { @groups.swap_remove(values) }
+}
+
+pub type Table {
+  pub readonly schema: Schema,
+  pub readonly rows: Map<List<Value>, Row> = Map(),
+  indexes: List<Index> = [],
+}
+
+pub fn Table.new(take schema: Schema) -> Table { Table { schema } }
+
+pub fn Table.key_of(self, row: Row) -> List<Value> { project(row, @schema.key) }
+
+// Returns false, and changes nothing, if the row's key is taken.
+pub fn Table.insert(edit self, row: Row) -> Bool {
+  key = @key_of(row)
+  if @rows.has(key) { return false }
+  @rows.put(key, row)
+  for edit index in @indexes { index.add(row) }
+  true
+}
+
+// Returns false if no row has this key.
+pub fn Table.remove(edit self, key: List<Value>) -> Bool {
+  row = @rows.swap_remove(key) else return false
+  for edit index in @indexes { index.remove(row) }
+  true
+}
+
+// Builds the index that `visit` needs for these columns, unless it's there or none is needed.
+pub fn Table.ensure_index(edit self, columns: List<Int>) {
+  if columns.is_empty() or columns == @schema.key { return }
+  if @indexes.any(index => index.columns == columns) { return }
+
+  var index = Index { columns }
+  for _, row in @rows { index.add(row) }
+  @indexes.push(index)
+}
+
+// Passes `visitor` each row that has these values in these columns, until it returns false.
+// Returns whether it got to the end.
+pub fn Table.visit(
+  self,
+  columns: List<Int>,
+  values: List<Value>,
+  visitor: fn(Row) -> Bool,
+) -> Bool {
+  if columns.is_empty() { return @rows.all((_, row) => visitor(row)) }
+  if columns == @schema.key { return visitor(@rows.get(values) else return true) }
+
+  index = @indexes.first_where(index => index.columns == columns)
+    else panic("an index is built before it's used")
+  group = index.groups.get(values) else return true
+  group.all(visitor)
+}

@@ -1,0 +1,83 @@
+// The values that columns hold, and the operators that combine them.
+
+pub type Kind = int | text | bool
+
+// A column holds 64 bits, but arithmetic is done in 128. It would take 2^64 additions to overflow
+// that, so a rule has an exact answer on any data, whichever of its parts a check evaluates.
+pub type Value = int(i128) | text(Text) | bool(Bool)
+
+// A value is shown as the literal that a script would write for it.
+pub Value is Shown {
+  fn text(self) -> Text {
+    match self {
+      :int(number) => "{number}"
+      :text(text) => "'{text.replace("'", "''")}'"
+      :bool(truth) => "{truth}"
+    }
+  }
+}
+
+pub fn Value.kind(self) -> Kind {
+  match self {
+    :int(_) => :int
+    :text(_) => :text
+    :bool(_) => :bool
+  }
+}
+
+pub fn Value.is_true(self) -> Bool { self is :bool(true) }
+
+pub fn Value.number(self) -> i128 {
+  :int(number) = self else panic("arithmetic is only compiled for ints")
+  number
+}
+
+// Values of different kinds are in no order.
+pub fn Value.is_at_most(self, other: Value) -> Bool {
+  match self {
+    :int(a) => other is :int(b) and a <= b
+    :text(a) => other is :text(b) and a <= b
+    :bool(a) => other is :bool(b) and (b or not a)
+  }
+}
+
+// An operator with a higher precedence binds more tightly.
+pub table Operator | symbol: Str | precedence: Int {
+  either           | "or"        | 1
+  both             | "and"       | 2
+  equal            | "="         | 4
+  unequal          | "<>"        | 4
+  at_most          | "<="        | 4
+  at_least         | ">="        | 4
+  less             | "<"         | 4
+  greater          | ">"         | 4
+  plus             | "+"         | 5
+  minus            | "-"         | 5
+}
+
+pub const not_precedence = 3
+
+// Returns none if the operator can't take operands of these kinds.
+pub fn Operator.result_kind(self, left: Kind, right: Kind) -> Kind? {
+  if left != right { return none }
+  match self {
+    :either | :both => if left == :bool { :bool } else { none }
+    :plus | :minus => if left == :int { :int } else { none }
+    :equal | :unequal | :at_most | :at_least | :less | :greater => :bool
+  }
+}
+
+pub fn Operator.apply(self, left: Value, right: Value) -> Value {
+  match self {
+    :either => :bool(left.is_true() or right.is_true())
+    :both => :bool(left.is_true() and right.is_true())
+    :equal => :bool(left == right)
+    :unequal => :bool(left != right)
+    :at_most => :bool(left.is_at_most(right))
+    :at_least => :bool(right.is_at_most(left))
+    :less => :bool(not right.is_at_most(left))
+    :greater => :bool(not left.is_at_most(right))
+    :plus => :int(left.number() + right.number())
+    :minus => :int(left.number() - right.number())
+  }
+}
