@@ -41,7 +41,8 @@ pub fn Value.is_at_most(self, other: Value) -> Bool {
   }
 }
 
-// An operator with a higher precedence binds more tightly.
+// An operator with a higher precedence binds more tightly. The parser tries them in this order, so
+// `<=` has to come before `<`.
 pub table Operator | symbol: Str | precedence: Int {
   either           | "or"        | 1
   both             | "and"       | 2

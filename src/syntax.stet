@@ -1,0 +1,48 @@
+// A script's statements as they were written, before their names are looked up.
+import ./tokens { Name }
+import ./values { Kind, Operator, Value }
+
+// `at` is a byte offset, and `depth` counts the levels of the term's tree.
+pub data Term { at: Size, depth: Int, form: Form }
+
+pub type Form =
+  | literal(Value)
+  | column(alias: Name?, name: Name)
+  | binary(Operator, Term, Term)
+  | negation(Term)
+  | exists(Box<Select>)
+  | total(Box<Select>)
+
+pub data Source { table: Name, alias: Name }
+
+pub type Output = everything | terms(List<Term>) | count | sum(Term)
+
+// `condition` has every `on` and the `where`.
+pub data Select { at: Size, output: Output, sources: List<Source>, condition: Term? }
+
+pub data ColumnDefinition { name: Name, kind: Kind }
+
+// `key` is empty if no primary key was declared.
+pub data TableDefinition { name: Name, columns: List<ColumnDefinition>, key: List<Name> }
+
+// `text` is the source of `select`.
+pub data RuleDefinition { name: Name, select: Select, text: Text }
+
+pub data NewRow { at: Size, values: List<Value> }
+
+pub data Assignment { column: Name, value: Term }
+
+pub type Write =
+  | insert(table: Name, List<NewRow>)
+  | update(Source, List<Assignment>, condition: Term?)
+  | delete(Source, condition: Term?)
+
+pub type Statement =
+  | create_table(TableDefinition)
+  | create_rule(RuleDefinition)
+  | drop_rule(Name)
+  | write(Write)
+  | select(Select)
+  | begin
+  | commit
+  | rollback
