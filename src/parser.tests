@@ -1,7 +1,4 @@
-fn parse(script: Str) -> Statement {
-  var input = Tokens(script)
-  statement(edit input)
-}
+import ./fixtures { parse }
 
 fn outline(shown: Term) -> Text {
   match shown.form {

@@ -20,6 +20,8 @@ pub type Output = everything | terms(List<Term>) | count | sum(Term)
 // `condition` has every `on` and the `where`.
 pub data Select { at: Size, output: Output, sources: List<Source>, condition: Term? }
 
+pub fn Select.is_total(self) -> Bool { @output is :count | :sum(_) }
+
 pub data ColumnDefinition { name: Name, kind: Kind }
 
 // `key` is empty if no primary key was declared.

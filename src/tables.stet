@@ -40,12 +40,12 @@ fn Index.remove(edit self, row: Row) {
 }
 
 pub type Table {
-  pub readonly schema: Schema,
+  pub readonly schema: Frozen<Schema>,
   pub readonly rows: Map<List<Value>, Row> = Map(),
   indexes: List<Index> = [],
 }
 
-pub fn Table.new(take schema: Schema) -> Table { Table { schema } }
+pub fn Table.new(take schema: Schema) -> Table { Table { schema: Frozen.of(schema) } }
 
 pub fn Table.key_of(self, row: Row) -> List<Value> { project(row, @schema.key) }
 

@@ -1,0 +1,94 @@
+// Queries whose names have been looked up, and whose kinds agree.
+//
+// Each table that a query names gets a slot, which holds one of its rows at a time. Slots are a
+// stack: a subquery's come straight after those of the queries around it.
+import ./tables { Schema }
+import ./values { Operator, Value, not_precedence }
+
+// One mention of a table. `table` is its position in the database.
+pub data Source { slot: Size, table: Size, alias: Text, schema: Frozen<Schema> }
+
+// A column of the row in a slot. Its `name` includes the alias, as in `r.capacity`.
+pub data Cell { slot: Size, position: Size, name: Text }
+
+pub type Expr =
+  | constant(Value)
+  | cell(Cell)
+  | binary(Operator, Expr, Expr)
+  | negation(Expr)
+  | subquery(Frozen<Query>)
+
+// A match is a row for each source, such that the condition holds. A subquery's value is either
+// whether it has a match, or the total of `amount` over its matches, so a count has an amount of 1.
+pub data Query {
+  id: Size,  // This tells apart the queries of one statement or rule.
+  aggregate: Aggregate,
+  sources: List<Source>,
+  condition: Expr,
+  amount: Expr,
+  inputs: List<Cell>,  // These are the cells of enclosing queries that it reads.
+}
+
+pub type Aggregate = exists | total
+
+pub const always = Expr.constant(:bool(true))
+pub const one = Expr.constant(:int(1))
+
+// Returns the cells that the value depends on, which leaves out its subqueries' own.
+pub fn Expr.cells(self) -> List<Cell> {
+  match self {
+    :constant(_) => []
+    :cell(cell) => [cell]
+    :binary(_, left, right) => left.cells() + right.cells()
+    :negation(inner) => inner.cells()
+    :subquery(query) => query.inputs
+  }
+}
+
+pub Source is Shown {
+  fn text(self) -> Text {
+    if @alias == @schema.name { @alias } else { "{@schema.name} {@alias}" }
+  }
+}
+
+pub Expr is Shown {
+  fn text(self) -> Text {
+    match self {
+      :constant(value) => "{value}"
+      :cell(cell) => cell.name
+      :binary(operator, left, right) => {
+        level = operator.precedence
+        "{left.operand_text(level)} {operator.symbol} {right.operand_text(level + 1)}"
+      }
+      :negation(inner) => "not {inner.operand_text(not_precedence)}"
+      :subquery(query) => query.text()
+    }
+  }
+}
+
+// Adds parentheses if this binds less tightly than `precedence`.
+fn Expr.operand_text(self, precedence: Int) -> Text {
+  is_loose = match self {
+    :binary(operator, _, _) => operator.precedence < precedence
+    :negation(_) => not_precedence < precedence
+    :constant(_) | :cell(_) | :subquery(_) => false
+  }
+
+  if is_loose { "({self})" } else { "{self}" }
+}
+
+pub Query is Shown {
+  fn text(self) -> Text {
+    var text = match @aggregate {
+      :exists => "exists (select *"
+      :total => if @amount == one { "(select count(*)" } else { "(select sum({@amount})" }
+    }
+
+    if not @sources.is_empty() {
+      text.add(" from {@sources.map(source => "{source}").join(", ")}")
+    }
+
+    if @condition != always { text.add(" where {@condition}") }
+    text + ")"
+  }
+}

@@ -1,0 +1,156 @@
+// Looks up the names in a parsed query or table, and checks its kinds.
+import ./queries { Aggregate, Cell, Expr, Query, Source, always, one }
+import ./syntax { Select, TableDefinition, Term }
+import ./tables { Column, Schema }
+import ./tokens { Mistake, Name }
+import ./values { Kind }
+
+// The tables of the database, and the sources that a term can name, with the innermost query last.
+pub type Scope { schemas: List<Frozen<Schema>>, levels: List<List<Source>> = [] }
+
+pub fn Scope.new(take schemas: List<Frozen<Schema>>) -> Scope { Scope { schemas } }
+
+pub fn Scope.find_table(self, name: Name) -> Size {
+  @schemas.find_where(schema => schema.name == name.text)
+    else fail name.mistake("there's no table {name.text}")
+}
+
+// Returns the scope inside a query that has these sources.
+pub fn Scope.inside(self, sources: List<Source>) -> Scope {
+  Scope { ..self, levels: @levels + [sources] }
+}
+
+// Compiles a select's sources, condition and amount. The terms that it lists are only checked.
+pub fn Scope.query(self, select: Select, aggregate: Aggregate) -> Query {
+  first_slot = @levels.sum(level => level.size)
+  sources = @sources(select.sources, first_slot)
+  inner = @inside(sources)
+  condition = if select.condition is some(term) { inner.expr_of_kind(term, :bool) } else { always }
+  amount = if select.output is :sum(term) { inner.expr_of_kind(term, :int) } else { one }
+  if select.output is :terms(terms) {
+    for term in terms { _ = inner.expr(term) }
+  }
+
+  var inputs = List<Cell>()
+  for cell in condition.cells() + amount.cells() {
+    if cell.slot < first_slot { inputs.push_unique(cell) }
+  }
+
+  Query { id: select.at, aggregate, sources, condition, amount, inputs }
+}
+
+// Compiles a select whose matches are what matters, as in a rule or after `exists`. In SQL, a count
+// or a sum returns a row even if nothing matches, which is never what's meant there.
+pub fn Scope.row_query(self, select: Select) -> Query {
+  if select.is_total() {
+    fail Mistake {
+      at: select.at,
+      message: "a count or a sum always returns a row, so compare it in a `where`",
+    }
+  }
+
+  @query(select, :exists)
+}
+
+fn Scope.sources(self, written: [syntax.Source], first_slot: Int) -> List<Source> {
+  var sources = List<Source>()
+  for source in written {
+    alias = source.alias.text
+    if sources.any(earlier => earlier.alias == alias) {
+      fail source.alias.mistake("two tables are called {alias} here, so give one an alias")
+    }
+
+    table = @find_table(source.table)
+    sources.push(Source { slot: first_slot + sources.size, table, alias, schema: @schemas[table] })
+  }
+
+  sources
+}
+
+pub fn Scope.expr_of_kind(self, term: Term, wanted: Kind) -> Expr {
+  (expr, kind) = @expr(term)
+  if kind != wanted {
+    fail Mistake { at: term.at, message: "expected {wanted.name}, but this is {kind.name}" }
+  }
+
+  expr
+}
+
+pub fn Scope.expr(self, term: Term) -> (Expr, Kind) {
+  match term.form {
+    :literal(value) => (:constant(value), value.kind())
+    :column(alias, name) => @cell(alias, name)
+    :negation(inner) => (:negation(@expr_of_kind(inner, :bool)), :bool)
+    :binary(operator, left_term, right_term) => {
+      (left, left_kind) = @expr(left_term)
+      (right, right_kind) = @expr(right_term)
+      kind = operator.result_kind(left_kind, right_kind) else {
+        message = "`{operator.symbol}` can't take {left_kind.name} and {right_kind.name}"
+        fail Mistake { at: term.at, message }
+      }
+
+      (:binary(operator, left, right), kind)
+    }
+    :exists(select) => (:subquery(Frozen.of(@row_query(select))), :bool)
+    :total(select) => {
+      if not select.is_total() {
+        fail Mistake { at: term.at, message: "expected count(*), sum(...) or `exists`" }
+      }
+
+      (:subquery(Frozen.of(@query(select, :total))), :int)
+    }
+  }
+}
+
+// As in SQL, the innermost query that has the alias, or else the column, hides the others.
+fn Scope.cell(self, alias: Name?, name: Name) -> (Expr, Kind) {
+  for level in reverse @levels {
+    found = level.filter(source => match alias {
+      some(wanted) => source.alias == wanted.text
+      none => source.schema.position_of(name.text) is not none
+    })
+
+    if found.size > 1 {
+      fail name.mistake("more than one table here has a column {name.text}")
+    }
+
+    [source] = found else continue
+
+    position = find_column(source.schema, name)
+    cell = Cell { slot: source.slot, position, name: "{source.alias}.{name.text}" }
+    return (:cell(cell), source.schema.columns[position].kind)
+  }
+
+  if alias is some(wanted) { fail wanted.mistake("no table here is called {wanted.text}") }
+  fail name.mistake("no table here has a column {name.text}")
+}
+
+pub fn find_column(schema: Schema, name: Name) -> Size {
+  schema.position_of(name.text) else fail name.mistake("{schema.name} has no column {name.text}")
+}
+
+// A table with no primary key is a set of rows, so all its columns are its key.
+pub fn schema_of(definition: TableDefinition) -> Schema {
+  var schema = Schema { name: definition.name.text, columns: [], key: [] }
+  for column in definition.columns {
+    name = column.name
+    if schema.position_of(name.text) is not none { fail named_twice(name) }
+    schema.columns.push(Column { name: name.text, kind: column.kind })
+  }
+
+  for name in definition.key {
+    position = find_column(schema, name)
+    if schema.key.has(position) { fail named_twice(name) }
+    schema.key.push(position)
+  }
+
+  if schema.key.is_empty() {
+    schema.key = List.filled_by(schema.columns.size, position => position)
+  }
+
+  schema
+}
+
+pub fn named_twice(column: Name) -> Mistake {
+  column.mistake("the column {column.text} is named twice")
+}
