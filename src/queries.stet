@@ -27,9 +27,17 @@ pub data Query {
   condition: Expr,
   amount: Expr,
   inputs: List<Cell>,  // These are the cells of enclosing queries that it reads.
+  plan: Plan,
 }
 
 pub type Aggregate = exists | total
+
+// How to find matches, as nested loops. `tests` need only the slots that were filled beforehand.
+pub data Plan { tests: List<Expr>, steps: List<Step> }
+
+// Fills a slot with each row that has the values of `key` in `columns`, and passes `tests`. With no
+// columns, it scans the table.
+pub data Step { source: Source, columns: List<Int>, key: List<Expr>, tests: List<Expr> }
 
 pub const always = Expr.constant(:bool(true))
 pub const one = Expr.constant(:int(1))
@@ -43,6 +51,26 @@ pub fn Expr.cells(self) -> List<Cell> {
     :negation(inner) => inner.cells()
     :subquery(query) => query.inputs
   }
+}
+
+// Returns the parts that `and` joins.
+pub fn Expr.conjuncts(self) -> List<Expr> {
+  if self is :binary(:both, left, right) { return left.conjuncts() + right.conjuncts() }
+  if self == always { [] } else { [self] }
+}
+
+// Returns the subqueries that aren't inside another.
+pub fn Expr.subqueries(self) -> List<Frozen<Query>> {
+  match self {
+    :constant(_) | :cell(_) => []
+    :binary(_, left, right) => left.subqueries() + right.subqueries()
+    :negation(inner) => inner.subqueries()
+    :subquery(query) => [query]
+  }
+}
+
+pub fn Query.subqueries(self) -> List<Frozen<Query>> {
+  @condition.subqueries() + @amount.subqueries()
 }
 
 pub Source is Shown {
@@ -90,5 +118,18 @@ pub Query is Shown {
 
     if @condition != always { text.add(" where {@condition}") }
     text + ")"
+  }
+}
+
+pub Step is Shown {
+  fn text(self) -> Text {
+    if @columns.is_empty() { return "scan {@source}" }
+
+    var parts = List<Text>()
+    for at, position in @columns {
+      parts.push("{@source.schema.columns[position].name} = {@key[at]}")
+    }
+
+    "look up {@source} by {parts.join(", ")}"
   }
 }

@@ -1,4 +1,5 @@
 // Looks up the names in a parsed query or table, and checks its kinds.
+import ./planner
 import ./queries { Aggregate, Cell, Expr, Query, Source, always, one }
 import ./syntax { Select, TableDefinition, Term }
 import ./tables { Column, Schema }
@@ -36,7 +37,8 @@ pub fn Scope.query(self, select: Select, aggregate: Aggregate) -> Query {
     if cell.slot < first_slot { inputs.push_unique(cell) }
   }
 
-  Query { id: select.at, aggregate, sources, condition, amount, inputs }
+  plan = planner.plan(sources, condition)
+  Query { id: select.at, aggregate, sources, condition, amount, inputs, plan }
 }
 
 // Compiles a select whose matches are what matters, as in a rule or after `exists`. In SQL, a count

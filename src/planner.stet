@@ -1,0 +1,69 @@
+// Chooses the order in which to join tables, and turns equalities into index lookups.
+import ./queries { Expr, Plan, Source, Step }
+
+// A test that says what a source has in a column, in terms of slots that are already filled.
+data Equality { test: Expr, position: Int, value: Expr }
+
+// Plans how to fill the slots of `sources` so that the condition holds. Any other slot that the
+// condition reads has to be filled beforehand.
+pub fn plan(sources: List<Source>, condition: Expr) -> Plan {
+  var unfilled = copy sources, untested = condition.conjuncts(), steps = List<Step>()
+  tests = take_ready(edit untested, unfilled)
+  while unfilled.find_max_by(source => merit(source, equalities(source, untested, unfilled)))
+      is some(best) {
+    lookup = equalities(unfilled[best], untested, unfilled)
+    source = unfilled.remove(best)
+    untested.retain(test => not lookup.any(equality => equality.test == test))
+    steps.push(Step {
+      source,
+      columns: lookup.map(equality => equality.position),
+      key: lookup.map(equality => equality.value),
+      tests: take_ready(edit untested, unfilled),
+    })
+  }
+
+  Plan { tests, steps }
+}
+
+// A primary key finds one row at most. Next best is a join, since a constant such as a status
+// tends to match much of a table.
+fn merit(source: Source, lookup: [Equality]) -> (Bool, Int, Int) {
+  is_by_key = lookup.map(equality => equality.position) == source.schema.key
+  (is_by_key, lookup.count(equality => not equality.value.cells().is_empty()), lookup.size)
+}
+
+// Returns what the source's rows can be looked up by: its primary key if the tests give all of
+// that, and otherwise every column that they give.
+fn equalities(source: Source, tests: [Expr], unfilled: [Source]) -> List<Equality> {
+  var found = tests.filter_map(test => as_equality(source, test, unfilled))
+  of_key = source.schema.key.filter_map(
+    position => copy found.first_where(equality => equality.position == position)
+  )
+  if of_key.size == source.schema.key.size { return of_key }
+
+  found.sort_by(equality => equality.position)
+  found.dedup_by(equality => equality.position)
+  found
+}
+
+fn as_equality(source: Source, test: Expr, unfilled: [Source]) -> Equality? {
+  :binary(:equal, left, right) = test else return none
+  for (side, value) in [(left, right), (right, left)] {
+    if side is :cell(cell) and cell.slot == source.slot and is_ready(value, unfilled) {
+      return Equality { test, position: cell.position, value }
+    }
+  }
+
+  none
+}
+
+fn is_ready(expr: Expr, unfilled: [Source]) -> Bool {
+  expr.cells().all(cell => not unfilled.any(source => source.slot == cell.slot))
+}
+
+// Removes and returns the tests that can be made now.
+fn take_ready(edit untested: List<Expr>, unfilled: [Source]) -> List<Expr> {
+  ready = untested.filter(test => is_ready(test, unfilled))
+  untested.retain(test => not is_ready(test, unfilled))
+  ready
+}
