@@ -1,0 +1,122 @@
+// Runs plans and evaluates expressions.
+import ./queries { Expr, Plan, Query, Step }
+import ./tables { Row, Table, comes_before }
+import ./values { Value }
+
+// A row for each of a query's sources.
+pub type Match = List<Row>
+
+// Builds any index that the plan or its subqueries need. An index is kept up to date from then on.
+pub fn prepare(edit tables: List<Table>, plan: Plan) {
+  for test in plan.tests { prepare_expr(edit tables, test) }
+  for step in plan.steps {
+    tables[step.source.table].ensure_index(step.columns)
+    for expr in step.key + step.tests { prepare_expr(edit tables, expr) }
+  }
+}
+
+pub fn prepare_expr(edit tables: List<Table>, expr: Expr) {
+  for query in expr.subqueries() {
+    prepare(edit tables, query.plan)
+    prepare_expr(edit tables, query.amount)
+  }
+}
+
+// A search remembers the values of subqueries, by their ids and inputs. So it's only good for one
+// statement or rule.
+pub type Search {
+  tables: [Table],
+  slots: List<Row?> = [],
+  known: Map<(Size, List<Value>), Value> = Map(),
+  pub readonly rows_read: Int = 0,
+}
+
+pub fn Search.new(tables: [Table]) -> Search { Search { tables } }
+
+pub fn Search.fill(edit self, slot: Size, row: Row) {
+  @slots.grow_to(slot + 1, none)
+  @slots[slot] = row
+}
+
+pub fn Search.fill_match(edit self, query: Query, rows: Match) {
+  for at, source in query.sources { @fill(source.slot, rows[at]) }
+}
+
+fn Search.row(self, slot: Size) -> read Row {
+  @slots[slot] else panic("a slot is filled before it's read")
+}
+
+// Returns the rows that are now in a query's slots.
+pub fn Search.current(self, query: Query) -> Match {
+  query.sources.map(source => copy @row(source.slot))
+}
+
+// Returns the query's matches in order.
+pub fn Search.matches(edit self, query: Query) -> List<Match> {
+  var found = List<Match>()
+  @for_each(query.plan, (edit search) => found.push(search.current(query)))
+  sort_matches(edit found)
+  found
+}
+
+pub fn sort_matches(edit matches: List<Match>) {
+  matches.sort_with((first, second) => {
+    for at, row in first {
+      if row != second[at] { return comes_before(row, second[at]) }
+    }
+
+    false
+  })
+}
+
+// Calls `visitor` with the slots filled by each of the plan's matches.
+pub fn Search.for_each(edit self, plan: Plan, visitor: fn(edit Search)) {
+  _ = @visit(plan.tests, plan.steps, (edit search) => {
+    visitor(edit search)
+    true
+  })
+}
+
+// Stops as soon as `visitor` returns false, and returns whether it got to the end.
+fn Search.visit(edit self, tests: [Expr], steps: [Step], visitor: fn(edit Search) -> Bool) -> Bool {
+  if not tests.all(test => @value(test).is_true()) { return true }
+  step = steps.first() else return visitor(edit self)
+
+  key = step.key.map(expr => @value(expr))
+  tables = @tables
+  tables[step.source.table].visit(step.columns, key, row => {
+    @rows_read += 1
+    @fill(step.source.slot, row)
+    @visit(step.tests, steps[1..], visitor)
+  })
+}
+
+pub fn Search.value(edit self, expr: Expr) -> Value {
+  match expr {
+    :constant(value) => value
+    :cell(cell) => @row(cell.slot)[cell.position]
+    :negation(inner) => :bool(not @value(inner).is_true())
+    :binary(:both, left, right) => :bool(@value(left).is_true() and @value(right).is_true())
+    :binary(:either, left, right) => :bool(@value(left).is_true() or @value(right).is_true())
+    :binary(operator, left, right) => operator.apply(@value(left), @value(right))
+    :subquery(query) => {
+      question = (query.id, query.inputs.map(cell => copy @row(cell.slot)[cell.position]))
+      if @known.get(question) is some(answer) { return answer }
+
+      answer = @aggregate(query)
+      @known.put(question, answer)
+      answer
+    }
+  }
+}
+
+fn Search.aggregate(edit self, query: Query) -> Value {
+  match query.aggregate {
+    :exists => :bool(not @visit(query.plan.tests, query.plan.steps, (edit _) => false))
+    :total => {
+      var total: i128 = 0
+      @for_each(query.plan, (edit search) => total += search.value(query.amount).number())
+      :int(total)
+    }
+  }
+}
