@@ -1,0 +1,105 @@
+// A batch edits the tables in place, so that each statement sees the ones before it. It remembers
+// where each row came from, which gives its net changes and a way back.
+import ./tables { Row, Table }
+import ./values { Value }
+
+// One side of a batch: the state before it or the state after it.
+pub type Side = before | after
+
+pub fn Side.other(self) -> Side {
+  if self == :before { :after } else { :before }
+}
+
+// What a batch did to one row. An insert has no `before`, and a delete has no `after`.
+pub data Change { before: Row?, after: Row? }
+
+pub fn Change.row(self, side: Side) -> Row? {
+  if side == :before { @before } else { @after }
+}
+
+// The changes to each table that has any, by the table's position.
+pub type Changes = Map<Size, List<Change>>
+
+pub data DuplicateKey { key: List<Value> }
+
+// What a batch has done to one table so far.
+type Draft {
+  // For the key of each row that the batch wrote, the row that it was before the batch, if any.
+  origins: Map<List<Value>, Row?> = Map(),
+  // The rows from before the batch that are gone, by their keys.
+  deleted: Map<List<Value>, Row> = Map(),
+}
+
+// Returns the row's origin.
+fn Draft.remove(edit self, edit table: Table, row: Row) -> Row? {
+  key = table.key_of(row)
+  if not table.remove(key) { panic("only a row that was found is removed") }
+  origin = try (@origins.swap_remove(key) else some(row))
+  @deleted.put(table.key_of(origin), origin)
+  origin
+}
+
+fn Draft.add(edit self, edit table: Table, row: Row, origin: Row?) {
+  key = table.key_of(row)
+  if not table.insert(row) { fail DuplicateKey { key } }
+  @origins.put(key, origin)
+  if origin is some(first) { @deleted.swap_remove(table.key_of(first)) }
+}
+
+// An insert under a deleted row's key counts as an update of that row.
+fn Draft.changes(self, table: Table) -> List<Change> {
+  var deleted = copy @deleted, changes = List<Change>()
+  for key, origin in @origins {
+    change = Change { before: origin else deleted.swap_remove(key), after: table.rows[key] }
+    if change.before != change.after { changes.push(change) }
+  }
+
+  for _, row in deleted { changes.push(Change { before: row, after: none }) }
+  changes
+}
+
+pub type Batch { drafts: Map<Size, Draft> = Map() }
+
+pub fn Batch.new() -> Batch { Batch {} }
+
+pub fn Batch.insert(edit self, edit tables: List<Table>, table: Size, row: Row) {
+  @drafts.get_or_insert(table, Draft {}).add(edit tables[table], row, none)
+}
+
+pub fn Batch.delete(edit self, edit tables: List<Table>, table: Size, row: Row) {
+  _ = @drafts.get_or_insert(table, Draft {}).remove(edit tables[table], row)
+}
+
+// Replaces the first row of each pair with the second, all at once, so that rows can trade keys.
+pub fn Batch.update(edit self, edit tables: List<Table>, table: Size, pairs: [(Row, Row)]) {
+  edit draft = @drafts.get_or_insert(table, Draft {})
+  origins = pairs.map(pair => draft.remove(edit tables[table], pair.0))
+  for at, pair in pairs { draft.add(edit tables[table], pair.1, origins[at]) }
+}
+
+// Returns the batch's net effect. A row that ends as it began isn't in it.
+pub fn Batch.changes(self, tables: [Table]) -> Changes {
+  var all: Changes = Map()
+  for table, draft in @drafts {
+    changes = draft.changes(tables[table])
+    if not changes.is_empty() { all.put(table, changes) }
+  }
+
+  all
+}
+
+// Moves the tables to one side of the changes, from the other side.
+pub fn move_to(side: Side, edit tables: List<Table>, changes: Changes) {
+  for position, of_table in changes {
+    edit table = tables[position]
+    for change in of_table {
+      row = change.row(side.other()) else continue
+      if not table.remove(table.key_of(row)) { panic("the tables start on the other side") }
+    }
+
+    for change in of_table {
+      row = change.row(side) else continue
+      if not table.insert(row) { panic("keys are unique on both sides of a batch") }
+    }
+  }
+}

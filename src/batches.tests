@@ -1,0 +1,67 @@
+import ./fixtures { empty_tables }
+
+type Small = Int where 0 <= it <= 3
+type Edit = insert(Small, Small) | delete(Small) | update(Small, Small, Small) | shift_keys
+
+fn room(id: i128, capacity: i128) -> Row { Frozen.of([:int(id), :int(capacity)]) }
+
+fn two_rooms() -> List<Table> {
+  var tables = empty_tables()
+  for id in 1..=2 { _ = tables[0].insert(room(id, 1)) }
+  tables
+}
+
+fn perform(edit batch: Batch, edit tables: List<Table>, action: Edit) {
+  match action {
+    :insert(id, capacity) => batch.insert(edit tables, 0, room(id, capacity))
+    :delete(id) => if tables[0].rows.get([:int(id)]) is some(row) {
+      batch.delete(edit tables, 0, row)
+    }
+    :update(id, new_id, capacity) => if tables[0].rows.get([:int(id)]) is some(row) {
+      batch.update(edit tables, 0, [(row, room(new_id, capacity))])
+    }
+    :shift_keys => {
+      pairs = tables[0].rows.map((_, row) => (copy row, room(row[0].number() + 1, row[1].number())))
+      batch.update(edit tables, 0, pairs)
+    }
+  }
+}
+
+fn net_effect(edits: [Edit]) -> List<Change> {
+  var tables = two_rooms(), batch = Batch()
+  for action in edits { perform(edit batch, edit tables, action) }
+  batch.changes(tables).values().flat_map(changes => copy changes)
+}
+
+test "edits that cancel out are no change" {
+  expect net_effect([:insert(3, 1), :delete(3)]).is_empty()
+  expect net_effect([:delete(1), :insert(1, 1)]).is_empty()
+  expect net_effect([:update(1, 3, 2), :update(3, 1, 1)]).is_empty()
+  expect net_effect([:update(1, 3, 2), :insert(1, 1), :delete(3)]).is_empty()
+}
+
+test "a row is followed through a change of key, or a delete and an insert" {
+  expect net_effect([:update(1, 3, 1)]) == [Change { before: room(1, 1), after: room(3, 1) }]
+  expect net_effect([:delete(1), :insert(1, 2)])
+    == [Change { before: room(1, 1), after: room(1, 2) }]
+}
+
+test "keys have to be unique after an update, but not during it" {
+  expect net_effect([:shift_keys]).size == 2
+  expect net_effect([:update(1, 2, 1)]) fails DuplicateKey { key: [:int(2)] }
+}
+
+test "the changes lead back and forth, even after a duplicate key" (edits: List<Edit>) {
+  var tables = two_rooms(), batch = Batch()
+  for action in edits {
+    perform(edit batch, edit tables, action) catch DuplicateKey(_) {}
+  }
+
+  final_rows = tables[0].rows
+  changes = batch.changes(tables)
+
+  move_to(:before, edit tables, changes)
+  expect tables[0].rows == two_rooms()[0].rows
+  move_to(:after, edit tables, changes)
+  expect tables[0].rows == final_rows
+}
