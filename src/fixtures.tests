@@ -26,5 +26,5 @@ pub fn empty_tables() -> List<Table> {
 
 pub fn compile(text: Str) -> Query {
   :select(select) = parse("{text};") else panic("it's a select")
-  Scope(empty_tables().map(table => table.schema)).row_query(select)
+  Scope(empty_tables()).row_query(select)
 }

@@ -2,14 +2,14 @@
 import ./planner
 import ./queries { Aggregate, Cell, Expr, Query, Source, always, one }
 import ./syntax { Select, TableDefinition, Term }
-import ./tables { Column, Schema }
+import ./tables { Column, Schema, Table }
 import ./tokens { Mistake, Name }
 import ./values { Kind }
 
 // The tables of the database, and the sources that a term can name, with the innermost query last.
 pub type Scope { schemas: List<Frozen<Schema>>, levels: List<List<Source>> = [] }
 
-pub fn Scope.new(take schemas: List<Frozen<Schema>>) -> Scope { Scope { schemas } }
+pub fn Scope.new(tables: [Table]) -> Scope { Scope { schemas: tables.map(table => table.schema) } }
 
 pub fn Scope.find_table(self, name: Name) -> Size {
   @schemas.find_where(schema => schema.name == name.text)

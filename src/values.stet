@@ -17,6 +17,8 @@ pub Value is Shown {
   }
 }
 
+pub fn tuple_text(values: [Value]) -> Text { "({values.map(value => "{value}").join(", ")})" }
+
 pub fn Value.kind(self) -> Kind {
   match self {
     :int(_) => :int
