@@ -62,6 +62,8 @@ pub type Batch { drafts: Map<Size, Draft> = Map() }
 
 pub fn Batch.new() -> Batch { Batch {} }
 
+pub fn Batch.is_empty(self) -> Bool { @drafts.is_empty() }
+
 pub fn Batch.insert(edit self, edit tables: List<Table>, table: Size, row: Row) {
   @drafts.get_or_insert(table, Draft {}).add(edit tables[table], row, none)
 }

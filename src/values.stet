@@ -1,10 +1,13 @@
 // The values that columns hold, and the operators that combine them.
+import bytes { Bytes }
 
 pub type Kind = int | text | bool
 
 // A column holds 64 bits, but arithmetic is done in 128. It would take 2^64 additions to overflow
 // that, so a rule has an exact answer on any data, whichever of its parts a check evaluates.
 pub type Value = int(i128) | text(Text) | bool(Bool)
+
+pub Value is Bytes
 
 // A value is shown as the literal that a script would write for it.
 pub Value is Shown {

@@ -1,0 +1,44 @@
+// All that a database holds, and how that's written as log entries and rebuilt from them.
+import ./batches { Changes }
+import ./store { Entry, TableEdit }
+import ./tables { Table }
+
+// A checkpoint is written in pieces, so that it needs little memory.
+const rows_per_entry = 10_000
+
+pub data Database { tables: List<Table> = [] }
+
+pub fn Database.entry_for(self, changes: Changes) -> Entry {
+  :rows(changes.map((table, of_table) => TableEdit {
+    table,
+    removed_keys: of_table.filter_map(change => @tables[table].key_of(try change.before)),
+    added: of_table.filter_map(change => copy change.after),
+  }))
+}
+
+// Returns false if the entry couldn't have been saved from this state.
+pub fn Database.replay(edit self, entry: Entry) -> Bool {
+  match entry {
+    :create_table(schema) => {
+      @tables.push(Table(schema))
+      true
+    }
+    :rows(edits) => edits.all(saved => @replay_edit(saved))
+  }
+}
+
+fn Database.replay_edit(edit self, saved: TableEdit) -> Bool {
+  edit table = @tables.get(saved.table) else return false
+  saved.removed_keys.all(key => table.remove(key)) and saved.added.all(row => table.insert(row))
+}
+
+// Puts entries that rebuild the database when they're replayed.
+pub fn Database.dump(self, put: fn(Entry)) {
+  for position, table in @tables {
+    put(:create_table(table.schema.value))
+    rows = table.rows.values()
+    for added in rows.chunks(rows_per_entry) {
+      put(:rows([TableEdit { table: position, removed_keys: [], added }]))
+    }
+  }
+}

@@ -1,0 +1,39 @@
+// The database's files: a write-ahead log that begins with a checkpoint.
+import bytes { Bytes }
+import io
+import server/wal
+import ./tables { Row, Schema }
+import ./values { Value }
+
+// One record of the log. A crash keeps all of it or none.
+pub type Entry = create_table(Schema) | rows(List<TableEdit>)
+
+pub data TableEdit { table: Size, removed_keys: List<List<Value>>, added: List<Row> }
+
+Entry is Bytes { is_saved = true }
+
+pub unique type Store { log: wal.BlockingLog, turn: io.Lock }
+
+// Waits for other runs to finish with the folder, and passes `replay` each entry in order. That
+// returns false for one that makes no sense, and then the log counts as damaged.
+pub fn open(folder: Path, replay: fn(Entry) -> Bool) -> Store {
+  io.make_folders(folder)
+  turn = io.lock("{folder}/lock")
+  log = wal.open_blocking(folder, "log", record => {
+    bytes.try_decode<Entry>(record) is some(entry) and replay(entry)
+  })
+
+  Store { log, turn }
+}
+
+// Returns once the entry is on disk.
+pub fn Store.save(edit self, entry: Entry) {
+  claim if succeeds { wal.BlockingLog.append returned _ }
+
+  @log.append(bytes.encode(entry))
+}
+
+// If the log has grown enough, replaces it with the entries that `dump` puts.
+pub fn Store.compact_if_due(edit self, dump: fn(fn(Entry))) {
+  @log.checkpoint_if_due(put => dump(entry => put(bytes.encode(entry))))
+}
