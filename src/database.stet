@@ -1,12 +1,17 @@
 // All that a database holds, and how that's written as log entries and rebuilt from them.
 import ./batches { Changes }
+import ./parser
+import ./rules { Rule }
 import ./store { Entry, TableEdit }
 import ./tables { Table }
+import ./tokens { Mistake, Tokens }
 
 // A checkpoint is written in pieces, so that it needs little memory.
 const rows_per_entry = 10_000
 
-pub data Database { tables: List<Table> = [] }
+pub data Database { tables: List<Table> = [], rules: List<Rule> = [] }
+
+pub fn Database.find_rule(self, name: Str) -> Int? { @rules.find_where(rule => rule.name == name) }
 
 pub fn Database.entry_for(self, changes: Changes) -> Entry {
   :rows(changes.map((table, of_table) => TableEdit {
@@ -24,12 +29,26 @@ pub fn Database.replay(edit self, entry: Entry) -> Bool {
       true
     }
     :rows(edits) => edits.all(saved => @replay_edit(saved))
+    :create_rule(text) => @replay_rule(text)
+    :drop_rule(name) => {
+      _ = @rules.remove(@find_rule(name) else return false)
+      true
+    }
   }
 }
 
 fn Database.replay_edit(edit self, saved: TableEdit) -> Bool {
   edit table = @tables.get(saved.table) else return false
   saved.removed_keys.all(key => table.remove(key)) and saved.added.all(row => table.insert(row))
+}
+
+fn Database.replay_rule(edit self, text: Str) -> Bool {
+  var input = Tokens(text)
+  statement = parser.statement(edit input) catch Mistake(_) { return false }
+  :create_rule(definition) = statement else return false
+  rule = rules.compile(@tables, definition) catch Mistake(_) { return false }
+  @rules.push(rule)
+  true
 }
 
 // Puts entries that rebuild the database when they're replayed.
@@ -41,4 +60,6 @@ pub fn Database.dump(self, put: fn(Entry)) {
       put(:rows([TableEdit { table: position, removed_keys: [], added }]))
     }
   }
+
+  for rule in @rules { put(:create_rule(rule.text)) }
 }

@@ -2,14 +2,19 @@
 import ./batches { Batch, Changes, move_to }
 import ./database { Database }
 import ./resolver { schema_of }
+import ./rules { Breach }
 import ./statements
 import ./store { Store }
-import ./syntax { Select, TableDefinition, Write }
+import ./syntax { RuleDefinition, Select, TableDefinition, Write }
 import ./tables { Table }
+import ./tokens { Name }
 import ./values { Value }
 
 // After a failure to save, memory may be ahead of the disk, so the engine has to be dropped.
 pub unique type Engine { pub readonly database: Database, batch: Batch, store: Store }
+
+// A batch or a new rule was turned down, and nothing has changed.
+pub data Rejection { breaches: List<Breach> }
 
 // Creates an empty database if the folder has none.
 pub fn open(folder: Path) -> Engine {
@@ -36,8 +41,22 @@ pub fn Engine.rollback(edit self) {
   move_to(:before, edit @database.tables, changes)
 }
 
-pub fn Engine.commit(edit self) -> Changes {
+// Saves the current batch, or fails with a Rejection that has up to `shown` matches of each query.
+pub fn Engine.commit(edit self, shown: Size) -> Changes {
   changes = @end_batch()
+  var breaches = List<Breach>()
+  for rule in @database.rules {
+    violations = rule.all_violations(edit @database.tables)
+    if not violations.is_empty() {
+      breaches.push(rule.breach(@database.tables, violations, shown))
+    }
+  }
+
+  if not breaches.is_empty() {
+    move_to(:before, edit @database.tables, changes)
+    fail Rejection { breaches }
+  }
+
   if not changes.is_empty() { @store.save(@database.entry_for(changes)) }
   changes
 }
@@ -55,6 +74,31 @@ pub fn Engine.create_table(edit self, definition: TableDefinition) {
   schema = schema_of(definition)
   @store.save(:create_table(schema))
   @database.tables.push(Table(schema))
+}
+
+// Fails with a Rejection if the records that are already there break the rule.
+pub fn Engine.create_rule(edit self, definition: RuleDefinition, shown: Size) {
+  require @batch.is_empty()
+
+  name = definition.name
+  if @database.find_rule(name.text) is not none {
+    fail name.mistake("there's already a rule {name.text}")
+  }
+
+  rule = rules.compile(@database.tables, definition)
+  violations = rule.all_violations(edit @database.tables)
+  if not violations.is_empty() {
+    fail Rejection { breaches: [rule.breach(@database.tables, violations, shown)] }
+  }
+
+  @store.save(:create_rule(rule.text))
+  @database.rules.push(rule)
+}
+
+pub fn Engine.drop_rule(edit self, name: Name) {
+  position = @database.find_rule(name.text) else fail name.mistake("there's no rule {name.text}")
+  @store.save(:drop_rule(name.text))
+  _ = @database.rules.remove(position)
 }
 
 // Keeps the log's size in proportion to the data.

@@ -23,10 +23,10 @@ fn Engine.numbers(self) -> List<i128> {
 fn write_and_close() {
   var engine = with_numbers()
   engine.run("insert into numbers values (1), (2), (3);")
-  _ = engine.commit()
+  _ = engine.commit(shown: 1)
   engine.run("update numbers set n = n + 1;")
   engine.run("delete from numbers where n = 3;")
-  _ = engine.commit()
+  _ = engine.commit(shown: 1)
   engine.run("insert into numbers values (9);")
 }
 

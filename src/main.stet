@@ -8,6 +8,7 @@ import ./engine
 import ./session
 import ./tokens { Mistake }
 
+const exit_rejected: u8 = 1
 const exit_mistake: u8 = 2
 const exit_storage: u8 = 3
 
@@ -15,9 +16,13 @@ const exit_storage: u8 = 3
 data Options {
   database: cli.File,  // the database's folder, which is created if it's missing
   script: cli.File?,   // the statements to run, or else standard input
+  keep_going: Bool,    // go on after a batch or a rule is rejected
+  show: Size = 10,     // how many matches of each query a rejection lists
 }
 
-Options is cli.Cli { database as "DATABASE", script as "SCRIPT" }
+Options is cli.Cli {
+  database as "DATABASE", script as "SCRIPT", show as "--show N"
+}
 
 fn stop(exit_code: u8, message: Str) -> u8 {
   io.report(exit_code, "rules: {system.unquoted_line(message)}")
@@ -37,7 +42,8 @@ fn main() -> u8 {
     return stop(exit_storage, "can't open the database: {e}")
   }
 
-  session.run(opened, script) catch e {
+  settings = session.Settings { keeps_going: options.keep_going, shown: options.show }
+  ending = session.run(opened, script, settings) catch e {
     return match e {
       Mistake(mistake) => {
         place = scan.position(script, mistake.at)
@@ -50,5 +56,5 @@ fn main() -> u8 {
     }
   }
 
-  0
+  if ending == :all_accepted { 0 } else { exit_rejected }
 }

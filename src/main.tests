@@ -65,3 +65,80 @@ test "a script or a database that can't be read" with scenarios {
     expect run_command("one.sql").exit_code == 3
   })
 }
+
+const registrar: [u8] = embed "../examples/registrar.sql"
+
+fn with_registrar(scene: fn()) {
+  scenarios.run(main, autostart: false, () => {
+    expect run_command("db", input: registrar).exit_code == 0
+    scene()
+  })
+}
+
+fn enrolled() -> Text {
+  run("select student from enrollments;").stdout.replace("\n", "")
+}
+
+test "a rejection shows the records, and changes nothing" with scenarios {
+  with_registrar(() => {
+    stdout = """
+      rejected: prerequisite has 1 violation
+        - enrollments e (student = 'Di', section = 2, waiting = false)
+          sections s (id = 2, course = 'Calculus', room = 'Attic', credits = 4)
+          prerequisites p (course = 'Calculus', needs = 'Algebra')
+          exists (select * from grades g where g.student = e.student and g.course = p.needs and g.score >= 60) is false
+      rejected: room_size has 1 violation
+        - sections s (id = 2, course = 'Calculus', room = 'Attic', credits = 4)
+          rooms r (name = 'Attic', capacity = 2)
+          (select count(*) from enrollments e where e.section = s.id and not e.waiting) is 3
+            - enrollments e (student = 'Ann', section = 2, waiting = false)
+            - enrollments e (student = 'Bo', section = 2, waiting = false)
+            - and 1 more
+
+      """
+    expect run_command("db --show 2", input: "insert into enrollments values ('Di', 2, false);")
+      == CommandResult { exit_code: 1, stdout }
+    expect enrolled() == "('Ann')('Bo')('Di')"
+  })
+}
+
+test "only a batch's final state has to pass" with scenarios {
+  with_registrar(() => {
+    script = """
+      begin;
+      insert into enrollments values ('Ed', 2, false);
+      insert into grades values ('Ed', 'Algebra', 60);
+      delete from enrollments where student = 'Bo';
+      commit;
+      """
+    expect run(script) == CommandResult { stdout: "committed: 2 inserted, 1 deleted\n" }
+    expect enrolled() == "('Ann')('Di')('Ed')"
+  })
+}
+
+test "a rejection ends the script, unless it's told to keep going" with scenarios {
+  with_registrar(() => {
+    script = "delete from grades; insert into enrollments values ('Cy', 2, true);"
+    expect run(script).exit_code == 1
+    expect enrolled() == "('Ann')('Bo')('Di')"
+    expect run_command("db --keep-going", input: script).exit_code == 1
+    expect enrolled() == "('Ann')('Bo')('Cy')('Di')"
+  })
+}
+
+test "a rule is in force from when the records pass it until it's dropped" with scenarios {
+  with_registrar(() => {
+    create = "create rule roomy as select * from rooms where capacity < 5 -- seats\n;"
+    stdout = "rejected: roomy has 1 violation\n  - rooms (name = 'Attic', capacity = 2)\n"
+    expect run(create) == CommandResult { exit_code: 1, stdout }
+    expect run("update rooms set capacity = 3;").exit_code == 0
+
+    expect run("update rooms set capacity = 5; {create}").exit_code == 0
+    expect run(create).stderr.contains("there's already a rule roomy")
+    expect run("update rooms set capacity = 3;").exit_code == 1
+
+    expect run("drop rule roomy;").stdout == "dropped rule roomy\n"
+    expect run("drop rule roomy;").stderr.contains("there's no rule roomy")
+    expect run("update rooms set capacity = 3;").exit_code == 0
+  })
+}

@@ -34,7 +34,7 @@ fn bare_statement(edit input: Tokens) -> Statement {
 
   if not input.eat("create") { fail input.expected("a statement") }
   if input.eat("table") { return :create_table(table_definition(edit input)) }
-  if input.eat("rule") { return :create_rule(rule_definition(edit input)) }
+  if input.eat("rule") { return :create_rule(rule_definition(edit input, at)) }
   fail input.expected("`table` or `rule`")
 }
 
@@ -71,12 +71,12 @@ fn column_definition(edit input: Tokens) -> ColumnDefinition {
   fail input.expected("`int`, `text` or `bool`")
 }
 
-fn rule_definition(edit input: Tokens) -> RuleDefinition {
+fn rule_definition(edit input: Tokens, start: Size) -> RuleDefinition {
   name = input.name()
   input.demand("as")
   at = input.here()
   input.demand("select")
-  RuleDefinition { name, select: select(edit input, at), text: input.text_since(at) }
+  RuleDefinition { name, select: select(edit input, at), text: "{input.text_since(start)};" }
 }
 
 fn insert(edit input: Tokens) -> Write {

@@ -27,10 +27,10 @@ test grouping {
   "where (select sum(n) from u) > (select count(*) from v)" => "(total > total)"
 }
 
-test "a rule keeps the text of its query" {
+test "a rule keeps the text of its statement" {
   expect parse("CREATE RULE Few AS select * from t where n > 3 ;") is :create_rule(rule)
     and rule.name.text == "few"
-    and rule.text == "select * from t where n > 3"
+    and rule.text == "CREATE RULE Few AS select * from t where n > 3 ;"
 }
 
 test "each kind of statement" {

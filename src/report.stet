@@ -1,5 +1,9 @@
 // Puts the engine's answers into words.
 import ./batches { Changes }
+import ./evidence { Evidence }
+import ./queries { Source }
+import ./rules { Breach }
+import ./tables { Row }
 
 // Counts a batch's net changes.
 pub fn summary(changes: Changes) -> Text {
@@ -21,4 +25,36 @@ pub fn summary(changes: Changes) -> Text {
   if updated > 0 { parts.push("{updated} updated") }
   if deleted > 0 { parts.push("{deleted} deleted") }
   if parts.is_empty() { "no changes" } else { parts.join(", ") }
+}
+
+pub fn breach_lines(breach: Breach) -> List<Text> {
+  violations = breach.evidence.count.with_noun("violation", "violations")
+  ["rejected: {breach.rule} has {violations}"] + evidence_lines(breach.evidence)
+}
+
+// Returns an indented list with an item for each match.
+fn evidence_lines(evidence: Evidence) -> List<Text> {
+  var lines = List<Text>()
+  for witness in evidence.witnesses {
+    var item = List<Text>()
+    for at, source in evidence.sources { item.push(record_text(source, witness.rows[at])) }
+    for finding in witness.findings {
+      item.push("{finding.query.value} is {finding.value}")
+      item.append(evidence_lines(finding.evidence))
+    }
+
+    for at, line in item {
+      lines.push(if at == 0 { "  - {line}" } else { "    {line}" })
+    }
+  }
+
+  left_out = evidence.count - evidence.witnesses.size
+  if left_out > 0 { lines.push("  - and {left_out} more") }
+  lines
+}
+
+fn record_text(source: Source, row: Row) -> Text {
+  var fields = List<Text>()
+  for at, column in source.schema.columns { fields.push("{column.name} = {row[at]}") }
+  "{source} ({fields.join(", ")})"
 }

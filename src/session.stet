@@ -1,17 +1,22 @@
 // Runs a script against an open database, and prints what each statement did.
-import ./engine { Engine }
+import ./engine { Engine, Rejection }
 import ./parser
 import ./report
 import ./syntax { Statement }
 import ./tokens { Mistake, Tokens }
 import ./values { tuple_text }
 
-// `begun_at` is the offset of the `begin` of a batch that's still open.
-unique type Session { engine: Engine, begun_at: Size? = none }
+// `shown` limits the matches that a rejection lists for each query.
+pub data Settings { keeps_going: Bool, shown: Size }
 
-// Stops at the first mistake. What was committed before it stays.
-pub fn run(take engine: Engine, script: Str) {
-  var session = Session { engine }, input = Tokens(script)
+pub type Ending = all_accepted | some_rejected
+
+// `begun_at` is the offset of the `begin` of a batch that's still open.
+unique type Session { engine: Engine, settings: Settings, begun_at: Size? = none }
+
+// Stops at the first mistake, and by default at the first rejection. What was committed stays.
+pub fn run(take engine: Engine, script: Str, settings: Settings) -> Ending {
+  var session = Session { engine, settings }, input = Tokens(script), ending = Ending.all_accepted
   while not input.is_at_end() {
     at = input.here()
     statement = parser.statement(edit input)
@@ -19,7 +24,12 @@ pub fn run(take engine: Engine, script: Str) {
       fail Mistake { at, message }
     }
 
-    session.execute(statement, at)
+    session.execute(statement, at) catch Rejection(rejection) {
+      for breach in rejection.breaches { print_lines(report.breach_lines(breach)) }
+      if not settings.keeps_going { return :some_rejected }
+      ending = :some_rejected
+    }
+
     if not session.is_in_batch() { session.engine.compact_if_due() }
   }
 
@@ -27,6 +37,12 @@ pub fn run(take engine: Engine, script: Str) {
   if session.begun_at is some(at) {
     fail Mistake { at, message: "this batch has no `commit`, so none of it was saved" }
   }
+
+  ending
+}
+
+fn print_lines(lines: [Text]) {
+  for line in lines { Console.print(line) }
 }
 
 fn Session.is_in_batch(self) -> Bool { @begun_at is not none }
@@ -47,7 +63,14 @@ fn Session.execute(edit self, statement: Statement, at: Size) {
       @engine.create_table(definition)
       Console.print("created table {definition.name.text}")
     }
-    :create_rule(_) | :drop_rule(_) => fail Mistake { at, message: "rules aren't supported yet" }
+    :create_rule(definition) => {
+      @engine.create_rule(definition, @settings.shown)
+      Console.print("created rule {definition.name.text}")
+    }
+    :drop_rule(name) => {
+      @engine.drop_rule(name)
+      Console.print("dropped rule {name.text}")
+    }
     :select(select) => for row in @engine.select(select) { Console.print(tuple_text(row)) }
     :write(write) => {
       @engine.write(write)
@@ -65,5 +88,5 @@ fn Session.execute(edit self, statement: Statement, at: Size) {
 
 fn Session.commit(edit self) {
   @begun_at = none
-  Console.print("committed: {report.summary(@engine.commit())}")
+  Console.print("committed: {report.summary(@engine.commit(@settings.shown))}")
 }

@@ -6,7 +6,11 @@ import ./tables { Row, Schema }
 import ./values { Value }
 
 // One record of the log. A crash keeps all of it or none.
-pub type Entry = create_table(Schema) | rows(List<TableEdit>)
+pub type Entry =
+  | create_table(Schema)
+  | rows(List<TableEdit>)
+  | create_rule(statement: Text)  // A rule is compiled again each time it's read.
+  | drop_rule(name: Text)
 
 pub data TableEdit { table: Size, removed_keys: List<List<Value>>, added: List<Row> }
 

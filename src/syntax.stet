@@ -27,7 +27,7 @@ pub data ColumnDefinition { name: Name, kind: Kind }
 // `key` is empty if no primary key was declared.
 pub data TableDefinition { name: Name, columns: List<ColumnDefinition>, key: List<Name> }
 
-// `text` is the source of `select`.
+// `text` is the source of the whole statement.
 pub data RuleDefinition { name: Name, select: Select, text: Text }
 
 pub data NewRow { at: Size, values: List<Value> }

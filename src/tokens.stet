@@ -36,7 +36,7 @@ pub fn Tokens.here(edit self) -> Size {
 
 pub fn Tokens.is_at_end(edit self) -> Bool { @scanner.skip_to_token() is none }
 
-pub fn Tokens.text_since(self, start: Size) -> Text { @scanner.text_since(start).trim() }
+pub fn Tokens.text_since(self, start: Size) -> Text { @scanner.text_since(start) }
 
 pub fn Tokens.expected(edit self, what: Str) -> Mistake {
   Mistake { at: @here(), message: "expected {what}" }

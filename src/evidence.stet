@@ -1,0 +1,32 @@
+// Gathers the records that show a violation, while the state that has it is still there.
+import ./queries { Query, Source }
+import ./search { Match, Search }
+import ./values { Value }
+
+// The matches of a rule or of one of its subqueries: how many there are, and the first few.
+pub data Evidence { sources: List<Source>, count: Size, witnesses: List<Witness> }
+
+// One match, and what each subquery found for it.
+pub data Witness { rows: Match, findings: List<Finding> }
+
+pub data Finding { query: Frozen<Query>, value: Value, evidence: Evidence }
+
+// Keeps at most `shown` matches of each query.
+pub fn gather(edit finder: Search, query: Query, matches: [Match], shown: Size) -> Evidence {
+  var witnesses = List<Witness>()
+  for rows in matches.first_items(shown) {
+    finder.fill_match(query, rows)
+    witnesses.push(Witness {
+      rows,
+      findings: query.subqueries().map(inner => finding(edit finder, inner, shown)),
+    })
+  }
+
+  Evidence { sources: query.sources, count: matches.size, witnesses }
+}
+
+fn finding(edit finder: Search, query: Frozen<Query>, shown: Size) -> Finding {
+  value = finder.value(:subquery(query))
+  matches = finder.matches(query)
+  Finding { query, value, evidence: gather(edit finder, query, matches, shown) }
+}

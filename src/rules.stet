@@ -1,0 +1,30 @@
+// A rule is a query that must have no matches.
+import ./evidence { Evidence }
+import ./queries { Query }
+import ./resolver { Scope }
+import ./search { Match, Search, prepare }
+import ./syntax { RuleDefinition }
+import ./tables { Table }
+
+// `text` is the statement that created it.
+pub type Rule { pub readonly name: Text, pub readonly text: Text, query: Query }
+
+pub data Breach { rule: Text, evidence: Evidence }
+
+pub fn compile(tables: [Table], definition: RuleDefinition) -> Rule {
+  query = Scope(tables).row_query(definition.select)
+  Rule { name: definition.name.text, text: definition.text, query }
+}
+
+// Runs the rule in full.
+pub fn Rule.all_violations(self, edit tables: List<Table>) -> List<Match> {
+  prepare(edit tables, @query.plan)
+  var finder = Search(tables)
+  finder.matches(@query)
+}
+
+// The tables have to be as they were when the violations were found.
+pub fn Rule.breach(self, tables: [Table], violations: [Match], shown: Size) -> Breach {
+  var finder = Search(tables)
+  Breach { rule: @name, evidence: evidence.gather(edit finder, @query, violations, shown) }
+}
