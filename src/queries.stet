@@ -40,6 +40,7 @@ pub data Plan { tests: List<Expr>, steps: List<Step> }
 pub data Step { source: Source, columns: List<Int>, key: List<Expr>, tests: List<Expr> }
 
 pub const always = Expr.constant(:bool(true))
+pub const impossible = Expr.constant(:bool(false))
 pub const one = Expr.constant(:int(1))
 
 // Returns the cells that the value depends on, which leaves out its subqueries' own.
