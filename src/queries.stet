@@ -41,6 +41,7 @@ pub data Step { source: Source, columns: List<Int>, key: List<Expr>, tests: List
 
 pub const always = Expr.constant(:bool(true))
 pub const impossible = Expr.constant(:bool(false))
+pub const zero = Expr.constant(:int(0))
 pub const one = Expr.constant(:int(1))
 
 // Returns the cells that the value depends on, which leaves out its subqueries' own.
