@@ -1,6 +1,7 @@
 // An open database. Nothing is saved except through here.
 import ./batches { Batch, Changes, move_to }
 import ./database { Database }
+import ./inspection { Work, inspect }
 import ./resolver { schema_of }
 import ./rules { Breach }
 import ./statements
@@ -11,7 +12,12 @@ import ./tokens { Name }
 import ./values { Value }
 
 // After a failure to save, memory may be ahead of the disk, so the engine has to be dropped.
-pub unique type Engine { pub readonly database: Database, batch: Batch, store: Store }
+pub unique type Engine {
+  pub readonly database: Database,
+  pub readonly last_work: List<Work> = [],  // This is what each rule took at the last `commit`.
+  batch: Batch,
+  store: Store,
+}
 
 // A batch or a new rule was turned down, and nothing has changed.
 pub data Rejection { breaches: List<Breach> }
@@ -44,9 +50,12 @@ pub fn Engine.rollback(edit self) {
 // Saves the current batch, or fails with a Rejection that has up to `shown` matches of each query.
 pub fn Engine.commit(edit self, shown: Size) -> Changes {
   changes = @end_batch()
+  verdicts = inspect(@database.rules, edit @database.tables, changes)
+  @last_work = verdicts.map(verdict => verdict.work)
+
   var breaches = List<Breach>()
-  for rule in @database.rules {
-    violations = rule.all_violations(edit @database.tables)
+  for at, rule in @database.rules {
+    violations = verdicts[at].violations
     if not violations.is_empty() {
       breaches.push(rule.breach(@database.tables, violations, shown))
     }

@@ -17,6 +17,7 @@ data Options {
   database: cli.File,  // the database's folder, which is created if it's missing
   script: cli.File?,   // the statements to run, or else standard input
   keep_going: Bool,    // go on after a batch or a rule is rejected
+  trace: Bool,         // say which rules each batch checks, and which it skips
   show: Size = 10,     // how many matches of each query a rejection lists
 }
 
@@ -42,7 +43,12 @@ fn main() -> u8 {
     return stop(exit_storage, "can't open the database: {e}")
   }
 
-  settings = session.Settings { keeps_going: options.keep_going, shown: options.show }
+  settings = session.Settings {
+    keeps_going: options.keep_going,
+    shown: options.show,
+    traces: options.trace,
+  }
+
   ending = session.run(opened, script, settings) catch e {
     return match e {
       Mistake(mistake) => {

@@ -142,3 +142,51 @@ test "a rule is in force from when the records pass it until it's dropped" with 
     expect run("update rooms set capacity = 3;").exit_code == 0
   })
 }
+
+fn traced(script: Str) -> Text { run_command("db --trace", input: script).stdout }
+
+test "a change that can't break a rule triggers no check" with scenarios {
+  with_registrar(() => {
+    for script in [
+      "update rooms set capacity = capacity + 1;",
+      "insert into grades values ('Di', 'Algebra', 10);",
+      "delete from grades where student = 'Di';",
+      "update grades set score = 60;",
+      "update sections set credits = 3;",
+      "update enrollments set waiting = true;",
+      "delete from prerequisites;",
+      "begin; insert into enrollments values ('Ed', 2, false); delete from enrollments where student = 'Ed'; commit;",
+    ] {
+      expect traced(script)
+        .starts_with("skipped prerequisite\nskipped room_size\nskipped credit_limit\ncommitted")
+    }
+  })
+}
+
+test "unrelated rows add nothing to a check's work" with scenarios {
+  with_registrar(() => {
+    var crowd = "begin;"
+    for n in 100..200 {
+      crowd += "insert into rooms values ('r{n}', 5);"
+      crowd += "insert into sections values ({n}, 'c{n}', 'r{n}', 1);"
+      crowd += "insert into prerequisites values ('c{n}', 'b{n}');"
+      crowd += "insert into grades values ('s{n}', 'b{n}', 99);"
+      crowd += "insert into enrollments values ('s{n}', {n}, false);"
+    }
+
+    // Each of these is rejected, so it can be tried again.
+    probes: List<Text> = [
+      "insert into enrollments values ('Di', 2, false);",
+      "update rooms set capacity = 1 where name = 'Attic';",
+      "delete from grades where student = 'Ann';",
+      "insert into prerequisites values ('Algebra', 'Logic');",
+      "update sections set credits = 13 where id = 1;",
+    ]
+    alone = probes.map(probe => traced(probe))
+    expect alone[1].starts_with(
+      "skipped prerequisite\nchecked room_size: 1 trigger, 1 suspect, 3 rows read\n"
+    )
+    expect run("{crowd} commit;").exit_code == 0
+    expect probes.map(probe => traced(probe)) == alone
+  })
+}

@@ -1,6 +1,7 @@
 // Puts the engine's answers into words.
 import ./batches { Changes }
 import ./evidence { Evidence }
+import ./inspection { Work }
 import ./queries { Source }
 import ./rules { Breach }
 import ./tables { Row }
@@ -25,6 +26,14 @@ pub fn summary(changes: Changes) -> Text {
   if updated > 0 { parts.push("{updated} updated") }
   if deleted > 0 { parts.push("{deleted} deleted") }
   if parts.is_empty() { "no changes" } else { parts.join(", ") }
+}
+
+pub fn work_line(work: Work) -> Text {
+  if work.firings == 0 { return "skipped {work.rule}" }
+
+  firings = work.firings.with_noun("trigger", "triggers")
+  suspects = work.suspects.with_noun("suspect", "suspects")
+  "checked {work.rule}: {firings}, {suspects}, {work.rows_read.with_noun("row", "rows")} read"
 }
 
 pub fn breach_lines(breach: Breach) -> List<Text> {

@@ -1,4 +1,5 @@
 // A rule is a query that must have no matches.
+import ./checks { Check }
 import ./evidence { Evidence }
 import ./queries { Query }
 import ./resolver { Scope }
@@ -7,13 +8,18 @@ import ./syntax { RuleDefinition }
 import ./tables { Table }
 
 // `text` is the statement that created it.
-pub type Rule { pub readonly name: Text, pub readonly text: Text, query: Query }
+pub type Rule {
+  pub readonly name: Text,
+  pub readonly text: Text,
+  pub readonly query: Frozen<Query>,
+  pub readonly checks: List<Check>,
+}
 
 pub data Breach { rule: Text, evidence: Evidence }
 
 pub fn compile(tables: [Table], definition: RuleDefinition) -> Rule {
-  query = Scope(tables).row_query(definition.select)
-  Rule { name: definition.name.text, text: definition.text, query }
+  query = Frozen.of(Scope(tables).row_query(definition.select))
+  Rule { name: definition.name.text, text: definition.text, query, checks: checks.of_rule(query) }
 }
 
 // Runs the rule in full.

@@ -7,7 +7,7 @@ import ./tokens { Mistake, Tokens }
 import ./values { tuple_text }
 
 // `shown` limits the matches that a rejection lists for each query.
-pub data Settings { keeps_going: Bool, shown: Size }
+pub data Settings { keeps_going: Bool, shown: Size, traces: Bool }
 
 pub type Ending = all_accepted | some_rejected
 
@@ -88,5 +88,15 @@ fn Session.execute(edit self, statement: Statement, at: Size) {
 
 fn Session.commit(edit self) {
   @begun_at = none
-  Console.print("committed: {report.summary(@engine.commit(@settings.shown))}")
+  changes = @engine.commit(@settings.shown) catch Rejection(rejection) {
+    @trace()
+    fail rejection
+  }
+
+  @trace()
+  Console.print("committed: {report.summary(changes)}")
+}
+
+fn Session.trace(self) {
+  if @settings.traces { print_lines(@engine.last_work.map(report.work_line)) }
 }

@@ -1,0 +1,72 @@
+// A check leads from the rows that fired a trigger to suspects, which are the only matches that the
+// rule could have gained by them.
+//
+// It's one join, of the tables of the trigger's query and of every query around that, and it runs
+// on the trigger's side of the batch. The join may miss a suspect whose outer rows were changed by
+// the same batch. But then one of those has fired a trigger too, and the outermost one finds it.
+import ./batches { Changes }
+import ./conditions { Slots, both, implied }
+import ./planner
+import ./queries { Plan, Query, Source, always }
+import ./search { Match, Search, prepare }
+import ./tables { Row, Table, project }
+import ./triggers { Trigger }
+import ./values { Value }
+
+pub type Check {
+  pub readonly trigger: Trigger,
+  pub readonly plan: Plan,
+  // Changed rows that agree in these columns have the same suspects.
+  deciding_columns: List<Int>,
+}
+
+pub fn of_rule(rule: Frozen<Query>) -> List<Check> { triggers.of_rule(rule).map(of_trigger) }
+
+fn of_trigger(trigger: Trigger) -> Check {
+  var sources = List<Source>(), condition = always
+  for query in reverse trigger.path {
+    sources.extend(query.sources)
+    condition =
+      both(condition, implied(query.condition, true, Slots { first: 0, end: sources.size }))
+  }
+
+  start = sources.remove(trigger.source.slot)
+  is_in_suspects = trigger.path.size == 1
+  deciding_columns = if is_in_suspects {
+    start.schema.key
+  } else {
+    condition.cells().filter(cell => cell.slot == start.slot).map(cell => Int(cell.position))
+  }
+
+  Check { trigger, plan: planner.plan(sources, condition), deciding_columns }
+}
+
+// Returns the changed rows that fire the check's trigger, as they are on its side of the batch.
+pub fn Check.starts(self, changes: Changes) -> List<Row> {
+  of_table = changes.get(@trigger.source.table) else return []
+  of_table.filter_map(change => if @trigger.fires(change) {
+    change.row(@trigger.side)
+  } else {
+    none
+  })
+}
+
+// Returns how many rows it read. The tables have to be on the trigger's side of the batch.
+pub fn Check.add_suspects(
+  self,
+  edit tables: List<Table>,
+  starts: [Row],
+  edit suspects: Set<Match>,
+) -> Int {
+  prepare(edit tables, @plan)
+  rule = @trigger.path.last() else panic("a path ends with its rule")
+  var finder = Search(tables), tried = Set<List<Value>>()
+  for row in starts {
+    if not tried.put(project(row, @deciding_columns)) { continue }
+
+    finder.fill(@trigger.source.slot, row)
+    finder.for_each(@plan, (edit found) => _ = suspects.put(found.current(rule)))
+  }
+
+  finder.rows_read
+}

@@ -1,0 +1,95 @@
+// Finds the violations that a batch has caused, by running only the checks that it triggers.
+import ./batches { Changes, Side, move_to }
+import ./queries { Query }
+import ./rules { Rule }
+import ./search { Match, Search, prepare_expr, sort_matches }
+import ./tables { Row, Table }
+
+// What a batch's checks found for one rule, and what that took.
+pub data Verdict { violations: List<Match>, work: Work }
+
+// A rule whose `firings` is 0 was skipped.
+pub data Work { rule: Text, firings: Int, suspects: Size, rows_read: Int }
+
+// The inspection of one rule.
+type Inquiry {
+  rule: read Rule,
+  starts: List<List<Row>>,  // This has the rows that fired each of the rule's checks.
+  suspects: Set<Match> = Set(),
+  rows_read: Int = 0,
+}
+
+// Returns a verdict for each rule, given that none had a violation before the batch. The tables
+// have to be in the state after it, and are left so.
+pub fn inspect(rules: [Rule], edit tables: List<Table>, changes: Changes) -> List<Verdict> {
+  var inquiries = List<Inquiry>()
+  for rule in rules {
+    inquiries.push(Inquiry { rule, starts: rule.checks.map(check => check.starts(changes)) })
+  }
+
+  // A match that has disappeared can only be traced in the state that had all of its rows.
+  if inquiries.any(inquiry => inquiry.needs(:before)) {
+    move_to(:before, edit tables, changes)
+    for edit inquiry in inquiries {
+      inquiry.run_checks(:before, edit tables)
+      inquiry.suspects = carried_over(inquiry.suspects, inquiry.rule.query, changes)
+    }
+
+    move_to(:after, edit tables, changes)
+  }
+
+  for edit inquiry in inquiries { inquiry.run_checks(:after, edit tables) }
+  inquiries.map(inquiry => inquiry.verdict(edit tables))
+}
+
+fn Inquiry.needs(self, side: Side) -> Bool {
+  any at, check in @rule.checks { check.trigger.side == side and not @starts[at].is_empty() }
+}
+
+fn Inquiry.run_checks(edit self, side: Side, edit tables: List<Table>) {
+  for at, check in @rule.checks {
+    if check.trigger.side != side or @starts[at].is_empty() { continue }
+    @rows_read += check.add_suspects(edit tables, @starts[at], edit @suspects)
+  }
+}
+
+// Turns suspects from before the batch into what they've become, unless it deleted a row of theirs.
+fn carried_over(suspects: Set<Match>, rule: Query, changes: Changes) -> Set<Match> {
+  if suspects.is_empty() { return Set() }
+
+  successors = rule.sources.map(source => {
+    Map.of(changes.get(source.table) else [], change => (copy change.before, copy change.after))
+  })
+
+  Set.of(suspects.filter_map(rows => {
+    var current = List<Row>()
+    for at, row in rows {
+      current.push(try (successors[at].get(some(row)) else some(row)))
+    }
+
+    current
+  }))
+}
+
+// A suspect is a violation if the rule's whole condition holds of it.
+fn Inquiry.verdict(self, edit tables: List<Table>) -> Verdict {
+  query = @rule.query
+  if not @suspects.is_empty() { prepare_expr(edit tables, query.condition) }
+
+  var finder = Search(tables)
+  var violations = @suspects.keys().filter(rows => {
+    finder.fill_match(query, rows)
+    finder.value(query.condition).is_true()
+  })
+
+  sort_matches(edit violations)
+
+  work = Work {
+    rule: @rule.name,
+    firings: @starts.sum(rows => rows.size),
+    suspects: @suspects.size,
+    rows_read: @rows_read + finder.rows_read,
+  }
+
+  Verdict { violations, work }
+}
