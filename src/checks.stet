@@ -5,9 +5,9 @@
 // on the trigger's side of the batch. The join may miss a suspect whose outer rows were changed by
 // the same batch. But then one of those has fired a trigger too, and the outermost one finds it.
 import ./batches { Changes }
-import ./conditions { Slots, both, implied }
+import ./conditions { Slots, both, implied, implied_through_joins }
 import ./planner
-import ./queries { Plan, Query, Source, always }
+import ./queries { Plan, Query, Source, always, impossible }
 import ./search { Match, Search, prepare }
 import ./tables { Row, Table, project }
 import ./triggers { Trigger }
@@ -20,7 +20,9 @@ pub type Check {
   deciding_columns: List<Int>,
 }
 
-pub fn of_rule(rule: Frozen<Query>) -> List<Check> { triggers.of_rule(rule).map(of_trigger) }
+pub fn of_rule(rule: Frozen<Query>) -> List<Check> {
+  triggers.of_rule(rule).map(of_trigger).filter(check => check.trigger.filter != impossible)
+}
 
 fn of_trigger(trigger: Trigger) -> Check {
   var sources = List<Source>(), condition = always
@@ -38,7 +40,13 @@ fn of_trigger(trigger: Trigger) -> Check {
     condition.cells().filter(cell => cell.slot == start.slot).map(cell => Int(cell.position))
   }
 
-  Check { trigger, plan: planner.plan(sources, condition), deciding_columns }
+  // A row that the join would turn away, whatever the tables hold, needn't start it.
+  var narrowed = trigger
+  for part in implied_through_joins(condition, start.slot).conjuncts() {
+    if not narrowed.filter.conjuncts().has(part) { narrowed.filter = both(narrowed.filter, part) }
+  }
+
+  Check { trigger: narrowed, plan: planner.plan(sources, condition), deciding_columns }
 }
 
 // Returns the changed rows that fire the check's trigger, as they are on its side of the batch.

@@ -1,5 +1,5 @@
 // What can be told about a condition from only some of its rows, without reading any table.
-import ./queries { Expr, always, impossible }
+import ./queries { Cell, Expr, always, impossible }
 import ./values { Value }
 
 // The slots from `first` up to, but not including, `end`.
@@ -49,6 +49,45 @@ pub fn implied(condition: Expr, truth: Bool, slots: Slots) -> Expr {
     }
     :subquery(query) if truth => implied(query.condition, true, slots)
     else => always
+  }
+}
+
+// Like `implied`, but follows equalities too: `e.section = s.id and s.id > 9` says that
+// `e.section > 9`.
+pub fn implied_through_joins(condition: Expr, slot: Size) -> Expr {
+  var stand_ins = Map<Cell, Expr>(), parts = condition.conjuncts()
+  while parts.find_where(part => definition(part, stand_ins, slot) is not none) is some(at) {
+    (cell, value) = definition(parts.remove(at), stand_ins, slot) else panic("it was just found")
+    stand_ins.put(cell, value)
+  }
+
+  var all = always
+  for part in parts {
+    all = both(all, implied(substituted(part, stand_ins), true, only_slot(slot)))
+  }
+
+  all
+}
+
+// Reads an equality as saying that another slot's cell is a constant, or a cell of this slot.
+fn definition(part: Expr, stand_ins: Map<Cell, Expr>, slot: Size) -> (Cell, Expr)? {
+  :binary(:equal, left, right) = substituted(part, stand_ins) else return none
+  for (side, value) in [(left, right), (right, left)] {
+    is_known = value is :cell(_) | :constant(_) and is_within(value, only_slot(slot))
+    if side is :cell(cell) and cell.slot != slot and is_known { return (cell, value) }
+  }
+
+  none
+}
+
+// Subqueries are left as they are.
+fn substituted(expr: Expr, stand_ins: Map<Cell, Expr>) -> Expr {
+  match expr {
+    :constant(_) | :subquery(_) => expr
+    :cell(cell) => stand_ins.get(cell) else expr
+    :binary(operator, left, right) =>
+      :binary(operator, substituted(left, stand_ins), substituted(right, stand_ins))
+    :negation(inner) => :negation(substituted(inner, stand_ins))
   }
 }
 

@@ -1,10 +1,10 @@
 // Looks up the names in a parsed query or table, and checks its kinds.
 import ./planner
-import ./queries { Aggregate, Cell, Expr, Query, Source, always, one }
+import ./queries { Aggregate, Cell, Expr, Query, Source, always, one, zero }
 import ./syntax { Select, TableDefinition, Term }
 import ./tables { Column, Schema, Table }
 import ./tokens { Mistake, Name }
-import ./values { Kind }
+import ./values { Kind, Operator }
 
 // The tables of the database, and the sources that a term can name, with the innermost query last.
 pub type Scope { schemas: List<Frozen<Schema>>, levels: List<List<Source>> = [] }
@@ -91,7 +91,7 @@ pub fn Scope.expr(self, term: Term) -> (Expr, Kind) {
         fail Mistake { at: term.at, message }
       }
 
-      (:binary(operator, left, right), kind)
+      (:binary(one_sided(operator, left, right), left, right), kind)
     }
     :exists(select) => (:subquery(Frozen.of(@row_query(select))), :bool)
     :total(select) => {
@@ -103,6 +103,23 @@ pub fn Scope.expr(self, term: Term) -> (Expr, Kind) {
     }
   }
 }
+
+// A count is never negative, so `count = 0` is `count <= 0`, which it can only reach by falling.
+// That spares the rule a check when the count rises.
+fn one_sided(operator: Operator, left: Expr, right: Expr) -> Operator {
+  if operator is not :equal | :unequal { return operator }
+  if is_count(left) and right == zero {
+    return if operator == :equal { :at_most } else { :greater }
+  }
+
+  if left == zero and is_count(right) {
+    return if operator == :equal { :at_least } else { :less }
+  }
+
+  operator
+}
+
+fn is_count(expr: Expr) -> Bool { expr is :subquery(query) and query.amount == one }
 
 // As in SQL, the innermost query that has the alias, or else the column, hides the others.
 fn Scope.cell(self, alias: Name?, name: Name) -> (Expr, Kind) {
