@@ -3,7 +3,7 @@ import ./batches { Batch, Changes, move_to }
 import ./database { Database }
 import ./inspection { Work, inspect }
 import ./resolver { schema_of }
-import ./rules { Breach }
+import ./rules { Breach, Rule }
 import ./statements
 import ./store { Store }
 import ./syntax { RuleDefinition, Select, TableDefinition, Write }
@@ -105,9 +105,15 @@ pub fn Engine.create_rule(edit self, definition: RuleDefinition, shown: Size) {
 }
 
 pub fn Engine.drop_rule(edit self, name: Name) {
-  position = @database.find_rule(name.text) else fail name.mistake("there's no rule {name.text}")
+  position = @position_of_rule(name)
   @store.save(:drop_rule(name.text))
   _ = @database.rules.remove(position)
+}
+
+pub fn Engine.rule(self, name: Name) -> read Rule { @database.rules[@position_of_rule(name)] }
+
+fn Engine.position_of_rule(self, name: Name) -> Int {
+  @database.find_rule(name.text) else fail name.mistake("there's no rule {name.text}")
 }
 
 // Keeps the log's size in proportion to the data.

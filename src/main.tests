@@ -190,3 +190,33 @@ test "unrelated rows add nothing to a check's work" with scenarios {
     expect probes.map(probe => traced(probe)) == alone
   })
 }
+
+test "explain lists a rule's checks" with scenarios {
+  with_registrar(() => {
+    stdout = """
+      on sections s: an insert, or an update that changes s.room or changes s.id
+        look up rooms r by name = s.room
+      on rooms r: an insert, or an update that changes r.name or lowers r.capacity
+        look up sections s by room = r.name
+      on enrollments e: an insert, or an update that changes e.section or makes (not e.waiting) true
+        only if the new row has not e.waiting
+        look up sections s by id = e.section
+        look up rooms r by name = s.room
+      then test each suspect
+        look up enrollments e by section = s.id
+
+      """
+    expect run("explain room_size;") == CommandResult { stdout }
+    expect run("explain prerequisite;").stdout.contains("on grades g: a delete, or an update that")
+  })
+}
+
+test "the schema that's shown makes the same database again" with scenarios {
+  with_registrar(() => {
+    schema = run("show schema;").stdout
+    expect schema.starts_with("create table rooms (name text, capacity int, primary key (name));\n")
+    expect schema.contains("create rule room_size as")
+    expect run_command("other", input: schema).exit_code == 0
+    expect run_command("other", input: "show schema;").stdout == schema
+  })
+}

@@ -27,6 +27,12 @@ fn bare_statement(edit input: Tokens) -> Statement {
   if input.eat("begin") { return :begin }
   if input.eat("commit") { return :commit }
   if input.eat("rollback") { return :rollback }
+  if input.eat("explain") { return :explain(input.name()) }
+  if input.eat("show") {
+    input.demand("schema")
+    return :show_schema
+  }
+
   if input.eat("drop") {
     input.demand("rule")
     return :drop_rule(input.name())

@@ -3,13 +3,13 @@
 // Each table that a query names gets a slot, which holds one of its rows at a time. Slots are a
 // stack: a subquery's come straight after those of the queries around it.
 import ./tables { Schema }
-import ./values { Operator, Value, not_precedence }
+import ./values { Kind, Operator, Value, not_precedence }
 
 // One mention of a table. `table` is its position in the database.
 pub data Source { slot: Size, table: Size, alias: Text, schema: Frozen<Schema> }
 
 // A column of the row in a slot. Its `name` includes the alias, as in `r.capacity`.
-pub data Cell { slot: Size, position: Size, name: Text }
+pub data Cell { slot: Size, position: Size, kind: Kind, name: Text }
 
 pub type Expr =
   | constant(Value)

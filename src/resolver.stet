@@ -136,8 +136,9 @@ fn Scope.cell(self, alias: Name?, name: Name) -> (Expr, Kind) {
     [source] = found else continue
 
     position = find_column(source.schema, name)
-    cell = Cell { slot: source.slot, position, name: "{source.alias}.{name.text}" }
-    return (:cell(cell), source.schema.columns[position].kind)
+    kind = source.schema.columns[position].kind
+    cell = Cell { slot: source.slot, position, kind, name: "{source.alias}.{name.text}" }
+    return (:cell(cell), kind)
   }
 
   if alias is some(wanted) { fail wanted.mistake("no table here is called {wanted.text}") }

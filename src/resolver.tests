@@ -25,7 +25,7 @@ test "a subquery's own columns hide the outer ones, and the rest are its inputs"
     compile("select * from rooms r where exists (select * from sections s where id = capacity)")
   :subquery(inner) = outer.condition else panic("the condition is a subquery")
   expect "{inner.condition}" == "s.id = r.capacity"
-  expect inner.inputs == [Cell { slot: 0, position: 1, name: "r.capacity" }]
+  expect inner.inputs == [Cell { slot: 0, position: 1, kind: :int, name: "r.capacity" }]
   expect inner.sources[0].slot == 1
 }
 

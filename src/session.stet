@@ -1,4 +1,5 @@
 // Runs a script against an open database, and prints what each statement did.
+import ./describe
 import ./engine { Engine, Rejection }
 import ./parser
 import ./report
@@ -49,7 +50,7 @@ fn Session.is_in_batch(self) -> Bool { @begun_at is not none }
 
 fn misplacement(statement: Statement, is_in_batch: Bool) -> Text? {
   match statement {
-    :write(_) | :select(_) => none
+    :write(_) | :select(_) | :explain(_) | :show_schema => none
     :commit | :rollback => if is_in_batch { none } else { "no batch has begun" }
     :begin | :create_table(_) | :create_rule(_) | :drop_rule(_) => {
       if is_in_batch { "this can't be done inside a batch" } else { none }
@@ -72,6 +73,11 @@ fn Session.execute(edit self, statement: Statement, at: Size) {
       Console.print("dropped rule {name.text}")
     }
     :select(select) => for row in @engine.select(select) { Console.print(tuple_text(row)) }
+    :explain(name) => print_lines(describe.checks(@engine.rule(name)))
+    :show_schema => {
+      print_lines(@engine.database.tables.map(table => describe.definition(table.schema)))
+      print_lines(@engine.database.rules.map(rule => copy rule.text))
+    }
     :write(write) => {
       @engine.write(write)
       if not @is_in_batch() { @commit() }

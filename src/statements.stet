@@ -67,8 +67,7 @@ fn insert(edit tables: List<Table>, edit batch: Batch, name: Name, rows: [NewRow
   kinds = schema.columns.map(column => column.kind)
   for row in rows {
     if row.values.map(value => value.kind()) != kinds {
-      columns = schema.columns.map(column => "{column.name} {column.kind.name}").join(", ")
-      fail Mistake { at: row.at, message: "a row of {schema.name} is ({columns})" }
+      fail Mistake { at: row.at, message: "a row of {schema.name} is ({schema.columns_text()})" }
     }
 
     batch.insert(edit tables, table, Frozen.of(row.values)) catch e {

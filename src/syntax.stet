@@ -45,6 +45,8 @@ pub type Statement =
   | drop_rule(Name)
   | write(Write)
   | select(Select)
+  | explain(rule: Name)
+  | show_schema
   | begin
   | commit
   | rollback

@@ -13,6 +13,10 @@ pub fn Schema.position_of(self, name: Str) -> Int? {
   @columns.find_where(column => column.name == name)
 }
 
+pub fn Schema.columns_text(self) -> Text {
+  @columns.map(column => "{column.name} {column.kind.name}").join(", ")
+}
+
 // Returns what a row has in these columns.
 pub fn project(row: Row, columns: [Int]) -> List<Value> { columns.map(column => row[column]) }
 
