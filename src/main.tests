@@ -1,5 +1,7 @@
 // These tests run the real main on a simulated machine.
-import server/scenarios { CommandResult, run_command }
+import server/scenarios {
+  CommandResult, check_all_or_nothing, check_concurrent, read_file_bytes, run_command, write_file,
+}
 
 // The log says when it starts afresh, which shows up a mistyped folder.
 const new_log_notice = "journal: log wasn't in db, so a new empty one was created there\n"
@@ -218,5 +220,56 @@ test "the schema that's shown makes the same database again" with scenarios {
     expect schema.contains("create rule room_size as")
     expect run_command("other", input: schema).exit_code == 0
     expect run_command("other", input: "show schema;").stdout == schema
+  })
+}
+
+// The command "db state.sql" prints all that the database holds.
+fn with_state_script(scene: fn()) {
+  with_registrar(() => {
+    write_file(
+      "state.sql",
+      "show schema; select * from rooms; select * from grades; select * from enrollments;",
+    )
+    scene()
+  })
+}
+
+// Each of these is fine alone, and several pairs of them can't both be accepted.
+table Action   | script: Str {
+  take_seat    | "begin; delete from enrollments where student = 'Bo'; insert into enrollments values ('Cy', 2, false); commit;"
+  remove_grade | "delete from grades where student = 'Cy';"
+  add_rule     | "create rule few as select * where (select count(*) from grades) < 3;"
+  drop_rule    | "drop rule prerequisite;"
+  add_table    | "create table staff (name text);"
+}
+
+test "a kill, a power cut or a failing disk leaves the old state or the new one" with scenarios {
+  action = each(Action.all)
+  with_state_script(() => check_all_or_nothing("db", input: action.script, reads: ["db state.sql"]))
+}
+
+test "two runs at once act as if one came after the other" with scenarios {
+  other = each(Action.all)
+  with_state_script(() => {
+    check_concurrent(
+      "db",
+      "db",
+      reads: ["db state.sql"],
+      first_input: Action.take_seat.script,
+      second_input: other.script,
+    )
+  })
+}
+
+test "a log that's damaged in the middle is refused" with scenarios {
+  with_registrar(() => {
+    expect run("update rooms set capacity = 3;").exit_code == 0
+    for file in ["db/log.0", "db/log.1"] {
+      var log = read_file_bytes(file) else continue
+      log[log.find_bytes("Calculus") else continue] = 'K'
+      write_file(file, log)
+    }
+
+    expect run("select * from rooms;") is CommandResult { exit_code: 3, stdout: "", .. }
   })
 }
