@@ -49,16 +49,24 @@ pub fn Engine.rollback(edit self) {
 
 // Saves the current batch, or fails with a Rejection that has up to `shown` matches of each query.
 pub fn Engine.commit(edit self, shown: Size) -> Changes {
+  claim before Store.save(_, _) {
+    last inspect returned verdicts and every verdict in verdicts { verdict.violations.is_empty() }
+  }
+
+  claim if succeeds { result.is_empty() or Store.save returned _ }
+  claim if fails Rejection { Store.save never called }
+
+  // A batch is one entry, so that a crash can't keep half of it.
+  claim Store.save.calls.size <= 1
+
   changes = @end_batch()
   verdicts = inspect(@database.rules, edit @database.tables, changes)
   @last_work = verdicts.map(verdict => verdict.work)
 
   var breaches = List<Breach>()
-  for at, rule in @database.rules {
-    violations = verdicts[at].violations
-    if not violations.is_empty() {
-      breaches.push(rule.breach(@database.tables, violations, shown))
-    }
+  for at, verdict in verdicts {
+    if verdict.violations.is_empty() { continue }
+    breaches.push(@database.rules[at].breach(@database.tables, verdict.violations, shown))
   }
 
   if not breaches.is_empty() {
@@ -88,6 +96,12 @@ pub fn Engine.create_table(edit self, definition: TableDefinition) {
 // Fails with a Rejection if the records that are already there break the rule.
 pub fn Engine.create_rule(edit self, definition: RuleDefinition, shown: Size) {
   require @batch.is_empty()
+  claim before Store.save(_, _) { last Rule.all_violations returned found and found.is_empty() }
+  claim if succeeds {
+    Store.save returned _
+  } else {
+    identical(@database.rules, old @database.rules)
+  }
 
   name = definition.name
   if @database.find_rule(name.text) is not none {

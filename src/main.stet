@@ -4,9 +4,18 @@ import error
 import io
 import scan
 import system
-import ./engine
+import ./engine { Engine }
 import ./session
+import ./store { Store }
 import ./tokens { Mistake }
+
+// The engine's claims about what it saves can't be bypassed.
+claim never uses Store.save except [
+  Engine.commit,
+  Engine.create_table,
+  Engine.create_rule,
+  Engine.drop_rule,
+]
 
 const exit_rejected: u8 = 1
 const exit_mistake: u8 = 2
