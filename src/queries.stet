@@ -28,7 +28,7 @@ pub data Query {
   amount: Expr,
   inputs: List<Cell>,  // These are the cells of enclosing queries that it reads.
   plan: Plan,
-}
+} where aggregate is :total or amount is :constant(:int(1))
 
 pub type Aggregate = exists | total
 

@@ -1,0 +1,147 @@
+// What a query means, for claims: nested loops over every row, in exact arithmetic. None of this
+// is built, and it calls none of the code that evaluates queries.
+import ./batches { Change, Side }
+import ./queries { Expr, Query }
+import ./values { Operator, Value }
+
+// The database on both sides of a batch. Each table has a Change for every row, even one that's the
+// same on both.
+pub data History { tables: List<List<Change>> }
+
+pub spec fn rows_of(history: History, table: Size) -> [Change] { history.tables.get(table) else [] }
+
+// The row in each slot.
+pub spec data Bindings { slots: SpecMap<Int, Change> }
+
+pub spec fn bound(bindings: Bindings, slot: Size) -> Change {
+  bindings.slots.get(slot) else Change { before: none, after: none }
+}
+
+pub spec fn bind(bindings: Bindings, slot: Size, change: Change) -> Bindings {
+  Bindings { slots: bindings.slots.with_entry(slot, change) }
+}
+
+pub spec fn is_present(change: Change, side: Side) -> Bool {
+  match side {
+    :before => change.before is not none
+    :after => change.after is not none
+  }
+}
+
+pub spec fn values_of(change: Change, side: Side) -> [Value] {
+  row = match side {
+    :before => change.before
+    :after => change.after
+  }
+
+  if row is some(values) { values.value } else { [] }
+}
+
+pub spec type Answer = int(Int) | text(Text) | bool(Bool)
+
+pub spec fn exact(value: Value) -> Answer {
+  match value {
+    :int(number) => :int(number)
+    :text(text) => :text(text)
+    :bool(truth) => :bool(truth)
+  }
+}
+
+// The resolver rules out a missing column and an operand of the wrong kind, so the answers that
+// these three give in those cases don't matter.
+pub spec fn column_of(row: [Value], position: Size) -> Answer {
+  if position < row.size { exact(row[position]) } else { :bool(false) }
+}
+
+pub spec fn holds(answer: Answer) -> Bool { answer is :bool(true) }
+
+spec fn number(answer: Answer) -> Int {
+  if answer is :int(n) { n } else { 0 }
+}
+
+pub spec fn at_most(first: Answer, second: Answer) -> Bool {
+  match (first, second) {
+    (:int(a), :int(b)) => a <= b
+    (:text(a), :text(b)) => a <= b
+    (:bool(a), :bool(b)) => b or not a
+    else => false
+  }
+}
+
+pub spec fn applied(operator: Operator, left: Answer, right: Answer) -> Answer {
+  match operator {
+    :either => :bool(holds(left) or holds(right))
+    :both => :bool(holds(left) and holds(right))
+    :equal => :bool(left == right)
+    :unequal => :bool(left != right)
+    :at_most => :bool(at_most(left, right))
+    :at_least => :bool(at_most(right, left))
+    :less => :bool(not at_most(right, left))
+    :greater => :bool(not at_most(left, right))
+    :plus => :int(number(left) + number(right))
+    :minus => :int(number(left) - number(right))
+  }
+}
+
+pub spec fn answer_of(expr: Expr, history: History, side: Side, bindings: Bindings) -> Answer {
+  decreases (height(expr), 0)
+
+  match expr {
+    :constant(value) => exact(value)
+    :cell(cell) => column_of(values_of(bound(bindings, cell.slot), side), cell.position)
+    :binary(operator, left, right) => applied(
+      operator,
+      answer_of(left, history, side, bindings),
+      answer_of(right, history, side, bindings),
+    )
+    :negation(inner) => :bool(not holds(answer_of(inner, history, side, bindings)))
+    :subquery(query) => {
+      total = total_from(0, query, history, side, bindings)
+      if query.aggregate is :exists { :bool(total > 0) } else { :int(total) }
+    }
+  }
+}
+
+// Adds up the amounts of a query's matches, with the sources before `next` already bound.
+pub spec fn total_from(
+  next: Int,
+  query: Query,
+  history: History,
+  side: Side,
+  bindings: Bindings,
+) -> Int {
+  decreases (1 + height(query.condition) + height(query.amount), max(query.sources.size - next, 0))
+
+  if query.sources.get(next) is some(source) {
+    return rows_of(history, source.table).sum(
+      change => total_from(next + 1, query, history, side, bind(bindings, source.slot, change))
+    )
+  }
+
+  is_match = are_present(query, side, bindings)
+    and holds(answer_of(query.condition, history, side, bindings))
+  if is_match { number(answer_of(query.amount, history, side, bindings)) } else { 0 }
+}
+
+pub spec fn are_present(query: Query, side: Side, bindings: Bindings) -> Bool {
+  every source in query.sources { is_present(bound(bindings, source.slot), side) }
+}
+
+pub spec fn no_bindings() -> Bindings { Bindings { slots: SpecMap<Int, Change>() } }
+
+// How many rows a rule returns when it's run in full.
+pub spec fn violations(rule: Query, history: History, side: Side) -> Int {
+  total_from(0, rule, history, side, no_bindings())
+}
+
+// This shows that a recursion over expressions ends.
+pub spec fn height(expr: Expr) -> Int {
+  claim result >= 0
+
+  match expr {
+    :constant(_) | :cell(_) => 0
+    :binary(_, left, right) => 1 + height(left) + height(right)
+    :negation(inner) => 1 + height(inner)
+    :subquery(query) => 2 + height(query.condition) + height(query.amount)
+  }
+}
