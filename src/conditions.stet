@@ -1,6 +1,13 @@
 // What can be told about a condition from only some of its rows, without reading any table.
-import ./queries { Cell, Expr, always, impossible }
+import ./batches { Change, Side }
+import ./meaning {
+  Answer, Bindings, History, answer_of, applied, bind, bound, column_of, exact, height, holds,
+  query_height, rows_of, total_from, total_over, values_of,
+}
+import ./queries { Cell, Expr, Query, always, impossible }
 import ./values { Value }
+
+part proofs/conditions
 
 // The slots from `first` up to, but not including, `end`.
 pub data Slots { first: Int, end: Int }
@@ -22,6 +29,8 @@ pub fn is_within(expr: Expr, slots: Slots) -> Bool {
 
 // Evaluates an expression that reads no other row than this one.
 pub fn value_on(expr: Expr, row: [Value]) -> Value {
+  claim exact(result) == answer_on(expr, row)
+
   match expr {
     :constant(value) => value
     :cell(cell) => row[cell.position]
@@ -33,6 +42,10 @@ pub fn value_on(expr: Expr, row: [Value]) -> Value {
 
 // Returns a condition within `slots` that holds whenever `condition` has the value `truth`.
 pub fn implied(condition: Expr, truth: Bool, slots: Slots) -> Expr {
+  claim every row: List<Value> {
+    holds(answer_on(result, row)) == allows(condition, truth, slots, row)
+  }
+
   if is_within(condition, no_slots) {
     return if value_on(condition, []).is_true() == truth { always } else { impossible }
   }
@@ -47,9 +60,13 @@ pub fn implied(condition: Expr, truth: Bool, slots: Slots) -> Expr {
       (first, second) = (implied(left, truth, slots), implied(right, truth, slots))
       if (operator == :both) == truth { both(first, second) } else { either(first, second) }
     }
-    :subquery(query) if truth => implied(query.condition, true, slots)
+    :subquery(query) if truth and is_beyond(query, slots) => implied(query.condition, true, slots)
     else => always
   }
+}
+
+fn is_beyond(query: Query, slots: Slots) -> Bool {
+  query.sources.all(source => source.slot >= slots.end)
 }
 
 // Like `implied`, but follows equalities too: `e.section = s.id and s.id > 9` says that

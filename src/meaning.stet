@@ -84,7 +84,7 @@ pub spec fn applied(operator: Operator, left: Answer, right: Answer) -> Answer {
 }
 
 pub spec fn answer_of(expr: Expr, history: History, side: Side, bindings: Bindings) -> Answer {
-  decreases (height(expr), 0)
+  decreases (height(expr), 0, 0)
 
   match expr {
     :constant(value) => exact(value)
@@ -110,17 +110,31 @@ pub spec fn total_from(
   side: Side,
   bindings: Bindings,
 ) -> Int {
-  decreases (1 + height(query.condition) + height(query.amount), max(query.sources.size - next, 0))
+  decreases (query_height(query), 2 * max(query.sources.size - next, 0), 0)
 
   if query.sources.get(next) is some(source) {
-    return rows_of(history, source.table).sum(
-      change => total_from(next + 1, query, history, side, bind(bindings, source.slot, change))
-    )
+    return total_over(rows_of(history, source.table), next, query, history, side, bindings)
   }
 
   is_match = are_present(query, side, bindings)
     and holds(answer_of(query.condition, history, side, bindings))
   if is_match { number(answer_of(query.amount, history, side, bindings)) } else { 0 }
+}
+
+// The same, with the source at `next` bound to each of these rows in turn.
+pub spec fn total_over(
+  rows: [Change],
+  next: Int,
+  query: Query,
+  history: History,
+  side: Side,
+  bindings: Bindings,
+) -> Int {
+  decreases (query_height(query), max(2 * (query.sources.size - next) - 1, 0), rows.size)
+
+  (some(row), some(source)) = (rows.first(), query.sources.get(next)) else return 0
+  total_from(next + 1, query, history, side, bind(bindings, source.slot, row))
+    + total_over(rows[1..], next, query, history, side, bindings)
 }
 
 pub spec fn are_present(query: Query, side: Side, bindings: Bindings) -> Bool {
@@ -145,3 +159,5 @@ pub spec fn height(expr: Expr) -> Int {
     :subquery(query) => 2 + height(query.condition) + height(query.amount)
   }
 }
+
+pub spec fn query_height(query: Query) -> Int { 1 + height(query.condition) + height(query.amount) }
