@@ -26,7 +26,7 @@ pub fn of_rule(rule: Frozen<Query>) -> List<Check> {
 
 fn of_trigger(trigger: Trigger) -> Check {
   var sources = List<Source>(), condition = always
-  for query in reverse trigger.path {
+  for query in trigger.path {
     sources.extend(query.sources)
     condition =
       both(condition, implied(query.condition, true, Slots { first: 0, end: sources.size }))
@@ -67,7 +67,7 @@ pub fn Check.add_suspects(
   edit suspects: Set<Match>,
 ) -> Int {
   prepare(edit tables, @plan)
-  rule = @trigger.path.last() else panic("a path ends with its rule")
+  rule = @trigger.path[0]
   var finder = Search(tables), tried = Set<List<Value>>()
   for row in starts {
     if not tried.put(project(row, @deciding_columns)) { continue }

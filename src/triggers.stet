@@ -6,9 +6,18 @@
 // negative amount disappears or shrinks, and the other way round for a fall. Each table of each
 // query gets a trigger for each of those ways that's possible.
 import ./batches { Change, Side }
-import ./conditions { implied, is_within, no_slots, only_slot, value_on }
+import ./conditions {
+  allows, answer_on, implied, is_within, needs_no_row, needs_one_row, no_slots, only_slot,
+  truth_is_allowed, value_on,
+}
+import ./meaning {
+  Bindings, History, answer_of, are_present, bind, bound, height, holds, is_present, no_bindings,
+  query_height, rows_of, total_from, total_over, values_of, violations,
+}
 import ./queries { Expr, Query, Source, impossible, one, zero }
-import ./trends { Trend }
+import ./trends { Trend, follows, result_follows_an_operand }
+
+part proofs/triggers
 
 // A part of a rule that reads only one row, and the way that an update has to move it to do harm.
 pub data Watch { expr: Expr, trend: Trend }
@@ -22,11 +31,13 @@ pub data Trigger {
   filter: Expr,
   // An update has to move one of these too.
   watches: List<Watch>,
-  // The query that has the source, and then each query around that.
+  // The rule, and each subquery on the way down to the one that has the source.
   path: List<Frozen<Query>>,
 }
 
 pub fn Trigger.fires(self, change: Change) -> Bool {
+  claim result == sets_off(change, self)
+
   row = change.row(@side) else return false
   if not value_on(@filter, row).is_true() { return false }
 
@@ -36,30 +47,69 @@ pub fn Trigger.fires(self, change: Change) -> Bool {
   )
 }
 
-pub fn of_rule(rule: Frozen<Query>) -> List<Trigger> { of_query(rule, :rises) }
-
-fn of_query(query: Frozen<Query>, trend: Trend) -> List<Trigger> {
-  var found = List<Trigger>()
-  for source in query.sources {
-    if trend != :falls { found += of_source(query, source, :rises) }
-    if trend != :rises { found += of_source(query, source, :falls) }
-  }
-
-  found += of_expr(query.condition, condition_trend(query, trend))
-  found += of_expr(query.amount, trend)
-  for edit trigger in found { trigger.path.push(query) }
-  found
+spec fn sets_off(change: Change, trigger: Trigger) -> Bool {
+  is_present(change, trigger.side)
+    and holds(answer_on(trigger.filter, values_of(change, trigger.side)))
+    and not (is_present(change, trigger.side.other()) and moves_none(trigger.watches, change))
 }
 
-fn of_expr(expr: Expr, trend: Trend) -> List<Trigger> {
+spec fn is_quiet(trigger: Trigger, history: History) -> Bool {
+  every change in rows_of(history, trigger.source.table) { not sets_off(change, trigger) }
+}
+
+pub spec fn none_fires(triggers: [Trigger], history: History) -> Bool {
+  every trigger in triggers { is_quiet(trigger, history) }
+}
+
+pub fn of_rule(rule: Frozen<Query>) -> List<Trigger> {
+  // On any database, a batch that fires none of them can't add to the rule's violations.
+  claim every history: History {
+    if none_fires(result, history) {
+      violations(rule, history, :after) <= violations(rule, history, :before)
+    }
+  } by {
+    rule_stays(rule, history)
+  }
+
+  of_query(rule, :rises, [])
+}
+
+// `around` has the queries that enclose this one, outermost first.
+fn of_query(query: Frozen<Query>, trend: Trend, around: [Frozen<Query>]) -> List<Trigger> {
+  claim every history: History {
+    if none_fires(result, history) { is_query_calm(query, trend, history) }
+  }
+
+  path = around + [query]
+  var found = List<Trigger>()
+  for at, source in query.sources {
+    invariant every history: History {
+      if none_fires(found, history) {
+        every done in query.sources[..at] { is_source_calm(query, done, trend, history) }
+      }
+    }
+
+    found += of_source(query, source, trend, path)
+  }
+
+  found
+    + of_expr(query.condition, condition_trend(query, trend), path)
+    + of_expr(query.amount, trend, path)
+}
+
+fn of_expr(expr: Expr, trend: Trend, path: [Frozen<Query>]) -> List<Trigger> {
+  claim every history: History {
+    if none_fires(result, history) { is_calm(expr, trend, history) }
+  }
+
   match expr {
     :constant(_) | :cell(_) => []
     :binary(operator, left, right) => {
       (left_trend, right_trend) = trend.of_operands(operator)
-      of_expr(left, left_trend) + of_expr(right, right_trend)
+      of_expr(left, left_trend, path) + of_expr(right, right_trend, path)
     }
-    :negation(inner) => of_expr(inner, trend.reversed())
-    :subquery(query) => of_query(query, trend)
+    :negation(inner) => of_expr(inner, trend.reversed(), path)
+    :subquery(query) => of_query(query, trend, path)
   }
 }
 
@@ -68,24 +118,64 @@ fn condition_trend(query: Query, trend: Trend) -> Trend {
   if query.amount == one { trend } else { :changes }
 }
 
-// `trend` is `rises` or `falls`.
-fn of_source(query: Query, source: Source, trend: Trend) -> List<Trigger> {
-  sides = [trigger_on(:after, query, source, trend), trigger_on(:before, query, source, trend)]
-  sides.filter(trigger => trigger.filter != impossible)
+fn of_source(query: Query, source: Source, trend: Trend, path: [Frozen<Query>]) -> List<Trigger> {
+  claim every history: History {
+    if none_fires(result, history) { is_source_calm(query, source, trend, history) }
+  }
+
+  if trend == :changes {
+    return of_source(query, source, :rises, path) + of_source(query, source, :falls, path)
+  }
+
+  of_side(:after, query, source, trend, path) + of_side(:before, query, source, trend, path)
 }
 
-fn trigger_on(side: Side, query: Query, source: Source, trend: Trend) -> Trigger {
-  is_positive = (side == :after) == (trend == :rises)
-  has_sign = Expr.binary(if is_positive { :greater } else { :less }, query.amount, zero)
-  filter = implied(:binary(:both, query.condition, has_sign), true, only_slot(source.slot))
-  watches = watches_in(query.condition, if side == :after { :rises } else { :falls }, source.slot)
+// Returns one trigger, or none if no row could fire it. `trend` is `rises` or `falls`.
+fn of_side(
+  side: Side,
+  query: Query,
+  source: Source,
+  trend: Trend,
+  path: [Frozen<Query>],
+) -> List<Trigger> {
+  claim every history: History {
+    if none_fires(result, history) {
+      every change in rows_of(history, source.table) {
+        is_harmless_on(side, query, source.slot, trend, change)
+      }
+    }
+  }
+
+  filter = implied(harmful_match(side, query, trend), true, only_slot(source.slot))
+  if filter == impossible { return [] }
+
+  watches = watches_in(query.condition, toward(side), source.slot)
     + watches_in(query.amount, trend, source.slot)
-  Trigger { source, side, filter, watches, path: [] }
+  [Trigger { source, side, filter, watches, path }]
+}
+
+// The condition for a match that moves the total this way if it's only there on this side.
+fn harmful_match(side: Side, query: Query, trend: Trend) -> Expr {
+  is_positive = (side == :after) == (trend == :rises)
+  :binary(
+    :both,
+    query.condition,
+    :binary(if is_positive { :greater } else { :less }, query.amount, zero),
+  )
+}
+
+// How a condition moves if it's only true on this side.
+fn toward(side: Side) -> Trend {
+  if side == :after { :rises } else { :falls }
 }
 
 // Each watch is as large as it can be, so a score that drops from 90 to 70 doesn't move
 // `score >= 60`.
 fn watches_in(expr: Expr, trend: Trend, slot: Size) -> List<Watch> {
+  claim every change: Change {
+    if moves_none(result, change) { is_steady(expr, trend, slot, change) }
+  }
+
   if is_within(expr, no_slots) { return [] }
   if is_within(expr, only_slot(slot)) { return [Watch { expr, trend }] }
 
