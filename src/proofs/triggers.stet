@@ -157,14 +157,13 @@ proof fn expr_stays(expr: Expr, trend: Trend, history: History, bindings: Bindin
 
   if is_within(expr, no_slots) {
     needs_no_row(expr, history, :before, bindings)
-    needs_no_row(expr, history, :after, bindings)
+    needs_no_row(expr, history, :after, bindings)  // A constant is the same on both sides.
     return
   }
 
   prove every slot: Size {
     if is_within(expr, only_slot(slot)) { not answer_follows(expr, trend, history, bindings) }
   } by {
-    prove is_steady(expr, trend, slot, bound(bindings, slot))
     needs_one_row(expr, slot, history, :before, bindings)
     needs_one_row(expr, slot, history, :after, bindings)
   }
@@ -177,6 +176,8 @@ proof fn expr_stays(expr: Expr, trend: Trend, history: History, bindings: Bindin
     :binary(operator, left, right) => {
       expr_stays(left, trend.of_operands(operator).0, history, bindings)
       expr_stays(right, trend.of_operands(operator).1, history, bindings)
+
+      // Neither operand has moved the wrong way, so nor has the result.
       result_follows_an_operand(
         trend,
         operator,
@@ -253,7 +254,6 @@ proof fn rows_stay(
   )
 
   row = rows.first() else return
-  prove is_settled(query, trend, query.sources[next].slot, row)
   total_stays(next + 1, query, trend, history, bind(bindings, query.sources[next].slot, row))
   rows_stay(rows[1..], next, query, trend, history, bindings)
 }
@@ -290,8 +290,9 @@ proof fn match_stays(
     is_steady(query.condition, toward(side), slot, bound(bindings, slot))
       and is_steady(query.amount, way, slot, bound(bindings, slot))
   } by {
-    prove is_settled(query, trend, slot, bound(bindings, slot))
     truth_is_allowed(harmful, slot, history, side, bindings)
+
+    // An outer row may have been watched both ways, and only one is needed here.
     steady_either_way(query.condition, toward(side), slot, bound(bindings, slot))
     steady_either_way(query.amount, way, slot, bound(bindings, slot))
   }
@@ -302,8 +303,9 @@ proof fn match_stays(
     truth_is_allowed(harmful, source.slot, history, side, bindings)
   }
 
-  calm_either_way(query.condition, toward(side), history)
+  // The same goes for the triggers of the subqueries.
   calm_either_way(query.amount, way, history)
+  calm_either_way(query.condition, toward(side), history)
   expr_stays(query.condition, toward(side), history, bindings)
   expr_stays(query.amount, way, history, bindings)
 }
