@@ -2,8 +2,11 @@
 // rules, the data and the batches are random, and the model shares no code with the engine.
 import random { Rng }
 import system { FakeDisk }
+import ./batches { Change, Changes }
 import ./engine { Engine, Rejection }
 import ./fixtures { parse }
+import ./tables { Row }
+import ./values { Value }
 
 with Fs, Disk, FileInfo, FileControl = FakeDisk.new()
 
@@ -248,4 +251,74 @@ test "a batch or a rule is rejected for exactly the violations that a full run f
   set_time_limit(120s)
   var rng = random.new(seed)
   for round in 0..10 { play(edit rng, "db{round}") }
+}
+
+// Every table with up to two rows whose values are 0 or 1.
+fn small_tables() -> List<List<Record>> {
+  var all: List<List<Record>> = [[]]
+  for key in 0..2 {
+    all = all.flat_map(rows => [copy rows] + List.filled_by(4, n => rows + [[key, n / 2, n % 2]]))
+  }
+
+  all
+}
+
+// Returns the row that's gone and the row that's new, if the tables differ by one edit.
+fn single_edit(before: List<Record>, after: List<Record>) -> (Record?, Record?)? {
+  (gone, added) =
+    (before.filter(row => not after.has(row)), after.filter(row => not before.has(row)))
+  if before == after or gone.size > 1 or added.size > 1 { return none }
+  (copy gone.first(), copy added.first())
+}
+
+// Tries every edit in every small state that passes the rule, and says which ever break it.
+fn harmful_edits(rule: Assertion, table: Int) -> Map<(Record?, Record?), Bool> {
+  var found = Map<(Record?, Record?), Bool>()
+  choices = small_tables()
+  for other in choices {
+    passes = choices.map(
+      rows => rule.violations(if table == 0 { [rows, other] } else { [other, rows] }).is_empty()
+    )
+    for from, before in choices {
+      for to, after in choices {
+        edit is_harmful = found.get_or_insert(single_edit(before, after) else continue, false)
+        if passes[from] and not passes[to] { is_harmful = true }
+      }
+    }
+  }
+
+  found
+}
+
+fn and_also(first: Formula, second: Formula) -> Formula { :operation("and", first, second) }
+
+// A foreign key, a prerequisite, an exclusion and a capacity.
+fn typical_rules() -> List<Assertion> {
+  refers = Formula.operation("=", :column(1, 0), :column(0, 1))
+  passed = and_also(refers, :operation(">=", :column(1, 1), :number(1)))
+  members = Formula.count([1], :operation("=", :column(1, 1), :column(0, 0)))
+  [
+    Assertion { tables: [0], condition: :negated(:exists([1], refers)) },
+    Assertion { tables: [0], condition: :negated(:exists([1], passed)) },
+    Assertion { tables: [0, 1], condition: passed },
+    Assertion { tables: [0], condition: :operation(">", members, :column(0, 1)) },
+  ]
+}
+
+fn as_row(record: Record?) -> Row? { Frozen.of((try record).map(n => Value.int(n))) }
+
+test "a typical rule's checks are triggered only by edits that can break it" {
+  rule = typical_rules()[each(0..4)]
+  var opened = engine_with([[], []], "db")
+  expect opened.run("create rule r as select * {clauses(rule.tables, rule.condition, 0)};")
+    .is_empty()
+  checks = opened.database.rules[0].checks
+  for table in 0..2 {
+    for (before, after), is_harmful in harmful_edits(rule, table) {
+      changes: Changes =
+        Map.of_pairs([(table, [Change { before: as_row(before), after: as_row(after) }])])
+      is_triggered = checks.any(check => not check.starts(changes).is_empty())
+      expect (table, before, after, is_triggered) == (table, before, after, is_harmful)
+    }
+  }
 }
