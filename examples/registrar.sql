@@ -19,11 +19,12 @@ create rule room_size as
   select * from sections s join rooms r on r.name = s.room
   where (select count(*) from enrollments e where e.section = s.id and not e.waiting) > r.capacity;
 
--- Nobody takes more than 12 credits.
+-- Nobody takes more than 12 credits. `s.credits > 0` tells the engine that dropping a section can't
+-- raise the sum.
 create rule credit_limit as
   select * from enrollments e
   where (select sum(s.credits) from enrollments taken join sections s on s.id = taken.section
-         where taken.student = e.student) > 12;
+         where taken.student = e.student and s.credits > 0) > 12;
 
 begin;
 insert into rooms values ('Attic', 2), ('Hall', 200);

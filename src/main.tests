@@ -157,6 +157,7 @@ test "a change that can't break a rule triggers no check" with scenarios {
       "update sections set credits = 3;",
       "update enrollments set waiting = true;",
       "delete from prerequisites;",
+      "delete from enrollments where student = 'Ann';",
       "begin; insert into enrollments values ('Ed', 2, false); delete from enrollments where student = 'Ed'; commit;",
     ] {
       expect traced(script)

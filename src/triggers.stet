@@ -113,9 +113,24 @@ fn of_expr(expr: Expr, trend: Trend, path: [Frozen<Query>]) -> List<Trigger> {
   }
 }
 
-// A count follows its condition. A sum's amounts may be negative, so it can go either way.
+// A total follows its condition, unless a negative amount could take it the other way.
 fn condition_trend(query: Query, trend: Trend) -> Trend {
-  if query.amount == one { trend } else { :changes }
+  if may_subtract(query) { :changes } else { trend }
+}
+
+fn may_subtract(query: Query) -> Bool {
+  query.amount != one and not rules_out_negative(query.condition, query.amount)
+}
+
+// Looks for a test such as `amount > 0` among those that `and` joins.
+fn rules_out_negative(condition: Expr, amount: Expr) -> Bool {
+  match condition {
+    :binary(:both, left, right) =>
+      rules_out_negative(left, amount) or rules_out_negative(right, amount)
+    :binary(:greater | :at_least, :cell(cell), :constant(:int(floor))) =>
+      floor >= 0 and amount == :cell(cell)
+    else => false
+  }
 }
 
 fn of_source(query: Query, source: Source, trend: Trend, path: [Frozen<Query>]) -> List<Trigger> {
@@ -157,6 +172,8 @@ fn of_side(
 // The condition for a match that moves the total this way if it's only there on this side.
 fn harmful_match(side: Side, query: Query, trend: Trend) -> Expr {
   is_positive = (side == :after) == (trend == :rises)
+  if not is_positive and not may_subtract(query) { return impossible }
+
   :binary(
     :both,
     query.condition,

@@ -69,6 +69,12 @@ test raises_sum {
   "1, -5", "1, -4" => true
 }
 
+test "a sum that the rule keeps from going negative acts like a count" {
+  (sign, can_break) = each(("true", true), ("s.id > -2", true), ("s.id >= 0", false))
+  rule = "select * where 9 < (select sum(s.id) from sections s, enrollments where {sign})"
+  expect fires(rule, "enrollments", "'ann', 1, false", "") == can_break
+}
+
 test "two negations cancel out" {
   every_section_is_taken = """
     select * from rooms r where not exists (

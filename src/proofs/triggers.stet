@@ -210,6 +210,24 @@ spec fn stays(trend: Trend, before: Int, after: Int) -> Bool {
   (trend == :falls or after <= before) and (trend == :rises or after >= before)
 }
 
+proof fn amount_is_not_negative(
+  condition: Expr,
+  amount: Expr,
+  history: History,
+  side: Side,
+  bindings: Bindings,
+) {
+  claim if rules_out_negative(condition, amount)
+      and holds(answer_of(condition, history, side, bindings)) {
+    if answer_of(amount, history, side, bindings) is :int(number) { number >= 0 }
+  }
+
+  if condition is :binary(:both, left, right) {
+    amount_is_not_negative(left, amount, history, side, bindings)
+    amount_is_not_negative(right, amount, history, side, bindings)
+  }
+}
+
 proof fn total_stays(next: Int, query: Query, trend: Trend, history: History, bindings: Bindings) {
   require is_query_calm(query, trend, history), are_settled(next, query, trend, bindings), next >= 0
   decreases (query_height(query), 2 * max(query.sources.size - next, 0), 1)
@@ -224,6 +242,8 @@ proof fn total_stays(next: Int, query: Query, trend: Trend, history: History, bi
     return
   }
 
+  amount_is_not_negative(query.condition, query.amount, history, :before, bindings)
+  amount_is_not_negative(query.condition, query.amount, history, :after, bindings)
   if trend != :falls {
     match_stays(:after, :rises, query, trend, history, bindings)
     match_stays(:before, :rises, query, trend, history, bindings)
