@@ -242,8 +242,9 @@ proof fn total_stays(next: Int, query: Query, trend: Trend, history: History, bi
     return
   }
 
-  amount_is_not_negative(query.condition, query.amount, history, :before, bindings)
+  // Where `harmful_match` is impossible, no match on either side has a negative amount.
   amount_is_not_negative(query.condition, query.amount, history, :after, bindings)
+  amount_is_not_negative(query.condition, query.amount, history, :before, bindings)
   if trend != :falls {
     match_stays(:after, :rises, query, trend, history, bindings)
     match_stays(:before, :rises, query, trend, history, bindings)
