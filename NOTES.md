@@ -4,7 +4,8 @@
 - **How far does "can't break a rule" go?** No program can decide that for every query. The engine
   judges a changed row by the rule's text and by that row's old and new values, and never by other
   rows or other rules. So a new room does trigger the check on room sizes, even if another rule says
-  that no section can be waiting for that room.
+  that no section can be waiting for that room. It follows equalities, but does no other algebra, so
+  it doesn't see that `a.x < b.x and b.x < 5` limits `a.x`. A needless check only costs time.
 - **Is a primary key a rule?** Here it isn't. A statement that leaves two rows with one key is an
   error at once, even if a later statement of its batch would have removed one of them.
 
@@ -15,3 +16,16 @@
 4. A rejected batch changes nothing, and is answered with the records that show the violation.
 5. A batch that was reported as committed survives a crash, and no crash leaves half of a batch.
 6. A check starts from the changed rows and follows indexes, so unrelated rows don't add to its work.
+
+## Other rules
+- A batch is judged and reported by its net changes. A delete and an insert of one key are an update.
+- An update works out every new value before it changes a row, so rows can trade keys.
+- Arithmetic and sums are exact, and a sum of no rows is 0. Storing a result that doesn't fit in 64
+  bits is a mistake.
+- Texts compare by their bytes, and false is below true.
+- Results and violations are sorted by the records that they come from, column by column.
+- A rejection names every rule that's broken, and shows whole records, whatever the rule selects.
+- An expression can be 1,000 levels deep. Each operator in a chain is a level.
+- Runs on one database take turns, and a run reads its whole script before it waits for its turn.
+- A damaged log is refused. Damage in its last record can't be told from a write that a crash cut
+  short, so that record is dropped, with a message on standard error.
