@@ -21,8 +21,20 @@ pub fn Database.entry_for(self, changes: Changes) -> Entry {
   }))
 }
 
+// A rule with this name is gone, and the others are as they were, in the same order.
+pub spec fn drops_only(name: Str, before: [Rule], after: [Rule]) -> Bool {
+  any at, rule in before { rule.name == name and identical(after, before.without(at)) }
+}
+
 // Returns false if the entry couldn't have been saved from this state.
 pub fn Database.replay(edit self, entry: Entry) -> Bool {
+  claim if entry is :drop_rule(name) {
+    result == (old @rules).any(rule => rule.name == name)
+      and (not result or drops_only(name, old @rules, @rules))
+  } else {
+    (old @rules).is_prefix_of(@rules)
+  }
+
   match entry {
     :create_table(schema) => {
       @tables.push(Table(schema))

@@ -1,6 +1,6 @@
 // An open database. Nothing is saved except through here.
 import ./batches { Batch, Changes, move_to }
-import ./database { Database }
+import ./database { Database, drops_only }
 import ./inspection { Work, inspect }
 import ./resolver { schema_of }
 import ./rules { Breach, Rule }
@@ -8,7 +8,7 @@ import ./statements
 import ./store { Store }
 import ./syntax { RuleDefinition, Select, TableDefinition, Write }
 import ./tables { Table }
-import ./tokens { Name }
+import ./tokens { Mistake, Name }
 import ./values { Value }
 
 // After a failure to save, memory may be ahead of the disk, so the engine has to be dropped.
@@ -119,6 +119,14 @@ pub fn Engine.create_rule(edit self, definition: RuleDefinition, shown: Size) {
 }
 
 pub fn Engine.drop_rule(edit self, name: Name) {
+  claim before Store.save(_, entry) { entry is :drop_rule(saved) and saved == name.text }
+  claim (fails Mistake) == (old @database.rules).all(rule => rule.name != name.text)
+  claim if succeeds {
+    Store.save returned _ and drops_only(name.text, old @database.rules, @database.rules)
+  } else {
+    identical(@database.rules, old @database.rules)
+  }
+
   position = @position_of_rule(name)
   @store.save(:drop_rule(name.text))
   _ = @database.rules.remove(position)

@@ -145,6 +145,26 @@ test "a rule is in force from when the records pass it until it's dropped" with 
   })
 }
 
+test "dropping a rule leaves the others in force, in that run and the next" with scenarios {
+  dropped = each(0..5)
+  with_rooms(() => {
+    var probes = "", answers = ""
+    for n in 0..5 {
+      expect run("create rule not_{n} as select * from rooms where capacity = {n};").exit_code == 0
+      probes += "update rooms set capacity = {n} where id = 1; update rooms set capacity = 10 where id = 1;"
+      answers += if n == dropped {
+        "committed: 1 updated\ncommitted: 1 updated\n"
+      } else {
+        "rejected: not_{n} has 1 violation\n  - rooms (id = 1, capacity = {n})\ncommitted: no changes\n"
+      }
+    }
+
+    expect run_command("db --keep-going", input: "drop rule not_{dropped}; {probes}").stdout
+      == "dropped rule not_{dropped}\n{answers}"
+    expect run_command("db --keep-going", input: probes).stdout == answers
+  })
+}
+
 fn traced(script: Str) -> Text { run_command("db --trace", input: script).stdout }
 
 test "a change that can't break a rule triggers no check" with scenarios {
