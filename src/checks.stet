@@ -10,7 +10,7 @@ import ./planner
 import ./queries { Plan, Query, Source, always, impossible }
 import ./search { Match, Search, prepare }
 import ./tables { Row, Table, project }
-import ./triggers { Trigger }
+import ./triggers { Trigger, sets_off }
 import ./values { Value }
 
 pub type Check {
@@ -49,8 +49,20 @@ fn of_trigger(trigger: Trigger) -> Check {
   Check { trigger: narrowed, plan: planner.plan(sources, condition), deciding_columns }
 }
 
+// No change fires any of these checks.
+pub spec fn is_skipped(checks: [Check], changes: Changes) -> Bool {
+  every check in checks { not check.is_fired(changes) }
+}
+
+pub spec fn Check.is_fired(self, changes: Changes) -> Bool {
+  changes.get(@trigger.source.table) is some(of_table)
+    and any change in of_table { sets_off(change, @trigger) }
+}
+
 // Returns the changed rows that fire the check's trigger, as they are on its side of the batch.
 pub fn Check.starts(self, changes: Changes) -> List<Row> {
+  claim result.is_empty() == not @is_fired(changes)
+
   of_table = changes.get(@trigger.source.table) else return []
   of_table.filter_map(change => if @trigger.fires(change) {
     change.row(@trigger.side)

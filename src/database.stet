@@ -1,9 +1,9 @@
 // All that a database holds, and how that's written as log entries and rebuilt from them.
-import ./batches { Changes }
+import ./batches { Change, Changes }
 import ./parser
 import ./rules { Rule }
 import ./store { Entry, TableEdit }
-import ./tables { Table }
+import ./tables { Table, project }
 import ./tokens { Mistake, Tokens }
 
 // A checkpoint is written in pieces, so that it needs little memory.
@@ -13,7 +13,25 @@ pub data Database { tables: List<Table> = [], rules: List<Rule> = [] }
 
 pub fn Database.find_rule(self, name: Str) -> Int? { @rules.find_where(rule => rule.name == name) }
 
+// The entry takes out the old row of each change and puts in its new one, and does nothing else.
+pub spec fn records(entry: Entry, changes: Changes, tables: [Table]) -> Bool {
+  entry is :rows(edits)
+    and edits.size == changes.size
+    and every at, changed in changes.entry_list() {
+      edits[at].table == changed.key and is_edit_for(edits[at], changed.value, tables)
+    }
+}
+
+spec fn is_edit_for(saved: TableEdit, changes: [Change], tables: [Table]) -> Bool {
+  saved.added == changes.filter_map(change => change.after)
+    and if tables.get(saved.table) is some(table) {
+      saved.removed_keys == changes.filter_map(change => table.key_of(try change.before))
+    }
+}
+
 pub fn Database.entry_for(self, changes: Changes) -> Entry {
+  claim records(result, changes, @tables)
+
   :rows(changes.map((table, of_table) => TableEdit {
     table,
     removed_keys: of_table.filter_map(change => @tables[table].key_of(try change.before)),

@@ -1,7 +1,7 @@
 // An open database. Nothing is saved except through here.
 import ./batches { Batch, Changes, move_to }
-import ./database { Database, drops_only }
-import ./inspection { Work, inspect }
+import ./database { Database, drops_only, records }
+import ./inspection { Verdict, Work, inspect }
 import ./resolver { schema_of }
 import ./rules { Breach, Rule }
 import ./statements
@@ -49,12 +49,25 @@ pub fn Engine.rollback(edit self) {
 
 // Saves the current batch, or fails with a Rejection that has up to `shown` matches of each query.
 pub fn Engine.commit(edit self, shown: Size) -> Changes {
-  claim before Store.save(_, _) {
-    last inspect returned verdicts and every verdict in verdicts { verdict.violations.is_empty() }
+  spec was = old @database
+  spec net = (old @batch).changes(was.tables)
+
+  // The whole batch is inspected against every rule, and that same batch is what's saved.
+  claim before inspect(rules, tables, changes) {
+    identical(rules, was.rules) and identical(tables, was.tables) and identical(changes, net)
   }
 
-  claim if succeeds { result.is_empty() or Store.save returned _ }
+  claim before Store.save(_, entry) {
+    last inspect returned verdicts and all_pass(verdicts) and records(entry, net, was.tables)
+  }
+
+  claim last inspect returned verdicts and (fails Rejection) == not all_pass(verdicts)
+  claim if succeeds {
+    identical(result, net) and (net.is_empty() or Store.save returned _)
+  }
+
   claim if fails Rejection { Store.save never called }
+  claim identical(@database.rules, was.rules)
 
   // A batch is one entry, so that a crash can't keep half of it.
   claim Store.save.calls.size <= 1
@@ -65,6 +78,8 @@ pub fn Engine.commit(edit self, shown: Size) -> Changes {
 
   var breaches = List<Breach>()
   for at, verdict in verdicts {
+    invariant breaches.is_empty() == all_pass(verdicts[..at])
+
     if verdict.violations.is_empty() { continue }
     breaches.push(@database.rules[at].breach(@database.tables, verdict.violations, shown))
   }
@@ -78,11 +93,18 @@ pub fn Engine.commit(edit self, shown: Size) -> Changes {
   changes
 }
 
+spec fn all_pass(verdicts: [Verdict]) -> Bool {
+  every verdict in verdicts { verdict.violations.is_empty() }
+}
+
 fn Engine.end_batch(edit self) -> Changes {
   replace(edit @batch, Batch()).changes(@database.tables)
 }
 
 pub fn Engine.create_table(edit self, definition: TableDefinition) {
+  claim before Store.save(_, entry) { entry is :create_table(_) }
+  claim identical(@database.rules, old @database.rules)
+
   name = definition.name
   if @database.tables.any(table => table.schema.name == name.text) {
     fail name.mistake("there's already a table {name.text}")
@@ -96,9 +118,29 @@ pub fn Engine.create_table(edit self, definition: TableDefinition) {
 // Fails with a Rejection if the records that are already there break the rule.
 pub fn Engine.create_rule(edit self, definition: RuleDefinition, shown: Size) {
   require @batch.is_empty()
-  claim before Store.save(_, _) { last Rule.all_violations returned found and found.is_empty() }
+
+  // The rule that's run on the records is the one that's saved, and the one that takes effect.
+  claim before Rule.all_violations(rule, tables) {
+    identical(tables, old @database.tables) and identical(rule, rules.compile(tables, definition))
+  }
+
+  claim before Store.save(_, entry) {
+    last Rule.all_violations returned found
+      and found.is_empty()
+      and entry is :create_rule(text)
+      and text == definition.text
+  }
+
+  claim if fails Rejection(_) {
+    last Rule.all_violations returned found and not found.is_empty()
+  }
+
   claim if succeeds {
     Store.save returned _
+      and identical(
+        @database.rules,
+        old @database.rules + [rules.compile(old @database.tables, definition)],
+      )
   } else {
     identical(@database.rules, old @database.rules)
   }

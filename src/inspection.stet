@@ -1,5 +1,6 @@
 // Finds the violations that a batch has caused, by running only the checks that it triggers.
 import ./batches { Changes, Side, move_to }
+import ./checks { is_skipped }
 import ./queries { Query }
 import ./rules { Rule }
 import ./search { Match, Search, prepare_expr, sort_matches }
@@ -22,8 +23,16 @@ type Inquiry {
 // Returns a verdict for each rule, given that none had a violation before the batch. The tables
 // have to be in the state after it, and are left so.
 pub fn inspect(rules: [Rule], edit tables: List<Table>, changes: Changes) -> List<Verdict> {
+  claim result.size == rules.size
+  claim every at, rule in rules {
+    result[at].work.rule == rule.name
+      and (result[at].work.firings == 0) == is_skipped(rule.checks, changes)
+  }
+
   var inquiries = List<Inquiry>()
-  for rule in rules {
+  for at, rule in rules {
+    invariant are_about(inquiries, rules[..at], changes)
+
     inquiries.push(Inquiry { rule, starts: rule.checks.map(check => check.starts(changes)) })
   }
 
@@ -31,6 +40,8 @@ pub fn inspect(rules: [Rule], edit tables: List<Table>, changes: Changes) -> Lis
   if inquiries.any(inquiry => inquiry.needs(:before)) {
     move_to(:before, edit tables, changes)
     for edit inquiry in inquiries {
+      invariant are_about(inquiries, rules, changes)
+
       inquiry.run_checks(:before, edit tables)
       inquiry.suspects = carried_over(inquiry.suspects, inquiry.rule.query, changes)
     }
@@ -38,8 +49,24 @@ pub fn inspect(rules: [Rule], edit tables: List<Table>, changes: Changes) -> Lis
     move_to(:after, edit tables, changes)
   }
 
-  for edit inquiry in inquiries { inquiry.run_checks(:after, edit tables) }
+  for edit inquiry in inquiries {
+    invariant are_about(inquiries, rules, changes)
+
+    inquiry.run_checks(:after, edit tables)
+  }
+
   inquiries.map(inquiry => inquiry.verdict(edit tables))
+}
+
+spec fn are_about(inquiries: [Inquiry], rules: [Rule], changes: Changes) -> Bool {
+  inquiries.size == rules.size and every at, inquiry in inquiries {
+    inquiry.rule.name == rules[at].name
+      and inquiry.has_no_start() == is_skipped(rules[at].checks, changes)
+  }
+}
+
+spec fn Inquiry.has_no_start(self) -> Bool {
+  every rows in @starts { rows.is_empty() }
 }
 
 fn Inquiry.needs(self, side: Side) -> Bool {
@@ -73,6 +100,8 @@ fn carried_over(suspects: Set<Match>, rule: Query, changes: Changes) -> Set<Matc
 
 // A suspect is a violation if the rule's whole condition holds of it.
 fn Inquiry.verdict(self, edit tables: List<Table>) -> Verdict {
+  claim result.work.rule == @rule.name and (result.work.firings == 0) == @has_no_start()
+
   query = @rule.query
   if not @suspects.is_empty() { prepare_expr(edit tables, query.condition) }
 

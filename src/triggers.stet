@@ -47,7 +47,7 @@ pub fn Trigger.fires(self, change: Change) -> Bool {
   )
 }
 
-spec fn sets_off(change: Change, trigger: Trigger) -> Bool {
+pub spec fn sets_off(change: Change, trigger: Trigger) -> Bool {
   is_present(change, trigger.side)
     and holds(answer_on(trigger.filter, values_of(change, trigger.side)))
     and not (is_present(change, trigger.side.other()) and moves_none(trigger.watches, change))
