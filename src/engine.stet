@@ -23,9 +23,9 @@ pub unique type Engine {
 pub data Rejection { breaches: List<Breach> }
 
 // Creates an empty database if the folder has none.
-pub fn open(folder: Path) -> Engine {
+pub fn open(folder: Path, checkpoint_bytes: Size = store.usual_checkpoint_bytes) -> Engine {
   var contents = Database {}
-  files = store.open(folder, entry => contents.replay(entry))
+  files = store.open(folder, checkpoint_bytes, entry => contents.replay(entry))
   Engine { database: contents, batch: Batch(), store: files }
 }
 

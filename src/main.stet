@@ -38,7 +38,9 @@ fn stop(exit_code: u8, message: Str) -> u8 {
   io.report(exit_code, "rules: {system.unquoted_line(message)}")
 }
 
-fn main() -> u8 {
+fn main() -> u8 { main_with(store.usual_checkpoint_bytes) }
+
+fn main_with(checkpoint_bytes: Size) -> u8 {
   options = cli.read<Options>("rules") catch e { return cli.report(e) }
 
   // The script is read before the database is locked, so that a slow pipe holds nobody up.
@@ -48,7 +50,7 @@ fn main() -> u8 {
 
   script = input.utf8() else return stop(exit_mistake, "the script isn't UTF-8")
 
-  opened = engine.open(options.database.path()) catch e {
+  opened = engine.open(options.database.path(), checkpoint_bytes) catch e {
     return stop(exit_storage, "can't open the database: {e}")
   }
 

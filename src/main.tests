@@ -1,6 +1,7 @@
 // These tests run the real main on a simulated machine.
 import server/scenarios {
-  CommandResult, check_all_or_nothing, check_concurrent, read_file_bytes, run_command, write_file,
+  CommandResult, check_all_or_nothing, check_concurrent, power_loss, read_file_bytes, run_command,
+  write_file,
 }
 
 // The log says when it starts afresh, which shows up a mistyped folder.
@@ -280,6 +281,83 @@ test "two runs at once act as if one came after the other" with scenarios {
       first_input: Action.take_seat.script,
       second_input: other.script,
     )
+  })
+}
+
+// A checkpoint is then due whenever the log has doubled.
+fn main_with_early_checkpoints() -> u8 { main_with(checkpoint_bytes: 1) }
+
+fn log_has(text: Str) -> Bool {
+  ["db/log.0", "db/log.1"].any(file => read_file_bytes(file) is some(log) and log.contains(text))
+}
+
+// A batch that's longer than the rest of the database, so that a checkpoint follows it.
+fn long_batch(round: Int) -> Text { "update notes set body = '{"x".repeat(4000 << round)}';" }
+
+// Leaves a text in the log that only a checkpoint removes.
+fn leave_stale_note() {
+  expect run("update notes set body = 'stale'; update notes set body = '';").exit_code == 0
+  expect log_has("stale")
+}
+
+// Runs a scene on the registrar's database, after this many rounds that each made a checkpoint.
+// The log's two files take turns, so 0 and 1 try both.
+fn with_checkpoints(rounds: Int, scene: fn()) {
+  state = """
+    show schema; select * from rooms; select * from sections; select * from prerequisites;
+    select * from grades; select * from enrollments; select * from notes;
+    """
+  scenarios.run(
+    main_with_early_checkpoints,
+    autostart: false,
+    files: [("state.sql", state)],
+    () => {
+      expect run_command("db", input: registrar).exit_code == 0
+      expect run(
+        "drop rule prerequisite; create table notes (body text); insert into notes values ('');"
+      ).exit_code == 0
+      for round in 0..rounds { expect run(long_batch(round)).exit_code == 0 }
+      leave_stale_note()
+      scene()
+    },
+  )
+}
+
+test "a checkpoint keeps every table, row and rule, and nothing that's gone" with scenarios {
+  round = each(0, 1)
+  with_checkpoints(round, () => {
+    before = run_command("db state.sql")
+    expect run("{long_batch(round)} update notes set body = '';").exit_code == 0
+    expect not log_has("stale")
+    expect run_command("db state.sql") == before
+  })
+}
+
+test "a fault during a checkpoint leaves the old state or the new one" with scenarios {
+  set_time_limit(120s)
+  round = each(0, 1)
+  with_checkpoints(round, () => check_all_or_nothing("db", input: long_batch(round), reads: [
+    "db state.sql",
+  ]))
+}
+
+test "whatever fails around a checkpoint, no batch that was reported as committed is lost"
+    with scenarios {
+  set_time_limit(120s)
+  round = each(0, 1)
+  with_checkpoints(round, () => {
+    // The Hall gains a seat with each of three batches, and the second makes a checkpoint.
+    add_seat = "update rooms set capacity = capacity + 1 where name = 'Hall';"
+    outcome =
+      simulate(() => run("{add_seat} begin; {add_seat} {long_batch(round)} commit; {add_seat}"))
+    power_loss()
+
+    // A batch may have been saved just before a fault stopped it from being reported.
+    reported = outcome.stdout.count("committed: ")
+    saved = run("select capacity - 200 from rooms where name = 'Hall';").stdout
+    expect saved == "({reported})\n" or (outcome.exit_code != 0 and saved == "({reported + 1})\n")
+    expect outcome.exit_code != 0 or reported == 3
+    expect run("update rooms set capacity = 1;").stdout.starts_with("rejected: room_size")
   })
 }
 

@@ -16,17 +16,21 @@ pub data TableEdit { table: Size, removed_keys: List<List<Value>>, added: List<R
 
 Entry is Bytes { is_saved = true }
 
+// The log has to grow by this much before a checkpoint is due. Tests pass less, to reach one.
+pub const usual_checkpoint_bytes = 4 * 1024 * 1024
+
 pub unique type Store { log: wal.BlockingLog, turn: io.Lock }
 
 // Waits for other runs to finish with the folder, and passes `replay` each entry in order. That
 // returns false for one that makes no sense, and then the log counts as damaged.
-pub fn open(folder: Path, replay: fn(Entry) -> Bool) -> Store {
+pub fn open(folder: Path, checkpoint_bytes: Size, replay: fn(Entry) -> Bool) -> Store {
   io.make_folders(folder)
   turn = io.lock("{folder}/lock")
-  log = wal.open_blocking(folder, "log", record => {
+  var log = wal.open_blocking(folder, "log", record => {
     bytes.try_decode<Entry>(record) is some(entry) and replay(entry)
   })
 
+  log.set_checkpoint_size(checkpoint_bytes)
   Store { log, turn }
 }
 
