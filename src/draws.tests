@@ -1,0 +1,175 @@
+// Draws random tables, records, rules and writes for the plain model.
+import random { Rng }
+import ./plain { Assertion, Formula, Kind, Record, Shape, State, numbers_by_id }
+
+pub type Draws { rng: Rng, pub readonly shapes: List<Shape> }
+
+// A third of the databases have only numbers, which gives sums and joins the most to work on.
+pub fn Draws.new(seed: Int) -> Draws {
+  var rng = random.new(seed)
+  has_only_numbers = rng.below(3) == 0
+  shapes =
+    List.filled_by(3, _ => if has_only_numbers { numbers_by_id } else { draw_shape(edit rng) })
+  Draws { rng, shapes }
+}
+
+const kinds: List<Kind> = [:int, :int, :text, :bool]
+const keys: List<List<Int>> = [[0], [1], [0, 1], [2, 0], []]
+const comparisons: List<Text> = ["=", "<>", "<", "<=", ">", ">="]
+
+fn draw_shape(edit rng: Rng) -> Shape {
+  Shape {
+    kinds: [kinds[rng.below(4)], kinds[rng.below(4)], kinds[rng.below(4)]],
+    key: keys[rng.below(keys.size)],
+  }
+}
+
+pub fn Draws.below(edit self, limit: Int) -> Int { @rng.below(limit) }
+
+fn Draws.value(edit self, kind: Kind) -> Int {
+  if kind == :bool { @below(2) } else { @below(4) - 1 }
+}
+
+fn Draws.record(edit self, shape: Shape) -> Record {
+  [@value(shape.kinds[0]), @value(shape.kinds[1]), @value(shape.kinds[2])]
+}
+
+// The model's time grows as a power of this.
+const most_records = 4
+
+pub fn Draws.state(edit self) -> State {
+  List.filled_by(3, table => {
+    shape = @shapes[table]
+    var records = List<Record>()
+    for _ in 0..most_records {
+      more = records + [@record(shape)]
+      if @below(8) > 0 and not shape.has_duplicate(more) { records = more }
+    }
+
+    records
+  })
+}
+
+pub fn Draws.rule(edit self) -> Assertion { @query([], 1 + @below(3)) }
+
+// `around` has the tables of the enclosing queries. Most tables are joined by an equality, as in a
+// real rule.
+fn Draws.query(edit self, around: List<Int>, depth: Int) -> Assertion {
+  size = match @below(12) {
+    0 => 0
+    1..=2 if around.size <= 2 => 3
+    else => 1 + @below(2)
+  }
+
+  tables = List.filled_by(size, _ => @below(3))
+  scope = around + tables
+  var condition = @condition(scope, depth)
+  for row in max(around.size, 1)..scope.size {
+    if @below(5) == 0 { continue }
+    column = @below(3)
+    earlier = @column(scope[..row], @shapes[scope[row]].kinds[column])
+    condition = :operation("and", :operation("=", :column(row, column), earlier), condition)
+  }
+
+  Assertion { tables, condition }
+}
+
+// Gives a literal if no column has this kind.
+fn Draws.column(edit self, scope: [Int], kind: Kind) -> Formula {
+  var columns = List<Formula>()
+  for row, table in scope {
+    for column in 0..3 {
+      if @shapes[table].kinds[column] == kind { columns.push(:column(row, column)) }
+    }
+  }
+
+  if columns.is_empty() { :literal(kind, @value(kind)) } else { columns[@below(columns.size)] }
+}
+
+fn Draws.leaf(edit self, scope: [Int], kind: Kind) -> Formula {
+  if @below(3) == 0 { :literal(kind, @value(kind)) } else { @column(scope, kind) }
+}
+
+fn Draws.compared_kind(edit self) -> Kind {
+  (table, column) = (@below(3), @below(3))
+  match @below(8) {
+    0 => :bool
+    1..=2 => :int
+    else => @shapes[table].kinds[column]
+  }
+}
+
+fn Draws.operand(edit self, scope: List<Int>, kind: Kind, depth: Int) -> Formula {
+  match kind {
+    :int => @number(scope, depth)
+    :bool if depth > 0 => @condition(scope, depth - 1)
+    :bool | :text => @leaf(scope, kind)
+  }
+}
+
+fn Draws.condition(edit self, scope: List<Int>, depth: Int) -> Formula {
+  if @below(16) == 0 { return @column(scope, :bool) }
+
+  match if depth == 0 { 0 } else { @below(8) } {
+    0..=2 => {
+      kind = @compared_kind()
+      :operation(
+        comparisons[@below(6)],
+        @operand(scope, kind, depth),
+        @operand(scope, kind, depth / 2),
+      )
+    }
+    3..=4 => :operation(
+      if @below(2) == 0 { "and" } else { "or" },
+      @condition(scope, depth - 1),
+      @condition(scope, depth - 1),
+    )
+    5 => :negated(@condition(scope, depth - 1))
+    else => {
+      query = @query(scope, depth - 1)
+      found = Formula.exists(query.tables, query.condition)
+      if @below(3) == 0 { found } else { :negated(found) }
+    }
+  }
+}
+
+fn Draws.number(edit self, scope: List<Int>, depth: Int) -> Formula {
+  match @below(if depth == 0 { 3 } else { 7 }) {
+    0..=2 => @leaf(scope, :int)
+    3 => :operation(
+      if @below(2) == 0 { "+" } else { "-" },
+      @number(scope, depth - 1),
+      @number(scope, depth - 1),
+    )
+    else => {
+      query = @query(scope, depth - 1)
+      if @below(2) == 0 { return :count(query.tables, query.condition) }
+      :sum(query.tables, query.condition, @number(scope + query.tables, depth - 1))
+    }
+  }
+}
+
+// Makes one edit to the state, and returns a statement that does the same.
+pub fn Draws.edit_of_one(edit self, edit state: State) -> Text {
+  table = @below(3)
+  shape = @shapes[table]
+  edit records = state[table]
+  record = @record(shape)
+  if records.size < most_records and not shape.has_duplicate(records + [record]) {
+    records.push(record)
+    return "insert into t{table} values {shape.tuple(record)};"
+  }
+
+  target = records.remove(@below(records.size))
+  by_key =
+    shape.key_columns().map(at => "c{at} = {shape.kinds[at].literal(target[at])}").join(" and ")
+  column = @below(3)
+  var updated = target
+  updated[column] = record[column]
+  if @below(4) == 0 or shape.has_duplicate(records + [updated]) {
+    return "delete from t{table} where {by_key};"
+  }
+
+  records.push(updated)
+  "update t{table} set c{column} = {shape.kinds[column].literal(updated[column])} where {by_key};"
+}

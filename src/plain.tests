@@ -1,0 +1,128 @@
+// A plain model of a database, which runs a rule in full by nested loops over lists. It shares no
+// code with the engine.
+
+// Every value is a number here. A bool is 1 or 0, and a text is its place in `texts`, from -1.
+pub type Kind = int | text | bool
+
+// These are in the order of their bytes.
+const texts: List<Text> = ["''", "'Z'", "'Z''s'", "'é'"]
+
+pub fn Kind.literal(self, value: Int) -> Text {
+  match self {
+    :int => "{value}"
+    :text => texts[value + 1]
+    :bool => "{value == 1}"
+  }
+}
+
+// Each of three tables has the columns c0, c1 and c2.
+pub type Record = [Int; 3]
+pub type State = List<List<Record>>
+
+// `key` is empty if the table has no primary key.
+pub data Shape { kinds: [Kind; 3], key: List<Int> }
+
+pub const numbers_by_id = Shape { kinds: [:int, :int, :int], key: [0] }
+
+pub fn Shape.key_columns(self) -> List<Int> {
+  if @key.is_empty() { [0, 1, 2] } else { @key }
+}
+
+pub fn Shape.key_of(self, record: Record) -> List<Int> {
+  @key_columns().map(column => record[column])
+}
+
+pub fn Shape.has_duplicate(self, records: [Record]) -> Bool {
+  Set.of(records.map(record => @key_of(record))).size < records.size
+}
+
+pub fn Shape.tuple(self, record: Record) -> Text {
+  "({List.filled_by(3, at => @kinds[at].literal(record[at])).join(", ")})"
+}
+
+pub fn Shape.definition(self, table: Int) -> Text {
+  var parts = List.filled_by(3, at => "c{at} {@kinds[at].name}")
+  if not @key.is_empty() {
+    parts.push("primary key ({@key.map(at => "c{at}").join(", ")})")
+  }
+
+  "create table t{table} ({parts.join(", ")});"
+}
+
+// A `row` counts the tables that are named around it, outermost first.
+pub type Formula =
+  | literal(Kind, Int)
+  | column(row: Int, column: Int)
+  | operation(Text, Formula, Formula)
+  | negated(Formula)
+  | exists(List<Int>, Formula)
+  | count(List<Int>, Formula)
+  | sum(List<Int>, Formula, amount: Formula)
+
+pub data Assertion { tables: List<Int>, condition: Formula }
+
+fn matches(
+  state: State,
+  rows: List<Record>,
+  tables: [Int],
+  condition: Formula,
+) -> List<List<Record>> {
+  [first, ..] = tables else return if value(state, rows, condition) == 1 { [rows] } else { [] }
+  state[first].flat_map(record => matches(state, rows + [record], tables[1..], condition))
+}
+
+fn value(state: State, rows: List<Record>, formula: Formula) -> Int {
+  match formula {
+    :literal(_, n) => n
+    :column(row, column) => rows[row][column]
+    :operation(symbol, left, right) =>
+      operate(symbol, value(state, rows, left), value(state, rows, right))
+    :negated(inner) => 1 - value(state, rows, inner)
+    :exists(tables, condition) => min(matches(state, rows, tables, condition).size, 1)
+    :count(tables, condition) => matches(state, rows, tables, condition).size
+    :sum(tables, condition, amount) =>
+      matches(state, rows, tables, condition).sum(found => value(state, found, amount))
+  }
+}
+
+fn operate(symbol: Str, a: Int, b: Int) -> Int {
+  match symbol {
+    "+" => a + b
+    "-" => a - b
+    "and" => min(a, b)
+    "or" => max(a, b)
+    "=" => Int(a == b)
+    "<>" => Int(a != b)
+    "<" => Int(a < b)
+    "<=" => Int(a <= b)
+    ">" => Int(a > b)
+    ">=" => Int(a >= b)
+    else => panic("no other operator is drawn")
+  }
+}
+
+// `width` is the number of tables that are named around the formula.
+fn sql(formula: Formula, width: Int) -> Text {
+  match formula {
+    :literal(kind, n) => kind.literal(n)
+    :column(row, column) => "r{row}.c{column}"
+    :operation(symbol, left, right) => "({sql(left, width)} {symbol} {sql(right, width)})"
+    :negated(inner) => "(not {sql(inner, width)})"
+    :exists(tables, condition) => "exists (select * {clauses(tables, condition, width)})"
+    :count(tables, condition) => "(select count(*) {clauses(tables, condition, width)})"
+    :sum(tables, condition, amount) =>
+      "(select sum({sql(amount, width + tables.size)}) {clauses(tables, condition, width)})"
+  }
+}
+
+fn clauses(tables: [Int], condition: Formula, width: Int) -> Text {
+  sources = List.filled_by(tables.size, at => "t{tables[at]} r{width + at}").join(", ")
+  from = if tables.is_empty() { "" } else { "from {sources} " }
+  "{from}where {sql(condition, width + tables.size)}"
+}
+
+pub fn Assertion.violations(self, state: State) -> List<List<Record>> {
+  matches(state, [], @tables, @condition).sorted()
+}
+
+pub fn Assertion.select(self) -> Text { "select * {clauses(@tables, @condition, 0)};" }
