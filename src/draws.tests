@@ -1,6 +1,6 @@
 // Draws random tables, records, rules and writes for the plain model.
 import random { Rng }
-import ./plain { Assertion, Formula, Kind, Record, Shape, State, numbers_by_id }
+import ./plain { Assertion, Formula, Kind, Record, Shape, State, numbers_by_id, sql, value }
 
 pub type Draws { rng: Rng, pub readonly shapes: List<Shape> }
 
@@ -149,8 +149,36 @@ fn Draws.number(edit self, scope: List<Int>, depth: Int) -> Formula {
   }
 }
 
-// Makes one edit to the state, and returns a statement that does the same.
-pub fn Draws.edit_of_one(edit self, edit state: State) -> Text {
+// Edits the state, and returns a statement that does the same. It may leave two rows with one key.
+pub fn Draws.write(edit self, edit state: State) -> Text {
+  if @below(6) == 0 { @edit_of_many(edit state) } else { @edit_of_one(edit state) }
+}
+
+fn Draws.edit_of_many(edit self, edit state: State) -> Text {
+  (table, column) = (@below(3), @below(3))
+  condition = @condition([table], 1)
+  if @below(4) == 0 {
+    state[table] = state[table].filter(record => value(state, [record], condition) == 0)
+    return "delete from t{table} r0 where {sql(condition, 1)};"
+  }
+
+  kind = @shapes[table].kinds[column]
+  formula = if kind == :int and @below(2) == 0 {
+    Formula.operation("-", :literal(:int, 1), :column(0, column))  // Rows trade their values.
+  } else {
+    @leaf([table], kind)
+  }
+
+  state[table] = state[table].map(record => {
+    var updated = record
+    if value(state, [record], condition) == 1 { updated[column] = value(state, [record], formula) }
+    updated
+  })
+
+  "update t{table} r0 set c{column} = {sql(formula, 1)} where {sql(condition, 1)};"
+}
+
+fn Draws.edit_of_one(edit self, edit state: State) -> Text {
   table = @below(3)
   shape = @shapes[table]
   edit records = state[table]

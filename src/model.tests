@@ -3,81 +3,159 @@ import system { FakeDisk }
 import ./batches { Change, Changes }
 import ./draws { Draws }
 import ./engine { Engine, Rejection }
+import ./evidence { Evidence }
 import ./fixtures { parse }
-import ./plain { Assertion, Formula, Record, Shape, State, numbers_by_id }
+import ./plain { Assertion, Explainer, Formula, Record, Shape, State, numbers_by_id }
 import ./tables { Row }
+import ./tokens { Mistake }
 import ./values { Value, tuple_text }
 
 with Fs, Disk, FileInfo, FileControl = FakeDisk.new()
 
-// Runs one statement, and returns the violations that it was rejected for.
-fn Engine.run(edit self, text: Str) -> List<List<Text>> {
-  shown = 64  // Three tables of four rows can't have more matches than this.
+// Three tables of four rows can't have more matches than this.
+const shown = 64
+
+// Runs one statement, and returns the name and the evidence of each rule that it was rejected for.
+fn Engine.run(edit self, text: Str) -> List<Text> {
   match parse(text) {
     :create_table(definition) => @create_table(definition)
     :create_rule(definition) => @create_rule(definition, shown)
+    :drop_rule(name) => @drop_rule(name)
     :write(write) => @write(write)
     :commit => _ = @commit(shown)
+    :rollback => @rollback()
     else => panic("the model makes no other statement")
   } catch Rejection(rejection) {
-    witnesses = rejection.breaches[0].evidence.witnesses
-    expect not witnesses.is_empty()
-    return witnesses.map(witness => witness.rows.map(row => tuple_text(row)))
+    expect not rejection.breaches.is_empty()
+    return rejection.breaches.map(breach => "{breach.rule}: {listing(breach.evidence)}")
   }
 
   []
 }
 
-fn engine_with(shapes: [Shape], state: State, folder: Path) -> Engine {
-  var opened = engine.open(folder)
-  for table, records in state {
-    _ = opened.run(shapes[table].definition(table))
-    for record in records {
-      _ = opened.run("insert into t{table} values {shapes[table].tuple(record)};")
-    }
+fn listing(evidence: Evidence) -> Text {
+  items = evidence.witnesses.map(witness => {
+    findings = witness.findings.map(finding => "{finding.value} from {listing(finding.evidence)}")
+    (witness.rows.map(row => tuple_text(row)) + findings).join(" ")
+  })
 
-    _ = opened.run("commit;")
-  }
-
-  opened
+  "{evidence.count} [{items.join("; ")}]"
 }
 
-fn violations(rule: Assertion, shapes: [Shape], state: State) -> List<List<Text>> {
-  rule.violations(state)
-    .map(rows => List.filled_by(rows.size, at => shapes[rule.tables[at]].tuple(rows[at])))
+fn Engine.fill(edit self, shapes: [Shape], state: State) {
+  for table, records in state {
+    _ = @run(shapes[table].definition(table))
+    for record in records {
+      _ = @run("insert into t{table} values {shapes[table].tuple(record)};")
+    }
+
+    _ = @run("commit;")
+  }
+}
+
+data NamedRule { name: Text, assertion: Assertion }
+
+fn NamedRule.definition(self) -> Text { "create rule {@name} as {@assertion.select()}" }
+
+// What the database should hold. Each method takes one step in both it and the engine.
+type Model { draw: Draws, state: State, rules: List<NamedRule> = [] }
+
+fn Model.breaches(self, rules: [NamedRule], state: State) -> List<Text> {
+  explainer = Explainer { shapes: @draw.shapes, state, shown }
+  rules
+    .filter(rule => not rule.assertion.violations(state).is_empty())
+    .map(rule => "{rule.name}: {explainer.evidence(rule.assertion)}")
 }
 
 // Offers rules that some state breaks, until the engine accepts one.
-fn install_rule(edit draw: Draws, edit opened: Engine, state: State) -> (Assertion, Text) {
+fn Model.add_rule(edit self, edit opened: Engine, name: Text) {
   loop {
-    rule = draw.rule()
-    if rule.violations(draw.state()).is_empty() { continue }
+    rule = NamedRule { name, assertion: @draw.rule() }
+    if rule.assertion.violations(@draw.state()).is_empty() { continue }
 
-    text = "create rule drawn as {rule.select()}"
-    expected = violations(rule, draw.shapes, state)
+    text = rule.definition()
+    expected = @breaches([rule], @state)
     expect (text, opened.run(text)) == (text, expected)
-    if expected.is_empty() { return (rule, text) }
+    if expected.is_empty() { return @rules.push(rule) }
   }
 }
 
-fn play(seed: Int, folder: Path) {
-  var draw = Draws(seed), state = draw.state(), opened = engine_with(draw.shapes, state, folder)
-  (rule, text) = install_rule(edit draw, edit opened, state)
-  for _ in 0..40 {
-    var proposed = state
-    edits = List.filled_by(1 + draw.below(4), _ => draw.edit_of_one(edit proposed))
-    for statement in edits { _ = opened.run(statement) }
+// The new rule takes the old one's name.
+fn Model.replace_rule(edit self, edit opened: Engine) {
+  at = @draw.below(@rules.size)
+  name = @rules.remove(at).name
+  _ = opened.run("drop rule {name};")
+  @add_rule(edit opened, name)
+}
 
-    story = "{text} on {state}: {edits.join(" ")}"
-    expected = violations(rule, draw.shapes, proposed)
-    expect (story, opened.run("commit;")) == (story, expected)
-    if expected.is_empty() { state = proposed }
+fn Model.run_batch(edit self, edit opened: Engine) {
+  var proposed = @state, story = "{@rules.map(rule => rule.definition()).join(" ")} on {@state}:"
+  for _ in 0..=@draw.below(4) {
+    statement = @draw.write(edit proposed)
+    story += " {statement}"
+    if any table, records in proposed { @draw.shapes[table].has_duplicate(records) } {
+      expect opened.run(statement) fails Mistake { .. }
+      return
+    }
+
+    _ = opened.run(statement)
+  }
+
+  if @draw.below(20) == 0 {
+    _ = opened.run("rollback;")
+    return
+  }
+
+  expected = @breaches(@rules, proposed)
+  expect (story, opened.run("commit;")) == (story, expected)
+  if expected.is_empty() { @state = proposed }
+}
+
+fn Model.expect_same_contents(self, edit opened: Engine) {
+  expect opened.database.rules.map(rule => copy rule.text) == @rules.map(rule => rule.definition())
+  for table, records in @state {
+    :select(select) = parse("select * from t{table};") else panic("it's a select")
+    expect opened.select(select).map(row => tuple_text(row))
+      == records.sorted().map(record => @draw.shapes[table].tuple(record))
   }
 }
 
+fn Model.create(edit self, folder: Path, rule_count: Int) {
+  var opened = engine.open(folder)
+  opened.fill(@draw.shapes, @state)
+  for n in 0..rule_count { @add_rule(edit opened, "rule{n}") }
+}
+
+// Half of these runs make checkpoints, and the others leave a long log to replay.
+fn Model.reopen_and_play(edit self, folder: Path) {
+  var opened = engine.open(folder, checkpoint_bytes: if @draw.below(2) == 0 { 1 } else { 1 << 20 })
+  @expect_same_contents(edit opened)
+  for _ in 0..16 {
+    if @draw.below(16) == 0 { @replace_rule(edit opened) } else { @run_batch(edit opened) }
+    opened.compact_if_due()
+    @expect_same_contents(edit opened)
+  }
+}
+
+fn play(seed: Int, folder: Path, rule_count: Int) {
+  var draw = Draws(seed)
+  state = draw.state()
+  var model = Model { draw, state }
+  model.create(folder, rule_count)
+  for _ in 0..3 { model.reopen_and_play(folder) }
+}
+
+// With one rule, most batches are accepted, so the records wander furthest.
 test "a batch or a rule is rejected for exactly the violations that a full run finds" (seed: u32) {
   set_time_limit(120s)
-  for round in 0..10 { play(10 * Int(seed) + round, "db{round}") }
+  for round in 0..10 { play(10 * Int(seed) + round, "db{round}", rule_count: 1) }
+}
+
+test "a batch is judged by every rule that's in force" (seed: u32) {
+  set_time_limit(120s)
+  for rule_count in [2, 5, 9] {
+    play(10 * Int(seed) + rule_count, "db{rule_count}", rule_count)
+  }
 }
 
 // Every table with up to two rows whose values are 0 or 1.
@@ -136,7 +214,8 @@ fn as_row(record: Record?) -> Row? { Frozen.of((try record).map(n => Value.int(n
 
 test "a typical rule's checks are triggered only by edits that can break it" {
   rule = typical_rules()[each(0..4)]
-  var opened = engine_with([numbers_by_id, numbers_by_id], [[], []], "db")
+  var opened = engine.open("db")
+  opened.fill([numbers_by_id, numbers_by_id], [[], []])
   expect opened.run("create rule r as {rule.select()}").is_empty()
   checks = opened.database.rules[0].checks
   for table in 0..2 {

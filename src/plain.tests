@@ -71,7 +71,7 @@ fn matches(
   state[first].flat_map(record => matches(state, rows + [record], tables[1..], condition))
 }
 
-fn value(state: State, rows: List<Record>, formula: Formula) -> Int {
+pub fn value(state: State, rows: List<Record>, formula: Formula) -> Int {
   match formula {
     :literal(_, n) => n
     :column(row, column) => rows[row][column]
@@ -102,7 +102,7 @@ fn operate(symbol: Str, a: Int, b: Int) -> Int {
 }
 
 // `width` is the number of tables that are named around the formula.
-fn sql(formula: Formula, width: Int) -> Text {
+pub fn sql(formula: Formula, width: Int) -> Text {
   match formula {
     :literal(kind, n) => kind.literal(n)
     :column(row, column) => "r{row}.c{column}"
@@ -126,3 +126,40 @@ pub fn Assertion.violations(self, state: State) -> List<List<Record>> {
 }
 
 pub fn Assertion.select(self) -> Text { "select * {clauses(@tables, @condition, 0)};" }
+
+// What a rejection has to show: the first violations, and under each the value and the first
+// matches of each subquery.
+pub data Explainer { shapes: List<Shape>, state: State, shown: Size }
+
+pub fn Explainer.evidence(self, rule: Assertion) -> Text {
+  @listing([], rule.tables, rule.condition, [])
+}
+
+fn Explainer.listing(
+  self,
+  outer: List<Record>,
+  tables: [Int],
+  condition: Formula,
+  amounts: [Formula],
+) -> Text {
+  found = matches(@state, outer, tables, condition).sorted()
+  items = found.first_items(@shown).map(rows => {
+    own = List.filled_by(tables.size, at => @shapes[tables[at]].tuple(rows[outer.size + at]))
+    (own + ([condition] + amounts).flat_map(part => @findings(rows, part))).join(" ")
+  })
+
+  "{found.size} [{items.join("; ")}]"
+}
+
+fn Explainer.findings(self, rows: List<Record>, formula: Formula) -> List<Text> {
+  (kind, listing) = match formula {
+    :literal(_, _) | :column(_, _) => return []
+    :operation(_, left, right) => return @findings(rows, left) + @findings(rows, right)
+    :negated(inner) => return @findings(rows, inner)
+    :exists(tables, condition) => (Kind.bool, @listing(rows, tables, condition, []))
+    :count(tables, condition) => (Kind.int, @listing(rows, tables, condition, []))
+    :sum(tables, condition, amount) => (Kind.int, @listing(rows, tables, condition, [amount]))
+  }
+
+  ["{kind.literal(value(@state, rows, formula))} from {listing}"]
+}
