@@ -2,7 +2,7 @@
 import random { Rng }
 import ./plain { Assertion, Formula, Kind, Record, Shape, State, numbers_by_id, sql, value }
 
-pub type Draws { rng: Rng, pub readonly shapes: List<Shape> }
+pub type Draws { rng: Rng, pub readonly shapes: List<Shape>, links_all: Bool = false }
 
 // A third of the databases have only numbers, which gives sums and joins the most to work on.
 pub fn Draws.new(seed: Int) -> Draws {
@@ -11,6 +11,14 @@ pub fn Draws.new(seed: Int) -> Draws {
   shapes =
     List.filled_by(3, _ => if has_only_numbers { numbers_by_id } else { draw_shape(edit rng) })
   Draws { rng, shapes }
+}
+
+// Draws rules in which equalities between columns link every table. They have only numbers, so that
+// there are always values left for a record that's linked to nothing.
+pub fn Draws.of_linked_rules(seed: Int) -> Draws {
+  var rng = random.new(seed)
+  shapes = List.filled_by(3, _ => Shape { ..numbers_by_id, key: keys[rng.below(keys.size)] })
+  Draws { rng, shapes, links_all: true }
 }
 
 const kinds: List<Kind> = [:int, :int, :text, :bool]
@@ -56,7 +64,7 @@ pub fn Draws.rule(edit self) -> Assertion { @query([], 1 + @below(3)) }
 // real rule.
 fn Draws.query(edit self, around: List<Int>, depth: Int) -> Assertion {
   size = match @below(12) {
-    0 => 0
+    0 if not @links_all => 0
     1..=2 if around.size <= 2 => 3
     else => 1 + @below(2)
   }
@@ -65,7 +73,7 @@ fn Draws.query(edit self, around: List<Int>, depth: Int) -> Assertion {
   scope = around + tables
   var condition = @condition(scope, depth)
   for row in max(around.size, 1)..scope.size {
-    if @below(5) == 0 { continue }
+    if not @links_all and @below(5) == 0 { continue }
     column = @below(3)
     earlier = @column(scope[..row], @shapes[scope[row]].kinds[column])
     condition = :operation("and", :operation("=", :column(row, column), earlier), condition)
@@ -178,7 +186,7 @@ fn Draws.edit_of_many(edit self, edit state: State) -> Text {
   "update t{table} r0 set c{column} = {sql(formula, 1)} where {sql(condition, 1)};"
 }
 
-fn Draws.edit_of_one(edit self, edit state: State) -> Text {
+pub fn Draws.edit_of_one(edit self, edit state: State) -> Text {
   table = @below(3)
   shape = @shapes[table]
   edit records = state[table]

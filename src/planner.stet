@@ -7,11 +7,15 @@ data Equality { test: Expr, position: Int, value: Expr }
 // Plans how to fill the slots of `sources` so that the condition holds. Any other slot that the
 // condition reads has to be filled beforehand.
 pub fn plan(sources: List<Source>, condition: Expr) -> Plan {
-  var unfilled = copy sources, untested = condition.conjuncts(), steps = List<Step>()
+  parts = condition.conjuncts()
+  var unfilled = copy sources, untested = copy parts, steps = List<Step>()
+
+  // These have been filled, but no chain of equalities leads to them from where the plan starts.
+  var detached = List<Source>()
+
   tests = take_ready(edit untested, unfilled)
-  while unfilled.find_max_by(source => merit(source, equalities(source, untested, unfilled)))
-      is some(best) {
-    lookup = equalities(unfilled[best], untested, unfilled)
+  while unfilled.find_max_by(source => merit(source, untested, unfilled, detached)) is some(best) {
+    lookup = equalities(unfilled[best], untested, unfilled, detached)
     source = unfilled.remove(best)
     untested.retain(test => not lookup.any(equality => equality.test == test))
     steps.push(Step {
@@ -20,30 +24,61 @@ pub fn plan(sources: List<Source>, condition: Expr) -> Plan {
       key: lookup.map(equality => equality.value),
       tests: take_ready(edit untested, unfilled),
     })
+
+    detached = still_detached(detached + [source], parts, unfilled)
   }
 
   Plan { tests, steps }
 }
 
-// A primary key finds one row at most. Next best is a join, since a constant such as a status
-// tends to match much of a table.
-fn merit(source: Source, lookup: [Equality]) -> (Bool, Int, Int) {
-  is_by_key = lookup.map(equality => equality.position) == source.schema.key
-  (is_by_key, lookup.count(equality => not equality.value.cells().is_empty()), lookup.size)
+// A primary key finds one row at most. Next best is a lookup that depends on where the plan starts,
+// since any other reads the same rows whatever has changed. Then a join is better than a constant
+// such as a status, which tends to match much of a table.
+fn merit(
+  source: Source,
+  tests: [Expr],
+  unfilled: [Source],
+  detached: [Source],
+) -> (Bool, Bool, Int, Int) {
+  lookup = equalities(source, tests, unfilled, detached)
+  (
+    lookup.map(equality => equality.position) == source.schema.key,
+    lookup.any(equality => equality.follows_start(detached)),
+    lookup.count(equality => not equality.value.cells().is_empty()),
+    lookup.size,
+  )
+}
+
+fn Equality.follows_start(self, detached: [Source]) -> Bool {
+  @value.cells().any(cell => not detached.any(source => source.slot == cell.slot))
+}
+
+fn still_detached(take sources: List<Source>, tests: [Expr], unfilled: [Source]) -> List<Source> {
+  var detached = sources
+  while detached.find_where(source => tests.any(test => {
+    as_equality(source, test, unfilled) is some(equality) and equality.follows_start(detached)
+  })) is some(at) {
+    _ = detached.remove(at)
+  }
+
+  detached
 }
 
 // Returns what the source's rows can be looked up by: its primary key if the tests give all of
 // that, and otherwise every column that they give.
-fn equalities(source: Source, tests: [Expr], unfilled: [Source]) -> List<Equality> {
+fn equalities(
+  source: Source,
+  tests: [Expr],
+  unfilled: [Source],
+  detached: [Source],
+) -> List<Equality> {
   var found = tests.filter_map(test => as_equality(source, test, unfilled))
+  found.sort_by(equality => (equality.position, not equality.follows_start(detached)))
+  found.dedup_by(equality => equality.position)
   of_key = source.schema.key.filter_map(
     position => copy found.first_where(equality => equality.position == position)
   )
-  if of_key.size == source.schema.key.size { return of_key }
-
-  found.sort_by(equality => equality.position)
-  found.dedup_by(equality => equality.position)
-  found
+  if of_key.size == source.schema.key.size { of_key } else { found }
 }
 
 fn as_equality(source: Source, test: Expr, unfilled: [Source]) -> Equality? {

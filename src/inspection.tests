@@ -1,0 +1,117 @@
+// Where rule 6 of NOTES.md holds, and where it stops.
+import ./batches { Batch }
+import ./describe
+import ./draws { Draws }
+import ./fixtures { empty_tables, parse }
+import ./resolver { schema_of }
+import ./statements
+
+fn perform(edit tables: List<Table>, script: [Text]) -> Changes {
+  var batch = Batch()
+  for text in script {
+    :write(write) = parse(text) else panic("it's a write")
+    statements.write(edit tables, edit batch, write)
+  }
+
+  batch.changes(tables)
+}
+
+fn rule_of(select: Str, tables: [Table]) -> Rule {
+  :create_rule(definition) = parse("create rule r as {select}") else panic("it's a rule")
+  rules.compile(tables, definition)
+}
+
+fn verdict_on(script: [Text], rule: Rule, edit tables: List<Table>) -> Verdict {
+  changes = perform(edit tables, script)
+  inspect([rule], edit tables, changes)[0]
+}
+
+// An `exists` stops at its first match, so its work depends on the order of the rows in an index.
+// Deletes shuffle a table, so two indexes only have the same order if they're built before any.
+fn build_indexes(rule: Rule, edit tables: List<Table>) {
+  for check in rule.checks { search.prepare(edit tables, check.plan) }
+  prepare_expr(edit tables, rule.query.condition)
+}
+
+test "if equalities link a rule's tables, rows that they don't reach add no work" (seed: u32) {
+  var draw = Draws.of_linked_rules(seed), state = draw.state(), alone = List<Table>()
+  for table, shape in draw.shapes {
+    :create_table(definition) = parse(shape.definition(table)) else panic("it's a table")
+    alone.push(Table(schema_of(definition)))
+    _ = perform(
+      edit alone,
+      state[table].map(record => "insert into t{table} values {shape.tuple(record)};"),
+    )
+  }
+
+  var crowded = copy alone
+  crowd = List.filled_by(5, n => "(900{n}, 900{n}, 900{n})").join(", ")
+  _ = perform(edit crowded, List.filled_by(3, table => "insert into t{table} values {crowd};"))
+
+  rule = rule_of(draw.rule().select(), alone)
+  expect not describe.checks(rule).any(line => line.contains("scan"))
+  build_indexes(rule, edit alone)
+  build_indexes(rule, edit crowded)
+  for _ in 0..10 {
+    script = List.filled_by(1 + draw.below(3), _ => draw.edit_of_one(edit state))
+    expect (rule.text, verdict_on(script, rule, edit crowded))
+      == (rule.text, verdict_on(script, rule, edit alone))
+  }
+}
+
+// Returns how many more rows a write's checks read once there are 50 other sections, all in room 1
+// and each with a student waiting.
+fn extra_reads(rest: Str, write: Text) -> Int {
+  var alone = empty_tables()
+  _ = perform(edit alone, [
+    "insert into rooms values (1, 30);",
+    "insert into sections values (1, 'art', 1);",
+  ])
+  var crowded = copy alone
+  for n in 100..150 {
+    _ = perform(edit crowded, [
+      "insert into sections values ({n}, 'c{n}', 1);",
+      "insert into enrollments values ('s{n}', {n}, true);",
+    ])
+  }
+
+  rule = rule_of("select * from {rest};", alone)
+  work = verdict_on([write], rule, edit alone).work
+  expect work.firings > 0
+
+  extra = verdict_on([write], rule, edit crowded).work.rows_read - work.rows_read
+  expect describe.checks(rule).any(line => line.contains("scan")) == (extra > 0)
+  extra
+}
+
+const new_section = "insert into sections values (2, 'law', 2);"
+
+test "a constant doesn't lead a check away from the changed row" {
+  expect extra_reads(
+    "rooms r, enrollments e, sections s where waiting = true and section = s.id and room = r.id",
+    "insert into rooms values (2, 5);",
+  ) == 0
+  expect extra_reads(
+    "rooms r where exists (select * from sections where room = 1 and room = r.id)",
+    "insert into rooms values (2, 5);",
+  ) == 0
+}
+
+test "nor does a row that the rule names by its key" {
+  rule = """
+    rooms r, sections a, enrollments e, sections b
+    where r.id = 1 and a.room = r.id and e.section = a.id and b.course = e.student
+    """
+  expect extra_reads(rule, new_section) == 0
+}
+
+test "a table that no equality between columns links is scanned, and explain says so" {
+  expect extra_reads(
+    "sections a, sections b where a.room = b.room or a.course = b.course",
+    new_section,
+  ) == 100
+  expect extra_reads("sections a, sections b where a.id < b.id", new_section) == 100
+
+  // This gives b from a, but not a from b.
+  expect extra_reads("sections a, sections b where b.id = a.id + 1", new_section) == 50
+}
