@@ -21,7 +21,9 @@ pub type Check {
 }
 
 pub fn of_rule(rule: Frozen<Query>) -> List<Check> {
-  triggers.of_rule(rule).map(of_trigger).filter(check => check.trigger.filter != impossible)
+  triggers.of_rule(rule)
+    .map(of_trigger)
+    .filter(check => not check.trigger.filter.conjuncts().has(impossible))
 }
 
 fn of_trigger(trigger: Trigger) -> Check {

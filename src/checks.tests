@@ -16,6 +16,9 @@ test "a condition on one table filters the changes of those that are joined to i
 
 test "a rule that's plainly always kept has no checks" {
   expect filters("rooms where capacity > 0 and 1 = 2").is_empty()
+  expect filters(
+    "rooms r where exists (select * from sections s where room = r.id and (s.id < 1 and false))"
+  ).is_empty()
 }
 
 test "a count that's compared with zero can only break a rule in one direction" {
