@@ -1,7 +1,7 @@
 // What a query means, for claims: nested loops over every row, in exact arithmetic. None of this
 // is built, and it calls none of the code that evaluates queries.
 import ./batches { Change, Side }
-import ./queries { Expr, Query }
+import ./queries { Expr, Plan, Query, Step }
 import ./values { Operator, Value }
 
 // The database on both sides of a batch. Each table has a Change for every row, even one that's the
@@ -49,8 +49,8 @@ pub spec fn exact(value: Value) -> Answer {
 
 // The resolver rules out a missing column and an operand of the wrong kind, so the answers that
 // these three give in those cases don't matter.
-pub spec fn column_of(row: [Value], position: Size) -> Answer {
-  if position < row.size { exact(row[position]) } else { :bool(false) }
+pub spec fn column_of(row: [Value], position: Int) -> Answer {
+  if 0 <= position < row.size { exact(row[position]) } else { :bool(false) }
 }
 
 pub spec fn holds(answer: Answer) -> Bool { answer is :bool(true) }
@@ -146,6 +146,34 @@ pub spec fn no_bindings() -> Bindings { Bindings { slots: SpecMap<Int, Change>()
 // How many rows a rule returns when it's run in full.
 pub spec fn violations(rule: Query, history: History, side: Side) -> Int {
   total_from(0, rule, history, side, no_bindings())
+}
+
+// Some rows, as they are on one side of a batch.
+pub spec data View { history: History, side: Side, bindings: Bindings }
+
+pub spec fn View.answer(self, expr: Expr) -> Answer { answer_of(expr, @history, @side, @bindings) }
+
+pub spec fn View.meets(self, condition: Expr) -> Bool { holds(@answer(condition)) }
+
+pub spec fn View.meets_all(self, tests: [Expr]) -> Bool {
+  every test in tests { @meets(test) }
+}
+
+pub spec fn View.column(self, slot: Size, position: Int) -> Answer {
+  column_of(values_of(bound(@bindings, slot), @side), position)
+}
+
+// The step's lookup finds the row that's in its slot, and its tests pass.
+pub spec fn View.passes_step(self, step: Step) -> Bool {
+  @meets_all(step.tests)
+    and step.key.size == step.columns.size
+    and every at, position in step.columns {
+      @column(step.source.slot, position) == @answer(step.key[at])
+    }
+}
+
+pub spec fn View.passes(self, plan: Plan) -> Bool {
+  @meets_all(plan.tests) and every step in plan.steps { @passes_step(step) }
 }
 
 // This shows that a recursion over expressions ends.

@@ -1,4 +1,5 @@
 // Chooses the order in which to join tables, and turns equalities into index lookups.
+import ./meaning { View }
 import ./queries { Expr, Plan, Source, Step }
 
 // A test that says what a source has in a column, in terms of slots that are already filled.
@@ -7,6 +8,10 @@ data Equality { test: Expr, position: Int, value: Expr }
 // Plans how to fill the slots of `sources` so that the condition holds. Any other slot that the
 // condition reads has to be filled beforehand.
 pub fn plan(sources: List<Source>, condition: Expr) -> Plan {
+  // It fills each slot once, and lets through exactly the rows that meet the condition.
+  claim is_permutation(result.steps.map(step => step.source), sources)
+  claim every view: View { view.passes(result) == view.meets(condition) }
+
   parts = condition.conjuncts()
   var unfilled = copy sources, untested = copy parts, steps = List<Step>()
 
@@ -15,6 +20,14 @@ pub fn plan(sources: List<Source>, condition: Expr) -> Plan {
 
   tests = take_ready(edit untested, unfilled)
   while unfilled.find_max_by(source => merit(source, untested, unfilled, detached)) is some(best) {
+    invariant is_permutation(steps.map(step => step.source) + unfilled, sources)
+    invariant every view: View {
+      view.meets(condition)
+        == (view.meets_all(tests)
+          and view.meets_all(untested)
+          and every step in steps { view.passes_step(step) })
+    }
+
     lookup = equalities(unfilled[best], untested, unfilled, detached)
     source = unfilled.remove(best)
     untested.retain(test => not lookup.any(equality => equality.test == test))
@@ -72,16 +85,35 @@ fn equalities(
   unfilled: [Source],
   detached: [Source],
 ) -> List<Equality> {
+  claim are_from(result, tests, source)
+
   var found = tests.filter_map(test => as_equality(source, test, unfilled))
+  prove are_from(found, tests, source)
   found.sort_by(equality => (equality.position, not equality.follows_start(detached)))
+  prove are_from(found, tests, source)
   found.dedup_by(equality => equality.position)
+  prove are_from(found, tests, source)
   of_key = source.schema.key.filter_map(
     position => copy found.first_where(equality => equality.position == position)
   )
   if of_key.size == source.schema.key.size { of_key } else { found }
 }
 
+spec fn are_from(found: [Equality], tests: [Expr], source: Source) -> Bool {
+  every equality in found { tests.has(equality.test) and equality.is_about(source) }
+}
+
+spec fn Equality.is_about(self, source: Source) -> Bool {
+  opaque
+
+  every view: View {
+    view.meets(@test) == (view.column(source.slot, @position) == view.answer(@value))
+  }
+}
+
 fn as_equality(source: Source, test: Expr, unfilled: [Source]) -> Equality? {
+  claim if result is some(equality) { equality.test == test and equality.is_about(source) }
+
   :binary(:equal, left, right) = test else return none
   for (side, value) in [(left, right), (right, left)] {
     if side is :cell(cell) and cell.slot == source.slot and is_ready(value, unfilled) {
@@ -98,6 +130,12 @@ fn is_ready(expr: Expr, unfilled: [Source]) -> Bool {
 
 // Removes and returns the tests that can be made now.
 fn take_ready(edit untested: List<Expr>, unfilled: [Source]) -> List<Expr> {
+  claim every view: View {
+    view.meets_all(old untested) == (view.meets_all(result) and view.meets_all(untested))
+  }
+
+  claim if unfilled.is_empty() { untested.is_empty() }
+
   ready = untested.filter(test => is_ready(test, unfilled))
   untested.retain(test => not is_ready(test, unfilled))
   ready

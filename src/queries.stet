@@ -2,6 +2,7 @@
 //
 // Each table that a query names gets a slot, which holds one of its rows at a time. Slots are a
 // stack: a subquery's come straight after those of the queries around it.
+import ./meaning { View }
 import ./tables { Schema }
 import ./values { Kind, Operator, Value, not_precedence }
 
@@ -57,6 +58,8 @@ pub fn Expr.cells(self) -> List<Cell> {
 
 // Returns the parts that `and` joins.
 pub fn Expr.conjuncts(self) -> List<Expr> {
+  claim every view: View { view.meets_all(result) == view.meets(self) }
+
   if self is :binary(:both, left, right) { return left.conjuncts() + right.conjuncts() }
   if self == always { [] } else { [self] }
 }
