@@ -24,12 +24,19 @@ pub type Expr =
 pub data Query {
   id: Size,  // This tells apart the queries of one statement or rule.
   aggregate: Aggregate,
+  first_slot: Size,
   sources: List<Source>,
   condition: Expr,
   amount: Expr,
   inputs: List<Cell>,  // These are the cells of enclosing queries that it reads.
   plan: Plan,
-} where aggregate is :total or amount is :constant(:int(1))
+}
+  where (aggregate is :total or amount is :constant(:int(1)))
+    and (every at, source in sources { source.slot == first_slot + at })
+    and condition.nests_at(first_slot + sources.size)
+    and amount.nests_at(first_slot + sources.size)
+
+pub fn Query.end_slot(self) -> Int { @first_slot + @sources.size }
 
 pub type Aggregate = exists | total
 
@@ -53,6 +60,16 @@ pub fn Expr.cells(self) -> List<Cell> {
     :binary(_, left, right) => left.cells() + right.cells()
     :negation(inner) => inner.cells()
     :subquery(query) => query.inputs
+  }
+}
+
+// Returns whether this is the first slot of each subquery that isn't inside another.
+pub fn Expr.nests_at(self, slot: Int) -> Bool {
+  match self {
+    :constant(_) | :cell(_) => true
+    :binary(_, left, right) => left.nests_at(slot) and right.nests_at(slot)
+    :negation(inner) => inner.nests_at(slot)
+    :subquery(query) => query.first_slot == slot
   }
 }
 

@@ -38,7 +38,7 @@ pub fn Scope.query(self, select: Select, aggregate: Aggregate) -> Query {
   }
 
   plan = planner.plan(sources, condition)
-  Query { id: select.at, aggregate, sources, condition, amount, inputs, plan }
+  Query { id: select.at, aggregate, first_slot, sources, condition, amount, inputs, plan }
 }
 
 // Compiles a select whose matches are what matters, as in a rule or after `exists`. In SQL, a count
