@@ -1,7 +1,7 @@
 // What can be told about a condition from only some of its rows, without reading any table.
-import ./batches { Change, Side }
+import ./batches { Change }
 import ./meaning {
-  Answer, Bindings, History, answer_of, applied, bind, bound, column_of, exact, height, holds,
+  Answer, Bindings, View, agree_below, applied, bind, bound, column_of, exact, height, holds,
   query_height, rows_of, total_from, total_over, values_of,
 }
 import ./queries { Cell, Expr, Query, always, impossible }
@@ -15,6 +15,9 @@ pub data Slots { first: Int, end: Int }
 pub const no_slots = Slots { first: 0, end: 0 }
 
 pub fn only_slot(slot: Size) -> Slots { Slots { first: slot, end: slot + 1 } }
+
+// The slots of a query and of those around it.
+pub fn slots_in_scope(query: Query) -> Slots { Slots { first: 0, end: query.end_slot() } }
 
 // Returns whether the rows in these slots are all that the expression reads.
 pub fn is_within(expr: Expr, slots: Slots) -> Bool {
@@ -42,8 +45,10 @@ pub fn value_on(expr: Expr, row: [Value]) -> Value {
 
 // Returns a condition within `slots` that holds whenever `condition` has the value `truth`.
 pub fn implied(condition: Expr, truth: Bool, slots: Slots) -> Expr {
-  claim every row: List<Value> {
-    holds(answer_on(result, row)) == allows(condition, truth, slots, row)
+  claim is_within(result, slots)
+  claim every view: View { view.meets(result) == allows(condition, truth, slots, view) } by {
+    needs_no_row(condition, view)
+    is_within_more(condition, no_slots, slots)
   }
 
   if is_within(condition, no_slots) {

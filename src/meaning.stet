@@ -1,7 +1,7 @@
 // What a query means, for claims: nested loops over every row, in exact arithmetic. None of this
 // is built, and it calls none of the code that evaluates queries.
 import ./batches { Change, Side }
-import ./queries { Expr, Plan, Query, Step }
+import ./queries { Expr, Plan, Query, Source, Step }
 import ./values { Operator, Value }
 
 // The database on both sides of a batch. Each table has a Change for every row, even one that's the
@@ -19,6 +19,10 @@ pub spec fn bound(bindings: Bindings, slot: Size) -> Change {
 
 pub spec fn bind(bindings: Bindings, slot: Size, change: Change) -> Bindings {
   Bindings { slots: bindings.slots.with_entry(slot, change) }
+}
+
+pub spec fn agree_below(end: Int, first: Bindings, second: Bindings) -> Bool {
+  every slot: Size { slot >= end or bound(first, slot) == bound(second, slot) }
 }
 
 pub spec fn is_present(change: Change, side: Side) -> Bool {
@@ -151,6 +155,24 @@ pub spec fn violations(rule: Query, history: History, side: Side) -> Int {
 // Some rows, as they are on one side of a batch.
 pub spec data View { history: History, side: Side, bindings: Bindings }
 
+pub spec fn View.of_rows(self, bindings: Bindings) -> View { View { ..self, bindings } }
+
+pub spec fn View.other_side(self) -> View { View { ..self, side: @side.other() } }
+
+// The source's slot holds a row that its table has on this side.
+pub spec fn View.has_row(self, source: Source) -> Bool {
+  change = bound(@bindings, source.slot)
+  rows_of(@history, source.table).has(change) and is_present(change, @side)
+}
+
+pub spec fn View.has_rows(self, sources: [Source]) -> Bool {
+  every source in sources { @has_row(source) }
+}
+
+pub spec fn View.matches(self, query: Query) -> Bool {
+  @has_rows(query.sources) and @meets(query.condition)
+}
+
 pub spec fn View.answer(self, expr: Expr) -> Answer { answer_of(expr, @history, @side, @bindings) }
 
 pub spec fn View.meets(self, condition: Expr) -> Bool { holds(@answer(condition)) }
@@ -174,6 +196,29 @@ pub spec fn View.passes_step(self, step: Step) -> Bool {
 
 pub spec fn View.passes(self, plan: Plan) -> Bool {
   @meets_all(plan.tests) and every step in plan.steps { @passes_step(step) }
+}
+
+// Rows for the slots below `end`, followed through a batch.
+pub spec data Suspect { history: History, bindings: Bindings, end: Int }
+
+pub spec fn Suspect.on(self, side: Side) -> View {
+  View { history: @history, side, bindings: @bindings }
+}
+
+// The view has these rows, and any at all in later slots.
+pub spec fn Suspect.is_in(self, view: View) -> Bool {
+  identical(view.history, @history) and agree_below(@end, @bindings, view.bindings)
+}
+
+// It has a row for each of the rule's tables and no more. The rule returns them after the batch,
+// and didn't before.
+pub spec fn Suspect.newly_violates(self, rule: Query) -> Bool {
+  rule.aggregate is :exists
+    and rule.first_slot == 0
+    and @end == rule.end_slot()
+    and (every slot: Size { slot < @end or not @bindings.slots.has(slot) })
+    and @on(:after).matches(rule)
+    and not @on(:before).matches(rule)
 }
 
 // This shows that a recursion over expressions ends.

@@ -7,12 +7,12 @@
 // query gets a trigger for each of those ways that's possible.
 import ./batches { Change, Side }
 import ./conditions {
-  allows, answer_on, implied, is_within, needs_no_row, needs_one_row, no_slots, only_slot,
-  truth_is_allowed, value_on,
+  Slots, allows, allows_ignores_later_rows, answer_on, implied, is_within, is_within_more,
+  needs_no_row, needs_one_row, no_slots, only_slot, slots_in_scope, truth_is_allowed, value_on,
 }
 import ./meaning {
-  Bindings, History, answer_of, are_present, bind, bound, height, holds, is_present, no_bindings,
-  query_height, rows_of, total_from, total_over, values_of, violations,
+  Bindings, History, Suspect, View, agree_below, answer_of, bind, bound, height, holds, is_present,
+  no_bindings, query_height, rows_of, total_from, total_over, values_of, violations,
 }
 import ./queries { Expr, Query, Source, impossible, one, zero }
 import ./trends { Trend, follows, result_follows_an_operand }
@@ -61,6 +61,33 @@ pub spec fn none_fires(triggers: [Trigger], history: History) -> Bool {
   every trigger in triggers { is_quiet(trigger, history) }
 }
 
+// The view has a row for each of the query's tables, and what's in scope allows its condition.
+pub spec fn joins(query: Query, view: View) -> Bool {
+  view.has_rows(query.sources) and allows(query.condition, true, slots_in_scope(query), view)
+}
+
+pub spec fn joins_all(path: [Frozen<Query>], view: View) -> Bool {
+  every query in path { joins(query, view) }
+}
+
+// The view has a row that fires the trigger, and is on the trigger's side of the batch.
+pub spec fn Trigger.fires_in(self, view: View) -> Bool {
+  view.side == @side
+    and view.has_row(@source)
+    and sets_off(bound(view.bindings, @source.slot), self)
+}
+
+// No row that fires one of these joins with the suspect, by way of the queries around it.
+pub spec fn none_leads_to(suspect: Suspect, triggers: [Trigger]) -> Bool {
+  every trigger in triggers { trigger.misses(suspect) }
+}
+
+pub spec fn Trigger.misses(self, suspect: Suspect) -> Bool {
+  every view: View {
+    not (suspect.is_in(view) and @fires_in(view) and joins_all(@path, view))
+  }
+}
+
 pub fn of_rule(rule: Frozen<Query>) -> List<Trigger> {
   // On any database, a batch that fires none of them can't add to the rule's violations.
   claim every history: History {
@@ -68,7 +95,15 @@ pub fn of_rule(rule: Frozen<Query>) -> List<Trigger> {
       violations(rule, history, :after) <= violations(rule, history, :before)
     }
   } by {
+    prove none_leads_to(any_rows(history), result)
     rule_stays(rule, history)
+  }
+
+  // Each new violation joins with a row that fires one.
+  claim every suspect: Suspect {
+    if none_leads_to(suspect, result) { not suspect.newly_violates(rule) }
+  } by {
+    suspect_is_cleared(rule, suspect)
   }
 
   of_query(rule, :rises, [])
@@ -76,16 +111,16 @@ pub fn of_rule(rule: Frozen<Query>) -> List<Trigger> {
 
 // `around` has the queries that enclose this one, outermost first.
 fn of_query(query: Frozen<Query>, trend: Trend, around: [Frozen<Query>]) -> List<Trigger> {
-  claim every history: History {
-    if none_fires(result, history) { is_query_calm(query, trend, history) }
+  claim every suspect: Suspect {
+    if none_leads_to(suspect, result) { is_query_calm(query, trend, around, suspect) }
   }
 
   path = around + [query]
   var found = List<Trigger>()
   for at, source in query.sources {
-    invariant every history: History {
-      if none_fires(found, history) {
-        every done in query.sources[..at] { is_source_calm(query, done, trend, history) }
+    invariant every suspect: Suspect {
+      if none_leads_to(suspect, found) {
+        every done in query.sources[..at] { is_source_calm(query, done, trend, path, suspect) }
       }
     }
 
@@ -98,8 +133,8 @@ fn of_query(query: Frozen<Query>, trend: Trend, around: [Frozen<Query>]) -> List
 }
 
 fn of_expr(expr: Expr, trend: Trend, path: [Frozen<Query>]) -> List<Trigger> {
-  claim every history: History {
-    if none_fires(result, history) { is_calm(expr, trend, history) }
+  claim every suspect: Suspect {
+    if none_leads_to(suspect, result) { is_calm(expr, trend, path, suspect) }
   }
 
   match expr {
@@ -134,8 +169,8 @@ fn rules_out_negative(condition: Expr, amount: Expr) -> Bool {
 }
 
 fn of_source(query: Query, source: Source, trend: Trend, path: [Frozen<Query>]) -> List<Trigger> {
-  claim every history: History {
-    if none_fires(result, history) { is_source_calm(query, source, trend, history) }
+  claim every suspect: Suspect {
+    if none_leads_to(suspect, result) { is_source_calm(query, source, trend, path, suspect) }
   }
 
   if trend == :changes {
@@ -153,15 +188,20 @@ fn of_side(
   trend: Trend,
   path: [Frozen<Query>],
 ) -> List<Trigger> {
-  claim every history: History {
-    if none_fires(result, history) {
-      every change in rows_of(history, source.table) {
-        is_harmless_on(side, query, source.slot, trend, change)
-      }
-    }
+  claim every suspect: Suspect {
+    if none_leads_to(suspect, result) { is_side_calm(side, query, source, trend, path, suspect) }
   }
 
   filter = implied(harmful_match(side, query, trend), true, only_slot(source.slot))
+  prove every view: View {
+    if view.meets(harmful_match(side, query, trend)) {
+      holds(answer_on(filter, values_of(bound(view.bindings, source.slot), view.side)))
+    }
+  } by {
+    truth_is_allowed(harmful_match(side, query, trend), only_slot(source.slot), view)
+    needs_one_row(filter, source.slot, view)
+  }
+
   if filter == impossible { return [] }
 
   watches = watches_in(query.condition, toward(side), source.slot)
