@@ -5,12 +5,16 @@
 // on the trigger's side of the batch. The join may miss a suspect whose outer rows were changed by
 // the same batch. But then one of those has fired a trigger too, and the outermost one finds it.
 import ./batches { Changes }
-import ./conditions { Slots, both, implied, implied_through_joins }
+import ./conditions {
+  answer_on, both, implied, implied_through_joins, is_within, needs_one_row, only_slot,
+  slots_in_scope,
+}
+import ./meaning { Suspect, View, has_every_change, holds }
 import ./planner
-import ./queries { Plan, Query, Source, always, impossible }
+import ./queries { Expr, Plan, Query, Source, always }
 import ./search { Match, Search, prepare }
 import ./tables { Row, Table, project }
-import ./triggers { Trigger, sets_off }
+import ./triggers { Trigger, joins_all, none_leads_to, sets_off }
 import ./values { Value }
 
 pub type Check {
@@ -20,21 +24,60 @@ pub type Check {
   deciding_columns: List<Int>,
 }
 
+// The view has a row that fires the check, and rows of the other tables that its plan finds from
+// that.
+pub spec fn Check.finds(self, view: View) -> Bool {
+  @trigger.fires_in(view)
+    and view.passes(@plan)
+    and every step in @plan.steps { view.has_row(step.source) }
+}
+
+// Between them, the changed row and the plan give a row to each of the rule's tables.
+spec fn Check.fills(self, rule: Query) -> Bool {
+  every source in rule.sources {
+    (source.slot == @trigger.source.slot) != @plan.steps.map(step => step.source).has(source)
+  }
+}
+
+// On any database, each violation that a batch adds to the rule is found by one of the checks.
+pub spec fn cover(checks: [Check], rule: Query) -> Bool {
+  (every check in checks { check.fills(rule) }) and every suspect: Suspect {
+    if suspect.newly_violates(rule) {
+      any check in checks { check.leads_to(suspect) }
+    }
+  }
+}
+
+pub spec fn Check.leads_to(self, suspect: Suspect) -> Bool {
+  any view: View { suspect.is_in(view) and @finds(view) }
+}
+
 pub fn of_rule(rule: Frozen<Query>) -> List<Check> {
-  triggers.of_rule(rule)
-    .map(of_trigger)
-    .filter(check => not check.trigger.filter.conjuncts().has(impossible))
+  claim cover(result, rule)
+
+  var checks = List<Check>()
+  all = triggers.of_rule(rule)
+  for at, trigger in all {
+    invariant every check in checks { check.fills(rule) }
+    invariant every suspect: Suspect {
+      none_leads_to(suspect, all[..at]) or any check in checks { check.leads_to(suspect) }
+    }
+
+    check = of_trigger(trigger)
+    if check.trigger.can_fire() { checks.push(check) }
+  }
+
+  checks
 }
 
 fn of_trigger(trigger: Trigger) -> Check {
-  var sources = List<Source>(), condition = always
-  for query in trigger.path {
-    sources.extend(query.sources)
-    condition =
-      both(condition, implied(query.condition, true, Slots { first: 0, end: sources.size }))
+  claim every query in trigger.path { result.fills(query) }
+  claim every view: View {
+    if trigger.fires_in(view) and joins_all(trigger.path, view) { result.finds(view) }
   }
 
-  start = sources.remove(trigger.source.slot)
+  start = trigger.source
+  (sources, condition) = join_of(trigger.path)
   is_in_suspects = trigger.path.size == 1
   deciding_columns = if is_in_suspects {
     start.schema.key
@@ -42,13 +85,63 @@ fn of_trigger(trigger: Trigger) -> Check {
     condition.cells().filter(cell => cell.slot == start.slot).map(cell => Int(cell.position))
   }
 
-  // A row that the join would turn away, whatever the tables hold, needn't start it.
-  var narrowed = trigger
-  for part in implied_through_joins(condition, start.slot).conjuncts() {
-    if not narrowed.filter.conjuncts().has(part) { narrowed.filter = both(narrowed.filter, part) }
+  Check {
+    // A row that the join would turn away, whatever the tables hold, needn't start it.
+    trigger: narrowed(trigger, implied_through_joins(condition, start.slot)),
+    plan: planner.plan(sources.filter(source => source.slot != start.slot), condition),
+    deciding_columns,
+  }
+}
+
+// Returns the tables of these queries, and what their conditions say without running a subquery.
+fn join_of(path: [Frozen<Query>]) -> (List<Source>, Expr) {
+  claim every query in path {
+    every source in query.sources { result.0.has(source) }
   }
 
-  Check { trigger: narrowed, plan: planner.plan(sources, condition), deciding_columns }
+  claim every view: View {
+    if joins_all(path, view) { view.has_rows(result.0) and view.meets(result.1) }
+  }
+
+  var sources = List<Source>(), condition = always
+  for at, query in path {
+    invariant every done in path[..at] {
+      every source in done.sources { sources.has(source) }
+    }
+
+    invariant every view: View {
+      if joins_all(path, view) { view.has_rows(sources) and view.meets(condition) }
+    }
+
+    sources.extend(query.sources)
+    condition = both(condition, implied(query.condition, true, slots_in_scope(query)))
+  }
+
+  (sources, condition)
+}
+
+// Adds a condition on the changed row to the trigger's filter.
+fn narrowed(trigger: Trigger, condition: Expr) -> Trigger {
+  proved require is_within(condition, only_slot(trigger.source.slot))
+  claim result.source == trigger.source
+  claim every view: View {
+    if trigger.fires_in(view) and view.meets(condition) { result.fires_in(view) }
+  } by {
+    needs_one_row(condition, trigger.source.slot, view)
+  }
+
+  var filter = copy trigger.filter
+  for part in condition.conjuncts() {
+    invariant every row: List<Value> {
+      if holds(answer_on(trigger.filter, row)) and holds(answer_on(condition, row)) {
+        holds(answer_on(filter, row))
+      }
+    }
+
+    if not filter.conjuncts().has(part) { filter = both(filter, part) }
+  }
+
+  Trigger { ..trigger, filter }
 }
 
 // No change fires any of these checks.
@@ -61,9 +154,18 @@ pub spec fn Check.is_fired(self, changes: Changes) -> Bool {
     and any change in of_table { sets_off(change, @trigger) }
 }
 
+// A batch that fires none of a rule's checks adds no violation of it.
+pub proof fn skipping_is_safe(checks: [Check], rule: Query, changes: Changes, suspect: Suspect) {
+  require cover(checks, rule), has_every_change(changes, suspect.history)
+  claim if is_skipped(checks, changes) { not suspect.newly_violates(rule) }
+}
+
 // Returns the changed rows that fire the check's trigger, as they are on its side of the batch.
 pub fn Check.starts(self, changes: Changes) -> List<Row> {
   claim result.is_empty() == not @is_fired(changes)
+  claim every change in changes.get(@trigger.source.table) else [] {
+    if sets_off(change, @trigger) { change.row(@trigger.side) is some(row) and result.has(row) }
+  }
 
   of_table = changes.get(@trigger.source.table) else return []
   of_table.filter_map(change => if @trigger.fires(change) {

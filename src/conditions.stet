@@ -51,6 +51,12 @@ pub fn implied(condition: Expr, truth: Bool, slots: Slots) -> Expr {
     is_within_more(condition, no_slots, slots)
   }
 
+  claim every view: View {
+    if view.meets(condition) == truth { view.meets(result) }
+  } by {
+    truth_is_allowed(condition, slots, view)
+  }
+
   if is_within(condition, no_slots) {
     return if value_on(condition, []).is_true() == truth { always } else { impossible }
   }
@@ -77,14 +83,28 @@ fn is_beyond(query: Query, slots: Slots) -> Bool {
 // Like `implied`, but follows equalities too: `e.section = s.id and s.id > 9` says that
 // `e.section > 9`.
 pub fn implied_through_joins(condition: Expr, slot: Size) -> Expr {
+  claim is_within(result, only_slot(slot))
+  claim every view: View {
+    if view.meets(condition) { view.meets(result) }
+  }
+
   var stand_ins = Map<Cell, Expr>(), parts = condition.conjuncts()
   while parts.find_where(part => definition(part, stand_ins, slot) is not none) is some(at) {
+    invariant every view: View {
+      if view.meets(condition) { view.meets_all(parts) and can_stand_in(stand_ins, view) }
+    }
+
     (cell, value) = definition(parts.remove(at), stand_ins, slot) else panic("it was just found")
     stand_ins.put(cell, value)
   }
 
   var all = always
   for part in parts {
+    invariant is_within(all, only_slot(slot))
+    invariant every view: View {
+      if view.meets(condition) { view.meets(all) }
+    }
+
     all = both(all, implied(substituted(part, stand_ins), true, only_slot(slot)))
   }
 
@@ -93,6 +113,14 @@ pub fn implied_through_joins(condition: Expr, slot: Size) -> Expr {
 
 // Reads an equality as saying that another slot's cell is a constant, or a cell of this slot.
 fn definition(part: Expr, stand_ins: Map<Cell, Expr>, slot: Size) -> (Cell, Expr)? {
+  claim if result is some((cell, value)) {
+    every view: View {
+      if view.meets(part) and can_stand_in(stand_ins, view) {
+        view.answer(:cell(cell)) == view.answer(value)
+      }
+    }
+  }
+
   :binary(:equal, left, right) = substituted(part, stand_ins) else return none
   for (side, value) in [(left, right), (right, left)] {
     is_known = value is :cell(_) | :constant(_) and is_within(value, only_slot(slot))
@@ -102,8 +130,16 @@ fn definition(part: Expr, stand_ins: Map<Cell, Expr>, slot: Size) -> (Cell, Expr
   none
 }
 
+spec fn can_stand_in(stand_ins: Map<Cell, Expr>, view: View) -> Bool {
+  every cell, value in stand_ins { view.answer(:cell(cell)) == view.answer(value) }
+}
+
 // Subqueries are left as they are.
 fn substituted(expr: Expr, stand_ins: Map<Cell, Expr>) -> Expr {
+  claim every view: View {
+    if can_stand_in(stand_ins, view) { view.answer(result) == view.answer(expr) }
+  }
+
   match expr {
     :constant(_) | :subquery(_) => expr
     :cell(cell) => stand_ins.get(cell) else expr

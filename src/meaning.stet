@@ -1,6 +1,6 @@
 // What a query means, for claims: nested loops over every row, in exact arithmetic. None of this
 // is built, and it calls none of the code that evaluates queries.
-import ./batches { Change, Side }
+import ./batches { Change, Changes, Side }
 import ./queries { Expr, Plan, Query, Source, Step }
 import ./values { Operator, Value }
 
@@ -9,6 +9,15 @@ import ./values { Operator, Value }
 pub data History { tables: List<List<Change>> }
 
 pub spec fn rows_of(history: History, table: Size) -> [Change] { history.tables.get(table) else [] }
+
+// Any row that isn't among the changes is the same on both sides.
+pub spec fn has_every_change(changes: Changes, history: History) -> Bool {
+  every table: Size {
+    every change in rows_of(history, table) {
+      change.before == change.after or (changes.get(table) is some(listed) and listed.has(change))
+    }
+  }
+}
 
 // The row in each slot.
 pub spec data Bindings { slots: SpecMap<Int, Change> }

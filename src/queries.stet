@@ -2,7 +2,8 @@
 //
 // Each table that a query names gets a slot, which holds one of its rows at a time. Slots are a
 // stack: a subquery's come straight after those of the queries around it.
-import ./meaning { View }
+import ./conditions { answer_on }
+import ./meaning { View, holds }
 import ./tables { Schema }
 import ./values { Kind, Operator, Value, not_precedence }
 
@@ -76,6 +77,11 @@ pub fn Expr.nests_at(self, slot: Int) -> Bool {
 // Returns the parts that `and` joins.
 pub fn Expr.conjuncts(self) -> List<Expr> {
   claim every view: View { view.meets_all(result) == view.meets(self) }
+  claim every row: List<Value> {
+    if holds(answer_on(self, row)) {
+      every part in result { holds(answer_on(part, row)) }
+    }
+  }
 
   if self is :binary(:both, left, right) { return left.conjuncts() + right.conjuncts() }
   if self == always { [] } else { [self] }

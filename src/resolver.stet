@@ -23,6 +23,10 @@ pub fn Scope.inside(self, sources: List<Source>) -> Scope {
 
 // Compiles a select's sources, condition and amount. The terms that it lists are only checked.
 pub fn Scope.query(self, select: Select, aggregate: Aggregate) -> Query {
+  claim if succeeds {
+    result.aggregate == aggregate and result.first_slot == @levels.sum(level => level.size)
+  }
+
   first_slot = @levels.sum(level => level.size)
   sources = @sources(select.sources, first_slot)
   inner = @inside(sources)
@@ -44,6 +48,10 @@ pub fn Scope.query(self, select: Select, aggregate: Aggregate) -> Query {
 // Compiles a select whose matches are what matters, as in a rule or after `exists`. In SQL, a count
 // or a sum returns a row even if nothing matches, which is never what's meant there.
 pub fn Scope.row_query(self, select: Select) -> Query {
+  claim if succeeds and @levels.is_empty() {
+    result.aggregate is :exists and result.first_slot == 0
+  }
+
   if select.is_total() {
     fail Mistake {
       at: select.at,

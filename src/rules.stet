@@ -1,5 +1,5 @@
 // A rule is a query that must have no matches.
-import ./checks { Check }
+import ./checks { Check, cover }
 import ./evidence { Evidence }
 import ./queries { Query }
 import ./resolver { Scope }
@@ -14,6 +14,9 @@ pub type Rule {
   pub readonly query: Frozen<Query>,
   pub readonly checks: List<Check>,
 }
+  // `cover` is only about a query of this kind.
+  claim @query.aggregate is :exists and @query.first_slot == 0
+  claim cover(@checks, @query)
 
 pub data Breach { rule: Text, evidence: Evidence }
 

@@ -47,6 +47,13 @@ pub fn Trigger.fires(self, change: Change) -> Bool {
   )
 }
 
+// Returns false if the filter plainly turns every row away.
+pub fn Trigger.can_fire(self) -> Bool {
+  claim result or every change: Change { not sets_off(change, self) }
+
+  not @filter.conjuncts().has(impossible)
+}
+
 pub spec fn sets_off(change: Change, trigger: Trigger) -> Bool {
   is_present(change, trigger.side)
     and holds(answer_on(trigger.filter, values_of(change, trigger.side)))
@@ -106,11 +113,18 @@ pub fn of_rule(rule: Frozen<Query>) -> List<Trigger> {
     suspect_is_cleared(rule, suspect)
   }
 
+  claim are_under([rule], result)
+
   of_query(rule, :rises, [])
+}
+
+pub spec fn are_under(path: [Frozen<Query>], triggers: [Trigger]) -> Bool {
+  every trigger in triggers { path.is_prefix_of(trigger.path) }
 }
 
 // `around` has the queries that enclose this one, outermost first.
 fn of_query(query: Frozen<Query>, trend: Trend, around: [Frozen<Query>]) -> List<Trigger> {
+  claim are_under(around + [query], result)
   claim every suspect: Suspect {
     if none_leads_to(suspect, result) { is_query_calm(query, trend, around, suspect) }
   }
@@ -118,6 +132,7 @@ fn of_query(query: Frozen<Query>, trend: Trend, around: [Frozen<Query>]) -> List
   path = around + [query]
   var found = List<Trigger>()
   for at, source in query.sources {
+    invariant are_under(path, found)
     invariant every suspect: Suspect {
       if none_leads_to(suspect, found) {
         every done in query.sources[..at] { is_source_calm(query, done, trend, path, suspect) }
@@ -133,6 +148,7 @@ fn of_query(query: Frozen<Query>, trend: Trend, around: [Frozen<Query>]) -> List
 }
 
 fn of_expr(expr: Expr, trend: Trend, path: [Frozen<Query>]) -> List<Trigger> {
+  claim are_under(path, result)
   claim every suspect: Suspect {
     if none_leads_to(suspect, result) { is_calm(expr, trend, path, suspect) }
   }
@@ -169,6 +185,7 @@ fn rules_out_negative(condition: Expr, amount: Expr) -> Bool {
 }
 
 fn of_source(query: Query, source: Source, trend: Trend, path: [Frozen<Query>]) -> List<Trigger> {
+  claim are_under(path, result)
   claim every suspect: Suspect {
     if none_leads_to(suspect, result) { is_source_calm(query, source, trend, path, suspect) }
   }
@@ -188,6 +205,7 @@ fn of_side(
   trend: Trend,
   path: [Frozen<Query>],
 ) -> List<Trigger> {
+  claim are_under(path, result)
   claim every suspect: Suspect {
     if none_leads_to(suspect, result) { is_side_calm(side, query, source, trend, path, suspect) }
   }
