@@ -1,25 +1,7 @@
 // Where rule 6 of NOTES.md holds, and where it stops.
-import ./batches { Batch }
 import ./describe
 import ./draws { Draws }
-import ./fixtures { empty_tables, parse }
-import ./resolver { schema_of }
-import ./statements
-
-fn perform(edit tables: List<Table>, script: [Text]) -> Changes {
-  var batch = Batch()
-  for text in script {
-    :write(write) = parse(text) else panic("it's a write")
-    statements.write(edit tables, edit batch, write)
-  }
-
-  batch.changes(tables)
-}
-
-fn rule_of(select: Str, tables: [Table]) -> Rule {
-  :create_rule(definition) = parse("create rule r as {select}") else panic("it's a rule")
-  rules.compile(tables, definition)
-}
+import ./fixtures { empty_tables, perform, rule_of, tables_with }
 
 fn verdict_on(script: [Text], rule: Rule, edit tables: List<Table>) -> Verdict {
   changes = perform(edit tables, script)
@@ -34,16 +16,9 @@ fn build_indexes(rule: Rule, edit tables: List<Table>) {
 }
 
 test "if equalities link a rule's tables, rows that they don't reach add no work" (seed: u32) {
-  var draw = Draws.of_linked_rules(seed), state = draw.state(), alone = List<Table>()
-  for table, shape in draw.shapes {
-    :create_table(definition) = parse(shape.definition(table)) else panic("it's a table")
-    alone.push(Table(schema_of(definition)))
-    _ = perform(
-      edit alone,
-      state[table].map(record => "insert into t{table} values {shape.tuple(record)};"),
-    )
-  }
-
+  var draw = Draws.of_linked_rules(seed)
+  var state = draw.state()
+  var alone = tables_with(draw.shapes, state)
   var crowded = copy alone
   crowd = List.filled_by(5, n => "(900{n}, 900{n}, 900{n})").join(", ")
   _ = perform(edit crowded, List.filled_by(3, table => "insert into t{table} values {crowd};"))

@@ -1,4 +1,7 @@
-import ./fixtures { compile, empty_tables, parse }
+import ./batches { Change }
+import ./draws { Draws }
+import ./fixtures { compile, empty_tables, parse, rule_of, tables_with }
+import ./meaning { History, View, bind, no_bindings, violations }
 
 const contents: List<Text> = [
   "(1, 1), (2, 5), (3, 9223372036854775807)",
@@ -47,4 +50,33 @@ test "a subquery is run once for the same inputs, and `exists` stops at its firs
   expect run("rooms where capacity > (select count(*) from sections)") == ("2 3", 3 + 3)
   expect run("rooms r where id = 2 and exists (select * from sections where room = r.id)")
     == ("2", 2)
+}
+
+data FullRun { rule: Frozen<Query>, history: History, matches: List<Match> }
+
+fn unchanged(row: Row) -> Change { Change { before: row, after: row } }
+
+spec fn FullRun.view_of(self, rows: Match) -> View {
+  var bindings = no_bindings()
+  for slot, row in rows { bindings = bind(bindings, slot, unchanged(row)) }
+  View { history: @history, side: :after, bindings }
+}
+
+// The proofs are about `meaning`, so this ties them to the code that really runs a query.
+fn run_random_rule(seed: u32) -> FullRun {
+  tested claim succeeds and result.matches.size == violations(result.rule, result.history, :after)
+  tested claim succeeds
+    and every rows in result.matches { result.view_of(rows).matches(result.rule) }
+
+  var draw = Draws(seed)
+  state = draw.state()
+  var tables = tables_with(draw.shapes, state)
+  rule = rule_of(draw.rule().select(), tables)
+  history = History { tables: tables.map(table => table.rows.map((_, row) => unchanged(row))) }
+  FullRun { rule: rule.query, history, matches: rule.all_violations(edit tables) }
+}
+
+test "a search finds what `meaning` defines, and each match once" (seed: u32) {
+  matches = run_random_rule(seed).matches
+  expect Set.of(matches).size == matches.size
 }
