@@ -18,7 +18,16 @@ pub fn Schema.columns_text(self) -> Text {
 }
 
 // Returns what a row has in these columns.
-pub fn project(row: Row, columns: [Int]) -> List<Value> { columns.map(column => row[column]) }
+pub fn project(row: Row, columns: [Int]) -> List<Value> {
+  claim result == values_in(row, columns)
+
+  columns.map(column => row[column])
+}
+
+// `project` panics if a column is missing, so the answer for that doesn't matter.
+pub spec fn values_in(row: Row, columns: [Int]) -> List<Value> {
+  columns.map(column => row.get(column) else :bool(false))
+}
 
 // Orders lists of the same kinds by the first value in which they differ.
 pub fn comes_before(first: [Value], second: [Value]) -> Bool {
@@ -32,11 +41,41 @@ pub fn comes_before(first: [Value], second: [Value]) -> Bool {
 // Rows, grouped by what they have in some columns.
 type Index { columns: List<Int>, groups: Map<List<Value>, Set<Row>> = Map() }
 
+spec fn Index.lists(self, row: Row, values: List<Value>) -> Bool {
+  @groups.get(values) is some(group) and group.has(row)
+}
+
+// It lists each of these rows under its values, and nothing else.
+spec fn Index.is_exact(self, rows: Map<List<Value>, Row>, key: [Int]) -> Bool {
+  every row: Row {
+    every values: List<Value> {
+      @lists(row, values)
+        == (rows.get(values_in(row, key)) == row and values == values_in(row, @columns))
+    }
+  }
+}
+
 fn Index.add(edit self, row: Row) {
+  claim every other: Row {
+    every values: List<Value> {
+      @lists(other, values)
+        == ((old self).lists(other, values)
+          or (other == row and values == values_in(row, @columns)))
+    }
+  }
+
   @groups.get_or_insert(project(row, @columns), Set()).add(row)
 }
 
 fn Index.remove(edit self, row: Row) {
+  claim every other: Row {
+    every values: List<Value> {
+      @lists(other, values)
+        == ((old self).lists(other, values)
+          and not (other == row and values == values_in(row, @columns)))
+    }
+  }
+
   values = project(row, @columns)
   edit group = @groups.get(values) else panic("every row is in every index")
   group.swap_remove(row)
@@ -48,6 +87,9 @@ pub type Table {
   pub readonly rows: Map<List<Value>, Row> = Map(),
   indexes: List<Index> = [],
 }
+  // Each row is under its own key, and no index is ever stale.
+  claim every key, row in @rows { key == values_in(row, @schema.key) }
+  claim every index in @indexes { index.is_exact(@rows, @schema.key) }
 
 pub fn Table.new(take schema: Schema) -> Table { Table { schema: Frozen.of(schema) } }
 
@@ -65,7 +107,14 @@ pub fn Table.insert(edit self, row: Row) -> Bool {
 // Returns false if no row has this key.
 pub fn Table.remove(edit self, key: List<Value>) -> Bool {
   row = @rows.swap_remove(key) else return false
-  for edit index in @indexes { index.remove(row) }
+  for at, edit index in @indexes {
+    invariant every n, other in @indexes {
+      other.is_exact(if n < at { @rows } else { old @rows }, @schema.key)
+    }
+
+    index.remove(row)
+  }
+
   true
 }
 
@@ -75,7 +124,20 @@ pub fn Table.ensure_index(edit self, columns: List<Int>) {
   if @indexes.any(index => index.columns == columns) { return }
 
   var index = Index { columns }
-  for _, row in @rows { index.add(row) }
+  for _, row in @rows {
+    invariant index.columns == columns
+    invariant every other: Row {
+      every values: List<Value> {
+        index.lists(other, values)
+          == (@rows.get(values_in(other, @schema.key)) == other
+            and not _rest.has(values_in(other, @schema.key))
+            and values == values_in(other, columns))
+      }
+    }
+
+    index.add(row)
+  }
+
   @indexes.push(index)
 }
 
