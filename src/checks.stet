@@ -58,7 +58,6 @@ pub fn of_rule(rule: Frozen<Query>) -> List<Check> {
   var checks = List<Check>()
   all = triggers.of_rule(rule)
   for at, trigger in all {
-    invariant every check in checks { check.fills(rule) }
     invariant every suspect: Suspect {
       none_leads_to(suspect, all[..at]) or any check in checks { check.leads_to(suspect) }
     }
@@ -104,15 +103,7 @@ fn join_of(path: [Frozen<Query>]) -> (List<Source>, Expr) {
   }
 
   var sources = List<Source>(), condition = always
-  for at, query in path {
-    invariant every done in path[..at] {
-      every source in done.sources { sources.has(source) }
-    }
-
-    invariant every view: View {
-      if joins_all(path, view) { view.has_rows(sources) and view.meets(condition) }
-    }
-
+  for query in path {
     sources.extend(query.sources)
     condition = both(condition, implied(query.condition, true, slots_in_scope(query)))
   }

@@ -100,11 +100,6 @@ pub fn implied_through_joins(condition: Expr, slot: Size) -> Expr {
 
   var all = always
   for part in parts {
-    invariant is_within(all, only_slot(slot))
-    invariant every view: View {
-      if view.meets(condition) { view.meets(all) }
-    }
-
     all = both(all, implied(substituted(part, stand_ins), true, only_slot(slot)))
   }
 

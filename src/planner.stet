@@ -88,11 +88,9 @@ fn equalities(
   claim are_from(result, tests, source)
 
   var found = tests.filter_map(test => as_equality(source, test, unfilled))
-  prove are_from(found, tests, source)
   found.sort_by(equality => (equality.position, not equality.follows_start(detached)))
   prove are_from(found, tests, source)
   found.dedup_by(equality => equality.position)
-  prove are_from(found, tests, source)
   of_key = source.schema.key.filter_map(
     position => copy found.first_where(equality => equality.position == position)
   )

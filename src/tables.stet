@@ -125,7 +125,6 @@ pub fn Table.ensure_index(edit self, columns: List<Int>) {
 
   var index = Index { columns }
   for _, row in @rows {
-    invariant index.columns == columns
     invariant every other: Row {
       every values: List<Value> {
         index.lists(other, values)

@@ -102,7 +102,7 @@ pub fn of_rule(rule: Frozen<Query>) -> List<Trigger> {
       violations(rule, history, :after) <= violations(rule, history, :before)
     }
   } by {
-    prove none_leads_to(any_rows(history), result)
+    prove none_leads_to(any_rows(history), result)  // What doesn't fire leads nowhere.
     rule_stays(rule, history)
   }
 
@@ -132,7 +132,6 @@ fn of_query(query: Frozen<Query>, trend: Trend, around: [Frozen<Query>]) -> List
   path = around + [query]
   var found = List<Trigger>()
   for at, source in query.sources {
-    invariant are_under(path, found)
     invariant every suspect: Suspect {
       if none_leads_to(suspect, found) {
         every done in query.sources[..at] { is_source_calm(query, done, trend, path, suspect) }
@@ -211,12 +210,13 @@ fn of_side(
   }
 
   filter = implied(harmful_match(side, query, trend), true, only_slot(source.slot))
+
+  // The filter lets through the row of any harmful match.
   prove every view: View {
     if view.meets(harmful_match(side, query, trend)) {
       holds(answer_on(filter, values_of(bound(view.bindings, source.slot), view.side)))
     }
   } by {
-    truth_is_allowed(harmful_match(side, query, trend), only_slot(source.slot), view)
     needs_one_row(filter, source.slot, view)
   }
 

@@ -409,7 +409,6 @@ proof fn total_stays(
 
   before = View { history: suspect.history, side: :before, bindings }
   after = before.other_side()
-  prove is_reached(query.end_slot(), around, suspect, bindings)
 
   // Where `harmful_match` is impossible, no match on either side has a negative amount.
   amount_is_not_negative(query.condition, query.amount, after)
@@ -517,13 +516,10 @@ proof fn match_stays(
   // The match joins with the suspect, so none of its rows fired a trigger.
   path = around + [query]
   truth_is_allowed(query.condition, slots_in_scope(query), view)
-  prove suspect.is_in(view) and joins_all(around, view)
   prove joins(query, view)
-  prove joins_all(path, view)
+  prove suspect.is_in(view) and joins_all(path, view)  // The outer rows were reached.
   prove every source in query.sources {
     is_harmless_on(view.side, query, source.slot, way, bound(bindings, source.slot))
-  } by {
-    prove is_side_calm(view.side, query, source, way, path, suspect)
   }
 
   prove every slot: Size {
