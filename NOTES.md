@@ -6,6 +6,10 @@
   rows or other rules. So a new room does trigger the check on room sizes, even if another rule says
   that no section can be waiting for that room. It follows equalities, but does no other algebra, so
   it doesn't see that `a.x < b.x and b.x < 5` limits `a.x`. A needless check only costs time.
+- **Does every check have to be indexed?** Indexes only serve equalities, so rule 6 stops there. A
+  rule that isn't linked is still accepted and enforced, but its checks may scan a table for each
+  changed row, and `explain` then says `scan`. That includes joins by `or`, by `<`, and by arithmetic:
+  `b.slot = a.slot + 1` finds b from a, but scans to find a from b.
 - **Is a primary key a rule?** Here it isn't. A statement that leaves two rows with one key is an
   error at once, even if a later statement of its batch would have removed one of them.
 
@@ -16,6 +20,15 @@
 4. A rejected batch changes nothing, and is answered with the records that show the violation.
 5. A batch that was reported as committed survives a crash, and no crash leaves half of a batch.
 6. A check starts from the changed rows and follows indexes, so unrelated rows don't add to its work.
+   - This holds for every *linked* rule. A link is an equality of two columns, such as
+     `e.section = s.id`, that's a whole `on` or `where`, or is joined to the rest of one only by
+     `and`. A rule is linked if its own links connect all of its tables, and each subquery's links
+     connect each of that subquery's tables to a table of a query around it.
+   - A row is unrelated if no chain of the rule's equalities leads to it from a changed row. The only
+     such row that a check may read is one that it looks up by its whole primary key, as for
+     `r.name = 'Hall'`.
+   - Loading the database isn't part of that work, and nor is building an index, which reads its table
+     once in each run that needs it.
 
 ## Other rules
 - A batch is judged and reported by its net changes. A delete and an insert of one key are an update.

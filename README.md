@@ -90,29 +90,47 @@ and `--` starts a comment. There are no nulls, outer joins or `group by`.
    suspects on the final state.
 4. [engine](src/engine.stet) then appends the batch to a write-ahead log, or undoes it.
 
-Indexes are made automatically, for equalities. A table that no equality links to the changed row is
-scanned, and `explain` says so. Each run loads the database into memory, so put many batches in one
-script. With two million rows, loading took about a second, and a thousand small batches half a
-second more.
+Indexes are made automatically, for equalities. A table that's only joined to the changed row by `or`,
+an inequality or arithmetic may be scanned, and `explain` says so. Each run loads the database into
+memory, so put many batches in one script. With two million rows, loading took about a second, and a
+thousand small batches half a second more.
 
 ## What's proved, and what's tested
 
-Proved:
-- For every rule and every database, a batch that fires none of a rule's triggers can't add to that
-  rule's violations. [meaning](src/meaning.stet) defines what a full run of a rule finds. This covers
-  step 1 above. Turning a rule's text into a query is only tested, and so is the further skipping
-  that step 2 does by following equalities.
-- A batch is saved only if its checks reported no violation, and a rejected one is never saved.
-- A batch that changes anything is accepted only once the log has taken it, as a single record.
-- A new rule is saved only if a full run of it reported nothing, and one that's refused leaves the
-  rules as they were.
+[meaning](src/meaning.stet) defines what a full run of a rule finds. The proofs about rules are in its
+terms, and cover every rule and every database. They start from the compiled query, and say nothing of
+a run that panics.
 
-Only tested:
-- A batch or a new rule is rejected for exactly the violations that a full run finds. That's compared
-  with a plain model on random rules and batches, and with SQLite on the registrar's.
+| Proved | Where the proof stops, and tests take over |
+|-|-|
+| A batch that fires none of a rule's checks adds no violation of it, and a rule counts as skipped only then. | Parsing a rule and looking up its names. Working out a batch's net changes. |
+| For each violation that a batch adds, some changed row fires a check whose planned join leads to it. These are the checks that a commit uses, after narrowing and dropping. | Running those joins: moving the tables to the right side of the batch, passing over changed rows that have the same suspects, carrying suspects across, and testing them. |
+| A plan has one step for each table, and its lookups and tests let through exactly the rows that meet its condition. | That a step only reads rows that earlier steps found. [search](src/search.stet), which runs plans and remembers the values of subqueries. |
+| An index always lists exactly its table's rows, each under its own values. | Reading rows out of an index. |
+| A commit passes the whole batch and every rule to the inspection, and gets a verdict for each. It rejects the batch exactly when a verdict has a violation, and then saves nothing. | That the verdicts are right, as above. Undoing the batch in memory, and the records that a rejection shows. |
+| A batch that changes anything is accepted only once the log has taken a single record, made from exactly the changes that were inspected. | The log itself, checkpoints, and reading rows and rules back. |
+| A new rule is saved and takes effect only if a full run of that rule reported nothing. One that's refused leaves the rules as they were. | That the full run is right, which is up to search. |
+| Dropping a rule removes the named one and no other, both at once and when the log is replayed. | |
+
+So the main rule, that a batch is accepted exactly when a full run finds nothing, is proved of the
+checks that a rule is compiled to, and only tested of the code that runs them.
+
+Checked at run time, as each query is compiled: its tables are numbered in the way that the proofs
+assume.
+
+Tested:
+- A batch or a new rule is rejected for exactly the violations that a full run finds, with the right
+  records and subquery values, and the tables then hold what they should. That's compared with a
+  [plain model](src/plain.tests) on random tables, rules and batches: up to nine rules at once, every
+  kind of column, compound keys and up to three tables to a query, through drops, rollbacks,
+  checkpoints and reopening. Its tables have at most four rows. The registrar's rules are also compared
+  with SQLite, and run on 100,000 enrollments.
+- A search finds what `meaning` defines, on random rules.
 - Harmless changes trigger no check. For four typical rules, that's tried on every one-row edit of
   every small database. [NOTES.md](NOTES.md) says where the analysis stops.
-- Unrelated rows don't add to a check's work.
-- A rejected batch is undone, and a committed one reads back, even after a checkpoint.
-- A kill, a power cut or a failing disk leaves the old state or the new one, and two runs at once act
-  as if one came after the other. Crashes during a checkpoint are left to the log library's own tests.
+- If equalities between columns link all of a rule's tables, its checks scan nothing, and unrelated
+  rows don't add to their work. That's tried on random linked rules, and on ones whose constants match
+  unrelated rows. Rule 6 in NOTES.md has the exact terms.
+- A kill, a power cut or a failing disk leaves the old state or the new one, and loses no batch that
+  was reported as committed, even during a checkpoint.
+- Two runs at once act as if one came after the other.
