@@ -36,6 +36,8 @@ pub fn open(folder: Path, checkpoint_bytes: Size, replay: fn(Entry) -> Bool) -> 
 
 // Returns once the entry is on disk.
 pub fn Store.save(edit self, entry: Entry) {
+  claim before wal.BlockingLog.append(_, record) { bytes.try_decode<Entry>(record) == entry }
+  claim wal.BlockingLog.append.calls.size <= 1
   claim if succeeds { wal.BlockingLog.append returned _ }
 
   @log.append(bytes.encode(entry))
