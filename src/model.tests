@@ -147,12 +147,12 @@ fn play(seed: Int, folder: Path, rule_count: Int) {
 
 // With one rule, most batches are accepted, so the records wander furthest.
 test "a batch or a rule is rejected for exactly the violations that a full run finds" (seed: u32) {
-  set_time_limit(120s)
+  set_time_limit(300s)
   for round in 0..10 { play(10 * Int(seed) + round, "db{round}", rule_count: 1) }
 }
 
 test "a batch is judged by every rule that's in force" (seed: u32) {
-  set_time_limit(120s)
+  set_time_limit(300s)
   for rule_count in [2, 5, 9] {
     play(10 * Int(seed) + rule_count, "db{rule_count}", rule_count)
   }

@@ -1,7 +1,6 @@
 #!/usr/bin/env python3
 """Gives the same random batches to the built program and to SQLite, which runs every rule in full.
-Unlike the model in src/, this has many rules at once, texts, bools, compound keys, statements that
-change many rows, and restarts."""
+Unlike the model in src/, SQLite shares none of our beliefs about what a query means."""
 import os
 import random
 import re
