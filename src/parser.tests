@@ -64,3 +64,9 @@ test "a term that's too deep is a mistake, and not a stack overflow" {
     expect mistake("select {piece.repeat(2000)} 1;").ends_with("nested too deeply")
   }
 }
+
+test "what a subquery lists counts toward its depth" {
+  chain = " and true".repeat(990)
+  expect mistake("select {"exists (select ".repeat(300)}true{"{chain})".repeat(300)};")
+    .ends_with("nested too deeply")
+}
