@@ -70,3 +70,23 @@ test "what a subquery lists counts toward its depth" {
   expect mistake("select {"exists (select ".repeat(300)}true{"{chain})".repeat(300)};")
     .ends_with("nested too deeply")
 }
+
+// Each place where a term can stand inside another. `levels` counts operators and tables.
+table Place     | before: Str                          | after: Str | levels: Int {
+  left_operand  | "("                                  | ") = 1"    | 1
+  right_operand | "1 = ("                              | ")"        | 1
+  negated       | "not ("                              | ")"        | 1
+  subtracted    | "-("                                 | ")"        | 1
+  listed_first  | "exists (select "                    | ", 1)"     | 1
+  listed_last   | "(select 1, "                        | ")"        | 1
+  summed        | "(select sum("                       | "))"       | 1
+  joined_on     | "exists (select * from t join u on " | ")"        | 3
+  tested        | "(select count(*) from t where "     | ")"        | 2
+}
+
+test "a term can be exactly 1,000 levels deep, wherever its parts stand" {
+  (outer, inner, depth) = (each(Place.all), each(Place.all), each(1000, 1001))
+  chain = "1" + " + 1".repeat(depth - 1 - outer.levels - inner.levels)
+  answer = mistake("select {outer.before}{inner.before}{chain}{inner.after}{outer.after};")
+  expect if depth == 1000 { answer == "none" } else { answer.ends_with("nested too deeply") }
+}
