@@ -247,6 +247,11 @@ fn node(at: Size, take form: Form) -> Term {
 }
 
 fn select_depth(inner: Select) -> Int {
-  amount_depth = if inner.output is :sum(amount) { amount.depth } else { 0 }
-  inner.sources.size + max(amount_depth, inner.condition?.depth else 0)
+  output_depth = match inner.output {
+    :everything | :count => 0
+    :sum(amount) => amount.depth
+    :terms(terms) => terms.map(listed => listed.depth).max() else 0
+  }
+
+  inner.sources.size + max(output_depth, inner.condition?.depth else 0)
 }
