@@ -1,4 +1,6 @@
+import big { Integer }
 import ./fixtures { empty_tables, parse }
+import ./values { Operator }
 
 // Runs statements on three rooms, and returns what the last one selects, or else the mistake.
 fn outcome(texts: [Str]) -> Text {
@@ -41,4 +43,57 @@ test rooms_after {
   "update rooms set id = 1, id = 2"               => "the column id is named twice"
   "update rooms set id = 'a'"                     => "expected int, but this is text"
   "update rooms set id = 9223372036854775807 + 1" => "9223372036854775808 doesn't fit in 64 bits"
+}
+
+type Doublings = Int where 0 <= it <= 200
+
+// A number that a script reaches by doubling `start` with nested sums, and then adding `offset`.
+data Operand { start: Int, doublings: Doublings, offset: Int }
+
+fn Operand.sql(self) -> Text {
+  sums =
+    "{"(select sum(".repeat(@doublings)}{@start}{") from rooms where id < 3)".repeat(@doublings)}"
+  "({sums} + {@offset})"
+}
+
+fn Operand.exact(self) -> Integer { Integer.from_int(@start).shl(@doublings).add_int(@offset) }
+
+fn expect_exact_answers(left: Operand, right: Operand) {
+  (a, b) = (left.exact(), right.exact())
+  order = a.compare(b)
+  for operator in Operator.all {
+    answer = match operator {
+      :either | :both => continue
+      :equal => "{order == 0}"
+      :unequal => "{order != 0}"
+      :at_most => "{order <= 0}"
+      :at_least => "{order >= 0}"
+      :less => "{order < 0}"
+      :greater => "{order > 0}"
+      :plus => "{a.add(b)}"
+      :minus => "{a.sub(b)}"
+    }
+
+    expect selected("select {left.sql()} {operator.symbol} {right.sql()}") == "({answer})"
+  }
+
+  // A number that comes back into range finds a row, and can be stored.
+  two = "{left.sql()} + 2 - {left.sql()}"
+  expect rooms_after("update rooms set capacity = {two} where id = {two}")
+    == "(1, 10) (2, 2) (3, 30)"
+}
+
+test "numbers of any size add and compare exactly" (left: Operand, right: Operand) {
+  expect_exact_answers(left, right)
+}
+
+test "so do those around 0 and the limits of 128 bits" {
+  starts: List<Int> = [-(1 << 62), 0, 1 << 62]
+  edges = starts.flat_map(start => List.filled_by(3, n => Operand {
+    start,
+    doublings: 65,
+    offset: n - 1,
+  }))
+
+  expect_exact_answers(edges[each(0..9)], edges[each(0..9)])
 }
