@@ -1,4 +1,4 @@
-import ./fixtures { empty_tables }
+import ./fixtures { empty_tables, stored_number }
 
 type Small = Int where 0 <= it <= 3
 type Edit = insert(Small, Small) | delete(Small) | update(Small, Small, Small) | shift_keys
@@ -21,7 +21,9 @@ fn perform(edit batch: Batch, edit tables: List<Table>, action: Edit) {
       batch.update(edit tables, 0, [(row, room(new_id, capacity))])
     }
     :shift_keys => {
-      pairs = tables[0].rows.map((_, row) => (copy row, room(row[0].number() + 1, row[1].number())))
+      pairs = tables[0].rows.map(
+        (_, row) => (copy row, room(stored_number(row[0]) + 1, stored_number(row[1])))
+      )
       batch.update(edit tables, 0, pairs)
     }
   }

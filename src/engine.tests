@@ -1,5 +1,5 @@
 import system { FakeDisk }
-import ./fixtures { parse }
+import ./fixtures { parse, stored_number }
 import ./tokens { Mistake }
 
 with Fs, Disk, FileInfo, FileControl = FakeDisk.new()
@@ -17,7 +17,7 @@ fn Engine.run(edit self, text: Str) {
 }
 
 fn Engine.numbers(self) -> List<i128> {
-  @database.tables[0].rows.map((_, row) => row[0].number()).sorted()
+  @database.tables[0].rows.map((_, row) => stored_number(row[0])).sorted()
 }
 
 fn write_and_close() {

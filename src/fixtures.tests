@@ -9,6 +9,7 @@ import ./statements
 import ./syntax { Statement }
 import ./tables { Table }
 import ./tokens { Tokens }
+import ./values { Value }
 
 const definitions: List<Text> = [
   "rooms (id int, capacity int, primary key (id))",
@@ -58,4 +59,9 @@ pub fn tables_with(shapes: [Shape], state: State) -> List<Table> {
   }
 
   tables
+}
+
+pub fn stored_number(value: Value) -> i128 {
+  :int(number) = value else panic("it's from an int column")
+  number
 }

@@ -377,14 +377,12 @@ test "a log that's damaged in the middle is refused" with scenarios {
 test "a rule is judged exactly, even if its sums pass 128 bits" with scenarios {
   with_rooms(() => {
     // Each sum but the innermost doubles the total.
-    seats = "{"(select sum(".repeat(131)}capacity{") from rooms)".repeat(131)}"
-    expect run("select {seats};").stdout == "(40833884030512615615604952891812185374720)\n"
-    expect run("create rule some_seats as select * where {seats} <= 0;").exit_code == 0
-    expect run("update rooms set capacity = -19 where id = 1;").exit_code == 0
-    expect run_command(
-      "db --show 0",
-      input: "update rooms set capacity = -21 where id = 1;",
-    ).exit_code == 1
-    expect run("update rooms set capacity = {seats};").stderr.contains("doesn't fit in 64 bits")
+    total = "{"(select sum(".repeat(131)}id{") from rooms)".repeat(131)}"
+    expect run("select {total};").stdout == "(4083388403051261561560495289181218537472)\n"
+    expect run("create rule r as select * from rooms where {total} + capacity < {total};").exit_code
+      == 0
+    expect run("update rooms set capacity = 0;").exit_code == 0
+    expect run_command("db --show 0", input: "update rooms set capacity = -1;").exit_code == 1
+    expect run("update rooms set capacity = {total};").stderr.contains("doesn't fit in 64 bits")
   })
 }

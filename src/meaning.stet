@@ -57,7 +57,14 @@ pub spec fn exact(value: Value) -> Answer {
     :int(number) => :int(number)
     :text(text) => :text(text)
     :bool(truth) => :bool(truth)
+    :huge(huge) => :int(huge.number.value())
   }
+}
+
+pub proof fn equal_when_exact(first: Value, second: Value) {
+  claim (first == second) == (exact(first) == exact(second))
+
+  if first is :huge(a) and second is :huge(b) { a.number.equals_by_value(b.number) }
 }
 
 // The resolver rules out a missing column and an operand of the wrong kind, so the answers that

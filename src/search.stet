@@ -114,9 +114,9 @@ fn Search.aggregate(edit self, query: Query) -> Value {
   match query.aggregate {
     :exists => :bool(not @visit(query.plan.tests, query.plan.steps, (edit _) => false))
     :total => {
-      var total: i128 = 0
-      @for_each(query.plan, (edit search) => total += search.value(query.amount).number())
-      :int(total)
+      var total = Value.int(0)
+      @for_each(query.plan, (edit search) => total = total.plus(search.value(query.amount)))
+      total
     }
   }
 }

@@ -93,8 +93,8 @@ fn update(edit tables: List<Table>, edit batch: Batch, targets: Select, assignme
   pairs = results(edit tables, query, exprs).map(((rows, computed)) => {
     var updated = rows[0].value
     for at, value in computed {
-      if value is :int(number) and Int.of(number) is none {
-        fail assignments[at].column.mistake("{number} doesn't fit in 64 bits")
+      if value is :huge(_) or (value is :int(number) and Int.of(number) is none) {
+        fail assignments[at].column.mistake("{value} doesn't fit in 64 bits")
       }
 
       updated[positions[at]] = value

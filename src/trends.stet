@@ -1,5 +1,5 @@
 // Which way an operand has to move, for the result of an operator to move a given way.
-import ./meaning { Answer, applied, at_most, exact }
+import ./meaning { Answer, applied, at_most, equal_when_exact, exact }
 import ./values { Operator, Value }
 
 // A condition rises when it goes from false to true.
@@ -20,7 +20,7 @@ pub spec fn follows(trend: Trend, before: Answer, after: Answer) -> Bool {
 }
 
 pub fn Trend.is_seen(self, before: Value, after: Value) -> Bool {
-  claim result == follows(self, exact(before), exact(after))
+  claim result == follows(self, exact(before), exact(after)) by { equal_when_exact(before, after) }
 
   match self {
     :rises => not after.is_at_most(before)

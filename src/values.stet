@@ -1,11 +1,16 @@
 // The values that columns hold, and the operators that combine them.
+import big { Integer }
 import bytes { Bytes }
+import ./meaning { applied, equal_when_exact, exact }
 
 pub type Kind = int | text | bool
 
-// A column holds 64 bits, but arithmetic is done in 128. It would take 2^64 additions to overflow
-// that, so a rule has an exact answer on any data, whichever of its parts a check evaluates.
-pub type Value = int(i128) | text(Text) | bool(Bool)
+// A column holds 64 bits, but arithmetic has no limit. So a rule has an exact answer on any data,
+// whichever of its parts a check evaluates. Only nested sums get as far as `huge`.
+pub type Value = int(i128) | text(Text) | bool(Bool) | huge(Frozen<Huge>)
+
+// A number has only one form, so that `==` compares values.
+pub data Huge { number: Integer } where number.to_i128() is none
 
 pub Value is Bytes
 
@@ -16,6 +21,7 @@ pub Value is Shown {
       :int(number) => "{number}"
       :text(text) => "'{text.replace("'", "''")}'"
       :bool(truth) => "{truth}"
+      :huge(huge) => "{huge.number}"
     }
   }
 }
@@ -24,7 +30,7 @@ pub fn tuple_text(values: [Value]) -> Text { "({values.map(value => "{value}").j
 
 pub fn Value.kind(self) -> Kind {
   match self {
-    :int(_) => :int
+    :int(_) | :huge(_) => :int
     :text(_) => :text
     :bool(_) => :bool
   }
@@ -32,15 +38,33 @@ pub fn Value.kind(self) -> Kind {
 
 pub fn Value.is_true(self) -> Bool { self is :bool(true) }
 
-pub fn Value.number(self) -> i128 {
-  :int(number) = self else panic("arithmetic is only compiled for ints")
-  number
+fn Value.number(self) -> Integer {
+  match self {
+    :int(number) => Integer.from_i128(number)
+    :huge(huge) => huge.number
+    :text(_) | :bool(_) => panic("arithmetic is only compiled for ints")
+  }
+}
+
+fn of_number(take number: Integer) -> Value {
+  if number.to_i128() is some(small) { :int(small) } else { :huge(Frozen.of(Huge { number })) }
+}
+
+pub fn Value.plus(self, other: Value) -> Value {
+  if self is :int(a) and other is :int(b) and a.checked_add(b) is some(sum) { return :int(sum) }
+  of_number(@number().add(other.number()))
+}
+
+fn Value.minus(self, other: Value) -> Value {
+  if self is :int(a) and other is :int(b) and a.checked_sub(b) is some(rest) { return :int(rest) }
+  of_number(@number().sub(other.number()))
 }
 
 // Values of different kinds are in no order.
 pub fn Value.is_at_most(self, other: Value) -> Bool {
   match self {
-    :int(a) => other is :int(b) and a <= b
+    :int(a) if other is :int(b) => a <= b
+    :int(_) | :huge(_) => other.kind() == :int and @number().compare(other.number()) <= 0
     :text(a) => other is :text(b) and a <= b
     :bool(a) => other is :bool(b) and (b or not a)
   }
@@ -74,6 +98,10 @@ pub fn Operator.result_kind(self, left: Kind, right: Kind) -> Kind? {
 }
 
 pub fn Operator.apply(self, left: Value, right: Value) -> Value {
+  claim exact(result) == applied(self, exact(left), exact(right)) by {
+    equal_when_exact(left, right)
+  }
+
   match self {
     :either => :bool(left.is_true() or right.is_true())
     :both => :bool(left.is_true() and right.is_true())
@@ -83,7 +111,7 @@ pub fn Operator.apply(self, left: Value, right: Value) -> Value {
     :at_least => :bool(right.is_at_most(left))
     :less => :bool(not right.is_at_most(left))
     :greater => :bool(not left.is_at_most(right))
-    :plus => :int(left.number() + right.number())
-    :minus => :int(left.number() - right.number())
+    :plus => left.plus(right)
+    :minus => left.minus(right)
   }
 }
