@@ -90,3 +90,35 @@ test "a table that no equality between columns links is scanned, and explain say
   // This gives b from a, but not a from b.
   expect extra_reads("sections a, sections b where b.id = a.id + 1", new_section) == 50
 }
+
+fn insert(table: Str, count: Size, row: fn(Int) -> Text) -> Text {
+  "insert into {table} values {List.filled_by(count, n => "({row(n)})").join(", ")};"
+}
+
+test "a check doesn't try every way through nested subqueries" {
+  var tables = empty_tables()
+  _ = perform(edit tables, [insert("rooms", 20, n => "{n}, 5")])
+  seats = "{"(select sum(".repeat(5)}capacity{") from rooms)".repeat(5)}"
+  rule = rule_of("select * where {seats} <= 0;", tables)
+
+  // The check reads the table for each of the four outer sums, and the suspect for all five.
+  expect verdict_on(
+    ["update rooms set capacity = 4 where id = 1;"],
+    rule,
+    edit tables,
+  ).work.rows_read == 9 * 20
+}
+
+test "changed rows that lead to the same suspects only read them once" {
+  var tables = empty_tables()
+  _ = perform(edit tables, [insert("sections", 200, n => "{n}, 'art', 1")])
+  like_credit_limit = """
+    select * from enrollments e where 999 < (
+      select sum(room) from enrollments x join sections on id = x.section where x.student = e.student);
+    """
+  rule = rule_of(like_credit_limit, tables)
+
+  // The check reads each section and enrollment once, and so does the sum.
+  batch = insert("enrollments", 200, n => "'ann', {n}, false")
+  expect verdict_on([batch], rule, edit tables).work.rows_read == 4 * 200
+}
