@@ -2,6 +2,7 @@
 import ./describe
 import ./draws { Draws }
 import ./fixtures { empty_tables, perform, rule_of, tables_with }
+import ./plain { numbers_by_id }
 
 fn verdict_on(script: [Text], rule: Rule, edit tables: List<Table>) -> Verdict {
   changes = perform(edit tables, script)
@@ -121,4 +122,38 @@ test "changed rows that lead to the same suspects only read them once" {
   // The check reads each section and enrollment once, and so does the sum.
   batch = insert("enrollments", 200, n => "'ann', {n}, false")
   expect verdict_on([batch], rule, edit tables).work.rows_read == 4 * 200
+}
+
+// Draws a sum that's the same for all rows of the query around it, which agree in c1. Its own
+// tables are joined one to one, so a full run reads each of them once.
+fn draw_group_total(edit draw: Draws, depth: Int) -> Text {
+  (own, around) = ("x{depth}", "x{depth + 1}")
+  var sources = "t{draw.below(3)} {own}", tests: List<Text> = ["true"]
+  for n in 0..draw.below(3) {
+    joined = "{own}_{n}"
+    sources += " join t{draw.below(3)} {joined} on {joined}.c{2 * draw.below(2)} = {own}.c{2 * draw.below(2)}"
+    if draw.below(2) == 0 { tests.push("{joined}.c0 <= {own}.c2") }
+  }
+
+  if draw.below(2) == 0 { tests.push("{own}.c2 > 0") }
+  if draw.below(4) > 0 { tests.push("{own}.c1 = {around}.c1") }
+  inner = if depth == 0 { "0" } else { draw_group_total(edit draw, depth - 1) }
+  "(select sum({own}.c2 + {inner}) from {sources} where {tests.join(" and ")})"
+}
+
+// Returns how many rows the checks read to fill each table with this many, and to empty it again.
+fn reads_to_fill_and_empty(select: Str, size: Size) -> Int {
+  var tables = tables_with(List.filled(3, numbers_by_id), [[], [], []])
+  rule = rule_of(select, tables)
+  inserts = List.filled_by(3, table => insert("t{table}", size, n => "{n + 1}, 0, {n + 1}"))
+  deletes = List.filled_by(3, table => "delete from t{table};")
+  [inserts, deletes].sum(batch => verdict_on(batch, rule, edit tables).work.rows_read)
+}
+
+test "under totals over one large group, twice the rows take at most twice the work" (seed: u32) {
+  var draw = Draws(seed)
+  depth = draw.below(3)
+  select = "select * from t0 x{depth + 1} where c2 = 0 - {draw_group_total(edit draw, depth)};"
+  is_linear = reads_to_fill_and_empty(select, 10) <= 2 * reads_to_fill_and_empty(select, 5)
+  expect (select, is_linear) == (select, true)
 }
