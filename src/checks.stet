@@ -12,17 +12,13 @@ import ./conditions {
 import ./meaning { Suspect, View, has_every_change, holds }
 import ./planner
 import ./queries { Expr, Plan, Query, Source, always }
+import ./routes { Merges, Walk }
 import ./search { Match, Search, prepare }
-import ./tables { Row, Table, project }
+import ./tables { Row, Table }
 import ./triggers { Trigger, joins_all, none_leads_to, sets_off }
 import ./values { Value }
 
-pub type Check {
-  pub readonly trigger: Trigger,
-  pub readonly plan: Plan,
-  // Changed rows that agree in these columns have the same suspects.
-  deciding_columns: List<Int>,
-}
+pub type Check { pub readonly trigger: Trigger, pub readonly plan: Plan, merges: Merges }
 
 // The view has a row that fires the check, and rows of the other tables that its plan finds from
 // that.
@@ -77,22 +73,17 @@ fn of_trigger(trigger: Trigger) -> Check {
 
   start = trigger.source
   (sources, condition) = join_of(trigger.path)
-  is_in_suspects = trigger.path.size == 1
-  deciding_columns = if is_in_suspects {
-    start.schema.key
-  } else {
-    condition.cells().filter(cell => cell.slot == start.slot).map(cell => Int(cell.position))
-  }
-
+  plan = planner.plan(sources.filter(source => source.slot != start.slot), condition)
   Check {
     // A row that the join would turn away, whatever the tables hold, needn't start it.
     trigger: narrowed(trigger, implied_through_joins(condition, start.slot)),
-    plan: planner.plan(sources.filter(source => source.slot != start.slot), condition),
-    deciding_columns,
+    plan,
+    merges: routes.merges(trigger.path[0], start, plan),
   }
 }
 
 // Returns the tables of these queries, and what their conditions say without running a subquery.
+// The innermost come first, so that in a tie the plan finishes with a subquery before leaving it.
 fn join_of(path: [Frozen<Query>]) -> (List<Source>, Expr) {
   claim every query in path {
     every source in query.sources { result.0.has(source) }
@@ -104,7 +95,7 @@ fn join_of(path: [Frozen<Query>]) -> (List<Source>, Expr) {
 
   var sources = List<Source>(), condition = always
   for query in path {
-    sources.extend(query.sources)
+    sources = query.sources + sources
     condition = both(condition, implied(query.condition, true, slots_in_scope(query)))
   }
 
@@ -175,12 +166,13 @@ pub fn Check.add_suspects(
 ) -> Int {
   prepare(edit tables, @plan)
   rule = @trigger.path[0]
-  var finder = Search(tables), tried = Set<List<Value>>()
+  var finder = Search(tables), walk = Walk(@merges)
   for row in starts {
-    if not tried.put(project(row, @deciding_columns)) { continue }
-
     finder.fill(@trigger.source.slot, row)
-    finder.for_each(@plan, (edit found) => _ = suspects.put(found.current(rule)))
+    _ = walk.visit(edit finder, @plan, (edit found) => {
+      suspects.add(found.current(rule))
+      true
+    })
   }
 
   finder.rows_read

@@ -42,7 +42,7 @@ pub fn Search.fill_match(edit self, query: Query, rows: Match) {
   for at, source in query.sources { @fill(source.slot, rows[at]) }
 }
 
-fn Search.row(self, slot: Size) -> read Row {
+pub fn Search.row(self, slot: Size) -> read Row {
   @slots[slot] else panic("a slot is filled before it's read")
 }
 
@@ -78,7 +78,12 @@ pub fn Search.for_each(edit self, plan: Plan, visitor: fn(edit Search)) {
 }
 
 // Stops as soon as `visitor` returns false, and returns whether it got to the end.
-fn Search.visit(edit self, tests: [Expr], steps: [Step], visitor: fn(edit Search) -> Bool) -> Bool {
+pub fn Search.visit(
+  edit self,
+  tests: [Expr],
+  steps: [Step],
+  visitor: fn(edit Search) -> Bool,
+) -> Bool {
   if not tests.all(test => @value(test).is_true()) { return true }
   step = steps.first() else return visitor(edit self)
 
