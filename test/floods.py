@@ -1,0 +1,36 @@
+#!/usr/bin/env python3
+"""One slip can give a rule hundreds of millions of matches. It still has to get its rejection."""
+import os
+import subprocess
+
+ROWS = 20_000
+
+
+def run(script, exit_code):
+    command = [os.environ["PROGRAM"], "db"]
+    done = subprocess.run(command, input=script, capture_output=True, text=True, timeout=30)
+    assert done.returncode == exit_code, done.stderr
+    return done.stdout.splitlines()
+
+
+def clashes(column):
+    return f"select * from sections a, sections b where a.{column} = b.{column} and a.id <> b.id"
+
+
+run(
+    "create table sections (id int, room int, term int, primary key (id));"
+    f"insert into sections values {', '.join(f'({n}, {n}, 1)' for n in range(ROWS))};"
+    f"create rule own_room as {clashes('room')};",
+    exit_code=0,
+)
+for slip, verdict in [
+    ("update sections set room = 1;", "own_room has at least 1,000,000 violations"),
+    (f"create rule r as {clashes('term')};", "r has at least 1,000,000 violations"),
+    (f"create rule r as select * where exists ({clashes('term')});", "r has 1 violation"),
+]:
+    lines = run(slip, exit_code=1)
+    assert lines[0] == f"rejected: {verdict}", lines[0]
+    assert sum("- sections a (" in line for line in lines) == 10
+    assert lines[-1].strip() == "- and at least 999990 more"
+
+assert run("select count(*) from sections where room = id;", exit_code=0) == [f"({ROWS})"]
