@@ -3,6 +3,11 @@ import ./queries { Query, Source }
 import ./search { Match, Search }
 import ./values { Value }
 
+// A join can have far more matches than fit in memory, so a rejection stops looking at this many.
+pub const most_matches = 1_000_000
+
+pub type Matches = List<Match> where it.size <= most_matches
+
 // The matches of a rule or of one of its subqueries: how many there are, and the first few.
 pub data Evidence { sources: List<Source>, count: Size, witnesses: List<Witness> }
 
@@ -12,7 +17,7 @@ pub data Witness { rows: Match, findings: List<Finding> }
 pub data Finding { query: Frozen<Query>, value: Value, evidence: Evidence }
 
 // Keeps at most `shown` matches of each query.
-pub fn gather(edit finder: Search, query: Query, matches: [Match], shown: Size) -> Evidence {
+pub fn gather(edit finder: Search, query: Query, matches: Matches, shown: Size) -> Evidence {
   var witnesses = List<Witness>()
   for rows in matches.first_items(shown) {
     finder.fill_match(query, rows)

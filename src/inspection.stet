@@ -1,13 +1,14 @@
 // Finds the violations that a batch has caused, by running only the checks that it triggers.
 import ./batches { Changes, Side, move_to }
 import ./checks { is_skipped }
+import ./evidence { Matches }
 import ./queries { Query }
 import ./rules { Rule }
 import ./search { Match, Search, prepare_expr, sort_matches }
 import ./tables { Row, Table }
 
 // What a batch's checks found for one rule, and what that took.
-pub data Verdict { violations: List<Match>, work: Work }
+pub data Verdict { violations: Matches, work: Work }
 
 // A rule whose `firings` is 0 was skipped.
 pub data Work { rule: Text, firings: Int, suspects: Size, rows_read: Int }

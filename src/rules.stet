@@ -1,9 +1,9 @@
 // A rule is a query that must have no matches.
 import ./checks { Check, cover }
-import ./evidence { Evidence }
+import ./evidence { Evidence, Matches }
 import ./queries { Query }
 import ./resolver { Scope }
-import ./search { Match, Search, prepare }
+import ./search { Search, prepare }
 import ./syntax { RuleDefinition }
 import ./tables { Table }
 
@@ -26,14 +26,14 @@ pub fn compile(tables: [Table], definition: RuleDefinition) -> Rule {
 }
 
 // Runs the rule in full.
-pub fn Rule.all_violations(self, edit tables: List<Table>) -> List<Match> {
+pub fn Rule.all_violations(self, edit tables: List<Table>) -> Matches {
   prepare(edit tables, @query.plan)
   var finder = Search(tables)
   finder.matches(@query)
 }
 
 // The tables have to be as they were when the violations were found.
-pub fn Rule.breach(self, tables: [Table], violations: [Match], shown: Size) -> Breach {
+pub fn Rule.breach(self, tables: [Table], violations: Matches, shown: Size) -> Breach {
   var finder = Search(tables)
   Breach { rule: @name, evidence: evidence.gather(edit finder, @query, violations, shown) }
 }
