@@ -13,8 +13,8 @@ import ./meaning { Suspect, View, has_every_change, holds }
 import ./planner
 import ./queries { Expr, Plan, Query, Source, always }
 import ./routes { Merges, Walk }
-import ./search { Match, Search, prepare }
-import ./tables { Row, Table }
+import ./search { Match, Search }
+import ./tables { Row }
 import ./triggers { Trigger, joins_all, none_leads_to, sets_off }
 import ./values { Value }
 
@@ -157,23 +157,18 @@ pub fn Check.starts(self, changes: Changes) -> List<Row> {
   })
 }
 
-// Returns how many rows it read. The tables have to be on the trigger's side of the batch.
-pub fn Check.add_suspects(
+// Passes `visitor` each suspect, maybe more than once, until it returns false. Returns whether it
+// got to the end. The finder's tables have to be on the trigger's side of the batch.
+pub fn Check.visit_suspects(
   self,
-  edit tables: List<Table>,
+  edit finder: Search,
   starts: [Row],
-  edit suspects: Set<Match>,
-) -> Int {
-  prepare(edit tables, @plan)
+  visitor: fn(Match) -> Bool,
+) -> Bool {
   rule = @trigger.path[0]
-  var finder = Search(tables), walk = Walk(@merges)
-  for row in starts {
+  var walk = Walk(@merges)
+  starts.all(row => {
     finder.fill(@trigger.source.slot, row)
-    _ = walk.visit(edit finder, @plan, (edit found) => {
-      suspects.add(found.current(rule))
-      true
-    })
-  }
-
-  finder.rows_read
+    walk.visit(edit finder, @plan, (edit found) => visitor(found.current(rule)))
+  })
 }

@@ -11,6 +11,8 @@ pub type Matches = List<Match> where it.size <= most_matches
 // The matches of a rule or of one of its subqueries: how many there are, and the first few.
 pub data Evidence { sources: List<Source>, count: Size, witnesses: List<Witness> }
 
+pub fn Evidence.may_have_more(self) -> Bool { @count == most_matches }
+
 // One match, and what each subquery found for it.
 pub data Witness { rows: Match, findings: List<Finding> }
 
@@ -32,6 +34,6 @@ pub fn gather(edit finder: Search, query: Query, matches: Matches, shown: Size) 
 
 fn finding(edit finder: Search, query: Frozen<Query>, shown: Size) -> Finding {
   value = finder.value(:subquery(query))
-  matches = finder.matches(query)
+  matches = finder.matches(query, most_matches)
   Finding { query, value, evidence: gather(edit finder, query, matches, shown) }
 }

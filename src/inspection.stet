@@ -1,10 +1,10 @@
 // Finds the violations that a batch has caused, by running only the checks that it triggers.
 import ./batches { Changes, Side, move_to }
 import ./checks { is_skipped }
-import ./evidence { Matches }
+import ./evidence { Matches, most_matches }
 import ./queries { Query }
 import ./rules { Rule }
-import ./search { Match, Search, prepare_expr, sort_matches }
+import ./search { Match, Search, prepare, prepare_expr, sort_matches }
 import ./tables { Row, Table }
 
 // What a batch's checks found for one rule, and what that took.
@@ -16,8 +16,8 @@ pub data Work { rule: Text, firings: Int, suspects: Size, rows_read: Int }
 // The inspection of one rule.
 type Inquiry {
   rule: read Rule,
-  starts: List<List<Row>>,  // This has the rows that fired each of the rule's checks.
-  suspects: Set<Match> = Set(),
+  starts: List<List<Row>>,     // This has the rows that fired each of the rule's checks.
+  traced: Set<Match> = Set(),  // These suspects were found in the state before the batch.
   rows_read: Int = 0,
 }
 
@@ -43,17 +43,10 @@ pub fn inspect(rules: [Rule], edit tables: List<Table>, changes: Changes) -> Lis
     for edit inquiry in inquiries {
       invariant are_about(inquiries, rules, changes)
 
-      inquiry.run_checks(:before, edit tables)
-      inquiry.suspects = carried_over(inquiry.suspects, inquiry.rule.query, changes)
+      inquiry.trace_back(edit tables, changes)
     }
 
     move_to(:after, edit tables, changes)
-  }
-
-  for edit inquiry in inquiries {
-    invariant are_about(inquiries, rules, changes)
-
-    inquiry.run_checks(:after, edit tables)
   }
 
   inquiries.map(inquiry => inquiry.verdict(edit tables))
@@ -70,15 +63,41 @@ spec fn Inquiry.has_no_start(self) -> Bool {
   every rows in @starts { rows.is_empty() }
 }
 
-fn Inquiry.needs(self, side: Side) -> Bool {
-  any at, check in @rule.checks { check.trigger.side == side and not @starts[at].is_empty() }
+// Returns the positions of the checks that have to run on this side.
+fn Inquiry.fired(self, side: Side) -> List<Int> {
+  var found = List<Int>()
+  for at, check in @rule.checks {
+    if check.trigger.side == side and not @starts[at].is_empty() { found.push(at) }
+  }
+
+  found
 }
 
-fn Inquiry.run_checks(edit self, side: Side, edit tables: List<Table>) {
-  for at, check in @rule.checks {
-    if check.trigger.side != side or @starts[at].is_empty() { continue }
-    @rows_read += check.add_suspects(edit tables, @starts[at], edit @suspects)
+fn Inquiry.needs(self, side: Side) -> Bool { not @fired(side).is_empty() }
+
+fn Inquiry.prepare_checks(self, side: Side, edit tables: List<Table>) {
+  for at in @fired(side) { prepare(edit tables, @rule.checks[at].plan) }
+}
+
+// Stops when `visitor` returns false, and returns how many rows it read.
+fn Inquiry.run_checks(self, side: Side, tables: [Table], visitor: fn(Match) -> Bool) -> Int {
+  var finder = Search(tables)
+  for at in @fired(side) {
+    if not @rule.checks[at].visit_suspects(edit finder, @starts[at], visitor) { break }
   }
+
+  finder.rows_read
+}
+
+fn Inquiry.trace_back(edit self, edit tables: List<Table>, changes: Changes) {
+  @prepare_checks(:before, edit tables)
+  var suspects = Set<Match>()
+  @rows_read = @run_checks(:before, tables, rows => {
+    suspects.add(rows)
+    true
+  })
+
+  @traced = carried_over(suspects, @rule.query, changes)
 }
 
 // Turns suspects from before the batch into what they've become, unless it deleted a row of theirs.
@@ -99,17 +118,25 @@ fn carried_over(suspects: Set<Match>, rule: Query, changes: Changes) -> Set<Matc
   }))
 }
 
-// A suspect is a violation if the rule's whole condition holds of it.
+// Like `run_checks` after the batch, but begins with the suspects that were traced back.
+fn Inquiry.visit_suspects(self, tables: [Table], visitor: fn(Match) -> Bool) -> Int {
+  if @traced.all(visitor) { @run_checks(:after, tables, visitor) } else { 0 }
+}
+
+// A suspect is a violation if the rule's whole condition holds of it. Each is tested as it's found,
+// so that a flood of violations can be cut short.
 fn Inquiry.verdict(self, edit tables: List<Table>) -> Verdict {
   claim result.work.rule == @rule.name and (result.work.firings == 0) == @has_no_start()
 
   query = @rule.query
-  if not @suspects.is_empty() { prepare_expr(edit tables, query.condition) }
+  @prepare_checks(:after, edit tables)
+  if @needs(:after) or not @traced.is_empty() { prepare_expr(edit tables, query.condition) }
 
-  var finder = Search(tables)
-  var violations = @suspects.keys().filter(rows => {
+  var finder = Search(tables), suspects = Set<Match>(), violations = List<Match>()
+  rows_joined = @visit_suspects(tables, rows => {
     finder.fill_match(query, rows)
-    finder.value(query.condition).is_true()
+    if suspects.put(rows) and finder.value(query.condition).is_true() { violations.push(rows) }
+    violations.size < most_matches
   })
 
   sort_matches(edit violations)
@@ -117,8 +144,8 @@ fn Inquiry.verdict(self, edit tables: List<Table>) -> Verdict {
   work = Work {
     rule: @rule.name,
     firings: @starts.sum(rows => rows.size),
-    suspects: @suspects.size,
-    rows_read: @rows_read + finder.rows_read,
+    suspects: suspects.size,
+    rows_read: @rows_read + rows_joined + finder.rows_read,
   }
 
   Verdict { violations, work }

@@ -38,7 +38,12 @@ pub fn work_line(work: Work) -> Text {
 
 pub fn breach_lines(breach: Breach) -> List<Text> {
   violations = breach.evidence.count.with_noun("violation", "violations")
-  ["rejected: {breach.rule} has {violations}"] + evidence_lines(breach.evidence)
+  ["rejected: {breach.rule} has {hedge(breach.evidence)}{violations}"]
+    + evidence_lines(breach.evidence)
+}
+
+fn hedge(evidence: Evidence) -> Text {
+  if evidence.may_have_more() { "at least " } else { "" }
 }
 
 // Returns an indented list with an item for each match.
@@ -58,7 +63,7 @@ fn evidence_lines(evidence: Evidence) -> List<Text> {
   }
 
   left_out = evidence.count - evidence.witnesses.size
-  if left_out > 0 { lines.push("  - and {left_out} more") }
+  if left_out > 0 { lines.push("  - and {hedge(evidence)}{left_out} more") }
   lines
 }
 

@@ -25,11 +25,11 @@ pub fn compile(tables: [Table], definition: RuleDefinition) -> Rule {
   Rule { name: definition.name.text, text: definition.text, query, checks: checks.of_rule(query) }
 }
 
-// Runs the rule in full.
+// Runs the rule on all of the records.
 pub fn Rule.all_violations(self, edit tables: List<Table>) -> Matches {
   prepare(edit tables, @query.plan)
   var finder = Search(tables)
-  finder.matches(@query)
+  finder.matches(@query, evidence.most_matches)
 }
 
 // The tables have to be as they were when the violations were found.

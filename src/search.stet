@@ -51,10 +51,14 @@ pub fn Search.current(self, query: Query) -> Match {
   query.sources.map(source => copy @row(source.slot))
 }
 
-// Returns the query's matches in order.
-pub fn Search.matches(edit self, query: Query) -> List<Match> {
+// Returns the query's matches in order. It stops looking once it has `limit` of them.
+pub fn Search.matches(edit self, query: Query, limit: Int = Int.max_value()) -> List<Match> {
   var found = List<Match>()
-  @for_each(query.plan, (edit search) => found.push(search.current(query)))
+  _ = @visit(query.plan.tests, query.plan.steps, (edit search) => {
+    found.push(search.current(query))
+    found.size < limit
+  })
+
   sort_matches(edit found)
   found
 }
