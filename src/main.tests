@@ -386,3 +386,17 @@ test "a rule is judged exactly, even if its sums pass 128 bits" with scenarios {
     expect run("update rooms set capacity = {total};").stderr.contains("doesn't fit in 64 bits")
   })
 }
+
+test "a record that's there before and after a batch hasn't changed" with scenarios {
+  with_registrar(() => {
+    trade_seats = """
+      begin;
+      update enrollments set student = 'Cy' where student = 'Ann';
+      update enrollments set student = 'Ann' where student = 'Bo';
+      update enrollments set student = 'Bo' where student = 'Cy';
+      commit;
+      """
+    expect traced(trade_seats)
+      == "skipped prerequisite\nskipped room_size\nskipped credit_limit\ncommitted: no changes\n"
+  })
+}
