@@ -67,3 +67,23 @@ test "the changes lead back and forth, even after a duplicate key" (edits: List<
   move_to(:after, edit tables, changes)
   expect tables[0].rows == final_rows
 }
+
+test "the changes have just the rows that are gone or new, each once" (edits: List<Edit>) {
+  var tables = two_rooms(), batch = Batch()
+  for action in edits {
+    perform(edit batch, edit tables, action) catch DuplicateKey(_) {}
+  }
+
+  (first, last) = (two_rooms()[0].rows.values(), tables[0].rows.values())
+  changes = batch.changes(tables).values().flat_map(listed => copy listed)
+  for (side, rows, others) in [(Side.before, first, last), (Side.after, last, first)] {
+    listed = changes.filter_map(change => change.row(side))
+    expected = rows.filter(row => not others.has(row))
+    expect (listed.size, Set.of(listed)) == (expected.size, Set.of(expected))
+  }
+
+  // A delete and an insert of one key would be an update.
+  lone = changes.filter(change => change.before is none or change.after is none)
+  keys = lone.filter_map(change => tables[0].key_of(try (change.before else change.after)))
+  expect Set.of(keys).size == lone.size
+}
