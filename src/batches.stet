@@ -46,12 +46,30 @@ fn Draft.add(edit self, edit table: Table, row: Row, origin: Row?) {
   if origin is some(first) { @deleted.swap_remove(table.key_of(first)) }
 }
 
+// Returns the rows that the batch took away and wrote again, maybe as an update of another row.
+fn Draft.restored(self, table: Table) -> Set<Row> {
+  taken = @origins.filter_map((_, origin) => copy origin) + @deleted.values()
+  Set.of(taken.filter(row => table.rows.get(table.key_of(row)) == row))
+}
+
+// If a became b, and another b became c, then b hasn't changed, and c counts as coming from a.
+fn Draft.net_origin(self, table: Table, restored: Set<Row>, take origin: Row?) -> Row? {
+  var row = try origin
+  while restored.has(row) { row = try @origins[table.key_of(row)] }
+  row
+}
+
 // An insert under a deleted row's key counts as an update of that row.
 fn Draft.changes(self, table: Table) -> List<Change> {
-  var deleted = copy @deleted, changes = List<Change>()
+  restored = @restored(table)
+  gone = @deleted.filter_map((_, row) => @net_origin(table, restored, row))
+  var deleted = Map.of(gone, row => (table.key_of(row), copy row)), changes = List<Change>()
   for key, origin in @origins {
-    change = Change { before: origin else deleted.swap_remove(key), after: table.rows[key] }
-    if change.before != change.after { changes.push(change) }
+    after = table.rows[key]
+    if restored.has(after) { continue }
+
+    before = @net_origin(table, restored, origin) else deleted.swap_remove(key)
+    changes.push(Change { before, after })
   }
 
   for _, row in deleted { changes.push(Change { before: row, after: none }) }

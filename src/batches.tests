@@ -49,7 +49,7 @@ test "a row is followed through a change of key, or a delete and an insert" {
 }
 
 test "keys have to be unique after an update, but not during it" {
-  expect net_effect([:shift_keys]).size == 2
+  expect net_effect([:shift_keys]) == [Change { before: room(1, 1), after: room(3, 1) }]
   expect net_effect([:update(1, 2, 1)]) fails DuplicateKey { key: [:int(2)] }
 }
 
