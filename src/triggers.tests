@@ -70,7 +70,8 @@ test raises_sum {
 }
 
 test "a sum that the rule keeps from going negative acts like a count" {
-  (sign, can_break) = each(("true", true), ("s.id > -2", true), ("s.id >= 0", false))
+  (sign, can_break) =
+    each(("true", true), ("s.id > -2", true), ("s.id >= 0", false), ("0 < s.id", false))
   rule = "select * where 9 < (select sum(s.id) from sections s, enrollments where {sign})"
   expect fires(rule, "enrollments", "'ann', 1, false", "") == can_break
 }
@@ -83,4 +84,9 @@ test "two negations cancel out" {
     """
   expect fires(every_section_is_taken, "enrollments", "", "'ann', 1, false")
   expect not fires(every_section_is_taken, "enrollments", "'ann', 1, false", "")
+}
+
+test "`= false` is a negation" {
+  rule = "select * from sections where exists (select * from rooms r where r.id = room) = false"
+  expect not fires(rule, "rooms", "", "1, 30")
 }
