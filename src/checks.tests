@@ -1,4 +1,6 @@
-import ./fixtures { compile }
+import ./draws { Draws }
+import ./fixtures { compile, perform, rule_of, tables_with }
+import ./plain { Assertion, Formula }
 
 // Returns the side, alias and filter of each of a rule's checks.
 fn filters(rest: Str) -> List<Text> {
@@ -32,4 +34,68 @@ test "a count that's compared with zero can only break a rule in one direction" 
   }
 
   expect filters("rooms r where {count} = 1").size == 3
+}
+
+table Comparison | symbol: Str | mirror: Str | opposite: Str {
+  equal          | "="         | "="         | "<>"
+  unequal        | "<>"        | "<>"        | "="
+  less           | "<"         | ">"         | ">="
+  at_most        | "<="        | ">="        | ">"
+  greater        | ">"         | "<"         | "<="
+  at_least       | ">="        | "<="        | "<"
+}
+
+// Writes each comparison, negation and `exists` in one of the ways that mean the same.
+fn respelled(edit draw: Draws, formula: Formula) -> Formula {
+  match formula {
+    :literal(_, _) | :column(_, _) => formula
+    :operation(symbol, first, second) => {
+      (left, right) = (respelled(edit draw, first), respelled(edit draw, second))
+      comparison = Comparison.all.first_where(known => known.symbol == symbol)
+        else return :operation(symbol, left, right)
+      condition: Formula = match draw.below(3) {
+        0 => :operation(symbol, left, right)
+        1 => :operation(comparison.mirror, right, left)
+        else => :negated(:operation(comparison.opposite, left, right))
+      }
+
+      padded(edit draw, condition)
+    }
+    :negated(inner) => :negated(respelled(edit draw, inner))
+    :exists(tables, condition) => {
+      found = Formula.exists(tables, respelled(edit draw, condition))
+      padded(edit draw, found)
+    }
+    :count(tables, condition) => :count(tables, respelled(edit draw, condition))
+    :sum(tables, condition, amount) =>
+      :sum(tables, respelled(edit draw, condition), respelled(edit draw, amount))
+  }
+}
+
+fn padded(edit draw: Draws, condition: Formula) -> Formula {
+  (no, yes) = (Formula.literal(:bool, 0), Formula.literal(:bool, 1))
+  match draw.below(8) {
+    0 => :operation("=", condition, yes)
+    1 => :operation("<>", no, condition)
+    2 => :operation("=", no, :negated(condition))
+    3 => :negated(:operation("<>", condition, yes))
+    4 => :negated(:negated(condition))
+    else => condition
+  }
+}
+
+test "two spellings of a rule are triggered by the same changes" (seed: u32) {
+  var draw = Draws(seed)
+  var state = draw.state()
+  var tables = tables_with(draw.shapes, state)
+  drawn = draw.rule()
+  other = Assertion { ..drawn, condition: respelled(edit draw, drawn.condition) }
+  rules = [drawn, other].map(rule => rule_of(rule.select(), tables))
+  for _ in 0..20 {
+    write = draw.edit_of_one(edit state)
+    changes = perform(edit tables, [write])
+    firings = rules.map(rule => rule.checks.sum(check => check.starts(changes).size))
+    story = "{rules[0].text} {rules[1].text} {write}"
+    expect (story, firings[1]) == (story, firings[0])
+  }
 }

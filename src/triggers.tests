@@ -1,4 +1,5 @@
 import ./fixtures { compile, parse }
+import ./plain { Formula }
 import ./tables { Row }
 
 fn row(text: Str) -> Row? {
@@ -74,6 +75,20 @@ test "a sum that the rule keeps from going negative acts like a count" {
     each(("true", true), ("s.id > -2", true), ("s.id >= 0", false), ("0 < s.id", false))
   rule = "select * where 9 < (select sum(s.id) from sections s, enrollments where {sign})"
   expect fires(rule, "enrollments", "'ann', 1, false", "") == can_break
+}
+
+test "a delete can raise a sum just if its test lets a negative amount through" {
+  (symbol, bound) = (each("=", "<>", "<", "<=", ">", ">="), each(-2..=1))
+  sides: [Formula; 2] = [:column(0, 0), :literal(:int, bound)]
+  first = each(0, 1)
+  comparison = Formula.operation(symbol, sides[first], sides[1 - first])
+  sign = if each(false, true) { Formula.negated(comparison) } else { comparison }
+  can_be_negative = [-3, -2, -1].any(amount => plain.value([], [[amount, 0, 0]], sign) == 1)
+
+  condition = plain.sql(sign, 1).replace("r0.c0", "s.id")
+  rule = "select * where 9 < (select sum(s.id) from sections s, enrollments where {condition})"
+  expect (condition, fires(rule, "enrollments", "'ann', 1, false", ""))
+    == (condition, can_be_negative)
 }
 
 test "two negations cancel out" {
