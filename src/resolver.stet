@@ -1,10 +1,11 @@
 // Looks up the names in a parsed query or table, and checks its kinds.
 import ./planner
-import ./queries { Aggregate, Cell, Expr, Query, Source, always, one, zero }
+import ./queries { Aggregate, Cell, Expr, Query, Source, always, one }
+import ./spellings
 import ./syntax { Select, TableDefinition, Term }
 import ./tables { Column, Schema, Table }
 import ./tokens { Mistake, Name }
-import ./values { Kind, Operator }
+import ./values { Kind }
 
 // The tables of the database, and the sources that a term can name, with the innermost query last.
 pub type Scope { schemas: List<Frozen<Schema>>, levels: List<List<Source>> = [] }
@@ -90,7 +91,7 @@ pub fn Scope.expr(self, term: Term) -> (Expr, Kind) {
   match term.form {
     :literal(value) => (:constant(value), value.kind())
     :column(alias, name) => @cell(alias, name)
-    :negation(inner) => (:negation(@expr_of_kind(inner, :bool)), :bool)
+    :negation(inner) => (spellings.negation(@expr_of_kind(inner, :bool)), :bool)
     :binary(operator, left_term, right_term) => {
       (left, left_kind) = @expr(left_term)
       (right, right_kind) = @expr(right_term)
@@ -99,7 +100,7 @@ pub fn Scope.expr(self, term: Term) -> (Expr, Kind) {
         fail Mistake { at: term.at, message }
       }
 
-      (:binary(one_sided(operator, left, right), left, right), kind)
+      (spellings.binary(operator, left, right), kind)
     }
     :exists(select) => (:subquery(Frozen.of(@row_query(select))), :bool)
     :total(select) => {
@@ -111,23 +112,6 @@ pub fn Scope.expr(self, term: Term) -> (Expr, Kind) {
     }
   }
 }
-
-// A count is never negative, so `count = 0` is `count <= 0`, which it can only reach by falling.
-// That spares the rule a check when the count rises.
-fn one_sided(operator: Operator, left: Expr, right: Expr) -> Operator {
-  if operator is not :equal | :unequal { return operator }
-  if is_count(left) and right == zero {
-    return if operator == :equal { :at_most } else { :greater }
-  }
-
-  if left == zero and is_count(right) {
-    return if operator == :equal { :at_least } else { :less }
-  }
-
-  operator
-}
-
-fn is_count(expr: Expr) -> Bool { expr is :subquery(query) and query.amount == one }
 
 // As in SQL, the innermost query that has the alias, or else the column, hides the others.
 fn Scope.cell(self, alias: Name?, name: Name) -> (Expr, Kind) {

@@ -177,8 +177,11 @@ fn rules_out_negative(condition: Expr, amount: Expr) -> Bool {
   match condition {
     :binary(:both, left, right) =>
       rules_out_negative(left, amount) or rules_out_negative(right, amount)
-    :binary(:greater | :at_least, :cell(cell), :constant(:int(floor))) =>
-      floor >= 0 and amount == :cell(cell)
+    :binary(:at_least | :equal, :cell(cell), :constant(:int(floor)))
+      | :binary(:at_most | :equal, :constant(:int(floor)), :cell(cell)) =>
+        floor >= 0 and amount == :cell(cell)
+    :binary(:greater, :cell(cell), :constant(:int(below)))
+      | :binary(:less, :constant(:int(below)), :cell(cell)) => below >= -1 and amount == :cell(cell)
     else => false
   }
 }
