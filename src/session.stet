@@ -31,7 +31,11 @@ pub fn run(take engine: Engine, script: Str, settings: Settings) -> Ending {
       ending = :some_rejected
     }
 
-    if not session.is_in_batch() { session.engine.compact_if_due() }
+    if session.is_in_batch() { continue }
+
+    // If the run is stopped, its output has to say how far it got. The runtime reports lost output.
+    _ = Stdout.flush()
+    session.engine.compact_if_due()
   }
 
   // A script that was cut short mustn't commit half of a batch.
