@@ -36,6 +36,16 @@ test "a count that's compared with zero can only break a rule in one direction" 
   expect filters("rooms r where {count} = 1").size == 3
 }
 
+test "a negated literal counts as a literal" {
+  expect filters("rooms where exists (select * from sections) <> (not true)")
+    == ["after rooms: true", "after sections: true"]
+}
+
+test "`not c` and `c = false` give the same checks, even if c is a column under two `not`s" {
+  rule = "enrollments a, enrollments b where a.waiting < b.waiting and"
+  expect filters("{rule} (not not b.waiting) = false") == filters("{rule} not not not b.waiting")
+}
+
 table Comparison | symbol: Str | mirror: Str | opposite: Str {
   equal          | "="         | "="         | "<>"
   unequal        | "<>"        | "<>"        | "="
