@@ -3,14 +3,16 @@ import ./meaning { View }
 import ./queries { Expr, one, zero }
 import ./values { Operator }
 
-// Turns `not a <> b` into `a = b`, and so on.
+// Turns `not a <> b` into `a = b`, and so on. It never leaves a bare column, which `one_sided`
+// would treat differently from what was written.
 pub fn negation(inner: Expr) -> Expr {
   claim every view: View {
     if is_condition(inner, view) { view.answer(result) == view.answer(:negation(inner)) }
   }
 
   match inner {
-    :negation(condition) => condition
+    :constant(:bool(truth)) => :constant(:bool(not truth))
+    :negation(condition) if condition is not :cell(_) => condition
     :binary(operator, left, right) if opposite(operator) is some(other) =>
       :binary(other, left, right)
     else => :negation(inner)
