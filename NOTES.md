@@ -5,13 +5,25 @@
   judges a changed row by the rule's text and by that row's old and new values, and never by other
   rows or other rules. So a new room does trigger the check on room sizes, even if another rule says
   that no section can be waiting for that room. It follows equalities, but does no other algebra, so
-  it doesn't see that `a.x < b.x and b.x < 5` limits `a.x`. A needless check only costs time.
+  it doesn't see that `a.x < b.x and b.x < 5` limits `a.x`, that `count(*) < 0` never holds, or that
+  a new key leaves `a.id <> b.id` as it was. A needless check only costs time.
 - **Does every check have to be indexed?** Indexes only serve equalities, so rule 6 stops there. A
   rule that isn't linked is still accepted and enforced, but its checks may scan a table for each
   changed row, and `explain` then says `scan`. That includes joins by `or`, by `<`, and by arithmetic:
-  `b.slot = a.slot + 1` finds b from a, but scans to find a from b.
+  `b.slot = a.slot + 1` finds b from a, but scans to find a from b. A bulk load then takes quadratic
+  time: 2 to 10 s for 8,000 rows. Splitting an `or` into two rules avoids that, and so does adding
+  `and a.slot = b.slot - 1`. The engine could do both itself, but `<` would take ordered indexes.
 - **Is a primary key a rule?** Here it isn't. A statement that leaves two rows with one key is an
-  error at once, even if a later statement of its batch would have removed one of them.
+  error at once, even if a later statement of its batch would have removed one of them. So two updates
+  can't trade keys, though the spec judges a batch by its final state. The alternative is to let keys
+  repeat until the commit, and reject the batch there.
+- **Should a log that has lost its end be refused?** A copy or a restore that was cut short opens at
+  an earlier state, which may lack rules as well as batches, and there's no message if the cut fell
+  between two records. Refusing it would take a second file, synced with each batch.
+- **Should `--show` limit a whole rejection?** It limits each query, so the output multiplies with
+  each level of subqueries. Seven levels over ten rows print 600 MB.
+- **Should control characters in a text be escaped when it's printed?** It's printed as the literal
+  that a script would write, so a stored line break or terminal code goes out as it is.
 
 ## Rules that must always hold
 1. A batch is accepted exactly when running every rule in full on its final state finds nothing.
@@ -29,16 +41,23 @@
      `r.name = 'Hall'`.
    - Loading the database isn't part of that work, and nor is building an index, which reads its table
      once in each run that needs it.
+   - Related rows can be many. Plans don't know how many rows share a value, so between two links the
+     order of the `from` decides, and a large batch may take longer than a full run of the rule.
 
 ## Other rules
-- A batch is judged and reported by its net changes. A delete and an insert of one key are an update.
+- A batch is judged and reported by its net changes. A delete and an insert of one key are an update,
+  and a record that's there both before and after hasn't changed, however it got there.
 - An update works out every new value before it changes a row, so rows can trade keys.
 - Arithmetic and sums are exact, and a sum of no rows is 0. Storing a result that doesn't fit in 64
   bits is a mistake.
-- Texts compare by their bytes, and false is below true.
+- Texts compare by their bytes, and false is below true. All comparisons bind alike, from the left.
 - Results and violations are sorted by the records that they come from, column by column.
 - A rejection names every rule that's broken, and shows whole records, whatever the rule selects.
+- A rejection stops looking at a million matches of a query. It then says "at least", and shows the
+  first of those that it found.
+- `explain` and rejections show a condition as it was compiled, such as `a >= b` for `not a < b`.
 - An expression can be 1,000 levels deep. Each operator in a chain is a level.
 - Runs on one database take turns, and a run reads its whole script before it waits for its turn.
-- A damaged log is refused. Damage in its last record can't be told from a write that a crash cut
-  short, so that record is dropped, with a message on standard error.
+- A run that's stopped has reported every batch that it saved, except perhaps the last.
+- A damaged log is refused. Damage at its very end can't be told from a write that a crash cut short,
+  so that part is dropped, with a message on standard error.

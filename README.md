@@ -61,7 +61,9 @@ it creates if it's missing. It stops at a mistake, and at a rejection unless you
 as `--show N` says.
 
 It exits with 0 if everything was accepted, 1 after a rejection, 2 for a mistake in the script
-(including a duplicate key), and 3 if the database can't be read or written.
+(including a duplicate key), and 3 if the database can't be read or written. A closed pipe, as after
+`| head`, stops the script partway with 141. If output is lost in another way, the script goes on, and
+then exits with 101.
 
 | Statement | What it does |
 |-|-|
@@ -103,11 +105,12 @@ a run that panics.
 
 | Proved | Where the proof stops, and tests take over |
 |-|-|
-| A batch that fires none of a rule's checks adds no violation of it, and a rule counts as skipped only then. | Parsing a rule and looking up its names. Working out a batch's net changes. |
-| For each violation that a batch adds, some changed row fires a check whose planned join leads to it. These are the checks that a commit uses, after narrowing and dropping. | Running those joins: moving the tables to the right side of the batch, passing over changed rows that have the same suspects, carrying suspects across, and testing them. |
+| A batch that fires none of a rule's checks adds no violation of it, and a rule counts as skipped only then. | Parsing a rule, looking up its names and respelling it. Working out a batch's net changes. |
+| For each violation that a batch adds, some changed row fires a check whose planned join leads to it. These are the checks that a commit uses, after narrowing and dropping. | Running those joins: moving the tables to the right side of the batch, passing over routes that lead to the same suspects, carrying suspects across, and testing them. |
 | A plan has one step for each table, and its lookups and tests let through exactly the rows that meet its condition. | That a step only reads rows that earlier steps found. [search](src/search.stet), which runs plans and remembers the values of subqueries. |
+| Each operator gives the exact answer, on numbers of any size. | Adding up a subquery's matches, which is up to search. |
 | An index always lists exactly its table's rows, each under its own values. | Reading rows out of an index. |
-| A commit passes the whole batch and every rule to the inspection, and gets a verdict for each. It rejects the batch exactly when a verdict has a violation, and then saves nothing. | That the verdicts are right, as above. Undoing the batch in memory, and the records that a rejection shows. |
+| A commit passes the whole batch and every rule to the inspection, and gets a verdict for each. It rejects the batch exactly when a verdict has a violation, and then saves nothing. | That the verdicts are right, as above. The claims would allow a verdict that's always empty. Undoing the batch in memory, the records that a rejection shows, and all that's printed. |
 | A batch that changes anything is accepted only once the log has taken a single record, made from exactly the changes that were inspected. | The log itself, checkpoints, and reading rows and rules back. |
 | A new rule is saved and takes effect only if a full run of that rule reported nothing. One that's refused leaves the rules as they were. | That the full run is right, which is up to search. |
 | Dropping a rule removes the named one and no other, both at once and when the log is replayed. | |
@@ -123,14 +126,17 @@ Tested:
   records and subquery values, and the tables then hold what they should. That's compared with a
   [plain model](src/plain.tests) on random tables, rules and batches: up to nine rules at once, every
   kind of column, compound keys and up to three tables to a query, through drops, rollbacks,
-  checkpoints and reopening. Its tables have at most four rows. The registrar's rules are also compared
-  with SQLite, and run on 100,000 enrollments.
+  checkpoints and reopening. Its tables have at most four rows. The registrar's rules, and random ones
+  on larger tables, are also compared with SQLite. The registrar's are run on 100,000 enrollments.
 - A search finds what `meaning` defines, on random rules.
 - Harmless changes trigger no check. For four typical rules, that's tried on every one-row edit of
-  every small database. [NOTES.md](NOTES.md) says where the analysis stops.
+  every small database. Mirroring or negating a random rule's comparisons, to say the same thing,
+  doesn't change what triggers it. [NOTES.md](NOTES.md) says where the analysis stops.
 - If equalities between columns link all of a rule's tables, its checks scan nothing, and unrelated
   rows don't add to their work. That's tried on random linked rules, and on ones whose constants match
   unrelated rows. Rule 6 in NOTES.md has the exact terms.
+- Under nested totals over one large group, a batch's work grows in step with its rows. A batch or a
+  rule with hundreds of millions of violations still gets its rejection.
 - A kill, a power cut or a failing disk leaves the old state or the new one, and loses no batch that
   was reported as committed, even during a checkpoint.
 - Two runs at once act as if one came after the other.
