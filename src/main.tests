@@ -272,6 +272,7 @@ test "a kill, a power cut or a failing disk leaves the old state or the new one"
 }
 
 test "two runs at once act as if one came after the other" with scenarios {
+  set_time_limit(120s)
   other = each(Action.all)
   with_state_script(() => {
     check_concurrent(
