@@ -516,7 +516,7 @@ proof fn match_stays(
   // The match joins with the suspect, so none of its rows fired a trigger.
   path = around + [query]
   truth_is_allowed(query.condition, slots_in_scope(query), view)
-  prove joins(query, view)
+  prove joins(query, view)                             // Its own rows allow the condition.
   prove suspect.is_in(view) and joins_all(path, view)  // The outer rows were reached.
   prove every source in query.sources {
     is_harmless_on(view.side, query, source.slot, way, bound(bindings, source.slot))
