@@ -1,29 +1,12 @@
 # Notes
 
 ## Open questions
-- **How far does "can't break a rule" go?** No program can decide that for every query. The engine
-  judges a changed row by the rule's text and by that row's old and new values, and never by other
-  rows or other rules. So a new room does trigger the check on room sizes, even if another rule says
-  that no section can be waiting for that room. It follows equalities, but does no other algebra, so
-  it doesn't see that `a.x < b.x and b.x < 5` limits `a.x`, that `count(*) < 0` never holds, or that
-  a new key leaves `a.id <> b.id` as it was. A needless check only costs time.
 - **Does every check have to be indexed?** Indexes only serve equalities, so rule 6 stops there. A
   rule that isn't linked is still accepted and enforced, but its checks may scan a table for each
   changed row, and `explain` then says `scan`. That includes joins by `or`, by `<`, and by arithmetic:
   `b.slot = a.slot + 1` finds b from a, but scans to find a from b. A bulk load then takes quadratic
   time: 2 to 10 s for 8,000 rows. Splitting an `or` into two rules avoids that, and so does adding
   `and a.slot = b.slot - 1`. The engine could do both itself, but `<` would take ordered indexes.
-- **Is a primary key a rule?** Here it isn't. A statement that leaves two rows with one key is an
-  error at once, even if a later statement of its batch would have removed one of them. So two updates
-  can't trade keys, though the spec judges a batch by its final state. The alternative is to let keys
-  repeat until the commit, and reject the batch there.
-- **Should a log that has lost its end be refused?** A copy or a restore that was cut short opens at
-  an earlier state, which may lack rules as well as batches, and there's no message if the cut fell
-  between two records. Refusing it would take a second file, synced with each batch.
-- **Should `--show` limit a whole rejection?** It limits each query, so the output multiplies with
-  each level of subqueries. Seven levels over ten rows print 600 MB.
-- **Should control characters in a text be escaped when it's printed?** It's printed as the literal
-  that a script would write, so a stored line break or terminal code goes out as it is.
 
 ## Rules that must always hold
 1. A batch is accepted exactly when running every rule in full on its final state finds nothing.
@@ -43,8 +26,16 @@
      once in each run that needs it.
    - Related rows can be many. Plans don't know how many rows share a value, so between two links the
      order of the `from` decides, and a large batch may take longer than a full run of the rule.
+7. No part of a batch with a duplicate key is ever saved, whether it comes before the duplicate or
+   after.
 
 ## Other rules
+- Keys are checked at each statement, so two updates can't trade keys. A duplicate key rejects its
+  batch at once. Only the first repeat is reported, taking an insert's rows as written and an update's
+  in the sorted order of the old records: first the row that holds the key, and then the other.
+- Nothing after a duplicate key is run, up to its batch's `commit` or `rollback`. So an unknown name
+  or a value of the wrong kind goes unnoticed there, even in a later row of the same insert. Bad
+  syntax, a statement that's never allowed in a batch, and a batch that never ends are still mistakes.
 - A batch is judged and reported by its net changes. A delete and an insert of one key are an update,
   and a record that's there both before and after hasn't changed, however it got there.
 - An update works out every new value before it changes a row, so rows can trade keys.
@@ -61,3 +52,11 @@
 - A run that's stopped has reported every batch that it saved, except perhaps the last.
 - A damaged log is refused. Damage at its very end can't be told from a write that a crash cut short,
   so that part is dropped, with a message on standard error.
+- Settled: a change is judged harmless by the rule's text and the changed row alone, and never by
+  other rows or other rules. That follows equalities between columns, but does no other algebra, so it
+  doesn't see that `a.x < b.x and b.x < 5` limits `a.x`, or that a new key leaves `a.id <> b.id` as it
+  was. Rule 2 goes that far.
+- Settled: a log that has lost its end opens at an earlier state, which may lack rules as well as
+  batches. There's no message if the cut fell between two records.
+- Settled: `--show` limits each query, so the output multiplies with each level of subqueries.
+- Settled: a text prints as a script would write it, even if it has line breaks or terminal codes.
