@@ -401,3 +401,24 @@ test "a record that's there before and after a batch hasn't changed" with scenar
       == "skipped prerequisite\nskipped room_size\nskipped credit_limit\ncommitted: no changes\n"
   })
 }
+
+const mark = "\u{feff}"
+
+test "a byte-order mark is ignored at the start of a file, and kept inside a text" with scenarios {
+  with_rooms(() => {
+    write_file("marked.sql", "{mark}select 1;\r\nselect '{mark}a' = 'a';\r\n")
+    expect run_command("db marked.sql") == CommandResult { stdout: "(1)\n(false)\n" }
+  })
+}
+
+test "only one mark is ignored, and it takes up no column" with scenarios {
+  with_rooms(() => {
+    for script in ["", "-- note\nselect 1;", "select x;"] {
+      expect run("{mark}{script}") == run(script)
+    }
+
+    for script in ["{mark}{mark}select 1;", " {mark}select 1;", "select 1;{mark}select 2;"] {
+      expect run(script).stderr.contains("expected a statement")
+    }
+  })
+}
