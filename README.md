@@ -58,7 +58,7 @@ then test each suspect
 `rules DATABASE [SCRIPT]` runs a script, or standard input, against the database in a folder, which
 it creates if it's missing. It stops at a mistake, and at a rejection unless you pass `--keep-going`.
 `--trace` says which rules each batch checked. A rejection lists 10 matches of each query, or as many
-as `--show N` says.
+as `--show N` says. A script is UTF-8, and one byte-order mark at its very start is ignored.
 
 It exits with 0 if everything was accepted, 1 after a rejection, 2 for a mistake in the script
 (including a duplicate key), and 3 if the database can't be read or written. A closed pipe, as after

@@ -21,6 +21,8 @@ const exit_rejected: u8 = 1
 const exit_mistake: u8 = 2
 const exit_storage: u8 = 3
 
+const byte_order_mark = "\u{feff}"
+
 // Runs a script against a database whose rules span tables.
 data Options {
   database: cli.File,  // the database's folder, which is created if it's missing
@@ -48,7 +50,8 @@ fn main_with(checkpoint_bytes: Size) -> u8 {
     return stop(exit_mistake, "{e}")
   }
 
-  script = input.utf8() else return stop(exit_mistake, "the script isn't UTF-8")
+  text = input.utf8() else return stop(exit_mistake, "the script isn't UTF-8")
+  script = text.trim_prefix(byte_order_mark)
 
   opened = engine.open(options.database.path(), checkpoint_bytes) catch e {
     return stop(exit_storage, "can't open the database: {e}")
