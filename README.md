@@ -60,10 +60,12 @@ it creates if it's missing. It stops at a mistake, and at a rejection unless you
 `--trace` says which rules each batch checked. A rejection lists 10 matches of each query, or as many
 as `--show N` says. A script is UTF-8, and one byte-order mark at its very start is ignored.
 
-It exits with 0 if everything was accepted, 1 after a rejection, 2 for a mistake in the script
-(including a duplicate key), and 3 if the database can't be read or written. A closed pipe, as after
-`| head`, stops the script partway with 141. If output is lost in another way, the script goes on, and
-then exits with 101.
+It exits with 0 if everything was accepted, 1 after a rejection, 2 for a mistake in the script, and 3
+if the database can't be read or written. A closed pipe, as after `| head`, stops the script partway
+with 141. If output is lost in another way, the script goes on, and then exits with 101.
+
+A duplicate key rejects its whole batch at once, and the two rows are shown. With `--keep-going`, the
+rest of that batch is passed over in silence, and the script goes on after its `commit` or `rollback`.
 
 | Statement | What it does |
 |-|-|
@@ -73,7 +75,7 @@ then exits with 101.
 | `insert into t values (1, 'x', true), …;` | Outside a batch, each of these three is a batch of its own. |
 | `update t set a = a + 1, … where …;` | |
 | `delete from t where …;` | |
-| `begin; … commit;` or `begin; … rollback;` | A batch of writes. Only its final state has to pass the rules. |
+| `begin; … commit;` or `begin; … rollback;` | A batch of writes. Only its final state has to pass the rules, but keys are checked at each statement. |
 | `select … from t x join u y on …, v where …;` | Selects `*`, expressions, `count(*)` or `sum(…)`. The `from` and `where` are optional. |
 | `explain r;` | Lists a rule's checks. |
 | `show schema;` | Lists the tables and rules. |

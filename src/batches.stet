@@ -1,6 +1,6 @@
 // A batch edits the tables in place, so that each statement sees the ones before it. It remembers
 // where each row came from, which gives its net changes and a way back.
-import ./tables { Row, Table }
+import ./tables { Row, Schema, Table }
 import ./values { Value }
 
 // One side of a batch: the state before it or the state after it.
@@ -20,7 +20,8 @@ pub fn Change.row(self, side: Side) -> Row? {
 // The changes to each table that has any, by the table's position.
 pub type Changes = Map<Size, List<Change>>
 
-pub data DuplicateKey { key: List<Value> }
+// `repeat` couldn't be written, because `holder` has its key.
+pub data DuplicateKey { schema: Frozen<Schema>, holder: Row, repeat: Row }
 
 // What a batch has done to one table so far.
 type Draft {
@@ -41,7 +42,10 @@ fn Draft.remove(edit self, edit table: Table, row: Row) -> Row? {
 
 fn Draft.add(edit self, edit table: Table, row: Row, origin: Row?) {
   key = table.key_of(row)
-  if not table.insert(row) { fail DuplicateKey { key } }
+  if not table.insert(row) {
+    fail DuplicateKey { schema: table.schema, holder: table.rows[key], repeat: row }
+  }
+
   @origins.put(key, origin)
   if origin is some(first) { @deleted.swap_remove(table.key_of(first)) }
 }

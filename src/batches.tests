@@ -50,7 +50,8 @@ test "a row is followed through a change of key, or a delete and an insert" {
 
 test "keys have to be unique after an update, but not during it" {
   expect net_effect([:shift_keys]) == [Change { before: room(1, 1), after: room(3, 1) }]
-  expect net_effect([:update(1, 2, 1)]) fails DuplicateKey { key: [:int(2)] }
+  (held, moved) = (room(2, 1), room(2, 3))
+  expect net_effect([:update(1, 2, 3)]) fails DuplicateKey { holder: (held), repeat: (moved), .. }
 }
 
 test "the changes lead back and forth, even after a duplicate key" (edits: List<Edit>) {

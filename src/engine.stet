@@ -36,9 +36,9 @@ pub fn Engine.select(edit self, written: Select) -> List<List<Value>> {
 
 // Adds a statement to the current batch. If it fails, the whole batch is rolled back.
 pub fn Engine.write(edit self, written: Write) {
-  statements.write(edit @database.tables, edit @batch, written) catch mistake {
+  statements.write(edit @database.tables, edit @batch, written) catch failure {
     @rollback()
-    fail mistake
+    fail failure
   }
 }
 

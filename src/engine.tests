@@ -1,4 +1,5 @@
 import system { FakeDisk }
+import ./batches { DuplicateKey }
 import ./fixtures { parse, stored_number }
 import ./tokens { Mistake }
 
@@ -38,6 +39,10 @@ test "what was committed is there after reopening, and nothing else is" {
 test "a statement that fails takes its batch with it" {
   var engine = with_numbers()
   engine.run("insert into numbers values (1);")
-  expect engine.run("insert into numbers values (2), (1);") fails Mistake { .. }
+  expect engine.run("insert into numbers values (2), (1);") fails DuplicateKey { .. }
+  expect engine.numbers().is_empty()
+
+  engine.run("insert into numbers values (1);")
+  expect engine.run("insert into numbers values (2), ('a');") fails Mistake { .. }
   expect engine.numbers().is_empty()
 }

@@ -422,3 +422,126 @@ test "only one mark is ignored, and it takes up no column" with scenarios {
     }
   })
 }
+
+const enrollments = "create table enrollments (student text, section int, waiting bool, primary key (student, section));"
+
+const sections =
+  "create table sections (id int, room int, teacher int, slot int, primary key (id));"
+
+// Runs a scene on a database that has only this table.
+fn with_table(definition: Str, scene: fn()) {
+  scenarios.run(main, autostart: false, () => {
+    expect run(definition).exit_code == 0
+    scene()
+  })
+}
+
+fn keep_going(script: Str) -> CommandResult { run_command("db --keep-going", input: script) }
+
+test "a duplicate key rejects its batch, and the script can go on after that" with scenarios {
+  with_table(enrollments, () => {
+    script = """
+      insert into enrollments values ('Ann', 2, false);
+      insert into enrollments values ('Ann', 2, true);
+      begin;
+      insert into enrollments values ('Bo', 1, false);
+      insert into enrollments values ('Cy', 1, true), ('Cy', 1, false), ('Ann', 2, false);
+      select count(*) from enrollments;
+      insert into enrollments values ('commit;', 1, false);
+      delete from enrollments;
+      commit;
+      insert into enrollments values ('Di', 1, false);
+      select * from enrollments;
+      """
+    stdout = """
+      committed: 1 inserted
+      rejected: two rows of enrollments would have the key ('Ann', 2)
+        - enrollments (student = 'Ann', section = 2, waiting = false)
+        - enrollments (student = 'Ann', section = 2, waiting = true)
+      rejected: two rows of enrollments would have the key ('Cy', 1)
+        - enrollments (student = 'Cy', section = 1, waiting = true)
+        - enrollments (student = 'Cy', section = 1, waiting = false)
+      committed: 1 inserted
+      ('Ann', 2, false)
+      ('Di', 1, false)
+
+      """
+    expect keep_going(script) == CommandResult { exit_code: 1, stdout }
+
+    again = "select * from enrollments; insert into enrollments values ('Di', 1, false); select 1;"
+    stopped = """
+      ('Ann', 2, false)
+      ('Di', 1, false)
+      rejected: two rows of enrollments would have the key ('Di', 1)
+        - enrollments (student = 'Di', section = 1, waiting = false)
+        - enrollments (student = 'Di', section = 1, waiting = false)
+
+      """
+    expect run(again) == CommandResult { exit_code: 1, stdout: stopped }
+  })
+}
+
+test "an update's first repeat is found in the order of the old records" with scenarios {
+  with_table(sections, () => {
+    script = """
+      insert into sections values (3, 7, 3, 30), (2, 8, 2, 20), (1, 9, 1, 10);
+      update sections s set id = 5;
+      begin;
+      update sections set id = 2 where room = 9;
+      update sections set id = 1 where room = 8;
+      rollback;
+      update sections set id = 3 - id where id < 3;
+      select * from sections;
+      """
+    stdout = """
+      committed: 3 inserted
+      rejected: two rows of sections would have the key (5)
+        - sections (id = 5, room = 9, teacher = 1, slot = 10)
+        - sections (id = 5, room = 8, teacher = 2, slot = 20)
+      rejected: two rows of sections would have the key (2)
+        - sections (id = 2, room = 8, teacher = 2, slot = 20)
+        - sections (id = 2, room = 9, teacher = 1, slot = 10)
+      committed: 2 updated
+      (1, 8, 2, 20)
+      (2, 9, 1, 10)
+      (3, 7, 3, 30)
+
+      """
+    expect run_command("db --keep-going --show 1", input: script)
+      == CommandResult { exit_code: 1, stdout }
+  })
+}
+
+const repeats_a_room = "insert into rooms values (1, 5);"
+const room_was_repeated = """
+  rejected: two rows of rooms would have the key (1)
+    - rooms (id = 1, capacity = 10)
+    - rooms (id = 1, capacity = 5)
+
+  """
+
+test "the rest of a batch with a duplicate key is read, but isn't run" with scenarios {
+  with_rooms(() => {
+    expect run("create rule r as select * from rooms where capacity < 0;").exit_code == 0
+    start = "begin; delete from rooms where id = 2; {repeats_a_room}"
+    unrun = "show schema; explain r; select x from halls; insert into rooms values ('a');"
+    expect run_command("db --keep-going --trace --show 0", input: "{start} {unrun} commit;")
+      == CommandResult { exit_code: 1, stdout: room_was_repeated }
+
+    for (rest, message) in [
+      ("selec 1; commit;", "expected a statement"),
+      ("begin; commit;", "can't be done inside a batch"),
+      ("create table t (a int); commit;", "can't be done inside a batch"),
+      ("drop rule r; commit;", "can't be done inside a batch"),
+      ("commit; commit;", "no batch has begun"),
+      ("insert into rooms values (3, 30);", "line 1, column 1: this batch has no `commit`"),
+    ] {
+      outcome = keep_going("{start} {rest}")
+      expect (outcome.exit_code, outcome.stdout) == (2, room_was_repeated)
+      expect outcome.stderr.contains(message)
+      expect run("{start} {rest}") == CommandResult { exit_code: 1, stdout: room_was_repeated }
+    }
+
+    expect rooms() == "(1, 10)\n(2, 20)\n"
+  })
+}

@@ -1,13 +1,12 @@
 // Compares the engine with the plain model, on random tables, rules and batches.
 import system { FakeDisk }
-import ./batches { Change, Changes }
+import ./batches { Change, Changes, DuplicateKey }
 import ./draws { Draws }
 import ./engine { Engine, Rejection }
 import ./evidence { Evidence }
 import ./fixtures { parse }
 import ./plain { Assertion, Explainer, Formula, Record, Shape, State, numbers_by_id }
 import ./tables { Row }
-import ./tokens { Mistake }
 import ./values { Value, tuple_text }
 
 with Fs, Disk, FileInfo, FileControl = FakeDisk.new()
@@ -94,7 +93,7 @@ fn Model.run_batch(edit self, edit opened: Engine) {
     statement = @draw.write(edit proposed)
     story += " {statement}"
     if any table, records in proposed { @draw.shapes[table].has_duplicate(records) } {
-      expect opened.run(statement) fails Mistake { .. }
+      expect opened.run(statement) fails DuplicateKey { .. }
       return
     }
 

@@ -1,10 +1,10 @@
 // Puts the engine's answers into words.
-import ./batches { Changes }
+import ./batches { Changes, DuplicateKey }
 import ./evidence { Evidence }
 import ./inspection { Work }
-import ./queries { Source }
 import ./rules { Breach }
-import ./tables { Row }
+import ./tables { Row, Schema, project }
+import ./values { tuple_text }
 
 // Counts a batch's net changes.
 pub fn summary(changes: Changes) -> Text {
@@ -42,6 +42,15 @@ pub fn breach_lines(breach: Breach) -> List<Text> {
     + evidence_lines(breach.evidence)
 }
 
+pub fn duplicate_lines(duplicate: DuplicateKey) -> List<Text> {
+  schema = duplicate.schema
+  key = tuple_text(project(duplicate.repeat, schema.key))
+  ["rejected: two rows of {schema.name} would have the key {key}"]
+    + [duplicate.holder, duplicate.repeat].map(
+      row => "  - {schema.name} {fields_text(schema, row)}"
+    )
+}
+
 fn hedge(evidence: Evidence) -> Text {
   if evidence.may_have_more() { "at least " } else { "" }
 }
@@ -51,7 +60,10 @@ fn evidence_lines(evidence: Evidence) -> List<Text> {
   var lines = List<Text>()
   for witness in evidence.witnesses {
     var item = List<Text>()
-    for at, source in evidence.sources { item.push(record_text(source, witness.rows[at])) }
+    for at, source in evidence.sources {
+      item.push("{source} {fields_text(source.schema, witness.rows[at])}")
+    }
+
     for finding in witness.findings {
       item.push("{finding.query.value} is {finding.value}")
       item.append(evidence_lines(finding.evidence))
@@ -67,8 +79,8 @@ fn evidence_lines(evidence: Evidence) -> List<Text> {
   lines
 }
 
-fn record_text(source: Source, row: Row) -> Text {
+fn fields_text(schema: Schema, row: Row) -> Text {
   var fields = List<Text>()
-  for at, column in source.schema.columns { fields.push("{column.name} = {row[at]}") }
-  "{source} ({fields.join(", ")})"
+  for at, column in schema.columns { fields.push("{column.name} = {row[at]}") }
+  "({fields.join(", ")})"
 }

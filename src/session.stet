@@ -1,4 +1,5 @@
 // Runs a script against an open database, and prints what each statement did.
+import ./batches { DuplicateKey }
 import ./describe
 import ./engine { Engine, Rejection }
 import ./parser
@@ -12,8 +13,14 @@ pub data Settings { keeps_going: Bool, shown: Size, traces: Bool }
 
 pub type Ending = all_accepted | some_rejected
 
-// `begun_at` is the offset of the `begin` of a batch that's still open.
-unique type Session { engine: Engine, settings: Settings, begun_at: Size? = none }
+// `begun_at` is the offset of the `begin` of a batch that's still open. `is_skipping` says that a
+// duplicate key has rejected that batch, so the rest of it is only read.
+unique type Session {
+  engine: Engine,
+  settings: Settings,
+  begun_at: Size? = none,
+  is_skipping: Bool = false,
+}
 
 // Stops at the first mistake, and by default at the first rejection. What was committed stays.
 pub fn run(take engine: Engine, script: Str, settings: Settings) -> Ending {
@@ -25,8 +32,7 @@ pub fn run(take engine: Engine, script: Str, settings: Settings) -> Ending {
       fail Mistake { at, message }
     }
 
-    session.execute(statement, at) catch Rejection(rejection) {
-      for breach in rejection.breaches { print_lines(report.breach_lines(breach)) }
+    if session.step(statement, at) is :rejected {
       if not settings.keeps_going { return :some_rejected }
       ending = :some_rejected
     }
@@ -60,6 +66,37 @@ fn misplacement(statement: Statement, is_in_batch: Bool) -> Text? {
       if is_in_batch { "this can't be done inside a batch" } else { none }
     }
   }
+}
+
+type Outcome = done | rejected
+
+// Runs the statement, unless its batch has been rejected already, and prints any rejection.
+fn Session.step(edit self, statement: Statement, at: Size) -> Outcome {
+  if @is_skipping {
+    if statement is :commit | :rollback {
+      @begun_at = none
+      @is_skipping = false
+    }
+
+    return :done
+  }
+
+  @execute(statement, at) catch e {
+    match e {
+      Rejection(rejection) => for breach in rejection.breaches {
+        print_lines(report.breach_lines(breach))
+      }
+      DuplicateKey(duplicate) => {
+        print_lines(report.duplicate_lines(duplicate))
+        @is_skipping = @is_in_batch()
+      }
+      else => fail e
+    }
+
+    return :rejected
+  }
+
+  :done
 }
 
 fn Session.execute(edit self, statement: Statement, at: Size) {

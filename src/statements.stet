@@ -1,12 +1,12 @@
 // Runs the statements that read and write rows.
-import ./batches { Batch, DuplicateKey }
+import ./batches { Batch }
 import ./queries { Expr }
 import ./resolver { Scope, find_column, named_twice }
 import ./search { Search, prepare, prepare_expr }
 import ./syntax { Assignment, NewRow, Select, Source, Term, Write }
-import ./tables { Row, Schema, Table }
+import ./tables { Row, Table }
 import ./tokens { Mistake, Name }
-import ./values { Value, tuple_text }
+import ./values { Value }
 
 // Returns the rows of the result, in the order of the records that they came from.
 pub fn select(edit tables: List<Table>, written: Select) -> List<List<Value>> {
@@ -70,9 +70,7 @@ fn insert(edit tables: List<Table>, edit batch: Batch, name: Name, rows: [NewRow
       fail Mistake { at: row.at, message: "a row of {schema.name} is ({schema.columns_text()})" }
     }
 
-    batch.insert(edit tables, table, Frozen.of(row.values)) catch e {
-      fail duplicate(row.at, schema, e)
-    }
+    batch.insert(edit tables, table, Frozen.of(row.values))
   }
 }
 
@@ -103,9 +101,7 @@ fn update(edit tables: List<Table>, edit batch: Batch, targets: Select, assignme
     (copy rows[0], Frozen.of(updated))
   })
 
-  batch.update(edit tables, source.table, pairs) catch e {
-    fail duplicate(targets.at, source.schema, e)
-  }
+  batch.update(edit tables, source.table, pairs)
 }
 
 fn delete(edit tables: List<Table>, edit batch: Batch, targets: Select) {
@@ -113,8 +109,4 @@ fn delete(edit tables: List<Table>, edit batch: Batch, targets: Select) {
   for (rows, _) in results(edit tables, query, []) {
     batch.delete(edit tables, query.sources[0].table, rows[0])
   }
-}
-
-fn duplicate(at: Size, schema: Schema, failure: DuplicateKey) -> Mistake {
-  Mistake { at, message: "two rows of {schema.name} would have the key {tuple_text(failure.key)}" }
 }

@@ -1,13 +1,20 @@
 import big { Integer }
+import ./batches { DuplicateKey }
 import ./fixtures { empty_tables, parse }
-import ./values { Operator }
+import ./values { Operator, tuple_text }
 
-// Runs statements on three rooms, and returns what the last one selects, or else the mistake.
+// Runs statements on three rooms, and returns what the last one selects, or else what went wrong.
 fn outcome(texts: [Str]) -> Text {
   var tables = empty_tables(), batch = Batch(), selected = ""
   for text in ["insert into rooms values (2, 20), (1, 10), (3, 30)"] + texts {
     match parse("{text};") {
-      :write(written) => write(edit tables, edit batch, written) catch e { return e.message }
+      :write(written) => write(edit tables, edit batch, written) catch e {
+        return match e {
+          Mistake(mistake) => mistake.message
+          DuplicateKey(found) =>
+            "{tuple_text(found.holder)} has the key of {tuple_text(found.repeat)}"
+        }
+      }
       :select(written) =>
         selected = select(edit tables, written).map(row => tuple_text(row)).join(" ")
       else => panic("only rows are read and written here")
@@ -36,13 +43,15 @@ test rooms_after {
 }
 
 test rooms_after {
-  "insert into rooms values (4)"                  => "a row of rooms is (id int, capacity int)"
-  "insert into rooms values (4, 'big')"           => "a row of rooms is (id int, capacity int)"
-  "insert into rooms values (1, 5)"               => "two rows of rooms would have the key (1)"
-  "update rooms set id = 7"                       => "two rows of rooms would have the key (7)"
-  "update rooms set id = 1, id = 2"               => "the column id is named twice"
-  "update rooms set id = 'a'"                     => "expected int, but this is text"
-  "update rooms set id = 9223372036854775807 + 1" => "9223372036854775808 doesn't fit in 64 bits"
+  "insert into rooms values (4)"                    => "a row of rooms is (id int, capacity int)"
+  "insert into rooms values (4, 'big')"             => "a row of rooms is (id int, capacity int)"
+  "insert into rooms values (1, 5)"                 => "(1, 10) has the key of (1, 5)"
+  "update rooms set id = 7"                         => "(7, 10) has the key of (7, 20)"
+  "update rooms set id = 3 where id = 1"            => "(3, 30) has the key of (3, 10)"
+  "insert into rooms values (5, 2), (5, 1), (1, 1)" => "(5, 2) has the key of (5, 1)"
+  "update rooms set id = 1, id = 2"                 => "the column id is named twice"
+  "update rooms set id = 'a'"                       => "expected int, but this is text"
+  "update rooms set id = 9223372036854775807 + 1"   => "9223372036854775808 doesn't fit in 64 bits"
 }
 
 type Doublings = Int where 0 <= it <= 200

@@ -77,7 +77,7 @@ def draw_batch():
             reference.execute(statement)
             batch += statement
         except sqlite3.IntegrityError:
-            pass  # A duplicate key would end the script.
+            pass  # A duplicate key would reject the batch before any rule is checked.
     counts = {rule: len(reference.execute(f"select 1 from {rule}").fetchall()) for rule in rules}
     broken = [rule for rule in rules if counts[rule]]
     reference.execute("rollback" if broken else "commit")

@@ -97,7 +97,7 @@ def batch(reference, size):
             execute(reference, statement)
             script += statement
         except sqlite3.IntegrityError:
-            pass  # A duplicate key would end the script.
+            pass  # A duplicate key would reject the batch before any rule is checked.
     return f"begin; {script} commit;\n"
 
 
