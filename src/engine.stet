@@ -34,8 +34,13 @@ pub fn Engine.select(edit self, written: Select) -> List<List<Value>> {
   statements.select(edit @database.tables, written)
 }
 
+// A commit would have nothing to save.
+pub spec fn Engine.has_no_writes(self) -> Bool { @batch.is_empty() }
+
 // Adds a statement to the current batch. If it fails, the whole batch is rolled back.
 pub fn Engine.write(edit self, written: Write) {
+  claim if fails { @has_no_writes() }
+
   statements.write(edit @database.tables, edit @batch, written) catch failure {
     @rollback()
     fail failure

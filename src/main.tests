@@ -545,3 +545,53 @@ test "the rest of a batch with a duplicate key is read, but isn't run" with scen
     expect rooms() == "(1, 10)\n(2, 20)\n"
   })
 }
+
+type RoomId = Int where 1 <= it <= 4
+type RoomWrite = insert(RoomId, RoomId) | renumber(RoomId, RoomId) | delete(RoomId)
+type RoomWrites = List<RoomWrite> where it.size <= 4
+data RoomBatch { writes: RoomWrites, is_committed: Bool }
+type RoomBatches = List<RoomBatch> where it.size <= 5
+
+// Edits the ids of the rooms, and returns a statement that does the same.
+fn RoomWrite.perform(self, edit ids: List<Int>) -> Text {
+  match self {
+    :insert(first, second) => {
+      ids += [first, second + 2]
+      "insert into rooms values ({first}, 0), ({second + 2}, 0);"
+    }
+    :renumber(from, to) => {
+      ids = ids.map(id => if id == from { to } else { id })
+      "update rooms set id = {to} where id = {from};"
+    }
+    :delete(least) => {
+      ids.retain(id => id < least)
+      "delete from rooms where id >= {least};"
+    }
+  }
+}
+
+test "just the batches with no duplicate key are kept, in that run and the next" (
+  batches: RoomBatches,
+) with scenarios {
+  with_rooms(() => {
+    var ids: List<Int> = [1, 2], script = "", rejections = 0
+    for batch in batches {
+      var proposed = copy ids, has_duplicate = false
+      script += "begin;"
+      for write in batch.writes {
+        script += write.perform(edit proposed)
+        if Set.of(proposed).size < proposed.size { has_duplicate = true }
+      }
+
+      script += if batch.is_committed { "commit;" } else { "rollback;" }
+      if has_duplicate { rejections += 1 } else if batch.is_committed { ids = proposed }
+    }
+
+    listing = ids.sorted().map(id => "({id})\n").join("")
+    outcome = keep_going("{script} select 'end'; select id from rooms;")
+    expect (outcome.exit_code, outcome.stdout.count("rejected"))
+      == (u8(min(rejections, 1)), rejections)
+    expect outcome.stdout.ends_with("('end')\n{listing}")
+    expect run("select id from rooms;").stdout == listing
+  })
+}

@@ -72,6 +72,20 @@ type Outcome = done | rejected
 
 // Runs the statement, unless its batch has been rejected already, and prints any rejection.
 fn Session.step(edit self, statement: Statement, at: Size) -> Outcome {
+  // A duplicate key drops what its batch has written, and nothing more is run until that batch
+  // ends.
+  claim if Engine.write failed DuplicateKey(_) { Engine.commit never called }
+  claim if succeeds and Engine.write failed DuplicateKey(_) {
+    result == :rejected and @engine.has_no_writes() and @is_skipping == (old self).is_in_batch()
+  }
+
+  claim if old @is_skipping {
+    succeeds
+      and Session.execute never called
+      and identical(@engine, old @engine)
+      and @is_skipping == (statement is not :commit | :rollback)
+  }
+
   if @is_skipping {
     if statement is :commit | :rollback {
       @begun_at = none
