@@ -81,15 +81,29 @@ test "nor does a row that the rule names by its key" {
   expect extra_reads(rule, new_section) == 0
 }
 
-test "a table that no equality between columns links is scanned, and explain says so" {
-  expect extra_reads(
-    "sections a, sections b where a.room = b.room or a.course = b.course",
-    new_section,
-  ) == 100
-  expect extra_reads("sections a, sections b where a.id < b.id", new_section) == 100
+test "a table that no link leads to is scanned, and explain says so" {
+  for condition in [
+    "a.id < b.id",
+    "a.room = b.room or a.id < b.id",
+    "a.id + a.room = b.id + b.room",
+  ] {
+    expect extra_reads("sections a, sections b where {condition}", new_section) == 100
+  }
+}
 
-  // This gives b from a, but not a from b.
-  expect extra_reads("sections a, sections b where b.id = a.id + 1", new_section) == 50
+test "a check follows arithmetic from either end" {
+  for link in ["b.id = a.id + 1", "b.room - a.room = 5", "9 - (a.id + 1) = -b.room + 3"] {
+    expect extra_reads("sections a, sections b where {link}", new_section) == 0
+  }
+}
+
+test "a check follows each alternative of an `or`" {
+  link = "a.room = b.room or a.course = b.course"
+  expect extra_reads("sections a, sections b where {link}", new_section) == 0
+  expect extra_reads(
+    "sections a where (select count(*) from sections b where {link}) > 2",
+    new_section,
+  ) == 0
 }
 
 fn insert(table: Str, count: Size, row: fn(Int) -> Text) -> Text {

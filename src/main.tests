@@ -595,3 +595,61 @@ test "just the batches with no duplicate key are kept, in that run and the next"
     expect run("select id from rooms;").stdout == listing
   })
 }
+
+test "a match that meets several alternatives is one violation, and counts once" with scenarios {
+  with_table(sections, () => {
+    script = """
+      create rule clash as select * from sections a join sections b on a.room = b.room or a.teacher = b.teacher
+        where a.id < b.id and a.slot < b.slot + 2 and b.slot < a.slot + 2;
+      create rule busy as select * from sections a
+        where (select count(*) from sections b where b.room = a.room or b.teacher = a.teacher) > 2;
+      insert into sections values (1, 1, 1, 10), (2, 1, 1, 20), (3, 3, 3, 30);
+      update sections set slot = 11 where id = 2;
+      insert into sections values (4, 4, 3, 29);
+      insert into sections values (0, 3, 4, 31);
+      select sum(b.slot) from sections a join sections b on a.room = b.room or a.teacher = b.teacher;
+      """
+    stdout = """
+      created rule clash
+      created rule busy
+      committed: 3 inserted
+      rejected: clash has 1 violation
+        - sections a (id = 1, room = 1, teacher = 1, slot = 10)
+          sections b (id = 2, room = 1, teacher = 1, slot = 11)
+      rejected: clash has 1 violation
+        - sections a (id = 3, room = 3, teacher = 3, slot = 30)
+          sections b (id = 4, room = 4, teacher = 3, slot = 29)
+      rejected: clash has 1 violation
+        - sections a (id = 0, room = 3, teacher = 4, slot = 31)
+          sections b (id = 3, room = 3, teacher = 3, slot = 30)
+      (90)
+
+      """
+    expect keep_going(script) == CommandResult { exit_code: 1, stdout }
+  })
+}
+
+test "a link by arithmetic is exact at the limits of 64 bits" with scenarios {
+  with_table(sections, () => {
+    script = """
+      create rule gap as select * from sections a join sections b on b.slot - a.slot = 1;
+      insert into sections values (1, 1, 1, 5), (2, 2, 2, 9223372036854775807), (3, 3, 3, -9223372036854775808);
+      insert into sections values (4, 4, 4, 6);
+      insert into sections values (4, 4, 4, 9223372036854775806);
+      insert into sections values (4, 4, 4, 7);
+      """
+    stdout = """
+      created rule gap
+      committed: 3 inserted
+      rejected: gap has 1 violation
+        - sections a (id = 1, room = 1, teacher = 1, slot = 5)
+          sections b (id = 4, room = 4, teacher = 4, slot = 6)
+      rejected: gap has 1 violation
+        - sections a (id = 4, room = 4, teacher = 4, slot = 9223372036854775806)
+          sections b (id = 2, room = 2, teacher = 2, slot = 9223372036854775807)
+      committed: 1 inserted
+
+      """
+    expect keep_going(script) == CommandResult { exit_code: 1, stdout }
+  })
+}
