@@ -13,8 +13,8 @@ pub fn Draws.new(seed: Int) -> Draws {
   Draws { rng, shapes }
 }
 
-// Draws rules in which equalities between columns link every table. They have only numbers, so that
-// there are always values left for a record that's linked to nothing.
+// Draws rules that are linked, as rule 6 of NOTES.md has it. They have only numbers, so that there
+// are always values left for a record that's linked to nothing.
 pub fn Draws.of_linked_rules(seed: Int) -> Draws {
   var rng = random.new(seed)
   shapes = List.filled_by(3, _ => Shape { ..numbers_by_id, key: keys[rng.below(keys.size)] })
@@ -60,8 +60,8 @@ pub fn Draws.state(edit self) -> State {
 
 pub fn Draws.rule(edit self) -> Assertion { @query([], 1 + @below(3)) }
 
-// `around` has the tables of the enclosing queries. Most tables are joined by an equality, as in a
-// real rule.
+// `around` has the tables of the enclosing queries. Most tables are joined by a link, as in a real
+// rule.
 fn Draws.query(edit self, around: List<Int>, depth: Int) -> Assertion {
   size = match @below(12) {
     0 if not @links_all => 0
@@ -74,12 +74,62 @@ fn Draws.query(edit self, around: List<Int>, depth: Int) -> Assertion {
   var condition = @condition(scope, depth)
   for row in max(around.size, 1)..scope.size {
     if not @links_all and @below(5) == 0 { continue }
-    column = @below(3)
-    earlier = @column(scope[..row], @shapes[scope[row]].kinds[column])
-    condition = :operation("and", :operation("=", :column(row, column), earlier), condition)
+    condition = :operation("and", @link(scope, row, @below(row), 2), condition)
   }
 
   Assertion { tables, condition }
+}
+
+// Draws an equality between two rows, or an `or` in which each alternative has a link between them.
+fn Draws.link(edit self, scope: List<Int>, row: Int, earlier: Int, depth: Int) -> Formula {
+  if depth == 0 or @below(3) > 0 { return @equality(scope, row, earlier) }
+
+  alternatives = List.filled_by(2, _ => {
+    link = @link(scope, row, earlier, depth - 1)
+    match @below(6) {
+      0 => Formula.operation("and", link, @condition(scope, 0))
+      1 => :operation("and", @condition(scope, 0), link)
+      2 => :operation("and", link, @link(scope, row, @below(row), 0))
+      else => link
+    }
+  })
+
+  :operation("or", alternatives[0], alternatives[1])
+}
+
+// Compares with a literal if the earlier row has no column of the right kind.
+fn Draws.equality(edit self, scope: [Int], row: Int, earlier: Int) -> Formula {
+  column = @below(3)
+  kind = @shapes[scope[row]].kinds[column]
+  others = [0, 1, 2].filter(at => @shapes[scope[earlier]].kinds[at] == kind)
+  other: Formula = if others.is_empty() {
+    :literal(kind, @value(kind))
+  } else {
+    :column(earlier, others[@below(others.size)])
+  }
+
+  own = Formula.column(row, column)
+  if kind != :int or @below(2) == 0 { return @either_way("=", own, other) }
+
+  (first, second) = (@shifted(own), @shifted(other))
+  if @below(2) == 0 { return @either_way("=", first, second) }
+
+  combined = @either_way(@sign(), first, second)
+  @either_way("=", @shifted(combined), :literal(:int, @value(:int)))
+}
+
+// Combines a number with any count of literals.
+fn Draws.shifted(edit self, number: Formula) -> Formula {
+  if @below(3) > 0 { return number }
+  @either_way(@sign(), @shifted(number), :literal(:int, @value(:int)))
+}
+
+fn Draws.sign(edit self) -> Text {
+  if @below(2) == 0 { "+" } else { "-" }
+}
+
+fn Draws.either_way(edit self, symbol: Text, first: Formula, second: Formula) -> Formula {
+  if @below(2) == 0 { :operation(symbol, first, second) } else { :operation(symbol, second, first) }
 }
 
 // Gives a literal if no column has this kind.
@@ -144,11 +194,7 @@ fn Draws.condition(edit self, scope: List<Int>, depth: Int) -> Formula {
 fn Draws.number(edit self, scope: List<Int>, depth: Int) -> Formula {
   match @below(if depth == 0 { 3 } else { 7 }) {
     0..=2 => @leaf(scope, :int)
-    3 => :operation(
-      if @below(2) == 0 { "+" } else { "-" },
-      @number(scope, depth - 1),
-      @number(scope, depth - 1),
-    )
+    3 => :operation(@sign(), @number(scope, depth - 1), @number(scope, depth - 1))
     else => {
       query = @query(scope, depth - 1)
       if @below(2) == 0 { return :count(query.tables, query.condition) }

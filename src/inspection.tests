@@ -16,7 +16,7 @@ fn build_indexes(rule: Rule, edit tables: List<Table>) {
   prepare_expr(edit tables, rule.query.condition)
 }
 
-test "if equalities link a rule's tables, rows that they don't reach add no work" (seed: u32) {
+test "if a rule is linked, rows that its links don't reach add no work" (seed: u32) {
   var draw = Draws.of_linked_rules(seed)
   var state = draw.state()
   var alone = tables_with(draw.shapes, state)
@@ -25,7 +25,11 @@ test "if equalities link a rule's tables, rows that they don't reach add no work
   _ = perform(edit crowded, List.filled_by(3, table => "insert into t{table} values {crowd};"))
 
   rule = rule_of(draw.rule().select(), alone)
-  expect not describe.checks(rule).any(line => line.contains("scan"))
+  expect (rule.text, describe.checks(rule).any(line => line.contains("scan"))) == (rule.text, false)
+
+  // A full run has to start somewhere, and follows links from there.
+  expect rule.query.plan.steps[1..].all(step => not "{step}".contains("scan"))
+
   build_indexes(rule, edit alone)
   build_indexes(rule, edit crowded)
   for _ in 0..10 {

@@ -35,16 +35,29 @@ def column(scopes, level=None):
     return name if is_clear and rng.random() < 0.4 else f"{alias}.{name}"
 
 
+def link(draw_columns, scopes):
+    a, b = draw_columns()
+    return rng.choice([
+        lambda: f"{a} = {b}",
+        lambda: f"{a} = {b}",
+        lambda: rng.choice([f"{a} = {b} + {value()}", f"{a} - {b} = {value()}", f"{value()} - {b} = -{a}"]),
+        lambda: f"{a} = {b} or {link(draw_columns, scopes)}",
+        lambda: f"{link(draw_columns, scopes)} or {a} = {b} and {condition(scopes, 0)}",
+    ])()
+
+
 def query(scopes, depth, output):
     scope = {alias: rng.choice("pqr") for alias in rng.sample("stuvwxyz", rng.randint(1, 2))}
     inside = scopes + [scope]
     sources = " join ".join(f"{table} {alias}" for alias, table in scope.items())
     if len(scope) == 2:
-        sources += " on " + " = ".join(f"{alias}.{rng.choice(TABLES[scope[alias]])}" for alias in scope)
-    link = f"{column(inside, -1)} = {column(inside, -2)} and " if scopes else ""
+        sources += " on " + link(
+            lambda: [f"{alias}.{rng.choice(TABLES[scope[alias]])}" for alias in scope], inside
+        )
+    outward = f"({link(lambda: [column(inside, -1), column(inside, -2)], inside)}) and " if scopes else ""
     # SQL gives a sum of only outer columns to the outer query.
     output = output.replace("?", f"{column(inside, -1)} - {number(inside, 0)}")
-    return f"select {output} from {sources} where {link}{condition(inside, depth)}"
+    return f"select {output} from {sources} where {outward}{condition(inside, depth)}"
 
 
 def number(scopes, depth):
