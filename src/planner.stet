@@ -114,12 +114,33 @@ fn as_equality(source: Source, test: Expr, unfilled: [Source]) -> Equality? {
 
   :binary(:equal, left, right) = test else return none
   for (side, value) in [(left, right), (right, left)] {
-    if side is :cell(cell) and cell.slot == source.slot and is_ready(value, unfilled) {
-      return Equality { test, position: cell.position, value }
+    if not is_ready(value, unfilled) { continue }
+    (position, solution) = solved(side, value, source, unfilled) else continue
+
+    // Arithmetic is only worth an index in a join.
+    if side is :cell(_) or not solution.cells().is_empty() {
+      return Equality { test, position, value: solution }
     }
   }
 
   none
+}
+
+// Rearranges `side = value` so that a column of the source stands alone. Returns that column's
+// position, and what it has to equal.
+fn solved(side: Expr, take value: Expr, source: Source, unfilled: [Source]) -> (Int, Expr)? {
+  match side {
+    :cell(cell) if cell.slot == source.slot => (cell.position, value)
+    :binary(:plus, left, right) if is_ready(right, unfilled) =>
+      solved(left, :binary(:minus, value, copy right), source, unfilled)
+    :binary(:plus, left, right) if is_ready(left, unfilled) =>
+      solved(right, :binary(:minus, value, copy left), source, unfilled)
+    :binary(:minus, left, right) if is_ready(right, unfilled) =>
+      solved(left, :binary(:plus, value, copy right), source, unfilled)
+    :binary(:minus, left, right) if is_ready(left, unfilled) =>
+      solved(right, :binary(:minus, copy left, value), source, unfilled)
+    else => none
+  }
 }
 
 fn is_ready(expr: Expr, unfilled: [Source]) -> Bool {

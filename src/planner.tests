@@ -26,3 +26,17 @@ test "an equality that the lookup doesn't use is still tested" {
     == ["look up rooms r by id = 1 if r.id = 2 if r.capacity = 3"]
   expect steps_of("rooms r where id = capacity") == ["scan rooms r if r.id = r.capacity"]
 }
+
+// Returns how a section is found from a room.
+fn step_for(condition: Str) -> Text {
+  steps_of("rooms r, sections s where r.id = 1 and ({condition})")[1]
+}
+
+test step_for {
+  "s.room + 1 = r.id"       => "look up sections s by room = r.id - 1"
+  "s.room - r.id = 1"       => "look up sections s by room = 1 + r.id"
+  "5 = r.id - (2 + s.room)" => "look up sections s by room = r.id - 5 - 2"
+  "-s.room = r.id + 1"      => "look up sections s by room = 0 - (r.id + 1)"
+  "s.room + s.room = r.id"  => "scan sections s if s.room + s.room = r.id"
+  "s.room + 1 = 2"          => "scan sections s if s.room + 1 = 2"
+}
