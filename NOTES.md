@@ -1,12 +1,9 @@
 # Notes
 
 ## Open questions
-- **Does every check have to be indexed?** Indexes only serve equalities, so rule 6 stops there. A
-  rule that isn't linked is still accepted and enforced, but its checks may scan a table for each
-  changed row, and `explain` then says `scan`. That includes joins by `or`, by `<`, and by arithmetic:
-  `b.slot = a.slot + 1` finds b from a, but scans to find a from b. A bulk load then takes quadratic
-  time: 2 to 10 s for 8,000 rows. Splitting an `or` into two rules avoids that, and so does adding
-  `and a.slot = b.slot - 1`. The engine could do both itself, but `<` would take ordered indexes.
+- **May a link name its column twice?** The ticket says "one column from each table", which is read as
+  one mention of each. So `b.slot = a.slot + a.slot` finds b from a, but scans to find a from b, as
+  that would take a division.
 
 ## Rules that must always hold
 1. A batch is accepted exactly when running every rule in full on its final state finds nothing.
@@ -15,10 +12,12 @@
 4. A rejected batch changes nothing, and is answered with the records that show the violation.
 5. A batch that was reported as committed survives a crash, and no crash leaves half of a batch.
 6. A check starts from the changed rows and follows indexes, so unrelated rows don't add to its work.
-   - This holds for every *linked* rule. A link is an equality of two columns, such as
-     `e.section = s.id`, that's a whole `on` or `where`, or is joined to the rest of one only by
-     `and`. A rule is linked if its own links connect all of its tables, and each subquery's links
-     connect each of that subquery's tables to a table of a query around it.
+   - This holds for every *linked* rule, and creating one over existing records follows its links too.
+     A rule is linked if its own links connect all of its tables, and each subquery's links connect
+     each of that subquery's tables to a table of a query around it.
+   - A link is a whole `on` or `where`, or is joined to the rest of one only by `and`. It's either an
+     equality made of one column from each of two tables, any literals, `+` and `-`, or an `or` in
+     which every alternative has a link between the same two tables.
    - A row is unrelated if no chain of the rule's equalities leads to it from a changed row. The only
      such row that a check may read is one that it looks up by its whole primary key, as for
      `r.name = 'Hall'`.
@@ -41,6 +40,8 @@
 - An update works out every new value before it changes a row, so rows can trade keys.
 - Arithmetic and sums are exact, and a sum of no rows is 0. Storing a result that doesn't fit in 64
   bits is a mistake.
+- A match that meets several alternatives of an `or` is one match, and `--trace` counts its row as
+  read once. Of several `or`s that link the same two tables, the lookups follow only one.
 - Texts compare by their bytes, and false is below true. All comparisons bind alike, from the left.
 - Results and violations are sorted by the records that they come from, column by column.
 - A rejection names every rule that's broken, and shows whole records, whatever the rule selects.

@@ -1,7 +1,7 @@
 // What a query means, for claims: nested loops over every row, in exact arithmetic. None of this
 // is built, and it calls none of the code that evaluates queries.
 import ./batches { Change, Changes, Side }
-import ./queries { Expr, Plan, Query, Source, Step }
+import ./queries { Expr, Lookup, Plan, Query, Source, Step }
 import ./values { Operator, Value }
 
 // The database on both sides of a batch. Each table has a Change for every row, even one that's the
@@ -201,13 +201,15 @@ pub spec fn View.column(self, slot: Size, position: Int) -> Answer {
   column_of(values_of(bound(@bindings, slot), @side), position)
 }
 
-// The step's lookup finds the row that's in its slot, and its tests pass.
+// The lookup finds the row that's in this slot.
+pub spec fn View.is_found_by(self, lookup: Lookup, slot: Size) -> Bool {
+  lookup.key.size == lookup.columns.size
+    and every at, position in lookup.columns { @column(slot, position) == @answer(lookup.key[at]) }
+}
+
+// One of the step's lookups finds the row that's in its slot, and its tests pass.
 pub spec fn View.passes_step(self, step: Step) -> Bool {
-  @meets_all(step.tests)
-    and step.key.size == step.columns.size
-    and every at, position in step.columns {
-      @column(step.source.slot, position) == @answer(step.key[at])
-    }
+  @meets_all(step.tests) and any lookup in step.lookups { @is_found_by(lookup, step.source.slot) }
 }
 
 pub spec fn View.passes(self, plan: Plan) -> Bool {

@@ -1,9 +1,16 @@
-// Chooses the order in which to join tables, and turns equalities into index lookups.
+// Chooses the order in which to join tables, and turns equalities, alone or in an `or`, into index
+// lookups.
 import ./meaning { View }
-import ./queries { Expr, Plan, Source, Step }
+import ./queries { Expr, Lookup, Plan, Source, Step }
 
 // A test that says what a source has in a column, in terms of slots that are already filled.
 data Equality { test: Expr, position: Int, value: Expr }
+
+// The equalities that one lookup goes by.
+type Way = List<Equality>
+
+// A source that could be filled next, and how far the plan has got.
+data Candidate { source: read Source, unfilled: [Source], detached: [Source] }
 
 // Plans how to fill the slots of `sources` so that the condition holds. Any other slot that the
 // condition reads has to be filled beforehand.
@@ -19,7 +26,10 @@ pub fn plan(sources: List<Source>, condition: Expr) -> Plan {
   var detached = List<Source>()
 
   tests = take_ready(edit untested, unfilled)
-  while unfilled.find_max_by(source => merit(source, untested, unfilled, detached)) is some(best) {
+  while unfilled.find_max_by(source => {
+    candidate = Candidate { source, unfilled, detached }
+    candidate.merit(candidate.ways(untested))
+  }) is some(best) {
     invariant is_permutation(steps.map(step => step.source) + unfilled, sources)
     invariant every view: View {
       view.meets(condition)
@@ -28,43 +38,54 @@ pub fn plan(sources: List<Source>, condition: Expr) -> Plan {
           and every step in steps { view.passes_step(step) })
     }
 
-    lookup = equalities(unfilled[best], untested, unfilled, detached)
+    ways = Candidate { source: unfilled[best], unfilled, detached }.ways(untested)
     source = unfilled.remove(best)
-    untested.retain(test => not lookup.any(equality => equality.test == test))
+    untested.retain(test => not ways.all(way => way.any(equality => equality.test == test)))
     steps.push(Step {
       source,
-      columns: lookup.map(equality => equality.position),
-      key: lookup.map(equality => equality.value),
+      lookups: ways.map(way => lookup_by(way)),
       tests: take_ready(edit untested, unfilled),
     })
 
-    detached = still_detached(detached + [source], parts, unfilled)
+    if not ways.all(way => follows_start(way, detached)) { detached.push(source) }
+    detached = still_detached(detached, parts, unfilled)
   }
 
   Plan { tests, steps }
 }
 
+fn lookup_by(way: [Equality]) -> Lookup {
+  Lookup {
+    columns: way.map(equality => equality.position),
+    key: way.map(equality => equality.value),
+  }
+}
+
 // A primary key finds one row at most. Next best is a lookup that depends on where the plan starts,
 // since any other reads the same rows whatever has changed. Then a join is better than a constant
-// such as a status, which tends to match much of a table.
-fn merit(
-  source: Source,
-  tests: [Expr],
-  unfilled: [Source],
-  detached: [Source],
-) -> (Bool, Bool, Int, Int) {
-  lookup = equalities(source, tests, unfilled, detached)
-  (
-    lookup.map(equality => equality.position) == source.schema.key,
-    lookup.any(equality => equality.follows_start(detached)),
-    lookup.count(equality => not equality.value.cells().is_empty()),
-    lookup.size,
+// such as a status, which tends to match much of a table. Several lookups are as good as the worst.
+fn Candidate.merit(self, ways: [Way]) -> (Bool, Bool, Int, Int) {
+  merits = ways.map(
+    way => (
+      way.map(equality => equality.position) == @source.schema.key,
+      follows_start(way, @detached),
+      way.count(equality => equality.is_join()),
+      way.size,
+    )
   )
+
+  merits.min() else panic("there's always a way, if only a scan")
+}
+
+fn follows_start(way: [Equality], detached: [Source]) -> Bool {
+  way.any(equality => equality.follows_start(detached))
 }
 
 fn Equality.follows_start(self, detached: [Source]) -> Bool {
   @value.cells().any(cell => not detached.any(source => source.slot == cell.slot))
 }
+
+fn Equality.is_join(self) -> Bool { not @value.cells().is_empty() }
 
 fn still_detached(take sources: List<Source>, tests: [Expr], unfilled: [Source]) -> List<Source> {
   var detached = sources
@@ -77,28 +98,74 @@ fn still_detached(take sources: List<Source>, tests: [Expr], unfilled: [Source])
   detached
 }
 
-// Returns what the source's rows can be looked up by: its primary key if the tests give all of
-// that, and otherwise every column that they give.
-fn equalities(
-  source: Source,
-  tests: [Expr],
-  unfilled: [Source],
-  detached: [Source],
-) -> List<Equality> {
-  claim are_from(result, tests, source)
+// Returns lookups that between them find every row that passes the tests and the `known`
+// equalities. Only one `or` of the tests is split, so that the lookups can't multiply.
+fn Candidate.ways(self, tests: [Expr], known: [Equality] = []) -> List<Way> {
+  proved require are_about(known, @source)
+  claim every way in result { are_about(way, @source) }
+  claim every view: View {
+    if view.meets_all(tests) and all_hold(known, view) {
+      any way in result { all_hold(way, view) }
+    }
+  }
 
-  var found = tests.filter_map(test => as_equality(source, test, unfilled))
-  found.sort_by(equality => (equality.position, not equality.follows_start(detached)))
-  prove are_from(found, tests, source)
-  found.dedup_by(equality => equality.position)
-  of_key = source.schema.key.filter_map(
-    position => copy found.first_where(equality => equality.position == position)
-  )
-  if of_key.size == source.schema.key.size { of_key } else { found }
+  found = known + tests.filter_map(test => as_equality(@source, test, @unfilled))
+  var best: List<Way> = [@narrowest(found)]
+  for test in tests {
+    if test is not :binary(:either, _, _) or not has_link(@source, test, @unfilled) { continue }
+
+    split = @ways_for_each(test, found)
+    if @merit(split) > @merit(best) { best = split }
+  }
+
+  best
 }
 
-spec fn are_from(found: [Equality], tests: [Expr], source: Source) -> Bool {
-  every equality in found { tests.has(equality.test) and equality.is_about(source) }
+// Like `ways`, for each alternative in turn.
+fn Candidate.ways_for_each(self, alternatives: Expr, known: [Equality]) -> List<Way> {
+  proved require are_about(known, @source)
+  claim every way in result { are_about(way, @source) }
+  claim every view: View {
+    if view.meets(alternatives) and all_hold(known, view) {
+      any way in result { all_hold(way, view) }
+    }
+  }
+
+  :binary(:either, left, right) = alternatives else return @ways(alternatives.conjuncts(), known)
+  @ways_for_each(left, known) + @ways_for_each(right, known)
+}
+
+// Returns whether the test only holds if an equality joins the source to a filled slot.
+fn has_link(source: Source, test: Expr, unfilled: [Source]) -> Bool {
+  match test {
+    :binary(:either, left, right) =>
+      has_link(source, left, unfilled) and has_link(source, right, unfilled)
+    :binary(:both, left, right) =>
+      has_link(source, left, unfilled) or has_link(source, right, unfilled)
+    else => as_equality(source, test, unfilled) is some(equality) and equality.is_join()
+  }
+}
+
+// Returns what the source's rows can be looked up by: its primary key if the equalities give all of
+// that, and otherwise every column that they give.
+fn Candidate.narrowest(self, equalities: [Equality]) -> Way {
+  claim every equality in result { equalities.has(equality) }
+
+  var found = copy equalities
+  found.sort_by(equality => (equality.position, not equality.follows_start(@detached)))
+  found.dedup_by(equality => equality.position)
+  of_key = @source.schema.key.filter_map(
+    position => copy found.first_where(equality => equality.position == position)
+  )
+  if of_key.size == @source.schema.key.size { of_key } else { found }
+}
+
+spec fn all_hold(equalities: [Equality], view: View) -> Bool {
+  every equality in equalities { view.meets(equality.test) }
+}
+
+spec fn are_about(equalities: [Equality], source: Source) -> Bool {
+  every equality in equalities { equality.is_about(source) }
 }
 
 spec fn Equality.is_about(self, source: Source) -> Bool {

@@ -40,3 +40,24 @@ test step_for {
   "s.room + s.room = r.id"  => "scan sections s if s.room + s.room = r.id"
   "s.room + 1 = 2"          => "scan sections s if s.room + 1 = 2"
 }
+
+test "an `or` of links has a lookup for each alternative, with the equalities around it" {
+  expect step_for("room = r.id or s.id - 1 = capacity")
+    == "look up sections s by room = r.id or by id = r.capacity + 1 if s.room = r.id or s.id - 1 = r.capacity"
+  expect step_for("course = 'a' and (room = r.id or room = capacity)").starts_with(
+    "look up sections s by course = 'a', room = r.id or by course = 'a', room = r.capacity if s.room"
+  )
+  expect step_for("room = r.id and course = 'a' or room = capacity")
+    .starts_with("look up sections s by course = 'a', room = r.id or by room = r.capacity if ")
+}
+
+test "an `or` is left as a test unless it's a link, and a better one than the others" {
+  expect step_for("room = r.id or room = 2").starts_with("scan sections s if ")
+  expect step_for("s.id = r.id and (room = r.id or room = capacity)")
+    .starts_with("look up sections s by id = r.id if ")
+}
+
+test "several `or`s don't multiply the lookups" {
+  links = List.filled_by(30, n => "(room = r.id + {n} or s.id = capacity + {n})").join(" and ")
+  expect compile("select * from rooms r, sections s where {links}").plan.steps[1].lookups.size == 2
+}

@@ -44,9 +44,14 @@ pub type Aggregate = exists | total
 // How to find matches, as nested loops. `tests` need only the slots that were filled beforehand.
 pub data Plan { tests: List<Expr>, steps: List<Step> }
 
-// Fills a slot with each row that has the values of `key` in `columns`, and passes `tests`. With no
-// columns, it scans the table.
-pub data Step { source: Source, columns: List<Int>, key: List<Expr>, tests: List<Expr> }
+// Fills a slot with each row that any of the lookups finds, once, if it passes `tests`.
+pub data Step { source: Source, lookups: List<Lookup>, tests: List<Expr> }
+
+// Finds the rows that have the values of `key` in `columns`. With no columns, it scans the table.
+pub data Lookup { columns: List<Int>, key: List<Expr> }
+
+// Returns all that the step's lookups evaluate.
+pub fn Step.keys(self) -> List<Expr> { @lookups.flat_map(lookup => copy lookup.key) }
 
 pub const always = Expr.constant(:bool(true))
 pub const impossible = Expr.constant(:bool(false))
@@ -151,13 +156,14 @@ pub Query is Shown {
 
 pub Step is Shown {
   fn text(self) -> Text {
-    if @columns.is_empty() { return "scan {@source}" }
+    if @lookups.any(lookup => lookup.columns.is_empty()) { return "scan {@source}" }
 
-    var parts = List<Text>()
-    for at, position in @columns {
-      parts.push("{@source.schema.columns[position].name} = {@key[at]}")
-    }
-
-    "look up {@source} by {parts.join(", ")}"
+    "look up {@source} {@lookups.map(lookup => lookup.text(@source.schema)).join(" or ")}"
   }
+}
+
+fn Lookup.text(self, schema: Schema) -> Text {
+  var parts = List<Text>()
+  for at, position in @columns { parts.push("{schema.columns[position].name} = {@key[at]}") }
+  "by {parts.join(", ")}"
 }

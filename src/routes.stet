@@ -12,7 +12,7 @@ pub type Merges = List<List<Place>?>
 
 // The plan begins with a row of `start`, and fills the rest of the rule's slots, among others.
 pub fn merges(rule: Query, start: Source, plan: Plan) -> Merges {
-  steps = [Step { source: start, columns: [], key: [], tests: plan.tests }] + plan.steps
+  steps = [Step { source: start, lookups: [], tests: plan.tests }] + plan.steps
   List.filled_by(plan.steps.size, at => {
     if may_merge(rule, steps[at]) { deciding(rule, steps[..=at], steps[at + 1..]) } else { none }
   })
@@ -21,7 +21,7 @@ pub fn merges(rule: Query, start: Source, plan: Plan) -> Merges {
 // Routes can come to agree at a step that finds or uses up a subquery's row. A column that's only
 // copied into the lookup of one of the rule's rows lives on in that row.
 fn may_merge(rule: Query, step: Step) -> Bool {
-  used = step.tests + step.key.filter(expr => expr is not :cell(_))
+  used = step.tests + step.keys().filter(expr => expr is not :cell(_))
   step.source.slot >= rule.end_slot()
     or used.any(expr => expr.cells().any(cell => cell.slot >= rule.end_slot()))
 }
@@ -29,7 +29,8 @@ fn may_merge(rule: Query, step: Step) -> Bool {
 // Returns the keys of the rule's rows that have been found, and what's yet to be read of the
 // others.
 fn deciding(rule: Query, done: [Step], left: [Step]) -> List<Place> {
-  unread: List<Cell> = left.flat_map(step => (step.key + step.tests).flat_map(expr => expr.cells()))
+  unread: List<Cell> =
+    left.flat_map(step => (step.keys() + step.tests).flat_map(expr => expr.cells()))
   done.flat_map(step => {
     slot = step.source.slot
     if slot < rule.end_slot() {

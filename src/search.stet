@@ -1,6 +1,6 @@
 // Runs plans and evaluates expressions.
 import ./queries { Expr, Plan, Query, Step }
-import ./tables { Row, Table, comes_before }
+import ./tables { Row, Table, comes_before, project }
 import ./values { Value }
 
 // A row for each of a query's sources.
@@ -10,8 +10,8 @@ pub type Match = List<Row>
 pub fn prepare(edit tables: List<Table>, plan: Plan) {
   for test in plan.tests { prepare_expr(edit tables, test) }
   for step in plan.steps {
-    tables[step.source.table].ensure_index(step.columns)
-    for expr in step.key + step.tests { prepare_expr(edit tables, expr) }
+    for lookup in step.lookups { tables[step.source.table].ensure_index(lookup.columns) }
+    for expr in step.keys() + step.tests { prepare_expr(edit tables, expr) }
   }
 }
 
@@ -91,13 +91,24 @@ pub fn Search.visit(
   if not tests.all(test => @value(test).is_true()) { return true }
   step = steps.first() else return visitor(edit self)
 
-  key = step.key.map(expr => @value(expr))
   tables = @tables
-  tables[step.source.table].visit(step.columns, key, row => {
-    @rows_read += 1
-    @fill(step.source.slot, row)
-    @visit(step.tests, steps[1..], visitor)
-  })
+  var earlier = List<(List<Int>, List<Value>)>()
+  for at, lookup in step.lookups {
+    key = lookup.key.map(expr => @value(expr))
+    is_finished = tables[step.source.table].visit(lookup.columns, key, row => {
+      // A row that several lookups find belongs to the first of them.
+      if earlier.any(((columns, values)) => project(row, columns) == values) { return true }
+
+      @rows_read += 1
+      @fill(step.source.slot, row)
+      @visit(step.tests, steps[1..], visitor)
+    })
+
+    if not is_finished { return false }
+    if at + 1 < step.lookups.size { earlier.push((lookup.columns, key)) }
+  }
+
+  true
 }
 
 pub fn Search.value(edit self, expr: Expr) -> Value {

@@ -46,6 +46,11 @@ test "a lookup reads only the rows that it finds" {
   expect run("enrollments where student = 'ann'") == ("'ann'", 1)
 }
 
+test "a row that several lookups find is read once" {
+  expect run("rooms r, sections s where r.id = 2 and (room = r.id or s.id = capacity + 15)")
+    == ("2 2", 1 + 2)
+}
+
 test "a subquery is run once for the same inputs, and `exists` stops at its first match" {
   expect run("rooms where capacity > (select count(*) from sections)") == ("2 3", 3 + 3)
   expect run("rooms r where id = 2 and exists (select * from sections where room = r.id)")
