@@ -85,6 +85,22 @@ test "nor does a row that the rule names by its key" {
   expect extra_reads(rule, new_section) == 0
 }
 
+test "nor does such a row lead on while its own link is still untested" {
+  rule = """
+    sections a, rooms r, sections b, enrollments e where r.id = 1 and b.room = r.id and e.section = b.id
+      and (r.id = a.room and e.waiting or r.capacity = a.room)
+    """
+  expect extra_reads(rule, new_section) == 0
+}
+
+test "nor is a subquery run on such a row before its link is tested" {
+  rule = """
+    rooms a where exists (select * from rooms r
+      where r.id = 1 and (select count(*) from sections where room = r.id) > 0 and r.capacity = a.capacity)
+    """
+  expect extra_reads(rule, "insert into rooms values (2, 5);") == 0
+}
+
 test "a table that no link leads to is scanned, and explain says so" {
   for condition in [
     "a.id < b.id",

@@ -51,6 +51,10 @@ test "a row that several lookups find is read once" {
     == ("2 2", 1 + 2)
 }
 
+test "a full run follows a link, and not a constant for the same column" {
+  expect run("rooms r, sections s where r.id = 3 and room = 2 and room = r.id") == ("", 1)
+}
+
 test "a subquery is run once for the same inputs, and `exists` stops at its first match" {
   expect run("rooms where capacity > (select count(*) from sections)") == ("2 3", 3 + 3)
   expect run("rooms r where id = 2 and exists (select * from sections where room = r.id)")
