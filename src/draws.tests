@@ -2,7 +2,15 @@
 import random { Rng }
 import ./plain { Assertion, Formula, Kind, Record, Shape, State, numbers_by_id, sql, value }
 
-pub type Draws { rng: Rng, pub readonly shapes: List<Shape>, links_all: Bool = false }
+pub type Draws {
+  rng: Rng,
+  pub readonly shapes: List<Shape>,
+  links_all: Bool = false,
+  names_landmark: Bool = false,
+}
+
+// A value that no drawn record has or is linked to.
+pub const landmark = 5000
 
 // A third of the databases have only numbers, which gives sums and joins the most to work on.
 pub fn Draws.new(seed: Int) -> Draws {
@@ -14,11 +22,12 @@ pub fn Draws.new(seed: Int) -> Draws {
 }
 
 // Draws rules that are linked, as rule 6 of NOTES.md has it. They have only numbers, so that there
-// are always values left for a record that's linked to nothing.
-pub fn Draws.of_linked_rules(seed: Int) -> Draws {
+// are always values left for a record that's linked to nothing. With `names_landmark`, some of
+// their tables also need that value in the key, or in some other column.
+pub fn Draws.of_linked_rules(seed: Int, names_landmark: Bool) -> Draws {
   var rng = random.new(seed)
   shapes = List.filled_by(3, _ => Shape { ..numbers_by_id, key: keys[rng.below(keys.size)] })
-  Draws { rng, shapes, links_all: true }
+  Draws { rng, shapes, links_all: true, names_landmark }
 }
 
 const kinds: List<Kind> = [:int, :int, :text, :bool]
@@ -75,6 +84,13 @@ fn Draws.query(edit self, around: List<Int>, depth: Int) -> Assertion {
   for row in max(around.size, 1)..scope.size {
     if not @links_all and @below(5) == 0 { continue }
     condition = :operation("and", @link(scope, row, @below(row), 2), condition)
+    if @names_landmark and @below(3) == 0 {
+      columns = if @below(3) == 0 { [@below(3)] } else { @shapes[scope[row]].key_columns() }
+      for column in columns {
+        named = Formula.operation("=", :column(row, column), :literal(:int, landmark))
+        condition = @either_way("and", named, condition)
+      }
+    }
   }
 
   Assertion { tables, condition }

@@ -1,8 +1,9 @@
 // Where rule 6 of NOTES.md holds, and where it stops.
+import arrays
 import ./describe
-import ./draws { Draws }
+import ./draws { Draws, landmark }
 import ./fixtures { empty_tables, perform, rule_of, tables_with }
-import ./plain { numbers_by_id }
+import ./plain { Record, Shape, numbers_by_id }
 
 fn verdict_on(script: [Text], rule: Rule, edit tables: List<Table>) -> Verdict {
   changes = perform(edit tables, script)
@@ -16,13 +17,26 @@ fn build_indexes(rule: Rule, edit tables: List<Table>) {
   prepare_expr(edit tables, rule.query.condition)
 }
 
+const landmark_row: Record = [landmark; 3]
+
+// Returns rows that share each choice of columns with the landmark's row, as far as the key allows.
+fn crowd(shape: Shape) -> List<Record> {
+  var rows: List<Record> = [landmark_row]
+  for n in 1..15 {
+    row = arrays.map([1, 2, 4], bit => if (min(n, 7) & bit) == 0 { landmark } else { 9000 + n })
+    if not shape.has_duplicate(rows + [row]) { rows.push(row) }
+  }
+
+  rows
+}
+
+// Both databases have the landmark's row, since a check may look that up by its key.
 test "if a rule is linked, rows that its links don't reach add no work" (seed: u32) {
-  var draw = Draws.of_linked_rules(seed)
+  var draw = Draws.of_linked_rules(seed, names_landmark: each(false, true))
   var state = draw.state()
-  var alone = tables_with(draw.shapes, state)
-  var crowded = copy alone
-  crowd = List.filled_by(5, n => "(900{n}, 900{n}, 900{n})").join(", ")
-  _ = perform(edit crowded, List.filled_by(3, table => "insert into t{table} values {crowd};"))
+  var alone = tables_with(draw.shapes, state.map(records => records + [landmark_row]))
+  var crowded =
+    tables_with(draw.shapes, List.filled_by(3, at => state[at] + crowd(draw.shapes[at])))
 
   rule = rule_of(draw.rule().select(), alone)
   expect (rule.text, describe.checks(rule).any(line => line.contains("scan"))) == (rule.text, false)
