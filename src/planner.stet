@@ -10,7 +10,25 @@ data Equality { test: Expr, position: Int, value: Expr }
 type Way = List<Equality>
 
 // A source that could be filled next, and how far the plan has got.
-data Candidate { source: read Source, unfilled: [Source], detached: [Source] }
+data Candidate { source: read Source, unfilled: [Source], detached: [Source], needs_link: Bool }
+
+// A row that's found by a constant key may be unrelated, so nothing else may be read from it until
+// its link has been tested. But a subquery runs as soon as it can, and an `or` may have to wait for
+// other tables. A source that has either `needs_link`, which means that it's found by a link if it
+// can be.
+fn Candidate.new(
+  source: Source,
+  tests: [Expr],
+  unfilled: [Source],
+  detached: [Source],
+) -> Candidate {
+  needs_link = tests.any(test => {
+    is_linking_or(source, test, [source])
+      or test.subqueries().any(query => query.inputs.any(cell => cell.slot == source.slot))
+  })
+
+  Candidate { source, unfilled, detached, needs_link }
+}
 
 // Plans how to fill the slots of `sources` so that the condition holds. Any other slot that the
 // condition reads has to be filled beforehand.
@@ -27,7 +45,7 @@ pub fn plan(sources: List<Source>, condition: Expr) -> Plan {
 
   tests = take_ready(edit untested, unfilled)
   while unfilled.find_max_by(source => {
-    candidate = Candidate { source, unfilled, detached }
+    candidate = Candidate(source, untested, unfilled, detached)
     candidate.merit(candidate.ways(untested))
   }) is some(best) {
     invariant is_permutation(steps.map(step => step.source) + unfilled, sources)
@@ -38,7 +56,7 @@ pub fn plan(sources: List<Source>, condition: Expr) -> Plan {
           and every step in steps { view.passes_step(step) })
     }
 
-    ways = Candidate { source: unfilled[best], unfilled, detached }.ways(untested)
+    ways = Candidate(unfilled[best], untested, unfilled, detached).ways(untested)
     source = unfilled.remove(best)
     untested.retain(test => not ways.all(way => way.any(equality => equality.test == test)))
     steps.push(Step {
@@ -64,15 +82,13 @@ fn lookup_by(way: [Equality]) -> Lookup {
 // A primary key finds one row at most. Next best is a lookup that depends on where the plan starts,
 // since any other reads the same rows whatever has changed. Then a join is better than a constant
 // such as a status, which tends to match much of a table. Several lookups are as good as the worst.
-fn Candidate.merit(self, ways: [Way]) -> (Bool, Bool, Int, Int) {
-  merits = ways.map(
-    way => (
-      way.map(equality => equality.position) == @source.schema.key,
-      follows_start(way, @detached),
-      way.count(equality => equality.is_join()),
-      way.size,
-    )
-  )
+fn Candidate.merit(self, ways: [Way]) -> (Bool, Bool, Bool, Int, Int) {
+  merits = ways.map(way => {
+    is_key = way.map(equality => equality.position) == @source.schema.key
+    is_related = follows_start(way, @detached)
+    joins = way.count(equality => equality.is_join())
+    (is_key and (is_related or not @needs_link), is_related, is_key, joins, way.size)
+  })
 
   merits.min() else panic("there's always a way, if only a scan")
 }
@@ -112,7 +128,7 @@ fn Candidate.ways(self, tests: [Expr], known: [Equality] = []) -> List<Way> {
   found = known + tests.filter_map(test => as_equality(@source, test, @unfilled))
   var best: List<Way> = [@narrowest(found)]
   for test in tests {
-    if test is not :binary(:either, _, _) or not has_link(@source, test, @unfilled) { continue }
+    if not is_linking_or(@source, test, @unfilled) { continue }
 
     split = @ways_for_each(test, found)
     if @merit(split) > @merit(best) { best = split }
@@ -135,6 +151,10 @@ fn Candidate.ways_for_each(self, alternatives: Expr, known: [Equality]) -> List<
   @ways_for_each(left, known) + @ways_for_each(right, known)
 }
 
+fn is_linking_or(source: Source, test: Expr, unfilled: [Source]) -> Bool {
+  test is :binary(:either, _, _) and has_link(source, test, unfilled)
+}
+
 // Returns whether the test only holds if an equality joins the source to a filled slot.
 fn has_link(source: Source, test: Expr, unfilled: [Source]) -> Bool {
   match test {
@@ -147,17 +167,21 @@ fn has_link(source: Source, test: Expr, unfilled: [Source]) -> Bool {
 }
 
 // Returns what the source's rows can be looked up by: its primary key if the equalities give all of
-// that, and otherwise every column that they give.
+// that and no link is needed beside it, and otherwise every column that they give.
 fn Candidate.narrowest(self, equalities: [Equality]) -> Way {
   claim every equality in result { equalities.has(equality) }
 
   var found = copy equalities
-  found.sort_by(equality => (equality.position, not equality.follows_start(@detached)))
+  found.sort_by(
+    equality => (equality.position, not equality.follows_start(@detached), not equality.is_join())
+  )
   found.dedup_by(equality => equality.position)
   of_key = @source.schema.key.filter_map(
     position => copy found.first_where(equality => equality.position == position)
   )
-  if of_key.size == @source.schema.key.size { of_key } else { found }
+  drops_link =
+    @needs_link and follows_start(found, @detached) and not follows_start(of_key, @detached)
+  if of_key.size == @source.schema.key.size and not drops_link { of_key } else { found }
 }
 
 spec fn all_hold(equalities: [Equality], view: View) -> Bool {
