@@ -50,7 +50,9 @@ pub spec fn values_of(change: Change, side: Side) -> [Value] {
   if row is some(values) { values.value } else { [] }
 }
 
-pub spec type Answer = int(Int) | text(Text) | bool(Bool)
+// Arithmetic on anything but numbers is `undefined`, which equals nothing. The resolver rules that
+// out, but it lets an equation be rearranged without knowing what kinds its columns hold.
+pub spec type Answer = int(Int) | text(Text) | bool(Bool) | undefined
 
 pub spec fn exact(value: Value) -> Answer {
   match value {
@@ -84,6 +86,7 @@ pub spec fn at_most(first: Answer, second: Answer) -> Bool {
     (:int(a), :int(b)) => a <= b
     (:text(a), :text(b)) => a <= b
     (:bool(a), :bool(b)) => b or not a
+    (:undefined, :undefined) => true
     else => false
   }
 }
@@ -92,14 +95,14 @@ pub spec fn applied(operator: Operator, left: Answer, right: Answer) -> Answer {
   match operator {
     :either => :bool(holds(left) or holds(right))
     :both => :bool(holds(left) and holds(right))
-    :equal => :bool(left == right)
-    :unequal => :bool(left != right)
+    :equal => :bool(left == right and left != :undefined)
+    :unequal => :bool(left != right or left == :undefined)
     :at_most => :bool(at_most(left, right))
     :at_least => :bool(at_most(right, left))
     :less => :bool(not at_most(right, left))
     :greater => :bool(not at_most(left, right))
-    :plus => :int(number(left) + number(right))
-    :minus => :int(number(left) - number(right))
+    :plus => if left is :int(a) and right is :int(b) { :int(a + b) } else { :undefined }
+    :minus => if left is :int(a) and right is :int(b) { :int(a - b) } else { :undefined }
   }
 }
 
@@ -207,9 +210,13 @@ pub spec fn View.is_found_by(self, lookup: Lookup, slot: Size) -> Bool {
     and every at, position in lookup.columns { @column(slot, position) == @answer(lookup.key[at]) }
 }
 
+pub spec fn View.is_found_by_any(self, lookups: [Lookup], slot: Size) -> Bool {
+  any lookup in lookups { @is_found_by(lookup, slot) }
+}
+
 // One of the step's lookups finds the row that's in its slot, and its tests pass.
 pub spec fn View.passes_step(self, step: Step) -> Bool {
-  @meets_all(step.tests) and any lookup in step.lookups { @is_found_by(lookup, step.source.slot) }
+  @meets_all(step.tests) and @is_found_by_any(step.lookups, step.source.slot)
 }
 
 pub spec fn View.passes(self, plan: Plan) -> Bool {

@@ -58,12 +58,8 @@ pub fn plan(sources: List<Source>, condition: Expr) -> Plan {
 
     ways = Candidate(unfilled[best], untested, unfilled, detached).ways(untested)
     source = unfilled.remove(best)
-    untested.retain(test => not ways.all(way => way.any(equality => equality.test == test)))
-    steps.push(Step {
-      source,
-      lookups: ways.map(way => lookup_by(way)),
-      tests: take_ready(edit untested, unfilled),
-    })
+    lookups = take_lookups(edit untested, source, ways)
+    steps.push(Step { source, lookups, tests: take_ready(edit untested, unfilled) })
 
     if not ways.all(way => follows_start(way, detached)) { detached.push(source) }
     detached = still_detached(detached, parts, unfilled)
@@ -72,7 +68,25 @@ pub fn plan(sources: List<Source>, condition: Expr) -> Plan {
   Plan { tests, steps }
 }
 
-fn lookup_by(way: [Equality]) -> Lookup {
+// Returns a lookup for each way, and removes the tests that all of them go by.
+fn take_lookups(edit untested: List<Expr>, source: Source, ways: [Way]) -> List<Lookup> {
+  proved require every way in ways { are_about(way, source) }
+  claim every view: View {
+    view.is_found_by_any(result, source.slot) == any_holds(ways, view)
+  }
+
+  claim every view: View {
+    if any_holds(ways, view) { view.meets_all(untested) == view.meets_all(old untested) }
+  }
+
+  untested.retain(test => not ways.all(way => way.any(equality => equality.test == test)))
+  ways.map(way => lookup_by(way, source))
+}
+
+fn lookup_by(way: [Equality], source: Source) -> Lookup {
+  proved require are_about(way, source)
+  claim every view: View { view.is_found_by(result, source.slot) == all_hold(way, view) }
+
   Lookup {
     columns: way.map(equality => equality.position),
     key: way.map(equality => equality.value),
@@ -120,9 +134,7 @@ fn Candidate.ways(self, tests: [Expr], known: [Equality] = []) -> List<Way> {
   proved require are_about(known, @source)
   claim every way in result { are_about(way, @source) }
   claim every view: View {
-    if view.meets_all(tests) and all_hold(known, view) {
-      any way in result { all_hold(way, view) }
-    }
+    if view.meets_all(tests) and all_hold(known, view) { any_holds(result, view) }
   }
 
   found = known + tests.filter_map(test => as_equality(@source, test, @unfilled))
@@ -142,9 +154,7 @@ fn Candidate.ways_for_each(self, alternatives: Expr, known: [Equality]) -> List<
   proved require are_about(known, @source)
   claim every way in result { are_about(way, @source) }
   claim every view: View {
-    if view.meets(alternatives) and all_hold(known, view) {
-      any way in result { all_hold(way, view) }
-    }
+    if view.meets(alternatives) and all_hold(known, view) { any_holds(result, view) }
   }
 
   :binary(:either, left, right) = alternatives else return @ways(alternatives.conjuncts(), known)
@@ -188,6 +198,10 @@ spec fn all_hold(equalities: [Equality], view: View) -> Bool {
   every equality in equalities { view.meets(equality.test) }
 }
 
+spec fn any_holds(ways: [Way], view: View) -> Bool {
+  any way in ways { all_hold(way, view) }
+}
+
 spec fn are_about(equalities: [Equality], source: Source) -> Bool {
   every equality in equalities { equality.is_about(source) }
 }
@@ -220,6 +234,13 @@ fn as_equality(source: Source, test: Expr, unfilled: [Source]) -> Equality? {
 // Rearranges `side = value` so that a column of the source stands alone. Returns that column's
 // position, and what it has to equal.
 fn solved(side: Expr, take value: Expr, source: Source, unfilled: [Source]) -> (Int, Expr)? {
+  claim if result is some((position, solution)) {
+    every view: View {
+      view.meets(:binary(:equal, side, value))
+        == (view.column(source.slot, position) == view.answer(solution))
+    }
+  }
+
   match side {
     :cell(cell) if cell.slot == source.slot => (cell.position, value)
     :binary(:plus, left, right) if is_ready(right, unfilled) =>
