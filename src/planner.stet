@@ -12,18 +12,18 @@ type Way = List<Equality>
 // A source that could be filled next, and how far the plan has got.
 data Candidate { source: read Source, unfilled: [Source], detached: [Source], needs_link: Bool }
 
-// A row that's found by a constant key may be unrelated, so nothing else may be read from it until
+// A row that's found by a constant key may be unrelated, so it mustn't lead to other rows before
 // its link has been tested. But a subquery runs as soon as it can, and an `or` may have to wait for
-// other tables. A source that has either `needs_link`, which means that it's found by a link if it
-// can be.
+// other tables. So for a source that has either, `needs_link` puts a link ahead of such a key.
 fn Candidate.new(
   source: Source,
   tests: [Expr],
   unfilled: [Source],
   detached: [Source],
 ) -> Candidate {
+  only_this = [source]
   needs_link = tests.any(test => {
-    is_linking_or(source, test, [source])
+    is_linking_or(source, test, only_this)
       or test.subqueries().any(query => query.inputs.any(cell => cell.slot == source.slot))
   })
 
