@@ -84,6 +84,25 @@ Expressions have `and`, `or`, `not`, `=`, `<>`, `<`, `<=`, `>`, `>=`, `+`, `-`, 
 `exists (select …)`, `(select count(*) …)` and `(select sum(…) …)`, which can nest. Names ignore case,
 and `--` starts a comment. There are no nulls, outer joins or `group by`.
 
+## Copying a database
+
+**A log that has lost its end opens at an earlier state, and may give no warning.** So a copy or a
+restore that was cut short can lack rules as well as batches, and still look sound.
+
+Copy the whole folder to a name that's not in use. Hold its lock meanwhile, which keeps runs out, and
+only trust the copy if this succeeds:
+
+```console
+$ flock tmp/school/lock sh -c 'cp -R tmp/school tmp/backup && sync && diff -r tmp/school tmp/backup'
+
+$ echo "select count(*) from enrollments;" | tmp/rules tmp/backup
+(3)
+```
+
+Without `flock`, first make sure that no run is using the database. Restore in the same way, to a new
+folder, and never over the files of an old one. Compare before you open either, since that can change
+its files.
+
 ## How it works
 
 1. [triggers](src/triggers.stet) works out which inserts, deletes and column changes could break a
@@ -94,10 +113,24 @@ and `--` starts a comment. There are no nulls, outer joins or `group by`.
    suspects on the final state.
 4. [engine](src/engine.stet) then appends the batch to a write-ahead log, or undoes it.
 
-Indexes are made automatically, for equalities. A table that's only joined to the changed row by `or`,
-an inequality or arithmetic may be scanned, and `explain` says so. Each run loads the database into
-memory, so put many batches in one script. With two million rows, loading took about a second, and a
-thousand small batches half a second more.
+Indexes are made automatically, and checks, new rules and selects all follow these *links*, from
+either end and in subqueries too:
+- An equality made of one column from each of two tables, any literals, `+` and `-`, such as
+  `e.section = s.id` or `b.slot - a.slot = 1`.
+- An `or` in which every alternative has a link between the same two tables, such as
+  `a.room = b.room or a.teacher = b.teacher`. `explain` shows a lookup for each alternative, as in
+  `look up sections b by room = a.room or by teacher = a.teacher`.
+
+A link can be joined to other conditions by `and`. Any other join may scan a table for each changed
+row, and `explain` then says `scan`. Those are joins only by:
+- `<`, `<=`, `>`, `>=` or `<>`.
+- An `or` with an alternative that has no link, such as `a.room = b.room or a.slot < b.slot`.
+- An equality that has two columns of one table, or one of them twice, such as
+  `b.slot = a.slot + a.length`. That finds b from a, but scans to find a from b.
+- A negated `and` or `or`, such as `not (a.room <> b.room and a.teacher <> b.teacher)`.
+
+Each run loads the database into memory, so put many batches in one script. With two million rows,
+loading took about a second, and a thousand small batches half a second more.
 
 ## What's proved, and what's tested
 
@@ -109,11 +142,12 @@ a run that panics.
 |-|-|
 | A batch that fires none of a rule's checks adds no violation of it, and a rule counts as skipped only then. | Parsing a rule, looking up its names and respelling it. Working out a batch's net changes. |
 | For each violation that a batch adds, some changed row fires a check whose planned join leads to it. These are the checks that a commit uses, after narrowing and dropping. | Running those joins: moving the tables to the right side of the batch, passing over routes that lead to the same suspects, carrying suspects across, and testing them. |
-| A plan has one step for each table, and its lookups and tests let through exactly the rows that meet its condition. | That a step only reads rows that earlier steps found. [search](src/search.stet), which runs plans and remembers the values of subqueries. |
+| A plan has one step for each table, and its lookups and tests let through exactly the rows that meet its condition. That includes rearranged arithmetic, and the lookups for an `or`. | That a step only reads rows that earlier steps found, and that a row which several lookups find counts once. [search](src/search.stet), which runs plans and remembers the values of subqueries. |
 | Each operator gives the exact answer, on numbers of any size. | Adding up a subquery's matches, which is up to search. |
 | An index always lists exactly its table's rows, each under its own values. | Reading rows out of an index. |
 | A commit passes the whole batch and every rule to the inspection, and gets a verdict for each. It rejects the batch exactly when a verdict has a violation, and then saves nothing. | That the verdicts are right, as above. The claims would allow a verdict that's always empty. Undoing the batch in memory, the records that a rejection shows, and all that's printed. |
 | A batch that changes anything is accepted only once the log has taken a single record, made from exactly the changes that were inspected. | The log itself, checkpoints, and reading rows and rules back. |
+| A statement that meets a duplicate key is rejected, commits nothing, and leaves no writes waiting to be committed. No later statement of its batch is run, up to the `commit` or `rollback`. | Noticing the duplicate, the two rows that are shown, and undoing the batch in memory. The loop that passes a script's statements on, one by one. |
 | A new rule is saved and takes effect only if a full run of that rule reported nothing. One that's refused leaves the rules as they were. | That the full run is right, which is up to search. |
 | Dropping a rule removes the named one and no other, both at once and when the log is replayed. | |
 
@@ -134,9 +168,10 @@ Tested:
 - Harmless changes trigger no check. For four typical rules, that's tried on every one-row edit of
   every small database. Mirroring or negating a random rule's comparisons, to say the same thing,
   doesn't change what triggers it. [NOTES.md](NOTES.md) says where the analysis stops.
-- If equalities between columns link all of a rule's tables, its checks scan nothing, and unrelated
-  rows don't add to their work. That's tried on random linked rules, and on ones whose constants match
-  unrelated rows. Rule 6 in NOTES.md has the exact terms.
+- If links connect all of a rule's tables, its checks scan nothing, and unrelated rows don't add to
+  their work. That's tried on random rules with every kind of link, on ones whose constants match
+  unrelated rows, and on timetables of 50,000 sections. Rule 6 in NOTES.md has the exact terms.
+- Of random batches, just those with no duplicate key are kept, in that run and the next.
 - Under nested totals over one large group, a batch's work grows in step with its rows. A batch or a
   rule with hundreds of millions of violations still gets its rejection.
 - A kill, a power cut or a failing disk leaves the old state or the new one, and loses no batch that
