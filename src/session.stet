@@ -74,9 +74,12 @@ type Outcome = done | rejected
 fn Session.step(edit self, statement: Statement, at: Size) -> Outcome {
   // A duplicate key drops what its batch has written, and nothing more is run until that batch
   // ends.
-  claim if Engine.write failed DuplicateKey(_) { Engine.commit never called }
-  claim if succeeds and Engine.write failed DuplicateKey(_) {
-    result == :rejected and @engine.has_no_writes() and @is_skipping == (old self).is_in_batch()
+  claim if Engine.write failed DuplicateKey(_) {
+    Engine.commit never called
+      and succeeds
+      and result == :rejected
+      and @engine.has_no_writes()
+      and @is_skipping == (old self).is_in_batch()
   }
 
   claim if old @is_skipping {
