@@ -1,5 +1,4 @@
 // Where rule 6 of NOTES.md holds, and where it stops.
-import arrays
 import ./describe
 import ./draws { Draws, landmark }
 import ./fixtures { empty_tables, perform, rule_of, tables_with }
@@ -23,7 +22,11 @@ const landmark_row: Record = [landmark; 3]
 fn crowd(shape: Shape) -> List<Record> {
   var rows: List<Record> = [landmark_row]
   for n in 1..15 {
-    row = arrays.map([1, 2, 4], bit => if (min(n, 7) & bit) == 0 { landmark } else { 9000 + n })
+    var row = landmark_row
+    for column in 0..3 {
+      if ((min(n, 7) >> column) & 1) == 1 { row[column] = 9000 + n }
+    }
+
     if not shape.has_duplicate(rows + [row]) { rows.push(row) }
   }
 
