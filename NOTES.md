@@ -1,14 +1,15 @@
 # Notes
 
 ## Open questions
-- **May a link name its column twice?** The ticket says "one column from each table", which is read as
-  one mention of each. So `b.slot = a.slot + a.slot` finds b from a, but scans to find a from b, as
-  that would take a division.
+- **If an `insert … select` has both a duplicate key and a number that doesn't fit, which is
+  reported?** The ticket says that the whole result is worked out first. So it's the mistake, as in an
+  update, even if the duplicate is in an earlier row.
 
 ## Rules that must always hold
 1. A batch is accepted exactly when running every rule in full on its final state finds nothing.
 2. A change that can't break a rule never triggers that rule's check.
-3. A new rule takes effect only after the existing records pass it.
+3. A new rule takes effect only after the existing records pass it. In a migration, those are the
+   final records.
 4. A rejected batch changes nothing, and is answered with the records that show the violation.
 5. A batch that was reported as committed survives a crash, and no crash leaves half of a batch.
 6. A check starts from the changed rows and follows indexes, so unrelated rows don't add to its work.
@@ -16,27 +17,36 @@
      A rule is linked if its own links connect all of its tables, and each subquery's links connect
      each of that subquery's tables to a table of a query around it.
    - A link is a whole `on` or `where`, or is joined to the rest of one only by `and`. It's either an
-     equality made of one column from each of two tables, any literals, `+` and `-`, or an `or` in
-     which every alternative has a link between the same two tables.
+     equality made of one column from each of two tables, each mentioned once, any literals, `+` and
+     `-`, or an `or` in which every alternative has a link between the same two tables.
    - A row is unrelated if no chain of the rule's equalities leads to it from a changed row. The only
      such row that a check may read is one that it looks up by its whole primary key, as for
      `r.name = 'Hall'`.
    - Loading the database isn't part of that work, and nor is building an index, which reads its table
-     once in each run that needs it.
+     once in each run that needs it, and again after the table is altered.
    - Related rows can be many. Plans don't know how many rows share a value, so between two links the
      order of the `from` decides, and a large batch may take longer than a full run of the rule.
 7. No part of a batch with a duplicate key is ever saved, whether it comes before the duplicate or
    after.
+8. No change to a table ever changes what a rule means, in that run or after reopening.
+9. A migration is accepted exactly when every rule that it leaves finds nothing in its final records.
+10. A migration is saved whole or not at all, even in a crash.
 
 ## Other rules
 - Keys are checked at each statement, so two updates can't trade keys. A duplicate key rejects its
-  batch at once. Only the first repeat is reported, taking an insert's rows as written and an update's
-  in the sorted order of the old records: first the row that holds the key, and then the other.
+  batch at once. Only the first repeat is reported, taking an insert's rows as written or selected,
+  and for an update or a new key the old records in sorted order: first the row that holds the key,
+  and then the other.
 - Nothing after a duplicate key is run, up to its batch's `commit` or `rollback`. So an unknown name
   or a value of the wrong kind goes unnoticed there, even in a later row of the same insert. Bad
-  syntax, a statement that's never allowed in a batch, and a batch that never ends are still mistakes.
+  syntax, a second `begin`, and a batch that never ends are still mistakes.
 - A batch is judged and reported by its net changes. A delete and an insert of one key are an update,
   and a record that's there both before and after hasn't changed, however it got there.
+- In a migration, an old record is compared with a new one as if it had been altered too. A delete
+  and an insert are an update if they share any key that the table has from the second of them on.
+- A batch that changes a table or a rule is a migration, even if it changes them back. A rule that's
+  dropped and created again is a new rule, even with the same text.
+- A name that a rule only lists, as in `exists (select note from …)`, has to keep its meaning too.
 - An update works out every new value before it changes a row, so rows can trade keys.
 - Arithmetic and sums are exact, and a sum of no rows is 0. Storing a result that doesn't fit in 64
   bits is a mistake.
