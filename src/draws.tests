@@ -221,7 +221,30 @@ fn Draws.number(edit self, scope: List<Int>, depth: Int) -> Formula {
 
 // Edits the state, and returns a statement that does the same. It may leave two rows with one key.
 pub fn Draws.write(edit self, edit state: State) -> Text {
-  if @below(6) == 0 { @edit_of_many(edit state) } else { @edit_of_one(edit state) }
+  match @below(18) {
+    0..=2 => @edit_of_many(edit state)
+    3 => @insert_selected(edit state)
+    else => @edit_of_one(edit state)
+  }
+}
+
+// Makes another kind of write if the table would grow too large.
+fn Draws.insert_selected(edit self, edit state: State) -> Text {
+  (table, source) = (@below(3), @below(3))
+  condition = @condition([source], 1)
+  terms = List.filled_by(3, column => @leaf([source], @shapes[table].kinds[column]))
+  selected: List<Record> = state[source]
+    .filter(record => value(state, [record], condition) == 1)
+    .map(record => [
+      value(state, [record], terms[0]),
+      value(state, [record], terms[1]),
+      value(state, [record], terms[2]),
+    ])
+  if state[table].size + selected.size > most_records { return @edit_of_one(edit state) }
+
+  state[table] += selected
+  listed = terms.map(term => sql(term, 1)).join(", ")
+  "insert into t{table} select {listed} from t{source} r0 where {sql(condition, 1)};"
 }
 
 fn Draws.edit_of_many(edit self, edit state: State) -> Text {

@@ -88,7 +88,9 @@ fn rule_definition(edit input: Tokens, start: Size) -> RuleDefinition {
 fn insert(edit input: Tokens) -> Write {
   input.demand("into")
   name = input.name()
-  input.demand("values")
+  at = input.here()
+  if input.eat("select") { return :insert_selected(name, select(edit input, at)) }
+  if not input.eat("values") { fail input.expected("`values` or `select`") }
   :insert(name, input.list(new_row))
 }
 

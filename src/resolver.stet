@@ -63,6 +63,16 @@ pub fn Scope.row_query(self, select: Select) -> Query {
   @query(select, :exists)
 }
 
+// Returns the kind of each column of a select's result.
+pub fn Scope.kinds(self, select: Select) -> List<Kind> {
+  sources = @sources(select.sources, @levels.sum(level => level.size))
+  match select.output {
+    :everything => sources.flat_map(source => source.schema.kinds())
+    :terms(terms) => terms.map(term => @inside(sources).expr(term).1)
+    :count | :sum(_) => [:int]
+  }
+}
+
 fn Scope.sources(self, written: [syntax.Source], first_slot: Int) -> List<Source> {
   var sources = List<Source>()
   for source in written {

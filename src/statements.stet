@@ -4,7 +4,7 @@ import ./queries { Expr }
 import ./resolver { Scope, find_column, named_twice }
 import ./search { Search, prepare, prepare_expr }
 import ./syntax { Assignment, NewRow, Select, Source, Term, Write }
-import ./tables { Row, Table }
+import ./tables { Row, Schema, Table }
 import ./tokens { Mistake, Name }
 import ./values { Value }
 
@@ -51,6 +51,7 @@ fn results(
 pub fn write(edit tables: List<Table>, edit batch: Batch, written: Write) {
   match written {
     :insert(name, rows) => insert(edit tables, edit batch, name, rows)
+    :insert_selected(name, source) => insert_selected(edit tables, edit batch, name, source)
     :update(target, assignments, condition) =>
       update(edit tables, edit batch, rows_of(target, condition), assignments)
     :delete(target, condition) => delete(edit tables, edit batch, rows_of(target, condition))
@@ -64,13 +65,35 @@ fn rows_of(target: Source, condition: Term?) -> Select {
 fn insert(edit tables: List<Table>, edit batch: Batch, name: Name, rows: [NewRow]) {
   table = Scope(tables).find_table(name)
   schema = tables[table].schema
-  kinds = schema.columns.map(column => column.kind)
+  kinds = schema.kinds()
   for row in rows {
-    if row.values.map(value => value.kind()) != kinds {
-      fail Mistake { at: row.at, message: "a row of {schema.name} is ({schema.columns_text()})" }
-    }
-
+    if row.values.map(value => value.kind()) != kinds { fail wrong_kinds(schema, row.at) }
     batch.insert(edit tables, table, Frozen.of(row.values))
+  }
+}
+
+// The whole result is worked out before any row is inserted.
+fn insert_selected(edit tables: List<Table>, edit batch: Batch, name: Name, source: Select) {
+  scope = Scope(tables)
+  table = scope.find_table(name)
+  schema = tables[table].schema
+  if scope.kinds(source) != schema.kinds() { fail wrong_kinds(schema, source.at) }
+
+  rows = select(edit tables, source)
+  for row in rows {
+    for value in row { check_fit(value, source.at) }
+  }
+
+  for row in take rows { batch.insert(edit tables, table, Frozen.of(row)) }
+}
+
+fn wrong_kinds(schema: Schema, at: Size) -> Mistake {
+  Mistake { at, message: "a row of {schema.name} is ({schema.columns_text()})" }
+}
+
+fn check_fit(value: Value, at: Size) {
+  if value is :huge(_) or (value is :int(number) and Int.of(number) is none) {
+    fail Mistake { at, message: "{value} doesn't fit in 64 bits" }
   }
 }
 
@@ -91,10 +114,7 @@ fn update(edit tables: List<Table>, edit batch: Batch, targets: Select, assignme
   pairs = results(edit tables, query, exprs).map(((rows, computed)) => {
     var updated = rows[0].value
     for at, value in computed {
-      if value is :huge(_) or (value is :int(number) and Int.of(number) is none) {
-        fail assignments[at].column.mistake("{value} doesn't fit in 64 bits")
-      }
-
+      check_fit(value, assignments[at].column.at)
       updated[positions[at]] = value
     }
 

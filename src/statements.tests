@@ -54,6 +54,21 @@ test rooms_after {
   "update rooms set id = 9223372036854775807 + 1"   => "9223372036854775808 doesn't fit in 64 bits"
 }
 
+test rooms_after {
+  "insert into rooms select id + 3, id from rooms where id > 1"      => "(1, 10) (2, 20) (3, 30) (5, 2) (6, 3)"
+  "insert into rooms select id + 3, (select count(*) from rooms) from rooms" => "(1, 10) (2, 20) (3, 30) (4, 3) (5, 3) (6, 3)"
+  "insert into rooms select -9223372036854775807 - 1, 0"             => "(-9223372036854775808, 0) (1, 10) (2, 20) (3, 30)"
+  "insert into rooms select * from rooms where false"                => "(1, 10) (2, 20) (3, 30)"
+  "insert into rooms select * from rooms"                            => "(1, 10) has the key of (1, 10)"
+  "insert into rooms select 7, -capacity from rooms"                 => "(7, -10) has the key of (7, -20)"
+  "insert into rooms select id, course from sections"                => "a row of rooms is (id int, capacity int)"
+  "insert into rooms select * from rooms, sections"                  => "a row of rooms is (id int, capacity int)"
+  "insert into rooms select count(*) from rooms"                     => "a row of rooms is (id int, capacity int)"
+  "insert into rooms select *"                                       => "a row of rooms is (id int, capacity int)"
+  "insert into halls select 1"                                       => "there's no table halls"
+  "insert into rooms select id, 9223372036854775805 + id from rooms" => "9223372036854775808 doesn't fit in 64 bits"
+}
+
 type Doublings = Int where 0 <= it <= 200
 
 // A number that a script reaches by doubling `start` with nested sums, and then adding `offset`.

@@ -36,6 +36,7 @@ pub data Assignment { column: Name, value: Term }
 
 pub type Write =
   | insert(table: Name, List<NewRow>)
+  | insert_selected(table: Name, Select)
   | update(Source, List<Assignment>, condition: Term?)
   | delete(Source, condition: Term?)
 

@@ -13,6 +13,8 @@ pub fn Schema.position_of(self, name: Str) -> Int? {
   @columns.find_where(column => column.name == name)
 }
 
+pub fn Schema.kinds(self) -> List<Kind> { @columns.map(column => column.kind) }
+
 pub fn Schema.columns_text(self) -> Text {
   @columns.map(column => "{column.name} {column.kind.name}").join(", ")
 }
