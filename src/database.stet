@@ -1,17 +1,42 @@
 // All that a database holds, and how that's written as log entries and rebuilt from them.
 import ./batches { Change, Changes }
 import ./parser
+import ./resolver { schema_of }
 import ./rules { Rule }
 import ./store { Entry, TableEdit }
-import ./tables { Table, project }
-import ./tokens { Mistake, Tokens }
+import ./syntax { RuleDefinition, TableDefinition }
+import ./tables { Schema, Table, project }
+import ./tokens { Mistake, Name, Tokens }
 
 // A checkpoint is written in pieces, so that it needs little memory.
 const rows_per_entry = 10_000
 
 pub data Database { tables: List<Table> = [], rules: List<Rule> = [] }
 
-pub fn Database.find_rule(self, name: Str) -> Int? { @rules.find_where(rule => rule.name == name) }
+fn Database.find_rule(self, name: Str) -> Int? { @rules.find_where(rule => rule.name == name) }
+
+pub fn Database.position_of_rule(self, name: Name) -> Int {
+  @find_rule(name.text) else fail name.mistake("there's no rule {name.text}")
+}
+
+pub fn Database.rule(self, name: Name) -> read Rule { @rules[@position_of_rule(name)] }
+
+// Checks the definition of a table that's about to be added.
+pub fn Database.new_schema(self, definition: TableDefinition) -> Schema {
+  name = definition.name
+  if @tables.any(table => table.schema.name == name.text) {
+    fail name.mistake("there's already a table {name.text}")
+  }
+
+  schema_of(definition)
+}
+
+// Compiles a rule that's about to be added, without running it.
+pub fn Database.new_rule(self, definition: RuleDefinition) -> Rule {
+  name = definition.name
+  if @find_rule(name.text) is not none { fail name.mistake("there's already a rule {name.text}") }
+  rules.compile(@tables, definition)
+}
 
 // The entry takes out the old row of each change and puts in its new one, and does nothing else.
 pub spec fn records(entry: Entry, changes: Changes, tables: [Table]) -> Bool {
@@ -75,7 +100,7 @@ fn Database.replay_edit(edit self, saved: TableEdit) -> Bool {
 fn Database.replay_rule(edit self, text: Str) -> Bool {
   var input = Tokens(text)
   statement = parser.statement(edit input) catch Mistake(_) { return false }
-  :create_rule(definition) = statement else return false
+  :change(:create_rule(definition)) = statement else return false
   rule = rules.compile(@tables, definition) catch Mistake(_) { return false }
   @rules.push(rule)
   true

@@ -2,11 +2,10 @@
 import ./batches { Batch, Changes, move_to }
 import ./database { Database, drops_only, records }
 import ./inspection { Verdict, Work, inspect }
-import ./resolver { schema_of }
 import ./rules { Breach, Rule }
 import ./statements
 import ./store { Store }
-import ./syntax { RuleDefinition, Select, TableDefinition, Write }
+import ./syntax { RuleDefinition, SchemaChange, Select, TableDefinition, Write }
 import ./tables { Table }
 import ./tokens { Mistake, Name }
 import ./values { Value }
@@ -106,22 +105,26 @@ fn Engine.end_batch(edit self) -> Changes {
   replace(edit @batch, Batch()).changes(@database.tables)
 }
 
-pub fn Engine.create_table(edit self, definition: TableDefinition) {
+// Makes and saves a change that's outside any batch.
+pub fn Engine.change_alone(edit self, change: SchemaChange, shown: Size) {
+  match change {
+    :create_table(definition) => @create_table(definition)
+    :create_rule(definition) => @create_rule(definition, shown)
+    :drop_rule(name) => @drop_rule(name)
+  }
+}
+
+fn Engine.create_table(edit self, definition: TableDefinition) {
   claim before Store.save(_, entry) { entry is :create_table(_) }
   claim identical(@database.rules, old @database.rules)
 
-  name = definition.name
-  if @database.tables.any(table => table.schema.name == name.text) {
-    fail name.mistake("there's already a table {name.text}")
-  }
-
-  schema = schema_of(definition)
+  schema = @database.new_schema(definition)
   @store.save(:create_table(schema))
   @database.tables.push(Table(schema))
 }
 
 // Fails with a Rejection if the records that are already there break the rule.
-pub fn Engine.create_rule(edit self, definition: RuleDefinition, shown: Size) {
+fn Engine.create_rule(edit self, definition: RuleDefinition, shown: Size) {
   require @batch.is_empty()
 
   // The rule that's run on the records is the one that's saved, and the one that takes effect.
@@ -150,12 +153,7 @@ pub fn Engine.create_rule(edit self, definition: RuleDefinition, shown: Size) {
     identical(@database.rules, old @database.rules)
   }
 
-  name = definition.name
-  if @database.find_rule(name.text) is not none {
-    fail name.mistake("there's already a rule {name.text}")
-  }
-
-  rule = rules.compile(@database.tables, definition)
+  rule = @database.new_rule(definition)
   violations = rule.all_violations(edit @database.tables)
   if not violations.is_empty() {
     fail Rejection { breaches: [rule.breach(@database.tables, violations, shown)] }
@@ -165,7 +163,7 @@ pub fn Engine.create_rule(edit self, definition: RuleDefinition, shown: Size) {
   @database.rules.push(rule)
 }
 
-pub fn Engine.drop_rule(edit self, name: Name) {
+fn Engine.drop_rule(edit self, name: Name) {
   claim before Store.save(_, entry) { entry is :drop_rule(saved) and saved == name.text }
   claim (fails Mistake) == (old @database.rules).all(rule => rule.name != name.text)
   claim if succeeds {
@@ -174,15 +172,9 @@ pub fn Engine.drop_rule(edit self, name: Name) {
     identical(@database.rules, old @database.rules)
   }
 
-  position = @position_of_rule(name)
+  position = @database.position_of_rule(name)
   @store.save(:drop_rule(name.text))
   _ = @database.rules.remove(position)
-}
-
-pub fn Engine.rule(self, name: Name) -> read Rule { @database.rules[@position_of_rule(name)] }
-
-fn Engine.position_of_rule(self, name: Name) -> Int {
-  @database.find_rule(name.text) else fail name.mistake("there's no rule {name.text}")
 }
 
 // Keeps the log's size in proportion to the data.

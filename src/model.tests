@@ -17,9 +17,7 @@ const shown = 64
 // Runs one statement, and returns the name and the evidence of each rule that it was rejected for.
 fn Engine.run(edit self, text: Str) -> List<Text> {
   match parse(text) {
-    :create_table(definition) => @create_table(definition)
-    :create_rule(definition) => @create_rule(definition, shown)
-    :drop_rule(name) => @drop_rule(name)
+    :change(change) => @change_alone(change, shown)
     :write(write) => @write(write)
     :commit => _ = @commit(shown)
     :rollback => @rollback()

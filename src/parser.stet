@@ -1,7 +1,7 @@
 // Parses a script, one statement at a time.
 import ./syntax {
-  Assignment, ColumnDefinition, Form, NewRow, Output, RuleDefinition, Select, Source, Statement,
-  TableDefinition, Term, Write,
+  Assignment, ColumnDefinition, Form, NewRow, Output, RuleDefinition, SchemaChange, Select, Source,
+  Statement, TableDefinition, Term, Write,
 }
 import ./tokens { Mistake, Name, Tokens }
 import ./values { Kind, Operator, not_precedence }
@@ -33,6 +33,10 @@ fn bare_statement(edit input: Tokens) -> Statement {
     return :show_schema
   }
 
+  :change(schema_change(edit input, at))
+}
+
+fn schema_change(edit input: Tokens, at: Size) -> SchemaChange {
   if input.eat("drop") {
     input.demand("rule")
     return :drop_rule(input.name())

@@ -3,6 +3,7 @@ import ./batches { Changes, DuplicateKey }
 import ./evidence { Evidence }
 import ./inspection { Work }
 import ./rules { Breach }
+import ./syntax { SchemaChange }
 import ./tables { Row, Schema, project }
 import ./values { tuple_text }
 
@@ -26,6 +27,14 @@ pub fn summary(changes: Changes) -> Text {
   if updated > 0 { parts.push("{updated} updated") }
   if deleted > 0 { parts.push("{deleted} deleted") }
   if parts.is_empty() { "no changes" } else { parts.join(", ") }
+}
+
+pub fn change_line(change: SchemaChange) -> Text {
+  match change {
+    :create_table(definition) => "created table {definition.name.text}"
+    :create_rule(definition) => "created rule {definition.name.text}"
+    :drop_rule(name) => "dropped rule {name.text}"
+  }
 }
 
 pub fn work_line(work: Work) -> Text {

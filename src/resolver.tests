@@ -35,7 +35,8 @@ test "a count can't stand where rows are meant" {
 }
 
 fn key_of(columns: Str) -> List<Int> {
-  :create_table(definition) = parse("create table t ({columns});") else panic("it creates a table")
+  :change(:create_table(definition)) =
+    parse("create table t ({columns});") else panic("it creates a table")
   schema_of(definition).key
 }
 

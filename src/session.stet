@@ -62,7 +62,7 @@ fn misplacement(statement: Statement, is_in_batch: Bool) -> Text? {
   match statement {
     :write(_) | :select(_) | :explain(_) | :show_schema => none
     :commit | :rollback => if is_in_batch { none } else { "no batch has begun" }
-    :begin | :create_table(_) | :create_rule(_) | :drop_rule(_) => {
+    :begin | :change(_) => {
       if is_in_batch { "this can't be done inside a batch" } else { none }
     }
   }
@@ -118,20 +118,12 @@ fn Session.step(edit self, statement: Statement, at: Size) -> Outcome {
 
 fn Session.execute(edit self, statement: Statement, at: Size) {
   match statement {
-    :create_table(definition) => {
-      @engine.create_table(definition)
-      Console.print("created table {definition.name.text}")
-    }
-    :create_rule(definition) => {
-      @engine.create_rule(definition, @settings.shown)
-      Console.print("created rule {definition.name.text}")
-    }
-    :drop_rule(name) => {
-      @engine.drop_rule(name)
-      Console.print("dropped rule {name.text}")
+    :change(change) => {
+      @engine.change_alone(change, @settings.shown)
+      Console.print(report.change_line(change))
     }
     :select(select) => for row in @engine.select(select) { Console.print(tuple_text(row)) }
-    :explain(name) => print_lines(describe.checks(@engine.rule(name)))
+    :explain(name) => print_lines(describe.checks(@engine.database.rule(name)))
     :show_schema => {
       print_lines(@engine.database.tables.map(table => describe.definition(table.schema)))
       print_lines(@engine.database.rules.map(rule => copy rule.text))

@@ -40,10 +40,13 @@ pub type Write =
   | update(Source, List<Assignment>, condition: Term?)
   | delete(Source, condition: Term?)
 
-pub type Statement =
+pub type SchemaChange =
   | create_table(TableDefinition)
   | create_rule(RuleDefinition)
   | drop_rule(Name)
+
+pub type Statement =
+  | change(SchemaChange)
   | write(Write)
   | select(Select)
   | explain(rule: Name)
