@@ -3,7 +3,7 @@ import ./batches { Change, Changes }
 import ./parser
 import ./resolver { schema_of }
 import ./rules { Rule }
-import ./store { Entry, TableEdit }
+import ./store { Entry, SavedMigration, SavedTable, TableEdit }
 import ./syntax { RuleDefinition, TableDefinition }
 import ./tables { Schema, Table, project }
 import ./tokens { Mistake, Name, Tokens }
@@ -57,11 +57,15 @@ spec fn is_edit_for(saved: TableEdit, changes: [Change], tables: [Table]) -> Boo
 pub fn Database.entry_for(self, changes: Changes) -> Entry {
   claim records(result, changes, @tables)
 
-  :rows(changes.map((table, of_table) => TableEdit {
+  :rows(changes.map((table, of_table) => @edit_for(table, of_table)))
+}
+
+pub fn Database.edit_for(self, table: Size, changes: [Change]) -> TableEdit {
+  TableEdit {
     table,
-    removed_keys: of_table.filter_map(change => @tables[table].key_of(try change.before)),
-    added: of_table.filter_map(change => copy change.after),
-  }))
+    removed_keys: changes.filter_map(change => @tables[table].key_of(try change.before)),
+    added: changes.filter_map(change => copy change.after),
+  }
 }
 
 // A rule with this name is gone, and the others are as they were, in the same order.
@@ -75,7 +79,7 @@ pub fn Database.replay(edit self, entry: Entry) -> Bool {
     result == (old @rules).any(rule => rule.name == name)
       and (not result or drops_only(name, old @rules, @rules))
   } else {
-    (old @rules).is_prefix_of(@rules)
+    entry is :migration(_) or (old @rules).is_prefix_of(@rules)
   }
 
   match entry {
@@ -85,16 +89,45 @@ pub fn Database.replay(edit self, entry: Entry) -> Bool {
     }
     :rows(edits) => edits.all(saved => @replay_edit(saved))
     :create_rule(text) => @replay_rule(text)
-    :drop_rule(name) => {
-      _ = @rules.remove(@find_rule(name) else return false)
-      true
-    }
+    :drop_rule(name) => @replay_drop(name)
+    :migration(saved) => @replay_migration(saved)
   }
 }
 
 fn Database.replay_edit(edit self, saved: TableEdit) -> Bool {
   edit table = @tables.get(saved.table) else return false
   saved.removed_keys.all(key => table.remove(key)) and saved.added.all(row => table.insert(row))
+}
+
+fn Database.replay_drop(edit self, name: Str) -> Bool {
+  _ = @rules.remove(@find_rule(name) else return false)
+  true
+}
+
+fn Database.replay_migration(edit self, saved: SavedMigration) -> Bool {
+  saved.dropped_rules.all(name => @replay_drop(name))
+    and @replay_tables(saved.tables)
+    and saved.new_rules.all(text => @replay_rule(text))
+}
+
+fn Database.replay_tables(edit self, saved: [SavedTable]) -> Bool {
+  var earlier = Map<Size, Table>()
+  all = replace(edit @tables, [])
+  for position, table in take all { earlier.put(position, table) }
+
+  saved.all(table => {
+    position = @tables.size
+    match table {
+      :kept(changed) => {
+        @tables.push(earlier.swap_remove(changed.table) else return false)
+        @replay_edit(TableEdit { ..changed, table: position })
+      }
+      :whole(schema, rows) => {
+        @tables.push(Table(schema))
+        rows.all(row => @tables[position].insert(row))
+      }
+    }
+  })
 }
 
 fn Database.replay_rule(edit self, text: Str) -> Bool {

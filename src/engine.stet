@@ -2,6 +2,7 @@
 import ./batches { Batch, Changes, move_to }
 import ./database { Database, drops_only, records }
 import ./inspection { Verdict, Work, inspect }
+import ./migrations { Migration }
 import ./rules { Breach, Rule }
 import ./statements
 import ./store { Store }
@@ -15,6 +16,7 @@ pub unique type Engine {
   pub readonly database: Database,
   pub readonly last_work: List<Work> = [],  // This is what each rule took at the last `commit`.
   batch: Batch,
+  migration: Migration? = none,  // The batch has this once it has changed a table or a rule.
   store: Store,
 }
 
@@ -34,7 +36,9 @@ pub fn Engine.select(edit self, written: Select) -> List<List<Value>> {
 }
 
 // A commit would have nothing to save.
-pub spec fn Engine.has_no_writes(self) -> Bool { @batch.is_empty() }
+pub spec fn Engine.has_no_writes(self) -> Bool { @batch.is_empty() and @migration is none }
+
+pub fn Engine.is_migrating(self) -> Bool { @migration is not none }
 
 // Adds a statement to the current batch. If it fails, the whole batch is rolled back.
 pub fn Engine.write(edit self, written: Write) {
@@ -46,13 +50,32 @@ pub fn Engine.write(edit self, written: Write) {
   }
 }
 
+// Like `write`, but makes the batch a migration.
+pub fn Engine.migrate(edit self, change: SchemaChange) {
+  claim if fails { @has_no_writes() }
+
+  var migration = @migration.take() else Migration(@database)
+  migration.apply(edit @database, change) catch failure {
+    changes = @end_batch()
+    migration.undo(edit @database, changes)
+    fail failure
+  }
+
+  @migration = migration
+}
+
 pub fn Engine.rollback(edit self) {
   changes = @end_batch()
-  move_to(:before, edit @database.tables, changes)
+  match @migration.take() {
+    some(migration) => migration.undo(edit @database, changes)
+    none => move_to(:before, edit @database.tables, changes)
+  }
 }
 
 // Saves the current batch, or fails with a Rejection that has up to `shown` matches of each query.
 pub fn Engine.commit(edit self, shown: Size) -> Changes {
+  require not @is_migrating()
+
   spec was = old @database
   spec net = (old @batch).changes(was.tables)
 
@@ -79,6 +102,34 @@ pub fn Engine.commit(edit self, shown: Size) -> Changes {
   changes = @end_batch()
   verdicts = inspect(@database.rules, edit @database.tables, changes)
   @last_work = verdicts.map(verdict => verdict.work)
+  breaches = @breaches(verdicts, shown)
+  if not breaches.is_empty() {
+    move_to(:before, edit @database.tables, changes)
+    fail Rejection { breaches }
+  }
+
+  if not changes.is_empty() { @store.save(@database.entry_for(changes)) }
+  changes
+}
+
+// Like `commit`, for a batch that's a migration.
+pub fn Engine.commit_migration(edit self, shown: Size) {
+  migration = @migration.take() else panic("only a migration is committed as one")
+  changes = @end_batch()
+  verdicts = migration.judge(edit @database, changes)
+  @last_work = verdicts.map(verdict => verdict.work)
+  breaches = @breaches(verdicts, shown)
+  if not breaches.is_empty() {
+    migration.undo(edit @database, changes)
+    fail Rejection { breaches }
+  }
+
+  @store.save(migration.entry(@database, changes))
+}
+
+// There's a verdict for each rule, in the same order.
+fn Engine.breaches(self, verdicts: [Verdict], shown: Size) -> List<Breach> {
+  claim result.is_empty() == all_pass(verdicts)
 
   var breaches = List<Breach>()
   for at, verdict in verdicts {
@@ -88,13 +139,7 @@ pub fn Engine.commit(edit self, shown: Size) -> Changes {
     breaches.push(@database.rules[at].breach(@database.tables, verdict.violations, shown))
   }
 
-  if not breaches.is_empty() {
-    move_to(:before, edit @database.tables, changes)
-    fail Rejection { breaches }
-  }
-
-  if not changes.is_empty() { @store.save(@database.entry_for(changes)) }
-  changes
+  breaches
 }
 
 spec fn all_pass(verdicts: [Verdict]) -> Bool {
@@ -107,6 +152,8 @@ fn Engine.end_batch(edit self) -> Changes {
 
 // Makes and saves a change that's outside any batch.
 pub fn Engine.change_alone(edit self, change: SchemaChange, shown: Size) {
+  require @batch.is_empty(), not @is_migrating()
+
   match change {
     :create_table(definition) => @create_table(definition)
     :create_rule(definition) => @create_rule(definition, shown)
@@ -179,7 +226,7 @@ fn Engine.drop_rule(edit self, name: Name) {
 
 // Keeps the log's size in proportion to the data.
 pub fn Engine.compact_if_due(edit self) {
-  require @batch.is_empty()
+  require @batch.is_empty(), not @is_migrating()
 
   @store.compact_if_due(put => @database.dump(put))
 }

@@ -10,8 +10,14 @@ import ./tables { Row, Table }
 // What a batch's checks found for one rule, and what that took.
 pub data Verdict { violations: Matches, work: Work }
 
-// A rule whose `firings` is 0 was skipped.
-pub data Work { rule: Text, firings: Int, suspects: Size, rows_read: Int }
+// A rule whose `firings` is 0 was skipped, unless it was run in full, where nothing is counted.
+pub data Work {
+  rule: Text,
+  is_full_run: Bool = false,
+  firings: Int = 0,
+  suspects: Size = 0,
+  rows_read: Int = 0,
+}
 
 // The inspection of one rule.
 type Inquiry {
@@ -50,6 +56,14 @@ pub fn inspect(rules: [Rule], edit tables: List<Table>, changes: Changes) -> Lis
   }
 
   inquiries.map(inquiry => inquiry.verdict(edit tables))
+}
+
+// Judges a rule that's new, and so may have had violations before the batch.
+pub fn run_in_full(rule: Rule, edit tables: List<Table>) -> Verdict {
+  Verdict {
+    violations: rule.all_violations(edit tables),
+    work: Work { rule: rule.name, is_full_run: true },
+  }
 }
 
 spec fn are_about(inquiries: [Inquiry], rules: [Rule], changes: Changes) -> Bool {

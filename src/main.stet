@@ -12,6 +12,7 @@ import ./tokens { Mistake }
 // The engine's claims about what it saves can't be bypassed.
 claim never uses Store.save except [
   Engine.commit,
+  Engine.commit_migration,
   Engine.create_table,
   Engine.create_rule,
   Engine.drop_rule,

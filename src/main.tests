@@ -54,7 +54,7 @@ test "a batch that's rolled back, cut short or mistaken changes nothing" with sc
 test "statements that are out of place" with scenarios {
   with_rooms(() => {
     expect run("commit;").stderr == "rules: line 1, column 1: no batch has begun\n"
-    expect run("begin; create table t (a int);").stderr.contains("can't be done inside a batch")
+    expect run("begin; begin;").stderr.contains("can't be done inside a batch")
     expect run("create table rooms (a int);").stderr.contains("there's already a table rooms")
   })
 }
@@ -525,14 +525,13 @@ test "the rest of a batch with a duplicate key is read, but isn't run" with scen
     expect run("create rule r as select * from rooms where capacity < 0;").exit_code == 0
     start = "begin; delete from rooms where id = 2; {repeats_a_room}"
     unrun = "show schema; explain r; select x from halls; insert into rooms values ('a');"
+      + "create table t (a int); drop rule r; drop rule r;"
     expect run_command("db --keep-going --trace --show 0", input: "{start} {unrun} commit;")
       == CommandResult { exit_code: 1, stdout: room_was_repeated }
 
     for (rest, message) in [
       ("selec 1; commit;", "expected a statement"),
       ("begin; commit;", "can't be done inside a batch"),
-      ("create table t (a int); commit;", "can't be done inside a batch"),
-      ("drop rule r; commit;", "can't be done inside a batch"),
       ("commit; commit;", "no batch has begun"),
       ("insert into rooms values (3, 30);", "line 1, column 1: this batch has no `commit`"),
     ] {
@@ -543,6 +542,7 @@ test "the rest of a batch with a duplicate key is read, but isn't run" with scen
     }
 
     expect rooms() == "(1, 10)\n(2, 20)\n"
+    expect run("show schema;").stdout.lines().size == 2
   })
 }
 
@@ -651,5 +651,77 @@ test "a link by arithmetic is exact at the limits of 64 bits" with scenarios {
 
       """
     expect keep_going(script) == CommandResult { exit_code: 1, stdout }
+  })
+}
+
+const tiny = "create rule tiny as select * from rooms where capacity < 5;"
+const everything = "show schema; select * from rooms;"
+
+test "a migration's rules are judged on its final records, and its lines are held" with scenarios {
+  with_rooms(() => {
+    script = """
+      {tiny}
+      create rule huge as select * from rooms where capacity > 99;
+      begin;
+      create table exits (room int);
+      create rule safe as select * from rooms where not exists (select * from exits where room = id);
+      create rule passing as select * from rooms;
+      update rooms set capacity = 100 where id = 1;
+      update rooms set capacity = 6 where id = 2;
+      insert into exits select id from rooms;
+      drop rule huge;
+      drop rule passing;
+      select count(*) from exits;
+      commit;
+      """
+    stdout = """
+      created rule tiny
+      created rule huge
+      (2)
+      skipped tiny
+      checked safe in full
+      created table exits
+      created rule safe
+      created rule passing
+      dropped rule huge
+      dropped rule passing
+      committed: migration
+
+      """
+    expect traced(script) == stdout
+    expect run("select * from rooms, exits where room = id;").stdout == "(1, 100, 1)\n(2, 6, 2)\n"
+    expect traced("delete from exits where room = 1;")
+      .starts_with("skipped tiny\nchecked safe: 1 trigger, 1 suspect, 1 row read\nrejected: safe")
+  })
+}
+
+// Runs a migration's first statements, and then each way for it to come to nothing.
+fn expect_no_trace_of(start: Str) {
+  before = run(everything).stdout
+  for (ending, exit_code) in [
+    ("rollback;", 0),
+    ("create rule broken as select * where true; commit;", 1),
+    ("create table twice (n int); insert into twice values (1), (1); commit;", 1),
+    ("drop rule unknown; commit;", 2),
+    ("", 2),
+  ] {
+    // The empty batch would show any line that was still held.
+    outcome = keep_going(
+      "begin; {start} {ending} {if exit_code == 2 { "" } else { "begin; commit; {everything}" }}"
+    )
+    expect outcome.exit_code == exit_code
+    expect ["created", "altered", "dropped"].all(word => not outcome.stdout.contains(word))
+    expect exit_code == 2 or outcome.stdout.ends_with("committed: no changes\n{before}")
+    expect run(everything).stdout == before
+  }
+}
+
+test "a migration that isn't saved leaves the tables and rules as they were" with scenarios {
+  with_rooms(() => {
+    expect run("{tiny} create rule huge as select * from rooms where capacity > 99;").exit_code == 0
+    expect_no_trace_of(
+      "delete from rooms where id = 1; drop rule tiny; {tiny} create table t (n int);"
+        + "insert into t values (1); insert into rooms values (3, 30);"
+    )
   })
 }

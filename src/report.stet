@@ -38,6 +38,7 @@ pub fn change_line(change: SchemaChange) -> Text {
 }
 
 pub fn work_line(work: Work) -> Text {
+  if work.is_full_run { return "checked {work.rule} in full" }
   if work.firings == 0 { return "skipped {work.rule}" }
 
   firings = work.firings.with_noun("trigger", "triggers")

@@ -14,12 +14,14 @@ pub data Settings { keeps_going: Bool, shown: Size, traces: Bool }
 pub type Ending = all_accepted | some_rejected
 
 // `begun_at` is the offset of the `begin` of a batch that's still open. `is_skipping` says that a
-// duplicate key has rejected that batch, so the rest of it is only read.
+// duplicate key has rejected that batch, so the rest of it is only read. `held` has the lines
+// that a migration prints once it's saved.
 unique type Session {
   engine: Engine,
   settings: Settings,
   begun_at: Size? = none,
   is_skipping: Bool = false,
+  held: List<Text> = [],
 }
 
 // Stops at the first mistake, and by default at the first rejection. What was committed stays.
@@ -60,11 +62,9 @@ fn Session.is_in_batch(self) -> Bool { @begun_at is not none }
 
 fn misplacement(statement: Statement, is_in_batch: Bool) -> Text? {
   match statement {
-    :write(_) | :select(_) | :explain(_) | :show_schema => none
+    :change(_) | :write(_) | :select(_) | :explain(_) | :show_schema => none
     :commit | :rollback => if is_in_batch { none } else { "no batch has begun" }
-    :begin | :change(_) => {
-      if is_in_batch { "this can't be done inside a batch" } else { none }
-    }
+    :begin => if is_in_batch { "this can't be done inside a batch" } else { none }
   }
 }
 
@@ -118,6 +118,10 @@ fn Session.step(edit self, statement: Statement, at: Size) -> Outcome {
 
 fn Session.execute(edit self, statement: Statement, at: Size) {
   match statement {
+    :change(change) if @is_in_batch() => {
+      @engine.migrate(change)
+      @held.push(report.change_line(change))
+    }
     :change(change) => {
       @engine.change_alone(change, @settings.shown)
       Console.print(report.change_line(change))
@@ -132,7 +136,10 @@ fn Session.execute(edit self, statement: Statement, at: Size) {
       @engine.write(write)
       if not @is_in_batch() { @commit() }
     }
-    :begin => @begun_at = at
+    :begin => {
+      @begun_at = at
+      @held.clear()
+    }
     :commit => @commit()
     :rollback => {
       @begun_at = none
@@ -144,13 +151,23 @@ fn Session.execute(edit self, statement: Statement, at: Size) {
 
 fn Session.commit(edit self) {
   @begun_at = none
-  changes = @engine.commit(@settings.shown) catch Rejection(rejection) {
+  lines = @save_batch() catch Rejection(rejection) {
     @trace()
     fail rejection
   }
 
   @trace()
-  Console.print("committed: {report.summary(changes)}")
+  print_lines(lines)
+}
+
+// Returns the lines that report it.
+fn Session.save_batch(edit self) -> List<Text> {
+  if not @engine.is_migrating() {
+    return ["committed: {report.summary(@engine.commit(@settings.shown))}"]
+  }
+
+  @engine.commit_migration(@settings.shown)
+  @held + ["committed: migration"]
 }
 
 fn Session.trace(self) {

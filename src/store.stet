@@ -11,8 +11,19 @@ pub type Entry =
   | rows(List<TableEdit>)
   | create_rule(statement: Text)  // A rule is compiled again each time it's read.
   | drop_rule(name: Text)
+  | migration(SavedMigration)
 
 pub data TableEdit { table: Size, removed_keys: List<List<Value>>, added: List<Row> }
+
+// A migration's net effect. `tables` has every table that it leaves, in order.
+pub data SavedMigration {
+  dropped_rules: List<Text>,
+  tables: List<SavedTable>,
+  new_rules: List<Text>,
+}
+
+// The edit of a table that's kept has the position that it had before the migration.
+pub type SavedTable = kept(TableEdit) | whole(Schema, List<Row>)
 
 Entry is Bytes { is_saved = true }
 
