@@ -101,6 +101,20 @@ pub fn Batch.update(edit self, edit tables: List<Table>, table: Size, pairs: [(R
   for at, pair in pairs { draft.add(edit tables[table], pair.1, origins[at]) }
 }
 
+// Forgets what the batch has done to a table, and returns the net effect of that.
+pub fn Batch.take_changes(edit self, tables: [Table], table: Size) -> List<Change> {
+  draft = @drafts.swap_remove(table) else return []
+  draft.changes(tables[table])
+}
+
+// Moves the later tables up, after one whose changes were taken has been dropped.
+pub fn Batch.close_gap(edit self, dropped: Size) {
+  drafts = replace(edit @drafts, Map())
+  for table, draft in take drafts {
+    @drafts.put(if table > dropped { table - 1 } else { table }, draft)
+  }
+}
+
 // Returns the batch's net effect. A row that ends as it began isn't in it.
 pub fn Batch.changes(self, tables: [Table]) -> Changes {
   var all: Changes = Map()
@@ -114,16 +128,17 @@ pub fn Batch.changes(self, tables: [Table]) -> Changes {
 
 // Moves the tables to one side of the changes, from the other side.
 pub fn move_to(side: Side, edit tables: List<Table>, changes: Changes) {
-  for position, of_table in changes {
-    edit table = tables[position]
-    for change in of_table {
-      row = change.row(side.other()) else continue
-      if not table.remove(table.key_of(row)) { panic("the tables start on the other side") }
-    }
+  for position, of_table in changes { move_table_to(side, edit tables[position], of_table) }
+}
 
-    for change in of_table {
-      row = change.row(side) else continue
-      if not table.insert(row) { panic("keys are unique on both sides of a batch") }
-    }
+pub fn move_table_to(side: Side, edit table: Table, changes: [Change]) {
+  for change in changes {
+    row = change.row(side.other()) else continue
+    if not table.remove(table.key_of(row)) { panic("the tables start on the other side") }
+  }
+
+  for change in changes {
+    row = change.row(side) else continue
+    if not table.insert(row) { panic("keys are unique on both sides of a batch") }
   }
 }

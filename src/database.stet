@@ -38,6 +38,16 @@ pub fn Database.new_rule(self, definition: RuleDefinition) -> Rule {
   rules.compile(@tables, definition)
 }
 
+// Has the rules follow a change to the tables. Stops at the first that would change its meaning,
+// and returns its name.
+pub fn Database.update_rules(edit self) -> Text? {
+  for edit rule in @rules {
+    if not rule.follow(@tables) { return rule.name }
+  }
+
+  none
+}
+
 // The entry takes out the old row of each change and puts in its new one, and does nothing else.
 pub spec fn records(entry: Entry, changes: Changes, tables: [Table]) -> Bool {
   entry is :rows(edits)
@@ -107,6 +117,7 @@ fn Database.replay_drop(edit self, name: Str) -> Bool {
 fn Database.replay_migration(edit self, saved: SavedMigration) -> Bool {
   saved.dropped_rules.all(name => @replay_drop(name))
     and @replay_tables(saved.tables)
+    and @update_rules() is none
     and saved.new_rules.all(text => @replay_rule(text))
 }
 

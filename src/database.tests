@@ -22,6 +22,7 @@ test "an entry that doesn't fit the database is refused" {
     :create_rule("create rule s as"),
     :create_rule("commit;"),
     :drop_rule("s"),
+    :migration(SavedMigration { ..nothing, tables: [] }),
     :migration(SavedMigration { ..nothing, dropped_rules: ["s"] }),
     :migration(SavedMigration { ..nothing, tables: [:kept(first_room)] }),
     :migration(SavedMigration { ..nothing, tables: nothing.tables + nothing.tables }),

@@ -55,7 +55,7 @@ pub fn Engine.migrate(edit self, change: SchemaChange) {
   claim if fails { @has_no_writes() }
 
   var migration = @migration.take() else Migration(@database)
-  migration.apply(edit @database, change) catch failure {
+  migration.apply(edit @database, edit @batch, change) catch failure {
     changes = @end_batch()
     migration.undo(edit @database, changes)
     fail failure
@@ -158,6 +158,10 @@ pub fn Engine.change_alone(edit self, change: SchemaChange, shown: Size) {
     :create_table(definition) => @create_table(definition)
     :create_rule(definition) => @create_rule(definition, shown)
     :drop_rule(name) => @drop_rule(name)
+    :drop_table(_) => {
+      @migrate(change)
+      @commit_migration(shown)
+    }
   }
 }
 

@@ -725,3 +725,64 @@ test "a migration that isn't saved leaves the tables and rules as they were" wit
     )
   })
 }
+
+test "a dropped table takes its rows and frees its name, and later tables keep theirs"
+    with scenarios {
+  with_table(
+    "create table first (n int); create table second (n int); create table third (n int);",
+    () => {
+      script = """
+        create rule small as select * from third where n > 9;
+        insert into first values (1);
+        drop table second;
+        begin;
+        insert into first values (2);
+        insert into third values (3);
+        drop table first;
+        insert into third values (4);
+        create table first (word text);
+        commit;
+        """
+      expect traced(script).ends_with(
+        "committed: 1 inserted\ndropped table second\nskipped small\n"
+          + "dropped table first\ncreated table first\ncommitted: migration\n"
+      )
+
+      stdout = """
+        create table third (n int, primary key (n));
+        create table first (word text, primary key (word));
+        create rule small as select * from third where n > 9;
+        (3)
+        (4)
+        rejected: small has 1 violation
+          - third (n = 10)
+
+        """
+      expect run(
+        "show schema; select * from first; select * from third; insert into third values (10);"
+      ) == CommandResult { exit_code: 1, stdout }
+      expect run("drop table second;").stderr.contains("there's no table second")
+    },
+  )
+}
+
+test "a table can't be dropped while a rule names it" with scenarios {
+  with_rooms(() => {
+    listing = "create rule listing as select (select count(*) from rooms) where false;"
+    expect run("{listing} {tiny} drop table rooms;").stderr.contains("the rule listing means")
+    expect run("begin; drop rule listing; {listing} drop table rooms;").stderr
+      .contains("the rule tiny means")
+    expect run(
+      "begin; drop rule tiny; drop rule listing; {tiny}\ndrop table rooms; drop rule tiny; commit;"
+    )
+      == CommandResult {
+        exit_code: 2,
+        stderr: "rules: line 2, column 12: this would change what the rule tiny means\n",
+      }
+
+    expect_no_trace_of(
+      "delete from rooms where id = 1; drop rule tiny; drop rule listing; drop table rooms;"
+        + "create table rooms (n int); insert into rooms values (7);"
+    )
+  })
+}

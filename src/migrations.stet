@@ -1,8 +1,9 @@
 // A migration is a batch that changes tables or rules. Like any batch, it edits the database in
 // place. It remembers what that replaced, which gives the entry to save and a way back.
-import ./batches { Changes, move_to }
+import ./batches { Batch, Change, Changes, move_table_to }
 import ./database { Database }
 import ./inspection { Verdict, inspect }
+import ./resolver { Scope }
 import ./rules { Rule }
 import ./store { Entry, SavedMigration, SavedTable, TableEdit }
 import ./syntax { SchemaChange }
@@ -15,6 +16,8 @@ pub type Migration {
   dropped_rules: List<Text> = [],
   // For each table, the position that it had before the batch. It's none for a new one.
   origins: List<Size?>,
+  // The old tables that no origin leads to, as they were before the batch, by their positions then.
+  old_tables: Map<Size, Table> = Map(),
 }
 
 pub fn Migration.new(database: Database) -> Migration {
@@ -28,14 +31,43 @@ pub fn Migration.new(database: Database) -> Migration {
 pub fn Migration.kept_rules(self) -> Int { @old_rules.size - @dropped_rules.size }
 
 // If this fails, the database may have part of the change, so it has to be undone.
-pub fn Migration.apply(edit self, edit database: Database, change: SchemaChange) {
+pub fn Migration.apply(
+  edit self,
+  edit database: Database,
+  edit batch: Batch,
+  change: SchemaChange,
+) {
   match change {
     :create_table(definition) => {
       database.tables.push(Table(database.new_schema(definition)))
       @origins.push(none)
     }
+    :drop_table(name) => @drop_table(edit database, edit batch, name)
     :create_rule(definition) => database.rules.push(database.new_rule(definition))
     :drop_rule(name) => @drop_rule(edit database, name)
+  }
+}
+
+fn Migration.drop_table(edit self, edit database: Database, edit batch: Batch, name: Name) {
+  position = Scope(database.tables).find_table(name)
+  changes = batch.take_changes(database.tables, position)
+  batch.close_gap(position)
+  origin = @origins.remove(position)
+  @set_aside(origin, database.tables.remove(position), changes)
+  keep_meanings(edit database, name)
+}
+
+// Keeps a table that has left the database for `undo`, if it's from before the batch.
+fn Migration.set_aside(edit self, origin: Size?, take table: Table, changes: [Change]) {
+  position = origin else return
+  var restored = table
+  move_table_to(:before, edit restored, changes)
+  @old_tables.put(position, restored)
+}
+
+fn keep_meanings(edit database: Database, changed: Name) {
+  if database.update_rules() is some(rule) {
+    fail changed.mistake("this would change what the rule {rule} means")
   }
 }
 
@@ -74,11 +106,16 @@ pub fn Migration.entry(self, database: Database, changes: Changes) -> Entry {
 }
 
 // Puts the database back as it was before the batch.
-pub fn Migration.undo(take self, edit database: Database, take changes: Changes) {
-  var of_kept = changes
-  of_kept.retain((at, _) => @origins[at] is not none)
-  move_to(:before, edit database.tables, of_kept)
+pub fn Migration.undo(take self, edit database: Database, changes: Changes) {
+  var migration = self
+  tables = replace(edit database.tables, [])
+  for at, table in take tables {
+    migration.set_aside(migration.origins[at], table, changes.get(at) else [])
+  }
 
-  database.tables.truncate(@origins.count(origin => origin is not none))
-  database.rules = @old_rules
+  database.tables = List.filled_by(migration.old_tables.size, position => {
+    migration.old_tables.swap_remove(position) else panic("every old table has been set aside")
+  })
+
+  database.rules = take migration.old_rules
 }

@@ -38,8 +38,9 @@ fn bare_statement(edit input: Tokens) -> Statement {
 
 fn schema_change(edit input: Tokens, at: Size) -> SchemaChange {
   if input.eat("drop") {
-    input.demand("rule")
-    return :drop_rule(input.name())
+    if input.eat("table") { return :drop_table(input.name()) }
+    if input.eat("rule") { return :drop_rule(input.name()) }
+    fail input.expected("`table` or `rule`")
   }
 
   if not input.eat("create") { fail input.expected("a statement") }

@@ -123,8 +123,14 @@ pub fn Scope.expr(self, term: Term) -> (Expr, Kind) {
   }
 }
 
-// As in SQL, the innermost query that has the alias, or else the column, hides the others.
 fn Scope.cell(self, alias: Name?, name: Name) -> (Expr, Kind) {
+  (source, position) = @column(alias, name)
+  kind = source.schema.columns[position].kind
+  (:cell(Cell { slot: source.slot, position, kind, name: "{source.alias}.{name.text}" }), kind)
+}
+
+// As in SQL, the innermost query that has the alias, or else the column, hides the others.
+fn Scope.column(self, alias: Name?, name: Name) -> (Source, Size) {
   for level in reverse @levels {
     found = level.filter(source => match alias {
       some(wanted) => source.alias == wanted.text
@@ -136,15 +142,37 @@ fn Scope.cell(self, alias: Name?, name: Name) -> (Expr, Kind) {
     }
 
     [source] = found else continue
-
-    position = find_column(source.schema, name)
-    kind = source.schema.columns[position].kind
-    cell = Cell { slot: source.slot, position, kind, name: "{source.alias}.{name.text}" }
-    return (:cell(cell), kind)
+    return (source, find_column(source.schema, name))
   }
 
   if alias is some(wanted) { fail wanted.mistake("no table here is called {wanted.text}") }
   fail name.mistake("no table here has a column {name.text}")
+}
+
+// Returns the source that each name of a table or a column refers to. This goes by the syntax,
+// since a compiled query has lost the terms that it only lists.
+pub fn Scope.referents(self, select: Select) -> List<Source> {
+  sources = @sources(select.sources, @levels.sum(level => level.size))
+  inner = @inside(sources)
+  var found = copy sources
+  match select.output {
+    :everything | :count => {}
+    :sum(amount) => found += inner.referents_in(amount)
+    :terms(terms) => for term in terms { found += inner.referents_in(term) }
+  }
+
+  if select.condition is some(condition) { found += inner.referents_in(condition) }
+  found
+}
+
+fn Scope.referents_in(self, term: Term) -> List<Source> {
+  match term.form {
+    :literal(_) => []
+    :column(alias, name) => [@column(alias, name).0]
+    :binary(_, left, right) => @referents_in(left) + @referents_in(right)
+    :negation(inner) => @referents_in(inner)
+    :exists(select) | :total(select) => @referents(select)
+  }
 }
 
 pub fn find_column(schema: Schema, name: Name) -> Size {

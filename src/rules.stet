@@ -1,11 +1,12 @@
 // A rule is a query that must have no matches.
 import ./checks { Check, cover }
 import ./evidence { Evidence, Matches }
-import ./queries { Query }
+import ./queries { Query, Source }
 import ./resolver { Scope }
 import ./search { Search, prepare }
 import ./syntax { RuleDefinition }
 import ./tables { Table }
+import ./tokens { Mistake }
 
 // `text` is the statement that created it.
 pub type Rule {
@@ -13,6 +14,8 @@ pub type Rule {
   pub readonly text: Text,
   pub readonly query: Frozen<Query>,
   pub readonly checks: List<Check>,
+  pub readonly referents: List<Source>,  // This is what each of its names refers to.
+  definition: Frozen<RuleDefinition>,
 }
   // `cover` is only about a query of this kind.
   claim @query.aggregate is :exists and @query.first_slot == 0
@@ -21,8 +24,27 @@ pub type Rule {
 pub data Breach { rule: Text, evidence: Evidence }
 
 pub fn compile(tables: [Table], definition: RuleDefinition) -> Rule {
-  query = Frozen.of(Scope(tables).row_query(definition.select))
-  Rule { name: definition.name.text, text: definition.text, query, checks: checks.of_rule(query) }
+  scope = Scope(tables)
+  query = Frozen.of(scope.row_query(definition.select))
+  Rule {
+    name: definition.name.text,
+    text: definition.text,
+    query,
+    checks: checks.of_rule(query),
+    referents: scope.referents(definition.select),
+    definition: Frozen.of(copy definition),
+  }
+}
+
+// Compiles the rule again if its tables have changed or moved. Returns false, and changes nothing,
+// if one of its names would be unknown or ambiguous, or would mean another column.
+pub fn Rule.follow(edit self, tables: [Table]) -> Bool {
+  referents = Scope(tables).referents(@definition.select) catch Mistake(_) { return false }
+  if referents == @referents { return true }
+  if referents.map(source => source.slot) != @referents.map(source => source.slot) { return false }
+
+  self = compile(tables, @definition) catch Mistake(_) { return false }
+  true
 }
 
 // Runs the rule on all of the records.

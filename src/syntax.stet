@@ -42,6 +42,7 @@ pub type Write =
 
 pub type SchemaChange =
   | create_table(TableDefinition)
+  | drop_table(Name)
   | create_rule(RuleDefinition)
   | drop_rule(Name)
 
