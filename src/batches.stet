@@ -23,6 +23,12 @@ pub type Changes = Map<Size, List<Change>>
 // `repeat` couldn't be written, because `holder` has its key.
 pub data DuplicateKey { schema: Frozen<Schema>, holder: Row, repeat: Row }
 
+pub fn insert_new(edit table: Table, row: Row) {
+  if not table.insert(row) {
+    fail DuplicateKey { schema: table.schema, holder: table.rows[table.key_of(row)], repeat: row }
+  }
+}
+
 // What a batch has done to one table so far.
 type Draft {
   // For the key of each row that the batch wrote, the row that it was before the batch, if any.
@@ -41,12 +47,8 @@ fn Draft.remove(edit self, edit table: Table, row: Row) -> Row? {
 }
 
 fn Draft.add(edit self, edit table: Table, row: Row, origin: Row?) {
-  key = table.key_of(row)
-  if not table.insert(row) {
-    fail DuplicateKey { schema: table.schema, holder: table.rows[key], repeat: row }
-  }
-
-  @origins.put(key, origin)
+  insert_new(edit table, row)
+  @origins.put(table.key_of(row), origin)
   if origin is some(first) { @deleted.swap_remove(table.key_of(first)) }
 }
 
@@ -105,6 +107,20 @@ pub fn Batch.update(edit self, edit tables: List<Table>, table: Size, pairs: [(R
 pub fn Batch.take_changes(edit self, tables: [Table], table: Size) -> List<Change> {
   draft = @drafts.swap_remove(table) else return []
   draft.changes(tables[table])
+}
+
+// The opposite of `take_changes`. The table has to be in the state after the changes.
+pub fn Batch.put_changes(edit self, tables: [Table], table: Size, changes: [Change]) {
+  var draft = Draft {}
+  for change in changes {
+    if change.after is some(row) {
+      draft.origins.put(tables[table].key_of(row), change.before)
+    } else if change.before is some(row) {
+      draft.deleted.put(tables[table].key_of(row), row)
+    }
+  }
+
+  @drafts.put(table, draft)
 }
 
 // Moves the later tables up, after one whose changes were taken has been dropped.

@@ -158,7 +158,7 @@ pub fn Engine.change_alone(edit self, change: SchemaChange, shown: Size) {
     :create_table(definition) => @create_table(definition)
     :create_rule(definition) => @create_rule(definition, shown)
     :drop_rule(name) => @drop_rule(name)
-    :drop_table(_) => {
+    :alter_table(_, _) | :drop_table(_) => {
       @migrate(change)
       @commit_migration(shown)
     }

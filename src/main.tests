@@ -428,7 +428,7 @@ const enrollments = "create table enrollments (student text, section int, waitin
 const sections =
   "create table sections (id int, room int, teacher int, slot int, primary key (id));"
 
-// Runs a scene on a database that has only this table.
+// Runs a scene on a database that has only these tables.
 fn with_table(definition: Str, scene: fn()) {
   scenarios.run(main, autostart: false, () => {
     expect run(definition).exit_code == 0
@@ -783,6 +783,240 @@ test "a table can't be dropped while a rule names it" with scenarios {
     expect_no_trace_of(
       "delete from rooms where id = 1; drop rule tiny; drop rule listing; drop table rooms;"
         + "create table rooms (n int); insert into rooms values (7);"
+    )
+  })
+}
+
+fn expect_mistake(outcome: CommandResult, stdout: Str, message: Str) {
+  expect (outcome.exit_code, outcome.stdout) == (2, stdout)
+  expect outcome.stderr.contains(message)
+}
+
+test "one migration adds a column, copies rows and replaces a rule" with scenarios {
+  with_table("", () => {
+    script = """
+      create table sections (id int, course text, room text, primary key (id));
+      create rule clash as select * from sections a join sections b on a.room = b.room where a.id < b.id;
+      insert into sections values (1, 'Algebra', 'Hall'), (2, 'Calculus', 'Attic');
+      begin;
+      alter table sections add column term text default 'Fall';
+      insert into sections select id + 100, course, room, 'Spring' from sections;
+      drop rule clash;
+      create rule clash as select * from sections a join sections b on a.room = b.room and a.term = b.term where a.id < b.id;
+      select count(*) from sections;
+      commit;
+      """
+    stdout = """
+      created table sections
+      created rule clash
+      committed: 2 inserted
+      (4)
+      altered table sections
+      dropped rule clash
+      created rule clash
+      committed: migration
+
+      """
+    expect run_command("db", input: script) == CommandResult { stdout }
+
+    next_script = """
+      show schema;
+      update sections set term = 'Fall' where id = 101;
+      select * from sections;
+      insert into sections values (3, 'Logic', 'Annex');
+      """
+    next_stdout = """
+      create table sections (id int, course text, room text, term text, primary key (id));
+      create rule clash as select * from sections a join sections b on a.room = b.room and a.term = b.term where a.id < b.id;
+      rejected: clash has 1 violation
+        - sections a (id = 1, course = 'Algebra', room = 'Hall', term = 'Fall')
+          sections b (id = 101, course = 'Algebra', room = 'Hall', term = 'Fall')
+      (1, 'Algebra', 'Hall', 'Fall')
+      (2, 'Calculus', 'Attic', 'Fall')
+      (101, 'Algebra', 'Hall', 'Spring')
+      (102, 'Calculus', 'Attic', 'Spring')
+
+      """
+    expect_mistake(run_command("db --keep-going", input: next_script), next_stdout, "sections")
+  })
+}
+
+test "old and new rules reject a migration alike, and only new ones are run in full"
+    with scenarios {
+  with_table("", () => {
+    script = """
+      create table rooms (name text, capacity int, primary key (name));
+      insert into rooms values ('Attic', 2), ('Hall', 200);
+      create rule small as select * from rooms r where r.capacity < 1;
+      create rule large as select * from rooms r where r.capacity > 500;
+      begin;
+      drop rule small;
+      create rule small as select * from rooms r where r.capacity < 5;
+      update rooms set capacity = 600 where name = 'Hall';
+      alter table rooms add column open bool default true;
+      create table notes (line text);
+      commit;
+      begin;
+      drop rule small;
+      drop rule large;
+      drop table rooms;
+      create table rooms (id int);
+      show schema;
+      rollback;
+      show schema;
+      select * from rooms;
+      update rooms set capacity = 0 where name = 'Attic';
+      """
+    stdout = """
+      created table rooms
+      committed: 2 inserted
+      created rule small
+      created rule large
+      rejected: large has 1 violation
+        - rooms r (name = 'Hall', capacity = 600, open = true)
+      rejected: small has 1 violation
+        - rooms r (name = 'Attic', capacity = 2, open = true)
+      create table rooms (id int, primary key (id));
+      rolled back
+      create table rooms (name text, capacity int, primary key (name));
+      create rule small as select * from rooms r where r.capacity < 1;
+      create rule large as select * from rooms r where r.capacity > 500;
+      ('Attic', 2)
+      ('Hall', 200)
+      rejected: small has 1 violation
+        - rooms r (name = 'Attic', capacity = 0)
+
+      """
+    expect run_command("db --keep-going", input: script) == CommandResult { exit_code: 1, stdout }
+
+    next_script = """
+      begin;
+      alter table rooms add column exits int default 0;
+      create rule safe as select * from rooms r where r.exits < 1;
+      update rooms set exits = 2;
+      commit;
+      alter table rooms add column default text default 'it''s';
+      select * from rooms;
+      """
+    next_stdout = """
+      skipped small
+      skipped large
+      checked safe in full
+      altered table rooms
+      created rule safe
+      committed: migration
+      altered table rooms
+      ('Attic', 2, 2, 'it''s')
+      ('Hall', 200, 2, 'it''s')
+
+      """
+    expect run_command("db --trace", input: next_script) == CommandResult { stdout: next_stdout }
+  })
+}
+
+test "a rule follows its columns and tables as they move" with scenarios {
+  with_table("", () => {
+    script = """
+      create table old (id int);
+      create table rooms (note text, name text, capacity int, primary key (name));
+      create table sections (id int, room text, size int, primary key (id));
+      create rule fits as select * from rooms where exists (select * from sections where room = name and size > capacity);
+      insert into rooms values ('damp', 'Attic', 2);
+      drop table old;
+      alter table rooms drop column note;
+      insert into sections values (1, 'Attic', 2);
+      begin;
+      insert into rooms values ('Hall', 200);
+      alter table sections add column capacity int default 999;
+      commit;
+      """
+    stdout = """
+      created table old
+      created table rooms
+      created table sections
+      created rule fits
+      committed: 1 inserted
+      dropped table old
+      altered table rooms
+      committed: 1 inserted
+
+      """
+    expect_mistake(run_command("db", input: script), stdout, "fits")
+
+    next_script = """
+      show schema;
+      select * from rooms;
+      update rooms set capacity = 1;
+      drop table sections;
+      """
+    next_stdout = """
+      create table rooms (name text, capacity int, primary key (name));
+      create table sections (id int, room text, size int, primary key (id));
+      create rule fits as select * from rooms where exists (select * from sections where room = name and size > capacity);
+      ('Attic', 2)
+      rejected: fits has 1 violation
+        - rooms (name = 'Attic', capacity = 1)
+          exists (select * from sections where sections.room = rooms.name and sections.size > rooms.capacity) is true
+            - sections (id = 1, room = 'Attic', size = 2)
+
+      """
+    expect_mistake(run_command("db --keep-going", input: next_script), next_stdout, "fits")
+  })
+}
+
+test "an insert of a select is an ordinary write" with scenarios {
+  with_table("", () => {
+    script = """
+      create table enrollments (student text, section int, waiting bool, primary key (student, section));
+      create table waitlist (student text, section int, primary key (student));
+      insert into enrollments values ('Bo', 2, true), ('Bo', 1, true), ('Ann', 1, false);
+      insert into waitlist select student, section from enrollments where waiting;
+      insert into waitlist select 'all', 0 from enrollments where section > 9;
+      insert into enrollments select student, section + 2, waiting from enrollments;
+      begin;
+      create table totals (n int);
+      insert into totals select sum(section) from enrollments;
+      insert into waitlist select student, n from enrollments, totals where section = 1;
+      drop table totals;
+      commit;
+      select * from waitlist;
+      insert into waitlist select * from enrollments where false;
+      """
+    stdout = """
+      created table enrollments
+      created table waitlist
+      committed: 3 inserted
+      rejected: two rows of waitlist would have the key ('Bo')
+        - waitlist (student = 'Bo', section = 1)
+        - waitlist (student = 'Bo', section = 2)
+      committed: no changes
+      committed: 3 inserted
+      created table totals
+      dropped table totals
+      committed: migration
+      ('Ann', 14)
+      ('Bo', 14)
+
+      """
+    expect_mistake(run_command("db --keep-going", input: script), stdout, "waitlist")
+  })
+}
+
+test "an alteration that isn't allowed" with scenarios {
+  with_rooms(() => {
+    for (change, message) in [
+      ("halls drop column id", "there's no table halls"),
+      ("rooms drop column size", "rooms has no column size"),
+      ("rooms drop column id", "id is in the key of rooms"),
+      ("rooms add column id int default 0", "rooms already has a column id"),
+      ("rooms add column open bool default 1", "open is bool, but its default is int"),
+    ] {
+      expect_mistake(run("alter table {change};"), "", message)
+    }
+
+    expect_no_trace_of(
+      "update rooms set capacity = 1; alter table rooms add column open bool default true;"
+        + "insert into rooms values (3, 30, false); alter table rooms drop column capacity;"
     )
   })
 }

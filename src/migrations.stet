@@ -1,12 +1,13 @@
 // A migration is a batch that changes tables or rules. Like any batch, it edits the database in
 // place. It remembers what that replaced, which gives the entry to save and a way back.
+import ./alterations
 import ./batches { Batch, Change, Changes, move_table_to }
 import ./database { Database }
 import ./inspection { Verdict, inspect }
 import ./resolver { Scope }
 import ./rules { Rule }
 import ./store { Entry, SavedMigration, SavedTable, TableEdit }
-import ./syntax { SchemaChange }
+import ./syntax { SchemaChange, TableChange }
 import ./tables { Table }
 import ./tokens { Name }
 
@@ -14,7 +15,8 @@ pub type Migration {
   old_rules: List<Rule>,
   // The names of the old rules that are gone. The rest come first in the database.
   dropped_rules: List<Text> = [],
-  // For each table, the position that it had before the batch. It's none for a new one.
+  // For each table, the position that it had before the batch. It's none for one that's new, or
+  // that an alteration has built again.
   origins: List<Size?>,
   // The old tables that no origin leads to, as they were before the batch, by their positions then.
   old_tables: Map<Size, Table> = Map(),
@@ -42,10 +44,29 @@ pub fn Migration.apply(
       database.tables.push(Table(database.new_schema(definition)))
       @origins.push(none)
     }
+    :alter_table(name, written) => @alter_table(edit database, edit batch, name, written)
     :drop_table(name) => @drop_table(edit database, edit batch, name)
     :create_rule(definition) => database.rules.push(database.new_rule(definition))
     :drop_rule(name) => @drop_rule(edit database, name)
   }
+}
+
+// The batch's changes are altered along with the table, so the alteration itself isn't one of them.
+fn Migration.alter_table(
+  edit self,
+  edit database: Database,
+  edit batch: Batch,
+  name: Name,
+  written: TableChange,
+) {
+  position = Scope(database.tables).find_table(name)
+  alteration = alterations.resolve(database.tables[position].schema, written)
+  altered = alteration.table(database.tables[position])
+  changes = batch.take_changes(database.tables, position)
+  origin = @origins[position].take()
+  @set_aside(origin, replace(edit database.tables[position], altered), changes)
+  batch.put_changes(database.tables, position, changes.map(change => alteration.change(change)))
+  keep_meanings(edit database, name)
 }
 
 fn Migration.drop_table(edit self, edit database: Database, edit batch: Batch, name: Name) {
@@ -89,6 +110,7 @@ pub fn Migration.judge(self, edit database: Database, changes: Changes) -> List<
   verdicts
 }
 
+// An altered table is saved whole, so that opening the database never has to alter it again.
 pub fn Migration.entry(self, database: Database, changes: Changes) -> Entry {
   tables = List.filled_by(database.tables.size, at => {
     table = database.tables[at]

@@ -1,10 +1,10 @@
 // Parses a script, one statement at a time.
 import ./syntax {
   Assignment, ColumnDefinition, Form, NewRow, Output, RuleDefinition, SchemaChange, Select, Source,
-  Statement, TableDefinition, Term, Write,
+  Statement, TableChange, TableDefinition, Term, Write,
 }
 import ./tokens { Mistake, Name, Tokens }
-import ./values { Kind, Operator, not_precedence }
+import ./values { Kind, Operator, Value, not_precedence }
 
 // Every later stage recurses over terms, so this keeps them all within the stack.
 const deepest_term = 1000
@@ -37,6 +37,11 @@ fn bare_statement(edit input: Tokens) -> Statement {
 }
 
 fn schema_change(edit input: Tokens, at: Size) -> SchemaChange {
+  if input.eat("alter") {
+    input.demand("table")
+    return :alter_table(input.name(), table_change(edit input))
+  }
+
   if input.eat("drop") {
     if input.eat("table") { return :drop_table(input.name()) }
     if input.eat("rule") { return :drop_rule(input.name()) }
@@ -82,6 +87,19 @@ fn column_definition(edit input: Tokens) -> ColumnDefinition {
   fail input.expected("`int`, `text` or `bool`")
 }
 
+fn table_change(edit input: Tokens) -> TableChange {
+  if input.eat("add") {
+    input.demand("column")
+    column = column_definition(edit input)
+    input.demand("default")
+    return :add_column(column, literal(edit input))
+  }
+
+  if not input.eat("drop") { fail input.expected("`add` or `drop`") }
+  input.demand("column")
+  :drop_column(input.name())
+}
+
 fn rule_definition(edit input: Tokens, start: Size) -> RuleDefinition {
   name = input.name()
   input.demand("as")
@@ -100,12 +118,11 @@ fn insert(edit input: Tokens) -> Write {
 }
 
 fn new_row(edit input: Tokens) -> NewRow {
-  NewRow {
-    at: input.here(),
-    values: parenthesized_list(edit input, (edit rest) => {
-      rest.eat_literal() else fail rest.expected("a number, a text in single quotes, true or false")
-    }),
-  }
+  NewRow { at: input.here(), values: parenthesized_list(edit input, literal) }
+}
+
+fn literal(edit input: Tokens) -> Value {
+  input.eat_literal() else fail input.expected("a number, a text in single quotes, true or false")
 }
 
 fn update(edit input: Tokens) -> Write {

@@ -52,12 +52,17 @@ fn mistake(script: Str) -> Text {
 }
 
 test mistake {
-  "delete from t"                     => "13: expected `;`"
-  "select * from a left join b on x;" => "16: expected `;`"
-  "create table t (a float);"         => "18: expected `int`, `text` or `bool`"
-  "insert into t values (null);"      => "22: expected a number, a text in single quotes, true or false"
-  "create view v;"                    => "7: expected `table` or `rule`"
-  "vacuum;"                           => "0: expected a statement"
+  "delete from t"                             => "13: expected `;`"
+  "select * from a left join b on x;"         => "16: expected `;`"
+  "create table t (a float);"                 => "18: expected `int`, `text` or `bool`"
+  "insert into t values (null);"              => "22: expected a number, a text in single quotes, true or false"
+  "create view v;"                            => "7: expected `table` or `rule`"
+  "drop view v;"                              => "5: expected `table` or `rule`"
+  "alter table t add column a int;"           => "30: expected `default`"
+  "alter table t add column a int default b;" => "39: expected a number, a text in single quotes, true or false"
+  "alter table alter add column column int default -1;" => "none"
+  "alter table table drop column add;"        => "none"
+  "vacuum;"                                   => "0: expected a statement"
 }
 
 test "a term that's too deep is a mistake, and not a stack overflow" {

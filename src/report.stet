@@ -32,6 +32,7 @@ pub fn summary(changes: Changes) -> Text {
 pub fn change_line(change: SchemaChange) -> Text {
   match change {
     :create_table(definition) => "created table {definition.name.text}"
+    :alter_table(name, _) => "altered table {name.text}"
     :drop_table(name) => "dropped table {name.text}"
     :create_rule(definition) => "created rule {definition.name.text}"
     :drop_rule(name) => "dropped rule {name.text}"

@@ -40,8 +40,11 @@ pub type Write =
   | update(Source, List<Assignment>, condition: Term?)
   | delete(Source, condition: Term?)
 
+pub type TableChange = add_column(ColumnDefinition, default: Value) | drop_column(Name)
+
 pub type SchemaChange =
   | create_table(TableDefinition)
+  | alter_table(Name, TableChange)
   | drop_table(Name)
   | create_rule(RuleDefinition)
   | drop_rule(Name)

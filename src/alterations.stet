@@ -1,0 +1,67 @@
+// Changes the columns or the key of a table, by building a new one.
+import ./batches { Change, insert_new }
+import ./resolver { find_column }
+import ./syntax { TableChange }
+import ./tables { Column, Row, Schema, Table }
+import ./values { Value }
+
+pub type Alteration = add_column(Column, default: Value) | drop_column(position: Size)
+
+// Looks up the names in a change to a table, and checks that it's allowed.
+pub fn resolve(schema: Schema, change: TableChange) -> Alteration {
+  match change {
+    :add_column(column, default) => {
+      name = column.name
+      if schema.position_of(name.text) is not none {
+        fail name.mistake("{schema.name} already has a column {name.text}")
+      }
+
+      if default.kind() != column.kind {
+        fail name.mistake(
+          "{name.text} is {column.kind.name}, but its default is {default.kind().name}"
+        )
+      }
+
+      :add_column(Column { name: name.text, kind: column.kind }, default)
+    }
+    :drop_column(name) => {
+      position = find_column(schema, name)
+      if schema.key.has(position) {
+        fail name.mistake("{name.text} is in the key of {schema.name}")
+      }
+
+      :drop_column(position)
+    }
+  }
+}
+
+pub fn Alteration.schema(self, take schema: Schema) -> Schema {
+  var altered = schema
+  match self {
+    :add_column(column, _) => altered.columns.push(column)
+    :drop_column(position) => {
+      _ = altered.columns.remove(position)
+      altered.key = altered.key.map(column => if column > position { column - 1 } else { column })
+    }
+  }
+
+  altered
+}
+
+pub fn Alteration.row(self, row: Row) -> Row {
+  match self {
+    :add_column(_, default) => Frozen.of(row.value + [default])
+    :drop_column(position) => Frozen.of(row[..position] + row[position + 1..])
+  }
+}
+
+pub fn Alteration.table(self, table: Table) -> Table {
+  var altered = Table(@schema(table.schema.value))
+  for _, row in table.rows { insert_new(edit altered, @row(row)) }
+  altered
+}
+
+// A batch's change to a row, as it would be if the table had been altered before the batch.
+pub fn Alteration.change(self, change: Change) -> Change {
+  Change { before: change.before.map(row => @row(row)), after: change.after.map(row => @row(row)) }
+}
