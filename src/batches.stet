@@ -29,52 +29,67 @@ pub fn insert_new(edit table: Table, row: Row) {
   }
 }
 
-// What a batch has done to one table so far.
+// What a batch has done to one table so far. If the batch has changed the table's key, then rows
+// from before it can share a key, or even be equal.
 type Draft {
   // For the key of each row that the batch wrote, the row that it was before the batch, if any.
   origins: Map<List<Value>, Row?> = Map(),
-  // The rows from before the batch that are gone, by their keys.
-  deleted: Map<List<Value>, Row> = Map(),
+  // The rows from before the batch that are gone.
+  deleted: List<Row> = [],
 }
 
 // Returns the row's origin.
 fn Draft.remove(edit self, edit table: Table, row: Row) -> Row? {
   key = table.key_of(row)
   if not table.remove(key) { panic("only a row that was found is removed") }
-  origin = try (@origins.swap_remove(key) else some(row))
-  @deleted.put(table.key_of(origin), origin)
-  origin
+  @origins.swap_remove(key) else some(row)
 }
 
 fn Draft.add(edit self, edit table: Table, row: Row, origin: Row?) {
   insert_new(edit table, row)
   @origins.put(table.key_of(row), origin)
-  if origin is some(first) { @deleted.swap_remove(table.key_of(first)) }
+}
+
+fn Draft.discard(edit self, take origin: Row?) {
+  if origin is some(row) { @deleted.push(row) }
 }
 
 // Returns the rows that the batch took away and wrote again, maybe as an update of another row.
 fn Draft.restored(self, table: Table) -> Set<Row> {
-  taken = @origins.filter_map((_, origin) => copy origin) + @deleted.values()
-  Set.of(taken.filter(row => table.rows.get(table.key_of(row)) == row))
+  taken = @origins.filter_map((_, origin) => copy origin) + @deleted
+  Set.of(taken.filter(row => {
+    key = table.key_of(row)
+    table.rows.get(key) == row and @origins.has(key)
+  }))
 }
 
 // If a became b, and another b became c, then b hasn't changed, and c counts as coming from a.
-fn Draft.net_origin(self, table: Table, restored: Set<Row>, take origin: Row?) -> Row? {
+// Each restored row makes up for only one old row, so it's then removed from `unpaired`.
+fn Draft.net_origin(self, table: Table, edit unpaired: Set<Row>, take origin: Row?) -> Row? {
   var row = try origin
-  while restored.has(row) { row = try @origins[table.key_of(row)] }
+  while unpaired.swap_remove(row) { row = try @origins[table.key_of(row)] }
   row
 }
 
 // An insert under a deleted row's key counts as an update of that row.
 fn Draft.changes(self, table: Table) -> List<Change> {
   restored = @restored(table)
-  gone = @deleted.filter_map((_, row) => @net_origin(table, restored, row))
-  var deleted = Map.of(gone, row => (table.key_of(row), copy row)), changes = List<Change>()
+  var unpaired = copy restored, deleted = Map<List<Value>, Row>(), changes = List<Change>()
+  for origin in @deleted {
+    row = @net_origin(table, edit unpaired, origin) else continue
+    key = table.key_of(row)
+    if deleted.has(key) {
+      changes.push(Change { before: row, after: none })
+    } else {
+      deleted.put(key, row)
+    }
+  }
+
   for key, origin in @origins {
     after = table.rows[key]
     if restored.has(after) { continue }
 
-    before = @net_origin(table, restored, origin) else deleted.swap_remove(key)
+    before = @net_origin(table, edit unpaired, origin) else deleted.swap_remove(key)
     changes.push(Change { before, after })
   }
 
@@ -93,14 +108,20 @@ pub fn Batch.insert(edit self, edit tables: List<Table>, table: Size, row: Row) 
 }
 
 pub fn Batch.delete(edit self, edit tables: List<Table>, table: Size, row: Row) {
-  _ = @drafts.get_or_insert(table, Draft {}).remove(edit tables[table], row)
+  edit draft = @drafts.get_or_insert(table, Draft {})
+  draft.discard(draft.remove(edit tables[table], row))
 }
 
 // Replaces the first row of each pair with the second, all at once, so that rows can trade keys.
 pub fn Batch.update(edit self, edit tables: List<Table>, table: Size, pairs: [(Row, Row)]) {
   edit draft = @drafts.get_or_insert(table, Draft {})
   origins = pairs.map(pair => draft.remove(edit tables[table], pair.0))
-  for at, pair in pairs { draft.add(edit tables[table], pair.1, origins[at]) }
+  for at, pair in pairs {
+    draft.add(edit tables[table], pair.1, origins[at]) catch duplicate {
+      for origin in origins[at..] { draft.discard(origin) }
+      fail duplicate
+    }
+  }
 }
 
 // Forgets what the batch has done to a table, and returns the net effect of that.
@@ -113,10 +134,9 @@ pub fn Batch.take_changes(edit self, tables: [Table], table: Size) -> List<Chang
 pub fn Batch.put_changes(edit self, tables: [Table], table: Size, changes: [Change]) {
   var draft = Draft {}
   for change in changes {
-    if change.after is some(row) {
-      draft.origins.put(tables[table].key_of(row), change.before)
-    } else if change.before is some(row) {
-      draft.deleted.put(tables[table].key_of(row), row)
+    match change.after {
+      some(row) => draft.origins.put(tables[table].key_of(row), change.before)
+      none => draft.discard(change.before)
     }
   }
 

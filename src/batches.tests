@@ -88,3 +88,32 @@ test "the changes have just the rows that are gone or new, each once" (edits: Li
   keys = lone.filter_map(change => tables[0].key_of(try (change.before else change.after)))
   expect Set.of(keys).size == lone.size
 }
+
+// What became of a row that had the same key as others, and maybe the same capacity.
+data Twin { capacity: Small, new_id: Small? }
+
+test "old rows that share a key, or are equal, are each accounted for once" (
+  twins: List<Twin>,
+  edits: List<Edit>,
+) {
+  var tables = two_rooms(), batch = Batch(), earlier = List<Change>()
+  var first = tables[0].rows.values()
+  for twin in twins {
+    after = twin.new_id.map(id => room(id, 1))
+    if after is some(row) and not tables[0].insert(row) { continue }
+    first.push(room(1, twin.capacity))
+    earlier.push(Change { before: room(1, twin.capacity), after })
+  }
+
+  batch.put_changes(tables, 0, earlier)
+  for action in edits {
+    perform(edit batch, edit tables, action) catch DuplicateKey(_) {}
+  }
+
+  (last, changes) = (tables[0].rows.values(), batch.take_changes(tables, 0))
+  for row in first + last + changes.filter_map(change => copy change.before) {
+    gained = last.count(other => other == row) - first.count(other => other == row)
+    expect changes.count(change => change.after == row) == max(gained, 0)
+    expect changes.count(change => change.before == row) == max(-gained, 0)
+  }
+}
