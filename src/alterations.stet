@@ -1,11 +1,14 @@
 // Changes the columns or the key of a table, by building a new one.
 import ./batches { Change, insert_new }
-import ./resolver { find_column }
+import ./resolver { find_column, find_key }
 import ./syntax { TableChange }
-import ./tables { Column, Row, Schema, Table }
+import ./tables { Column, Row, Schema, Table, comes_before }
 import ./values { Value }
 
-pub type Alteration = add_column(Column, default: Value) | drop_column(position: Size)
+pub type Alteration =
+  | add_column(Column, default: Value)
+  | drop_column(position: Size)
+  | set_key(List<Int>)
 
 // Looks up the names in a change to a table, and checks that it's allowed.
 pub fn resolve(schema: Schema, change: TableChange) -> Alteration {
@@ -32,6 +35,7 @@ pub fn resolve(schema: Schema, change: TableChange) -> Alteration {
 
       :drop_column(position)
     }
+    :set_key(names) => :set_key(find_key(schema, names))
   }
 }
 
@@ -43,6 +47,7 @@ pub fn Alteration.schema(self, take schema: Schema) -> Schema {
       _ = altered.columns.remove(position)
       altered.key = altered.key.map(column => if column > position { column - 1 } else { column })
     }
+    :set_key(key) => altered.key = key
   }
 
   altered
@@ -52,12 +57,18 @@ pub fn Alteration.row(self, row: Row) -> Row {
   match self {
     :add_column(_, default) => Frozen.of(row.value + [default])
     :drop_column(position) => Frozen.of(row[..position] + row[position + 1..])
+    :set_key(_) => row
   }
 }
 
+// Fails with the first DuplicateKey in sorted order, which only a new key can cause.
 pub fn Alteration.table(self, table: Table) -> Table {
-  var altered = Table(@schema(table.schema.value))
-  for _, row in table.rows { insert_new(edit altered, @row(row)) }
+  var altered = Table(@schema(table.schema.value)), rows = table.rows.values()
+  if self is :set_key(_) {
+    rows.sort_with((first, second) => comes_before(first, second))
+  }
+
+  for row in rows { insert_new(edit altered, @row(row)) }
   altered
 }
 

@@ -1010,6 +1010,9 @@ test "an alteration that isn't allowed" with scenarios {
       ("rooms drop column id", "id is in the key of rooms"),
       ("rooms add column id int default 0", "rooms already has a column id"),
       ("rooms add column open bool default 1", "open is bool, but its default is int"),
+      ("rooms set primary key (id, size)", "rooms has no column size"),
+      ("rooms set primary key (id, id)", "the column id is named twice"),
+      ("rooms set primary key ()", "expected a name"),
     ] {
       expect_mistake(run("alter table {change};"), "", message)
     }
@@ -1017,6 +1020,102 @@ test "an alteration that isn't allowed" with scenarios {
     expect_no_trace_of(
       "update rooms set capacity = 1; alter table rooms add column open bool default true;"
         + "insert into rooms values (3, 30, false); alter table rooms drop column capacity;"
+        + "alter table rooms set primary key (open, id); insert into rooms values (3, true);"
     )
+  })
+}
+
+test "a key can be changed, and a repeat is a duplicate key" with scenarios {
+  with_table("", () => {
+    script = """
+      create table grades (student text, course text);
+      insert into grades values ('Bo', 'Logic'), ('Bo', 'Algebra'), ('Ann', 'Algebra');
+      alter table grades add column attempt int default 1;
+      insert into grades values ('Bo', 'Logic', 2);
+      begin;
+      alter table grades set primary key (student, course, attempt);
+      insert into grades values ('Bo', 'Logic', 2);
+      commit;
+      begin;
+      delete from grades where student = 'Ann';
+      alter table grades set primary key (attempt, student);
+      drop table grades;
+      commit;
+      show schema;
+      select * from grades;
+      alter table grades drop column attempt;
+      """
+    stdout = """
+      created table grades
+      committed: 3 inserted
+      altered table grades
+      rejected: two rows of grades would have the key ('Bo', 'Logic')
+        - grades (student = 'Bo', course = 'Logic', attempt = 1)
+        - grades (student = 'Bo', course = 'Logic', attempt = 2)
+      altered table grades
+      committed: migration
+      rejected: two rows of grades would have the key (1, 'Bo')
+        - grades (student = 'Bo', course = 'Algebra', attempt = 1)
+        - grades (student = 'Bo', course = 'Logic', attempt = 1)
+      create table grades (student text, course text, attempt int, primary key (student, course, attempt));
+      ('Ann', 'Algebra', 1)
+      ('Bo', 'Algebra', 1)
+      ('Bo', 'Logic', 1)
+      ('Bo', 'Logic', 2)
+
+      """
+    expect_mistake(run_command("db --keep-going", input: script), stdout, "attempt")
+  })
+}
+
+// Ann and Bo each have two grades, and Ann's differ only in their ids.
+const retakes = """
+  create table grades (id int, student text, score int, primary key (id));
+  create table enrolled (student text);
+  insert into grades values (1, 'Ann', 70), (2, 'Ann', 70), (3, 'Bo', 80), (4, 'Bo', 10);
+  insert into enrolled values ('Ann'), ('Bo');
+  create rule passed as select * from enrolled e
+    where not exists (select * from grades g where g.student = e.student and score >= 60);
+  create rule fair as select * from grades g
+    where score > 75 and not exists (select * from enrolled e where e.student = g.student);
+  """
+
+test "an old rule is checked from rows that were deleted to make way for a new key" with scenarios {
+  with_table(retakes, () => {
+    rekey = "alter table grades set primary key (student); alter table grades drop column id;"
+    stdout = """
+      checked passed: 2 triggers, 2 suspects, 4 rows read
+      skipped fair
+      rejected: passed has 1 violation
+        - enrolled e (student = 'Bo')
+          exists (select * from grades g where g.student = e.student and g.score >= 60) is false
+
+      """
+    expect traced("begin; delete from grades where id = 2 or id = 3; {rekey} commit;") == stdout
+
+    tidy = "begin; delete from grades where id = 2 or id = 4; {rekey}"
+    expect run("{tidy} delete from enrolled; commit;").stdout
+      .starts_with("rejected: fair has 1 violation\n  - grades g (student = 'Bo', score = 80)\n")
+    expect traced("{tidy} commit;")
+      .starts_with("checked passed: 1 trigger, 1 suspect, 2 rows read\n")
+    expect run("select * from grades;").stdout == "('Ann', 70)\n('Bo', 80)\n"
+  })
+}
+
+test "neither an alteration nor filling a new column triggers a check" with scenarios {
+  with_registrar(() => {
+    script = """
+      begin;
+      delete from grades where student = 'Ann';
+      insert into grades values ('Ann', 'Algebra', 92);
+      alter table grades set primary key (score);
+      alter table enrollments add column seat int default 0;
+      update enrollments set seat = section + 10;
+      alter table enrollments set primary key (seat, student);
+      update enrollments set seat = seat + 1;
+      commit;
+      """
+    expect traced(script)
+      .starts_with("skipped prerequisite\nskipped room_size\nskipped credit_limit\naltered")
   })
 }

@@ -2,8 +2,9 @@
 // place. It remembers what that replaced, which gives the entry to save and a way back.
 import ./alterations
 import ./batches { Batch, Change, Changes, move_table_to }
+import ./clashes { inspect_any }
 import ./database { Database }
-import ./inspection { Verdict, inspect }
+import ./inspection { Verdict }
 import ./resolver { Scope }
 import ./rules { Rule }
 import ./store { Entry, SavedMigration, SavedTable, TableEdit }
@@ -102,7 +103,7 @@ fn Migration.drop_rule(edit self, edit database: Database, name: Name) {
 // its changes.
 pub fn Migration.judge(self, edit database: Database, changes: Changes) -> List<Verdict> {
   kept = @kept_rules()
-  var verdicts = inspect(database.rules[..kept], edit database.tables, changes)
+  var verdicts = inspect_any(database.rules[..kept], edit database.tables, changes)
   for rule in database.rules[kept..] {
     verdicts.push(inspection.run_in_full(rule, edit database.tables))
   }

@@ -67,8 +67,7 @@ fn table_definition(edit input: Tokens) -> TableDefinition {
   var columns: List<ColumnDefinition> = [column_definition(edit input)], key = List<Name>()
   while key.is_empty() and input.eat(",") {
     if input.eat("primary") {
-      input.demand("key")
-      key = parenthesized_list(edit input, (edit rest) => rest.name())
+      key = key_columns(edit input)
     } else {
       columns.push(column_definition(edit input))
     }
@@ -76,6 +75,12 @@ fn table_definition(edit input: Tokens) -> TableDefinition {
 
   input.demand(")")
   TableDefinition { name, columns, key }
+}
+
+// Reads what follows the word `primary`.
+fn key_columns(edit input: Tokens) -> List<Name> {
+  input.demand("key")
+  parenthesized_list(edit input, (edit rest) => rest.name())
 }
 
 fn column_definition(edit input: Tokens) -> ColumnDefinition {
@@ -95,7 +100,12 @@ fn table_change(edit input: Tokens) -> TableChange {
     return :add_column(column, literal(edit input))
   }
 
-  if not input.eat("drop") { fail input.expected("`add` or `drop`") }
+  if input.eat("set") {
+    input.demand("primary")
+    return :set_key(key_columns(edit input))
+  }
+
+  if not input.eat("drop") { fail input.expected("`add`, `drop` or `set`") }
   input.demand("column")
   :drop_column(input.name())
 }

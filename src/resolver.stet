@@ -179,6 +179,17 @@ pub fn find_column(schema: Schema, name: Name) -> Size {
   schema.position_of(name.text) else fail name.mistake("{schema.name} has no column {name.text}")
 }
 
+pub fn find_key(schema: Schema, names: [Name]) -> List<Int> {
+  var key = List<Int>()
+  for name in names {
+    position = find_column(schema, name)
+    if key.has(position) { fail named_twice(name) }
+    key.push(position)
+  }
+
+  key
+}
+
 // A table with no primary key is a set of rows, so all its columns are its key.
 pub fn schema_of(definition: TableDefinition) -> Schema {
   var schema = Schema { name: definition.name.text, columns: [], key: [] }
@@ -188,12 +199,7 @@ pub fn schema_of(definition: TableDefinition) -> Schema {
     schema.columns.push(Column { name: name.text, kind: column.kind })
   }
 
-  for name in definition.key {
-    position = find_column(schema, name)
-    if schema.key.has(position) { fail named_twice(name) }
-    schema.key.push(position)
-  }
-
+  schema.key = find_key(schema, definition.key)
   if schema.key.is_empty() {
     schema.key = List.filled_by(schema.columns.size, position => position)
   }

@@ -40,7 +40,10 @@ pub type Write =
   | update(Source, List<Assignment>, condition: Term?)
   | delete(Source, condition: Term?)
 
-pub type TableChange = add_column(ColumnDefinition, default: Value) | drop_column(Name)
+pub type TableChange =
+  | add_column(ColumnDefinition, default: Value)
+  | drop_column(Name)
+  | set_key(List<Name>)
 
 pub type SchemaChange =
   | create_table(TableDefinition)
