@@ -7,6 +7,7 @@ import ./alterations { Alteration }
 import ./batches { Change, Changes, DuplicateKey }
 import ./inspection { Verdict, inspect }
 import ./rules { Rule }
+import ./search { prepare_expr }
 import ./tables { Column, Table }
 
 // Like `inspect`, but rows from before the batch may share a key.
@@ -28,7 +29,16 @@ pub fn inspect_any(rules: [Rule], edit tables: List<Table>, changes: Changes) ->
 
   var verdicts = inspect(recompiled, edit tables, numbered)
   for at, table in take originals { tables[at] = table }
-  for at, edit verdict in verdicts { drop_numbers(edit verdict, rules[at]) }
+  for at, edit verdict in verdicts {
+    if verdict.violations.is_empty() { continue }
+
+    drop_numbers(edit verdict, rules[at])
+
+    // A rejection runs the rule's subqueries again, and their indexes went with the numbered
+    // tables.
+    prepare_expr(edit tables, rules[at].query.condition)
+  }
+
   verdicts
 }
 

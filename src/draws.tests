@@ -4,7 +4,7 @@ import ./plain { Assertion, Formula, Kind, Record, Shape, State, numbers_by_id, 
 
 pub type Draws {
   rng: Rng,
-  pub readonly shapes: List<Shape>,
+  pub shapes: List<Shape>,
   links_all: Bool = false,
   names_landmark: Bool = false,
 }
@@ -43,7 +43,7 @@ fn draw_shape(edit rng: Rng) -> Shape {
 
 pub fn Draws.below(edit self, limit: Int) -> Int { @rng.below(limit) }
 
-fn Draws.value(edit self, kind: Kind) -> Int {
+pub fn Draws.value(edit self, kind: Kind) -> Int {
   if kind == :bool { @below(2) } else { @below(4) - 1 }
 }
 
@@ -228,6 +228,31 @@ pub fn Draws.write(edit self, edit state: State) -> Text {
   }
 }
 
+// Gives a table a new key, and returns the statements that do the same. They mostly begin by
+// deleting the rows that would repeat it.
+pub fn Draws.new_key(edit self, edit state: State) -> List<Text> {
+  (table, key) = (@below(3), keys[@below(keys.size)])
+  shape = Shape { ..@shapes[table], key }
+  @shapes[table] = shape
+
+  var statements = List<Text>(), kept = List<Record>()
+  for record in state[table] {
+    if shape.has_duplicate(kept + [record]) and @below(8) > 0 {
+      statements.push("delete from t{table} where {naming(shape, record, [0, 1, 2])};")
+    } else {
+      kept.push(record)
+    }
+  }
+
+  state[table] = kept
+  names = shape.key_columns().map(at => "c{at}").join(", ")
+  statements + ["alter table t{table} set primary key ({names});"]
+}
+
+fn naming(shape: Shape, record: Record, columns: [Int]) -> Text {
+  columns.map(at => "c{at} = {shape.kinds[at].literal(record[at])}").join(" and ")
+}
+
 // Makes another kind of write if the table would grow too large.
 fn Draws.insert_selected(edit self, edit state: State) -> Text {
   (table, source) = (@below(3), @below(3))
@@ -282,8 +307,7 @@ pub fn Draws.edit_of_one(edit self, edit state: State) -> Text {
   }
 
   target = records.remove(@below(records.size))
-  by_key =
-    shape.key_columns().map(at => "c{at} = {shape.kinds[at].literal(target[at])}").join(" and ")
+  by_key = naming(shape, target, shape.key_columns())
   column = @below(3)
   var updated = target
   updated[column] = record[column]

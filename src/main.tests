@@ -263,6 +263,8 @@ table Action   | script: Str {
   add_rule     | "create rule few as select * where (select count(*) from grades) < 3;"
   drop_rule    | "drop rule prerequisite;"
   add_table    | "create table staff (name text);"
+  add_column   | "alter table grades add column term text default 'Fall';"
+  migrate      | "begin; drop rule prerequisite; drop table prerequisites; delete from enrollments where student = 'Di'; alter table grades set primary key (student); create table staff (name text); create rule few as select * where (select count(*) from staff) > 3; commit;"
 }
 
 test "a kill, a power cut or a failing disk leaves the old state or the new one" with scenarios {
@@ -1092,6 +1094,9 @@ test "an old rule is checked from rows that were deleted to make way for a new k
 
       """
     expect traced("begin; delete from grades where id = 2 or id = 3; {rekey} commit;") == stdout
+
+    by_score = "delete from grades where id < 4; alter table grades set primary key (score);"
+    expect run("begin; {by_score} commit;").stdout.starts_with("rejected: passed has 2 violations")
 
     tidy = "begin; delete from grades where id = 2 or id = 4; {rekey}"
     expect run("{tidy} delete from enrolled; commit;").stdout

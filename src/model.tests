@@ -7,6 +7,7 @@ import ./evidence { Evidence }
 import ./fixtures { parse }
 import ./plain { Assertion, Explainer, Formula, Record, Shape, State, numbers_by_id }
 import ./tables { Row }
+import ./tokens { Mistake }
 import ./values { Value, tuple_text }
 
 with Fs, Disk, FileInfo, FileControl = FakeDisk.new()
@@ -19,6 +20,7 @@ fn Engine.run(edit self, text: Str) -> List<Text> {
   match parse(text) {
     :change(change) => @change_alone(change, shown)
     :write(write) => @write(write)
+    :commit if @is_migrating() => @commit_migration(shown)
     :commit => _ = @commit(shown)
     :rollback => @rollback()
     else => panic("the model makes no other statement")
@@ -28,6 +30,12 @@ fn Engine.run(edit self, text: Str) -> List<Text> {
   }
 
   []
+}
+
+fn Engine.run_in_batch(edit self, statements: [Text]) {
+  for text in statements {
+    if parse(text) is :change(change) { @migrate(change) } else { _ = @run(text) }
+  }
 }
 
 fn listing(evidence: Evidence) -> Text {
@@ -108,9 +116,79 @@ fn Model.run_batch(edit self, edit opened: Engine) {
   if expected.is_empty() { @state = proposed }
 }
 
+// Takes a step of a batch in the model alone. Returns its statements, and whether the last of them
+// is a mistake.
+fn Model.draw_step(edit self) -> (List<Text>, Bool) {
+  match @draw.below(8) {
+    0..=1 => (@draw.new_key(edit @state), false)
+    2..=3 => @renew_last_column()
+    4 => {
+      name = @rules.remove(@draw.below(@rules.size)).name
+      rule = NamedRule { name, assertion: @draw.rule() }
+      @rules.push(rule)
+      (["drop rule {name};", rule.definition()], false)
+    }
+    else => ([@draw.write(edit @state)], false)
+  }
+}
+
+fn Model.renew_last_column(edit self) -> (List<Text>, Bool) {
+  table = @draw.below(3)
+  shape = @draw.shapes[table]
+  drop = "alter table t{table} drop column c2;"
+  if shape.key_columns().has(2) or @rules.any(rule => rule.assertion.names(table, 2)) {
+    return ([drop], true)
+  }
+
+  kind = shape.kinds[2]
+  default = @draw.value(kind)
+  for edit record in @state[table] { record[2] = default }
+  ([drop, "alter table t{table} add column c2 {kind.name} default {kind.literal(default)};"], false)
+}
+
+// Returns whether it was saved. If it wasn't, the model is left partway.
+fn Model.try_migration(edit self, edit opened: Engine) -> Bool {
+  var story = "{@rules.map(rule => rule.definition()).join(" ")} on {@draw.shapes} {@state}:"
+  for _ in 0..=@draw.below(5) {
+    (statements, is_mistake) = @draw_step()
+    story += " {statements.join(" ")}"
+    if is_mistake {
+      expect opened.run_in_batch(statements) fails Mistake { .. }
+      return false
+    }
+
+    if any table, records in @state { @draw.shapes[table].has_duplicate(records) } {
+      expect opened.run_in_batch(statements) fails DuplicateKey { .. }
+      return false
+    }
+
+    opened.run_in_batch(statements)
+    @expect_same_contents(edit opened)
+  }
+
+  if @draw.below(20) == 0 {
+    _ = opened.run("rollback;")
+    return false
+  }
+
+  expected = @breaches(@rules, @state)
+  expect (story, opened.run("commit;")) == (story, expected)
+  expected.is_empty()
+}
+
+fn Model.run_migration(edit self, edit opened: Engine) {
+  (shapes, state, rules) = (copy @draw.shapes, copy @state, copy @rules)
+  if @try_migration(edit opened) { return }
+
+  @draw.shapes = shapes
+  @state = state
+  @rules = rules
+}
+
 fn Model.expect_same_contents(self, edit opened: Engine) {
   expect opened.database.rules.map(rule => copy rule.text) == @rules.map(rule => rule.definition())
   for table, records in @state {
+    expect opened.database.tables[table].schema.key == @draw.shapes[table].key_columns()
     :select(select) = parse("select * from t{table};") else panic("it's a select")
     expect opened.select(select).map(row => tuple_text(row))
       == records.sorted().map(record => @draw.shapes[table].tuple(record))
@@ -127,8 +205,13 @@ fn Model.create(edit self, folder: Path, rule_count: Int) {
 fn Model.reopen_and_play(edit self, folder: Path) {
   var opened = engine.open(folder, checkpoint_bytes: if @draw.below(2) == 0 { 1 } else { 1 << 20 })
   @expect_same_contents(edit opened)
-  for _ in 0..16 {
-    if @draw.below(16) == 0 { @replace_rule(edit opened) } else { @run_batch(edit opened) }
+  for _ in 0..20 {
+    match @draw.below(20) {
+      0 => @replace_rule(edit opened)
+      1..=4 => @run_migration(edit opened)
+      else => @run_batch(edit opened)
+    }
+
     opened.compact_if_due()
     @expect_same_contents(edit opened)
   }

@@ -125,6 +125,25 @@ pub fn Assertion.violations(self, state: State) -> List<List<Record>> {
   matches(state, [], @tables, @condition).sorted()
 }
 
+pub fn Assertion.names(self, table: Int, column: Int) -> Bool {
+  has_column(@condition, @tables, table, column)
+}
+
+// `around` has the table of each row.
+fn has_column(formula: Formula, around: List<Int>, table: Int, column: Int) -> Bool {
+  match formula {
+    :literal(_, _) => false
+    :column(row, position) => around[row] == table and position == column
+    :operation(_, left, right) =>
+      has_column(left, around, table, column) or has_column(right, around, table, column)
+    :negated(inner) => has_column(inner, around, table, column)
+    :exists(tables, inner) | :count(tables, inner) =>
+      has_column(inner, around + tables, table, column)
+    :sum(tables, inner, amount) => has_column(inner, around + tables, table, column)
+      or has_column(amount, around + tables, table, column)
+  }
+}
+
 pub fn Assertion.select(self) -> Text { "select * {clauses(@tables, @condition, 0)};" }
 
 // What a rejection has to show: the first violations, and under each the value and the first
