@@ -53,6 +53,19 @@ pub fn Alteration.schema(self, take schema: Schema) -> Schema {
   altered
 }
 
+// Every column that's still there has the value that it had, wherever it now stands.
+pub proof fn columns_keep_their_values(alteration: Alteration, schema: Schema, row: Row) {
+  require row.size == schema.columns.size
+  claim if alteration.schema(schema) returns altered {
+    if alteration.row(row) returns values {
+      values.size == altered.columns.size and every at, column in altered.columns {
+        (alteration is :add_column(added, default) and column == added and values[at] == default)
+          or any was, earlier in schema.columns { earlier == column and row[was] == values[at] }
+      }
+    }
+  }
+}
+
 pub fn Alteration.row(self, row: Row) -> Row {
   match self {
     :add_column(_, default) => Frozen.of(row.value + [default])

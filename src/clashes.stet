@@ -12,6 +12,8 @@ import ./tables { Column, Table }
 
 // Like `inspect`, but rows from before the batch may share a key.
 pub fn inspect_any(rules: [Rule], edit tables: List<Table>, changes: Changes) -> List<Verdict> {
+  claim result.size == rules.size
+
   clashing = changes.keys().filter(at => has_clash(tables[at], changes[at]))
   if clashing.is_empty() { return inspect(rules, edit tables, changes) }
 

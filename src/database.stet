@@ -38,10 +38,22 @@ pub fn Database.new_rule(self, definition: RuleDefinition) -> Rule {
   rules.compile(@tables, definition)
 }
 
+pub spec fn keep_meanings(before: [Rule], after: [Rule]) -> Bool {
+  after.size == before.size and every at, rule in after { rule.keeps_meaning_of(before[at]) }
+}
+
 // Has the rules follow a change to the tables. Stops at the first that would change its meaning,
 // and returns its name.
 pub fn Database.update_rules(edit self) -> Text? {
-  for edit rule in @rules {
+  claim keep_meanings(old @rules, @rules)
+  claim if result is none {
+    every rule in @rules { rule.is_resolved_in(@tables) }
+  }
+
+  for at, edit rule in @rules {
+    invariant keep_meanings(old @rules, @rules)
+    invariant every done in @rules[..at] { done.is_resolved_in(@tables) }
+
     if not rule.follow(@tables) { return rule.name }
   }
 
@@ -57,7 +69,7 @@ pub spec fn records(entry: Entry, changes: Changes, tables: [Table]) -> Bool {
     }
 }
 
-spec fn is_edit_for(saved: TableEdit, changes: [Change], tables: [Table]) -> Bool {
+pub spec fn is_edit_for(saved: TableEdit, changes: [Change], tables: [Table]) -> Bool {
   saved.added == changes.filter_map(change => change.after)
     and if tables.get(saved.table) is some(table) {
       saved.removed_keys == changes.filter_map(change => table.key_of(try change.before))
@@ -83,13 +95,21 @@ pub spec fn drops_only(name: Str, before: [Rule], after: [Rule]) -> Bool {
   any at, rule in before { rule.name == name and identical(after, before.without(at)) }
 }
 
+spec fn keeps_all_but(dropped: [Text], before: [Rule], after: [Rule]) -> Bool {
+  every rule in before {
+    dropped.has(rule.name) or any kept in after { kept.keeps_meaning_of(rule) }
+  }
+}
+
 // Returns false if the entry couldn't have been saved from this state.
 pub fn Database.replay(edit self, entry: Entry) -> Bool {
   claim if entry is :drop_rule(name) {
     result == (old @rules).any(rule => rule.name == name)
       and (not result or drops_only(name, old @rules, @rules))
+  } else if entry is :migration(saved) {
+    keeps_all_but(saved.dropped_rules, old @rules, @rules)
   } else {
-    entry is :migration(_) or (old @rules).is_prefix_of(@rules)
+    (old @rules).is_prefix_of(@rules)
   }
 
   match entry {

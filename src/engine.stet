@@ -114,7 +114,31 @@ pub fn Engine.commit(edit self, shown: Size) -> Changes {
 
 // Like `commit`, for a batch that's a migration.
 pub fn Engine.commit_migration(edit self, shown: Size) {
-  migration = @migration.take() else panic("only a migration is committed as one")
+  require @is_migrating()
+
+  spec was = old @database
+  spec net = (old @batch).changes(was.tables)
+
+  // The final tables and rules are judged with the whole batch, and they're what's saved.
+  claim before Migration.judge(judged, final, changes) {
+    identical(some(judged), old @migration) and identical(final, was) and identical(changes, net)
+  }
+
+  claim before Store.save(_, entry) {
+    last Migration.judge(judged, final, _) returned verdicts
+      and all_pass(verdicts)
+      and judged.is_recorded_by(entry, final, net)
+  }
+
+  claim last Migration.judge returned verdicts and (fails Rejection) == not all_pass(verdicts)
+  claim if succeeds {
+    Store.save returned _ and identical(@database.rules, was.rules)
+  }
+
+  claim if fails Rejection { Store.save never called }
+  claim Store.save.calls.size <= 1
+
+  migration = @migration.take() else panic("it's a migration")
   changes = @end_batch()
   verdicts = migration.judge(edit @database, changes)
   @last_work = verdicts.map(verdict => verdict.work)

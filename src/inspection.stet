@@ -60,6 +60,8 @@ pub fn inspect(rules: [Rule], edit tables: List<Table>, changes: Changes) -> Lis
 
 // Judges a rule that's new, and so may have had violations before the batch.
 pub fn run_in_full(rule: Rule, edit tables: List<Table>) -> Verdict {
+  claim last Rule.all_violations(rule) returned found and result.violations == found
+
   Verdict {
     violations: rule.all_violations(edit tables),
     work: Work { rule: rule.name, is_full_run: true },

@@ -3,7 +3,7 @@
 import ./alterations
 import ./batches { Batch, Change, Changes, move_table_to }
 import ./clashes { inspect_any }
-import ./database { Database }
+import ./database { Database, is_edit_for, keep_meanings }
 import ./inspection { Verdict }
 import ./resolver { Scope }
 import ./rules { Rule }
@@ -40,6 +40,22 @@ pub fn Migration.apply(
   edit batch: Batch,
   change: SchemaChange,
 ) {
+  require 0 <= @kept_rules() <= database.rules.size
+
+  // A change to a table leaves every rule with its meaning, and is refused unless all can follow
+  // it.
+  claim if change is :alter_table(_, _) | :drop_table(_) {
+    keep_meanings(old database.rules, database.rules)
+      and (fails or every rule in database.rules { rule.is_resolved_in(database.tables) })
+  }
+
+  // A new rule is never taken for an old one, which would spare it its full run.
+  claim every at, rule in database.rules {
+    at >= @kept_rules() or any was, earlier in old database.rules {
+      was < (old self).kept_rules() and rule.keeps_meaning_of(earlier)
+    }
+  }
+
   match change {
     :create_table(definition) => {
       database.tables.push(Table(database.new_schema(definition)))
@@ -67,7 +83,7 @@ fn Migration.alter_table(
   origin = @origins[position].take()
   @set_aside(origin, replace(edit database.tables[position], altered), changes)
   batch.put_changes(database.tables, position, changes.map(change => alteration.change(change)))
-  keep_meanings(edit database, name)
+  update_rules(edit database, name)
 }
 
 fn Migration.drop_table(edit self, edit database: Database, edit batch: Batch, name: Name) {
@@ -76,7 +92,7 @@ fn Migration.drop_table(edit self, edit database: Database, edit batch: Batch, n
   batch.close_gap(position)
   origin = @origins.remove(position)
   @set_aside(origin, database.tables.remove(position), changes)
-  keep_meanings(edit database, name)
+  update_rules(edit database, name)
 }
 
 // Keeps a table that has left the database for `undo`, if it's from before the batch.
@@ -87,7 +103,7 @@ fn Migration.set_aside(edit self, origin: Size?, take table: Table, changes: [Ch
   @old_tables.put(position, restored)
 }
 
-fn keep_meanings(edit database: Database, changed: Name) {
+fn update_rules(edit database: Database, changed: Name) {
   if database.update_rules() is some(rule) {
     fail changed.mistake("this would change what the rule {rule} means")
   }
@@ -102,6 +118,11 @@ fn Migration.drop_rule(edit self, edit database: Database, name: Name) {
 // Returns a verdict for each rule. The old ones held before the batch, so they're only checked from
 // its changes.
 pub fn Migration.judge(self, edit database: Database, changes: Changes) -> List<Verdict> {
+  claim identical(database.rules, old database.rules) and result.size == database.rules.size
+  claim every at, rule in database.rules {
+    at < @kept_rules() or (result[at].work.is_full_run and result[at].work.rule == rule.name)
+  }
+
   kept = @kept_rules()
   var verdicts = inspect_any(database.rules[..kept], edit database.tables, changes)
   for rule in database.rules[kept..] {
@@ -111,8 +132,37 @@ pub fn Migration.judge(self, edit database: Database, changes: Changes) -> List<
   verdicts
 }
 
+// The entry has every table, as its changes or as all of its rows, and every rule that's new or
+// gone.
+pub spec fn Migration.is_recorded_by(
+  self,
+  entry: Entry,
+  database: Database,
+  changes: Changes,
+) -> Bool {
+  entry is :migration(saved)
+    and saved.dropped_rules == @dropped_rules
+    and 0 <= @kept_rules() <= database.rules.size
+    and saved.new_rules == database.rules[@kept_rules()..].map(rule => rule.text)
+    and saved.tables.size == database.tables.size
+    and every at, table in database.tables {
+      match saved.tables[at] {
+        :whole(schema, rows) => schema == table.schema.value and rows == table.rows.values()
+        :kept(changed) => @origins.get(at) is some(some(position))
+          and changed.table == position
+          and is_edit_for(
+            TableEdit { ..changed, table: at },
+            changes.get(at) else [],
+            database.tables,
+          )
+      }
+    }
+}
+
 // An altered table is saved whole, so that opening the database never has to alter it again.
 pub fn Migration.entry(self, database: Database, changes: Changes) -> Entry {
+  claim @is_recorded_by(result, database, changes)
+
   tables = List.filled_by(database.tables.size, at => {
     table = database.tables[at]
     match @origins[at] {

@@ -14,12 +14,13 @@ pub type Rule {
   pub readonly text: Text,
   pub readonly query: Frozen<Query>,
   pub readonly checks: List<Check>,
-  pub readonly referents: List<Source>,  // This is what each of its names refers to.
+  referents: List<Source>,  // This is what each of its names refers to.
   definition: Frozen<RuleDefinition>,
 }
   // `cover` is only about a query of this kind.
   claim @query.aggregate is :exists and @query.first_slot == 0
   claim cover(@checks, @query)
+  claim @name == @definition.name.text and @text == @definition.text
 
 pub data Breach { rule: Text, evidence: Evidence }
 
@@ -36,10 +37,29 @@ pub fn compile(tables: [Table], definition: RuleDefinition) -> Rule {
   }
 }
 
+// It has the same text, and each name in that refers to the same mention of a table.
+pub spec fn Rule.keeps_meaning_of(self, earlier: Rule) -> Bool {
+  @name == earlier.name
+    and @text == earlier.text
+    and @referents.map(source => source.slot) == earlier.referents.map(source => source.slot)
+}
+
+// Looking its names up in these tables finds what it was compiled with.
+pub spec fn Rule.is_resolved_in(self, tables: [Table]) -> Bool {
+  referents_of(@definition, tables) == @referents
+}
+
+fn referents_of(definition: RuleDefinition, tables: [Table]) -> List<Source>? {
+  Scope(tables).referents(definition.select) catch Mistake(_) { return none }
+}
+
 // Compiles the rule again if its tables have changed or moved. Returns false, and changes nothing,
 // if one of its names would be unknown or ambiguous, or would mean another column.
 pub fn Rule.follow(edit self, tables: [Table]) -> Bool {
-  referents = Scope(tables).referents(@definition.select) catch Mistake(_) { return false }
+  claim @keeps_meaning_of(old self)
+  claim if result { @is_resolved_in(tables) } else { identical(self, old self) }
+
+  referents = referents_of(@definition, tables) else return false
   if referents == @referents { return true }
   if referents.map(source => source.slot) != @referents.map(source => source.slot) { return false }
 

@@ -74,8 +74,9 @@ type Outcome = done | rejected
 fn Session.step(edit self, statement: Statement, at: Size) -> Outcome {
   // A duplicate key drops what its batch has written, and nothing more is run until that batch
   // ends.
-  claim if Engine.write failed DuplicateKey(_) {
+  claim if Engine.write failed DuplicateKey(_) or Engine.migrate failed DuplicateKey(_) {
     Engine.commit never called
+      and Engine.commit_migration never called
       and succeeds
       and result == :rejected
       and @engine.has_no_writes()
