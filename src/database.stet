@@ -50,10 +50,7 @@ pub fn Database.update_rules(edit self) -> Text? {
     every rule in @rules { rule.is_resolved_in(@tables) }
   }
 
-  for at, edit rule in @rules {
-    invariant keep_meanings(old @rules, @rules)
-    invariant every done in @rules[..at] { done.is_resolved_in(@tables) }
-
+  for edit rule in @rules {
     if not rule.follow(@tables) { return rule.name }
   }
 

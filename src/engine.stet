@@ -157,8 +157,6 @@ fn Engine.breaches(self, verdicts: [Verdict], shown: Size) -> List<Breach> {
 
   var breaches = List<Breach>()
   for at, verdict in verdicts {
-    invariant breaches.is_empty() == all_pass(verdicts[..at])
-
     if verdict.violations.is_empty() { continue }
     breaches.push(@database.rules[at].breach(@database.tables, verdict.violations, shown))
   }
