@@ -70,12 +70,17 @@ rest of that batch is passed over in silence, and the script goes on after its `
 | Statement | What it does |
 |-|-|
 | `create table t (a int, b text, c bool, primary key (a));` | With no primary key, the whole row is the key. |
+| `alter table t add column d int default 0;` | Adds a last column, outside the key. Existing rows get the literal, and inserts still give every column. |
+| `alter table t drop column d;` | Removes a column that isn't in the key. |
+| `alter table t set primary key (a, b);` | Changes the key at once. A repeat is a duplicate key. |
+| `drop table t;` | Removes a table and its rows. |
 | `create rule r as select …;` | Adds a rule, if the existing records pass it. |
 | `drop rule r;` | Removes one. |
-| `insert into t values (1, 'x', true), …;` | Outside a batch, each of these three is a batch of its own. |
+| `insert into t values (1, 'x', true), …;` | Outside a batch, each of these four is a batch of its own. |
+| `insert into t select …;` | Works out the whole result, and then inserts it in order. |
 | `update t set a = a + 1, … where …;` | |
 | `delete from t where …;` | |
-| `begin; … commit;` or `begin; … rollback;` | A batch of writes. Only its final state has to pass the rules, but keys are checked at each statement. |
+| `begin; … commit;` or `begin; … rollback;` | A batch of writes, or a migration. Only its final state has to pass the rules, but keys are checked at each statement. |
 | `select … from t x join u y on …, v where …;` | Selects `*`, expressions, `count(*)` or `sum(…)`. The `from` and `where` are optional. |
 | `explain r;` | Lists a rule's checks. |
 | `show schema;` | Lists the tables and rules. |
@@ -83,6 +88,32 @@ rest of that batch is passed over in silence, and the script goes on after its `
 Expressions have `and`, `or`, `not`, `=`, `<>`, `<`, `<=`, `>`, `>=`, `+`, `-`, and the subqueries
 `exists (select …)`, `(select count(*) …)` and `(select sum(…) …)`, which can nest. Names ignore case,
 and `--` starts a comment. There are no nulls, outer joins or `group by`.
+
+## Migrations
+
+A batch that creates, alters or drops a table, or creates or drops a rule, is a *migration*. Each of
+its statements sees what the earlier ones did. The rules that it leaves are judged at `commit`: new
+ones in full, and old ones from the rows that were written. It's saved whole or not at all, and its
+lines are held until then. [examples/terms.sql](examples/terms.sql) gives each section a term:
+
+```console
+$ tmp/rules tmp/school examples/terms.sql --trace
+checked prerequisite: 2 triggers, 0 suspects, 0 rows read
+checked room_size: 2 triggers, 2 suspects, 2 rows read
+checked credit_limit: 2 triggers, 0 suspects, 0 rows read
+checked clash in full
+altered table sections
+created rule clash
+committed: migration
+```
+
+Altering or dropping a table is a mistake if a name in any rule would become unknown or ambiguous, or
+would come to mean another column. To do it anyway, drop that rule first, and create its new form in
+the same batch.
+
+Each alteration builds its table again in memory, and the migration then saves all of that table's
+rows, so it takes about as long as loading them did. A release from before migrations refuses to open
+a database while its log has one.
 
 ## Copying a database
 
@@ -112,6 +143,9 @@ its files.
 3. [inspection](src/inspection.stet) runs the checks that a batch's net changes fire, and tests the
    suspects on the final state.
 4. [engine](src/engine.stet) then appends the batch to a write-ahead log, or undoes it.
+
+[migrations](src/migrations.stet) alters a batch's changes along with their table, so the same checks
+serve there too.
 
 Indexes are made automatically, and checks, new rules and selects all follow these *links*, from
 either end and in subqueries too:
@@ -145,25 +179,34 @@ a run that panics.
 | A plan has one step for each table, and its lookups and tests let through exactly the rows that meet its condition. That includes rearranged arithmetic, and the lookups for an `or`. | That a step only reads rows that earlier steps found, and that a row which several lookups find counts once. [search](src/search.stet), which runs plans and remembers the values of subqueries. |
 | Each operator gives the exact answer, on numbers of any size. | Adding up a subquery's matches, which is up to search. |
 | An index always lists exactly its table's rows, each under its own values. | Reading rows out of an index. |
-| A commit passes the whole batch and every rule to the inspection, and gets a verdict for each. It rejects the batch exactly when a verdict has a violation, and then saves nothing. | That the verdicts are right, as above. The claims would allow a verdict that's always empty. Undoing the batch in memory, the records that a rejection shows, and all that's printed. |
-| A batch that changes anything is accepted only once the log has taken a single record, made from exactly the changes that were inspected. | The log itself, checkpoints, and reading rows and rules back. |
+| An ordinary commit passes the whole batch and every rule to the inspection, and gets a verdict for each. It rejects the batch exactly when a verdict has a violation, and then saves nothing. | That the verdicts are right, as above. The claims would allow a verdict that's always empty. Undoing the batch in memory, the records that a rejection shows, and all that's printed. |
+| An ordinary batch that changes anything is accepted only once the log has taken a single record, made from exactly the changes that were inspected. | The log itself, checkpoints, and reading rows and rules back. |
 | A statement that meets a duplicate key is rejected, commits nothing, and leaves no writes waiting to be committed. No later statement of its batch is run, up to the `commit` or `rollback`. | Noticing the duplicate, the two rows that are shown, and undoing the batch in memory. The loop that passes a script's statements on, one by one. |
-| A new rule is saved and takes effect only if a full run of that rule reported nothing. One that's refused leaves the rules as they were. | That the full run is right, which is up to search. |
-| Dropping a rule removes the named one and no other, both at once and when the log is replayed. | |
+| Outside a batch, a new rule is saved and takes effect only if a full run of that rule reported nothing. One that's refused leaves the rules as they were. | That the full run is right, which is up to search. |
+| Outside a batch, dropping a rule removes the named one and no other, both at once and when the log is replayed. | |
+| A migration gets a verdict for each rule that it leaves, and a full run for each new one. It's rejected exactly when a verdict has a violation, and then saves nothing. | That the verdicts are right, and that old rules are given the right changes after an alteration. Putting the tables and rules back, and holding the lines. |
+| A migration is accepted only once the log has taken a single record, which has each table's changes or all of its rows, and the text of each new rule. Replaying it keeps every rule that it doesn't list as dropped. | The log itself, the list of dropped rules, and reading the tables back. |
+| An added column has its default, and each other column that's left has the value that it had. | That every row is carried over, and the key. |
 
 So the main rule, that a batch is accepted exactly when a full run finds nothing, is proved of the
 checks that a rule is compiled to, and only tested of the code that runs them.
 
 Checked at run time, as each query is compiled: its tables are numbered in the way that the proofs
-assume.
+assume. Checked each time that a table is altered or dropped, and again when that's replayed: each
+name in each rule still refers to the same mention of a table. It's proved that no alteration or drop
+succeeds without passing that check. Finding a rule's names, and looking them up, is only tested.
 
 Tested:
 - A batch or a new rule is rejected for exactly the violations that a full run finds, with the right
   records and subquery values, and the tables then hold what they should. That's compared with a
   [plain model](src/plain.tests) on random tables, rules and batches: up to nine rules at once, every
   kind of column, compound keys and up to three tables to a query, through drops, rollbacks,
-  checkpoints and reopening. Its tables have at most four rows. The registrar's rules, and random ones
-  on larger tables, are also compared with SQLite. The registrar's are run on 100,000 enrollments.
+  migrations, checkpoints and reopening. Its tables have at most four rows. The registrar's rules,
+  and random ones on larger tables, are also compared with SQLite. The registrar's are run on 100,000
+  enrollments.
+- Random migrations are accepted, rejected or refused as a [second model](test/migrations.py) says, and
+  leave the tables, keys, records and rules that it does, in that run and the next. SQLite tells it
+  what each name in a rule means, and runs the rules. A table of 100,000 rows is migrated too.
 - A search finds what `meaning` defines, on random rules.
 - Harmless changes trigger no check. For four typical rules, that's tried on every one-row edit of
   every small database. Mirroring or negating a random rule's comparisons, to say the same thing,
@@ -175,5 +218,5 @@ Tested:
 - Under nested totals over one large group, a batch's work grows in step with its rows. A batch or a
   rule with hundreds of millions of violations still gets its rejection.
 - A kill, a power cut or a failing disk leaves the old state or the new one, and loses no batch that
-  was reported as committed, even during a checkpoint.
+  was reported as committed, even during a checkpoint. It leaves no half of a migration either.
 - Two runs at once act as if one came after the other.
