@@ -4,7 +4,7 @@ import ./alterations
 import ./batches { Batch, Change, Changes, move_table_to }
 import ./clashes { inspect_any }
 import ./database { Database, is_edit_for, keep_meanings }
-import ./inspection { Verdict }
+import ./inspection { Verdict, run_in_full }
 import ./resolver { Scope }
 import ./rules { Rule }
 import ./store { Entry, SavedMigration, SavedTable, TableEdit }
@@ -120,14 +120,14 @@ fn Migration.drop_rule(edit self, edit database: Database, name: Name) {
 pub fn Migration.judge(self, edit database: Database, changes: Changes) -> List<Verdict> {
   claim identical(database.rules, old database.rules) and result.size == database.rules.size
   claim every at, rule in database.rules {
-    at < @kept_rules() or (result[at].work.is_full_run and result[at].work.rule == rule.name)
+    at < @kept_rules() or any run_in_full(ran, _) returned verdict {
+      identical(ran, rule) and identical(verdict, result[at])
+    }
   }
 
   kept = @kept_rules()
   var verdicts = inspect_any(database.rules[..kept], edit database.tables, changes)
-  for rule in database.rules[kept..] {
-    verdicts.push(inspection.run_in_full(rule, edit database.tables))
-  }
+  for rule in database.rules[kept..] { verdicts.push(run_in_full(rule, edit database.tables)) }
 
   verdicts
 }
