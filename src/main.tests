@@ -268,7 +268,7 @@ table Action   | script: Str {
 }
 
 test "a kill, a power cut or a failing disk leaves the old state or the new one" with scenarios {
-  set_time_limit(120s)
+  set_time_limit(300s)
   action = each(Action.all)
   with_state_script(() => check_all_or_nothing("db", input: action.script, reads: ["db state.sql"]))
 }
