@@ -1,9 +1,7 @@
 # Notes
 
 ## Open questions
-- **If an `insert … select` has both a duplicate key and a number that doesn't fit, which is
-  reported?** The ticket says that the whole result is worked out first. So it's the mistake, as in an
-  update, even if the duplicate is in an earlier row.
+None.
 
 ## Rules that must always hold
 1. A batch is accepted exactly when running every rule in full on its final state finds nothing.
@@ -31,6 +29,8 @@
 8. No change to a table ever changes what a rule means, in that run or after reopening.
 9. A migration is accepted exactly when every rule that it leaves finds nothing in its final records.
 10. A migration is saved whole or not at all, even in a crash.
+11. A rename changes no record.
+12. After reopening, the tables and rules have the names that were last saved.
 
 ## Other rules
 - Keys are checked at each statement, so two updates can't trade keys. A duplicate key rejects its
@@ -47,6 +47,10 @@
 - A batch that changes a table or a rule is a migration, even if it changes them back. A rule that's
   dropped and created again is a new rule, even with the same text.
 - A name that a rule only lists, as in `exists (select note from …)`, has to keep its meaning too.
+- A rename is a mistake if a rule that followed it would change its meaning, as rule 8 requires. That's
+  so if a name would become ambiguous, if an inner column or alias would hide it, or if two tables of
+  one `from` would be called the same. A rule is never given a new alias or prefix to avoid that.
+- An alias stays through a rename even if it's the table's own name, as in `from rooms rooms`.
 - An update works out every new value before it changes a row, so rows can trade keys.
 - Arithmetic and sums are exact, and a sum of no rows is 0. Storing a result that doesn't fit in 64
   bits is a mistake.
@@ -69,5 +73,7 @@
   was. Rule 2 goes that far.
 - Settled: a log that has lost its end opens at an earlier state, which may lack rules as well as
   batches. There's no message if the cut fell between two records.
+- Settled: in an `insert … select`, a number that doesn't fit is reported ahead of a duplicate key,
+  even one in an earlier row.
 - Settled: `--show` limits each query, so the output multiplies with each level of subqueries.
 - Settled: a text prints as a script would write it, even if it has line breaks or terminal codes.
