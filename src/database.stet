@@ -6,7 +6,7 @@ import ./rules { Rule }
 import ./store { Entry, SavedMigration, SavedTable, TableEdit }
 import ./syntax { RuleDefinition, TableDefinition }
 import ./tables { Schema, Table, project }
-import ./tokens { Mistake, Name, Tokens }
+import ./tokens { Mistake, Name }
 
 // A checkpoint is written in pieces, so that it needs little memory.
 const rows_per_entry = 10_000
@@ -159,9 +159,7 @@ fn Database.replay_tables(edit self, saved: [SavedTable]) -> Bool {
 }
 
 fn Database.replay_rule(edit self, text: Str) -> Bool {
-  var input = Tokens(text)
-  statement = parser.statement(edit input) catch Mistake(_) { return false }
-  :change(:create_rule(definition)) = statement else return false
+  definition = parser.rule(text) else return false
   rule = rules.compile(@tables, definition) catch Mistake(_) { return false }
   @rules.push(rule)
   true

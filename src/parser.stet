@@ -16,6 +16,14 @@ pub fn statement(edit input: Tokens) -> Statement {
   parsed
 }
 
+// Returns none unless the text is a statement that creates a rule.
+pub fn rule(text: Str) -> RuleDefinition? {
+  var input = Tokens(text)
+  parsed = statement(edit input) catch Mistake(_) { return none }
+  :change(:create_rule(definition)) = parsed else return none
+  definition
+}
+
 fn too_deep(at: Size) -> Mistake { Mistake { at, message: "this is nested too deeply" } }
 
 fn bare_statement(edit input: Tokens) -> Statement {
@@ -115,7 +123,8 @@ fn rule_definition(edit input: Tokens, start: Size) -> RuleDefinition {
   input.demand("as")
   at = input.here()
   input.demand("select")
-  RuleDefinition { name, select: select(edit input, at), text: "{input.text_since(start)};" }
+  query = select(edit input, at)
+  RuleDefinition { at: start, name, select: query, text: "{input.text_since(start)};" }
 }
 
 fn insert(edit input: Tokens) -> Write {

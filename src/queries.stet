@@ -7,8 +7,9 @@ import ./meaning { View, holds }
 import ./tables { Schema }
 import ./values { Kind, Operator, Value, not_precedence }
 
-// One mention of a table. `table` is its position in the database.
-pub data Source { slot: Size, table: Size, alias: Text, schema: Frozen<Schema> }
+// One mention of a table. `table` is its position in the database. Unless it `has_alias`, its
+// `alias` is the table's name.
+pub data Source { slot: Size, table: Size, alias: Text, has_alias: Bool, schema: Frozen<Schema> }
 
 // A column of the row in a slot. Its `name` includes the alias, as in `r.capacity`.
 pub data Cell { slot: Size, position: Size, kind: Kind, name: Text }

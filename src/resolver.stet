@@ -82,7 +82,9 @@ fn Scope.sources(self, written: [syntax.Source], first_slot: Int) -> List<Source
     }
 
     table = @find_table(source.table)
-    sources.push(Source { slot: first_slot + sources.size, table, alias, schema: @schemas[table] })
+    slot = first_slot + sources.size
+    has_alias = source.alias != source.table
+    sources.push(Source { slot, table, alias, has_alias, schema: @schemas[table] })
   }
 
   sources
@@ -149,12 +151,19 @@ fn Scope.column(self, alias: Name?, name: Name) -> (Source, Size) {
   fail name.mistake("no table here has a column {name.text}")
 }
 
-// Returns the source that each name of a table or a column refers to. This goes by the syntax,
-// since a compiled query has lost the terms that it only lists.
-pub fn Scope.referents(self, select: Select) -> List<Source> {
+// What a table in a `from`, or a column in a term, refers to. `table` is where that has the table's
+// own name, and not an alias. `column` is the column's name and its position.
+pub data Referent { source: Source, table: Name?, column: (Name, Size)? }
+
+// Returns what each name of a table or a column refers to. This goes by the syntax, since a
+// compiled query has lost the terms that it only lists.
+pub fn Scope.referents(self, select: Select) -> List<Referent> {
   sources = @sources(select.sources, @levels.sum(level => level.size))
   inner = @inside(sources)
-  var found = copy sources
+  var found = List.filled_by(sources.size, at => {
+    Referent { source: sources[at], table: select.sources[at].table, column: none }
+  })
+
   match select.output {
     :everything | :count => {}
     :sum(amount) => found += inner.referents_in(amount)
@@ -165,10 +174,14 @@ pub fn Scope.referents(self, select: Select) -> List<Source> {
   found
 }
 
-fn Scope.referents_in(self, term: Term) -> List<Source> {
+fn Scope.referents_in(self, term: Term) -> List<Referent> {
   match term.form {
     :literal(_) => []
-    :column(alias, name) => [@column(alias, name).0]
+    :column(alias, name) => {
+      (source, position) = @column(alias, name)
+      table = if source.has_alias { none } else { alias }
+      [Referent { source, table, column: (name, position) }]
+    }
     :binary(_, left, right) => @referents_in(left) + @referents_in(right)
     :negation(inner) => @referents_in(inner)
     :exists(select) | :total(select) => @referents(select)

@@ -1,20 +1,22 @@
 // A rule is a query that must have no matches.
 import ./checks { Check, cover }
 import ./evidence { Evidence, Matches }
-import ./queries { Query, Source }
-import ./resolver { Scope }
+import ./parser
+import ./queries { Query }
+import ./renames
+import ./resolver { Referent, Scope }
 import ./search { Search, prepare }
 import ./syntax { RuleDefinition }
 import ./tables { Table }
 import ./tokens { Mistake }
 
-// `text` is the statement that created it.
+// `text` is the statement that created it, with the names that its tables and columns have now.
 pub type Rule {
   pub readonly name: Text,
   pub readonly text: Text,
   pub readonly query: Frozen<Query>,
   pub readonly checks: List<Check>,
-  referents: List<Source>,  // This is what each of its names refers to.
+  referents: List<Referent>,  // This is what each of its names refers to.
   definition: Frozen<RuleDefinition>,
 }
   // `cover` is only about a query of this kind.
@@ -39,9 +41,26 @@ pub fn compile(tables: [Table], definition: RuleDefinition) -> Rule {
 
 // It has the same text, and each name in that refers to the same mention of a table.
 pub spec fn Rule.keeps_meaning_of(self, earlier: Rule) -> Bool {
+  @name == earlier.name and @text == earlier.text and slots(@referents) == slots(earlier.referents)
+}
+
+fn slots(referents: [Referent]) -> List<Size> { referents.map(referent => referent.source.slot) }
+
+// Each of its names, however that's now spelled, refers to the same mention of the same table, and
+// to the same column.
+pub spec fn Rule.is_rewording_of(self, earlier: Rule) -> Bool {
   @name == earlier.name
-    and @text == earlier.text
-    and @referents.map(source => source.slot) == earlier.referents.map(source => source.slot)
+    and @referents.size == earlier.referents.size
+    and every at, now in @referents {
+      was = earlier.referents[at]
+      now.source.slot == was.source.slot
+        and now.source.table == was.source.table
+        and now.column?.1 == was.column?.1
+    }
+}
+
+fn Rule.places(self) -> List<(Size, Size, Size?)> {
+  @referents.map(referent => (referent.source.slot, referent.source.table, referent.column?.1))
 }
 
 // Looking its names up in these tables finds what it was compiled with.
@@ -49,7 +68,7 @@ pub spec fn Rule.is_resolved_in(self, tables: [Table]) -> Bool {
   referents_of(@definition, tables) == @referents
 }
 
-fn referents_of(definition: RuleDefinition, tables: [Table]) -> List<Source>? {
+fn referents_of(definition: RuleDefinition, tables: [Table]) -> List<Referent>? {
   Scope(tables).referents(definition.select) catch Mistake(_) { return none }
 }
 
@@ -61,9 +80,25 @@ pub fn Rule.follow(edit self, tables: [Table]) -> Bool {
 
   referents = referents_of(@definition, tables) else return false
   if referents == @referents { return true }
-  if referents.map(source => source.slot) != @referents.map(source => source.slot) { return false }
+  if slots(referents) != slots(@referents) { return false }
 
   self = compile(tables, @definition) catch Mistake(_) { return false }
+  true
+}
+
+// Like `follow`, for tables that have only been given new names. The rule's text gets those too.
+pub fn Rule.follow_rename(edit self, tables: [Table]) -> Bool {
+  claim @is_rewording_of(old self)
+  claim if result { @is_resolved_in(tables) } else { identical(self, old self) }
+
+  if referents_of(@definition, tables) == @referents { return true }
+
+  definition = parser.rule(renames.reworded(@definition, @referents, tables))
+    else panic("one name can stand wherever another does")
+  reworded = compile(tables, definition) catch Mistake(_) { return false }
+  if reworded.name != @name or reworded.places() != @places() { return false }
+
+  self = reworded
   true
 }
 

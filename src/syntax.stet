@@ -13,6 +13,7 @@ pub type Form =
   | exists(Box<Select>)
   | total(Box<Select>)
 
+// If no alias is written, `alias` is the same as `table`, down to its offset.
 pub data Source { table: Name, alias: Name }
 
 pub type Output = everything | terms(List<Term>) | count | sum(Term)
@@ -27,8 +28,8 @@ pub data ColumnDefinition { name: Name, kind: Kind }
 // `key` is empty if no primary key was declared.
 pub data TableDefinition { name: Name, columns: List<ColumnDefinition>, key: List<Name> }
 
-// `text` is the source of the whole statement.
-pub data RuleDefinition { name: Name, select: Select, text: Text }
+// `text` is the source of the whole statement, and `at` is its offset.
+pub data RuleDefinition { at: Size, name: Name, select: Select, text: Text }
 
 pub data NewRow { at: Size, values: List<Value> }
 
