@@ -1,24 +1,23 @@
-// Changes the columns or the key of a table, by building a new one.
+// Changes the columns, the key or the names of a table, by building a new one.
 import ./batches { Change, insert_new }
 import ./resolver { find_column, find_key }
 import ./syntax { TableChange }
 import ./tables { Column, Row, Schema, Table, comes_before }
+import ./tokens { Name }
 import ./values { Value }
 
 pub type Alteration =
   | add_column(Column, default: Value)
   | drop_column(position: Size)
   | set_key(List<Int>)
+  | rename_column(position: Size, to: Text)
 
 // Looks up the names in a change to a table, and checks that it's allowed.
 pub fn resolve(schema: Schema, change: TableChange) -> Alteration {
   match change {
     :add_column(column, default) => {
       name = column.name
-      if schema.position_of(name.text) is not none {
-        fail name.mistake("{schema.name} already has a column {name.text}")
-      }
-
+      check_column_name(schema, name)
       if default.kind() != column.kind {
         fail name.mistake(
           "{name.text} is {column.kind.name}, but its default is {default.kind().name}"
@@ -36,6 +35,17 @@ pub fn resolve(schema: Schema, change: TableChange) -> Alteration {
       :drop_column(position)
     }
     :set_key(names) => :set_key(find_key(schema, names))
+    :rename_column(name, to) => {
+      position = find_column(schema, name)
+      check_column_name(schema, to)
+      :rename_column(position, to.text)
+    }
+  }
+}
+
+fn check_column_name(schema: Schema, name: Name) {
+  if schema.position_of(name.text) is not none {
+    fail name.mistake("{schema.name} already has a column {name.text}")
   }
 }
 
@@ -48,18 +58,23 @@ pub fn Alteration.schema(self, take schema: Schema) -> Schema {
       altered.key = altered.key.map(column => if column > position { column - 1 } else { column })
     }
     :set_key(key) => altered.key = key
+    :rename_column(position, name) => altered.columns[position].name = name
   }
 
   altered
 }
 
-// Every column that's still there has the value that it had, wherever it now stands.
+// Every column that's still there has the value that it had, wherever it now stands and whatever
+// it's called.
 pub proof fn columns_keep_their_values(alteration: Alteration, schema: Schema, row: Row) {
   require row.size == schema.columns.size
   claim if alteration.schema(schema) returns altered {
     if alteration.row(row) returns values {
       values.size == altered.columns.size and every at, column in altered.columns {
         (alteration is :add_column(added, default) and column == added and values[at] == default)
+          or (alteration is :rename_column(position, _)
+            and at == position
+            and values[at] == row[at])
           or any was, earlier in schema.columns { earlier == column and row[was] == values[at] }
       }
     }
@@ -70,12 +85,14 @@ pub fn Alteration.row(self, row: Row) -> Row {
   match self {
     :add_column(_, default) => Frozen.of(row.value + [default])
     :drop_column(position) => Frozen.of(row[..position] + row[position + 1..])
-    :set_key(_) => row
+    :set_key(_) | :rename_column(_, _) => row
   }
 }
 
 // Fails with the first DuplicateKey in sorted order, which only a new key can cause.
 pub fn Alteration.table(self, table: Table) -> Table {
+  if self is :rename_column(_, _) { return table.renamed(@schema(table.schema.value)) }
+
   var altered = Table(@schema(table.schema.value)), rows = table.rows.values()
   if self is :set_key(_) {
     rows.sort_with((first, second) => comes_before(first, second))

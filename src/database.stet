@@ -57,6 +57,24 @@ pub fn Database.update_rules(edit self) -> Text? {
   none
 }
 
+pub spec fn are_rewordings(before: [Rule], after: [Rule]) -> Bool {
+  after.size == before.size and every at, rule in after { rule.is_rewording_of(before[at]) }
+}
+
+// Like `update_rules`, after a rename.
+pub fn Database.reword_rules(edit self) -> Text? {
+  claim are_rewordings(old @rules, @rules)
+  claim if result is none {
+    every rule in @rules { rule.is_resolved_in(@tables) }
+  }
+
+  for edit rule in @rules {
+    if not rule.follow_rename(@tables) { return rule.name }
+  }
+
+  none
+}
+
 // The entry takes out the old row of each change and puts in its new one, and does nothing else.
 pub spec fn records(entry: Entry, changes: Changes, tables: [Table]) -> Bool {
   entry is :rows(edits)

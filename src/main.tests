@@ -1015,6 +1015,10 @@ test "an alteration that isn't allowed" with scenarios {
       ("rooms set primary key (id, size)", "rooms has no column size"),
       ("rooms set primary key (id, id)", "the column id is named twice"),
       ("rooms set primary key ()", "expected a name"),
+      ("halls rename column id to code", "there's no table halls"),
+      ("rooms rename column size to id", "rooms has no column size"),
+      ("rooms rename column id to Capacity", "rooms already has a column capacity"),
+      ("rooms rename column id to id", "rooms already has a column id"),
     ] {
       expect_mistake(run("alter table {change};"), "", message)
     }
@@ -1122,5 +1126,89 @@ test "neither an alteration nor filling a new column triggers a check" with scen
       """
     expect traced(script)
       .starts_with("skipped prerequisite\nskipped room_size\nskipped credit_limit\naltered")
+  })
+}
+
+const rooms_and_sections = """
+  create table rooms (name text, capacity int, primary key (name));
+  create table sections (id int, room text, size int, primary key (id));
+  create rule fits as select * from sections s join rooms r on r.name = s.room where s.size > r.capacity;
+  insert into rooms values ('Attic', 2), ('Hall', 200);
+  insert into sections values (1, 'Attic', 2);
+  """
+
+test "a column can be renamed, and rules follow it" with scenarios {
+  with_table(rooms_and_sections, () => {
+    script = """
+      alter table rooms rename column capacity to seats;
+      show schema;
+      select name, seats from rooms;
+      update rooms set seats = 1 where name = 'Attic';
+      """
+    stdout = """
+      altered table rooms
+      create table rooms (name text, seats int, primary key (name));
+      create table sections (id int, room text, size int, primary key (id));
+      create rule fits as select * from sections s join rooms r on r.name = s.room where s.size > r.seats;
+      ('Attic', 2)
+      ('Hall', 200)
+      rejected: fits has 1 violation
+        - sections s (id = 1, room = 'Attic', size = 2)
+          rooms r (name = 'Attic', seats = 1)
+
+      """
+    expect run(script) == CommandResult { exit_code: 1, stdout }
+  })
+}
+
+test "rules keep their order through renames, and aren't checked for them" with scenarios {
+  with_rooms(() => {
+    script = """
+      create rule first as select * from rooms where id < 0;
+      create rule gone as select * from rooms where capacity = 7;
+      {tiny}
+      create rule last as select * from rooms where id > 9;
+      begin;
+      create rule huge as select * from rooms where capacity > 99;
+      alter table rooms rename column capacity to seats;
+      drop rule gone;
+      alter table rooms add column capacity int default 0;
+      commit;
+      """
+    expect traced(script).contains(
+      "skipped first\nskipped tiny\nskipped last\nchecked huge in full\ncreated rule huge\n"
+    )
+
+    stdout = """
+      create table rooms (id int, seats int, capacity int, primary key (id));
+      create rule first as select * from rooms where id < 0;
+      create rule tiny as select * from rooms where seats < 5;
+      create rule last as select * from rooms where id > 9;
+      create rule huge as select * from rooms where seats > 99;
+      (1, 10, 0)
+      (2, 20, 0)
+
+      """
+    expect run(everything) == CommandResult { stdout }
+    expect_no_trace_of(
+      "delete from rooms where id = 1; alter table rooms rename column id to code;"
+        + "update rooms set code = 3;"
+    )
+  })
+}
+
+test "a rename that would change what a rule means is a mistake" with scenarios {
+  with_table(rooms_and_sections, () => {
+    rule = "create rule known as select * from sections where not exists (select * from rooms where name = room);"
+    expect run(rule).exit_code == 0
+    before = run(everything)
+    for change in ["rooms rename column capacity to room", "sections rename column room to name"] {
+      expect_mistake(
+        run("alter table {change};"),
+        "",
+        "this would change what the rule known means",
+      )
+      expect run(everything) == before
+    }
   })
 }

@@ -3,7 +3,7 @@
 import ./alterations
 import ./batches { Batch, Change, Changes, move_table_to }
 import ./clashes { inspect_any }
-import ./database { Database, is_edit_for, keep_meanings }
+import ./database { Database, are_rewordings, is_edit_for, keep_meanings }
 import ./inspection { Verdict, run_in_full }
 import ./resolver { Scope }
 import ./rules { Rule }
@@ -42,17 +42,27 @@ pub fn Migration.apply(
 ) {
   require 0 <= @kept_rules() <= database.rules.size
 
+  spec is_rename = change is :alter_table(_, written) and written.is_rename()
+
   // A change to a table leaves every rule with its meaning, and is refused unless all can follow
-  // it.
+  // it. Only a rename changes a rule's text.
   claim if change is :alter_table(_, _) | :drop_table(_) {
-    keep_meanings(old database.rules, database.rules)
-      and (fails or every rule in database.rules { rule.is_resolved_in(database.tables) })
+    if is_rename {
+      are_rewordings(old database.rules, database.rules)
+    } else {
+      keep_meanings(old database.rules, database.rules)
+    }
+  }
+
+  claim if change is :alter_table(_, _) | :drop_table(_) {
+    fails or every rule in database.rules { rule.is_resolved_in(database.tables) }
   }
 
   // A new rule is never taken for an old one, which would spare it its full run.
   claim every at, rule in database.rules {
     at >= @kept_rules() or any was, earlier in old database.rules {
-      was < (old self).kept_rules() and rule.keeps_meaning_of(earlier)
+      was < (old self).kept_rules()
+        and if is_rename { rule.is_rewording_of(earlier) } else { rule.keeps_meaning_of(earlier) }
     }
   }
 
@@ -83,7 +93,8 @@ fn Migration.alter_table(
   origin = @origins[position].take()
   @set_aside(origin, replace(edit database.tables[position], altered), changes)
   batch.put_changes(database.tables, position, changes.map(change => alteration.change(change)))
-  update_rules(edit database, name)
+  changed_rule = if written.is_rename() { database.reword_rules() } else { database.update_rules() }
+  refuse_if_changed(changed_rule, name)
 }
 
 fn Migration.drop_table(edit self, edit database: Database, edit batch: Batch, name: Name) {
@@ -92,7 +103,7 @@ fn Migration.drop_table(edit self, edit database: Database, edit batch: Batch, n
   batch.close_gap(position)
   origin = @origins.remove(position)
   @set_aside(origin, database.tables.remove(position), changes)
-  update_rules(edit database, name)
+  refuse_if_changed(database.update_rules(), name)
 }
 
 // Keeps a table that has left the database for `undo`, if it's from before the batch.
@@ -103,9 +114,9 @@ fn Migration.set_aside(edit self, origin: Size?, take table: Table, changes: [Ch
   @old_tables.put(position, restored)
 }
 
-fn update_rules(edit database: Database, changed: Name) {
-  if database.update_rules() is some(rule) {
-    fail changed.mistake("this would change what the rule {rule} means")
+fn refuse_if_changed(changed_rule: Text?, table: Name) {
+  if changed_rule is some(rule) {
+    fail table.mistake("this would change what the rule {rule} means")
   }
 }
 
@@ -133,7 +144,7 @@ pub fn Migration.judge(self, edit database: Database, changes: Changes) -> List<
 }
 
 // The entry has every table, as its changes or as all of its rows, and every rule that's new or
-// gone.
+// gone. A rule that it leaves out has the text that it had before the batch.
 pub spec fn Migration.is_recorded_by(
   self,
   entry: Entry,
@@ -141,9 +152,7 @@ pub spec fn Migration.is_recorded_by(
   changes: Changes,
 ) -> Bool {
   entry is :migration(saved)
-    and saved.dropped_rules == @dropped_rules
-    and 0 <= @kept_rules() <= database.rules.size
-    and saved.new_rules == database.rules[@kept_rules()..].map(rule => rule.text)
+    and @has_rules_in(saved, database.rules)
     and saved.tables.size == database.tables.size
     and every at, table in database.tables {
       match saved.tables[at] {
@@ -156,6 +165,17 @@ pub spec fn Migration.is_recorded_by(
             database.tables,
           )
       }
+    }
+}
+
+spec fn Migration.has_rules_in(self, saved: SavedMigration, rules: [Rule]) -> Bool {
+  left_out = rules.size - saved.new_rules.size
+  0 <= left_out <= @kept_rules() <= rules.size
+    and saved.dropped_rules
+      == @dropped_rules + rules[left_out..@kept_rules()].map(rule => rule.name)
+    and saved.new_rules == rules[left_out..].map(rule => rule.text)
+    and every rule in rules[..left_out] {
+      any earlier in @old_rules { earlier.text == rule.text }
     }
 }
 
@@ -174,8 +194,16 @@ pub fn Migration.entry(self, database: Database, changes: Changes) -> Entry {
     }
   })
 
-  new_rules = database.rules[@kept_rules()..].map(rule => copy rule.text)
-  :migration(SavedMigration { dropped_rules: @dropped_rules, tables, new_rules })
+  // A rule that a rename has reworded is saved as if it had been dropped and created again. So are
+  // all the rules after it, to keep their order.
+  kept = database.rules[..@kept_rules()]
+  old_texts = Set.of(@old_rules.map(rule => copy rule.text))
+  unchanged = kept.find_where(rule => not old_texts.has(rule.text)) else kept.size
+  :migration(SavedMigration {
+    dropped_rules: @dropped_rules + kept[unchanged..].map(rule => copy rule.name),
+    tables,
+    new_rules: database.rules[unchanged..].map(rule => copy rule.text),
+  })
 }
 
 // Puts the database back as it was before the batch.

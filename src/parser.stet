@@ -113,7 +113,14 @@ fn table_change(edit input: Tokens) -> TableChange {
     return :set_key(key_columns(edit input))
   }
 
-  if not input.eat("drop") { fail input.expected("`add`, `drop` or `set`") }
+  if input.eat("rename") {
+    input.demand("column")
+    column = input.name()
+    input.demand("to")
+    return :rename_column(column, input.name())
+  }
+
+  if not input.eat("drop") { fail input.expected("`add`, `drop`, `rename` or `set`") }
   input.demand("column")
   :drop_column(input.name())
 }

@@ -52,17 +52,20 @@ fn mistake(script: Str) -> Text {
 }
 
 test mistake {
-  "delete from t"                             => "13: expected `;`"
-  "select * from a left join b on x;"         => "16: expected `;`"
-  "create table t (a float);"                 => "18: expected `int`, `text` or `bool`"
-  "insert into t values (null);"              => "22: expected a number, a text in single quotes, true or false"
-  "create view v;"                            => "7: expected `table` or `rule`"
-  "drop view v;"                              => "5: expected `table` or `rule`"
-  "alter table t add column a int;"           => "30: expected `default`"
-  "alter table t add column a int default b;" => "39: expected a number, a text in single quotes, true or false"
+  "delete from t"                                  => "13: expected `;`"
+  "select * from a left join b on x;"              => "16: expected `;`"
+  "create table t (a float);"                      => "18: expected `int`, `text` or `bool`"
+  "insert into t values (null);"                   => "22: expected a number, a text in single quotes, true or false"
+  "create view v;"                                 => "7: expected `table` or `rule`"
+  "drop view v;"                                   => "5: expected `table` or `rule`"
+  "alter table t add column a int;"                => "30: expected `default`"
+  "alter table t add column a int default b;"      => "39: expected a number, a text in single quotes, true or false"
   "alter table alter add column column int default -1;" => "none"
-  "alter table table drop column add;"        => "none"
-  "vacuum;"                                   => "0: expected a statement"
+  "alter table table drop column add;"             => "none"
+  "alter table t rename column a b;"               => "30: expected `to`"
+  "alter table t rename column a to from;"         => "33: expected a name, and `from` is reserved"
+  "alter table rename rename column to to column;" => "none"
+  "vacuum;"                                        => "0: expected a statement"
 }
 
 test "a term that's too deep is a mistake, and not a stack overflow" {

@@ -45,6 +45,9 @@ pub type TableChange =
   | add_column(ColumnDefinition, default: Value)
   | drop_column(Name)
   | set_key(List<Name>)
+  | rename_column(Name, to: Name)
+
+pub fn TableChange.is_rename(self) -> Bool { self is :rename_column(_, _) }
 
 pub type SchemaChange =
   | create_table(TableDefinition)

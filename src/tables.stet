@@ -95,6 +95,13 @@ pub type Table {
 
 pub fn Table.new(take schema: Schema) -> Table { Table { schema: Frozen.of(schema) } }
 
+// Returns the same rows under a schema that differs only in its names.
+pub fn Table.renamed(self, take schema: Schema) -> Table {
+  require schema.key == @schema.key
+
+  Table { schema: Frozen.of(schema), rows: @rows }
+}
+
 pub fn Table.key_of(self, row: Row) -> List<Value> { project(row, @schema.key) }
 
 // Returns false, and changes nothing, if the row's key is taken.
