@@ -11,8 +11,10 @@ pub type Alteration =
   | drop_column(position: Size)
   | set_key(List<Int>)
   | rename_column(position: Size, to: Text)
+  | rename_table(to: Text)
 
-// Looks up the names in a change to a table, and checks that it's allowed.
+// Looks up the names in a change to a table, and checks that it's allowed. Whether another table
+// has a new name is left to the caller.
 pub fn resolve(schema: Schema, change: TableChange) -> Alteration {
   match change {
     :add_column(column, default) => {
@@ -40,6 +42,7 @@ pub fn resolve(schema: Schema, change: TableChange) -> Alteration {
       check_column_name(schema, to)
       :rename_column(position, to.text)
     }
+    :rename_table(to) => :rename_table(to.text)
   }
 }
 
@@ -59,6 +62,7 @@ pub fn Alteration.schema(self, take schema: Schema) -> Schema {
     }
     :set_key(key) => altered.key = key
     :rename_column(position, name) => altered.columns[position].name = name
+    :rename_table(name) => altered.name = name
   }
 
   altered
@@ -85,13 +89,15 @@ pub fn Alteration.row(self, row: Row) -> Row {
   match self {
     :add_column(_, default) => Frozen.of(row.value + [default])
     :drop_column(position) => Frozen.of(row[..position] + row[position + 1..])
-    :set_key(_) | :rename_column(_, _) => row
+    :set_key(_) | :rename_column(_, _) | :rename_table(_) => row
   }
 }
 
 // Fails with the first DuplicateKey in sorted order, which only a new key can cause.
 pub fn Alteration.table(self, table: Table) -> Table {
-  if self is :rename_column(_, _) { return table.renamed(@schema(table.schema.value)) }
+  if self is :rename_column(_, _) | :rename_table(_) {
+    return table.renamed(@schema(table.schema.value))
+  }
 
   var altered = Table(@schema(table.schema.value)), rows = table.rows.values()
   if self is :set_key(_) {

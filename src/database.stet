@@ -21,13 +21,15 @@ pub fn Database.position_of_rule(self, name: Name) -> Int {
 
 pub fn Database.rule(self, name: Name) -> read Rule { @rules[@position_of_rule(name)] }
 
-// Checks the definition of a table that's about to be added.
-pub fn Database.new_schema(self, definition: TableDefinition) -> Schema {
-  name = definition.name
+pub fn Database.check_table_name(self, name: Name) {
   if @tables.any(table => table.schema.name == name.text) {
     fail name.mistake("there's already a table {name.text}")
   }
+}
 
+// Checks the definition of a table that's about to be added.
+pub fn Database.new_schema(self, definition: TableDefinition) -> Schema {
+  @check_table_name(definition.name)
   schema_of(definition)
 }
 

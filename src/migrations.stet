@@ -87,6 +87,7 @@ fn Migration.alter_table(
   written: TableChange,
 ) {
   position = Scope(database.tables).find_table(name)
+  if written is :rename_table(to) { database.check_table_name(to) }
   alteration = alterations.resolve(database.tables[position].schema, written)
   altered = alteration.table(database.tables[position])
   changes = batch.take_changes(database.tables, position)

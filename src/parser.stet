@@ -114,7 +114,8 @@ fn table_change(edit input: Tokens) -> TableChange {
   }
 
   if input.eat("rename") {
-    input.demand("column")
+    if input.eat("to") { return :rename_table(input.name()) }
+    if not input.eat("column") { fail input.expected("`column` or `to`") }
     column = input.name()
     input.demand("to")
     return :rename_column(column, input.name())

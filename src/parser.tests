@@ -65,6 +65,7 @@ test mistake {
   "alter table t rename column a b;"               => "30: expected `to`"
   "alter table t rename column a to from;"         => "33: expected a name, and `from` is reserved"
   "alter table rename rename column to to column;" => "none"
+  "alter table t rename a to b;"                   => "21: expected `column` or `to`"
   "vacuum;"                                        => "0: expected a statement"
 }
 

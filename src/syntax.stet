@@ -46,8 +46,9 @@ pub type TableChange =
   | drop_column(Name)
   | set_key(List<Name>)
   | rename_column(Name, to: Name)
+  | rename_table(to: Name)
 
-pub fn TableChange.is_rename(self) -> Bool { self is :rename_column(_, _) }
+pub fn TableChange.is_rename(self) -> Bool { self is :rename_column(_, _) | :rename_table(_) }
 
 pub type SchemaChange =
   | create_table(TableDefinition)
