@@ -249,6 +249,17 @@ pub fn Draws.new_key(edit self, edit state: State) -> List<Text> {
   statements + ["alter table t{table} set primary key ({names});"]
 }
 
+// Returns statements that do the same, between renaming a table and a column and renaming them
+// back. The column is renamed in every table, since they all have it.
+pub fn Draws.under_other_names(edit self, statements: [Text]) -> List<Text> {
+  (table, column) = ("t{@below(3)}", "c{@below(3)}")
+  List.filled_by(3, at => "alter table t{at} rename column {column} to other;")
+    + ["alter table {table} rename to spare;"]
+    + statements.map(text => text.replace(table, "spare").replace(column, "other"))
+    + ["alter table spare rename to {table};"]
+    + List.filled_by(3, at => "alter table t{at} rename column other to {column};")
+}
+
 fn naming(shape: Shape, record: Record, columns: [Int]) -> Text {
   columns.map(at => "c{at} = {shape.kinds[at].literal(record[at])}").join(" and ")
 }

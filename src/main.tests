@@ -264,6 +264,7 @@ table Action   | script: Str {
   drop_rule    | "drop rule prerequisite;"
   add_table    | "create table staff (name text);"
   add_column   | "alter table grades add column term text default 'Fall';"
+  rename       | "begin; alter table prerequisites rename to needs; alter table rooms rename column capacity to seats; commit;"
   migrate      | "begin; drop rule prerequisite; drop table prerequisites; delete from enrollments where student = 'Di'; alter table grades set primary key (student); create table staff (name text); create rule few as select * where (select count(*) from staff) > 3; commit;"
 }
 

@@ -150,7 +150,8 @@ fn Model.renew_last_column(edit self) -> (List<Text>, Bool) {
 fn Model.try_migration(edit self, edit opened: Engine) -> Bool {
   var story = "{@rules.map(rule => rule.definition()).join(" ")} on {@draw.shapes} {@state}:"
   for _ in 0..=@draw.below(5) {
-    (statements, is_mistake) = @draw_step()
+    (step, is_mistake) = @draw_step()
+    statements = if @draw.below(4) == 0 { @draw.under_other_names(step) } else { step }
     story += " {statements.join(" ")}"
     if is_mistake {
       expect opened.run_in_batch(statements) fails Mistake { .. }

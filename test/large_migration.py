@@ -56,6 +56,14 @@ assert run(
     1,
 ).startswith("checked passed: 1 trigger 1 suspect 2 rows read\n")
 
+assert run(
+    "rename a table and a column, and change one row",
+    "begin; alter table grades rename to marks; alter table marks rename column score to points;"
+    " update marks set points = 0 where student = 7; commit;",
+    1,
+).startswith("checked passed: 1 trigger 1 suspect 2 rows read\n")
+assert run("rename a column", "alter table grades rename column term to season;") == "altered table grades\n"
+
 small = "begin; create table spare (n int); drop table spare; commit;"
 assert run("500 migrations of another table", small * 500).count("committed: migration") == 500
-assert run("reopen", "select count(*) from grades where term = 'Spring';") == f"({students})\n"
+assert run("reopen", "select count(*) from grades where season = 'Spring';") == f"({students})\n"

@@ -1,7 +1,8 @@
 #!/usr/bin/env python3
 """Gives random migrations to the built program and to a model that keeps its tables in lists. SQLite
-runs the model's rules in full, and says which column each of their names means. The tables share a
-few column names, so names often hide each other. The argument is the number of databases."""
+runs the model's rules in full, says which column each of their names means, and rewrites them for a
+rename. The tables share a few column names, so names often hide each other. The argument is the
+number of databases."""
 import copy
 import os
 import random
@@ -13,7 +14,7 @@ import sys
 from collections import Counter
 from dataclasses import dataclass, field
 
-TABLES, COLUMNS = "pqrs", "abcde"
+TABLES, COLUMNS = "pqrst", "abcde"
 rng = random.Random(1)
 outcomes = Counter()
 
@@ -37,13 +38,28 @@ class Model:
     tables: dict = field(default_factory=dict)
     rules: dict = field(default_factory=dict)
 
-    def query(self, select):
-        """Returns the rows, and the table and column of each name."""
-        reference, names = sqlite3.connect(":memory:"), []
+    def connect(self):
+        reference = sqlite3.connect(":memory:")
         for name, table in self.tables.items():
             reference.execute(f"create table {name} ({', '.join(table.columns)})")
             marks = ", ".join("?" * len(table.columns))
             reference.executemany(f"insert into {name} values ({marks})", table.rows)
+        return reference
+
+    def reworded(self, select, rename):
+        """Returns a select that can't be run if SQLite refuses the rename."""
+        reference, start = self.connect(), "CREATE VIEW rule as "
+        reference.execute(start + select)
+        try:
+            reference.execute(rename)
+        except sqlite3.OperationalError:
+            return "refused"
+        (view,) = reference.execute("select sql from sqlite_master where name = 'rule'").fetchone()
+        return view[len(start):].replace('"', "")
+
+    def query(self, select):
+        """Returns the rows, and the table and column of each name."""
+        reference, names = self.connect(), []
         reference.set_authorizer(lambda _, table, column, *rest: names.append((table, column)) or 0)
         rows = reference.execute(select.replace("select *", "select 1")).fetchall()
         return rows, [name for name in names if name[1]]
@@ -81,8 +97,10 @@ def some_of(items):
 def draw_rule(model):
     outer, inner, other = rng.choices(list(model.tables), k=3)
 
+    bare = rng.choice("xyz-")  # This mention has no alias.
+
     def name(alias, table):
-        return rng.choice([f"{alias}.", ""]) + rng.choice(model.tables[table].columns)
+        return rng.choice([f"{table if alias == bare else alias}.", ""]) + rng.choice(model.tables[table].columns)
 
     link = f"{name('y', inner)} = {name('x', outer)}"
     test = f"{name('y', inner)} {rng.choice('<>=')} {rng.randrange(3)}"
@@ -93,7 +111,7 @@ def draw_rule(model):
         f"select * from {outer} x where (select count(*) from {inner} y where {link}) = 1",
         f"select * from {outer} x join {other} z on {name('x', outer)} = {name('z', other)}"
         f" where (select count(*) from {inner} y where {link}) < 2",
-    ])
+    ]).replace(f" {bare} ", " ")
 
 
 def draw_write(model, name):
@@ -139,7 +157,8 @@ class Batch:
         self.held.append(line)
 
     def step(self):
-        model, name, kind = self.model, rng.choice(TABLES), rng.randrange(16)
+        model, kind = self.model, rng.randrange(18)
+        name = rng.choice(TABLES if len(model.tables) < 4 else list(model.tables))
         if name not in model.tables:
             columns = rng.sample(COLUMNS, rng.randint(1, 3))
             model.tables[name] = Table(columns, list(columns))
@@ -149,9 +168,9 @@ class Batch:
         elif kind < 7:
             before = model.meanings()
             self.change_table(name)
-            for rule, meaning in model.meanings().items():
-                if meaning != before[rule]:
-                    raise Refused(2, f"the rule {rule} means")
+            self.expect_meanings(before)
+        elif kind < 9:
+            self.rename(name)
         else:
             self.script += draw_write(model, name)
             self.written.add(name)
@@ -159,6 +178,32 @@ class Batch:
         for name, table in model.tables.items():
             if len(set(map(table.key_of, table.rows))) < len(table.rows):
                 raise Refused(1, f"rejected: two rows of {name}")
+
+    def expect_meanings(self, expected):
+        for rule, meaning in self.model.meanings().items():
+            if meaning != expected[rule]:
+                raise Refused(2, f"the rule {rule} means")
+
+    def rename(self, name):
+        model, table = self.model, self.model.tables[name]
+        column = rng.choice(table.columns + [None])
+        choices, taken = (COLUMNS + "f", table.columns) if column else (TABLES, model.tables)
+        new = rng.choice([choice for choice in choices if choice not in taken or rng.randrange(40) == 0] or choices)
+        statement = f"alter table {name} rename {f'column {column} ' if column else ''}to {new};"
+        self.say(statement, f"altered table {name}")
+        if new in taken:
+            raise Refused(2, f"already has a column {new}" if column else f"already a table {new}")
+
+        moved = {(name, old): (name, new) if column else (new, old) for old in table.columns if column in (old, None)}
+        expected = {rule: [moved.get(n, n) for n in names] for rule, names in model.meanings().items()}
+        model.rules = {rule: model.reworded(select, statement) for rule, select in model.rules.items()}
+        if column:
+            table.columns = [new if old == column else old for old in table.columns]
+            table.key = [new if old == column else old for old in table.key]
+        else:
+            model.tables = {new if old == name else old: kept for old, kept in model.tables.items()}
+            self.written = {new if old == name else old for old in self.written}
+        self.expect_meanings(expected)
 
     def change_rule(self, name):
         if self.model.rules.pop(name, None):
