@@ -58,6 +58,12 @@ pub fn Migration.apply(
     fails or every rule in database.rules { rule.is_resolved_in(database.tables) }
   }
 
+  // A rename changes no record, and leaves each table in its place, with its kinds and its key.
+  claim if is_rename {
+    database.tables.size == (old database.tables).size
+      and every at, table in database.tables { table.has_records_of((old database.tables)[at]) }
+  }
+
   // A new rule is never taken for an old one, which would spare it its full run.
   claim every at, rule in database.rules {
     at >= @kept_rules() or any was, earlier in old database.rules {

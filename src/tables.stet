@@ -95,6 +95,14 @@ pub type Table {
 
 pub fn Table.new(take schema: Schema) -> Table { Table { schema: Frozen.of(schema) } }
 
+// The two can differ only in their names and their indexes.
+pub spec fn Table.has_records_of(self, other: Table) -> Bool {
+  identical(@rows, other.rows)
+    and @schema.key == other.schema.key
+    and @schema.columns.size == other.schema.columns.size
+    and every at, column in @schema.columns { column.kind == other.schema.columns[at].kind }
+}
+
 // Returns the same rows under a schema that differs only in its names.
 pub fn Table.renamed(self, take schema: Schema) -> Table {
   require schema.key == @schema.key
