@@ -73,6 +73,8 @@ rest of that batch is passed over in silence, and the script goes on after its `
 | `alter table t add column d int default 0;` | Adds a last column, outside the key. Existing rows get the literal, and inserts still give every column. |
 | `alter table t drop column d;` | Removes a column that isn't in the key. |
 | `alter table t set primary key (a, b);` | Changes the key at once. A repeat is a duplicate key. |
+| `alter table t rename column a to b;` | Renames a column, in the rules too. No column of the table may have the new name. |
+| `alter table t rename to u;` | Renames a table, in the rules too. No table may have the new name. |
 | `drop table t;` | Removes a table and its rows. |
 | `create rule r as select …;` | Adds a rule, if the existing records pass it. |
 | `drop rule r;` | Removes one. |
@@ -111,9 +113,19 @@ Altering or dropping a table is a mistake if a name in any rule would become unk
 would come to mean another column. To do it anyway, drop that rule first, and create its new form in
 the same batch.
 
-Each alteration builds its table again in memory, and the migration then saves all of that table's
-rows, so it takes about as long as loading them did. A release from before migrations refuses to open
-a database while its log has one.
+Rules follow a rename. Their text gets the new name in lower case, and keeps its aliases, spacing and
+comments. A rename is only refused for a rule if the new name would clash there with another column or
+an alias.
+
+```console
+$ echo "alter table rooms rename column capacity to seats; show schema;" | tmp/rules tmp/school | grep seats
+create table rooms (name text, seats int, primary key (name));
+  where (select count(*) from enrollments e where e.section = s.id and not e.waiting) > r.seats;
+```
+
+Each alteration, even a rename, builds its table again in memory, and the migration then saves all of
+that table's rows, so it takes about as long as loading them did. A release from before migrations
+refuses to open a database while its log has one.
 
 ## Copying a database
 
@@ -185,16 +197,19 @@ a run that panics.
 | Outside a batch, a new rule is saved and takes effect only if a full run of that rule reported nothing. One that's refused leaves the rules as they were. | That the full run is right, which is up to search. |
 | Outside a batch, dropping a rule removes the named one and no other, both at once and when the log is replayed. | |
 | A migration gets a verdict for each rule that it leaves, and a full run for each new one. It's rejected exactly when a verdict has a violation, and then saves nothing. | That the verdicts are right, and that old rules are given the right changes after an alteration. Putting the tables and rules back, and holding the lines. |
-| A migration is accepted only once the log has taken a single record, which has each table's changes or all of its rows, and the text of each new rule. Replaying it keeps every rule that it doesn't list as dropped. | The log itself, the list of dropped rules, and reading the tables back. |
+| A migration is accepted only once the log has taken a single record, which has each table's changes or all of its rows, and the text of each rule that's new or that a rename has changed. Replaying it keeps every rule that it doesn't list as dropped. | The log itself, the list of dropped rules, that an altered or renamed table is saved whole, and reading the tables back. |
 | An added column has its default, and each other column that's left has the value that it had. | That every row is carried over, and the key. |
+| A rename leaves every table in its place, with its records, its kinds and its key. Every rule keeps its name and its place. | That the right table or column gets the new name, and what becomes of a rule's text. That a rename triggers no check, and that the names are the same after reopening. |
 
 So the main rule, that a batch is accepted exactly when a full run finds nothing, is proved of the
 checks that a rule is compiled to, and only tested of the code that runs them.
 
 Checked at run time, as each query is compiled: its tables are numbered in the way that the proofs
 assume. Checked each time that a table is altered or dropped, and again when that's replayed: each
-name in each rule still refers to the same mention of a table. It's proved that no alteration or drop
-succeeds without passing that check. Finding a rule's names, and looking them up, is only tested.
+name in each rule still refers to the same mention of a table. A rule that a rename rewrites is checked
+at the rename, for the same columns too, and replaying just compiles its new text. It's proved that no
+alteration or drop succeeds without passing that check. Finding a rule's names, and looking them up, is
+only tested.
 
 Tested:
 - A batch or a new rule is rejected for exactly the violations that a full run finds, with the right
@@ -206,7 +221,8 @@ Tested:
   enrollments.
 - Random migrations are accepted, rejected or refused as a [second model](test/migrations.py) says, and
   leave the tables, keys, records and rules that it does, in that run and the next. SQLite tells it
-  what each name in a rule means, and runs the rules. A table of 100,000 rows is migrated too.
+  what each name in a rule means, runs the rules, and rewrites them for a rename. A table of 100,000
+  rows is migrated too.
 - A search finds what `meaning` defines, on random rules.
 - Harmless changes trigger no check. For four typical rules, that's tried on every one-row edit of
   every small database. Mirroring or negating a random rule's comparisons, to say the same thing,
