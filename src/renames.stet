@@ -2,28 +2,38 @@
 import ./resolver { Referent }
 import ./syntax { RuleDefinition }
 import ./tables { Table }
-import ./tokens { Name }
+
+data Replacement { at: Size, old_name: Text, new_name: Text }
 
 // The tables have to be those that the referents were found in, apart from their names.
 pub fn reworded(definition: RuleDefinition, referents: [Referent], tables: [Table]) -> Text {
-  names = referents.flat_map(referent => current_names(referent, tables))
+  all = referents.flat_map(referent => replacements(referent, tables))
   var text = "", copied = 0
-  for (written, current) in names.sorted_by(pair => pair.0.at) {
-    if written.text == current { continue }
-
-    start = written.at - definition.at
-    text += definition.text[copied..start] + current
-    copied = start + written.text.size
+  for replacement in all.sorted_by(found => found.at) {
+    start = replacement.at - definition.at
+    text += definition.text[copied..start] + replacement.new_name
+    copied = start + replacement.old_name.size
   }
 
   text + definition.text[copied..]
 }
 
-// Pairs each name as it's written with what its table or column is called now.
-fn current_names(referent: Referent, tables: [Table]) -> List<(Name, Text)> {
-  schema = tables[referent.source.table].schema
-  var names = List<(Name, Text)>()
-  if referent.table is some(name) { names.push((name, schema.name)) }
-  if referent.column is some((name, position)) { names.push((name, schema.columns[position].name)) }
-  names
+// A name that hasn't changed isn't replaced, so it keeps the case that it was written in.
+fn replacements(referent: Referent, tables: [Table]) -> List<Replacement> {
+  was = referent.source.schema
+  now = tables[referent.source.table].schema
+  var names = List<Replacement>()
+  if referent.table_at is some(at) {
+    names.push(Replacement { at, old_name: was.name, new_name: now.name })
+  }
+
+  if referent.column is some(column) {
+    names.push(Replacement {
+      at: column.at,
+      old_name: was.columns[column.position].name,
+      new_name: now.columns[column.position].name,
+    })
+  }
+
+  names.filter(name => name.old_name != name.new_name)
 }

@@ -151,9 +151,11 @@ fn Scope.column(self, alias: Name?, name: Name) -> (Source, Size) {
   fail name.mistake("no table here has a column {name.text}")
 }
 
-// What a table in a `from`, or a column in a term, refers to. `table` is where that has the table's
-// own name, and not an alias. `column` is the column's name and its position.
-pub data Referent { source: Source, table: Name?, column: (Name, Size)? }
+// What a table in a `from`, or a column in a term, refers to. `table_at` is the offset at which
+// that has the table's own name, and not an alias.
+pub data Referent { source: Source, table_at: Size?, column: ColumnMention? }
+
+pub data ColumnMention { at: Size, position: Size }
 
 // Returns what each name of a table or a column refers to. This goes by the syntax, since a
 // compiled query has lost the terms that it only lists.
@@ -161,7 +163,7 @@ pub fn Scope.referents(self, select: Select) -> List<Referent> {
   sources = @sources(select.sources, @levels.sum(level => level.size))
   inner = @inside(sources)
   var found = List.filled_by(sources.size, at => {
-    Referent { source: sources[at], table: select.sources[at].table, column: none }
+    Referent { source: sources[at], table_at: select.sources[at].table.at, column: none }
   })
 
   match select.output {
@@ -179,8 +181,8 @@ fn Scope.referents_in(self, term: Term) -> List<Referent> {
     :literal(_) => []
     :column(alias, name) => {
       (source, position) = @column(alias, name)
-      table = if source.has_alias { none } else { alias }
-      [Referent { source, table, column: (name, position) }]
+      table_at = if source.has_alias { none } else { alias?.at }
+      [Referent { source, table_at, column: ColumnMention { at: name.at, position } }]
     }
     :binary(_, left, right) => @referents_in(left) + @referents_in(right)
     :negation(inner) => @referents_in(inner)

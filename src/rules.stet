@@ -41,10 +41,11 @@ pub fn compile(tables: [Table], definition: RuleDefinition) -> Rule {
 
 // It has the same text, and each name in that refers to the same mention of a table.
 pub spec fn Rule.keeps_meaning_of(self, earlier: Rule) -> Bool {
-  @name == earlier.name and @text == earlier.text and slots(@referents) == slots(earlier.referents)
+  @name == earlier.name
+    and @text == earlier.text
+    and @referents.map(found => found.source.slot)
+      == earlier.referents.map(found => found.source.slot)
 }
-
-fn slots(referents: [Referent]) -> List<Size> { referents.map(referent => referent.source.slot) }
 
 // Each of its names, however that's now spelled, refers to the same mention of the same table, and
 // to the same column.
@@ -55,12 +56,14 @@ pub spec fn Rule.is_rewording_of(self, earlier: Rule) -> Bool {
       was = earlier.referents[at]
       now.source.slot == was.source.slot
         and now.source.table == was.source.table
-        and now.column?.1 == was.column?.1
+        and now.column?.position == was.column?.position
     }
 }
 
 fn Rule.places(self) -> List<(Size, Size, Size?)> {
-  @referents.map(referent => (referent.source.slot, referent.source.table, referent.column?.1))
+  @referents.map(
+    referent => (referent.source.slot, referent.source.table, referent.column?.position)
+  )
 }
 
 // Looking its names up in these tables finds what it was compiled with.
@@ -80,7 +83,9 @@ pub fn Rule.follow(edit self, tables: [Table]) -> Bool {
 
   referents = referents_of(@definition, tables) else return false
   if referents == @referents { return true }
-  if slots(referents) != slots(@referents) { return false }
+  if referents.map(found => found.source.slot) != @referents.map(found => found.source.slot) {
+    return false
+  }
 
   self = compile(tables, @definition) catch Mistake(_) { return false }
   true
