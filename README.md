@@ -206,10 +206,10 @@ checks that a rule is compiled to, and only tested of the code that runs them.
 
 Checked at run time, as each query is compiled: its tables are numbered in the way that the proofs
 assume. Checked each time that a table is altered or dropped, and again when that's replayed: each
-name in each rule still refers to the same mention of a table. A rule that a rename rewrites is checked
-at the rename, for the same columns too, and replaying just compiles its new text. It's proved that no
-alteration or drop succeeds without passing that check. Finding a rule's names, and looking them up, is
-only tested.
+name in each rule still refers to the same mention of a table. A rename is checked for the same columns
+too, but not on replay, where the rules from the first one that it rewrote are just compiled from their
+saved texts. It's proved that no alteration or drop succeeds without passing that check. Finding a
+rule's names, and looking them up, is only tested.
 
 Tested:
 - A batch or a new rule is rejected for exactly the violations that a full run finds, with the right
