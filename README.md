@@ -180,36 +180,44 @@ loading took about a second, and a thousand small batches half a second more.
 
 ## What's proved, and what's tested
 
-[meaning](src/meaning.stet) defines what a full run of a rule finds. The proofs about rules are in its
-terms, and cover every rule and every database. They start from the compiled query, and say nothing of
-a run that panics.
+The main rule is that a batch is accepted exactly when a full run of every rule finds nothing. One part
+of that is proved: the checks that a rule is compiled to can't miss a new violation, for any rule and
+any database. [meaning](src/meaning.stet) defines what a full run finds.
 
-| Proved | Where the proof stops, and tests take over |
+These jobs are only tested, and the proofs below rely on them:
+- **Reading a script:** parsing it, looking up its names, and rewriting conditions such as `not a < b`.
+- **Finding violations:** working out a batch's net changes, and running checks, subqueries and full
+  runs. The proofs would allow code that never finds a violation, or that finds a false one.
+- **Undoing** a batch that's rejected or rolled back.
+- **The files:** the log, checkpoints, and reading tables, records and rules back on reopening.
+- **All that's printed,** including the records that a rejection shows.
+
+Nothing is proved about time or memory, or about a run that panics.
+
+| Proved | Also only tested |
 |-|-|
-| A batch that fires none of a rule's checks adds no violation of it, and a rule counts as skipped only then. | Parsing a rule, looking up its names and respelling it. Working out a batch's net changes. |
-| For each violation that a batch adds, some changed row fires a check whose planned join leads to it. These are the checks that a commit uses, after narrowing and dropping. | Running those joins: moving the tables to the right side of the batch, passing over routes that lead to the same suspects, carrying suspects across, and testing them. |
-| A plan has one step for each table, and its lookups and tests let through exactly the rows that meet its condition. That includes rearranged arithmetic, and the lookups for an `or`. | That a step only reads rows that earlier steps found, and that a row which several lookups find counts once. [search](src/search.stet), which runs plans and remembers the values of subqueries. |
-| Each operator gives the exact answer, on numbers of any size. | Adding up a subquery's matches, which is up to search. |
+| A batch that triggers none of a rule's checks adds no violation of it. An ordinary batch skips a rule only then. | That harmless changes trigger no check. |
+| For each violation that a batch adds, some changed row triggers a check whose planned lookups lead to it. | |
+| A query's planned lookups and tests let through exactly the rows that meet its condition, even with arithmetic or an `or` in a link. | That the lookups come in an order that works, and that a row which several of them find counts once. |
+| Comparisons, `+` and `-` give the exact answer, on numbers of any size. | `and`, `or`, `not`, counts and sums, as a query runs. |
 | An index always lists exactly its table's rows, each under its own values. | Reading rows out of an index. |
-| An ordinary commit passes the whole batch and every rule to the inspection, and gets a verdict for each. It rejects the batch exactly when a verdict has a violation, and then saves nothing. | That the verdicts are right, as above. The claims would allow a verdict that's always empty. Undoing the batch in memory, the records that a rejection shows, and all that's printed. |
-| An ordinary batch that changes anything is accepted only once the log has taken a single record, made from exactly the changes that were inspected. | The log itself, checkpoints, and reading rows and rules back. |
-| A statement that meets a duplicate key is rejected, commits nothing, and leaves no writes waiting to be committed. No later statement of its batch is run, up to the `commit` or `rollback`. | Noticing the duplicate, the two rows that are shown, and undoing the batch in memory. The loop that passes a script's statements on, one by one. |
-| Outside a batch, a new rule is saved and takes effect only if a full run of that rule reported nothing. One that's refused leaves the rules as they were. | That the full run is right, which is up to search. |
+| An ordinary batch is judged whole, against every rule. It's rejected exactly when a violation is found, and then nothing is saved. | |
+| An ordinary batch that changes anything is accepted only once the log has taken a single entry, with exactly the changes that were judged. | |
+| A statement that meets a duplicate key is rejected, and leaves nothing of its batch to commit. The rest of that batch isn't run. | Noticing the duplicate, and the loop that goes through a script's statements. |
+| Outside a batch, a new rule is saved and takes effect only if a full run of it found nothing. One that's refused leaves the rules as they were. | |
 | Outside a batch, dropping a rule removes the named one and no other, both at once and when the log is replayed. | |
-| A migration gets a verdict for each rule that it leaves, and a full run for each new one. It's rejected exactly when a verdict has a violation, and then saves nothing. | That the verdicts are right, and that old rules are given the right changes after an alteration. Putting the tables and rules back, and holding the lines. |
-| A migration is accepted only once the log has taken a single record, which has each table's changes or all of its rows, and the text of each rule that's new or that a rename has changed. Replaying it keeps every rule that it doesn't list as dropped. | The log itself, the list of dropped rules, that an altered or renamed table is saved whole, and reading the tables back. |
-| An added column has its default, and each other column that's left has the value that it had. | That every row is carried over, and the key. |
-| A rename leaves every table in its place, with its records, its kinds and its key. Every rule keeps its name and its place. | That the right table or column gets the new name, and what becomes of a rule's text. That a rename triggers no check, and that the names are the same after reopening. |
+| A migration is judged against every rule that it leaves, with a full run of each new one. It's rejected exactly when a violation is found, and then nothing is saved. | That it creates and drops the right rules, and that old rules are checked from the right changes after an alteration. |
+| A migration is accepted only once the log has taken a single entry. That has each table's changes or all of its rows, and the text of each rule that's new or that a rename has changed. | That an altered or renamed table is saved whole. |
+| Replaying a migration keeps every rule that its entry doesn't list as dropped. | That the list is right, and that the rules in the entry come back. A rename saves the first rule that it rewrites, and every later one, as dropped and created again. |
+| In an altered row, an added column has its default, and each other column that's left has the value that it had. | That the right column is added or dropped, that every row is carried over, and the key. |
+| In memory, a rename leaves every table in its place, with its records, its kinds and its key. Every rule keeps its name and its place. | That the right table or column gets the new name, the rules' new text, and that no check is triggered. That the records and names are the same after reopening. |
 
-So the main rule, that a batch is accepted exactly when a full run finds nothing, is proved of the
-checks that a rule is compiled to, and only tested of the code that runs them.
-
-Checked at run time, as each query is compiled: its tables are numbered in the way that the proofs
-assume. Checked each time that a table is altered or dropped, and again when that's replayed: each
-name in each rule still refers to the same mention of a table. A rename is checked for the same columns
-too, but not on replay, where the rules from the first one that it rewrote are just compiled from their
-saved texts. It's proved that no alteration or drop succeeds without passing that check. Finding a
-rule's names, and looking them up, is only tested.
+Checked as the program runs:
+- After a table is altered or dropped, each name in each rule still refers to the same table of the
+  same `from`, and after a rename to the same column too. It's proved that no such statement succeeds
+  without passing this check. Reopening repeats it, except for the rules that a rename saved again,
+  which are just compiled from their new text.
+- Each compiled query has its tables numbered in the way that the proofs assume.
 
 Tested:
 - A batch or a new rule is rejected for exactly the violations that a full run finds, with the right
