@@ -235,6 +235,34 @@ test "explain lists a rule's checks" with scenarios {
   })
 }
 
+test "explain adds no test between literals, and repeats none" with scenarios {
+  with_registrar(() => {
+    script = """
+      create rule huge as select * from rooms where capacity > 500;
+      create rule load as select * from rooms r
+        where (select sum(s.credits) from sections s where s.room = r.name and s.credits > 0) > 12;
+      explain huge;
+      explain load;
+      """
+    stdout = """
+      created rule huge
+      created rule load
+      on rooms: an insert, or an update that makes (rooms.capacity > 500) true
+        only if the new row has rooms.capacity > 500
+      then test each suspect
+      on rooms r: an insert, or an update that changes r.name
+      on sections s: an insert, or an update that changes s.room or makes (s.credits > 0) true or raises s.credits
+        only if the new row has s.credits > 0
+        look up rooms r by name = s.room
+      then test each suspect
+        look up sections s by room = r.name
+
+      """
+    expect run(script) == CommandResult { stdout }
+    expect run("explain credit_limit;").stdout.contains("  only if the new row has s.credits > 0\n")
+  })
+}
+
 test "the schema that's shown makes the same database again" with scenarios {
   with_registrar(() => {
     schema = run("show schema;").stdout
