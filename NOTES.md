@@ -62,6 +62,8 @@ None.
 - A rejection stops looking at a million matches of a query. It then says "at least", and shows the
   first of those that it found.
 - `explain` and rejections show a condition as it was compiled, such as `a >= b` for `not a < b`.
+  An `only if` leaves out tests between literals, and repeats within an `and`, even mirrored ones and
+  those that the rule has itself. A check that no row could then fire isn't listed.
 - An expression can be 1,000 levels deep. Each operator in a chain is a level.
 - Runs on one database take turns, and a run reads its whole script before it waits for its turn.
 - A run that's stopped has reported every batch that it saved, except perhaps the last.

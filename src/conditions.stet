@@ -150,7 +150,7 @@ pub fn both(take first: Expr, take second: Expr) -> Expr {
   :binary(:both, first, second)
 }
 
-fn either(take first: Expr, take second: Expr) -> Expr {
+pub fn either(take first: Expr, take second: Expr) -> Expr {
   if first == impossible or second == always { return second }
   if second == impossible or first == always { return first }
   :binary(:either, first, second)

@@ -1,7 +1,9 @@
 // Describes tables, and the checks that a rule was compiled to.
+import ./checks { Check }
 import ./queries { Expr, Plan, Query, always }
 import ./rules { Rule }
 import ./tables { Schema }
+import ./tidying { tidied }
 import ./triggers { Trigger, Watch }
 
 // Returns the statement that creates the table.
@@ -11,11 +13,16 @@ pub fn definition(schema: Schema) -> Text {
 }
 
 pub fn checks(rule: Rule) -> List<Text> {
-  if rule.checks.is_empty() { return ["no change can break this rule"] }
+  lines = rule.checks.flat_map(check_lines)
+  if lines.is_empty() { return ["no change can break this rule"] }
 
-  rule.checks.flat_map(check => trigger_lines(check.trigger) + plan_lines(check.plan))
-    + ["then test each suspect"]
-    + subquery_lines(rule.query)
+  lines + ["then test each suspect"] + subquery_lines(rule.query)
+}
+
+// A check that no row can fire has none.
+fn check_lines(check: Check) -> List<Text> {
+  trigger = Trigger { ..check.trigger, filter: tidied(check.trigger.filter) }
+  if trigger.can_fire() { trigger_lines(trigger) + plan_lines(check.plan) } else { [] }
 }
 
 fn trigger_lines(trigger: Trigger) -> List<Text> {

@@ -52,16 +52,12 @@ test "an `only if` says which rows fire a check, with no literal or repeated tes
   for _ in 0..20 {
     rule = rule_of(draw.rule().select(), tables)
     for check in rule.checks {
-      (source, lines) = (check.trigger.source, trigger_lines(check.trigger))
-      printed: Text = if lines.is_empty() {
-        "false"
-      } else {
-        lines.get(1)?.cut_text(" row has ").1 else "true"
-      }
-
+      (source, lines) = (check.trigger.source, check_lines(check))
+      only_if = lines.first_where(line => line.starts_with("  only if"))?.cut_text(" row has ").1
+      printed: Text = if lines.is_empty() { "false" } else { only_if else "true" }
       :select(select) = parse("select * from {source} where {printed};") else panic("it's a select")
       condition = Scope(tables).row_query(select).condition
-      is_cluttered = lines.size > 1
+      is_cluttered = only_if is not none
         and select.condition is some(term)
         and (not term.has_column() or term.has_literal_test() or repeats_a_test(condition))
       expect (rule.text, printed, is_cluttered) == (rule.text, printed, false)
