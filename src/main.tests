@@ -105,6 +105,70 @@ test "a rejection shows the records, and changes nothing" with scenarios {
   })
 }
 
+const usable_rooms = """
+  create table rooms (name text, seats int, shared bool, primary key (name));
+  create table sections (id int, room text, size int, primary key (id));
+  create table repairs (room text);
+  insert into rooms values ('Attic', 10, false), ('Hall', 10, true);
+  insert into sections values (1, 'Attic', 4), (2, 'Hall', 4), (3, 'Hall', 5);
+  create rule usable as select * from rooms r
+    where exists (select * from repairs p where p.room = r.name)
+      or (not r.shared and (select count(*) from sections s where s.room = r.name) > 1)
+      or (select sum(s.size) from sections s where s.room = r.name) > r.seats;
+  """
+
+test "a rejection leaves out the subqueries that `and` and `or` pass over" with scenarios {
+  with_table(usable_rooms, () => {
+    script = """
+      begin;
+      insert into repairs values ('Attic');
+      insert into sections values (4, 'Attic', 20);
+      commit;
+      insert into sections values (4, 'Attic', 20);
+      insert into sections values (4, 'Hall', 2);
+      """
+    stdout = """
+      rejected: usable has 1 violation
+        - rooms r (name = 'Attic', seats = 10, shared = false)
+          exists (select * from repairs p where p.room = r.name) is true
+            - repairs p (room = 'Attic')
+      rejected: usable has 1 violation
+        - rooms r (name = 'Attic', seats = 10, shared = false)
+          exists (select * from repairs p where p.room = r.name) is false
+          (select count(*) from sections s where s.room = r.name) is 2
+            - sections s (id = 1, room = 'Attic', size = 4)
+            - sections s (id = 4, room = 'Attic', size = 20)
+      rejected: usable has 1 violation
+        - rooms r (name = 'Hall', seats = 10, shared = true)
+          exists (select * from repairs p where p.room = r.name) is false
+          (select sum(s.size) from sections s where s.room = r.name) is 11
+            - sections s (id = 2, room = 'Hall', size = 4)
+            - sections s (id = 3, room = 'Hall', size = 5)
+            - sections s (id = 4, room = 'Hall', size = 2)
+
+      """
+    expect keep_going(script) == CommandResult { exit_code: 1, stdout }
+  })
+}
+
+test "it does so inside a subquery too" with scenarios {
+  with_table(usable_rooms, () => {
+    count = "(select count(*) from sections s where s.room = r.name and (s.size > 4 or exists (select * from sections t where t.id = s.id + 1)))"
+    stdout = """
+      rejected: busy has 1 violation
+        - rooms r (name = 'Hall', seats = 10, shared = true)
+          {count} is 2
+            - sections s (id = 2, room = 'Hall', size = 4)
+              exists (select * from sections t where t.id = s.id + 1) is true
+                - sections t (id = 3, room = 'Hall', size = 5)
+            - sections s (id = 3, room = 'Hall', size = 5)
+
+      """
+    expect run("create rule busy as select * from rooms r where {count} > 1;")
+      == CommandResult { exit_code: 1, stdout }
+  })
+}
+
 test "only a batch's final state has to pass" with scenarios {
   with_registrar(() => {
     script = """

@@ -34,3 +34,21 @@ for slip, verdict in [
     assert lines[-1].strip() == "- and at least 999990 more"
 
 assert run("select count(*) from sections where room = id;", exit_code=0) == [f"({ROWS})"]
+
+# The rule spares a shared room from counting its ten billion pairs, so its rejection does too.
+run(
+    f"""
+    create table rooms (name text, seats int, shared bool, primary key (name));
+    create table classes (id int, room text, slot int, primary key (id));
+    insert into rooms values ('Online', 0, true);
+    insert into classes values {', '.join(f"({n}, 'Online', 0)" for n in range(100_000))};
+    create rule sound_room as select * from rooms r where r.seats < 0 or (not r.shared and
+      (select count(*) from classes a join classes b on a.slot = b.slot and a.id <> b.id
+       where a.room = r.name and b.room = r.name) > 0);
+    """,
+    exit_code=0,
+)
+assert run("update rooms set seats = -1;", exit_code=1) == [
+    "rejected: sound_room has 1 violation",
+    "  - rooms r (name = 'Online', seats = -1, shared = true)",
+]
