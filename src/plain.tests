@@ -147,7 +147,7 @@ fn has_column(formula: Formula, around: List<Int>, table: Int, column: Int) -> B
 pub fn Assertion.select(self) -> Text { "select * {clauses(@tables, @condition, 0)};" }
 
 // What a rejection has to show: the first violations, and under each the value and the first
-// matches of each subquery.
+// matches of each subquery that's reached by reading from the left.
 pub data Explainer { shapes: List<Shape>, state: State, shown: Size }
 
 pub fn Explainer.evidence(self, rule: Assertion) -> Text {
@@ -173,6 +173,8 @@ fn Explainer.listing(
 fn Explainer.findings(self, rows: List<Record>, formula: Formula) -> List<Text> {
   (kind, listing) = match formula {
     :literal(_, _) | :column(_, _) => return []
+    :operation("and", left, _) if value(@state, rows, left) == 0 => return @findings(rows, left)
+    :operation("or", left, _) if value(@state, rows, left) == 1 => return @findings(rows, left)
     :operation(_, left, right) => return @findings(rows, left) + @findings(rows, right)
     :negated(inner) => return @findings(rows, inner)
     :exists(tables, condition) => (Kind.bool, @listing(rows, tables, condition, []))
