@@ -59,6 +59,8 @@ None.
 - Texts compare by their bytes, and false is below true. All comparisons bind alike, from the left.
 - Results and violations are sorted by the records that they come from, column by column.
 - A rejection names every rule that's broken, and shows whole records, whatever the rule selects.
+- A rejection reads each match's condition from the left. A false left side ends an `and`, and a true
+  one ends an `or`. Subqueries that this passes over are neither worked out nor shown, at any depth.
 - A rejection stops looking at a million matches of a query. It then says "at least", and shows the
   first of those that it found.
 - `explain` and rejections show a condition as it was compiled, such as `a >= b` for `not a < b`.
@@ -77,5 +79,6 @@ None.
   batches. There's no message if the cut fell between two records.
 - Settled: in an `insert … select`, a number that doesn't fit is reported ahead of a duplicate key,
   even one in an earlier row.
-- Settled: `--show` limits each query, so the output multiplies with each level of subqueries.
+- Settled: `--show` limits each query, so a rejection's output and its time multiply with each level of
+  subqueries that it shows.
 - Settled: a text prints as a script would write it, even if it has line breaks or terminal codes.

@@ -13,7 +13,7 @@ pub data Evidence { sources: List<Source>, count: Size, witnesses: List<Witness>
 
 pub fn Evidence.may_have_more(self) -> Bool { @count == most_matches }
 
-// One match, and what each subquery found for it.
+// One match, and what was found for it by each subquery that `and` and `or` don't pass over.
 pub data Witness { rows: Match, findings: List<Finding> }
 
 pub data Finding { query: Frozen<Query>, value: Value, evidence: Evidence }
@@ -23,10 +23,9 @@ pub fn gather(edit finder: Search, query: Query, matches: Matches, shown: Size) 
   var witnesses = List<Witness>()
   for rows in matches.first_items(shown) {
     finder.fill_match(query, rows)
-    witnesses.push(Witness {
-      rows,
-      findings: query.subqueries().map(inner => finding(edit finder, inner, shown)),
-    })
+    reached = finder.subqueries_reached(query.condition) + finder.subqueries_reached(query.amount)
+    findings = reached.map(inner => finding(edit finder, inner, shown))
+    witnesses.push(Witness { rows, findings })
   }
 
   Evidence { sources: query.sources, count: matches.size, witnesses }

@@ -130,6 +130,19 @@ pub fn Search.value(edit self, expr: Expr) -> Value {
   }
 }
 
+// Returns the subqueries that `value` comes to as it reads from the left, but not those inside
+// them.
+pub fn Search.subqueries_reached(edit self, expr: Expr) -> List<Frozen<Query>> {
+  match expr {
+    :constant(_) | :cell(_) => []
+    :negation(inner) => @subqueries_reached(inner)
+    :binary(:both, left, _) if not @value(left).is_true() => @subqueries_reached(left)
+    :binary(:either, left, _) if @value(left).is_true() => @subqueries_reached(left)
+    :binary(_, left, right) => @subqueries_reached(left) + @subqueries_reached(right)
+    :subquery(query) => [query]
+  }
+}
+
 fn Search.aggregate(edit self, query: Query) -> Value {
   match query.aggregate {
     :exists => :bool(not @visit(query.plan.tests, query.plan.steps, (edit _) => false))
