@@ -31,6 +31,7 @@ None.
 10. A migration is saved whole or not at all, even in a crash.
 11. A rename changes no record.
 12. After reopening, the tables and rules have the names that were last saved.
+13. Runs on one database act as if one came after the other.
 
 ## Other rules
 - Keys are checked at each statement, so two updates can't trade keys. A duplicate key rejects its
@@ -68,6 +69,10 @@ None.
   those that the rule has itself. A check that no row could then fire isn't listed.
 - An expression can be 1,000 levels deep. Each operator in a chain is a level.
 - Runs on one database take turns, and a run reads its whole script before it waits for its turn.
+- A run ends its turn, before it prints any more, once it has no statement left that could change the
+  database. Such a statement is a write or a change of schema, or the `commit` of a batch that has one,
+  unless it comes after bad syntax or a misplaced `begin`, `commit` or `rollback`. A rejection that
+  ends the script leaves none.
 - A run that's stopped has reported every batch that it saved, except perhaps the last.
 - A damaged log is refused. Damage at its very end can't be told from a write that a crash cut short,
   so that part is dropped, with a message on standard error.

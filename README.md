@@ -64,6 +64,11 @@ It exits with 0 if everything was accepted, 1 after a rejection, 2 for a mistake
 if the database can't be read or written. A closed pipe, as after `| head`, stops the script partway
 with 141. If output is lost in another way, the script goes on, and then exits with 101.
 
+Runs on one database take turns. Once a run has no statement left that could change the database, it
+ends its turn and goes on with the records as they were then. So you can pipe a select into a loop that
+runs the program again. **A run that has changes left keeps its turn,** even while nobody is reading
+its output. A loop over the output of `select …; update …;` can therefore hang, so make those two runs.
+
 A duplicate key rejects its whole batch at once, and the two rows are shown. With `--keep-going`, the
 rest of that batch is passed over in silence, and the script goes on after its `commit` or `rollback`.
 
@@ -243,4 +248,5 @@ Tested:
   rule with hundreds of millions of violations still gets its rejection.
 - A kill, a power cut or a failing disk leaves the old state or the new one, and loses no batch that
   was reported as committed, even during a checkpoint. It leaves no half of a migration either.
-- Two runs at once act as if one came after the other.
+- Two runs at once act as if one came after the other. One that has no change left keeps no other
+  waiting while its output is unread.

@@ -256,3 +256,6 @@ pub fn Engine.compact_if_due(edit self) {
 
   @store.compact_if_due(put => @database.dump(put))
 }
+
+// Lets other runs have the database. This one goes on with what's in memory, and can save no more.
+pub fn Engine.end_turn(edit self) { @store.end_turn() }

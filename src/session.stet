@@ -2,10 +2,10 @@
 import ./batches { DuplicateKey }
 import ./describe
 import ./engine { Engine, Rejection }
-import ./parser
 import ./report
+import ./stretches { Stretch }
 import ./syntax { Statement }
-import ./tokens { Mistake, Tokens }
+import ./tokens { Tokens }
 import ./values { tuple_text }
 
 // `shown` limits the matches that a rejection lists for each query.
@@ -13,65 +13,72 @@ pub data Settings { keeps_going: Bool, shown: Size, traces: Bool }
 
 pub type Ending = all_accepted | some_rejected
 
-// `begun_at` is the offset of the `begin` of a batch that's still open. `is_skipping` says that a
-// duplicate key has rejected that batch, so the rest of it is only read. `held` has the lines
-// that a migration prints once it's saved.
+// `is_skipping` says that a duplicate key has rejected the open batch, so the rest of it isn't run.
+// `held` has the lines that a migration reports once it's saved.
+//
+// Printing waits for a reader, who may be waiting for another run. So what came of a change stays
+// in `unprinted` until it's known whether this run still needs its turn.
 unique type Session {
   engine: Engine,
   settings: Settings,
-  begun_at: Size? = none,
+  is_in_batch: Bool = false,
   is_skipping: Bool = false,
   held: List<Text> = [],
+  unprinted: List<Text> = [],
 }
 
 // Stops at the first mistake, and by default at the first rejection. What was committed stays.
 pub fn run(take engine: Engine, script: Str, settings: Settings) -> Ending {
   var session = Session { engine, settings }, input = Tokens(script), ending = Ending.all_accepted
-  while not input.is_at_end() {
-    at = input.here()
-    statement = parser.statement(edit input)
-    if misplacement(statement, session.is_in_batch()) is some(message) {
-      fail Mistake { at, message }
-    }
+  loop {
+    Stretch { statements, end } = stretches.next(edit input)
+    session.catch_up(has_change_left: end is :change)
+    for statement in take statements {
+      if not session.is_skipping { session.print_report() }
+      if session.step(statement) is :done { continue }
 
-    if session.step(statement, at) is :rejected {
-      if not settings.keeps_going { return :some_rejected }
       ending = :some_rejected
+      if not settings.keeps_going {
+        session.catch_up(has_change_left: false)
+        return ending
+      }
     }
 
-    if session.is_in_batch() { continue }
+    if end is :change { continue }
 
-    // If the run is stopped, its output has to say how far it got. The runtime reports lost output.
-    _ = Stdout.flush()
-    session.engine.compact_if_due()
+    session.print_report()
+    if end is :mistake(mistake) { fail mistake }
+    return ending
   }
+}
 
-  // A script that was cut short mustn't commit half of a batch.
-  if session.begun_at is some(at) {
-    fail Mistake { at, message: "this batch has no `commit`, so none of it was saved" }
+// Reports the last change, and tidies the log after it.
+fn Session.catch_up(edit self, has_change_left: Bool) {
+  if has_change_left {
+    @print_report()
+    @engine.compact_if_due()
+  } else {
+    @engine.compact_if_due()
+    @engine.end_turn()
+    @print_report()
   }
+}
 
-  ending
+// If the run is stopped, its output has to say how far it got. The runtime reports lost output.
+fn Session.print_report(edit self) {
+  print_lines(@unprinted)
+  @unprinted.clear()
+  _ = Stdout.flush()
 }
 
 fn print_lines(lines: [Text]) {
   for line in lines { Console.print(line) }
 }
 
-fn Session.is_in_batch(self) -> Bool { @begun_at is not none }
-
-fn misplacement(statement: Statement, is_in_batch: Bool) -> Text? {
-  match statement {
-    :change(_) | :write(_) | :select(_) | :explain(_) | :show_schema => none
-    :commit | :rollback => if is_in_batch { none } else { "no batch has begun" }
-    :begin => if is_in_batch { "this can't be done inside a batch" } else { none }
-  }
-}
-
 type Outcome = done | rejected
 
-// Runs the statement, unless its batch has been rejected already, and prints any rejection.
-fn Session.step(edit self, statement: Statement, at: Size) -> Outcome {
+// Runs the statement, unless its batch has been rejected already, and reports any rejection.
+fn Session.step(edit self, statement: Statement) -> Outcome {
   // A duplicate key drops what its batch has written, and nothing more is run until that batch
   // ends.
   claim if Engine.write failed DuplicateKey(_) or Engine.migrate failed DuplicateKey(_) {
@@ -80,7 +87,7 @@ fn Session.step(edit self, statement: Statement, at: Size) -> Outcome {
       and succeeds
       and result == :rejected
       and @engine.has_no_writes()
-      and @is_skipping == (old self).is_in_batch()
+      and @is_skipping == old @is_in_batch
   }
 
   claim if old @is_skipping {
@@ -92,21 +99,21 @@ fn Session.step(edit self, statement: Statement, at: Size) -> Outcome {
 
   if @is_skipping {
     if statement is :commit | :rollback {
-      @begun_at = none
+      @is_in_batch = false
       @is_skipping = false
     }
 
     return :done
   }
 
-  @execute(statement, at) catch e {
+  @execute(statement) catch e {
     match e {
       Rejection(rejection) => for breach in rejection.breaches {
-        print_lines(report.breach_lines(breach))
+        @unprinted += report.breach_lines(breach)
       }
       DuplicateKey(duplicate) => {
-        print_lines(report.duplicate_lines(duplicate))
-        @is_skipping = @is_in_batch()
+        @unprinted += report.duplicate_lines(duplicate)
+        @is_skipping = @is_in_batch
       }
       else => fail e
     }
@@ -117,15 +124,15 @@ fn Session.step(edit self, statement: Statement, at: Size) -> Outcome {
   :done
 }
 
-fn Session.execute(edit self, statement: Statement, at: Size) {
+fn Session.execute(edit self, statement: Statement) {
   match statement {
-    :change(change) if @is_in_batch() => {
+    :change(change) if @is_in_batch => {
       @engine.migrate(change)
       @held.push(report.change_line(change))
     }
     :change(change) => {
       @engine.change_alone(change, @settings.shown)
-      Console.print(report.change_line(change))
+      @unprinted.push(report.change_line(change))
     }
     :select(select) => for row in @engine.select(select) { Console.print(tuple_text(row)) }
     :explain(name) => print_lines(describe.checks(@engine.database.rule(name)))
@@ -135,30 +142,30 @@ fn Session.execute(edit self, statement: Statement, at: Size) {
     }
     :write(write) => {
       @engine.write(write)
-      if not @is_in_batch() { @commit() }
+      if not @is_in_batch { @commit() }
     }
     :begin => {
-      @begun_at = at
+      @is_in_batch = true
       @held.clear()
     }
     :commit => @commit()
     :rollback => {
-      @begun_at = none
+      @is_in_batch = false
       @engine.rollback()
-      Console.print("rolled back")
+      @unprinted.push("rolled back")
     }
   }
 }
 
 fn Session.commit(edit self) {
-  @begun_at = none
+  @is_in_batch = false
   lines = @save_batch() catch Rejection(rejection) {
     @trace()
     fail rejection
   }
 
   @trace()
-  print_lines(lines)
+  @unprinted += lines
 }
 
 // Returns the lines that report it.
@@ -171,6 +178,6 @@ fn Session.save_batch(edit self) -> List<Text> {
   @held + ["committed: migration"]
 }
 
-fn Session.trace(self) {
-  if @settings.traces { print_lines(@engine.last_work.map(report.work_line)) }
+fn Session.trace(edit self) {
+  if @settings.traces { @unprinted += @engine.last_work.map(report.work_line) }
 }

@@ -30,7 +30,8 @@ Entry is Bytes { is_saved = true }
 // The log has to grow by this much before a checkpoint is due. Tests pass less, to reach one.
 pub const usual_checkpoint_bytes = 4 * 1024 * 1024
 
-pub unique type Store { log: wal.BlockingLog, turn: io.Lock }
+// It has neither a log nor a turn once `end_turn` has been called.
+pub unique type Store { log: wal.BlockingLog?, turn: io.Lock? }
 
 // Waits for other runs to finish with the folder, and passes `replay` each entry in order. That
 // returns false for one that makes no sense, and then the log counts as damaged.
@@ -51,10 +52,18 @@ pub fn Store.save(edit self, entry: Entry) {
   claim wal.BlockingLog.append.calls.size <= 1
   claim if succeeds { wal.BlockingLog.append returned _ }
 
-  @log.append(bytes.encode(entry))
+  edit log = @log else panic("a run keeps its turn until its last change")
+  log.append(bytes.encode(entry))
 }
 
 // If the log has grown enough, replaces it with the entries that `dump` puts.
 pub fn Store.compact_if_due(edit self, dump: fn(fn(Entry))) {
-  @log.checkpoint_if_due(put => dump(entry => put(bytes.encode(entry))))
+  edit log = @log else return
+  log.checkpoint_if_due(put => dump(entry => put(bytes.encode(entry))))
+}
+
+// The log is closed first, since the next run would fail if it found that open.
+pub fn Store.end_turn(edit self) {
+  @log = none
+  @turn = none
 }
