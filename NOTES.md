@@ -9,7 +9,8 @@ None.
 3. A new rule takes effect only after the existing records pass it. In a migration, those are the
    final records.
 4. A rejected batch changes nothing, and is answered with the records that show the violation.
-5. A batch that was reported as committed survives a crash, and no crash leaves half of a batch.
+5. A batch that was reported as committed survives a crash, and no crash leaves half of a batch. That
+   includes a crash while space is given back.
 6. A check starts from the changed rows and follows indexes, so unrelated rows don't add to its work.
    - This holds for every *linked* rule, and creating one over existing records follows its links too.
      A rule is linked if its own links connect all of its tables, and each subquery's links connect
@@ -74,6 +75,9 @@ None.
   unless it comes after bad syntax or a misplaced `begin`, `commit` or `rollback`. A rejection that
   ends the script leaves none.
 - A run that's stopped has reported every batch that it saved, except perhaps the last.
+- As a run ends its turn, it gives back the space of removed rows, if they make the log cost over
+  twice what the rest would and 4 MB more, on disk or in memory. Even a run that only reads does so.
+  If that fails, it says so on standard error, its exit code isn't changed, and the next run tries.
 - A damaged log is refused. Damage at its very end can't be told from a write that a crash cut short,
   so that part is dropped, with a message on standard error.
 - Settled: a change is judged harmless by the rule's text and the changed row alone, and never by

@@ -181,7 +181,8 @@ row, and `explain` then says `scan`. Those are joins only by:
 - A negated `and` or `or`, such as `not (a.room <> b.room and a.teacher <> b.teacher)`.
 
 Each run loads the database into memory, so put many batches in one script. With two million rows,
-loading took about a second, and a thousand small batches half a second more.
+loading took about a second, and a thousand small batches half a second more. A run that drops or deletes
+most of a database then writes the log afresh, so later runs only pay for what's left.
 
 ## What's proved, and what's tested
 
@@ -247,6 +248,8 @@ Tested:
 - Under nested totals over one large group, a batch's work grows in step with its rows. A batch or a
   rule with hundreds of millions of violations still gets its rejection.
 - A kill, a power cut or a failing disk leaves the old state or the new one, and loses no batch that
-  was reported as committed, even during a checkpoint. It leaves no half of a migration either.
+  was reported as committed, even during a checkpoint or while space is given back. It leaves no half
+  of a migration either.
+- However rows are removed, the log stays within a few times the size of a fresh one.
 - Two runs at once act as if one came after the other. One that has no change left keeps no other
   waiting while its output is unread.

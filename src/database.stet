@@ -1,5 +1,6 @@
 // All that a database holds, and how that's written as log entries and rebuilt from them.
 import ./batches { Change, Changes }
+import ./bulk { Bulk }
 import ./parser
 import ./resolver { schema_of }
 import ./rules { Rule }
@@ -183,6 +184,12 @@ fn Database.replay_rule(edit self, text: Str) -> Bool {
   rule = rules.compile(@tables, definition) catch Mistake(_) { return false }
   @rules.push(rule)
   true
+}
+
+pub fn Database.bulk(self) -> Bulk {
+  var total = Bulk {}
+  for table in @tables { total.add(table.bulk) }
+  total
 }
 
 // Puts entries that rebuild the database when they're replayed.

@@ -5,7 +5,7 @@ import ./inspection { Verdict, Work, inspect }
 import ./migrations { Migration }
 import ./rules { Breach, Rule }
 import ./statements
-import ./store { Store }
+import ./store { Store, Thresholds }
 import ./syntax { RuleDefinition, SchemaChange, Select, TableDefinition, Write }
 import ./tables { Table }
 import ./tokens { Mistake, Name }
@@ -24,9 +24,9 @@ pub unique type Engine {
 pub data Rejection { breaches: List<Breach> }
 
 // Creates an empty database if the folder has none.
-pub fn open(folder: Path, checkpoint_bytes: Size = store.usual_checkpoint_bytes) -> Engine {
+pub fn open(folder: Path, thresholds: Thresholds = Thresholds {}) -> Engine {
   var contents = Database {}
-  files = store.open(folder, checkpoint_bytes, entry => contents.replay(entry))
+  files = store.open(folder, thresholds, entry => contents.replay(entry))
   Engine { database: contents, batch: Batch(), store: files }
 }
 
@@ -254,8 +254,13 @@ fn Engine.drop_rule(edit self, name: Name) {
 pub fn Engine.compact_if_due(edit self) {
   require @batch.is_empty(), not @is_migrating()
 
-  @store.compact_if_due(put => @database.dump(put))
+  @store.compact_if_due(@database)
 }
 
-// Lets other runs have the database. This one goes on with what's in memory, and can save no more.
-pub fn Engine.end_turn(edit self) { @store.end_turn() }
+// Gives back the space of removed rows if that's most of the log, and lets other runs have the
+// database. This one goes on with what's in memory, and can save no more.
+pub fn Engine.end_turn(edit self) {
+  require @batch.is_empty(), not @is_migrating()
+
+  @store.end_turn(@database)
+}

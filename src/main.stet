@@ -6,7 +6,7 @@ import scan
 import system
 import ./engine { Engine }
 import ./session
-import ./store { Store }
+import ./store { Store, Thresholds }
 import ./tokens { Mistake }
 
 // The engine's claims about what it saves can't be bypassed.
@@ -41,9 +41,9 @@ fn stop(exit_code: u8, message: Str) -> u8 {
   io.report(exit_code, "rules: {system.unquoted_line(message)}")
 }
 
-fn main() -> u8 { main_with(store.usual_checkpoint_bytes) }
+fn main() -> u8 { main_with(Thresholds {}) }
 
-fn main_with(checkpoint_bytes: Size) -> u8 {
+fn main_with(thresholds: Thresholds) -> u8 {
   options = cli.read<Options>("rules") catch e { return cli.report(e) }
 
   // The script is read before the database is locked, so that a slow pipe holds nobody up.
@@ -54,7 +54,7 @@ fn main_with(checkpoint_bytes: Size) -> u8 {
   text = input.utf8() else return stop(exit_mistake, "the script isn't UTF-8")
   script = text.trim_prefix(byte_order_mark)
 
-  opened = engine.open(options.database.path(), checkpoint_bytes) catch e {
+  opened = engine.open(options.database.path(), thresholds) catch e {
     return stop(exit_storage, "can't open the database: {e}")
   }
 

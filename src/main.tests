@@ -381,7 +381,7 @@ test "two runs at once act as if one came after the other" with scenarios {
 }
 
 // A checkpoint is then due whenever the log has doubled.
-fn main_with_early_checkpoints() -> u8 { main_with(checkpoint_bytes: 1) }
+fn main_with_early_checkpoints() -> u8 { main_with(Thresholds { checkpoint_bytes: 1 }) }
 
 fn log_has(text: Str) -> Bool {
   ["db/log.0", "db/log.1"].any(file => read_file_bytes(file) is some(log) and log.contains(text))
@@ -437,6 +437,16 @@ test "a fault during a checkpoint leaves the old state or the new one" with scen
   ]))
 }
 
+// The run had three batches, each of which gave the Hall a seat.
+fn expect_added_seats(outcome: CommandResult) {
+  // A batch may have been saved just before a fault stopped it from being reported.
+  reported = outcome.stdout.count("committed: ")
+  saved = run("select capacity - 200 from rooms where name = 'Hall';").stdout
+  expect saved == "({reported})\n" or (outcome.exit_code != 0 and saved == "({reported + 1})\n")
+  expect outcome.exit_code != 0 or reported == 3
+  expect run("update rooms set capacity = 1;").stdout.starts_with("rejected: room_size")
+}
+
 test "whatever fails around a checkpoint, no batch that was reported as committed is lost"
     with scenarios {
   set_time_limit(120s)
@@ -447,14 +457,82 @@ test "whatever fails around a checkpoint, no batch that was reported as committe
     outcome =
       simulate(() => run("{add_seat} begin; {add_seat} {long_batch(round)} commit; {add_seat}"))
     power_loss()
-
-    // A batch may have been saved just before a fault stopped it from being reported.
-    reported = outcome.stdout.count("committed: ")
-    saved = run("select capacity - 200 from rooms where name = 'Hall';").stdout
-    expect saved == "({reported})\n" or (outcome.exit_code != 0 and saved == "({reported + 1})\n")
-    expect outcome.exit_code != 0 or reported == 3
-    expect run("update rooms set capacity = 1;").stdout.starts_with("rejected: room_size")
+    expect_added_seats(outcome)
   })
+}
+
+fn main_with_little_to_spare() -> u8 { main_with(Thresholds { spare_bytes: 1000 }) }
+
+const removals: List<Text> = ["drop table notes;", "delete from notes;"]
+
+// Runs a scene on the registrar's database, when most of it is in a table of notes. The log's two
+// files take turns, so 0 and 1 earlier rounds try both.
+fn with_bulky_notes(rounds: Int, scene: fn()) {
+  notes = "create table notes (body text); insert into notes values ('{"stale".repeat(4000)}');"
+  state = "show schema; select * from rooms; select * from grades; select count(*) from notes;"
+  scenarios.run(main_with_little_to_spare, autostart: false, files: [("state.sql", state)], () => {
+    expect run_command("db", input: registrar).exit_code == 0
+    for _ in 0..rounds { expect run("{notes} drop table notes;").exit_code == 0 }
+    expect run(notes).exit_code == 0
+    expect log_has("stale")
+    scene()
+  })
+}
+
+test "a run gives back the space of what it removed, however it ends" with scenarios {
+  removal = removals[each(0, 1)]
+  (rest, exit_code) = each(
+    ("", 0),
+    ("delete from grades;", 1),
+    ("oops;", 2),
+    ("begin; delete from grades; select x; commit;", 2),
+  )
+  with_bulky_notes(each(0, 1), () => {
+    before = run("select * from grades; explain room_size;")
+    expect run(removal + rest).exit_code == exit_code
+    expect not log_has("stale")
+
+    // With this file, a log that had lost its end would be refused.
+    expect read_file_bytes("db/log.end") is none
+    expect run("select * from grades; explain room_size;") == before
+  })
+}
+
+test "a fault while space is given back leaves the old state or the new one" with scenarios {
+  set_time_limit(120s)
+  removal = removals[each(0, 1)]
+  with_bulky_notes(each(0, 1), () => {
+    check_all_or_nothing("db", input: removal, reads: ["db state.sql"])
+  })
+}
+
+test "whatever fails while space is given back, no committed batch is lost" with scenarios {
+  set_time_limit(120s)
+  with_bulky_notes(each(0, 1), () => {
+    add_seat = "update rooms set capacity = capacity + 1 where name = 'Hall';"
+    outcome =
+      simulate(() => run("{add_seat} begin; {add_seat} delete from notes; commit; {add_seat}"))
+    power_loss()
+    expect read_file_bytes("db/log.end") is none
+    expect_added_seats(outcome)
+
+    // A later run finishes the job.
+    expect log_has("stale") == (run("select count(*) from notes;").stdout == "(1)\n")
+  })
+}
+
+test "a run that gives space back takes its turn like any other" with scenarios {
+  set_time_limit(120s)
+  with_bulky_notes(
+    0,
+    () => check_concurrent(
+      "db",
+      "db",
+      reads: ["db state.sql"],
+      first_input: "delete from notes; select count(*) from grades;",
+      second_input: each(Action.remove_grade.script, "select count(*) from notes;"),
+    ),
+  )
 }
 
 test "a log that's damaged in the middle is refused" with scenarios {

@@ -6,6 +6,7 @@ import ./engine { Engine, Rejection }
 import ./evidence { Evidence }
 import ./fixtures { parse }
 import ./plain { Assertion, Explainer, Formula, Record, Shape, State, numbers_by_id }
+import ./store { Thresholds }
 import ./tables { Row }
 import ./tokens { Mistake }
 import ./values { Value, tuple_text }
@@ -190,6 +191,7 @@ fn Model.expect_same_contents(self, edit opened: Engine) {
   expect opened.database.rules.map(rule => copy rule.text) == @rules.map(rule => rule.definition())
   for table, records in @state {
     expect opened.database.tables[table].schema.key == @draw.shapes[table].key_columns()
+    expect opened.database.tables[table].bulk.values == 3 * records.size
     :select(select) = parse("select * from t{table};") else panic("it's a select")
     expect opened.select(select).map(row => tuple_text(row))
       == records.sorted().map(record => @draw.shapes[table].tuple(record))
@@ -204,7 +206,8 @@ fn Model.create(edit self, folder: Path, rule_count: Int) {
 
 // Half of these runs make checkpoints, and the others leave a long log to replay.
 fn Model.reopen_and_play(edit self, folder: Path) {
-  var opened = engine.open(folder, checkpoint_bytes: if @draw.below(2) == 0 { 1 } else { 1 << 20 })
+  checkpoint_bytes = if @draw.below(2) == 0 { 1 } else { 1 << 20 }
+  var opened = engine.open(folder, Thresholds { checkpoint_bytes, spare_bytes: 0 })
   @expect_same_contents(edit opened)
   for _ in 0..20 {
     match @draw.below(20) {
@@ -216,6 +219,8 @@ fn Model.reopen_and_play(edit self, folder: Path) {
     opened.compact_if_due()
     @expect_same_contents(edit opened)
   }
+
+  if @draw.below(2) == 0 { opened.end_turn() }
 }
 
 fn play(seed: Int, folder: Path, rule_count: Int) {

@@ -5,7 +5,7 @@ import ./engine { Engine, Rejection }
 import ./report
 import ./stretches { Stretch }
 import ./syntax { Statement }
-import ./tokens { Tokens }
+import ./tokens { Mistake, Tokens }
 import ./values { tuple_text }
 
 // `shown` limits the matches that a rejection lists for each query.
@@ -35,7 +35,13 @@ pub fn run(take engine: Engine, script: Str, settings: Settings) -> Ending {
     session.catch_up(has_change_left: end is :change)
     for statement in take statements {
       if not session.is_skipping { session.print_report() }
-      if session.step(statement) is :done { continue }
+      outcome = session.step(statement) catch Mistake(mistake) {
+        session.engine.rollback()
+        session.catch_up(has_change_left: false)
+        fail mistake
+      }
+
+      if outcome is :done { continue }
 
       ending = :some_rejected
       if not settings.keeps_going {

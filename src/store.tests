@@ -21,10 +21,11 @@ fn Cost.add(edit self, entry: Entry) {
 }
 
 const leeway = 2000
+const thresholds = Thresholds { checkpoint_bytes: leeway, spare_bytes: leeway }
 
 // Runs the statements, and returns the cost of a fresh database with what they leave.
 fn run(script: [Text]) -> Cost {
-  var opened = engine.open("db", checkpoint_bytes: leeway)
+  var opened = engine.open("db", thresholds)
   for text in script {
     match parse(text) {
       :change(change) => opened.change_alone(change, shown: 0)
@@ -74,7 +75,7 @@ test "after any run, the log costs at most a few times what a fresh one would" (
   for round in 0..10 {
     fresh = run(draw_script(edit rng, round))
     var logged = Cost {}
-    _ = open("db", leeway, entry => {
+    _ = open("db", thresholds, entry => {
       logged.add(entry)
       true
     })

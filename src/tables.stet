@@ -1,4 +1,5 @@
 // A table's rows in memory, and the indexes that find them.
+import ./bulk { Bulk }
 import ./values { Kind, Value }
 
 // A row is shared by its table, that table's indexes and any batch that has changed it.
@@ -87,6 +88,7 @@ fn Index.remove(edit self, row: Row) {
 pub type Table {
   pub readonly schema: Frozen<Schema>,
   pub readonly rows: Map<List<Value>, Row> = Map(),
+  pub readonly bulk: Bulk = Bulk {},
   indexes: List<Index> = [],
 }
   // Each row is under its own key, and no index is ever stale.
@@ -107,7 +109,7 @@ pub spec fn Table.has_records_of(self, other: Table) -> Bool {
 pub fn Table.renamed(self, take schema: Schema) -> Table {
   require schema.key == @schema.key
 
-  Table { schema: Frozen.of(schema), rows: @rows }
+  Table { schema: Frozen.of(schema), rows: @rows, bulk: @bulk }
 }
 
 pub fn Table.key_of(self, row: Row) -> List<Value> { project(row, @schema.key) }
@@ -117,6 +119,7 @@ pub fn Table.insert(edit self, row: Row) -> Bool {
   key = @key_of(row)
   if @rows.has(key) { return false }
   @rows.put(key, row)
+  @bulk.add(bulk.of_row(row))
   for edit index in @indexes { index.add(row) }
   true
 }
@@ -124,6 +127,7 @@ pub fn Table.insert(edit self, row: Row) -> Bool {
 // Returns false if no row has this key.
 pub fn Table.remove(edit self, key: List<Value>) -> Bool {
   row = @rows.swap_remove(key) else return false
+  @bulk.subtract(bulk.of_row(row))
   for at, edit index in @indexes {
     invariant every n, other in @indexes {
       other.is_exact(if n < at { @rows } else { old @rows }, @schema.key)
