@@ -208,3 +208,53 @@ test "under totals over one large group, twice the rows take at most twice the w
   is_linear = reads_to_fill_and_empty(select, 10) <= 2 * reads_to_fill_and_empty(select, 5)
   expect (select, is_linear) == (select, true)
 }
+
+// Draws a rule against two rows of t0 that share c1, unless t1 lets off that value or one of the
+// rows. It may reach t1 by way of t2, which has a row for each value.
+fn draw_pair_rule(edit draw: Draws) -> Text {
+  row = ["a", "b"][draw.below(2)]
+  link = ["a.c1 = b.c1", "b.c1 - a.c1 = 0", "(a.c1 = b.c1 or a.c2 = b.c2)"][draw.below(3)]
+  (third, listing) = match draw.below(3) {
+    0 => ("", "s.c1 = {row}.c1")
+    1 => ("", "s.c2 = {row}.c0")
+    else => (" join t2 r on r.c0 = {row}.c1", "s.c1 = r.c0")
+  }
+
+  is_unlisted = match draw.below(3) {
+    0 => "not exists (select * from t1 s where {listing})"
+    1 => "(select count(*) from t1 s where {listing} and s.c0 < 2) = 0"
+    else => "({row}.c0 < 0 or not exists (select * from t1 s where {listing}))"
+  }
+
+  order = ["<>", "<", ">"][draw.below(3)]
+  "select * from t0 a join t0 b on {link}{third} where a.c0 {order} b.c0 and {is_unlisted};"
+}
+
+// Returns how many rows the checks read for each of some batches, all of which are accepted.
+fn reads_around_exemption(select: Str, size: Size) -> List<Int> {
+  var tables = tables_with(List.filled(3, numbers_by_id), [[], [], [[0, 0, 0]]])
+  rule = rule_of(select, tables)
+  listed = insert("t1", size, n => "{-n}, {min(n, 1)}, {n}")
+  crowding = insert("t0", size, n => "{n}, 0, {n}")
+  batches: List<List<Text>> = [
+    [listed, "insert into t1 values (1, 0, 0);", crowding],
+    ["delete from t1 where c0 = 1;"],
+    ["delete from t1;", "delete from t0;"],
+    [listed, crowding],
+    ["delete from t1;", "update t0 set c1 = c0;"],
+  ]
+  batches.map(batch => {
+    verdict = verdict_on(batch, rule, edit tables)
+    expect verdict.violations.is_empty()
+    verdict.work.rows_read
+  })
+}
+
+test "a check doesn't go through the pairs that a rule lets off by one of their rows" (seed: u32) {
+  var draw = Draws(seed)
+  select = draw_pair_rule(edit draw)
+  (few, many) = (reads_around_exemption(select, 20), reads_around_exemption(select, 40))
+  for at, reads in many {
+    expect (select, at, reads <= 5 * few[at] / 2) == (select, at, true)
+  }
+}

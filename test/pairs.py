@@ -65,3 +65,21 @@ BANNED = f"create rule banned as {PAIRS} exists (select * from bans n where n.x 
 start(3000, BANNED)
 expect(fill("Hall"), "committed: 3000 inserted\n")
 expect("drop rule banned;" + BANNED, "dropped rule banned\ncreated rule banned\n")
+
+# So it does in each of these, whatever is remembered on the way: a subquery's answers, the suspects
+# of a deleted row, or the routes to a third table.
+IS_BANNED = "exists (select * from bans n where n.x = a.id and n.y = b.id)"
+IS_SHARED = "exists (select * from shared s where s.room = a.room and a.id + b.id >= 0)"
+for rule in [
+    f"{PAIRS} {IS_BANNED} or not {IS_SHARED}",
+    f"{PAIRS} (select count(*) from shared s where s.room = b.room) < 1 + (select count(*) where a.id < b.id - 9999)",
+    f"select * from ones o where o.n = 0 and exists ({PAIRS} a.id <> b.id + o.n and not {IS_SHARED})",
+    f"select * from shared o where exists (select * from sections a join sections b on a.room = b.room"
+    f" join bans n on n.x = a.id + b.id and n.y = a.id - b.id where a.room = o.room)",
+]:
+    create = f"create rule r as {rule};"
+    start(1500, create)
+    expect(fill("Online"), "committed: 1500 inserted\n")
+    expect("delete from shared where why = 'remote';", "committed: 1 deleted\n")
+    expect("drop rule r;" + create, "dropped rule r\ncreated rule r\n")
+    expect(f"select count(*) where exists ({rule});", "(0)\n")
