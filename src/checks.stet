@@ -163,10 +163,11 @@ pub fn Check.visit_suspects(
   self,
   edit finder: Search,
   starts: [Row],
+  memo_limit: Int,
   visitor: fn(Match) -> Bool,
 ) -> Bool {
   rule = @trigger.path[0]
-  var walk = Walk(@merges)
+  var walk = Walk(@merges, memo_limit)
   starts.all(row => {
     finder.fill(@trigger.source.slot, row)
     walk.visit(edit finder, @plan, (edit found) => visitor(found.current(rule)))

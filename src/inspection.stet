@@ -2,6 +2,7 @@
 import ./batches { Changes, Side, move_to }
 import ./checks { is_skipped }
 import ./evidence { Matches, most_matches }
+import ./memos { Memo }
 import ./queries { Query }
 import ./rules { Rule }
 import ./search { Match, Search, prepare, prepare_expr, sort_matches }
@@ -15,7 +16,7 @@ pub data Work {
   rule: Text,
   is_full_run: Bool = false,
   firings: Int = 0,
-  suspects: Size = 0,
+  suspects: Int = 0,
   rows_read: Int = 0,
 }
 
@@ -89,6 +90,10 @@ fn Inquiry.fired(self, side: Side) -> List<Int> {
   found
 }
 
+fn Inquiry.firings(self) -> Int { @starts.sum(rows => rows.size) }
+
+fn Inquiry.memo_limit(self) -> Int { memos.limit_for(@firings()) }
+
 fn Inquiry.needs(self, side: Side) -> Bool { not @fired(side).is_empty() }
 
 fn Inquiry.prepare_checks(self, side: Side, edit tables: List<Table>) {
@@ -97,9 +102,11 @@ fn Inquiry.prepare_checks(self, side: Side, edit tables: List<Table>) {
 
 // Stops when `visitor` returns false, and returns how many rows it read.
 fn Inquiry.run_checks(self, side: Side, tables: [Table], visitor: fn(Match) -> Bool) -> Int {
-  var finder = Search(tables)
+  var finder = Search.for_check(tables, @memo_limit())
   for at in @fired(side) {
-    if not @rule.checks[at].visit_suspects(edit finder, @starts[at], visitor) { break }
+    if not @rule.checks[at].visit_suspects(edit finder, @starts[at], @memo_limit(), visitor) {
+      break
+    }
   }
 
   finder.rows_read
@@ -148,19 +155,24 @@ fn Inquiry.verdict(self, edit tables: List<Table>) -> Verdict {
   @prepare_checks(:after, edit tables)
   if @needs(:after) or not @traced.is_empty() { prepare_expr(edit tables, query.condition) }
 
-  var finder = Search(tables), suspects = Set<Match>(), violations = List<Match>()
+  var finder = Search.for_check(tables, @memo_limit()), tested = Memo<Match, ()>(@memo_limit())
+  var suspects = 0, found = Set<Match>()
   rows_joined = @visit_suspects(tables, rows => {
+    if not tested.put(rows, ()) { return true }
+
+    suspects += 1
     finder.fill_match(query, rows)
-    if suspects.put(rows) and finder.value(query.condition).is_true() { violations.push(rows) }
-    violations.size < most_matches
+    if finder.value(query.condition).is_true() { found.add(rows) }
+    found.size < most_matches
   })
 
+  var violations = found.keys()
   sort_matches(edit violations)
 
   work = Work {
     rule: @rule.name,
-    firings: @starts.sum(rows => rows.size),
-    suspects: suspects.size,
+    firings: @firings(),
+    suspects,
     rows_read: @rows_read + rows_joined + finder.rows_read,
   }
 

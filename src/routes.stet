@@ -1,5 +1,6 @@
 // A check's join goes through the tables of subqueries, but only the rule's own rows are wanted
 // from it. So many routes through the join can end at the same suspects, and one of them is enough.
+import ./memos { Memo }
 import ./queries { Cell, Plan, Query, Source, Step }
 import ./search { Search }
 import ./values { Value }
@@ -42,9 +43,11 @@ fn deciding(rule: Query, done: [Step], left: [Step]) -> List<Place> {
 }
 
 // It remembers the routes that it has taken, so it's only good while the tables stay as they are.
-pub type Walk { merges: Merges, taken: Set<(Int, List<Value>)> = Set() }
+pub type Walk { merges: Merges, taken: List<Memo<List<Value>, ()>> }
 
-pub fn Walk.new(take merges: Merges) -> Walk { Walk { merges } }
+pub fn Walk.new(merges: Merges, memo_limit: Int) -> Walk {
+  Walk { merges, taken: merges.map(_ => Memo(memo_limit)) }
+}
 
 // Like `Search.visit`, but leaves any route that can only repeat the suspects of an earlier one.
 pub fn Walk.visit(
@@ -67,7 +70,7 @@ fn Walk.visit_from(
 
   if @merges[at] is some(places) {
     values = places.map(place => copy finder.row(place.slot)[place.position])
-    if not @taken.put((at, values)) { return true }
+    if not @taken[at].put(values, ()) { return true }
   }
 
   finder.visit([], steps[at..=at], (edit found) => @visit_from(edit found, steps, at + 1, visitor))

@@ -10,7 +10,8 @@ test "a walk finds the same suspects as the whole join" (seed: u32) {
   for check in rule.checks {
     prepare(edit tables, check.plan)
     start = check.trigger.source
-    var finder = Search(tables), walk = Walk(merges(rule.query, start, check.plan))
+    var finder = Search(tables)
+    var walk = Walk(merges(rule.query, start, check.plan), memo_limit: each(1, 100))
     var joined = Set<Match>(), walked = Set<Match>()
     for _, row in tables[start.table].rows {
       finder.fill(start.slot, row)

@@ -1,4 +1,5 @@
 // Runs plans and evaluates expressions.
+import ./memos { Memo }
 import ./queries { Expr, Plan, Query, Step }
 import ./tables { Row, Table, comes_before, project }
 import ./values { Value }
@@ -23,15 +24,24 @@ pub fn prepare_expr(edit tables: List<Table>, expr: Expr) {
 }
 
 // A search remembers the values of subqueries, by their ids and inputs. So it's only good for one
-// statement or rule.
+// statement or rule. Each has its own memo, so that a flood of one's inputs can't crowd out
+// another.
 pub type Search {
   tables: [Table],
+  memo_limit: Int,
   slots: List<Row?> = [],
-  known: Map<(Size, List<Value>), Value> = Map(),
+  known: Map<Size, Memo<List<Value>, Value>> = Map(),
   pub readonly rows_read: Int = 0,
 }
 
-pub fn Search.new(tables: [Table]) -> Search { Search { tables } }
+pub fn Search.new(tables: [Table]) -> Search {
+  Search { tables, memo_limit: memos.limit_for(tables.sum(table => table.rows.size)) }
+}
+
+// A check's work mustn't depend on how many rows the tables have, so it gives its own limit.
+pub fn Search.for_check(tables: [Table], memo_limit: Int) -> Search {
+  Search { tables, memo_limit }
+}
 
 pub fn Search.fill(edit self, slot: Size, row: Row) {
   @slots.grow_to(slot + 1, none)
@@ -120,11 +130,11 @@ pub fn Search.value(edit self, expr: Expr) -> Value {
     :binary(:either, left, right) => :bool(@value(left).is_true() or @value(right).is_true())
     :binary(operator, left, right) => operator.apply(@value(left), @value(right))
     :subquery(query) => {
-      question = (query.id, query.inputs.map(cell => copy @row(cell.slot)[cell.position]))
-      if @known.get(question) is some(answer) { return answer }
+      inputs = query.inputs.map(cell => copy @row(cell.slot)[cell.position])
+      if @known.get(query.id) is some(memo) and memo.get(inputs) is some(answer) { return answer }
 
       answer = @aggregate(query)
-      @known.put(question, answer)
+      _ = @known.get_or_insert(query.id, Memo(@memo_limit)).put(inputs, answer)
       answer
     }
   }
