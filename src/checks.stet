@@ -13,7 +13,8 @@ import ./meaning { Suspect, View, has_every_change, holds }
 import ./planner
 import ./queries { Expr, Plan, Query, Source, always }
 import ./routes { Merges, Walk }
-import ./search { Match, Search }
+import ./search { Search }
+import ./suspects { Examiner }
 import ./tables { Row }
 import ./triggers { Trigger, joins_all, none_leads_to, sets_off }
 import ./values { Value }
@@ -157,19 +158,12 @@ pub fn Check.starts(self, changes: Changes) -> List<Row> {
   })
 }
 
-// Passes `visitor` each suspect, maybe more than once, until it returns false. Returns whether it
-// got to the end. The finder's tables have to be on the trigger's side of the batch.
-pub fn Check.visit_suspects(
-  self,
-  edit finder: Search,
-  starts: [Row],
-  memo_limit: Int,
-  visitor: fn(Match) -> Bool,
-) -> Bool {
-  rule = @trigger.path[0]
-  var walk = Walk(@merges, memo_limit)
+// Passes the examiner each suspect, maybe more than once, and returns false if it has had enough.
+// The finder's tables have to be on the trigger's side of the batch.
+pub fn Check.run(self, edit finder: Search, starts: [Row], edit examiner: Examiner) -> Bool {
+  var walk = Walk(@merges, finder.memo_limit)
   starts.all(row => {
     finder.fill(@trigger.source.slot, row)
-    walk.visit(edit finder, @plan, (edit found) => visitor(found.current(rule)))
+    walk.visit(edit finder, @plan, (edit found) => examiner.examine(found, @trigger.side))
   })
 }

@@ -1,4 +1,4 @@
-// An inspection may put the tables back as they were before the batch. But a migration can delete
+// An inspection may put the rows from before the batch in tables. But a migration can delete
 // or update rows so as to give their table a new key, and then the old rows don't fit under that
 // key. They can even be equal, if the old key's columns have been dropped. So while it's inspected,
 // such a table gets one more column in its key, which tells the old rows apart and which no rule

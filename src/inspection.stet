@@ -6,6 +6,8 @@ import ./memos { Memo }
 import ./queries { Query }
 import ./rules { Rule }
 import ./search { Match, Search, prepare, prepare_expr, sort_matches }
+import ./sides { Sides }
+import ./suspects { Examiner, Successors }
 import ./tables { Row, Table }
 
 // What a batch's checks found for one rule, and what that took.
@@ -23,9 +25,7 @@ pub data Work {
 // The inspection of one rule.
 type Inquiry {
   rule: read Rule,
-  starts: List<List<Row>>,     // This has the rows that fired each of the rule's checks.
-  traced: Set<Match> = Set(),  // These suspects were found in the state before the batch.
-  rows_read: Int = 0,
+  starts: List<List<Row>>,  // This has the rows that fired each of the rule's checks.
 }
 
 // Returns a verdict for each rule, given that none had a violation before the batch. The tables
@@ -45,18 +45,11 @@ pub fn inspect(rules: [Rule], edit tables: List<Table>, changes: Changes) -> Lis
   }
 
   // A match that has disappeared can only be traced in the state that had all of its rows.
-  if inquiries.any(inquiry => inquiry.needs(:before)) {
-    move_to(:before, edit tables, changes)
-    for edit inquiry in inquiries {
-      invariant are_about(inquiries, rules, changes)
-
-      inquiry.trace_back(edit tables, changes)
-    }
-
-    move_to(:after, edit tables, changes)
-  }
-
-  inquiries.map(inquiry => inquiry.verdict(edit tables))
+  is_split = inquiries.any(inquiry => inquiry.needs(:before))
+  var apart = if is_split { sides.split(edit tables, changes) } else { sides.unsplit() }
+  verdicts = inquiries.map(inquiry => inquiry.verdict(edit tables, edit apart, changes))
+  apart.rejoin(edit tables)
+  verdicts
 }
 
 // Judges a rule that's new, and so may have had violations before the batch.
@@ -90,91 +83,53 @@ fn Inquiry.fired(self, side: Side) -> List<Int> {
   found
 }
 
-fn Inquiry.firings(self) -> Int { @starts.sum(rows => rows.size) }
-
-fn Inquiry.memo_limit(self) -> Int { memos.limit_for(@firings()) }
-
 fn Inquiry.needs(self, side: Side) -> Bool { not @fired(side).is_empty() }
 
-fn Inquiry.prepare_checks(self, side: Side, edit tables: List<Table>) {
+// Builds the indexes that are needed on one side of the batch.
+fn Inquiry.prepare_side(self, side: Side, edit tables: List<Table>) {
+  if tables.is_empty() { return }
+
   for at in @fired(side) { prepare(edit tables, @rule.checks[at].plan) }
+  if side == :after { prepare_expr(edit tables, @rule.query.condition) }
 }
 
-// Stops when `visitor` returns false, and returns how many rows it read.
-fn Inquiry.run_checks(self, side: Side, tables: [Table], visitor: fn(Match) -> Bool) -> Int {
-  var finder = Search.for_check(tables, @memo_limit())
-  for at in @fired(side) {
-    if not @rule.checks[at].visit_suspects(edit finder, @starts[at], @memo_limit(), visitor) {
-      break
-    }
-  }
+fn Inquiry.successors(self, changes: Changes) -> Successors {
+  if not @needs(:before) { return [] }
 
-  finder.rows_read
-}
-
-fn Inquiry.trace_back(edit self, edit tables: List<Table>, changes: Changes) {
-  @prepare_checks(:before, edit tables)
-  var suspects = Set<Match>()
-  @rows_read = @run_checks(:before, tables, rows => {
-    suspects.add(rows)
-    true
-  })
-
-  @traced = carried_over(suspects, @rule.query, changes)
-}
-
-// Turns suspects from before the batch into what they've become, unless it deleted a row of theirs.
-fn carried_over(suspects: Set<Match>, rule: Query, changes: Changes) -> Set<Match> {
-  if suspects.is_empty() { return Set() }
-
-  successors = rule.sources.map(source => {
-    Map.of(changes.get(source.table) else [], change => (copy change.before, copy change.after))
-  })
-
-  Set.of(suspects.filter_map(rows => {
-    var current = List<Row>()
-    for at, row in rows {
-      current.push(try (successors[at].get(some(row)) else some(row)))
+  @rule.query.sources.map(source => {
+    var successors = Map<Row, Row?>()
+    for change in changes.get(source.table) else [] {
+      successors[change.before else continue] = change.after
     }
 
-    current
-  }))
+    successors
+  })
 }
 
-// Like `run_checks` after the batch, but begins with the suspects that were traced back.
-fn Inquiry.visit_suspects(self, tables: [Table], visitor: fn(Match) -> Bool) -> Int {
-  if @traced.all(visitor) { @run_checks(:after, tables, visitor) } else { 0 }
-}
-
-// A suspect is a violation if the rule's whole condition holds of it. Each is tested as it's found,
-// so that a flood of violations can be cut short.
-fn Inquiry.verdict(self, edit tables: List<Table>) -> Verdict {
+fn Inquiry.verdict(self, edit tables: List<Table>, edit apart: Sides, changes: Changes) -> Verdict {
   claim result.work.rule == @rule.name and (result.work.firings == 0) == @has_no_start()
 
-  query = @rule.query
-  @prepare_checks(:after, edit tables)
-  if @needs(:after) or not @traced.is_empty() { prepare_expr(edit tables, query.condition) }
+  var work = Work { rule: @rule.name, firings: @starts.sum(rows => rows.size) }
+  if work.firings == 0 { return Verdict { violations: [], work } }
 
-  var finder = Search.for_check(tables, @memo_limit()), tested = Memo<Match, ()>(@memo_limit())
-  var suspects = 0, found = Set<Match>()
-  rows_joined = @visit_suspects(tables, rows => {
-    if not tested.put(rows, ()) { return true }
-
-    suspects += 1
-    finder.fill_match(query, rows)
-    if finder.value(query.condition).is_true() { found.add(rows) }
-    found.size < most_matches
-  })
-
-  var violations = found.keys()
-  sort_matches(edit violations)
-
-  work = Work {
-    rule: @rule.name,
-    firings: @firings(),
-    suspects,
-    rows_read: @rows_read + rows_joined + finder.rows_read,
+  for side in Side.all {
+    @prepare_side(side, edit tables)
+    @prepare_side(side, edit apart.only_on(side))
   }
 
-  Verdict { violations, work }
+  // A check's work mustn't depend on how many rows the tables have, so its memos go by the batch.
+  memo_limit = memos.limit_for(work.firings)
+  after = Search.for_check(tables, apart.only_on(:after), memo_limit)
+  var examiner = Examiner(@rule.query, @successors(changes), after)
+  for side in Side.all {
+    var finder = Search.for_check(tables, apart.only_on(side), memo_limit)
+    is_finished =
+      @fired(side).all(at => @rule.checks[at].run(edit finder, @starts[at], edit examiner))
+    work.rows_read += finder.rows_read
+    if not is_finished { break }
+  }
+
+  work.suspects = examiner.suspects
+  work.rows_read += examiner.finder.rows_read
+  Verdict { violations: examiner.violations(), work }
 }

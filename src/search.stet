@@ -28,7 +28,8 @@ pub fn prepare_expr(edit tables: List<Table>, expr: Expr) {
 // another.
 pub type Search {
   tables: [Table],
-  memo_limit: Int,
+  more: [Table] = [],  // If there are any, each has more rows of the table at its position.
+  pub readonly memo_limit: Int,
   slots: List<Row?> = [],
   known: Map<Size, Memo<List<Value>, Value>> = Map(),
   pub readonly rows_read: Int = 0,
@@ -38,9 +39,8 @@ pub fn Search.new(tables: [Table]) -> Search {
   Search { tables, memo_limit: memos.limit_for(tables.sum(table => table.rows.size)) }
 }
 
-// A check's work mustn't depend on how many rows the tables have, so it gives its own limit.
-pub fn Search.for_check(tables: [Table], memo_limit: Int) -> Search {
-  Search { tables, memo_limit }
+pub fn Search.for_check(tables: [Table], more: [Table], memo_limit: Int) -> Search {
+  Search { tables, more, memo_limit }
 }
 
 pub fn Search.fill(edit self, slot: Size, row: Row) {
@@ -101,11 +101,11 @@ pub fn Search.visit(
   if not tests.all(test => @value(test).is_true()) { return true }
   step = steps.first() else return visitor(edit self)
 
-  tables = @tables
+  (tables, more) = (@tables, @more)
   var earlier = List<(List<Int>, List<Value>)>()
   for at, lookup in step.lookups {
     key = lookup.key.map(expr => @value(expr))
-    is_finished = tables[step.source.table].visit(lookup.columns, key, row => {
+    is_finished = visit_rows(tables, more, step.source.table, lookup.columns, key, row => {
       // A row that several lookups find belongs to the first of them.
       if earlier.any(((columns, values)) => project(row, columns) == values) { return true }
 
@@ -119,6 +119,18 @@ pub fn Search.visit(
   }
 
   true
+}
+
+fn visit_rows(
+  tables: [Table],
+  more: [Table],
+  table: Size,
+  columns: List<Int>,
+  key: List<Value>,
+  visitor: fn(Row) -> Bool,
+) -> Bool {
+  tables[table].visit(columns, key, visitor)
+    and (more.is_empty() or more[table].visit(columns, key, visitor))
 }
 
 pub fn Search.value(edit self, expr: Expr) -> Value {

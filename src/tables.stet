@@ -112,6 +112,8 @@ pub fn Table.renamed(self, take schema: Schema) -> Table {
   Table { schema: Frozen.of(schema), rows: @rows, bulk: @bulk }
 }
 
+pub fn Table.emptied(self) -> Table { Table { schema: @schema } }
+
 pub fn Table.key_of(self, row: Row) -> List<Value> { project(row, @schema.key) }
 
 // Returns false, and changes nothing, if the row's key is taken.
