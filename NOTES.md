@@ -24,7 +24,7 @@ None.
    - Loading the database isn't part of that work, and nor is building an index, which reads its table
      once in each run that needs it, and again after the table is altered.
    - Related rows can be many. Plans don't know how many rows share a value, so between two links the
-     order of the `from` decides, and a large batch may take longer than a full run of the rule.
+     order of the `from` decides, which is settled. A large batch may take longer than a full run.
 7. No part of a batch with a duplicate key is ever saved, whether it comes before the duplicate or
    after.
 8. No change to a table ever changes what a rule means, in that run or after reopening.
@@ -56,6 +56,11 @@ None.
 - An update works out every new value before it changes a row, so rows can trade keys.
 - Arithmetic and sums are exact, and a sum of no rows is 0. Storing a result that doesn't fit in 64
   bits is a mistake.
+- A check or a full run may take time for each pair of rows that it joins, but not memory.
+- Once a rule's checks have read 10,000 rows, and ten more for each trigger, they test each part of its
+  condition that `and` joins as soon as they have that part's rows. So they skip the pairs that the rule
+  lets off by one row, or by rows whose keys that one gives. `--trace` doesn't count those as suspects,
+  and past 100,000 suspects it may count one more than once.
 - A match that meets several alternatives of an `or` is one match, and `--trace` counts its row as
   read once. Of several `or`s that link the same two tables, the lookups follow only one.
 - Texts compare by their bytes, and false is below true. All comparisons bind alike, from the left.

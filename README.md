@@ -158,7 +158,8 @@ its files.
 2. [checks](src/checks.stet) gives each trigger a join that leads from the changed row to *suspects*,
    the only rows that the rule could newly return.
 3. [inspection](src/inspection.stet) runs the checks that a batch's net changes fire, and tests the
-   suspects on the final state.
+   suspects on the final state as they're found. A long check takes [shortcuts](src/shortcuts.stet)
+   past the rows that the rule lets off, such as all the sections of a shared room.
 4. [engine](src/engine.stet) then appends the batch to a write-ahead log, or undoes it.
 
 [migrations](src/migrations.stet) alters a batch's changes along with their table, so the same checks
@@ -180,6 +181,9 @@ row, and `explain` then says `scan`. Those are joins only by:
   `b.slot = a.slot + a.length`. That finds b from a, but scans to find a from b.
 - A negated `and` or `or`, such as `not (a.room <> b.room and a.teacher <> b.teacher)`.
 
+Plans don't know how many rows share a value, so between two links they follow the order of the `from`.
+**Write first the table that narrows most,** such as a student's holds before a term's sections.
+
 Each run loads the database into memory, so put many batches in one script. With two million rows,
 loading took about a second, and a thousand small batches half a second more. A run that drops or deletes
 most of a database then writes the log afresh, so later runs only pay for what's left.
@@ -191,9 +195,11 @@ of that is proved: the checks that a rule is compiled to can't miss a new violat
 any database. [meaning](src/meaning.stet) defines what a full run finds.
 
 These jobs are only tested, and the proofs below rely on them:
-- **Reading a script:** parsing it, looking up its names, and rewriting conditions such as `not a < b`.
-- **Finding violations:** working out a batch's net changes, and running checks, subqueries and full
-  runs. The proofs would allow code that never finds a violation, or that finds a false one.
+- **Reading a script:** parsing it, looking up its names, rewriting conditions such as `not a < b`, and
+  telling whether it has a change left.
+- **Finding violations:** working out a batch's net changes, and running checks with their shortcuts,
+  subqueries and full runs. The proofs would allow code that never finds a violation, or that finds a
+  false one.
 - **Undoing** a batch that's rejected or rolled back.
 - **The files:** the log, checkpoints, and reading tables, records and rules back on reopening.
 - **All that's printed,** including the records that a rejection shows.
@@ -247,6 +253,8 @@ Tested:
 - Of random batches, just those with no duplicate key are kept, in that run and the next.
 - Under nested totals over one large group, a batch's work grows in step with its rows. A batch or a
   rule with hundreds of millions of violations still gets its rejection.
+- Rules on millions of pairs of rows take little memory. If one lets pairs off by either of their rows,
+  a batch's work grows in step with the rows. Shortcuts find the same violations as the plain model.
 - A kill, a power cut or a failing disk leaves the old state or the new one, and loses no batch that
   was reported as committed, even during a checkpoint or while space is given back. It leaves no half
   of a migration either.

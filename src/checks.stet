@@ -15,11 +15,17 @@ import ./queries { Expr, Plan, Query, Source, always }
 import ./routes { Merges, Walk }
 import ./search { Search }
 import ./suspects { Examiner }
+import ./shortcuts { Shortcut }
 import ./tables { Row }
 import ./triggers { Trigger, joins_all, none_leads_to, sets_off }
 import ./values { Value }
 
-pub type Check { pub readonly trigger: Trigger, pub readonly plan: Plan, merges: Merges }
+pub type Check {
+  pub readonly trigger: Trigger,
+  pub readonly plan: Plan,
+  pub readonly merges: Merges,
+  pub readonly shortcuts: List<Shortcut?>,
+}
 
 // The view has a row that fires the check, and rows of the other tables that its plan finds from
 // that.
@@ -80,6 +86,7 @@ fn of_trigger(trigger: Trigger) -> Check {
     trigger: narrowed(trigger, implied_through_joins(condition, start.slot)),
     plan,
     merges: routes.merges(trigger.path[0], start, plan),
+    shortcuts: shortcuts.of_plan(trigger.path[0], start, plan),
   }
 }
 
@@ -155,15 +162,5 @@ pub fn Check.starts(self, changes: Changes) -> List<Row> {
     change.row(@trigger.side)
   } else {
     none
-  })
-}
-
-// Passes the examiner each suspect, maybe more than once, and returns false if it has had enough.
-// The finder's tables have to be on the trigger's side of the batch.
-pub fn Check.run(self, edit finder: Search, starts: [Row], edit examiner: Examiner) -> Bool {
-  var walk = Walk(@merges, finder.memo_limit)
-  starts.all(row => {
-    finder.fill(@trigger.source.slot, row)
-    walk.visit(edit finder, @plan, (edit found) => examiner.examine(found, @trigger.side))
   })
 }

@@ -4,8 +4,9 @@ import ./checks { is_skipped }
 import ./evidence { Matches, most_matches }
 import ./memos { Memo }
 import ./queries { Query }
+import ./routes { Walk }
 import ./rules { Rule }
-import ./search { Match, Search, prepare, prepare_expr, sort_matches }
+import ./search { Records, Match, Search, prepare, prepare_expr, sort_matches }
 import ./sides { Sides }
 import ./suspects { Examiner, Successors }
 import ./tables { Row, Table }
@@ -22,6 +23,10 @@ pub data Work {
   rows_read: Int = 0,
 }
 
+// A rule's checks take shortcuts once they've read this many rows for each that fired them, and for
+// a thousand more. Tests pass 0, to reach them.
+const usual_patience = 10
+
 // The inspection of one rule.
 type Inquiry {
   rule: read Rule,
@@ -30,7 +35,12 @@ type Inquiry {
 
 // Returns a verdict for each rule, given that none had a violation before the batch. The tables
 // have to be in the state after it, and are left so.
-pub fn inspect(rules: [Rule], edit tables: List<Table>, changes: Changes) -> List<Verdict> {
+pub fn inspect(
+  rules: [Rule],
+  edit tables: List<Table>,
+  changes: Changes,
+  patience: Size = usual_patience,
+) -> List<Verdict> {
   claim result.size == rules.size
   claim every at, rule in rules {
     result[at].work.rule == rule.name
@@ -47,7 +57,7 @@ pub fn inspect(rules: [Rule], edit tables: List<Table>, changes: Changes) -> Lis
   // A match that has disappeared can only be traced in the state that had all of its rows.
   is_split = inquiries.any(inquiry => inquiry.needs(:before))
   var apart = if is_split { sides.split(edit tables, changes) } else { sides.unsplit() }
-  verdicts = inquiries.map(inquiry => inquiry.verdict(edit tables, edit apart, changes))
+  verdicts = inquiries.map(inquiry => inquiry.verdict(edit tables, edit apart, changes, patience))
   apart.rejoin(edit tables)
   verdicts
 }
@@ -93,20 +103,34 @@ fn Inquiry.prepare_side(self, side: Side, edit tables: List<Table>) {
   if side == :after { prepare_expr(edit tables, @rule.query.condition) }
 }
 
+// A row that fires a check for one of the rule's own slots needn't be followed there from before
+// the batch, since that check finds every violation that it's in.
 fn Inquiry.successors(self, changes: Changes) -> Successors {
   if not @needs(:before) { return [] }
 
   @rule.query.sources.map(source => {
     var successors = Map<Row, Row?>()
     for change in changes.get(source.table) else [] {
-      successors[change.before else continue] = change.after
+      before = change.before else continue
+      is_checked = @rule.checks.any(check => {
+        trigger = check.trigger
+        trigger.source.slot == source.slot and trigger.side == :after and trigger.fires(change)
+      })
+
+      successors[before] = if is_checked { none } else { change.after }
     }
 
     successors
   })
 }
 
-fn Inquiry.verdict(self, edit tables: List<Table>, edit apart: Sides, changes: Changes) -> Verdict {
+fn Inquiry.verdict(
+  self,
+  edit tables: List<Table>,
+  edit apart: Sides,
+  changes: Changes,
+  patience: Size,
+) -> Verdict {
   claim result.work.rule == @rule.name and (result.work.firings == 0) == @has_no_start()
 
   var work = Work { rule: @rule.name, firings: @starts.sum(rows => rows.size) }
@@ -119,12 +143,15 @@ fn Inquiry.verdict(self, edit tables: List<Table>, edit apart: Sides, changes: C
 
   // A check's work mustn't depend on how many rows the tables have, so its memos go by the batch.
   memo_limit = memos.limit_for(work.firings)
-  after = Search.for_check(tables, apart.only_on(:after), memo_limit)
+  after = Search.for_check(Records { tables, more: apart.only_on(:after) }, memo_limit)
   var examiner = Examiner(@rule.query, @successors(changes), after)
   for side in Side.all {
-    var finder = Search.for_check(tables, apart.only_on(side), memo_limit)
-    is_finished =
-      @fired(side).all(at => @rule.checks[at].run(edit finder, @starts[at], edit examiner))
+    var finder = Search.for_check(Records { tables, more: apart.only_on(side) }, memo_limit)
+    is_finished = @fired(side).all(at => {
+      var walk = Walk(@rule.checks[at], memo_limit, plain_reads: patience * (work.firings + 1000))
+      @starts[at].all(row => walk.visit(edit finder, row, edit examiner))
+    })
+
     work.rows_read += finder.rows_read
     if not is_finished { break }
   }

@@ -1,12 +1,46 @@
 // Where rule 6 of NOTES.md holds, and where it stops.
+import ./batches { move_to }
 import ./describe
 import ./draws { Draws, landmark }
 import ./fixtures { empty_tables, perform, rule_of, tables_with }
 import ./plain { Record, Shape, numbers_by_id }
+import ./values { tuple_text }
 
-fn verdict_on(script: [Text], rule: Rule, edit tables: List<Table>) -> Verdict {
+fn verdict_on(
+  script: [Text],
+  rule: Rule,
+  edit tables: List<Table>,
+  patience: Size = usual_patience,
+) -> Verdict {
   changes = perform(edit tables, script)
-  inspect([rule], edit tables, changes)[0]
+  inspect([rule], edit tables, changes, patience)[0]
+}
+
+// The tables of model.tests are too small for a check to run out of patience.
+test "with shortcuts, a batch's violations are still those of a full run" (seed: u32) {
+  set_time_limit(120s)
+  var draw = Draws(seed)
+  for _ in 0..10 {
+    var state = draw.state()
+    var tables = tables_with(draw.shapes, state)
+    assertion = draw.rule()
+    if not assertion.violations(state).is_empty() { continue }
+
+    rule = rule_of(assertion.select(), tables)
+    for _ in 0..20 {
+      var proposed = copy state
+      script = List.filled_by(1 + draw.below(6), _ => draw.edit_of_one(edit proposed))
+      changes = perform(edit tables, script)
+      found = inspect([rule], edit tables, changes, patience: 0)[0].violations
+      expected = assertion.violations(proposed).map(records => {
+        List.filled_by(records.size, at => draw.shapes[assertion.tables[at]].tuple(records[at]))
+      })
+
+      story = "{rule.text} on {state}: {script}"
+      expect (story, found.map(rows => rows.map(row => tuple_text(row)))) == (story, expected)
+      if found.is_empty() { state = proposed } else { move_to(:before, edit tables, changes) }
+    }
+  }
 }
 
 // An `exists` stops at its first match, so its work depends on the order of the rows in an index.
@@ -36,6 +70,7 @@ fn crowd(shape: Shape) -> List<Record> {
 // Both databases have the landmark's row, since a check may look that up by its key.
 test "if a rule is linked, rows that its links don't reach add no work" (seed: u32) {
   var draw = Draws.of_linked_rules(seed, names_landmark: each(false, true))
+  patience = each(0, usual_patience)
   var state = draw.state()
   var alone = tables_with(draw.shapes, state.map(records => records + [landmark_row]))
   var crowded =
@@ -51,8 +86,8 @@ test "if a rule is linked, rows that its links don't reach add no work" (seed: u
   build_indexes(rule, edit crowded)
   for _ in 0..10 {
     script = List.filled_by(1 + draw.below(3), _ => draw.edit_of_one(edit state))
-    expect (rule.text, verdict_on(script, rule, edit crowded))
-      == (rule.text, verdict_on(script, rule, edit alone))
+    expect (rule.text, verdict_on(script, rule, edit crowded, patience))
+      == (rule.text, verdict_on(script, rule, edit alone, patience))
   }
 }
 
@@ -244,7 +279,7 @@ fn reads_around_exemption(select: Str, size: Size) -> List<Int> {
     ["delete from t1;", "update t0 set c1 = c0;"],
   ]
   batches.map(batch => {
-    verdict = verdict_on(batch, rule, edit tables)
+    verdict = verdict_on(batch, rule, edit tables, patience: 0)
     expect verdict.violations.is_empty()
     verdict.work.rows_read
   })

@@ -1,8 +1,13 @@
 // A check's join goes through the tables of subqueries, but only the rule's own rows are wanted
 // from it. So many routes through the join can end at the same suspects, and one of them is enough.
+import ./batches { Side }
+import ./checks { Check }
 import ./memos { Memo }
 import ./queries { Cell, Plan, Query, Source, Step }
 import ./search { Search }
+import ./shortcuts { Shortcut, Sieve }
+import ./suspects { Examiner }
+import ./tables { Row, project }
 import ./values { Value }
 
 data Place { slot: Size, position: Int }
@@ -42,36 +47,110 @@ fn deciding(rule: Query, done: [Step], left: [Step]) -> List<Place> {
   })
 }
 
-// It remembers the routes that it has taken, so it's only good while the tables stay as they are.
-pub type Walk { merges: Merges, taken: List<Memo<List<Value>, ()>> }
-
-pub fn Walk.new(merges: Merges, memo_limit: Int) -> Walk {
-  Walk { merges, taken: merges.map(_ => Memo(memo_limit)) }
+// It remembers the routes that it has taken and the rows that it has sifted, so it's only good
+// while the tables stay as they are.
+pub type Walk {
+  check: read Check,
+  // A shortcut may run a subquery that no suspect needs, so none is taken until the finder has read
+  // this many rows.
+  plain_reads: Int,
+  taken: List<Memo<List<Value>, ()>>,
+  // For each step, by a lookup's position and its key, the rows that passed the sieve.
+  sifted: List<Memo<(Int, List<Value>), Frozen<List<Row>>>>,
 }
 
-// Like `Search.visit`, but leaves any route that can only repeat the suspects of an earlier one.
-pub fn Walk.visit(
-  edit self,
-  edit finder: Search,
-  plan: Plan,
-  visitor: fn(edit Search) -> Bool,
-) -> Bool {
-  finder.visit(plan.tests, [], (edit found) => @visit_from(edit found, plan.steps, 0, visitor))
+pub fn Walk.new(check: Check, memo_limit: Int, plain_reads: Int) -> Walk {
+  Walk {
+    check,
+    plain_reads,
+    taken: check.plan.steps.map(_ => Memo(memo_limit)),
+    sifted: check.plan.steps.map(_ => Memo(memo_limit)),
+  }
 }
 
-fn Walk.visit_from(
-  edit self,
-  edit finder: Search,
-  steps: [Step],
-  at: Int,
-  visitor: fn(edit Search) -> Bool,
-) -> Bool {
-  if at == steps.size { return visitor(edit finder) }
+// Passes the examiner the suspects that a row leads to, and returns false if it has had enough.
+// This leaves any route that can only repeat an earlier one's suspects, or that a shortcut rules
+// out. The finder's tables have to be on the trigger's side of the batch.
+pub fn Walk.visit(edit self, edit finder: Search, start: Row, edit examiner: Examiner) -> Bool {
+  check = @check
+  finder.fill(check.trigger.source.slot, start)
+  not finder.passes(check.plan.tests) or @visit_from(edit finder, 0, edit examiner)
+}
 
-  if @merges[at] is some(places) {
+fn Walk.visit_from(edit self, edit finder: Search, at: Int, edit examiner: Examiner) -> Bool {
+  check = @check
+  side = check.trigger.side
+  step = check.plan.steps.get(at) else return examiner.examine(finder, side)
+
+  if check.merges[at] is some(places) {
     values = places.map(place => copy finder.row(place.slot)[place.position])
     if not @taken[at].put(values, ()) { return true }
   }
 
-  finder.visit([], steps[at..=at], (edit found) => @visit_from(edit found, steps, at + 1, visitor))
+  shortcut: read Shortcut? = if finder.rows_read < @plain_reads {
+    none
+  } else {
+    check.shortcuts[at]
+  }
+
+  if shortcut is some(quick) and not examiner.admits(finder, side, quick.gate) { return true }
+
+  records = finder.records
+  keys = step.lookups.map(lookup => lookup.key.map(expr => finder.value(expr)))
+  for way, key in keys {
+    is_finished = if shortcut is some(quick) {
+      @sift(edit finder, at, quick.sieve, (way, key), edit examiner)
+        .all(row => @visit_row(edit finder, at, keys[..way], row, edit examiner))
+    } else {
+      records.visit(step.source.table, step.lookups[way].columns, key, row => {
+        @visit_row(edit finder, at, keys[..way], row, edit examiner)
+      })
+    }
+
+    if not is_finished { return false }
+  }
+
+  true
+}
+
+// A row that several lookups find belongs to the first of them, so this takes the earlier ones'
+// keys.
+fn Walk.visit_row(
+  edit self,
+  edit finder: Search,
+  at: Int,
+  earlier: [List<Value>],
+  row: Row,
+  edit examiner: Examiner,
+) -> Bool {
+  check = @check
+  step = check.plan.steps[at]
+  if any way, key in earlier { project(row, step.lookups[way].columns) == key } { return true }
+
+  finder.fill_found(step.source.slot, row)
+  not finder.passes(step.tests) or @visit_from(edit finder, at + 1, edit examiner)
+}
+
+// Returns the rows that one of a step's lookups finds, and that pass its sieve.
+fn Walk.sift(
+  edit self,
+  edit finder: Search,
+  at: Int,
+  sieve: Sieve,
+  lookup: (Int, List<Value>),
+  edit examiner: Examiner,
+) -> Frozen<List<Row>> {
+  if @sifted[at].get(lookup) is some(rows) { return rows }
+
+  (plan, side) = (sieve.plans[lookup.0], @check.trigger.side)
+  var passed = List<Row>()
+  finder.for_each(plan, (edit found) => {
+    if examiner.admits(found, side, sieve.gate) {
+      passed.push(found.row(plan.steps[0].source.slot))
+    }
+  })
+
+  rows = Frozen.of(passed)
+  _ = @sifted[at].put(lookup, rows)
+  rows
 }

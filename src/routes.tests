@@ -1,27 +1,39 @@
 import ./draws { Draws }
 import ./fixtures { rule_of, tables_with }
-import ./search { Match, prepare }
+import ./queries { always }
+import ./search { Match, Records, prepare, prepare_expr }
 
+// With shortcuts, it only has to find the suspects that are violations.
 test "a walk finds the same suspects as the whole join" (seed: u32) {
+  (memo_limit, takes_shortcuts) = (each(1, 100), each(false, true))
   var draw = Draws(seed)
   state = draw.state()
   var tables = tables_with(draw.shapes, state)
   rule = rule_of(draw.rule().select(), tables)
+  wanted = Query {
+    ..rule.query.value,
+    condition: if takes_shortcuts { rule.query.condition } else { always },
+  }
+
+  prepare_expr(edit tables, wanted.condition)
   for check in rule.checks {
     prepare(edit tables, check.plan)
     start = check.trigger.source
-    var finder = Search(tables)
-    var walk = Walk(merges(rule.query, start, check.plan), memo_limit: each(1, 100))
-    var joined = Set<Match>(), walked = Set<Match>()
+    var finder = Search(tables), tester = Search(tables), joined = Set<Match>()
+    var walk =
+      Walk(check, memo_limit, plain_reads: if takes_shortcuts { 0 } else { Int.max_value() })
+    unchanged = wanted.sources.map(_ => Map<Row, Row?>())
+    var examiner = Examiner(wanted, unchanged, Search.for_check(Records { tables }, memo_limit))
     for _, row in tables[start.table].rows {
       finder.fill(start.slot, row)
-      finder.for_each(check.plan, (edit found) => joined.add(found.current(rule.query)))
-      _ = walk.visit(edit finder, check.plan, (edit found) => {
-        walked.add(found.current(rule.query))
-        true
+      finder.for_each(check.plan, (edit found) => {
+        tester.fill_match(wanted, found.current(wanted))
+        if tester.passes([wanted.condition]) { joined.add(found.current(wanted)) }
       })
+
+      expect walk.visit(edit finder, row, edit examiner)
     }
 
-    expect (rule.text, walked) == (rule.text, joined)
+    expect (rule.text, Set.of(examiner.violations())) == (rule.text, joined)
   }
 }

@@ -23,12 +23,26 @@ pub fn prepare_expr(edit tables: List<Table>, expr: Expr) {
   }
 }
 
+// The rows that a search reads. Unless `more` is empty, it has more rows of each table.
+pub data Records { tables: [Table], more: [Table] = [] }
+
+// Like `Table.visit`.
+pub fn Records.visit(
+  self,
+  table: Size,
+  columns: List<Int>,
+  key: List<Value>,
+  visitor: fn(Row) -> Bool,
+) -> Bool {
+  @tables[table].visit(columns, key, visitor)
+    and (@more.is_empty() or @more[table].visit(columns, key, visitor))
+}
+
 // A search remembers the values of subqueries, by their ids and inputs. So it's only good for one
 // statement or rule. Each has its own memo, so that a flood of one's inputs can't crowd out
 // another.
 pub type Search {
-  tables: [Table],
-  more: [Table] = [],  // If there are any, each has more rows of the table at its position.
+  pub readonly records: Records,
   pub readonly memo_limit: Int,
   slots: List<Row?> = [],
   known: Map<Size, Memo<List<Value>, Value>> = Map(),
@@ -36,16 +50,23 @@ pub type Search {
 }
 
 pub fn Search.new(tables: [Table]) -> Search {
-  Search { tables, memo_limit: memos.limit_for(tables.sum(table => table.rows.size)) }
+  memo_limit = memos.limit_for(tables.sum(table => table.rows.size))
+  Search { records: Records { tables }, memo_limit }
 }
 
-pub fn Search.for_check(tables: [Table], more: [Table], memo_limit: Int) -> Search {
-  Search { tables, more, memo_limit }
+pub fn Search.for_check(take records: Records, memo_limit: Int) -> Search {
+  Search { records, memo_limit }
 }
 
 pub fn Search.fill(edit self, slot: Size, row: Row) {
   @slots.grow_to(slot + 1, none)
   @slots[slot] = row
+}
+
+// Like `fill`, for a row that a lookup has found.
+pub fn Search.fill_found(edit self, slot: Size, row: Row) {
+  @rows_read += 1
+  @fill(slot, row)
 }
 
 pub fn Search.fill_match(edit self, query: Query, rows: Match) {
@@ -98,19 +119,18 @@ pub fn Search.visit(
   steps: [Step],
   visitor: fn(edit Search) -> Bool,
 ) -> Bool {
-  if not tests.all(test => @value(test).is_true()) { return true }
+  if not @passes(tests) { return true }
   step = steps.first() else return visitor(edit self)
 
-  (tables, more) = (@tables, @more)
+  records = @records
   var earlier = List<(List<Int>, List<Value>)>()
   for at, lookup in step.lookups {
     key = lookup.key.map(expr => @value(expr))
-    is_finished = visit_rows(tables, more, step.source.table, lookup.columns, key, row => {
+    is_finished = records.visit(step.source.table, lookup.columns, key, row => {
       // A row that several lookups find belongs to the first of them.
       if earlier.any(((columns, values)) => project(row, columns) == values) { return true }
 
-      @rows_read += 1
-      @fill(step.source.slot, row)
+      @fill_found(step.source.slot, row)
       @visit(step.tests, steps[1..], visitor)
     })
 
@@ -121,17 +141,7 @@ pub fn Search.visit(
   true
 }
 
-fn visit_rows(
-  tables: [Table],
-  more: [Table],
-  table: Size,
-  columns: List<Int>,
-  key: List<Value>,
-  visitor: fn(Row) -> Bool,
-) -> Bool {
-  tables[table].visit(columns, key, visitor)
-    and (more.is_empty() or more[table].visit(columns, key, visitor))
-}
+pub fn Search.passes(edit self, tests: [Expr]) -> Bool { tests.all(test => @value(test).is_true()) }
 
 pub fn Search.value(edit self, expr: Expr) -> Value {
   match expr {

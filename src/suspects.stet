@@ -4,10 +4,11 @@ import ./evidence { Matches, most_matches }
 import ./memos { Memo }
 import ./queries { Query }
 import ./search { Match, Search, sort_matches }
+import ./shortcuts { Gate }
 import ./tables { Row }
 
-// For each of a rule's slots, what the changed rows from before the batch have become. It's none for
-// one that needn't be followed.
+// For each of a rule's slots, what the changed rows from before the batch have become. It's none
+// for one that needn't be followed.
 pub type Successors = List<Map<Row, Row?>>
 
 pub type Examiner {
@@ -34,6 +35,11 @@ fn Examiner.carry_over(edit self, joined: Search, side: Side, slot: Size) -> Boo
   }
 
   true
+}
+
+// Returns false if the rows that a check has so far can be in no violation that it has to find.
+pub fn Examiner.admits(edit self, joined: Search, side: Side, gate: Gate) -> Bool {
+  gate.slots.all(slot => @carry_over(joined, side, slot)) and @finder.passes(gate.tests)
 }
 
 // A suspect is a violation if the rule's whole condition holds of it. Returns false once there are
