@@ -185,8 +185,8 @@ Plans don't know how many rows share a value, so between two links they follow t
 **Write first the table that narrows most,** such as a student's holds before a term's sections.
 
 Each run loads the database into memory, so put many batches in one script. With two million rows,
-loading took about a second, and a thousand small batches half a second more. A run that drops or deletes
-most of a database then writes the log afresh, so later runs only pay for what's left.
+loading took about a second, and a thousand small batches half a second more. A run that drops or
+deletes most of a database then writes the log afresh, so later runs only pay for what's left.
 
 ## What's proved, and what's tested
 

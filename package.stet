@@ -5,3 +5,4 @@ limits src/main.stet
   may edit $1
   may read $2
   only src/main, src/store may use files
+  only src/store may use server/wal.Wal.implement

@@ -12,9 +12,7 @@ import ./conditions {
 import ./meaning { Suspect, View, has_every_change, holds }
 import ./planner
 import ./queries { Expr, Plan, Query, Source, always }
-import ./routes { Merges, Walk }
-import ./search { Search }
-import ./suspects { Examiner }
+import ./routes { Merges }
 import ./shortcuts { Shortcut }
 import ./tables { Row }
 import ./triggers { Trigger, joins_all, none_leads_to, sets_off }

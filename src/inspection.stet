@@ -1,12 +1,11 @@
 // Finds the violations that a batch has caused, by running only the checks that it triggers.
-import ./batches { Changes, Side, move_to }
+import ./batches { Changes, Side }
 import ./checks { is_skipped }
-import ./evidence { Matches, most_matches }
-import ./memos { Memo }
-import ./queries { Query }
+import ./evidence { Matches }
+import ./memos
 import ./routes { Walk }
 import ./rules { Rule }
-import ./search { Records, Match, Search, prepare, prepare_expr, sort_matches }
+import ./search { Records, Search, prepare, prepare_expr }
 import ./sides { Sides }
 import ./suspects { Examiner, Successors }
 import ./tables { Row, Table }

@@ -1,6 +1,5 @@
 // A check's join goes through the tables of subqueries, but only the rule's own rows are wanted
 // from it. So many routes through the join can end at the same suspects, and one of them is enough.
-import ./batches { Side }
 import ./checks { Check }
 import ./memos { Memo }
 import ./queries { Cell, Plan, Query, Source, Step }
@@ -113,8 +112,7 @@ fn Walk.visit_from(edit self, edit finder: Search, at: Int, edit examiner: Exami
   true
 }
 
-// A row that several lookups find belongs to the first of them, so this takes the earlier ones'
-// keys.
+// `earlier` has the keys of the step's earlier lookups. A row belongs to the first that finds it.
 fn Walk.visit_row(
   edit self,
   edit finder: Search,

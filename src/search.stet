@@ -39,8 +39,7 @@ pub fn Records.visit(
 }
 
 // A search remembers the values of subqueries, by their ids and inputs. So it's only good for one
-// statement or rule. Each has its own memo, so that a flood of one's inputs can't crowd out
-// another.
+// statement or rule. Each subquery has its own memo, so that one can't crowd out another.
 pub type Search {
   pub readonly records: Records,
   pub readonly memo_limit: Int,
@@ -162,8 +161,7 @@ pub fn Search.value(edit self, expr: Expr) -> Value {
   }
 }
 
-// Returns the subqueries that `value` comes to as it reads from the left, but not those inside
-// them.
+// Returns the subqueries that `value` comes to as it reads from the left, but none inside those.
 pub fn Search.subqueries_reached(edit self, expr: Expr) -> List<Frozen<Query>> {
   match expr {
     :constant(_) | :cell(_) => []

@@ -120,8 +120,7 @@ pub fn Store.end_turn(edit self, database: Database) {
 }
 
 // A BlockingLog only makes a checkpoint once it has grown by the size of its last one, however
-// little is left. A Writer can be asked for one, and if that fails, it says why and keeps the old
-// log.
+// little is left. A Writer can be asked for one. If that fails, it says why and keeps the old log.
 fn force_checkpoint(folder: Path, database: Database) {
   var writer = wal.open_existing(folder, log_name, _ => true)
   with wal.Wal = edit writer {

@@ -1,6 +1,6 @@
 import random
 import system { FakeDisk }
-import ./engine { Engine }
+import ./engine
 import ./fixtures { parse }
 
 with Fs, Disk, FileInfo, FileControl = FakeDisk.new()
