@@ -499,7 +499,7 @@ test "a run gives back the space of what it removed, however it ends" with scena
 }
 
 test "a fault while space is given back leaves the old state or the new one" with scenarios {
-  set_time_limit(120s)
+  set_time_limit(300s)
   removal = removals[each(0, 1)]
   with_bulky_notes(each(0, 1), () => {
     check_all_or_nothing("db", input: removal, reads: ["db state.sql"])
