@@ -1,13 +1,33 @@
-// These tests run the real main on a simulated machine.
+// The command's tests run the real main on a simulated machine.
 import server/scenarios {
   CommandResult, check_all_or_nothing, check_concurrent, power_loss, read_file_bytes, run_command,
   write_file,
 }
 
+fn run(script: Str) -> CommandResult { run_command("db", input: script) }
+
+fn keep_going(script: Str) -> CommandResult { run_command("db --keep-going", input: script) }
+
+fn traced(script: Str) -> Text { run_command("db --trace", input: script).stdout }
+
+fn expect_mistake(outcome: CommandResult, stdout: Str, message: Str) {
+  expect (outcome.exit_code, outcome.stdout) == (2, stdout)
+  expect outcome.stderr.contains(message)
+}
+
+// Runs a scene on the database that a script makes.
+fn with_database(script: Str, scene: fn()) {
+  scenarios.run(main, autostart: false, () => {
+    expect run(script).exit_code == 0
+    scene()
+  })
+}
+
+// Its log is there already, so the scene's first run has no notice about that.
+fn with_empty_database(scene: fn()) { with_database("", scene) }
+
 // The log says when it starts afresh, which shows up a mistyped folder.
 const new_log_notice = "journal: log wasn't in db, so a new empty one was created there\n"
-
-fn run(script: Str) -> CommandResult { run_command("db", input: script) }
 
 // Runs a scene on a database that has two rooms.
 fn with_rooms(scene: fn()) {
@@ -20,6 +40,38 @@ fn with_rooms(scene: fn()) {
 }
 
 fn rooms() -> Text { run("select * from rooms;").stdout }
+
+const registrar: Str = embed "../examples/registrar.sql"
+
+fn with_registrar(scene: fn()) { with_database(registrar, scene) }
+
+fn enrolled() -> Text {
+  run("select student from enrollments;").stdout.replace("\n", "")
+}
+
+const tiny = "create rule tiny as select * from rooms where capacity < 5;"
+const everything = "show schema; select * from rooms;"
+
+// Runs a migration's first statements, and then each way for it to come to nothing.
+fn expect_no_trace_of(start: Str) {
+  before = run(everything).stdout
+  for (ending, exit_code) in [
+    ("rollback;", 0),
+    ("create rule broken as select * where true; commit;", 1),
+    ("create table twice (n int); insert into twice values (1), (1); commit;", 1),
+    ("drop rule unknown; commit;", 2),
+    ("", 2),
+  ] {
+    // The empty batch would show any line that was still held.
+    outcome = keep_going(
+      "begin; {start} {ending} {if exit_code == 2 { "" } else { "begin; commit; {everything}" }}"
+    )
+    expect outcome.exit_code == exit_code
+    expect ["created", "altered", "dropped"].all(word => not outcome.stdout.contains(word))
+    expect exit_code == 2 or outcome.stdout.ends_with("committed: no changes\n{before}")
+    expect run(everything).stdout == before
+  }
+}
 
 test "a batch sees its own writes, and is reported by its net changes" with scenarios {
   with_rooms(() => {
@@ -69,19 +121,6 @@ test "a script or a database that can't be read" with scenarios {
   })
 }
 
-const registrar: [u8] = embed "../examples/registrar.sql"
-
-fn with_registrar(scene: fn()) {
-  scenarios.run(main, autostart: false, () => {
-    expect run_command("db", input: registrar).exit_code == 0
-    scene()
-  })
-}
-
-fn enrolled() -> Text {
-  run("select student from enrollments;").stdout.replace("\n", "")
-}
-
 test "a rejection shows the records, and changes nothing" with scenarios {
   with_registrar(() => {
     stdout = """
@@ -118,7 +157,7 @@ const usable_rooms = """
   """
 
 test "a rejection leaves out the subqueries that `and` and `or` pass over" with scenarios {
-  with_table(usable_rooms, () => {
+  with_database(usable_rooms, () => {
     script = """
       begin;
       insert into repairs values ('Attic');
@@ -152,7 +191,7 @@ test "a rejection leaves out the subqueries that `and` and `or` pass over" with 
 }
 
 test "it does so inside a subquery too" with scenarios {
-  with_table(usable_rooms, () => {
+  with_database(usable_rooms, () => {
     count = "(select count(*) from sections s where s.room = r.name and (s.size > 4 or exists (select * from sections t where t.id = s.id + 1)))"
     stdout = """
       rejected: busy has 1 violation
@@ -188,7 +227,7 @@ test "a rejection ends the script, unless it's told to keep going" with scenario
     script = "delete from grades; insert into enrollments values ('Cy', 2, true);"
     expect run(script).exit_code == 1
     expect enrolled() == "('Ann')('Bo')('Di')"
-    expect run_command("db --keep-going", input: script).exit_code == 1
+    expect keep_going(script).exit_code == 1
     expect enrolled() == "('Ann')('Bo')('Cy')('Di')"
   })
 }
@@ -224,13 +263,11 @@ test "dropping a rule leaves the others in force, in that run and the next" with
       }
     }
 
-    expect run_command("db --keep-going", input: "drop rule not_{dropped}; {probes}").stdout
+    expect keep_going("drop rule not_{dropped}; {probes}").stdout
       == "dropped rule not_{dropped}\n{answers}"
-    expect run_command("db --keep-going", input: probes).stdout == answers
+    expect keep_going(probes).stdout == answers
   })
 }
-
-fn traced(script: Str) -> Text { run_command("db --trace", input: script).stdout }
 
 test "a change that can't break a rule triggers no check" with scenarios {
   with_registrar(() => {
@@ -408,7 +445,7 @@ fn with_checkpoints(rounds: Int, scene: fn()) {
     autostart: false,
     files: [("state.sql", state)],
     () => {
-      expect run_command("db", input: registrar).exit_code == 0
+      expect run(registrar).exit_code == 0
       expect run(
         "drop rule prerequisite; create table notes (body text); insert into notes values ('');"
       ).exit_code == 0
@@ -471,7 +508,7 @@ fn with_bulky_notes(rounds: Int, scene: fn()) {
   notes = "create table notes (body text); insert into notes values ('{"stale".repeat(4000)}');"
   state = "show schema; select * from rooms; select * from grades; select count(*) from notes;"
   scenarios.run(main_with_little_to_spare, autostart: false, files: [("state.sql", state)], () => {
-    expect run_command("db", input: registrar).exit_code == 0
+    expect run(registrar).exit_code == 0
     for _ in 0..rounds { expect run("{notes} drop table notes;").exit_code == 0 }
     expect run(notes).exit_code == 0
     expect log_has("stale")
@@ -601,18 +638,8 @@ const enrollments = "create table enrollments (student text, section int, waitin
 const sections =
   "create table sections (id int, room int, teacher int, slot int, primary key (id));"
 
-// Runs a scene on a database that has only these tables.
-fn with_table(definition: Str, scene: fn()) {
-  scenarios.run(main, autostart: false, () => {
-    expect run(definition).exit_code == 0
-    scene()
-  })
-}
-
-fn keep_going(script: Str) -> CommandResult { run_command("db --keep-going", input: script) }
-
 test "a duplicate key rejects its batch, and the script can go on after that" with scenarios {
-  with_table(enrollments, () => {
+  with_database(enrollments, () => {
     script = """
       insert into enrollments values ('Ann', 2, false);
       insert into enrollments values ('Ann', 2, true);
@@ -655,7 +682,7 @@ test "a duplicate key rejects its batch, and the script can go on after that" wi
 }
 
 test "an update's first repeat is found in the order of the old records" with scenarios {
-  with_table(sections, () => {
+  with_database(sections, () => {
     script = """
       insert into sections values (3, 7, 3, 30), (2, 8, 2, 20), (1, 9, 1, 10);
       update sections s set id = 5;
@@ -770,7 +797,7 @@ test "just the batches with no duplicate key are kept, in that run and the next"
 }
 
 test "a match that meets several alternatives is one violation, and counts once" with scenarios {
-  with_table(sections, () => {
+  with_database(sections, () => {
     script = """
       create rule clash as select * from sections a join sections b on a.room = b.room or a.teacher = b.teacher
         where a.id < b.id and a.slot < b.slot + 2 and b.slot < a.slot + 2;
@@ -803,7 +830,7 @@ test "a match that meets several alternatives is one violation, and counts once"
 }
 
 test "a link by arithmetic is exact at the limits of 64 bits" with scenarios {
-  with_table(sections, () => {
+  with_database(sections, () => {
     script = """
       create rule gap as select * from sections a join sections b on b.slot - a.slot = 1;
       insert into sections values (1, 1, 1, 5), (2, 2, 2, 9223372036854775807), (3, 3, 3, -9223372036854775808);
@@ -826,9 +853,6 @@ test "a link by arithmetic is exact at the limits of 64 bits" with scenarios {
     expect keep_going(script) == CommandResult { exit_code: 1, stdout }
   })
 }
-
-const tiny = "create rule tiny as select * from rooms where capacity < 5;"
-const everything = "show schema; select * from rooms;"
 
 test "a migration's rules are judged on its final records, and its lines are held" with scenarios {
   with_rooms(() => {
@@ -868,27 +892,6 @@ test "a migration's rules are judged on its final records, and its lines are hel
   })
 }
 
-// Runs a migration's first statements, and then each way for it to come to nothing.
-fn expect_no_trace_of(start: Str) {
-  before = run(everything).stdout
-  for (ending, exit_code) in [
-    ("rollback;", 0),
-    ("create rule broken as select * where true; commit;", 1),
-    ("create table twice (n int); insert into twice values (1), (1); commit;", 1),
-    ("drop rule unknown; commit;", 2),
-    ("", 2),
-  ] {
-    // The empty batch would show any line that was still held.
-    outcome = keep_going(
-      "begin; {start} {ending} {if exit_code == 2 { "" } else { "begin; commit; {everything}" }}"
-    )
-    expect outcome.exit_code == exit_code
-    expect ["created", "altered", "dropped"].all(word => not outcome.stdout.contains(word))
-    expect exit_code == 2 or outcome.stdout.ends_with("committed: no changes\n{before}")
-    expect run(everything).stdout == before
-  }
-}
-
 test "a migration that isn't saved leaves the tables and rules as they were" with scenarios {
   with_rooms(() => {
     expect run("{tiny} create rule huge as select * from rooms where capacity > 99;").exit_code == 0
@@ -901,7 +904,7 @@ test "a migration that isn't saved leaves the tables and rules as they were" wit
 
 test "a dropped table takes its rows and frees its name, and later tables keep theirs"
     with scenarios {
-  with_table(
+  with_database(
     "create table first (n int); create table second (n int); create table third (n int);",
     () => {
       script = """
@@ -960,13 +963,8 @@ test "a table can't be dropped while a rule names it" with scenarios {
   })
 }
 
-fn expect_mistake(outcome: CommandResult, stdout: Str, message: Str) {
-  expect (outcome.exit_code, outcome.stdout) == (2, stdout)
-  expect outcome.stderr.contains(message)
-}
-
 test "one migration adds a column, copies rows and replaces a rule" with scenarios {
-  with_table("", () => {
+  with_empty_database(() => {
     script = """
       create table sections (id int, course text, room text, primary key (id));
       create rule clash as select * from sections a join sections b on a.room = b.room where a.id < b.id;
@@ -990,7 +988,7 @@ test "one migration adds a column, copies rows and replaces a rule" with scenari
       committed: migration
 
       """
-    expect run_command("db", input: script) == CommandResult { stdout }
+    expect run(script) == CommandResult { stdout }
 
     next_script = """
       show schema;
@@ -1010,13 +1008,13 @@ test "one migration adds a column, copies rows and replaces a rule" with scenari
       (102, 'Calculus', 'Attic', 'Spring')
 
       """
-    expect_mistake(run_command("db --keep-going", input: next_script), next_stdout, "sections")
+    expect_mistake(keep_going(next_script), next_stdout, "sections")
   })
 }
 
 test "old and new rules reject a migration alike, and only new ones are run in full"
     with scenarios {
-  with_table("", () => {
+  with_empty_database(() => {
     script = """
       create table rooms (name text, capacity int, primary key (name));
       insert into rooms values ('Attic', 2), ('Hall', 200);
@@ -1060,7 +1058,7 @@ test "old and new rules reject a migration alike, and only new ones are run in f
         - rooms r (name = 'Attic', capacity = 0)
 
       """
-    expect run_command("db --keep-going", input: script) == CommandResult { exit_code: 1, stdout }
+    expect keep_going(script) == CommandResult { exit_code: 1, stdout }
 
     next_script = """
       begin;
@@ -1088,7 +1086,7 @@ test "old and new rules reject a migration alike, and only new ones are run in f
 }
 
 test "a rule follows its columns and tables as they move" with scenarios {
-  with_table("", () => {
+  with_empty_database(() => {
     script = """
       create table old (id int);
       create table rooms (note text, name text, capacity int, primary key (name));
@@ -1114,7 +1112,7 @@ test "a rule follows its columns and tables as they move" with scenarios {
       committed: 1 inserted
 
       """
-    expect_mistake(run_command("db", input: script), stdout, "fits")
+    expect_mistake(run(script), stdout, "fits")
 
     next_script = """
       show schema;
@@ -1133,12 +1131,12 @@ test "a rule follows its columns and tables as they move" with scenarios {
             - sections (id = 1, room = 'Attic', size = 2)
 
       """
-    expect_mistake(run_command("db --keep-going", input: next_script), next_stdout, "fits")
+    expect_mistake(keep_going(next_script), next_stdout, "fits")
   })
 }
 
 test "an insert of a select is an ordinary write" with scenarios {
-  with_table("", () => {
+  with_empty_database(() => {
     script = """
       create table enrollments (student text, section int, waiting bool, primary key (student, section));
       create table waitlist (student text, section int, primary key (student));
@@ -1171,7 +1169,7 @@ test "an insert of a select is an ordinary write" with scenarios {
       ('Bo', 14)
 
       """
-    expect_mistake(run_command("db --keep-going", input: script), stdout, "waitlist")
+    expect_mistake(keep_going(script), stdout, "waitlist")
   })
 }
 
@@ -1205,7 +1203,7 @@ test "an alteration that isn't allowed" with scenarios {
 }
 
 test "a key can be changed, and a repeat is a duplicate key" with scenarios {
-  with_table("", () => {
+  with_empty_database(() => {
     script = """
       create table grades (student text, course text);
       insert into grades values ('Bo', 'Logic'), ('Bo', 'Algebra'), ('Ann', 'Algebra');
@@ -1243,7 +1241,7 @@ test "a key can be changed, and a repeat is a duplicate key" with scenarios {
       ('Bo', 'Logic', 2)
 
       """
-    expect_mistake(run_command("db --keep-going", input: script), stdout, "attempt")
+    expect_mistake(keep_going(script), stdout, "attempt")
   })
 }
 
@@ -1260,7 +1258,7 @@ const retakes = """
   """
 
 test "an old rule is checked from rows that were deleted to make way for a new key" with scenarios {
-  with_table(retakes, () => {
+  with_database(retakes, () => {
     rekey = "alter table grades set primary key (student); alter table grades drop column id;"
     stdout = """
       checked passed: 2 triggers, 2 suspects, 4 rows read
@@ -1311,7 +1309,7 @@ const rooms_and_sections = """
   """
 
 test "a column can be renamed, and rules follow it" with scenarios {
-  with_table(rooms_and_sections, () => {
+  with_database(rooms_and_sections, () => {
     script = """
       alter table rooms rename column capacity to seats;
       show schema;
@@ -1371,7 +1369,7 @@ test "rules keep their order through renames, and aren't checked for them" with 
 }
 
 test "a rename that would change what a rule means is a mistake" with scenarios {
-  with_table(rooms_and_sections, () => {
+  with_database(rooms_and_sections, () => {
     rule = "create rule known as select * from sections where not exists (select * from rooms r where name = room and sections.id > 0);"
     expect run(rule).exit_code == 0
     before = run(everything)
@@ -1392,7 +1390,7 @@ test "a rename that would change what a rule means is a mistake" with scenarios 
 
 // Runs a scene after rooms (name, capacity) has become halls (code, seats).
 fn with_halls(scene: fn()) {
-  with_table("{rooms_and_sections} alter table rooms rename column capacity to seats;", () => {
+  with_database("{rooms_and_sections} alter table rooms rename column capacity to seats;", () => {
     script = """
       alter table rooms rename to halls;
       alter table halls rename column name to code;
@@ -1470,7 +1468,7 @@ test "a table can be renamed, and a rename is undone or saved with its batch" wi
 }
 
 test "a rule keeps all of its text but the new names" with scenarios {
-  with_table("", () => {
+  with_empty_database(() => {
     script = """
       create table rooms (name text, capacity int, primary key (name));
       create table sections (id int, name text, room text, primary key (id));
@@ -1501,7 +1499,7 @@ test "a rule keeps all of its text but the new names" with scenarios {
 }
 
 test "a rename reserves no word, and can't take a name that's in use" with scenarios {
-  with_table("", () => {
+  with_empty_database(() => {
     script = """
       create table rename (column int, b int);
       insert into rename values (1, 2);
@@ -1536,7 +1534,7 @@ test "a rename reserves no word, and can't take a name that's in use" with scena
 }
 
 test "tables and columns can trade names, and rules stay with the records" with scenarios {
-  with_table("create table a (x int, y int); create table b (x int, y int);", () => {
+  with_database("create table a (x int, y int); create table b (x int, y int);", () => {
     script = """
       create rule r as select * from a, b where a.x > b.y and a.y = 2;
       insert into a values (1, 2);
