@@ -374,13 +374,18 @@ test "the schema that's shown makes the same database again" with scenarios {
   })
 }
 
-// The command "db state.sql" prints all that the database holds.
-fn with_state_script(scene: fn()) {
-  with_registrar(() => {
-    write_file(
-      "state.sql",
-      "show schema; select * from rooms; select * from grades; select * from enrollments;",
-    )
+// A table that's gone ends this script, so the two that tests drop come last.
+const state_script = """
+  show schema; select * from rooms; select * from sections; select * from grades;
+  select * from enrollments; select * from prerequisites; select * from notes;
+  """
+
+// Runs a scene on the registrar's database and an empty table of notes, after a run for each of
+// these scripts. The command "db state.sql" prints all that the database holds.
+fn with_history(program: concurrent fn() -> u8, scripts: [Text], scene: fn()) {
+  scenarios.run(program, autostart: false, files: [("state.sql", state_script)], () => {
+    expect run("{registrar} create table notes (body text);").exit_code == 0
+    for script in scripts { expect run(script).exit_code == 0 }
     scene()
   })
 }
@@ -400,13 +405,15 @@ table Action   | script: Str {
 test "a kill, a power cut or a failing disk leaves the old state or the new one" with scenarios {
   set_time_limit(300s)
   action = each(Action.all)
-  with_state_script(() => check_all_or_nothing("db", input: action.script, reads: ["db state.sql"]))
+  with_history(main, [], () => {
+    check_all_or_nothing("db", input: action.script, reads: ["db state.sql"])
+  })
 }
 
 test "two runs at once act as if one came after the other" with scenarios {
   set_time_limit(120s)
   other = each(Action.all)
-  with_state_script(() => {
+  with_history(main, [], () => {
     check_concurrent(
       "db",
       "db",
@@ -427,38 +434,18 @@ fn log_has(text: Str) -> Bool {
 // A batch that's longer than the rest of the database, so that a checkpoint follows it.
 fn long_batch(round: Int) -> Text { "update notes set body = '{"x".repeat(4000 << round)}';" }
 
-// Leaves a text in the log that only a checkpoint removes.
-fn leave_stale_note() {
-  expect run("update notes set body = 'stale'; update notes set body = '';").exit_code == 0
-  expect log_has("stale")
-}
-
-// Runs a scene on the registrar's database, after this many rounds that each made a checkpoint.
-// The log's two files take turns, so 0 and 1 try both.
-fn with_checkpoints(rounds: Int, scene: fn()) {
-  state = """
-    show schema; select * from rooms; select * from sections; select * from prerequisites;
-    select * from grades; select * from enrollments; select * from notes;
-    """
-  scenarios.run(
-    main_with_early_checkpoints,
-    autostart: false,
-    files: [("state.sql", state)],
-    () => {
-      expect run(registrar).exit_code == 0
-      expect run(
-        "drop rule prerequisite; create table notes (body text); insert into notes values ('');"
-      ).exit_code == 0
-      for round in 0..rounds { expect run(long_batch(round)).exit_code == 0 }
-      leave_stale_note()
-      scene()
-    },
-  )
+// Each round makes a checkpoint, and the log's two files take turns, so 0 and 1 rounds try both.
+// The log is left with a stale note, which only another checkpoint removes.
+fn after_checkpoints(rounds: Size) -> List<Text> {
+  ["drop rule prerequisite; insert into notes values ('');"]
+    + List.filled_by(rounds, long_batch)
+    + ["update notes set body = 'stale'; update notes set body = '';"]
 }
 
 test "a checkpoint keeps every table, row and rule, and nothing that's gone" with scenarios {
   round = each(0, 1)
-  with_checkpoints(round, () => {
+  with_history(main_with_early_checkpoints, after_checkpoints(round), () => {
+    expect log_has("stale")
     before = run_command("db state.sql")
     expect run("{long_batch(round)} update notes set body = '';").exit_code == 0
     expect not log_has("stale")
@@ -469,9 +456,10 @@ test "a checkpoint keeps every table, row and rule, and nothing that's gone" wit
 test "a fault during a checkpoint leaves the old state or the new one" with scenarios {
   set_time_limit(120s)
   round = each(0, 1)
-  with_checkpoints(round, () => check_all_or_nothing("db", input: long_batch(round), reads: [
-    "db state.sql",
-  ]))
+  with_history(main_with_early_checkpoints, after_checkpoints(round), () => {
+    expect log_has("stale")
+    check_all_or_nothing("db", input: long_batch(round), reads: ["db state.sql"])
+  })
 }
 
 // The run had three batches, each of which gave the Hall a seat.
@@ -488,7 +476,9 @@ test "whatever fails around a checkpoint, no batch that was reported as committe
     with scenarios {
   set_time_limit(120s)
   round = each(0, 1)
-  with_checkpoints(round, () => {
+  with_history(main_with_early_checkpoints, after_checkpoints(round), () => {
+    expect log_has("stale")
+
     // The Hall gains a seat with each of three batches, and the second makes a checkpoint.
     add_seat = "update rooms set capacity = capacity + 1 where name = 'Hall';"
     outcome =
@@ -502,18 +492,11 @@ fn main_with_little_to_spare() -> u8 { main_with(Thresholds { spare_bytes: 1000 
 
 const removals: List<Text> = ["drop table notes;", "delete from notes;"]
 
-// Runs a scene on the registrar's database, when most of it is in a table of notes. The log's two
-// files take turns, so 0 and 1 earlier rounds try both.
-fn with_bulky_notes(rounds: Int, scene: fn()) {
-  notes = "create table notes (body text); insert into notes values ('{"stale".repeat(4000)}');"
-  state = "show schema; select * from rooms; select * from grades; select count(*) from notes;"
-  scenarios.run(main_with_little_to_spare, autostart: false, files: [("state.sql", state)], () => {
-    expect run(registrar).exit_code == 0
-    for _ in 0..rounds { expect run("{notes} drop table notes;").exit_code == 0 }
-    expect run(notes).exit_code == 0
-    expect log_has("stale")
-    scene()
-  })
+// Leaves most of the database in one stale note. Each round gives back the space of an earlier one,
+// and the log's two files take turns, so 0 and 1 rounds try both.
+fn bulky_notes(rounds: Size) -> List<Text> {
+  fill = "insert into notes values ('{"stale".repeat(4000)}');"
+  List.filled(rounds, "{fill} drop table notes; create table notes (body text);") + [fill]
 }
 
 test "a run gives back the space of what it removed, however it ends" with scenarios {
@@ -524,7 +507,8 @@ test "a run gives back the space of what it removed, however it ends" with scena
     ("oops;", 2),
     ("begin; delete from grades; select x; commit;", 2),
   )
-  with_bulky_notes(each(0, 1), () => {
+  with_history(main_with_little_to_spare, bulky_notes(each(0, 1)), () => {
+    expect log_has("stale")
     before = run("select * from grades; explain room_size;")
     expect run(removal + rest).exit_code == exit_code
     expect not log_has("stale")
@@ -538,14 +522,16 @@ test "a run gives back the space of what it removed, however it ends" with scena
 test "a fault while space is given back leaves the old state or the new one" with scenarios {
   set_time_limit(300s)
   removal = removals[each(0, 1)]
-  with_bulky_notes(each(0, 1), () => {
+  with_history(main_with_little_to_spare, bulky_notes(each(0, 1)), () => {
+    expect log_has("stale")
     check_all_or_nothing("db", input: removal, reads: ["db state.sql"])
   })
 }
 
 test "whatever fails while space is given back, no committed batch is lost" with scenarios {
   set_time_limit(120s)
-  with_bulky_notes(each(0, 1), () => {
+  with_history(main_with_little_to_spare, bulky_notes(each(0, 1)), () => {
+    expect log_has("stale")
     add_seat = "update rooms set capacity = capacity + 1 where name = 'Hall';"
     outcome =
       simulate(() => run("{add_seat} begin; {add_seat} delete from notes; commit; {add_seat}"))
@@ -560,16 +546,16 @@ test "whatever fails while space is given back, no committed batch is lost" with
 
 test "a run that gives space back takes its turn like any other" with scenarios {
   set_time_limit(120s)
-  with_bulky_notes(
-    0,
-    () => check_concurrent(
+  with_history(main_with_little_to_spare, bulky_notes(0), () => {
+    expect log_has("stale")
+    check_concurrent(
       "db",
       "db",
       reads: ["db state.sql"],
       first_input: "delete from notes; select count(*) from grades;",
       second_input: each(Action.remove_grade.script, "select count(*) from notes;"),
-    ),
-  )
+    )
+  })
 }
 
 test "a log that's damaged in the middle is refused" with scenarios {
