@@ -39,13 +39,13 @@ pub fn with_rooms(scene: fn()) {
   })
 }
 
-fn rooms() -> Text { run("select * from rooms;").stdout }
+pub fn rooms() -> Text { run("select * from rooms;").stdout }
 
 const registrar: Str = embed "../examples/registrar.sql"
 
 pub fn with_registrar(scene: fn()) { with_database(registrar, scene) }
 
-fn enrolled() -> Text {
+pub fn enrolled() -> Text {
   run("select student from enrollments;").stdout.replace("\n", "")
 }
 
@@ -71,36 +71,6 @@ pub fn expect_no_trace_of(start: Str) {
     expect exit_code == 2 or outcome.stdout.ends_with("committed: no changes\n{before}")
     expect run(everything).stdout == before
   }
-}
-
-test "a batch sees its own writes, and is reported by its net changes" with scenarios {
-  with_rooms(() => {
-    script = """
-      begin;
-      insert into rooms values (3, 30), (4, 40);
-      update rooms set capacity = capacity + 1 where id > 1;
-      delete from rooms where id = 1 or id = 4;
-      select count(*) from rooms;
-      commit;
-      """
-    expect run(script).stdout == "(2)\ncommitted: 1 inserted, 1 updated, 1 deleted\n"
-    expect rooms() == "(2, 21)\n(3, 31)\n"
-  })
-}
-
-test "a batch that's rolled back, cut short or mistaken changes nothing" with scenarios {
-  with_rooms(() => {
-    expect run("begin; delete from rooms; rollback; select count(*) from rooms;").stdout
-      == "rolled back\n(2)\n"
-    expect run("\n begin; delete from rooms;") == CommandResult {
-      exit_code: 2,
-      stderr: "rules: line 2, column 2: this batch has no `commit`, so none of it was saved\n",
-    }
-
-    expect run("delete from rooms").exit_code == 2
-    expect run("begin; delete from rooms; delete from halls; commit;").exit_code == 2
-    expect rooms() == "(1, 10)\n(2, 20)\n"
-  })
 }
 
 test "statements that are out of place" with scenarios {
@@ -205,20 +175,6 @@ test "it does so inside a subquery too" with scenarios {
       """
     expect run("create rule busy as select * from rooms r where {count} > 1;")
       == CommandResult { exit_code: 1, stdout }
-  })
-}
-
-test "only a batch's final state has to pass" with scenarios {
-  with_registrar(() => {
-    script = """
-      begin;
-      insert into enrollments values ('Ed', 2, false);
-      insert into grades values ('Ed', 'Algebra', 60);
-      delete from enrollments where student = 'Bo';
-      commit;
-      """
-    expect run(script) == CommandResult { stdout: "committed: 2 inserted, 1 deleted\n" }
-    expect enrolled() == "('Ann')('Di')('Ed')"
   })
 }
 
@@ -584,20 +540,6 @@ test "a rule is judged exactly, even if its sums pass 128 bits" with scenarios {
   })
 }
 
-test "a record that's there before and after a batch hasn't changed" with scenarios {
-  with_registrar(() => {
-    trade_seats = """
-      begin;
-      update enrollments set student = 'Cy' where student = 'Ann';
-      update enrollments set student = 'Ann' where student = 'Bo';
-      update enrollments set student = 'Bo' where student = 'Cy';
-      commit;
-      """
-    expect traced(trade_seats)
-      == "skipped prerequisite\nskipped room_size\nskipped credit_limit\ncommitted: no changes\n"
-  })
-}
-
 const mark = "\u{feff}"
 
 test "a byte-order mark is ignored at the start of a file, and kept inside a text" with scenarios {
@@ -837,213 +779,5 @@ test "a link by arithmetic is exact at the limits of 64 bits" with scenarios {
 
       """
     expect keep_going(script) == CommandResult { exit_code: 1, stdout }
-  })
-}
-
-test "a migration's rules are judged on its final records, and its lines are held" with scenarios {
-  with_rooms(() => {
-    script = """
-      {tiny}
-      create rule huge as select * from rooms where capacity > 99;
-      begin;
-      create table exits (room int);
-      create rule safe as select * from rooms where not exists (select * from exits where room = id);
-      create rule passing as select * from rooms;
-      update rooms set capacity = 100 where id = 1;
-      update rooms set capacity = 6 where id = 2;
-      insert into exits select id from rooms;
-      drop rule huge;
-      drop rule passing;
-      select count(*) from exits;
-      commit;
-      """
-    stdout = """
-      created rule tiny
-      created rule huge
-      (2)
-      skipped tiny
-      checked safe in full
-      created table exits
-      created rule safe
-      created rule passing
-      dropped rule huge
-      dropped rule passing
-      committed: migration
-
-      """
-    expect traced(script) == stdout
-    expect run("select * from rooms, exits where room = id;").stdout == "(1, 100, 1)\n(2, 6, 2)\n"
-    expect traced("delete from exits where room = 1;")
-      .starts_with("skipped tiny\nchecked safe: 1 trigger, 1 suspect, 1 row read\nrejected: safe")
-  })
-}
-
-test "a migration that isn't saved leaves the tables and rules as they were" with scenarios {
-  with_rooms(() => {
-    expect run("{tiny} create rule huge as select * from rooms where capacity > 99;").exit_code == 0
-    expect_no_trace_of(
-      "delete from rooms where id = 1; drop rule tiny; {tiny} create table t (n int);"
-        + "insert into t values (1); insert into rooms values (3, 30);"
-    )
-  })
-}
-
-test "one migration adds a column, copies rows and replaces a rule" with scenarios {
-  with_empty_database(() => {
-    script = """
-      create table sections (id int, course text, room text, primary key (id));
-      create rule clash as select * from sections a join sections b on a.room = b.room where a.id < b.id;
-      insert into sections values (1, 'Algebra', 'Hall'), (2, 'Calculus', 'Attic');
-      begin;
-      alter table sections add column term text default 'Fall';
-      insert into sections select id + 100, course, room, 'Spring' from sections;
-      drop rule clash;
-      create rule clash as select * from sections a join sections b on a.room = b.room and a.term = b.term where a.id < b.id;
-      select count(*) from sections;
-      commit;
-      """
-    stdout = """
-      created table sections
-      created rule clash
-      committed: 2 inserted
-      (4)
-      altered table sections
-      dropped rule clash
-      created rule clash
-      committed: migration
-
-      """
-    expect run(script) == CommandResult { stdout }
-
-    next_script = """
-      show schema;
-      update sections set term = 'Fall' where id = 101;
-      select * from sections;
-      insert into sections values (3, 'Logic', 'Annex');
-      """
-    next_stdout = """
-      create table sections (id int, course text, room text, term text, primary key (id));
-      create rule clash as select * from sections a join sections b on a.room = b.room and a.term = b.term where a.id < b.id;
-      rejected: clash has 1 violation
-        - sections a (id = 1, course = 'Algebra', room = 'Hall', term = 'Fall')
-          sections b (id = 101, course = 'Algebra', room = 'Hall', term = 'Fall')
-      (1, 'Algebra', 'Hall', 'Fall')
-      (2, 'Calculus', 'Attic', 'Fall')
-      (101, 'Algebra', 'Hall', 'Spring')
-      (102, 'Calculus', 'Attic', 'Spring')
-
-      """
-    expect_mistake(keep_going(next_script), next_stdout, "sections")
-  })
-}
-
-test "old and new rules reject a migration alike, and only new ones are run in full"
-    with scenarios {
-  with_empty_database(() => {
-    script = """
-      create table rooms (name text, capacity int, primary key (name));
-      insert into rooms values ('Attic', 2), ('Hall', 200);
-      create rule small as select * from rooms r where r.capacity < 1;
-      create rule large as select * from rooms r where r.capacity > 500;
-      begin;
-      drop rule small;
-      create rule small as select * from rooms r where r.capacity < 5;
-      update rooms set capacity = 600 where name = 'Hall';
-      alter table rooms add column open bool default true;
-      create table notes (line text);
-      commit;
-      begin;
-      drop rule small;
-      drop rule large;
-      drop table rooms;
-      create table rooms (id int);
-      show schema;
-      rollback;
-      show schema;
-      select * from rooms;
-      update rooms set capacity = 0 where name = 'Attic';
-      """
-    stdout = """
-      created table rooms
-      committed: 2 inserted
-      created rule small
-      created rule large
-      rejected: large has 1 violation
-        - rooms r (name = 'Hall', capacity = 600, open = true)
-      rejected: small has 1 violation
-        - rooms r (name = 'Attic', capacity = 2, open = true)
-      create table rooms (id int, primary key (id));
-      rolled back
-      create table rooms (name text, capacity int, primary key (name));
-      create rule small as select * from rooms r where r.capacity < 1;
-      create rule large as select * from rooms r where r.capacity > 500;
-      ('Attic', 2)
-      ('Hall', 200)
-      rejected: small has 1 violation
-        - rooms r (name = 'Attic', capacity = 0)
-
-      """
-    expect keep_going(script) == CommandResult { exit_code: 1, stdout }
-
-    next_script = """
-      begin;
-      alter table rooms add column exits int default 0;
-      create rule safe as select * from rooms r where r.exits < 1;
-      update rooms set exits = 2;
-      commit;
-      alter table rooms add column default text default 'it''s';
-      select * from rooms;
-      """
-    next_stdout = """
-      skipped small
-      skipped large
-      checked safe in full
-      altered table rooms
-      created rule safe
-      committed: migration
-      altered table rooms
-      ('Attic', 2, 2, 'it''s')
-      ('Hall', 200, 2, 'it''s')
-
-      """
-    expect run_command("db --trace", input: next_script) == CommandResult { stdout: next_stdout }
-  })
-}
-
-test "an insert of a select is an ordinary write" with scenarios {
-  with_empty_database(() => {
-    script = """
-      create table enrollments (student text, section int, waiting bool, primary key (student, section));
-      create table waitlist (student text, section int, primary key (student));
-      insert into enrollments values ('Bo', 2, true), ('Bo', 1, true), ('Ann', 1, false);
-      insert into waitlist select student, section from enrollments where waiting;
-      insert into waitlist select 'all', 0 from enrollments where section > 9;
-      insert into enrollments select student, section + 2, waiting from enrollments;
-      begin;
-      create table totals (n int);
-      insert into totals select sum(section) from enrollments;
-      insert into waitlist select student, n from enrollments, totals where section = 1;
-      drop table totals;
-      commit;
-      select * from waitlist;
-      insert into waitlist select * from enrollments where false;
-      """
-    stdout = """
-      created table enrollments
-      created table waitlist
-      committed: 3 inserted
-      rejected: two rows of waitlist would have the key ('Bo')
-        - waitlist (student = 'Bo', section = 1)
-        - waitlist (student = 'Bo', section = 2)
-      committed: no changes
-      committed: 3 inserted
-      created table totals
-      dropped table totals
-      committed: migration
-      ('Ann', 14)
-      ('Bo', 14)
-
-      """
-    expect_mistake(keep_going(script), stdout, "waitlist")
   })
 }
