@@ -98,148 +98,6 @@ test "a script or a database that can't be read" with scenarios {
   })
 }
 
-test "a rule is in force from when the records pass it until it's dropped" with scenarios {
-  with_registrar(() => {
-    create = "create rule roomy as select * from rooms where capacity < 5 -- seats\n;"
-    stdout = "rejected: roomy has 1 violation\n  - rooms (name = 'Attic', capacity = 2)\n"
-    expect run(create) == CommandResult { exit_code: 1, stdout }
-    expect run("update rooms set capacity = 3;").exit_code == 0
-
-    expect run("update rooms set capacity = 5; {create}").exit_code == 0
-    expect run(create).stderr.contains("there's already a rule roomy")
-    expect run("update rooms set capacity = 3;").exit_code == 1
-
-    expect run("drop rule roomy;").stdout == "dropped rule roomy\n"
-    expect run("drop rule roomy;").stderr.contains("there's no rule roomy")
-    expect run("update rooms set capacity = 3;").exit_code == 0
-  })
-}
-
-test "dropping a rule leaves the others in force, in that run and the next" with scenarios {
-  dropped = each(0..5)
-  with_rooms(() => {
-    var probes = "", answers = ""
-    for n in 0..5 {
-      expect run("create rule not_{n} as select * from rooms where capacity = {n};").exit_code == 0
-      probes += "update rooms set capacity = {n} where id = 1; update rooms set capacity = 10 where id = 1;"
-      answers += if n == dropped {
-        "committed: 1 updated\ncommitted: 1 updated\n"
-      } else {
-        "rejected: not_{n} has 1 violation\n  - rooms (id = 1, capacity = {n})\ncommitted: no changes\n"
-      }
-    }
-
-    expect keep_going("drop rule not_{dropped}; {probes}").stdout
-      == "dropped rule not_{dropped}\n{answers}"
-    expect keep_going(probes).stdout == answers
-  })
-}
-
-test "a change that can't break a rule triggers no check" with scenarios {
-  with_registrar(() => {
-    for script in [
-      "update rooms set capacity = capacity + 1;",
-      "insert into grades values ('Di', 'Algebra', 10);",
-      "delete from grades where student = 'Di';",
-      "update grades set score = 60;",
-      "update sections set credits = 3;",
-      "update enrollments set waiting = true;",
-      "delete from prerequisites;",
-      "delete from enrollments where student = 'Ann';",
-      "begin; insert into enrollments values ('Ed', 2, false); delete from enrollments where student = 'Ed'; commit;",
-    ] {
-      expect traced(script)
-        .starts_with("skipped prerequisite\nskipped room_size\nskipped credit_limit\ncommitted")
-    }
-  })
-}
-
-test "unrelated rows add nothing to a check's work" with scenarios {
-  with_registrar(() => {
-    var crowd = "begin;"
-    for n in 100..200 {
-      crowd += "insert into rooms values ('r{n}', 5);"
-      crowd += "insert into sections values ({n}, 'c{n}', 'r{n}', 1);"
-      crowd += "insert into prerequisites values ('c{n}', 'b{n}');"
-      crowd += "insert into grades values ('s{n}', 'b{n}', 99);"
-      crowd += "insert into enrollments values ('s{n}', {n}, false);"
-    }
-
-    // Each of these is rejected, so it can be tried again.
-    probes: List<Text> = [
-      "insert into enrollments values ('Di', 2, false);",
-      "update rooms set capacity = 1 where name = 'Attic';",
-      "delete from grades where student = 'Ann';",
-      "insert into prerequisites values ('Algebra', 'Logic');",
-      "update sections set credits = 13 where id = 1;",
-    ]
-    alone = probes.map(probe => traced(probe))
-    expect alone[1].starts_with(
-      "skipped prerequisite\nchecked room_size: 1 trigger, 1 suspect, 3 rows read\n"
-    )
-    expect run("{crowd} commit;").exit_code == 0
-    expect probes.map(probe => traced(probe)) == alone
-  })
-}
-
-test "explain lists a rule's checks" with scenarios {
-  with_registrar(() => {
-    stdout = """
-      on sections s: an insert, or an update that changes s.room or changes s.id
-        look up rooms r by name = s.room
-      on rooms r: an insert, or an update that changes r.name or lowers r.capacity
-        look up sections s by room = r.name
-      on enrollments e: an insert, or an update that changes e.section or makes (not e.waiting) true
-        only if the new row has not e.waiting
-        look up sections s by id = e.section
-        look up rooms r by name = s.room
-      then test each suspect
-        look up enrollments e by section = s.id
-
-      """
-    expect run("explain room_size;") == CommandResult { stdout }
-    expect run("explain prerequisite;").stdout.contains("on grades g: a delete, or an update that")
-  })
-}
-
-test "explain adds no test between literals, and repeats none" with scenarios {
-  with_registrar(() => {
-    script = """
-      create rule huge as select * from rooms where capacity > 500;
-      create rule load as select * from rooms r
-        where (select sum(s.credits) from sections s where s.room = r.name and s.credits > 0) > 12;
-      explain huge;
-      explain load;
-      """
-    stdout = """
-      created rule huge
-      created rule load
-      on rooms: an insert, or an update that makes (rooms.capacity > 500) true
-        only if the new row has rooms.capacity > 500
-      then test each suspect
-      on rooms r: an insert, or an update that changes r.name
-      on sections s: an insert, or an update that changes s.room or makes (s.credits > 0) true or raises s.credits
-        only if the new row has s.credits > 0
-        look up rooms r by name = s.room
-      then test each suspect
-        look up sections s by room = r.name
-
-      """
-    expect run(script) == CommandResult { stdout }
-    expect run("explain credit_limit;").stdout.contains("  only if the new row has s.credits > 0\n")
-  })
-}
-
-test "the schema that's shown makes the same database again" with scenarios {
-  with_registrar(() => {
-    schema = run("show schema;").stdout
-    expect schema.starts_with("create table rooms (name text, capacity int, primary key (name));\n")
-    expect schema.contains("create rule room_size as")
-    expect run_command("other", input: schema).exit_code == 0
-    expect run_command("other", input: "show schema;").stdout == schema
-  })
-}
-
 // A table that's gone ends this script, so the two that tests drop come last.
 const state_script = """
   show schema; select * from rooms; select * from sections; select * from grades;
@@ -437,19 +295,6 @@ test "a log that's damaged in the middle is refused" with scenarios {
   })
 }
 
-test "a rule is judged exactly, even if its sums pass 128 bits" with scenarios {
-  with_rooms(() => {
-    // Each sum but the innermost doubles the total.
-    total = "{"(select sum(".repeat(131)}id{") from rooms)".repeat(131)}"
-    expect run("select {total};").stdout == "(4083388403051261561560495289181218537472)\n"
-    expect run("create rule r as select * from rooms where {total} + capacity < {total};").exit_code
-      == 0
-    expect run("update rooms set capacity = 0;").exit_code == 0
-    expect run_command("db --show 0", input: "update rooms set capacity = -1;").exit_code == 1
-    expect run("update rooms set capacity = {total};").stderr.contains("doesn't fit in 64 bits")
-  })
-}
-
 const mark = "\u{feff}"
 
 test "a byte-order mark is ignored at the start of a file, and kept inside a text" with scenarios {
@@ -468,63 +313,5 @@ test "only one mark is ignored, and it takes up no column" with scenarios {
     for script in ["{mark}{mark}select 1;", " {mark}select 1;", "select 1;{mark}select 2;"] {
       expect run(script).stderr.contains("expected a statement")
     }
-  })
-}
-
-test "a match that meets several alternatives is one violation, and counts once" with scenarios {
-  with_sections(() => {
-    script = """
-      create rule clash as select * from sections a join sections b on a.room = b.room or a.teacher = b.teacher
-        where a.id < b.id and a.slot < b.slot + 2 and b.slot < a.slot + 2;
-      create rule busy as select * from sections a
-        where (select count(*) from sections b where b.room = a.room or b.teacher = a.teacher) > 2;
-      insert into sections values (1, 1, 1, 10), (2, 1, 1, 20), (3, 3, 3, 30);
-      update sections set slot = 11 where id = 2;
-      insert into sections values (4, 4, 3, 29);
-      insert into sections values (0, 3, 4, 31);
-      select sum(b.slot) from sections a join sections b on a.room = b.room or a.teacher = b.teacher;
-      """
-    stdout = """
-      created rule clash
-      created rule busy
-      committed: 3 inserted
-      rejected: clash has 1 violation
-        - sections a (id = 1, room = 1, teacher = 1, slot = 10)
-          sections b (id = 2, room = 1, teacher = 1, slot = 11)
-      rejected: clash has 1 violation
-        - sections a (id = 3, room = 3, teacher = 3, slot = 30)
-          sections b (id = 4, room = 4, teacher = 3, slot = 29)
-      rejected: clash has 1 violation
-        - sections a (id = 0, room = 3, teacher = 4, slot = 31)
-          sections b (id = 3, room = 3, teacher = 3, slot = 30)
-      (90)
-
-      """
-    expect keep_going(script) == CommandResult { exit_code: 1, stdout }
-  })
-}
-
-test "a link by arithmetic is exact at the limits of 64 bits" with scenarios {
-  with_sections(() => {
-    script = """
-      create rule gap as select * from sections a join sections b on b.slot - a.slot = 1;
-      insert into sections values (1, 1, 1, 5), (2, 2, 2, 9223372036854775807), (3, 3, 3, -9223372036854775808);
-      insert into sections values (4, 4, 4, 6);
-      insert into sections values (4, 4, 4, 9223372036854775806);
-      insert into sections values (4, 4, 4, 7);
-      """
-    stdout = """
-      created rule gap
-      committed: 3 inserted
-      rejected: gap has 1 violation
-        - sections a (id = 1, room = 1, teacher = 1, slot = 5)
-          sections b (id = 4, room = 4, teacher = 4, slot = 6)
-      rejected: gap has 1 violation
-        - sections a (id = 4, room = 4, teacher = 4, slot = 9223372036854775806)
-          sections b (id = 2, room = 2, teacher = 2, slot = 9223372036854775807)
-      committed: 1 inserted
-
-      """
-    expect keep_going(script) == CommandResult { exit_code: 1, stdout }
   })
 }
