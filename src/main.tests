@@ -116,7 +116,10 @@ test "a script or a database that can't be read" with scenarios {
     expect run_command("db x")
       == CommandResult { exit_code: 2, stderr: "rules: \"x\": no such file or folder\n" }
     expect run_command("db", input: [0xff]).exit_code == 2
-    expect run_command("one.sql").exit_code == 3
+
+    in_a_file = run_command("one.sql", input: "select 1;")
+    expect (in_a_file.exit_code, in_a_file.stdout) == (3, "")
+    expect in_a_file.stderr.contains("can't open the database")
   })
 }
 

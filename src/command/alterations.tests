@@ -242,3 +242,45 @@ test "a table can't be dropped while a rule names it" with scenarios {
     )
   })
 }
+
+test "old rows that a new key makes equal can still have been needed by a rule" with scenarios {
+  with_empty_database(() => {
+    script = """
+      create table grades (id int, student text, score int, primary key (id));
+      create table enrolled (student text);
+      insert into grades values (1, 'Ann', 70), (2, 'Ann', 70), (3, 'Bo', 80), (4, 'Bo', 10);
+      insert into enrolled values ('Ann'), ('Bo');
+      create rule passed as select * from enrolled e where not exists (select * from grades g where g.student = e.student and g.score >= 60);
+      begin;
+      delete from grades where id < 4;
+      alter table grades set primary key (student);
+      alter table grades drop column id;
+      commit;
+      begin;
+      delete from grades where id = 2 or id = 4;
+      alter table grades set primary key (student);
+      alter table grades drop column id;
+      commit;
+      select * from grades;
+      """
+    stdout = """
+      created table grades
+      created table enrolled
+      committed: 4 inserted
+      committed: 2 inserted
+      created rule passed
+      rejected: passed has 2 violations
+        - enrolled e (student = 'Ann')
+          exists (select * from grades g where g.student = e.student and g.score >= 60) is false
+        - enrolled e (student = 'Bo')
+          exists (select * from grades g where g.student = e.student and g.score >= 60) is false
+      altered table grades
+      altered table grades
+      committed: migration
+      ('Ann', 70)
+      ('Bo', 80)
+
+      """
+    expect keep_going(script) == CommandResult { exit_code: 1, stdout }
+  })
+}

@@ -100,3 +100,21 @@ test "an insert of a select is an ordinary write" with scenarios {
     expect_mistake(keep_going(script), stdout, "waitlist")
   })
 }
+
+test "a sum can pass 64 bits, but such a number can't be stored" with scenarios {
+  with_empty_database(() => {
+    script = """
+      create table fees (id int, cents int, primary key (id));
+      insert into fees values (1, 0), (2, 9223372036854775807), (3, 9223372036854775807);
+      select sum(cents) from fees;
+      insert into fees select id, cents + 1 from fees;
+      """
+    stdout = """
+      created table fees
+      committed: 3 inserted
+      (18446744073709551614)
+
+      """
+    expect_mistake(keep_going(script), stdout, "9223372036854775808 doesn't fit in 64 bits")
+  })
+}

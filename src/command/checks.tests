@@ -1,6 +1,6 @@
 // The checks that rules are compiled to, as --trace and explain show them.
 import server/scenarios { CommandResult }
-import /src/main { run, traced, with_registrar }
+import /src/main { run, traced, with_empty_database, with_registrar }
 
 test "a change that can't break a rule triggers no check" with scenarios {
   with_registrar(() => {
@@ -94,5 +94,40 @@ test "explain adds no test between literals, and repeats none" with scenarios {
       """
     expect run(script) == CommandResult { stdout }
     expect run("explain credit_limit;").stdout.contains("  only if the new row has s.credits > 0\n")
+  })
+}
+
+test "explain shows each lookup of an `or`, a scan, and a rule that needs no check" with scenarios {
+  with_empty_database(() => {
+    script = """
+      create table rooms (name text, seats int, primary key (name));
+      create table sections (id int, room text, spare text, size int, primary key (id));
+      create rule housed as select * from sections s where not exists (select * from rooms r where r.name = s.room or r.name = s.spare);
+      create rule roomy as select * from sections s, rooms r where s.size > r.seats;
+      create rule never as select * from rooms r where r.seats > 0 and 1 = 2;
+      explain housed;
+      explain roomy;
+      explain never;
+      """
+    stdout = """
+      created table rooms
+      created table sections
+      created rule housed
+      created rule roomy
+      created rule never
+      on sections s: an insert, or an update that changes s.room or changes s.spare
+      on rooms r: a delete, or an update that changes r.name
+        look up sections s by room = r.name or by spare = r.name
+      then test each suspect
+        look up rooms r by name = s.room or by name = s.spare
+      on sections s: an insert, or an update that raises s.size
+        scan rooms r
+      on rooms r: an insert, or an update that lowers r.seats
+        scan sections s
+      then test each suspect
+      no change can break this rule
+
+      """
+    expect run(script) == CommandResult { stdout }
   })
 }
