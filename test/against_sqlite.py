@@ -1,13 +1,13 @@
 #!/usr/bin/env python3
 """Gives the same random batches to the built program and to SQLite, which runs every rule in full.
 Unlike the model in src/, SQLite shares none of our beliefs about what a query means."""
-import os
 import random
 import re
 import sqlite3
-import subprocess
 from collections import Counter
 from pathlib import Path
+
+from program import run
 
 SETUP = (Path(__file__).parent / "../examples/registrar.sql").read_text() + """
 create rule known_room as
@@ -47,13 +47,6 @@ rules = re.findall(r"create rule (\w+)", SETUP)
 outcomes = Counter()
 
 
-def run(script):
-    command = [os.environ["PROGRAM"], "db", "--keep-going"]
-    done = subprocess.run(command, input=script, capture_output=True, text=True)
-    assert done.returncode == int("rejected" in done.stdout), done.stderr
-    return done.stdout
-
-
 def draw_statement():
     table, columns = rng.choice(list(TABLES.items()))
 
@@ -90,7 +83,9 @@ run(SETUP)
 for _ in range(40):
     batches = [draw_batch() for _ in range(100)]
     script = "".join(batch for batch, _ in batches)
-    answers = re.findall(r"^(?:committed|rejected: \w+ has \d+)", run(script), re.MULTILINE)
+    done = run(script, "--keep-going", exit_code=None)
+    assert done.exit_code == int("rejected" in done.output), done.errors
+    answers = re.findall(r"^(?:committed|rejected: \w+ has \d+)", done.output, re.MULTILINE)
     assert answers == [line for _, lines in batches for line in lines], script
 
 print(outcomes)

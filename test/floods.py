@@ -1,16 +1,8 @@
 #!/usr/bin/env python3
 """One slip can give a rule hundreds of millions of matches. It still has to get its rejection."""
-import os
-import subprocess
+from program import run
 
 ROWS = 20_000
-
-
-def run(script, exit_code):
-    command = [os.environ["PROGRAM"], "db"]
-    done = subprocess.run(command, input=script, capture_output=True, text=True, timeout=30)
-    assert done.returncode == exit_code, done.stderr
-    return done.stdout.splitlines()
 
 
 def clashes(column):
@@ -21,19 +13,19 @@ run(
     "create table sections (id int, room int, term int, primary key (id));"
     f"insert into sections values {', '.join(f'({n}, {n}, 1)' for n in range(ROWS))};"
     f"create rule own_room as {clashes('room')};",
-    exit_code=0,
+    timeout=30,
 )
 for slip, verdict in [
     ("update sections set room = 1;", "own_room has at least 1,000,000 violations"),
     (f"create rule r as {clashes('term')};", "r has at least 1,000,000 violations"),
     (f"create rule r as select * where exists ({clashes('term')});", "r has 1 violation"),
 ]:
-    lines = run(slip, exit_code=1)
+    lines = run(slip, exit_code=1, timeout=30).output.splitlines()
     assert lines[0] == f"rejected: {verdict}", lines[0]
     assert sum("- sections a (" in line for line in lines) == 10
     assert lines[-1].strip() == "- and at least 999990 more"
 
-assert run("select count(*) from sections where room = id;", exit_code=0) == [f"({ROWS})"]
+assert run("select count(*) from sections where room = id;", timeout=30).output == f"({ROWS})\n"
 
 # The rule spares a shared room from counting its ten billion pairs, so its rejection does too.
 run(
@@ -46,9 +38,9 @@ run(
       (select count(*) from classes a join classes b on a.slot = b.slot and a.id <> b.id
        where a.room = r.name and b.room = r.name) > 0);
     """,
-    exit_code=0,
+    timeout=30,
 )
-assert run("update rooms set seats = -1;", exit_code=1) == [
+assert run("update rooms set seats = -1;", exit_code=1, timeout=30).output.splitlines() == [
     "rejected: sound_room has 1 violation",
     "  - rooms r (name = 'Online', seats = -1, shared = true)",
 ]

@@ -1,25 +1,14 @@
 #!/usr/bin/env python3
 """Runs a large registrar through the built program: a bulk load, which makes the log start a new
 checkpoint, and then many small batches. The argument is the number of students."""
-import os
 import re
-import subprocess
 import sys
-import time
 from pathlib import Path
+
+from program import run
 
 students = int(sys.argv[1]) if len(sys.argv) > 1 else 25_000
 sections = students // 10  # Each student takes four, so a section has 40 students.
-
-
-def run(label, script, *options, exit_code=0):
-    start = time.monotonic()
-    done = subprocess.run(
-        [os.environ["PROGRAM"], "db", *options], input=script, capture_output=True, text=True
-    )
-    print(f"{label}: {time.monotonic() - start:.2f} s")
-    assert done.returncode == exit_code, done.stderr + done.stdout[-2000:]
-    return done.stdout
 
 
 def insert(table, rows):
@@ -30,11 +19,10 @@ def log_size():
     return sum(file.stat().st_size for file in Path("db").iterdir())
 
 
-run("create", (Path(__file__).parent / "../examples/registrar.sql").read_text())
+run((Path(__file__).parent / "../examples/registrar.sql").read_text(), label="create")
 ids = range(10, 10 + sections)
 taken = [(f"s{n}", ids[(4 * n + k) % sections]) for n in range(students) for k in range(4)]
 run(
-    f"load {len(taken)} enrollments and as many grades",
     "begin;"
     + insert("rooms", [(f"r{id}", 40) for id in ids])
     + insert("sections", [(id, f"c{id}", f"r{id}", 3) for id in ids])
@@ -42,8 +30,9 @@ run(
     + insert("grades", [(student, f"b{id}", 70) for student, id in taken])
     + insert("enrollments", [(student, id, False) for student, id in taken])
     + "commit;",
+    label=f"load {len(taken)} enrollments and as many grades",
 )
-assert run("reopen", "select count(*) from enrollments;") == f"({len(taken) + 3})\n"
+assert run("select count(*) from enrollments;", label="reopen").output == f"({len(taken) + 3})\n"
 
 # Every section is full, so a newcomer gets a seat only if someone leaves.
 script = ""
@@ -52,23 +41,23 @@ for n, (student, id) in enumerate(taken[:500]):
     join += insert("enrollments", [(f"new{n}", id, False)])
     leave = f"delete from enrollments where student = '{student}' and section = {id};"
     script += f"begin; {join} commit; begin; {join} {leave} commit;"
-trace = run("1000 small batches", script, "--trace", "--keep-going", exit_code=1)
+trace = run(script, "--trace", "--keep-going", exit_code=1, label="1000 small batches").output
 assert trace.count("rejected: ") == trace.count("rejected: room_size has 1 violation") == 500
 assert trace.count("committed: 2 inserted, 1 deleted") == 500
 # A section, its room and its 41 students are the most that any check reads.
 assert max(map(int, re.findall(r"(\d+) rows? read", trace.replace(",", "")))) == 43
 
-rejection = run("delete every grade", "delete from grades;", exit_code=1)
+rejection = run("delete from grades;", exit_code=1, label="delete every grade").output
 assert rejection.replace(",", "").startswith(f"rejected: prerequisite has {len(taken) + 2} violations")
 run(
-    "add a rule",
     "create rule known_section as select * from enrollments e"
     " where not exists (select * from sections s where s.id = e.section);",
+    label="add a rule",
 )
 
 # Checkpoints keep the log from growing with its history, and lose no row or rule.
 before = log_size()
-run("update every grade 8 times", "update grades set score = score + 1;" * 8)
+run("update grades set score = score + 1;" * 8, label="update every grade 8 times")
 assert log_size() < 3 * before
-assert run("count", "select count(*) from grades where score = 78;") == f"({len(taken)})\n"
-assert "known_section" in run("orphan", "delete from sections where id = 10;", exit_code=1)
+assert run("select count(*) from grades where score = 78;", label="count").output == f"({len(taken)})\n"
+assert "known_section" in run("delete from sections where id = 10;", exit_code=1, label="orphan").output

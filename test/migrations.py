@@ -4,15 +4,15 @@ runs the model's rules in full, says which column each of their names means, and
 rename. The tables share a few column names, so names often hide each other. The argument is the
 number of databases."""
 import copy
-import os
 import random
 import re
 import shutil
 import sqlite3
-import subprocess
 import sys
 from collections import Counter
 from dataclasses import dataclass, field
+
+from program import run
 
 TABLES, COLUMNS = "pqrst", "abcde"
 rng = random.Random(1)
@@ -277,11 +277,10 @@ def run_once(model):
         if exit_code == 2:
             break
 
-    command = [os.environ["PROGRAM"], "db", "--keep-going", "--trace"]
-    done = subprocess.run(command, input=script, capture_output=True, text=True)
-    answers = [line for line in done.stdout.splitlines() if line[0] != " "]
-    story = f"{script}\n{done.stdout}{done.stderr}\n{expected}"
-    assert done.returncode == exit_code and (exit_code != 2 or message in done.stderr), story
+    done = run(script, "--keep-going", "--trace", exit_code=None)
+    answers = [line for line in done.output.splitlines() if line[0] != " "]
+    story = f"{script}\n{done.output}{done.errors}\n{expected}"
+    assert done.exit_code == exit_code and (exit_code != 2 or message in done.errors), story
     assert len(answers) == len(expected) and all(map(re.match, expected, answers)), story
     return model
 

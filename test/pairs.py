@@ -3,7 +3,7 @@
 all, and mustn't go through those that the rule lets off by one of their rows."""
 import shutil
 
-from measuring import NUMBER, NUMBERS, numbers, run
+from program import NUMBER, NUMBERS, numbers, run
 
 TABLES = """
     create table sections (id int, room text, primary key (id));
@@ -16,9 +16,9 @@ FLOOD = "rejected: own_room has at least 1,000,000 violations\n  - and at least 
 
 
 def expect(script, output, *options, megabytes=100):
-    outcome = run(script, *options, exit_code=int("rejected" in output), timeout=60)
+    outcome = run(script, *options, exit_code=int("rejected" in output))
     print(f"{outcome.seconds:.2f} s, {outcome.megabytes:.0f} MB: {script[:150]}")
-    assert outcome.output == output, outcome.output
+    assert (outcome.output, outcome.errors) == (output, ""), outcome
     assert outcome.megabytes < megabytes, script
 
 

@@ -3,14 +3,14 @@
 operator in parentheses and every column behind a new alias. These rules are written as people write
 them, with `join … on`, bare columns, aliases that hide others, and few parentheses, and their tables
 are larger. The argument is the number of databases."""
-import os
 import random
 import re
 import shutil
 import sqlite3
-import subprocess
 import sys
 from collections import Counter
+
+from program import run
 
 TABLES = {"p": ["id", "a", "b"], "q": ["id", "b", "c"], "r": ["a", "c", "d"]}
 KEYS = {"p": "id", "q": "b, id", "r": "a, c, d"}
@@ -147,11 +147,10 @@ def story():
 outcomes = Counter()
 for _ in range(int(sys.argv[1]) if len(sys.argv) > 1 else 200):
     script, expected = story()
-    command = [os.environ["PROGRAM"], "db", "--keep-going", "--show", "2"]
-    done = subprocess.run(command, input=script, capture_output=True, text=True)
+    done = run(script, "--keep-going", "--show", "2", exit_code=None)
     shutil.rmtree("db")
-    assert done.returncode == int("rejected" in done.stdout), done.stderr + script
-    answers = re.findall(r"(?m)^(?:committed|created rule|rejected: \w+ has [\d,]+|\(.*)", done.stdout)
+    assert done.exit_code == int("rejected" in done.output), done.errors + script
+    answers = re.findall(r"(?m)^(?:committed|created rule|rejected: \w+ has [\d,]+|\(.*)", done.output)
     assert [re.sub(r",(?=\d)", "", answer) for answer in answers] == expected, script
     outcomes.update(answer.split(":")[0] for answer in answers if answer[0] != "(")
 

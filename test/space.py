@@ -5,7 +5,7 @@ import shutil
 import sys
 from pathlib import Path
 
-from measuring import NUMBER, NUMBERS, numbers, run
+from program import NUMBER, NUMBERS, numbers, run
 
 ROWS = int(sys.argv[1]) if len(sys.argv) > 1 else 300_000
 START = numbers(ROWS) + "create table imported (id int, note text, primary key (id));"
@@ -14,7 +14,7 @@ NOTE = "'A long note from the old system, which nobody needs once it has been re
 
 def costs(folder):
     outcome = run("select count(*) from ones;", folder=folder)
-    assert outcome.output == "(100)\n", outcome.output
+    assert (outcome.output, outcome.errors) == ("(100)\n", ""), outcome
     return outcome.seconds, outcome.megabytes
 
 
@@ -58,11 +58,13 @@ run(
     """
 )
 assert megabytes_in("db") < 1
-assert run(
+outcome = run(
     "select * from grades; create table imported (id int); select count(*) from imported;"
     "delete from ones where n = 9;",
     exit_code=1,
-).output.splitlines() == [
+)
+assert outcome.errors == ""
+assert outcome.output.splitlines() == [
     "(0, 'Kept')",
     "(10, 'Late')",
     "created table imported",

@@ -1,11 +1,10 @@
 #!/usr/bin/env python3
 """Timetable rules join sections by `or` and by arithmetic. Loading a timetable, or creating such a
 rule over one, mustn't compare every pair. The argument is the number of sections."""
-import os
 import shutil
-import subprocess
 import sys
-import time
+
+from program import run
 
 SECTIONS = int(sys.argv[1]) if len(sys.argv) > 1 else 50_000
 SHARED = "a.room = b.room or a.teacher = b.teacher"
@@ -20,13 +19,6 @@ RULES = {
 }
 
 
-def run(script):
-    command = [os.environ["PROGRAM"], "db", "--trace"]
-    done = subprocess.run(command, input=script, capture_output=True, text=True, timeout=30)
-    assert done.returncode == 0, done.stderr + done.stdout
-    return done.stdout
-
-
 def insert(ids):
     return f"insert into sections values {', '.join(f'({i}, {i}, {i}, {3 * i})' for i in ids)};"
 
@@ -36,9 +28,7 @@ load = insert(range(SECTIONS))
 for select, reads in RULES.items():
     rule = f"create rule r as {select};"
     for label, script in [("load", table + rule + load), ("create", table + load + rule)]:
-        start = time.monotonic()
-        run(script)
-        print(f"{label} {time.monotonic() - start:.2f} s: {select}")
-        trace = run(insert([SECTIONS]) + "explain r;")
+        run(script, "--trace", timeout=30, label=f"{label} {select}")
+        trace = run(insert([SECTIONS]) + "explain r;", "--trace", timeout=30).output
         assert f", {reads} rows read" in trace and "scan" not in trace, trace
         shutil.rmtree("db")

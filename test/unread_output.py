@@ -10,6 +10,8 @@ import subprocess
 import time
 from pathlib import Path
 
+from program import run
+
 ROWS = 20_000
 LARGE = "select * from students;"
 
@@ -18,13 +20,6 @@ def start(folder, script, options, stdout=subprocess.PIPE):
     Path("script.sql").write_text(script)
     command = [os.environ["PROGRAM"], folder, "script.sql", *options]
     return subprocess.Popen(command, stdout=stdout, stderr=subprocess.PIPE, text=True)
-
-
-def run(script, folder="db"):
-    command = [os.environ["PROGRAM"], folder]
-    done = subprocess.run(command, input=script, capture_output=True, text=True, timeout=20)
-    assert done.returncode == 0, done.stderr
-    return done.stdout
 
 
 def fresh_copy(folder):
@@ -49,8 +44,8 @@ def leave_unread(script, options, meanwhile):
 
 
 def read_and_write():
-    assert run(f"select count(*) from students where id < {ROWS};") == f"({ROWS})\n"
-    assert run("update students set name = 'Changed' where id = 7;") == "committed: 1 updated\n"
+    assert run(f"select count(*) from students where id < {ROWS};", timeout=20).output == f"({ROWS})\n"
+    assert run("update students set name = 'Changed' where id = 7;", timeout=20).output == "committed: 1 updated\n"
 
 
 def expect_turn_taken():
@@ -69,7 +64,8 @@ run(
     "insert into students values "
     + ", ".join(f"({n}, 'A name of usual length')" for n in range(ROWS))
     + ";",
-    "start",
+    folder="start",
+    timeout=20,
 )
 leave_unread(LARGE + LARGE, [], read_and_write)
 
@@ -118,7 +114,7 @@ os.write(writing, bytes(fcntl.fcntl(writing, fcntl.F_GETPIPE_SZ)))
 outer = start("db", NOTE, [], stdout=writing)
 try:
     deadline = time.monotonic() + 20
-    while run("select * from notes;") != "('late')\n":
+    while run("select * from notes;", timeout=20).output != "('late')\n":
         assert time.monotonic() < deadline
     assert outer.poll() is None
 finally:
