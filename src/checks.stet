@@ -10,9 +10,9 @@ import ./conditions {
   slots_in_scope,
 }
 import ./meaning { Suspect, View, has_every_change, holds }
+import ./merges { Merges }
 import ./planner
 import ./queries { Expr, Plan, Query, Source, always }
-import ./routes { Merges }
 import ./shortcuts { Shortcut }
 import ./tables { Row }
 import ./triggers { Trigger, joins_all, none_leads_to, sets_off }
@@ -83,7 +83,7 @@ fn of_trigger(trigger: Trigger) -> Check {
     // A row that the join would turn away, whatever the tables hold, needn't start it.
     trigger: narrowed(trigger, implied_through_joins(condition, start.slot)),
     plan,
-    merges: routes.merges(trigger.path[0], start, plan),
+    merges: merges.of_plan(trigger.path[0], start, plan),
     shortcuts: shortcuts.of_plan(trigger.path[0], start, plan),
   }
 }

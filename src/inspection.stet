@@ -3,12 +3,12 @@ import ./batches { Changes, Side }
 import ./checks { is_skipped }
 import ./evidence { Matches }
 import ./memos
-import ./routes { Walk }
 import ./rules { Rule }
 import ./search { Records, Search, prepare, prepare_expr }
 import ./sides { Sides }
 import ./suspects { Examiner, Successors }
 import ./tables { Row, Table }
+import ./walks { Walk }
 
 // What a batch's checks found for one rule, and what that took.
 pub data Verdict { violations: Matches, work: Work }

@@ -1,6 +1,6 @@
 import ./draws { Draws }
 import ./fixtures { rule_of, tables_with }
-import ./queries { always }
+import ./queries { Query, always }
 import ./search { Match, Records, prepare, prepare_expr }
 
 // With shortcuts, it only has to find the suspects that are violations.
