@@ -3,8 +3,9 @@ import ./batches { Changes, Side }
 import ./checks { is_skipped }
 import ./evidence { Matches }
 import ./memos
+import ./probes { Records }
 import ./rules { Rule }
-import ./search { Records, Search, prepare, prepare_expr }
+import ./search { Search, prepare, prepare_expr }
 import ./sides { Sides }
 import ./suspects { Examiner, Successors }
 import ./tables { Row, Table }

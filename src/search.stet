@@ -1,7 +1,8 @@
 // Runs plans and evaluates expressions.
 import ./memos { Memo }
+import ./probes { Probe, Records }
 import ./queries { Expr, Plan, Query, Step }
-import ./tables { Row, Table, comes_before, project }
+import ./tables { Row, Table, comes_before }
 import ./values { Value }
 
 // A row for each of a query's sources.
@@ -21,21 +22,6 @@ pub fn prepare_expr(edit tables: List<Table>, expr: Expr) {
     prepare(edit tables, query.plan)
     prepare_expr(edit tables, query.amount)
   }
-}
-
-// The rows that a search reads. Unless `more` is empty, it has more rows of each table.
-pub data Records { tables: [Table], more: [Table] = [] }
-
-// Like `Table.visit`.
-pub fn Records.visit(
-  self,
-  table: Size,
-  columns: List<Int>,
-  key: List<Value>,
-  visitor: fn(Row) -> Bool,
-) -> Bool {
-  @tables[table].visit(columns, key, visitor)
-    and (@more.is_empty() or @more[table].visit(columns, key, visitor))
 }
 
 // A search remembers the values of subqueries, by their ids and inputs. So it's only good for one
@@ -62,12 +48,6 @@ pub fn Search.fill(edit self, slot: Size, row: Row) {
   @slots[slot] = row
 }
 
-// Like `fill`, for a row that a lookup has found.
-pub fn Search.fill_found(edit self, slot: Size, row: Row) {
-  @rows_read += 1
-  @fill(slot, row)
-}
-
 pub fn Search.fill_match(edit self, query: Query, rows: Match) {
   for at, source in query.sources { @fill(source.slot, rows[at]) }
 }
@@ -84,7 +64,7 @@ pub fn Search.current(self, query: Query) -> Match {
 // Returns the query's matches in order. It stops looking once it has `limit` of them.
 pub fn Search.matches(edit self, query: Query, limit: Int = Int.max_value()) -> List<Match> {
   var found = List<Match>()
-  _ = @visit(query.plan.tests, query.plan.steps, (edit search) => {
+  _ = @visit(query.plan, (edit search) => {
     found.push(search.current(query))
     found.size < limit
   })
@@ -105,39 +85,34 @@ pub fn sort_matches(edit matches: List<Match>) {
 
 // Calls `visitor` with the slots filled by each of the plan's matches.
 pub fn Search.for_each(edit self, plan: Plan, visitor: fn(edit Search)) {
-  _ = @visit(plan.tests, plan.steps, (edit search) => {
+  _ = @visit(plan, (edit search) => {
     visitor(edit search)
     true
   })
 }
 
-// Stops as soon as `visitor` returns false, and returns whether it got to the end.
-pub fn Search.visit(
-  edit self,
-  tests: [Expr],
-  steps: [Step],
-  visitor: fn(edit Search) -> Bool,
-) -> Bool {
-  if not @passes(tests) { return true }
+// Like `for_each`, but stops as soon as `visitor` returns false, and returns whether it got to the
+// end.
+fn Search.visit(edit self, plan: Plan, visitor: fn(edit Search) -> Bool) -> Bool {
+  not @passes(plan.tests) or @visit_steps(plan.steps, visitor)
+}
+
+fn Search.visit_steps(edit self, steps: [Step], visitor: fn(edit Search) -> Bool) -> Bool {
   step = steps.first() else return visitor(edit self)
-
-  records = @records
-  var earlier = List<(List<Int>, List<Value>)>()
-  for at, lookup in step.lookups {
-    key = lookup.key.map(expr => @value(expr))
-    is_finished = records.visit(step.source.table, lookup.columns, key, row => {
-      // A row that several lookups find belongs to the first of them.
-      if earlier.any(((columns, values)) => project(row, columns) == values) { return true }
-
-      @fill_found(step.source.slot, row)
-      @visit(step.tests, steps[1..], visitor)
-    })
-
+  var probe = Probe(step, @records)
+  while probe.advance(expr => @value(expr)) {
+    is_finished = probe.visit(row => not @joins(step, row) or @visit_steps(steps[1..], visitor))
     if not is_finished { return false }
-    if at + 1 < step.lookups.size { earlier.push((lookup.columns, key)) }
   }
 
   true
+}
+
+// Fills a step's slot with a row that was found for it, and returns whether it passes the tests.
+pub inline fn Search.joins(edit self, step: Step, row: Row) -> Bool {
+  @rows_read += 1
+  @fill(step.source.slot, row)
+  @passes(step.tests)
 }
 
 pub fn Search.passes(edit self, tests: [Expr]) -> Bool { tests.all(test => @value(test).is_true()) }
@@ -175,7 +150,7 @@ pub fn Search.subqueries_reached(edit self, expr: Expr) -> List<Frozen<Query>> {
 
 fn Search.aggregate(edit self, query: Query) -> Value {
   match query.aggregate {
-    :exists => :bool(not @visit(query.plan.tests, query.plan.steps, (edit _) => false))
+    :exists => :bool(not @visit(query.plan, (edit _) => false))
     :total => {
       var total = Value.int(0)
       @for_each(query.plan, (edit search) => total = total.plus(search.value(query.amount)))

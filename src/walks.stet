@@ -1,10 +1,11 @@
 // Runs a check's join from the rows that fired it, with the check's merges and shortcuts.
 import ./checks { Check }
 import ./memos { Memo }
+import ./probes { Probe }
 import ./search { Search }
 import ./shortcuts { Shortcut, Sieve }
 import ./suspects { Examiner }
-import ./tables { Row, project }
+import ./tables { Row }
 import ./values { Value }
 
 // It remembers the routes that it has taken and the rows that it has sifted, so it's only good
@@ -55,17 +56,12 @@ fn Walk.visit_from(edit self, edit finder: Search, at: Int, edit examiner: Exami
 
   if shortcut is some(quick) and not examiner.admits(finder, side, quick.gate) { return true }
 
-  records = finder.records
-  keys = step.lookups.map(lookup => lookup.key.map(expr => finder.value(expr)))
-  for way, key in keys {
-    is_finished = if shortcut is some(quick) {
-      @sift(edit finder, at, quick.sieve, (way, key), edit examiner)
-        .all(row => @visit_row(edit finder, at, keys[..way], row, edit examiner))
-    } else {
-      records.visit(step.source.table, step.lookups[way].columns, key, row => {
-        @visit_row(edit finder, at, keys[..way], row, edit examiner)
-      })
-    }
+  var probe = Probe(step, finder.records)
+  while probe.advance(expr => finder.value(expr)) {
+    shortlist = shortcut.map(quick => @sift(edit finder, at, quick.sieve, probe, edit examiner))
+    is_finished = probe.visit(shortlist, row => {
+      not finder.joins(step, row) or @visit_from(edit finder, at + 1, edit examiner)
+    })
 
     if not is_finished { return false }
   }
@@ -73,35 +69,19 @@ fn Walk.visit_from(edit self, edit finder: Search, at: Int, edit examiner: Exami
   true
 }
 
-// `earlier` has the keys of the step's earlier lookups. A row belongs to the first that finds it.
-fn Walk.visit_row(
-  edit self,
-  edit finder: Search,
-  at: Int,
-  earlier: [List<Value>],
-  row: Row,
-  edit examiner: Examiner,
-) -> Bool {
-  check = @check
-  step = check.plan.steps[at]
-  if any way, key in earlier { project(row, step.lookups[way].columns) == key } { return true }
-
-  finder.fill_found(step.source.slot, row)
-  not finder.passes(step.tests) or @visit_from(edit finder, at + 1, edit examiner)
-}
-
-// Returns the rows that one of a step's lookups finds, and that pass its sieve.
+// Returns the rows that the probe's current lookup finds, and that pass its sieve.
 fn Walk.sift(
   edit self,
   edit finder: Search,
   at: Int,
   sieve: Sieve,
-  lookup: (Int, List<Value>),
+  probe: Probe,
   edit examiner: Examiner,
 ) -> Frozen<List<Row>> {
+  lookup = (probe.way, copy probe.key)
   if @sifted[at].get(lookup) is some(rows) { return rows }
 
-  (plan, side) = (sieve.plans[lookup.0], @check.trigger.side)
+  (plan, side) = (sieve.plans[probe.way], @check.trigger.side)
   var passed = List<Row>()
   finder.for_each(plan, (edit found) => {
     if examiner.admits(found, side, sieve.gate) {

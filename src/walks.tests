@@ -1,7 +1,8 @@
 import ./draws { Draws }
 import ./fixtures { rule_of, tables_with }
+import ./probes { Records }
 import ./queries { Query, always }
-import ./search { Match, Records, prepare, prepare_expr }
+import ./search { Match, prepare, prepare_expr }
 
 // With shortcuts, it only has to find the suspects that are violations.
 test "a walk finds the same suspects as the whole join" (seed: u32) {
