@@ -56,9 +56,9 @@ pub fn inspect(
 
   // A match that has disappeared can only be traced in the state that had all of its rows.
   is_split = inquiries.any(inquiry => inquiry.needs(:before))
-  var apart = if is_split { sides.split(edit tables, changes) } else { sides.unsplit() }
+  var apart: Sides? = if is_split { sides.split(edit tables, changes) } else { none }
   verdicts = inquiries.map(inquiry => inquiry.verdict(edit tables, edit apart, changes, patience))
-  apart.rejoin(edit tables)
+  if take apart is some(split) { split.rejoin(edit tables) }
   verdicts
 }
 
@@ -97,8 +97,6 @@ fn Inquiry.needs(self, side: Side) -> Bool { not @fired(side).is_empty() }
 
 // Builds the indexes that are needed on one side of the batch.
 fn Inquiry.prepare_side(self, side: Side, edit tables: List<Table>) {
-  if tables.is_empty() { return }
-
   for at in @fired(side) { prepare(edit tables, @rule.checks[at].plan) }
   if side == :after { prepare_expr(edit tables, @rule.query.condition) }
 }
@@ -127,7 +125,7 @@ fn Inquiry.successors(self, changes: Changes) -> Successors {
 fn Inquiry.verdict(
   self,
   edit tables: List<Table>,
-  edit apart: Sides,
+  edit apart: Sides?,
   changes: Changes,
   patience: Size,
 ) -> Verdict {
@@ -138,15 +136,15 @@ fn Inquiry.verdict(
 
   for side in Side.all {
     @prepare_side(side, edit tables)
-    @prepare_side(side, edit apart.only_on(side))
+    if edit apart is some(split) { @prepare_side(side, edit split.only_on(side)) }
   }
 
   // A check's work mustn't depend on how many rows the tables have, so its memos go by the batch.
   memo_limit = memos.limit_for(work.firings)
-  after = Search.for_check(Records { tables, more: apart.only_on(:after) }, memo_limit)
+  after = Search.for_check(records_on(:after, tables, apart), memo_limit)
   var examiner = Examiner(@rule.query, @successors(changes), after)
   for side in Side.all {
-    var finder = Search.for_check(Records { tables, more: apart.only_on(side) }, memo_limit)
+    var finder = Search.for_check(records_on(side, tables, apart), memo_limit)
     is_finished = @fired(side).all(at => {
       var walk = Walk(@rule.checks[at], memo_limit, plain_reads: patience * (work.firings + 1000))
       @starts[at].all(row => walk.visit(edit finder, row, edit examiner))
@@ -159,4 +157,11 @@ fn Inquiry.verdict(
   work.suspects = examiner.suspects
   work.rows_read += examiner.finder.rows_read
   Verdict { violations: examiner.violations(), work }
+}
+
+fn records_on(side: Side, tables: [Table], apart: Sides?) -> Records {
+  match apart {
+    some(split) => Records { tables, one_sided: split.only_on(side) }
+    none => Records { tables }
+  }
 }

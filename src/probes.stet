@@ -3,8 +3,9 @@ import ./queries { Expr, Step }
 import ./tables { Row, Table }
 import ./values { Value }
 
-// The rows that a search reads. Unless `more` is empty, it has more rows of each table.
-pub data Records { tables: [Table], more: [Table] = [] }
+// The rows that a search reads. While the tables are split, `one_sided` has the rest of each one's
+// rows, on one side of the batch.
+pub data Records { tables: [Table], one_sided: [Table]? = none }
 
 // Like `Table.visit`.
 fn Records.visit(
@@ -14,8 +15,10 @@ fn Records.visit(
   key: List<Value>,
   visitor: fn(Row) -> Bool,
 ) -> Bool {
-  @tables[table].visit(columns, key, visitor)
-    and (@more.is_empty() or @more[table].visit(columns, key, visitor))
+  if not @tables[table].visit(columns, key, visitor) { return false }
+
+  rest = @one_sided else return true
+  rest[table].visit(columns, key, visitor)
 }
 
 // Goes through a step's lookups in turn. Its methods are in the inner loop of every join, which is

@@ -3,10 +3,8 @@
 import ./batches { Changes, Side }
 import ./tables { Row, Table }
 
-// The rows that each table has on just one side. Both lists are empty if the tables aren't split.
-pub type Sides { before: List<Table> = [], after: List<Table> = [] }
-
-pub fn unsplit() -> Sides { Sides {} }
+// The rows that each table has on just one side.
+pub type Sides { before: List<Table>, after: List<Table> }
 
 // The tables have to be in the state after the changes. They're left with only the rows that both
 // sides have, until `rejoin`.
