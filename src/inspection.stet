@@ -2,14 +2,13 @@
 import ./batches { Changes, Side }
 import ./checks { is_skipped }
 import ./evidence { Matches }
-import ./memos
 import ./probes { Records }
 import ./rules { Rule }
 import ./search { Search, prepare, prepare_expr }
 import ./sides { Sides }
 import ./suspects { Examiner, Successors }
 import ./tables { Row, Table }
-import ./walks { Walk }
+import ./walks { Limits, usual_patience }
 
 // What a batch's checks found for one rule, and what that took.
 pub data Verdict { violations: Matches, work: Work }
@@ -22,10 +21,6 @@ pub data Work {
   suspects: Int = 0,
   rows_read: Int = 0,
 }
-
-// A rule's checks take shortcuts once they've read this many rows for each that fired them, and for
-// a thousand more. Tests pass 0, to reach them.
-const usual_patience = 10
 
 // The inspection of one rule.
 type Inquiry {
@@ -95,7 +90,14 @@ fn Inquiry.fired(self, side: Side) -> List<Int> {
 
 fn Inquiry.needs(self, side: Side) -> Bool { not @fired(side).is_empty() }
 
-// Builds the indexes that are needed on one side of the batch.
+// Builds the indexes that the checks and the tests of their suspects need.
+fn Inquiry.build_indexes(self, edit tables: List<Table>, edit apart: Sides?) {
+  for side in Side.all {
+    @prepare_side(side, edit tables)
+    if edit apart is some(split) { @prepare_side(side, edit split.only_on(side)) }
+  }
+}
+
 fn Inquiry.prepare_side(self, side: Side, edit tables: List<Table>) {
   for at in @fired(side) { prepare(edit tables, @rule.checks[at].plan) }
   if side == :after { prepare_expr(edit tables, @rule.query.condition) }
@@ -131,32 +133,45 @@ fn Inquiry.verdict(
 ) -> Verdict {
   claim result.work.rule == @rule.name and (result.work.firings == 0) == @has_no_start()
 
-  var work = Work { rule: @rule.name, firings: @starts.sum(rows => rows.size) }
-  if work.firings == 0 { return Verdict { violations: [], work } }
+  firings = @starts.sum(rows => rows.size)
+  work = Work { rule: @rule.name, firings }
+  if firings == 0 { return Verdict { violations: [], work } }
 
-  for side in Side.all {
-    @prepare_side(side, edit tables)
-    if edit apart is some(split) { @prepare_side(side, edit split.only_on(side)) }
-  }
-
-  // A check's work mustn't depend on how many rows the tables have, so its memos go by the batch.
-  memo_limit = memos.limit_for(work.firings)
-  after = Search.for_check(records_on(:after, tables, apart), memo_limit)
+  @build_indexes(edit tables, edit apart)
+  limits = walks.limits_for(firings, patience)
+  after = Search.for_check(records_on(:after, tables, apart), limits.memo_entries)
   var examiner = Examiner(@rule.query, @successors(changes), after)
-  for side in Side.all {
-    var finder = Search.for_check(records_on(side, tables, apart), memo_limit)
-    is_finished = @fired(side).all(at => {
-      var walk = Walk(@rule.checks[at], memo_limit, plain_reads: patience * (work.firings + 1000))
-      @starts[at].all(row => walk.visit(edit finder, row, edit examiner))
-    })
+  rows_joined = @run_checks(tables, apart, limits, edit examiner)
+  Verdict {
+    violations: examiner.violations(),
+    work: Work {
+      ..work,
+      suspects: examiner.suspects,
+      rows_read: rows_joined + examiner.finder.rows_read,
+    },
+  }
+}
 
-    work.rows_read += finder.rows_read
+// Passes the examiner suspects until it has had enough. Returns how many rows were read to find
+// them.
+fn Inquiry.run_checks(
+  self,
+  tables: [Table],
+  apart: Sides?,
+  limits: Limits,
+  edit examiner: Examiner,
+) -> Int {
+  var rows_read = 0
+  for side in Side.all {
+    var finder = Search.for_check(records_on(side, tables, apart), limits.memo_entries)
+    is_finished = @fired(side)
+      .all(at => walks.run(@rule.checks[at], @starts[at], limits, edit finder, edit examiner))
+
+    rows_read += finder.rows_read
     if not is_finished { break }
   }
 
-  work.suspects = examiner.suspects
-  work.rows_read += examiner.finder.rows_read
-  Verdict { violations: examiner.violations(), work }
+  rows_read
 }
 
 fn records_on(side: Side, tables: [Table], apart: Sides?) -> Records {

@@ -8,37 +8,67 @@ import ./suspects { Examiner }
 import ./tables { Row }
 import ./values { Value }
 
-// It remembers the routes that it has taken and the rows that it has sifted, so it's only good
-// while the tables stay as they are.
-pub type Walk {
-  check: read Check,
+// A rule's checks take shortcuts once they've read this many rows for each that fired them. Tests
+// pass 0, to reach them.
+pub const usual_patience = 10
+
+// That goes as if this many more rows had fired them, so that a small batch seldom takes any.
+const spare_firings = 1000
+
+pub data Limits {
+  memo_entries: Int,
   // A shortcut may run a subquery that no suspect needs, so none is taken until the finder has read
   // this many rows.
+  plain_reads: Int,
+}
+
+// A check's work mustn't depend on how many rows the tables have, so its limits go by the batch.
+pub fn limits_for(firings: Int, patience: Size) -> Limits {
+  Limits {
+    memo_entries: memos.limit_for(firings),
+    plain_reads: patience * (firings + spare_firings),
+  }
+}
+
+// Passes the examiner the suspects that these rows lead to, and returns false if it has had enough.
+// The finder's tables have to be on the trigger's side of the batch.
+pub fn run(
+  check: Check,
+  starts: [Row],
+  limits: Limits,
+  edit finder: Search,
+  edit examiner: Examiner,
+) -> Bool {
+  from constants
+
+  var walk = Walk {
+    check,
+    plain_reads: limits.plain_reads,
+    taken: check.plan.steps.map(_ => Memo(limits.memo_entries)),
+    sifted: check.plan.steps.map(_ => Memo(limits.memo_entries)),
+  }
+
+  starts.all(row => {
+    finder.fill(check.trigger.source.slot, row)
+    not finder.passes(check.plan.tests) or walk.visit_from(edit finder, 0, edit examiner)
+  })
+}
+
+// It remembers the routes that it has taken and the rows that it has sifted, so it's only good
+// while the tables stay as they are.
+type Walk {
+  check: read Check,
   plain_reads: Int,
   taken: List<Memo<List<Value>, ()>>,
   // For each step, by a lookup's position and its key, the rows that passed the sieve.
   sifted: List<Memo<(Int, List<Value>), Frozen<List<Row>>>>,
 }
 
-pub fn Walk.new(check: Check, memo_limit: Int, plain_reads: Int) -> Walk {
-  Walk {
-    check,
-    plain_reads,
-    taken: check.plan.steps.map(_ => Memo(memo_limit)),
-    sifted: check.plan.steps.map(_ => Memo(memo_limit)),
-  }
-}
-
-// Passes the examiner the suspects that a row leads to, and returns false if it has had enough.
 // This leaves any route that can only repeat an earlier one's suspects, or that a shortcut rules
-// out. The finder's tables have to be on the trigger's side of the batch.
-pub fn Walk.visit(edit self, edit finder: Search, start: Row, edit examiner: Examiner) -> Bool {
-  check = @check
-  finder.fill(check.trigger.source.slot, start)
-  not finder.passes(check.plan.tests) or @visit_from(edit finder, 0, edit examiner)
-}
-
+// out.
 fn Walk.visit_from(edit self, edit finder: Search, at: Int, edit examiner: Examiner) -> Bool {
+  from constants
+
   check = @check
   side = check.trigger.side
   step = check.plan.steps.get(at) else return examiner.examine(finder, side)
@@ -78,6 +108,8 @@ fn Walk.sift(
   probe: Probe,
   edit examiner: Examiner,
 ) -> Frozen<List<Row>> {
+  from constants
+
   lookup = (probe.way, copy probe.key)
   if @sifted[at].get(lookup) is some(rows) { return rows }
 
