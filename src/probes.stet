@@ -1,5 +1,5 @@
 // Finds the rows for one step of a join, whether a search or a check's walk is running it.
-import ./queries { Expr, Step }
+import ./queries { Step }
 import ./tables { Row, Table }
 import ./values { Value }
 
@@ -21,38 +21,22 @@ fn Records.visit(
   rest[table].visit(columns, key, visitor)
 }
 
-// Goes through a step's lookups in turn. Its methods are in the inner loop of every join, which is
-// why they're inline.
-pub type Probe {
-  step: read Step,
-  records: Records,
-  pub readonly way: Int = -1,  // This is the position of the current lookup, once there is one.
-  pub readonly key: List<Value> = [],
-  earlier_keys: List<List<Value>> = [],
-}
+// One of a step's lookups, with its key worked out. `way` is its position among them. Its methods
+// are in the inner loop of every join, which is why they're inline.
+pub data Probe { step: read Step, way: Int, key: read List<Value>, earlier_keys: [List<Value>] }
 
-pub inline fn Probe.new(step: Step, take records: Records) -> Probe { Probe { step, records } }
-
-// Moves on to the next lookup and works out its key, or returns false if there's none.
-pub inline fn Probe.advance(edit self, value_of: fn(Expr) -> Value) -> Bool {
-  lookup = @step.lookups.get(@way + 1) else return false
-  last_key = replace(edit @key, lookup.key.map(value_of))
-  if @way >= 0 { @earlier_keys.push(last_key) }
-  @way += 1
-  true
-}
-
-// Like `Table.visit`, for the rows that belong to the current lookup. A shortlist has the only ones
+// Like `Table.visit`, for the rows that belong to this lookup. A shortlist has the only ones
 // of its rows that are worth trying.
 pub inline fn Probe.visit(
   self,
+  records: Records,
   shortlist: Frozen<List<Row>>? = none,
   visitor: fn(Row) -> Bool,
 ) -> Bool {
   if shortlist is some(rows) { return rows.all(row => not @owns(row) or visitor(row)) }
 
   columns = @step.lookups[@way].columns
-  @records.visit(@step.source.table, columns, @key, row => not @owns(row) or visitor(row))
+  records.visit(@step.source.table, columns, @key, row => not @owns(row) or visitor(row))
 }
 
 // A row that several lookups find belongs to the first of them.

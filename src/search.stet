@@ -27,7 +27,7 @@ pub fn prepare_expr(edit tables: List<Table>, expr: Expr) {
 // A search remembers the values of subqueries, by their ids and inputs. So it's only good for one
 // statement or rule. Each subquery has its own memo, so that one can't crowd out another.
 pub type Search {
-  pub readonly records: Records,
+  records: Records,
   pub readonly memo_limit: Int,
   slots: List<Row?> = [],
   known: Map<Size, Memo<List<Value>, Value>> = Map(),
@@ -92,27 +92,47 @@ pub fn Search.for_each(edit self, plan: Plan, visitor: fn(edit Search)) {
 }
 
 // Like `for_each`, but stops as soon as `visitor` returns false, and returns whether it got to the
-// end.
+// end. So do the other `visit` methods.
 fn Search.visit(edit self, plan: Plan, visitor: fn(edit Search) -> Bool) -> Bool {
   not @passes(plan.tests) or @visit_steps(plan.steps, visitor)
 }
 
 fn Search.visit_steps(edit self, steps: [Step], visitor: fn(edit Search) -> Bool) -> Bool {
   step = steps.first() else return visitor(edit self)
-  var probe = Probe(step, @records)
-  while probe.advance(expr => @value(expr)) {
-    is_finished = probe.visit(row => not @joins(step, row) or @visit_steps(steps[1..], visitor))
-    if not is_finished { return false }
+  @visit_lookups(step, (edit search, probe) => {
+    search.visit_rows(probe, (edit found) => found.visit_steps(steps[1..], visitor))
+  })
+}
+
+// This and `visit_rows` are the two loops of a join, here and in a check's walk.
+pub inline fn Search.visit_lookups(
+  edit self,
+  step: Step,
+  visitor: fn(edit Search, Probe) -> Bool,
+) -> Bool {
+  var earlier_keys = List<List<Value>>()
+  for way, lookup in step.lookups {
+    key = lookup.key.map(expr => @value(expr))
+    if not visitor(edit self, Probe { step, way, key, earlier_keys }) { return false }
+    if way + 1 < step.lookups.size { earlier_keys.push(key) }
   }
 
   true
 }
 
-// Fills a step's slot with a row that was found for it, and returns whether it passes the tests.
-pub inline fn Search.joins(edit self, step: Step, row: Row) -> Bool {
-  @rows_read += 1
-  @fill(step.source.slot, row)
-  @passes(step.tests)
+// Calls `visitor` with the step's slot filled by each of the probe's rows that passes its tests.
+pub inline fn Search.visit_rows(
+  edit self,
+  probe: Probe,
+  shortlist: Frozen<List<Row>>? = none,
+  visitor: fn(edit Search) -> Bool,
+) -> Bool {
+  records = @records
+  probe.visit(records, shortlist, row => {
+    @rows_read += 1
+    @fill(probe.step.source.slot, row)
+    not @passes(probe.step.tests) or visitor(edit self)
+  })
 }
 
 pub fn Search.passes(edit self, tests: [Expr]) -> Bool { tests.all(test => @value(test).is_true()) }

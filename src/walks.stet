@@ -86,20 +86,15 @@ fn Walk.visit_from(edit self, edit finder: Search, at: Int, edit examiner: Exami
 
   if shortcut is some(quick) and not examiner.admits(finder, side, quick.gate) { return true }
 
-  var probe = Probe(step, finder.records)
-  while probe.advance(expr => finder.value(expr)) {
-    shortlist = shortcut.map(quick => @sift(edit finder, at, quick.sieve, probe, edit examiner))
-    is_finished = probe.visit(shortlist, row => {
-      not finder.joins(step, row) or @visit_from(edit finder, at + 1, edit examiner)
+  finder.visit_lookups(step, (edit search, probe) => {
+    shortlist = shortcut.map(quick => @sift(edit search, at, quick.sieve, probe, edit examiner))
+    search.visit_rows(probe, shortlist, (edit found) => {
+      @visit_from(edit found, at + 1, edit examiner)
     })
-
-    if not is_finished { return false }
-  }
-
-  true
+  })
 }
 
-// Returns the rows that the probe's current lookup finds, and that pass its sieve.
+// Returns the rows that the probe's lookup finds, and that pass its sieve.
 fn Walk.sift(
   edit self,
   edit finder: Search,
