@@ -40,11 +40,12 @@ pub data Thresholds {
 
 const log_name = "log"
 
-// It has neither a log nor a turn once `end_turn` has been called.
+// The log is only open while the lock keeps other runs out.
+unique type Turn { log: wal.BlockingLog, lock: io.Lock }
+
 pub unique type Store {
   folder: Path,
-  log: wal.BlockingLog?,
-  turn: io.Lock?,
+  turn: Turn?,   // This is none once `end_turn` has been called.
   logged: Bulk,  // This counts each row that the log adds, even if it removes that again.
   spare_bytes: Size,
 }
@@ -53,7 +54,7 @@ pub unique type Store {
 // returns false for one that makes no sense, and then the log counts as damaged.
 pub fn open(folder: Path, thresholds: Thresholds, replay: fn(Entry) -> Bool) -> Store {
   io.make_folders(folder)
-  turn = io.lock("{folder}/lock")
+  lock = io.lock("{folder}/lock")
   var logged = Bulk {}
   var log = wal.open_blocking(folder, log_name, record => {
     entry = bytes.try_decode<Entry>(record) else return false
@@ -62,7 +63,7 @@ pub fn open(folder: Path, thresholds: Thresholds, replay: fn(Entry) -> Bool) -> 
   })
 
   log.set_checkpoint_size(thresholds.checkpoint_bytes)
-  Store { folder, log, turn, logged, spare_bytes: thresholds.spare_bytes }
+  Store { folder, turn: Turn { log, lock }, logged, spare_bytes: thresholds.spare_bytes }
 }
 
 fn count_rows(entry: Entry, edit total: Bulk) {
@@ -86,15 +87,15 @@ pub fn Store.save(edit self, entry: Entry) {
   claim wal.BlockingLog.append.calls.size <= 1
   claim if succeeds { wal.BlockingLog.append returned _ }
 
-  edit log = @log else panic("a run keeps its turn until its last change")
-  log.append(bytes.encode(entry))
+  edit turn = @turn else panic("a run keeps its turn while it may have something to save")
+  turn.log.append(bytes.encode(entry))
   count_rows(entry, edit @logged)
 }
 
 // If the log has grown enough, replaces it with what the database holds.
 pub fn Store.compact_if_due(edit self, database: Database) {
-  edit log = @log else return
-  log.checkpoint_if_due(put => {
+  edit turn = @turn else return
+  turn.log.checkpoint_if_due(put => {
     @logged = Bulk {}
     database.dump(entry => {
       count_rows(entry, edit @logged)
@@ -105,10 +106,10 @@ pub fn Store.compact_if_due(edit self, database: Database) {
 
 // If the log is mostly of rows that are gone, it's first replaced with what the database holds.
 pub fn Store.end_turn(edit self, database: Database) {
-  if @turn is none { return }
+  Turn { log, lock } = @turn.take() else return
 
   // The log is closed first, since nothing can open it until then.
-  @log = none
+  drop(log)
   if @logged.dwarfs(database.bulk(), @spare_bytes) {
     // Nothing is lost by this, and the next run tries again.
     force_checkpoint(@folder, database) catch failure {
@@ -116,7 +117,7 @@ pub fn Store.end_turn(edit self, database: Database) {
     }
   }
 
-  @turn = none
+  drop(lock)
 }
 
 // A BlockingLog only makes a checkpoint once it has grown by the size of its last one, however
