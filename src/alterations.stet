@@ -1,7 +1,7 @@
 // Changes the columns, the key or the names of a table, by building a new one.
 import ./batches { Change, insert_new }
 import ./resolver { find_column, find_key }
-import ./syntax { TableChange }
+import ./syntax { TableRevision }
 import ./tables { Column, Row, Schema, Table, comes_before }
 import ./tokens { Name }
 import ./values { Value }
@@ -13,10 +13,10 @@ pub type Alteration =
   | rename_column(position: Size, to: Text)
   | rename_table(to: Text)
 
-// Looks up the names in a change to a table, and checks that it's allowed. Whether another table
+// Looks up the names in a revision of a table, and checks that it's allowed. Whether another table
 // has a new name is left to the caller.
-pub fn resolve(schema: Schema, change: TableChange) -> Alteration {
-  match change {
+pub fn resolve(schema: Schema, revision: TableRevision) -> Alteration {
+  match revision {
     :add_column(column, default) => {
       name = column.name
       check_column_name(schema, name)

@@ -45,7 +45,7 @@ pub spec fn keep_meanings(before: [Rule], after: [Rule]) -> Bool {
   after.size == before.size and every at, rule in after { rule.keeps_meaning_of(before[at]) }
 }
 
-// Has the rules follow a change to the tables. Stops at the first that would change its meaning,
+// Has the rules follow a revision of the tables. Stops at the first that would change its meaning,
 // and returns its name.
 pub fn Database.update_rules(edit self) -> Text? {
   claim keep_meanings(old @rules, @rules)

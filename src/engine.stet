@@ -6,7 +6,7 @@ import ./migrations { Migration }
 import ./rules { Breach, Rule }
 import ./statements
 import ./store { Store, Thresholds }
-import ./syntax { RuleDefinition, SchemaChange, Select, TableDefinition, Write }
+import ./syntax { Revision, RuleDefinition, Select, TableDefinition, Write }
 import ./tables { Table }
 import ./tokens { Mistake, Name }
 import ./values { Value }
@@ -51,11 +51,11 @@ pub fn Engine.write(edit self, written: Write) {
 }
 
 // Like `write`, but makes the batch a migration.
-pub fn Engine.migrate(edit self, change: SchemaChange) {
+pub fn Engine.migrate(edit self, revision: Revision) {
   claim if fails { @has_no_writes() }
 
   var migration = @migration.take() else Migration(@database)
-  migration.apply(edit @database, edit @batch, change) catch failure {
+  migration.apply(edit @database, edit @batch, revision) catch failure {
     changes = @end_batch()
     migration.undo(edit @database, changes)
     fail failure
@@ -172,16 +172,16 @@ fn Engine.end_batch(edit self) -> Changes {
   replace(edit @batch, Batch()).changes(@database.tables)
 }
 
-// Makes and saves a change that's outside any batch.
-pub fn Engine.change_alone(edit self, change: SchemaChange, shown: Size) {
+// Makes and saves a revision that's outside any batch.
+pub fn Engine.revise_alone(edit self, revision: Revision, shown: Size) {
   require @batch.is_empty(), not @is_migrating()
 
-  match change {
+  match revision {
     :create_table(definition) => @create_table(definition)
     :create_rule(definition) => @create_rule(definition, shown)
     :drop_rule(name) => @drop_rule(name)
     :alter_table(_, _) | :drop_table(_) => {
-      @migrate(change)
+      @migrate(revision)
       @commit_migration(shown)
     }
   }

@@ -7,7 +7,7 @@ with Fs, Disk, FileInfo, FileControl = FakeDisk.new()
 
 fn with_numbers() -> Engine {
   var engine = open("db")
-  :change(:create_table(definition)) =
+  :revision(:create_table(definition)) =
     parse("create table numbers (n int);") else panic("it's a table")
   engine.create_table(definition)
   engine

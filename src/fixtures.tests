@@ -24,7 +24,7 @@ pub fn parse(script: Str) -> Statement {
 
 pub fn empty_tables() -> List<Table> {
   definitions.map(text => {
-    :change(:create_table(definition)) =
+    :revision(:create_table(definition)) =
       parse("create table {text};") else panic("it creates a table")
     Table(schema_of(definition))
   })
@@ -46,14 +46,14 @@ pub fn perform(edit tables: List<Table>, script: [Text]) -> Changes {
 }
 
 pub fn rule_of(select: Str, tables: [Table]) -> Rule {
-  :change(:create_rule(definition)) = parse("create rule r as {select}") else panic("it's a rule")
+  :revision(:create_rule(definition)) = parse("create rule r as {select}") else panic("it's a rule")
   rules.compile(tables, definition)
 }
 
 pub fn tables_with(shapes: [Shape], state: State) -> List<Table> {
   var tables = List<Table>()
   for table, shape in shapes {
-    :change(:create_table(definition)) =
+    :revision(:create_table(definition)) =
       parse(shape.definition(table)) else panic("it creates a table")
     tables.push(Table(schema_of(definition)))
     inserts = state[table].map(record => "insert into t{table} values {shape.tuple(record)};")

@@ -8,7 +8,7 @@ import ./inspection { Verdict, run_in_full }
 import ./resolver { Scope }
 import ./rules { Rule }
 import ./store { Entry, SavedMigration, SavedTable, TableEdit }
-import ./syntax { SchemaChange, TableChange }
+import ./syntax { Revision, TableRevision }
 import ./tables { Table }
 import ./tokens { Name }
 
@@ -33,20 +33,15 @@ pub fn Migration.new(database: Database) -> Migration {
 // Returns how many of the database's rules are from before the batch.
 pub fn Migration.kept_rules(self) -> Int { @old_rules.size - @dropped_rules.size }
 
-// If this fails, the database may have part of the change, so it has to be undone.
-pub fn Migration.apply(
-  edit self,
-  edit database: Database,
-  edit batch: Batch,
-  change: SchemaChange,
-) {
+// If this fails, the database may have part of the revision, so it has to be undone.
+pub fn Migration.apply(edit self, edit database: Database, edit batch: Batch, revision: Revision) {
   require 0 <= @kept_rules() <= database.rules.size
 
-  spec is_rename = change is :alter_table(_, written) and written.is_rename()
+  spec is_rename = revision is :alter_table(_, written) and written.is_rename()
 
-  // A change to a table leaves every rule with its meaning, and is refused unless all can follow
+  // A revision of a table leaves every rule with its meaning, and is refused unless all can follow
   // it. Only a rename changes a rule's text.
-  claim if change is :alter_table(_, _) | :drop_table(_) {
+  claim if revision is :alter_table(_, _) | :drop_table(_) {
     if is_rename {
       are_rewordings(old database.rules, database.rules)
     } else {
@@ -54,7 +49,7 @@ pub fn Migration.apply(
     }
   }
 
-  claim if change is :alter_table(_, _) | :drop_table(_) {
+  claim if revision is :alter_table(_, _) | :drop_table(_) {
     fails or every rule in database.rules { rule.is_resolved_in(database.tables) }
   }
 
@@ -72,7 +67,7 @@ pub fn Migration.apply(
     }
   }
 
-  match change {
+  match revision {
     :create_table(definition) => {
       database.tables.push(Table(database.new_schema(definition)))
       @origins.push(none)
@@ -90,7 +85,7 @@ fn Migration.alter_table(
   edit database: Database,
   edit batch: Batch,
   name: Name,
-  written: TableChange,
+  written: TableRevision,
 ) {
   position = Scope(database.tables).find_table(name)
   if written is :rename_table(to) { database.check_table_name(to) }

@@ -19,7 +19,7 @@ const shown = 64
 // Runs one statement, and returns the name and the evidence of each rule that it was rejected for.
 fn Engine.run(edit self, text: Str) -> List<Text> {
   match parse(text) {
-    :change(change) => @change_alone(change, shown)
+    :revision(revision) => @revise_alone(revision, shown)
     :write(write) => @write(write)
     :commit if @is_migrating() => @commit_migration(shown)
     :commit => _ = @commit(shown)
@@ -35,7 +35,7 @@ fn Engine.run(edit self, text: Str) -> List<Text> {
 
 fn Engine.run_in_batch(edit self, statements: [Text]) {
   for text in statements {
-    if parse(text) is :change(change) { @migrate(change) } else { _ = @run(text) }
+    if parse(text) is :revision(revision) { @migrate(revision) } else { _ = @run(text) }
   }
 }
 

@@ -1,7 +1,7 @@
 // Parses a script, one statement at a time.
 import ./syntax {
-  Assignment, ColumnDefinition, Form, NewRow, Output, RuleDefinition, SchemaChange, Select, Source,
-  Statement, TableChange, TableDefinition, Term, Write,
+  Assignment, ColumnDefinition, Form, NewRow, Output, Revision, RuleDefinition, Select, Source,
+  Statement, TableDefinition, TableRevision, Term, Write,
 }
 import ./tokens { Mistake, Name, Tokens }
 import ./values { Kind, Operator, Value, not_precedence }
@@ -20,7 +20,7 @@ pub fn statement(edit input: Tokens) -> Statement {
 pub fn rule(text: Str) -> RuleDefinition? {
   var input = Tokens(text)
   parsed = statement(edit input) catch Mistake(_) { return none }
-  :change(:create_rule(definition)) = parsed else return none
+  :revision(:create_rule(definition)) = parsed else return none
   definition
 }
 
@@ -41,13 +41,13 @@ fn bare_statement(edit input: Tokens) -> Statement {
     return :show_schema
   }
 
-  :change(schema_change(edit input, at))
+  :revision(revision(edit input, at))
 }
 
-fn schema_change(edit input: Tokens, at: Size) -> SchemaChange {
+fn revision(edit input: Tokens, at: Size) -> Revision {
   if input.eat("alter") {
     input.demand("table")
-    return :alter_table(input.name(), table_change(edit input))
+    return :alter_table(input.name(), table_revision(edit input))
   }
 
   if input.eat("drop") {
@@ -100,7 +100,7 @@ fn column_definition(edit input: Tokens) -> ColumnDefinition {
   fail input.expected("`int`, `text` or `bool`")
 }
 
-fn table_change(edit input: Tokens) -> TableChange {
+fn table_revision(edit input: Tokens) -> TableRevision {
   if input.eat("add") {
     input.demand("column")
     column = column_definition(edit input)

@@ -28,21 +28,21 @@ test grouping {
 }
 
 test "a rule keeps the text of its statement" {
-  expect parse("CREATE RULE Few AS select * from t where n > 3 ;") is :change(:create_rule(rule))
+  expect parse("CREATE RULE Few AS select * from t where n > 3 ;") is :revision(:create_rule(rule))
     and rule.name.text == "few"
     and rule.text == "CREATE RULE Few AS select * from t where n > 3 ;"
 }
 
 test "each kind of statement" {
   expect parse("create table t (a int, b text, primary key (b));")
-      is :change(:create_table(defined))
+      is :revision(:create_table(defined))
     and defined.columns.map(column => column.kind) == [:int, :text]
     and defined.key.size == 1
   expect parse("insert into t values (1, 'a'), (-2, 'b');") is :write(:insert(_, [_, second]))
     and second.values == [:int(-2), :text("b")]
   expect parse("update t set a = a + 1, b = '' where a > 0;") is :write(:update(_, [_, _], some(_)))
   expect parse("delete from t;") is :write(:delete(_, none))
-  expect parse("drop rule few;") is :change(:drop_rule(_))
+  expect parse("drop rule few;") is :revision(:drop_rule(_))
   expect [parse("begin;"), parse("commit;"), parse("rollback;")] == [:begin, :commit, :rollback]
 }
 

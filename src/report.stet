@@ -3,7 +3,7 @@ import ./batches { Changes, DuplicateKey }
 import ./evidence { Evidence }
 import ./inspection { Work }
 import ./rules { Breach }
-import ./syntax { SchemaChange }
+import ./syntax { Revision }
 import ./tables { Row, Schema, project }
 import ./values { tuple_text }
 
@@ -29,8 +29,8 @@ pub fn summary(changes: Changes) -> Text {
   if parts.is_empty() { "no changes" } else { parts.join(", ") }
 }
 
-pub fn change_line(change: SchemaChange) -> Text {
-  match change {
+pub fn revision_line(revision: Revision) -> Text {
+  match revision {
     :create_table(definition) => "created table {definition.name.text}"
     :alter_table(name, _) => "altered table {name.text}"
     :drop_table(name) => "dropped table {name.text}"

@@ -35,7 +35,7 @@ test "a count can't stand where rows are meant" {
 }
 
 fn key_of(columns: Str) -> List<Int> {
-  :change(:create_table(definition)) =
+  :revision(:create_table(definition)) =
     parse("create table t ({columns});") else panic("it creates a table")
   schema_of(definition).key
 }

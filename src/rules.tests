@@ -5,7 +5,7 @@ import ./tables { Column }
 // Returns whether a rule keeps its meaning when a table is altered.
 fn survives(select: Str, change: Str) -> Bool {
   var tables = empty_tables(), rule = rule_of("select {select};", tables)
-  :change(:alter_table(name, written)) = parse("alter table {change};") else panic("it alters")
+  :revision(:alter_table(name, written)) = parse("alter table {change};") else panic("it alters")
   position = Scope(tables).find_table(name)
   tables[position] = alterations.resolve(tables[position].schema, written).table(tables[position])
 

@@ -16,7 +16,7 @@ pub type Ending = all_accepted | some_rejected
 // `is_skipping` says that a duplicate key has rejected the open batch, so the rest of it isn't run.
 // `held` has the lines that a migration reports once it's saved.
 //
-// Printing waits for a reader, who may be waiting for another run. So what came of a change stays
+// Printing waits for a reader, who may be waiting for another run. So what came of a batch stays
 // in `unprinted` until it's known whether this run still needs its turn.
 unique type Session {
   engine: Engine,
@@ -32,12 +32,12 @@ pub fn run(take engine: Engine, script: Str, settings: Settings) -> Ending {
   var session = Session { engine, settings }, input = Tokens(script), ending = Ending.all_accepted
   loop {
     Stretch { statements, end } = stretches.next(edit input)
-    session.catch_up(has_change_left: end is :change)
+    session.catch_up(may_save: end is :save)
     for statement in take statements {
       if not session.is_skipping { session.print_report() }
       outcome = session.step(statement) catch Mistake(mistake) {
         session.engine.rollback()
-        session.catch_up(has_change_left: false)
+        session.catch_up(may_save: false)
         fail mistake
       }
 
@@ -45,12 +45,12 @@ pub fn run(take engine: Engine, script: Str, settings: Settings) -> Ending {
 
       ending = :some_rejected
       if not settings.keeps_going {
-        session.catch_up(has_change_left: false)
+        session.catch_up(may_save: false)
         return ending
       }
     }
 
-    if end is :change { continue }
+    if end is :save { continue }
 
     session.print_report()
     if end is :mistake(mistake) { fail mistake }
@@ -58,9 +58,9 @@ pub fn run(take engine: Engine, script: Str, settings: Settings) -> Ending {
   }
 }
 
-// Reports the last change, and tidies the log after it.
-fn Session.catch_up(edit self, has_change_left: Bool) {
-  if has_change_left {
+// Reports the last batch, and tidies the log after it.
+fn Session.catch_up(edit self, may_save: Bool) {
+  if may_save {
     @print_report()
     @engine.compact_if_due()
   } else {
@@ -132,13 +132,13 @@ fn Session.step(edit self, statement: Statement) -> Outcome {
 
 fn Session.execute(edit self, statement: Statement) {
   match statement {
-    :change(change) if @is_in_batch => {
-      @engine.migrate(change)
-      @held.push(report.change_line(change))
+    :revision(revision) if @is_in_batch => {
+      @engine.migrate(revision)
+      @held.push(report.revision_line(revision))
     }
-    :change(change) => {
-      @engine.change_alone(change, @settings.shown)
-      @unprinted.push(report.change_line(change))
+    :revision(revision) => {
+      @engine.revise_alone(revision, @settings.shown)
+      @unprinted.push(report.revision_line(revision))
     }
     :select(select) => for row in @engine.select(select) { Console.print(tuple_text(row)) }
     :explain(name) => print_lines(describe.checks(@engine.database.rule(name)))

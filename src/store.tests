@@ -28,7 +28,7 @@ fn run(script: [Text]) -> Cost {
   var opened = engine.open("db", thresholds)
   for text in script {
     match parse(text) {
-      :change(change) => opened.change_alone(change, shown: 0)
+      :revision(revision) => opened.revise_alone(revision, shown: 0)
       :write(write) => {
         opened.write(write)
         _ = opened.commit(shown: 0)

@@ -1,5 +1,5 @@
-// A script is read as far as its next change before any of that is run. So a run always knows
-// whether it still needs its turn, and no statement is parsed twice.
+// A script is read as far as the next statement that may save something, before any of that is run.
+// So a run always knows whether it still needs its turn, and no statement is parsed twice.
 import ./parser
 import ./syntax { Statement }
 import ./tokens { Mistake, Tokens }
@@ -7,9 +7,9 @@ import ./tokens { Mistake, Tokens }
 // A stretch begins outside any batch.
 pub data Stretch { statements: List<Statement>, end: End }
 
-// With `change`, the last statement could change the database. No other statement of any stretch
-// can, since a batch changes nothing until its `commit`.
-pub type End = change | end_of_script | mistake(Mistake)
+// With `save`, the last statement may save something. No other statement of any stretch can, since
+// a batch saves nothing until its `commit`.
+pub type End = save | end_of_script | mistake(Mistake)
 
 pub fn next(edit input: Tokens) -> Stretch {
   var statements = List<Statement>()
@@ -27,7 +27,7 @@ fn read_into(edit statements: List<Statement>, edit input: Tokens) -> End {
     }
 
     match statement {
-      :change(_) | :write(_) => has_written = true
+      :revision(_) | :write(_) => has_written = true
       :begin => begun_at = at
       :commit => begun_at = none
       :rollback => {
@@ -38,7 +38,7 @@ fn read_into(edit statements: List<Statement>, edit input: Tokens) -> End {
     }
 
     statements.push(statement)
-    if has_written and begun_at is none { return :change }
+    if has_written and begun_at is none { return :save }
   }
 
   // A script that was cut short mustn't commit half of a batch.
@@ -51,7 +51,7 @@ fn read_into(edit statements: List<Statement>, edit input: Tokens) -> End {
 
 fn misplacement(statement: Statement, is_in_batch: Bool) -> Text? {
   match statement {
-    :change(_) | :write(_) | :select(_) | :explain(_) | :show_schema => none
+    :revision(_) | :write(_) | :select(_) | :explain(_) | :show_schema => none
     :commit | :rollback => if is_in_batch { none } else { "no batch has begun" }
     :begin => if is_in_batch { "this can't be done inside a batch" } else { none }
   }

@@ -5,7 +5,7 @@ fn outline(script: Str) -> Text {
     stretch = next(edit input)
     text.add("{stretch.statements.size} ")
     match stretch.end {
-      :change => text.add("change, ")
+      :save => text.add("save, ")
       :end_of_script => return text + "end"
       :mistake(_) => return text + "mistake"
     }
@@ -14,8 +14,8 @@ fn outline(script: Str) -> Text {
 
 test outline {
   ""                                   => "0 end"
-  "select 1; delete from t; drop rule r; explain r;" => "2 change, 1 change, 1 end"
-  "begin; drop table t; select 1; commit; show schema;" => "4 change, 1 end"
+  "select 1; delete from t; drop rule r; explain r;" => "2 save, 1 save, 1 end"
+  "begin; drop table t; select 1; commit; show schema;" => "4 save, 1 end"
   "begin; select 1; commit;"           => "3 end"
   "begin; delete from t; rollback; begin; commit;" => "5 end"
   "begin; delete from t;"              => "2 mistake"

@@ -41,24 +41,25 @@ pub type Write =
   | update(Source, List<Assignment>, condition: Term?)
   | delete(Source, condition: Term?)
 
-pub type TableChange =
+pub type TableRevision =
   | add_column(ColumnDefinition, default: Value)
   | drop_column(Name)
   | set_key(List<Name>)
   | rename_column(Name, to: Name)
   | rename_table(to: Name)
 
-pub fn TableChange.is_rename(self) -> Bool { self is :rename_column(_, _) | :rename_table(_) }
+pub fn TableRevision.is_rename(self) -> Bool { self is :rename_column(_, _) | :rename_table(_) }
 
-pub type SchemaChange =
+// A revision is to the tables and rules what a write is to the rows.
+pub type Revision =
   | create_table(TableDefinition)
-  | alter_table(Name, TableChange)
+  | alter_table(Name, TableRevision)
   | drop_table(Name)
   | create_rule(RuleDefinition)
   | drop_rule(Name)
 
 pub type Statement =
-  | change(SchemaChange)
+  | revision(Revision)
   | write(Write)
   | select(Select)
   | explain(rule: Name)
