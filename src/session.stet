@@ -13,17 +13,18 @@ pub data Settings { keeps_going: Bool, shown: Size, traces: Bool }
 
 pub type Ending = all_accepted | some_rejected
 
-// `is_skipping` says that a duplicate key has rejected the open batch, so the rest of it isn't run.
-// `held` has the lines that a migration reports once it's saved.
-//
+// Where the script stands among its batches.
+type Position =
+  | outside
+  | in_batch(held: List<Text>)  // These lines report a migration, once it's saved.
+  | skipping                    // A duplicate key has rejected the batch, so its rest isn't run.
+
 // Printing waits for a reader, who may be waiting for another run. So what came of a batch stays
 // in `unprinted` until it's known whether this run still needs its turn.
 unique type Session {
   engine: Engine,
   settings: Settings,
-  is_in_batch: Bool = false,
-  is_skipping: Bool = false,
-  held: List<Text> = [],
+  position: Position = :outside,
   unprinted: List<Text> = [],
 }
 
@@ -34,7 +35,7 @@ pub fn run(take engine: Engine, script: Str, settings: Settings) -> Ending {
     Stretch { statements, end } = stretches.next(edit input)
     session.catch_up(may_save: end is :save)
     for statement in take statements {
-      if not session.is_skipping { session.print_report() }
+      if session.position is not :skipping { session.print_report() }
       outcome = session.step(statement) catch Mistake(mistake) {
         session.engine.rollback()
         session.catch_up(may_save: false)
@@ -93,22 +94,18 @@ fn Session.step(edit self, statement: Statement) -> Outcome {
       and succeeds
       and result == :rejected
       and @engine.has_no_writes()
-      and @is_skipping == old @is_in_batch
+      and (@position is :skipping) == ((old @position) is :in_batch(_))
   }
 
-  claim if old @is_skipping {
+  claim if (old @position) is :skipping {
     succeeds
       and Session.execute never called
       and identical(@engine, old @engine)
-      and @is_skipping == (statement is not :commit | :rollback)
+      and (@position is :skipping) == (statement is not :commit | :rollback)
   }
 
-  if @is_skipping {
-    if statement is :commit | :rollback {
-      @is_in_batch = false
-      @is_skipping = false
-    }
-
+  if @position is :skipping {
+    if statement is :commit | :rollback { @position = :outside }
     return :done
   }
 
@@ -119,7 +116,7 @@ fn Session.step(edit self, statement: Statement) -> Outcome {
       }
       DuplicateKey(duplicate) => {
         @unprinted += report.duplicate_lines(duplicate)
-        @is_skipping = @is_in_batch
+        if @position is :in_batch(_) { @position = :skipping }
       }
       else => fail e
     }
@@ -132,11 +129,10 @@ fn Session.step(edit self, statement: Statement) -> Outcome {
 
 fn Session.execute(edit self, statement: Statement) {
   match statement {
-    :revision(revision) if @is_in_batch => {
+    :revision(revision) => if edit @position is :in_batch(held) {
       @engine.migrate(revision)
-      @held.push(report.revision_line(revision))
-    }
-    :revision(revision) => {
+      held.push(report.revision_line(revision))
+    } else {
       @engine.revise_alone(revision, @settings.shown)
       @unprinted.push(report.revision_line(revision))
     }
@@ -148,15 +144,12 @@ fn Session.execute(edit self, statement: Statement) {
     }
     :write(write) => {
       @engine.write(write)
-      if not @is_in_batch { @commit() }
+      if @position is :outside { @commit() }
     }
-    :begin => {
-      @is_in_batch = true
-      @held.clear()
-    }
+    :begin => @position = :in_batch([])
     :commit => @commit()
     :rollback => {
-      @is_in_batch = false
+      @position = :outside
       @engine.rollback()
       @unprinted.push("rolled back")
     }
@@ -164,8 +157,8 @@ fn Session.execute(edit self, statement: Statement) {
 }
 
 fn Session.commit(edit self) {
-  @is_in_batch = false
-  lines = @save_batch() catch Rejection(rejection) {
+  ended = replace(edit @position, :outside)
+  lines = @save_batch(if ended is :in_batch(held) { held } else { [] }) catch Rejection(rejection) {
     @trace()
     fail rejection
   }
@@ -175,13 +168,13 @@ fn Session.commit(edit self) {
 }
 
 // Returns the lines that report it.
-fn Session.save_batch(edit self) -> List<Text> {
+fn Session.save_batch(edit self, held: [Text]) -> List<Text> {
   if not @engine.is_migrating() {
     return ["committed: {report.summary(@engine.commit(@settings.shown))}"]
   }
 
   @engine.commit_migration(@settings.shown)
-  @held + ["committed: migration"]
+  held + ["committed: migration"]
 }
 
 fn Session.trace(edit self) {
