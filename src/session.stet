@@ -3,7 +3,7 @@ import ./batches { DuplicateKey }
 import ./describe
 import ./engine { Engine, Rejection }
 import ./report
-import ./stretches { Stretch }
+import ./stretches { End, Stretch }
 import ./syntax { Statement }
 import ./tokens { Mistake, Tokens }
 import ./values { tuple_text }
@@ -26,49 +26,56 @@ unique type Session {
   settings: Settings,
   position: Position = :outside,
   unprinted: List<Text> = [],
+  ending: Ending = :all_accepted,
 }
 
 // Stops at the first mistake, and by default at the first rejection. What was committed stays.
 pub fn run(take engine: Engine, script: Str, settings: Settings) -> Ending {
-  var session = Session { engine, settings }, input = Tokens(script), ending = Ending.all_accepted
+  var session = Session { engine, settings }
+  rest = session.take_turn(script)
+
+  session.engine.compact_if_due()
+  session.engine.end_turn()
+
+  end = session.run_stretch(rest)
+  session.print_report()
+  if end is :mistake(mistake) { fail mistake }
+  session.ending
+}
+
+// Runs the script for as long as it may save something, and returns what's then left to run.
+fn Session.take_turn(edit self, script: Str) -> Stretch {
+  var input = Tokens(script)
   loop {
-    Stretch { statements, end } = stretches.next(edit input)
-    session.catch_up(may_save: end is :save)
-    for statement in take statements {
-      if session.position is not :skipping { session.print_report() }
-      outcome = session.step(statement) catch Mistake(mistake) {
-        session.engine.rollback()
-        session.catch_up(may_save: false)
-        fail mistake
-      }
+    stretch = stretches.next(edit input)
+    if stretch.end is not :save { return stretch }
 
-      if outcome is :done { continue }
-
-      ending = :some_rejected
-      if not settings.keeps_going {
-        session.catch_up(may_save: false)
-        return ending
-      }
-    }
-
-    if end is :save { continue }
-
-    session.print_report()
-    if end is :mistake(mistake) { fail mistake }
-    return ending
+    // A checkpoint can take long, so the last batch is reported first.
+    @print_report()
+    @engine.compact_if_due()
+    end = @run_stretch(stretch)
+    if end is not :save { return Stretch { statements: [], end } }
   }
 }
 
-// Reports the last batch, and tidies the log after it.
-fn Session.catch_up(edit self, may_save: Bool) {
-  if may_save {
-    @print_report()
-    @engine.compact_if_due()
-  } else {
-    @engine.compact_if_due()
-    @engine.end_turn()
-    @print_report()
+// Returns how the stretch ends, which a mistake or a rejection can change. The report of its last
+// statement is left unprinted.
+fn Session.run_stretch(edit self, take stretch: Stretch) -> End {
+  Stretch { statements, end } = take stretch
+  for statement in take statements {
+    if @position is not :skipping { @print_report() }
+    outcome = @step(statement) catch Mistake(mistake) {
+      @engine.rollback()
+      return :mistake(mistake)
+    }
+
+    if outcome is :rejected {
+      @ending = :some_rejected
+      if not @settings.keeps_going { return :end_of_script }
+    }
   }
+
+  end
 }
 
 // If the run is stopped, its output has to say how far it got. The runtime reports lost output.
