@@ -26,7 +26,7 @@ pub fn inspect_any(rules: [Rule], edit tables: List<Table>, changes: Changes) ->
 
   var recompiled = copy rules
   for edit rule in recompiled {
-    if not rule.follow(tables) { panic("a column with no name changes no meaning") }
+    rule.follow(tables, :reshaped) catch _ { panic("a column with no name changes no meaning") }
   }
 
   var verdicts = inspect(recompiled, edit tables, numbered)

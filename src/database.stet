@@ -3,7 +3,7 @@ import ./batches { Change, Changes }
 import ./bulk { Bulk }
 import ./parser
 import ./resolver { schema_of }
-import ./rules { Rule }
+import ./rules { Effect, LostMeaning, Rule }
 import ./store { Entry, SavedMigration, SavedTable, TableEdit }
 import ./syntax { RuleDefinition, TableDefinition }
 import ./tables { Schema, Table, project }
@@ -41,41 +41,18 @@ pub fn Database.new_rule(self, definition: RuleDefinition) -> Rule {
   rules.compile(@tables, definition)
 }
 
-pub spec fn keep_meanings(before: [Rule], after: [Rule]) -> Bool {
-  after.size == before.size and every at, rule in after { rule.keeps_meaning_of(before[at]) }
+pub spec fn all_follow(before: [Rule], after: [Rule], effect: Effect) -> Bool {
+  after.size == before.size and every at, rule in after { rule.follows(before[at], effect) }
 }
 
-// Has the rules follow a revision of the tables. Stops at the first that would change its meaning,
-// and returns its name.
-pub fn Database.update_rules(edit self) -> Text? {
-  claim keep_meanings(old @rules, @rules)
-  claim if result is none {
+// Has the rules follow a revision of the tables, and fails at the first that can't.
+pub fn Database.update_rules(edit self, effect: Effect) {
+  claim all_follow(old @rules, @rules, effect)
+  claim if succeeds {
     every rule in @rules { rule.is_resolved_in(@tables) }
   }
 
-  for edit rule in @rules {
-    if not rule.follow(@tables) { return rule.name }
-  }
-
-  none
-}
-
-pub spec fn are_rewordings(before: [Rule], after: [Rule]) -> Bool {
-  after.size == before.size and every at, rule in after { rule.is_rewording_of(before[at]) }
-}
-
-// Like `update_rules`, after a rename.
-pub fn Database.reword_rules(edit self) -> Text? {
-  claim are_rewordings(old @rules, @rules)
-  claim if result is none {
-    every rule in @rules { rule.is_resolved_in(@tables) }
-  }
-
-  for edit rule in @rules {
-    if not rule.follow_rename(@tables) { return rule.name }
-  }
-
-  none
+  for edit rule in @rules { rule.follow(@tables, effect) }
 }
 
 // The entry takes out the old row of each change and puts in its new one, and does nothing else.
@@ -153,10 +130,12 @@ fn Database.replay_drop(edit self, name: Str) -> Bool {
 }
 
 fn Database.replay_migration(edit self, saved: SavedMigration) -> Bool {
-  saved.dropped_rules.all(name => @replay_drop(name))
-    and @replay_tables(saved.tables)
-    and @update_rules() is none
-    and saved.new_rules.all(text => @replay_rule(text))
+  if not saved.dropped_rules.all(name => @replay_drop(name)) { return false }
+  if not @replay_tables(saved.tables) { return false }
+
+  // A rule that a rename reworded was saved as a new one, so those that are left keep their text.
+  @update_rules(:reshaped) catch LostMeaning(_) { return false }
+  saved.new_rules.all(text => @replay_rule(text))
 }
 
 fn Database.replay_tables(edit self, saved: [SavedTable]) -> Bool {

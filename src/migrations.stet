@@ -3,10 +3,10 @@
 import ./alterations
 import ./batches { Batch, Change, Changes, move_table_to }
 import ./clashes { inspect_any }
-import ./database { Database, are_rewordings, is_edit_for, keep_meanings }
+import ./database { Database, all_follow, is_edit_for }
 import ./inspection { Verdict, run_in_full }
 import ./resolver { Scope }
-import ./rules { Rule }
+import ./rules { Effect, LostMeaning, Rule }
 import ./store { Entry, SavedMigration, SavedTable, TableEdit }
 import ./syntax { Revision, TableRevision }
 import ./tables { Table }
@@ -38,15 +38,12 @@ pub fn Migration.apply(edit self, edit database: Database, edit batch: Batch, re
   require 0 <= @kept_rules() <= database.rules.size
 
   spec is_rename = revision is :alter_table(_, written) and written.is_rename()
+  spec effect = if is_rename { Effect.renamed } else { Effect.reshaped }
 
   // A revision of a table leaves every rule with its meaning, and is refused unless all can follow
   // it. Only a rename changes a rule's text.
   claim if revision is :alter_table(_, _) | :drop_table(_) {
-    if is_rename {
-      are_rewordings(old database.rules, database.rules)
-    } else {
-      keep_meanings(old database.rules, database.rules)
-    }
+    all_follow(old database.rules, database.rules, effect)
   }
 
   claim if revision is :alter_table(_, _) | :drop_table(_) {
@@ -62,8 +59,7 @@ pub fn Migration.apply(edit self, edit database: Database, edit batch: Batch, re
   // A new rule is never taken for an old one, which would spare it its full run.
   claim every at, rule in database.rules {
     at >= @kept_rules() or any was, earlier in old database.rules {
-      was < (old self).kept_rules()
-        and if is_rename { rule.is_rewording_of(earlier) } else { rule.keeps_meaning_of(earlier) }
+      was < (old self).kept_rules() and rule.follows(earlier, effect)
     }
   }
 
@@ -95,8 +91,7 @@ fn Migration.alter_table(
   origin = @origins[position].take()
   @set_aside(origin, replace(edit database.tables[position], altered), changes)
   batch.put_changes(database.tables, position, changes.map(change => alteration.change(change)))
-  changed_rule = if written.is_rename() { database.reword_rules() } else { database.update_rules() }
-  refuse_if_changed(changed_rule, name)
+  update_rules(edit database, if written.is_rename() { :renamed } else { :reshaped }, name)
 }
 
 fn Migration.drop_table(edit self, edit database: Database, edit batch: Batch, name: Name) {
@@ -105,7 +100,7 @@ fn Migration.drop_table(edit self, edit database: Database, edit batch: Batch, n
   batch.close_gap(position)
   origin = @origins.remove(position)
   @set_aside(origin, database.tables.remove(position), changes)
-  refuse_if_changed(database.update_rules(), name)
+  update_rules(edit database, :reshaped, name)
 }
 
 // Keeps a table that has left the database for `undo`, if it's from before the batch.
@@ -116,9 +111,10 @@ fn Migration.set_aside(edit self, origin: Size?, take table: Table, changes: [Ch
   @old_tables.put(position, restored)
 }
 
-fn refuse_if_changed(changed_rule: Text?, table: Name) {
-  if changed_rule is some(rule) {
-    fail table.mistake("this would change what the rule {rule} means")
+// It's a mistake in the statement about this table if a rule can't follow it.
+fn update_rules(edit database: Database, effect: Effect, table: Name) {
+  database.update_rules(effect) catch LostMeaning(lost) {
+    fail table.mistake("this would change what the rule {lost.rule} means")
   }
 }
 

@@ -1,4 +1,5 @@
 // Rewrites the text of a rule, so that it calls tables and columns by their new names.
+import ./parser
 import ./resolver { Referent }
 import ./syntax { RuleDefinition }
 import ./tables { Table }
@@ -6,7 +7,11 @@ import ./tables { Table }
 data Replacement { at: Size, old_name: Text, new_name: Text }
 
 // The tables have to be those that the referents were found in, apart from their names.
-pub fn reworded(definition: RuleDefinition, referents: [Referent], tables: [Table]) -> Text {
+pub fn reworded(
+  definition: RuleDefinition,
+  referents: [Referent],
+  tables: [Table],
+) -> RuleDefinition {
   all = referents.flat_map(referent => replacements(referent, tables))
   var text = "", copied = 0
   for replacement in all.sorted_by(found => found.at) {
@@ -15,7 +20,8 @@ pub fn reworded(definition: RuleDefinition, referents: [Referent], tables: [Tabl
     copied = start + replacement.old_name.size
   }
 
-  text + definition.text[copied..]
+  parser.rule(text + definition.text[copied..])
+    else panic("one name can stand wherever another does")
 }
 
 // A name that hasn't changed isn't replaced, so it keeps the case that it was written in.

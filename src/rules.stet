@@ -1,7 +1,6 @@
 // A rule is a query that must have no matches.
 import ./checks { Check, cover }
 import ./evidence { Evidence, Matches }
-import ./parser
 import ./queries { Query }
 import ./renames
 import ./resolver { Referent, Scope }
@@ -60,10 +59,17 @@ pub spec fn Rule.is_rewording_of(self, earlier: Rule) -> Bool {
     }
 }
 
-fn Rule.places(self) -> List<(Size, Size, Size?)> {
-  @referents.map(
-    referent => (referent.source.slot, referent.source.table, referent.column?.position)
-  )
+// What a revision has done to the tables. With `renamed` only names are new, and with `reshaped`
+// the names that are left are as they were, but tables and columns may have moved.
+pub type Effect = renamed | reshaped
+
+// The rule couldn't follow a revision, since one of its names would be unknown or ambiguous, or
+// would mean another column.
+pub data LostMeaning { rule: Text }
+
+// It means what the earlier rule did, in tables that have been revised in this way.
+pub spec fn Rule.follows(self, earlier: Rule, effect: Effect) -> Bool {
+  if effect == :renamed { @is_rewording_of(earlier) } else { @keeps_meaning_of(earlier) }
 }
 
 // Looking its names up in these tables finds what it was compiled with.
@@ -75,36 +81,33 @@ fn referents_of(definition: RuleDefinition, tables: [Table]) -> List<Referent>? 
   Scope(tables).referents(definition.select) catch Mistake(_) { return none }
 }
 
-// Compiles the rule again if its tables have changed or moved. Returns false, and changes nothing,
-// if one of its names would be unknown or ambiguous, or would mean another column.
-pub fn Rule.follow(edit self, tables: [Table]) -> Bool {
-  claim @keeps_meaning_of(old self)
-  claim if result { @is_resolved_in(tables) } else { identical(self, old self) }
+// Compiles the rule again if its tables have been revised, with any new names in its text.
+pub fn Rule.follow(edit self, tables: [Table], effect: Effect) {
+  claim @follows(old self, effect)
+  claim if succeeds { @is_resolved_in(tables) } else { identical(self, old self) }
 
-  referents = referents_of(@definition, tables) else return false
-  if referents == @referents { return true }
-  if referents.map(found => found.source.slot) != @referents.map(found => found.source.slot) {
-    return false
+  if referents_of(@definition, tables) == @referents { return }
+
+  definition = match effect {
+    :renamed => Frozen.of(renames.reworded(@definition, @referents, tables))
+    :reshaped => @definition
   }
 
-  self = compile(tables, @definition) catch Mistake(_) { return false }
-  true
+  followed = compile(tables, definition) catch Mistake(_) { fail LostMeaning { rule: @name } }
+  if followed.name != @name or followed.anchors(effect) != @anchors(effect) {
+    fail LostMeaning { rule: @name }
+  }
+
+  self = followed
 }
 
-// Like `follow`, for tables that have only been given new names. The rule's text gets those too.
-pub fn Rule.follow_rename(edit self, tables: [Table]) -> Bool {
-  claim @is_rewording_of(old self)
-  claim if result { @is_resolved_in(tables) } else { identical(self, old self) }
-
-  if referents_of(@definition, tables) == @referents { return true }
-
-  definition = parser.rule(renames.reworded(@definition, @referents, tables))
-    else panic("one name can stand wherever another does")
-  reworded = compile(tables, definition) catch Mistake(_) { return false }
-  if reworded.name != @name or reworded.places() != @places() { return false }
-
-  self = reworded
-  true
+// Returns what has to stay the same about each name. That's always the mention of a table that it
+// refers to, and if names have changed, the positions of that table and of its column too.
+fn Rule.anchors(self, effect: Effect) -> List<(Size, Size?, Size?)> {
+  @referents.map(referent => match effect {
+    :renamed => (referent.source.slot, some(referent.source.table), referent.column?.position)
+    :reshaped => (referent.source.slot, none, none)
+  })
 }
 
 // Runs the rule on all of the records.

@@ -10,7 +10,8 @@ fn survives(select: Str, change: Str) -> Bool {
   tables[position] = alterations.resolve(tables[position].schema, written).table(tables[position])
 
   condition = "{rule.query.condition}"
-  is_kept = rule.follow(tables)
+  var is_kept = true
+  rule.follow(tables, :reshaped) catch LostMeaning(_) { is_kept = false }
   expect "{rule.query.condition}" == condition
   is_kept
 }
@@ -57,7 +58,7 @@ test "a name can't come to mean an outer column" {
   add = alterations.Alteration.add_column(Column { name: "capacity", kind: :int }, :int(0))
   tables[1] = add.table(tables[1])
   var rule = rule_of("select * from rooms where exists (select capacity from sections);", tables)
-  expect not rule.follow(empty_tables())
+  expect rule.follow(empty_tables(), :reshaped) fails LostMeaning { rule: "r" }
 }
 
 // Returns what a rule's select becomes if rooms is renamed, or its column id is.
@@ -67,7 +68,7 @@ fn after_renaming(select: Str, table: Text, column: Text) -> Text {
   schema.name = table
   schema.columns[0].name = column
   tables[0] = Table(schema)
-  if not rule.follow_rename(tables) { return "refused" }
+  rule.follow(tables, :renamed) catch LostMeaning(_) { return "refused" }
   rule.text.trim_prefix("create rule r as select ").trim_suffix(";")
 }
 
