@@ -1,6 +1,7 @@
 // Changes the columns, the key or the names of a table, by building a new one.
 import ./batches { Change, insert_new }
-import ./resolver { find_column, find_key }
+import ./resolver { check_table_name, find_column, find_key }
+import ./rules { Effect }
 import ./syntax { TableRevision }
 import ./tables { Column, Row, Schema, Table, comes_before }
 import ./tokens { Name }
@@ -13,9 +14,9 @@ pub type Alteration =
   | rename_column(position: Size, to: Text)
   | rename_table(to: Text)
 
-// Looks up the names in a revision of a table, and checks that it's allowed. Whether another table
-// has a new name is left to the caller.
-pub fn resolve(schema: Schema, revision: TableRevision) -> Alteration {
+// Looks up the names in a revision of the table at this position, and checks that it's allowed.
+pub fn resolve(tables: [Table], table: Size, revision: TableRevision) -> Alteration {
+  schema = tables[table].schema
   match revision {
     :add_column(column, default) => {
       name = column.name
@@ -42,7 +43,10 @@ pub fn resolve(schema: Schema, revision: TableRevision) -> Alteration {
       check_column_name(schema, to)
       :rename_column(position, to.text)
     }
-    :rename_table(to) => :rename_table(to.text)
+    :rename_table(to) => {
+      check_table_name(tables, to)
+      :rename_table(to.text)
+    }
   }
 }
 
@@ -50,6 +54,11 @@ fn check_column_name(schema: Schema, name: Name) {
   if schema.position_of(name.text) is not none {
     fail name.mistake("{schema.name} already has a column {name.text}")
   }
+}
+
+pub table Alteration.effect(self) -> Effect {
+  :rename_column(_, _) or :rename_table(_)            => :renamed
+  :add_column(_, _) or :drop_column(_) or :set_key(_) => :reshaped
 }
 
 pub fn Alteration.schema(self, take schema: Schema) -> Schema {
@@ -95,11 +104,15 @@ pub fn Alteration.row(self, row: Row) -> Row {
 
 // Fails with the first DuplicateKey in sorted order, which only a new key can cause.
 pub fn Alteration.table(self, table: Table) -> Table {
-  if self is :rename_column(_, _) | :rename_table(_) {
-    return table.renamed(@schema(table.schema.value))
+  schema = @schema(table.schema.value)
+  match @effect() {
+    :renamed => table.renamed(schema)
+    :reshaped => @filled(Table(schema), table.rows.values())
   }
+}
 
-  var altered = Table(@schema(table.schema.value)), rows = table.rows.values()
+fn Alteration.filled(self, take empty: Table, take old_rows: List<Row>) -> Table {
+  var altered = empty, rows = old_rows
   if self is :set_key(_) {
     rows.sort_with((first, second) => comes_before(first, second))
   }

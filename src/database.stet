@@ -2,7 +2,7 @@
 import ./batches { Change, Changes }
 import ./bulk { Bulk }
 import ./parser
-import ./resolver { schema_of }
+import ./resolver { check_table_name, schema_of }
 import ./rules { Effect, LostMeaning, Rule }
 import ./store { Entry, SavedMigration, SavedTable, TableEdit }
 import ./syntax { RuleDefinition, TableDefinition }
@@ -22,15 +22,9 @@ pub fn Database.position_of_rule(self, name: Name) -> Int {
 
 pub fn Database.rule(self, name: Name) -> read Rule { @rules[@position_of_rule(name)] }
 
-pub fn Database.check_table_name(self, name: Name) {
-  if @tables.any(table => table.schema.name == name.text) {
-    fail name.mistake("there's already a table {name.text}")
-  }
-}
-
 // Checks the definition of a table that's about to be added.
 pub fn Database.new_schema(self, definition: TableDefinition) -> Schema {
-  @check_table_name(definition.name)
+  check_table_name(@tables, definition.name)
   schema_of(definition)
 }
 

@@ -37,7 +37,7 @@ pub fn Migration.kept_rules(self) -> Int { @old_rules.size - @dropped_rules.size
 pub fn Migration.apply(edit self, edit database: Database, edit batch: Batch, revision: Revision) {
   require 0 <= @kept_rules() <= database.rules.size
 
-  spec is_rename = revision is :alter_table(_, written) and written.is_rename()
+  spec is_rename = revision is :alter_table(_, :rename_column(_, _) | :rename_table(_))
   spec effect = if is_rename { Effect.renamed } else { Effect.reshaped }
 
   // A revision of a table leaves every rule with its meaning, and is refused unless all can follow
@@ -84,14 +84,13 @@ fn Migration.alter_table(
   written: TableRevision,
 ) {
   position = Scope(database.tables).find_table(name)
-  if written is :rename_table(to) { database.check_table_name(to) }
-  alteration = alterations.resolve(database.tables[position].schema, written)
+  alteration = alterations.resolve(database.tables, position, written)
   altered = alteration.table(database.tables[position])
   changes = batch.take_changes(database.tables, position)
   origin = @origins[position].take()
   @set_aside(origin, replace(edit database.tables[position], altered), changes)
   batch.put_changes(database.tables, position, changes.map(change => alteration.change(change)))
-  update_rules(edit database, if written.is_rename() { :renamed } else { :reshaped }, name)
+  update_rules(edit database, alteration.effect(), name)
 }
 
 fn Migration.drop_table(edit self, edit database: Database, edit batch: Batch, name: Name) {

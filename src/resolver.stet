@@ -190,6 +190,13 @@ fn Scope.referents_in(self, term: Term) -> List<Referent> {
   }
 }
 
+// Checks that a table could be given this name.
+pub fn check_table_name(tables: [Table], name: Name) {
+  if tables.any(table => table.schema.name == name.text) {
+    fail name.mistake("there's already a table {name.text}")
+  }
+}
+
 pub fn find_column(schema: Schema, name: Name) -> Size {
   schema.position_of(name.text) else fail name.mistake("{schema.name} has no column {name.text}")
 }

@@ -7,7 +7,7 @@ fn survives(select: Str, change: Str) -> Bool {
   var tables = empty_tables(), rule = rule_of("select {select};", tables)
   :revision(:alter_table(name, written)) = parse("alter table {change};") else panic("it alters")
   position = Scope(tables).find_table(name)
-  tables[position] = alterations.resolve(tables[position].schema, written).table(tables[position])
+  tables[position] = alterations.resolve(tables, position, written).table(tables[position])
 
   condition = "{rule.query.condition}"
   var is_kept = true

@@ -48,8 +48,6 @@ pub type TableRevision =
   | rename_column(Name, to: Name)
   | rename_table(to: Name)
 
-pub fn TableRevision.is_rename(self) -> Bool { self is :rename_column(_, _) | :rename_table(_) }
-
 // A revision is to the tables and rules what a write is to the rows.
 pub type Revision =
   | create_table(TableDefinition)
