@@ -162,19 +162,19 @@ pub fn Batch.changes(self, tables: [Table]) -> Changes {
   all
 }
 
-// Moves the tables to one side of the changes, from the other side.
-pub fn move_to(side: Side, edit tables: List<Table>, changes: Changes) {
-  for position, of_table in changes { move_table_to(side, edit tables[position], of_table) }
+// Puts the tables back as they were before the changes.
+pub fn undo(edit tables: List<Table>, changes: Changes) {
+  for position, of_table in changes { undo_table(edit tables[position], of_table) }
 }
 
-pub fn move_table_to(side: Side, edit table: Table, changes: [Change]) {
+pub fn undo_table(edit table: Table, changes: [Change]) {
   for change in changes {
-    row = change.row(side.other()) else continue
-    if not table.remove(table.key_of(row)) { panic("the tables start on the other side") }
+    row = change.after else continue
+    if not table.remove(table.key_of(row)) { panic("the table starts after the batch") }
   }
 
   for change in changes {
-    row = change.row(side) else continue
-    if not table.insert(row) { panic("keys are unique on both sides of a batch") }
+    row = change.before else continue
+    if not table.insert(row) { panic("its keys were unique before the batch") }
   }
 }

@@ -63,9 +63,13 @@ test "the changes lead back and forth, even after a duplicate key" (edits: List<
   final_rows = tables[0].rows
   changes = batch.changes(tables)
 
-  move_to(:before, edit tables, changes)
+  undo(edit tables, changes)
   expect tables[0].rows == two_rooms()[0].rows
-  move_to(:after, edit tables, changes)
+  for _, of_table in changes {
+    opposite = of_table.map(change => Change { before: change.after, after: change.before })
+    undo_table(edit tables[0], opposite)
+  }
+
   expect tables[0].rows == final_rows
 }
 

@@ -1,5 +1,5 @@
 // An open database. Nothing is saved except through here.
-import ./batches { Batch, Changes, move_to }
+import ./batches { Batch, Changes }
 import ./database { Database, drops_only, records }
 import ./inspection { Verdict, Work, inspect }
 import ./migrations { Migration }
@@ -68,7 +68,7 @@ pub fn Engine.rollback(edit self) {
   changes = @end_batch()
   match @migration.take() {
     some(migration) => migration.undo(edit @database, changes)
-    none => move_to(:before, edit @database.tables, changes)
+    none => batches.undo(edit @database.tables, changes)
   }
 }
 
@@ -104,7 +104,7 @@ pub fn Engine.commit(edit self, shown: Size) -> Changes {
   @last_work = verdicts.map(verdict => verdict.work)
   breaches = @breaches(verdicts, shown)
   if not breaches.is_empty() {
-    move_to(:before, edit @database.tables, changes)
+    batches.undo(edit @database.tables, changes)
     fail Rejection { breaches }
   }
 

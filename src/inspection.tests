@@ -1,5 +1,5 @@
 // Where rule 6 of NOTES.md holds, and where it stops.
-import ./batches { move_to }
+import ./batches { undo }
 import ./describe
 import ./draws { Draws, landmark }
 import ./fixtures { empty_tables, perform, rule_of, tables_with }
@@ -38,7 +38,7 @@ test "with shortcuts, a batch's violations are still those of a full run" (seed:
 
       story = "{rule.text} on {state}: {script}"
       expect (story, found.map(rows => rows.map(row => tuple_text(row)))) == (story, expected)
-      if found.is_empty() { state = proposed } else { move_to(:before, edit tables, changes) }
+      if found.is_empty() { state = proposed } else { undo(edit tables, changes) }
     }
   }
 }

@@ -1,7 +1,7 @@
 // A migration is a batch that changes tables or rules. Like any batch, it edits the database in
 // place. It remembers what that replaced, which gives the entry to save and a way back.
 import ./alterations
-import ./batches { Batch, Change, Changes, move_table_to }
+import ./batches { Batch, Change, Changes }
 import ./clashes { inspect_any }
 import ./database { Database, all_follow, is_edit_for }
 import ./inspection { Verdict, run_in_full }
@@ -106,7 +106,7 @@ fn Migration.drop_table(edit self, edit database: Database, edit batch: Batch, n
 fn Migration.set_aside(edit self, origin: Size?, take table: Table, changes: [Change]) {
   position = origin else return
   var restored = table
-  move_table_to(:before, edit restored, changes)
+  batches.undo_table(edit restored, changes)
   @old_tables.put(position, restored)
 }
 
