@@ -1,35 +1,46 @@
-// An inspection may put the rows from before the batch in tables. But a migration can delete
-// or update rows so as to give their table a new key, and then the old rows don't fit under that
-// key. They can even be equal, if the old key's columns have been dropped. So while it's inspected,
-// such a table gets one more column in its key, which tells the old rows apart and which no rule
+// A migration can delete or update rows so as to give their table a new key. Its old rows may then
+// *clash*: they can share that key, or even be equal, if the old key's columns have been dropped.
+//
+// sides.stet holds old rows apart from the rest, but a check still has to tell them from each
+// other, and from a row that has stayed. It looks up what each has become, and it takes rows with
+// one key for the same row where routes merge. So each gets a number, in a key column that no rule
 // can name.
-import ./alterations { Alteration }
-import ./batches { Change, Changes, DuplicateKey }
+import ./batches { Change, Changes }
 import ./inspection { Verdict, inspect }
 import ./rules { Rule }
 import ./search { prepare_expr }
-import ./tables { Column, Table }
+import ./tables { Column, Row, Table, comes_before }
 
 // Like `inspect`, but rows from before the batch may share a key.
-pub fn inspect_any(rules: [Rule], edit tables: List<Table>, changes: Changes) -> List<Verdict> {
+pub fn inspect_despite_clashes(
+  rules: [Rule],
+  edit tables: List<Table>,
+  changes: Changes,
+) -> List<Verdict> {
   claim result.size == rules.size
 
   clashing = changes.keys().filter(at => has_clash(tables[at], changes[at]))
   if clashing.is_empty() { return inspect(rules, edit tables, changes) }
 
-  var numbered = copy changes, originals = Map<Size, Table>()
-  for at in clashing {
-    numbered[at] = numbered_changes(changes[at])
-    table = numbered_table(tables[at])
-    originals.put(at, replace(edit tables[at], table))
+  // Only the rules that the batch triggers are run, so only the tables that they read need numbers.
+  var planned = copy rules, numbered = copy changes, originals = Map<Size, Table>()
+  triggered = List.filled_by(rules.size, at => at).filter(at => rules[at].is_triggered_by(changes))
+  for table in clashing {
+    if triggered.any(at => rules[at].reads(table)) {
+      numbered[table] = numbered_changes(changes[table])
+      stand_in = numbered_table(tables[table])
+      originals.put(table, replace(edit tables[table], stand_in))
+    } else {
+      numbered.swap_remove(table)
+    }
   }
 
-  var recompiled = copy rules
-  for edit rule in recompiled {
-    rule.follow(tables, :reshaped) catch _ { panic("a column with no name changes no meaning") }
+  // A rule that reads one is compiled again, since its plans and its merges go by the table's key.
+  for at in triggered {
+    planned[at].follow(tables, :reshaped) catch _ { panic("no rule can name the number") }
   }
 
-  var verdicts = inspect(recompiled, edit tables, numbered)
+  var verdicts = inspect(planned, edit tables, numbered)
   for at, table in take originals { tables[at] = table }
   for at, edit verdict in verdicts {
     if verdict.violations.is_empty() { continue }
@@ -52,22 +63,29 @@ fn has_clash(table: Table, changes: [Change]) -> Bool {
     or old_keys.any(key => table.rows.has(key) and not written.has(key))
 }
 
-fn numbering(number: Int) -> Alteration {
-  :add_column(Column { name: "", kind: :int }, :int(number))
-}
+fn with_number(row: Row, number: Int) -> Row { Frozen.of(row.value + [:int(number)]) }
 
-// The rows that are there now all get 0.
+// A merge reads the whole key of any row, so the rows that are there now need a number too, and all
+// get 0. They're sorted, as after any change of key. An `exists` stops at its first match, so
+// another order would change the counts that `--trace` prints.
 fn numbered_table(table: Table) -> Table {
-  longer_key = Alteration.set_key(table.schema.key + [table.schema.columns.size])
-  longer_key.table(numbering(0).table(table)) catch DuplicateKey(_) {
-    panic("a key that has more columns is still unique")
+  var schema = table.schema.value, rows = table.rows.values()
+  schema.key.push(schema.columns.size)
+  schema.columns.push(Column { name: "", kind: :int })
+  rows.sort_with((first, second) => comes_before(first, second))
+
+  var numbered = Table(schema)
+  for row in rows {
+    if not numbered.insert(with_number(row, 0)) { panic("a longer key is still unique") }
   }
+
+  numbered
 }
 
 fn numbered_changes(changes: [Change]) -> List<Change> {
   List.filled_by(changes.size, at => Change {
-    before: changes[at].before.map(row => numbering(at + 1).row(row)),
-    after: changes[at].after.map(row => numbering(0).row(row)),
+    before: changes[at].before.map(row => with_number(row, at + 1)),
+    after: changes[at].after.map(row => with_number(row, 0)),
   })
 }
 

@@ -2,7 +2,7 @@
 // place. It remembers what that replaced, which gives the entry to save and a way back.
 import ./alterations
 import ./batches { Batch, Change, Changes }
-import ./clashes { inspect_any }
+import ./clashes { inspect_despite_clashes }
 import ./database { Database, all_follow, is_edit_for }
 import ./inspection { Verdict, run_in_full }
 import ./resolver { Scope }
@@ -134,7 +134,7 @@ pub fn Migration.judge(self, edit database: Database, changes: Changes) -> List<
   }
 
   kept = @kept_rules()
-  var verdicts = inspect_any(database.rules[..kept], edit database.tables, changes)
+  var verdicts = inspect_despite_clashes(database.rules[..kept], edit database.tables, changes)
   for rule in database.rules[kept..] { verdicts.push(run_in_full(rule, edit database.tables)) }
 
   verdicts

@@ -1,4 +1,5 @@
 // A rule is a query that must have no matches.
+import ./batches { Changes }
 import ./checks { Check, cover }
 import ./evidence { Evidence, Matches }
 import ./queries { Query }
@@ -108,6 +109,14 @@ fn Rule.anchors(self, effect: Effect) -> List<(Size, Size?, Size?)> {
     :renamed => (referent.source.slot, some(referent.source.table), referent.column?.position)
     :reshaped => (referent.source.slot, none, none)
   })
+}
+
+pub fn Rule.reads(self, table: Size) -> Bool {
+  @referents.any(referent => referent.source.table == table)
+}
+
+pub fn Rule.is_triggered_by(self, changes: Changes) -> Bool {
+  @checks.any(check => not check.starts(changes).is_empty())
 }
 
 // Runs the rule on all of the records.

@@ -182,6 +182,97 @@ test "an old rule is checked from rows that were deleted to make way for a new k
   })
 }
 
+test "old rows that a new key makes equal can still have been needed by a rule" with scenarios {
+  with_empty_database(() => {
+    script = """
+      create table grades (id int, student text, score int, primary key (id));
+      create table enrolled (student text);
+      insert into grades values (1, 'Ann', 70), (2, 'Ann', 70), (3, 'Bo', 80), (4, 'Bo', 10);
+      insert into enrolled values ('Ann'), ('Bo');
+      create rule passed as select * from enrolled e where not exists (select * from grades g where g.student = e.student and g.score >= 60);
+      begin;
+      delete from grades where id < 4;
+      alter table grades set primary key (student);
+      alter table grades drop column id;
+      commit;
+      begin;
+      delete from grades where id = 2 or id = 4;
+      alter table grades set primary key (student);
+      alter table grades drop column id;
+      commit;
+      select * from grades;
+      """
+    stdout = """
+      created table grades
+      created table enrolled
+      committed: 4 inserted
+      committed: 2 inserted
+      created rule passed
+      rejected: passed has 2 violations
+        - enrolled e (student = 'Ann')
+          exists (select * from grades g where g.student = e.student and g.score >= 60) is false
+        - enrolled e (student = 'Bo')
+          exists (select * from grades g where g.student = e.student and g.score >= 60) is false
+      altered table grades
+      altered table grades
+      committed: migration
+      ('Ann', 70)
+      ('Bo', 80)
+
+      """
+    expect keep_going(script) == CommandResult { exit_code: 1, stdout }
+  })
+}
+
+// Ann's two grades differ only in their ids.
+const waived_grades = """
+  create table grades (id int, student text, score int, primary key (id));
+  create table waivers (student text, floor int);
+  create table terms (name text);
+  insert into grades values (1, 'Ann', 50), (2, 'Ann', 50), (3, 'Bo', 80), (4, 'Cy', 70);
+  insert into waivers values ('Ann', 40);
+  insert into terms values ('Fall');
+  create rule excused as select * from grades g, terms t where g.score < 60
+    and not exists (select * from waivers w where w.student = g.student and w.floor < g.score);
+  create rule best as select * from terms t
+    where not exists (select * from grades g where g.score > 75 or g.score = 50);
+  create rule dated as select * from waivers where not exists (select * from terms);
+  """
+
+// Returns the trace of a migration that leaves Ann one grade, and then runs these statements.
+fn trace_after_clash(rest: Str) -> Text {
+  traced(
+    "begin; delete from grades where id = 1; alter table grades set primary key (student);"
+      + "alter table grades drop column id; {rest} commit;"
+  )
+}
+
+test "a row that stays isn't taken for an equal one that's deleted" with scenarios {
+  with_database(waived_grades, () => {
+    expect trace_after_clash("delete from waivers;").starts_with(
+      "checked excused: 1 trigger, 1 suspect, 4 rows read\n"
+        + "checked best: 1 trigger, 1 suspect, 2 rows read\nskipped dated\n"
+        + "rejected: excused has 1 violation\n  - grades g (student = 'Ann', score = 50)\n"
+    )
+  })
+}
+
+test "a table whose old rows clash is read in sorted order" with scenarios {
+  with_database(waived_grades, () => {
+    expect trace_after_clash("delete from grades where student = 'Ann';")
+      .starts_with("skipped excused\nchecked best: 2 triggers, 1 suspect, 2 rows read\n")
+  })
+}
+
+test "a clash doesn't disturb the checks of other tables" with scenarios {
+  with_database(waived_grades, () => {
+    expect trace_after_clash("drop rule best; delete from terms;").starts_with(
+      "skipped excused\nchecked dated: 1 trigger, 1 suspect, 1 row read\n"
+        + "rejected: dated has 1 violation\n"
+    )
+  })
+}
+
 test "a dropped table takes its rows and frees its name, and later tables keep theirs"
     with scenarios {
   with_database(
@@ -240,47 +331,5 @@ test "a table can't be dropped while a rule names it" with scenarios {
       "delete from rooms where id = 1; drop rule tiny; drop rule listing; drop table rooms;"
         + "create table rooms (n int); insert into rooms values (7);"
     )
-  })
-}
-
-test "old rows that a new key makes equal can still have been needed by a rule" with scenarios {
-  with_empty_database(() => {
-    script = """
-      create table grades (id int, student text, score int, primary key (id));
-      create table enrolled (student text);
-      insert into grades values (1, 'Ann', 70), (2, 'Ann', 70), (3, 'Bo', 80), (4, 'Bo', 10);
-      insert into enrolled values ('Ann'), ('Bo');
-      create rule passed as select * from enrolled e where not exists (select * from grades g where g.student = e.student and g.score >= 60);
-      begin;
-      delete from grades where id < 4;
-      alter table grades set primary key (student);
-      alter table grades drop column id;
-      commit;
-      begin;
-      delete from grades where id = 2 or id = 4;
-      alter table grades set primary key (student);
-      alter table grades drop column id;
-      commit;
-      select * from grades;
-      """
-    stdout = """
-      created table grades
-      created table enrolled
-      committed: 4 inserted
-      committed: 2 inserted
-      created rule passed
-      rejected: passed has 2 violations
-        - enrolled e (student = 'Ann')
-          exists (select * from grades g where g.student = e.student and g.score >= 60) is false
-        - enrolled e (student = 'Bo')
-          exists (select * from grades g where g.student = e.student and g.score >= 60) is false
-      altered table grades
-      altered table grades
-      committed: migration
-      ('Ann', 70)
-      ('Bo', 80)
-
-      """
-    expect keep_going(script) == CommandResult { exit_code: 1, stdout }
   })
 }
