@@ -6,3 +6,4 @@ limits src/main.stet
   may read $2
   only src/main, src/store may use files
   only src/store may use server/wal.Wal.implement
+  only src/describe may use src/tidying.stet

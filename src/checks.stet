@@ -6,14 +6,14 @@
 // the same batch. But then one of those has fired a trigger too, and the outermost one finds it.
 import ./batches { Changes }
 import ./conditions {
-  answer_on, both, implied, implied_through_joins, is_within, needs_one_row, only_slot,
-  slots_in_scope,
+  answer_on, implied, implied_through_joins, is_within, needs_one_row, only_slot, slots_in_scope,
 }
 import ./meaning { Suspect, View, has_every_change, holds }
 import ./merges { Merges }
 import ./planner
 import ./queries { Expr, Plan, Query, Source, always }
 import ./shortcuts { Shortcut }
+import ./simplify { both }
 import ./tables { Row }
 import ./triggers { Trigger, joins_all, none_leads_to, sets_off }
 import ./values { Value }

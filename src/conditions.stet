@@ -5,6 +5,7 @@ import ./meaning {
   query_height, rows_of, total_from, total_over, values_of,
 }
 import ./queries { Cell, Expr, Query, always, impossible }
+import ./simplify { both, either }
 import ./values { Value }
 
 part proofs/conditions
@@ -142,16 +143,4 @@ fn substituted(expr: Expr, stand_ins: Map<Cell, Expr>) -> Expr {
       :binary(operator, substituted(left, stand_ins), substituted(right, stand_ins))
     :negation(inner) => :negation(substituted(inner, stand_ins))
   }
-}
-
-pub fn both(take first: Expr, take second: Expr) -> Expr {
-  if first == always or second == impossible { return second }
-  if second == always or first == impossible { return first }
-  :binary(:both, first, second)
-}
-
-pub fn either(take first: Expr, take second: Expr) -> Expr {
-  if first == impossible or second == always { return second }
-  if second == impossible or first == always { return first }
-  :binary(:either, first, second)
 }

@@ -2,6 +2,7 @@
 import ./checks { Check }
 import ./queries { Expr, Plan, Query, always }
 import ./rules { Rule }
+import ./simplify { is_plainly_false }
 import ./tables { Schema }
 import ./tidying { tidied }
 import ./triggers { Trigger, Watch }
@@ -21,18 +22,20 @@ pub fn checks(rule: Rule) -> List<Text> {
 
 // A check that no row can fire has none.
 fn check_lines(check: Check) -> List<Text> {
-  trigger = Trigger { ..check.trigger, filter: tidied(check.trigger.filter) }
-  if trigger.can_fire() { trigger_lines(trigger) + plan_lines(check.plan) } else { [] }
+  filter = tidied(check.trigger.filter)
+  if is_plainly_false(filter) { return [] }
+
+  trigger_lines(check.trigger, filter) + plan_lines(check.plan)
 }
 
-fn trigger_lines(trigger: Trigger) -> List<Text> {
+fn trigger_lines(trigger: Trigger, filter: Expr) -> List<Text> {
   (event, age) = if trigger.side == :after { ("an insert", "new") } else { ("a delete", "old") }
   var moves = List<Text>()
   for watch in trigger.watches { moves.push_unique(watch_text(watch)) }
 
   var lines: List<Text> = ["on {trigger.source}: {event}"]
   if not moves.is_empty() { lines[0] += ", or an update that {moves.join(" or ")}" }
-  if trigger.filter != always { lines.push("  only if the {age} row has {trigger.filter}") }
+  if filter != always { lines.push("  only if the {age} row has {filter}") }
   lines
 }
 

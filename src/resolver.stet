@@ -1,7 +1,7 @@
 // Looks up the names in a parsed query or table, and checks its kinds.
 import ./planner
 import ./queries { Aggregate, Cell, Expr, Query, Source, always, one }
-import ./spellings
+import ./simplify
 import ./syntax { Select, TableDefinition, Term }
 import ./tables { Column, Schema, Table }
 import ./tokens { Mistake, Name }
@@ -103,7 +103,7 @@ pub fn Scope.expr(self, term: Term) -> (Expr, Kind) {
   match term.form {
     :literal(value) => (:constant(value), value.kind())
     :column(alias, name) => @cell(alias, name)
-    :negation(inner) => (spellings.negation(@expr_of_kind(inner, :bool)), :bool)
+    :negation(inner) => (simplify.negation(@expr_of_kind(inner, :bool)), :bool)
     :binary(operator, left_term, right_term) => {
       (left, left_kind) = @expr(left_term)
       (right, right_kind) = @expr(right_term)
@@ -112,7 +112,7 @@ pub fn Scope.expr(self, term: Term) -> (Expr, Kind) {
         fail Mistake { at: term.at, message }
       }
 
-      (spellings.binary(operator, left, right), kind)
+      (simplify.binary(operator, left, right), kind)
     }
     :exists(select) => (:subquery(Frozen.of(@row_query(select))), :bool)
     :total(select) => {

@@ -1,9 +1,9 @@
 // Compiling a rule adds tests to its triggers' filters, and puts literals in place of columns. This
-// takes out what would only puzzle a reader, and keeps the meaning.
-import ./conditions { both, either, is_within, no_slots, value_on }
+// takes out what would only puzzle a reader, and keeps the meaning. It's only for `explain`, and
+// package.stet sees to it that no check depends on it.
+import ./conditions { is_within, no_slots, value_on }
 import ./queries { Expr, always }
-import ./spellings
-import ./values { Operator }
+import ./simplify { both, either }
 
 pub fn tidied(filter: Expr) -> Expr { without_repeats(folded(filter)) }
 
@@ -46,26 +46,16 @@ fn unseen_part(expr: Expr, edit seen: Set<Expr>) -> Expr {
 // Spells a test as the resolver would, such as `a > b` for `not a <= b`.
 fn respelled(test: Expr) -> Expr {
   match test {
-    :binary(operator, left, right) => spellings.binary(operator, respelled(left), respelled(right))
-    :negation(inner) => spellings.negation(respelled(inner))
+    :binary(operator, left, right) => simplify.binary(operator, respelled(left), respelled(right))
+    :negation(inner) => simplify.negation(respelled(inner))
     :constant(_) | :cell(_) | :subquery(_) => test
   }
 }
 
 fn mirrored(test: Expr) -> Expr {
-  if test is :binary(operator, left, right) and mirror(operator) is some(other) {
+  if test is :binary(operator, left, right) and operator.mirror() is some(other) {
     :binary(other, right, left)
   } else {
     test
   }
-}
-
-table mirror(operator: Operator) -> Operator? {
-  :equal                              => :equal
-  :unequal                            => :unequal
-  :at_most                            => :at_least
-  :at_least                           => :at_most
-  :less                               => :greater
-  :greater                            => :less
-  :either or :both or :plus or :minus => none
 }

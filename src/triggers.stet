@@ -15,6 +15,7 @@ import ./meaning {
   no_bindings, query_height, rows_of, total_from, total_over, values_of, violations,
 }
 import ./queries { Expr, Query, Source, impossible, one, zero }
+import ./simplify { is_plainly_false }
 import ./trends { Trend, follows, result_follows_an_operand }
 
 part proofs/triggers
@@ -51,7 +52,7 @@ pub fn Trigger.fires(self, change: Change) -> Bool {
 pub fn Trigger.can_fire(self) -> Bool {
   claim result or every change: Change { not sets_off(change, self) }
 
-  not @filter.conjuncts().has(impossible)
+  not is_plainly_false(@filter)
 }
 
 pub spec fn sets_off(change: Change, trigger: Trigger) -> Bool {

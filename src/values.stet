@@ -87,6 +87,28 @@ pub table Operator | symbol: Str | precedence: Int {
 
 pub const not_precedence = 3
 
+// Returns the comparison that holds just when this one doesn't.
+pub table Operator.opposite(self) -> Operator? {
+  :equal                              => :unequal
+  :unequal                            => :equal
+  :at_most                            => :greater
+  :greater                            => :at_most
+  :at_least                           => :less
+  :less                               => :at_least
+  :either or :both or :plus or :minus => none
+}
+
+// Returns the comparison that says the same with its operands swapped.
+pub table Operator.mirror(self) -> Operator? {
+  :equal                              => :equal
+  :unequal                            => :unequal
+  :at_most                            => :at_least
+  :at_least                           => :at_most
+  :less                               => :greater
+  :greater                            => :less
+  :either or :both or :plus or :minus => none
+}
+
 // Returns none if the operator can't take operands of these kinds.
 pub fn Operator.result_kind(self, left: Kind, right: Kind) -> Kind? {
   if left != right { return none }

@@ -1,6 +1,8 @@
-// Builds a condition in the spelling that triggers and plans can make the most of.
+// Builds conditions in the simple forms that triggers and plans can make the most of. Rules are
+// compiled with these, so they affect the checks. What's done only for `explain` is in
+// tidying.stet.
 import ./meaning { View }
-import ./queries { Expr, one, zero }
+import ./queries { Expr, always, impossible, one, zero }
 import ./values { Operator }
 
 // Turns `not a <> b` into `a = b`, and so on. It never leaves a bare column, which `one_sided`
@@ -13,7 +15,7 @@ pub fn negation(inner: Expr) -> Expr {
   match inner {
     :constant(:bool(truth)) => :constant(:bool(not truth))
     :negation(condition) if condition is not :cell(_) => condition
-    :binary(operator, left, right) if opposite(operator) is some(other) =>
+    :binary(operator, left, right) if operator.opposite() is some(other) =>
       :binary(other, left, right)
     else => :negation(inner)
   }
@@ -22,16 +24,6 @@ pub fn negation(inner: Expr) -> Expr {
 // The resolver has checked the kinds, so this holds wherever it's assumed.
 spec fn is_condition(expr: Expr, view: View) -> Bool {
   view.answer(if expr is :negation(inner) { inner } else { expr }) is :bool(_)
-}
-
-table opposite(operator: Operator) -> Operator? {
-  :equal                              => :unequal
-  :unequal                            => :equal
-  :at_most                            => :greater
-  :greater                            => :at_most
-  :at_least                           => :less
-  :less                               => :at_least
-  :either or :both or :plus or :minus => none
 }
 
 pub fn binary(operator: Operator, left: Expr, right: Expr) -> Expr {
@@ -61,3 +53,18 @@ fn one_sided(expr: Expr, value: Expr) -> Expr? {
 }
 
 fn is_count(expr: Expr) -> Bool { expr is :subquery(query) and query.amount == one }
+
+pub fn both(take first: Expr, take second: Expr) -> Expr {
+  if first == always or second == impossible { return second }
+  if second == always or first == impossible { return first }
+  :binary(:both, first, second)
+}
+
+pub fn either(take first: Expr, take second: Expr) -> Expr {
+  if first == impossible or second == always { return second }
+  if second == impossible or first == always { return first }
+  :binary(:either, first, second)
+}
+
+// Returns whether `false` is one of the parts that `and` joins.
+pub fn is_plainly_false(condition: Expr) -> Bool { condition.conjuncts().has(impossible) }
