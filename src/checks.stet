@@ -6,17 +6,16 @@
 // the same batch. But then one of those has fired a trigger too, and the outermost one finds it.
 import ./batches { Changes }
 import ./conditions {
-  answer_on, implied, implied_through_joins, is_within, needs_one_row, only_slot, slots_in_scope,
+  implied, implied_through_joins, is_within, needs_one_row, only_slot, slots_in_scope,
 }
-import ./meaning { Suspect, View, has_every_change, holds }
+import ./meaning { Suspect, View, has_every_change }
 import ./merges { Merges }
 import ./planner
 import ./queries { Expr, Plan, Query, Source, always }
 import ./shortcuts { Shortcut }
-import ./simplify { both }
+import ./simplify { all_once, both }
 import ./tables { Row }
 import ./triggers { Trigger, joins_all, none_leads_to, sets_off }
-import ./values { Value }
 
 pub type Check {
   pub readonly trigger: Trigger,
@@ -118,17 +117,7 @@ fn narrowed(trigger: Trigger, condition: Expr) -> Trigger {
     needs_one_row(condition, trigger.source.slot, view)
   }
 
-  var filter = copy trigger.filter
-  for part in condition.conjuncts() {
-    invariant every row: List<Value> {
-      if holds(answer_on(trigger.filter, row)) and holds(answer_on(condition, row)) {
-        holds(answer_on(filter, row))
-      }
-    }
-
-    if not filter.conjuncts().has(part) { filter = both(filter, part) }
-  }
-
+  filter = all_once([trigger.filter] + condition.conjuncts(), test => copy test)
   Trigger { ..trigger, filter }
 }
 

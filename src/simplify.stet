@@ -1,9 +1,10 @@
 // Builds conditions in the simple forms that triggers and plans can make the most of. Rules are
 // compiled with these, so they affect the checks. What's done only for `explain` is in
 // tidying.stet.
-import ./meaning { View }
+import ./conditions { answer_on }
+import ./meaning { View, holds }
 import ./queries { Expr, always, impossible, one, zero }
-import ./values { Operator }
+import ./values { Operator, Value }
 
 // Turns `not a <> b` into `a = b`, and so on. It never leaves a bare column, which `one_sided`
 // would treat differently from what was written.
@@ -66,5 +67,37 @@ pub fn either(take first: Expr, take second: Expr) -> Expr {
   :binary(:either, first, second)
 }
 
+// Joins conditions by `and`, and leaves out each of their tests that has the same `form` as an
+// earlier one.
+pub fn all_once(parts: [Expr], form: fn(Expr) -> Expr) -> Expr {
+  claim every row: List<Value> {
+    if parts.all(part => holds(answer_on(part, row))) { holds(answer_on(result, row)) }
+  }
+
+  var all = always, seen = Set<Expr>()
+  for part in parts { all = both(all, unseen_part(part, edit seen, form)) }
+  all
+}
+
+fn unseen_part(condition: Expr, edit seen: Set<Expr>, form: fn(Expr) -> Expr) -> Expr {
+  claim every row: List<Value> {
+    if holds(answer_on(condition, row)) { holds(answer_on(result, row)) }
+  }
+
+  if condition is :binary(:both, left, right) {
+    first = unseen_part(left, edit seen, form)
+    return both(first, unseen_part(right, edit seen, form))
+  }
+
+  if seen.put(form(condition)) { condition } else { always }
+}
+
 // Returns whether `false` is one of the parts that `and` joins.
-pub fn is_plainly_false(condition: Expr) -> Bool { condition.conjuncts().has(impossible) }
+pub fn is_plainly_false(condition: Expr) -> Bool {
+  claim every row: List<Value> {
+    if result { not holds(answer_on(condition, row)) }
+  }
+
+  :binary(:both, left, right) = condition else return condition == impossible
+  is_plainly_false(left) or is_plainly_false(right)
+}

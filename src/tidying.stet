@@ -21,26 +21,21 @@ fn folded(expr: Expr) -> Expr {
   if is_within(simpler, no_slots) { :constant(value_on(simpler, [])) } else { simpler }
 }
 
+// A check's filter has lost its exact repeats. This finds the others, and those inside a test.
 fn without_repeats(expr: Expr) -> Expr {
-  var seen = Set<Expr>()
-  unseen_part(expr, edit seen)
+  simplify.all_once([with_tidy_operands(expr)], test => one_way_round(respelled(test)))
 }
 
-// `seen` has the earlier tests of the same `and`.
-fn unseen_part(expr: Expr, edit seen: Set<Expr>) -> Expr {
-  test: Expr = match expr {
-    :binary(:both, left, right) => {
-      first = unseen_part(left, edit seen)
-      return both(first, unseen_part(right, edit seen))
-    }
+// Takes the repeats out of the operands of each test that `and` joins.
+fn with_tidy_operands(expr: Expr) -> Expr {
+  match expr {
+    :binary(:both, left, right) =>
+      :binary(:both, with_tidy_operands(left), with_tidy_operands(right))
     :binary(operator, left, right) =>
       :binary(operator, without_repeats(left), without_repeats(right))
     :negation(inner) => :negation(without_repeats(inner))
     :constant(_) | :cell(_) | :subquery(_) => expr
   }
-
-  plain = respelled(test)
-  if seen.has(mirrored(plain)) or not seen.put(plain) { always } else { test }
 }
 
 // Spells a test as the resolver would, such as `a > b` for `not a <= b`.
@@ -52,10 +47,9 @@ fn respelled(test: Expr) -> Expr {
   }
 }
 
-fn mirrored(test: Expr) -> Expr {
-  if test is :binary(operator, left, right) and operator.mirror() is some(other) {
-    :binary(other, right, left)
-  } else {
-    test
-  }
+// Gives the same answer for `a < b` and `b > a`.
+fn one_way_round(test: Expr) -> Expr {
+  :binary(operator, left, right) = test else return test
+  mirrored = Expr.binary(operator.mirror() else return test, right, left)
+  if "{mirrored}" < "{test}" { mirrored } else { test }
 }
