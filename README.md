@@ -1,13 +1,20 @@
 # Rules that span tables
 
-A storage engine whose rules are queries that must return nothing. It compiles each rule into small
-indexed checks, one for each kind of change that could break it, and skips the other changes. A batch
-is committed durably, or rejected with the records that show the violation.
+A registrar has rules that no single table can enforce. Nobody may enroll in a course without passing
+its prerequisites, and no section may be larger than its room. Many edits can break such a rule: a new
+enrollment, a corrected grade, a move to a smaller room. It's easy to forget one of them, and slow to
+check every record after each.
+
+This program is a small database that enforces such rules for you. You write each rule once, as a query
+that must return nothing. You then send it batches of edits, and it either saves a batch to disk, or
+rejects it and shows the records that would break a rule. It works out which edits could break each
+rule, so it only checks those, starting from the rows that changed.
 
 ## Try it
 
-Build it with `stet build -o tmp/rules`. [examples/registrar.sql](examples/registrar.sql) has five
-tables, a few records and three rules, such as this one:
+In the project's folder, build the program with `stet build -o tmp/rules`. The script
+[examples/registrar.sql](examples/registrar.sql) has five tables, a few records and three rules. This
+one looks for sections that are larger than their rooms:
 
 ```sql
 create rule room_size as
@@ -15,10 +22,29 @@ create rule room_size as
   where (select count(*) from enrollments e where e.section = s.id and not e.waiting) > r.capacity;
 ```
 
-```console
-$ tmp/rules tmp/school examples/registrar.sql | tail -n 1
-committed: 11 inserted
+Run that script to make a database in the folder `tmp/school`:
 
+```console
+$ tmp/rules tmp/school examples/registrar.sql
+journal: log wasn't in tmp/school, so a new empty one was created there
+created table rooms
+created table sections
+created table prerequisites
+created table grades
+created table enrollments
+created rule prerequisite
+created rule room_size
+created rule credit_limit
+committed: 11 inserted
+```
+
+The first line is a notice on standard error, and not a failure. A database is kept in a *log*, and the
+folder had none yet. If you see that line for a database that should be there already, check the
+folder's name.
+
+The Attic has two seats, and both are taken, so a third student is turned away:
+
+```console
 $ echo "insert into enrollments values ('Cy', 2, false);" | tmp/rules tmp/school
 rejected: room_size has 1 violation
   - sections s (id = 2, course = 'Calculus', room = 'Attic', credits = 4)
@@ -27,7 +53,12 @@ rejected: room_size has 1 violation
       - enrollments e (student = 'Ann', section = 2, waiting = false)
       - enrollments e (student = 'Bo', section = 2, waiting = false)
       - enrollments e (student = 'Cy', section = 2, waiting = false)
+```
 
+A larger room can't break any rule, so none is checked. A smaller one could break `room_size`, so that
+rule is checked for the one section in that room. `--trace` shows this:
+
+```console
 $ echo "update rooms set capacity = 3 where name = 'Attic';" | tmp/rules tmp/school --trace
 skipped prerequisite
 skipped room_size
@@ -39,7 +70,12 @@ skipped prerequisite
 checked room_size: 1 trigger, 1 suspect, 3 rows read
 skipped credit_limit
 committed: 1 updated
+```
 
+`explain` lists the edits that trigger a check of a rule, and how each check finds its *suspects*, which
+are the only rows that the rule could newly return:
+
+```console
 $ echo "explain room_size;" | tmp/rules tmp/school
 on sections s: an insert, or an update that changes s.room or changes s.id
   look up rooms r by name = s.room
@@ -83,10 +119,10 @@ rest of that batch is passed over in silence, and the script goes on after its `
 | `drop table t;` | Removes a table and its rows. |
 | `create rule r as select …;` | Adds a rule, if the existing records pass it. |
 | `drop rule r;` | Removes one. |
-| `insert into t values (1, 'x', true), …;` | Outside a batch, each of these four is a batch of its own. |
+| `insert into t values (1, 'x', true), …;` | Adds rows. Outside a batch, this and each of the next three is a batch of its own. |
 | `insert into t select …;` | Works out the whole result, and then inserts it in order. |
-| `update t set a = a + 1, … where …;` | |
-| `delete from t where …;` | |
+| `update t set a = a + 1, … where …;` | Changes the rows that match. |
+| `delete from t where …;` | Removes the rows that match. |
 | `begin; … commit;` or `begin; … rollback;` | A batch of writes, or a migration. Only its final state has to pass the rules, but keys are checked at each statement. |
 | `select … from t x join u y on …, v where …;` | Selects `*`, expressions, `count(*)` or `sum(…)`. The `from` and `where` are optional. |
 | `explain r;` | Lists a rule's checks. |
@@ -155,8 +191,7 @@ its files.
 
 1. [triggers](src/triggers.stet) works out which inserts, deletes and column changes could break a
    rule, down to the direction in which a column has to move.
-2. [checks](src/checks.stet) gives each trigger a join that leads from the changed row to *suspects*,
-   the only rows that the rule could newly return.
+2. [checks](src/checks.stet) gives each trigger a join that leads from the changed row to its suspects.
 3. [inspection](src/inspection.stet) runs the checks that a batch's net changes fire, and tests the
    suspects on the final state as they're found. A long check takes [shortcuts](src/shortcuts.stet)
    past the rows that the rule lets off, such as all the sections of a shared room.
@@ -188,76 +223,53 @@ Each run loads the database into memory, so put many batches in one script. With
 loading took about a second, and a thousand small batches half a second more. A run that drops or
 deletes most of a database then writes the log afresh, so later runs only pay for what's left.
 
+Each run also compiles every rule again. **A rule with thousands of tests joined by `and` can add
+seconds to every run,** even one that only reads, and most of all if those tests have subqueries.
+
 ## What's proved, and what's tested
 
-The main rule is that a batch is accepted exactly when a full run of every rule finds nothing. One part
-of that is proved: the checks that a rule is compiled to can't miss a new violation, for any rule and
-any database. [meaning](src/meaning.stet) defines what a full run finds.
+[NOTES.md](NOTES.md) has nine rules that must always hold. None is proved from end to end.
 
-These jobs are only tested, and the proofs below rely on them:
-- **Reading a script:** parsing it, looking up its names, rewriting conditions such as `not a < b`, and
-  telling whether it has a change left.
-- **Finding violations:** working out a batch's net changes, and running checks with their shortcuts,
-  subqueries and full runs. The proofs would allow code that never finds a violation, or that finds a
-  false one.
-- **Undoing** a batch that's rejected or rolled back.
-- **The files:** the log, checkpoints, and reading tables, records and rules back on reopening.
-- **All that's printed,** including the records that a rejection shows.
+1. **A batch is accepted exactly when a full run of every rule finds nothing: partly proved.** It's
+   proved, for any rule and any database, that the checks that a rule is compiled to can't miss a new
+   violation, and that a batch is rejected exactly when a violation is found. Working out what a batch
+   changed and running the checks are only tested.
+2. **A harmless change triggers no check: only tested.**
+3. **A new rule takes effect only after the records pass it: partly proved.** It's proved that one is
+   saved only after a full run of it has found nothing. That run is only tested.
+4. **A rejected batch changes nothing, and its records are shown: partly proved.** It's proved that a
+   batch that's rejected for a violation isn't saved, and that a duplicate key leaves nothing of its
+   batch to commit. Noticing a duplicate, undoing a batch in memory and showing its records are only
+   tested.
+5. **A committed batch survives a crash, whole: partly proved.** It's proved that a batch that changes
+   anything is accepted only once the log has taken it, as a single entry. Surviving the crash, and
+   reading the log back, are only tested.
+6. **Unrelated rows don't add to a check's work: only tested.** Rule 6 in NOTES.md has the exact terms.
+7. **No change to a table changes what a rule means: checked on every such change.** The program looks
+   up each name in each rule again, and it's proved that the change fails unless they all pass. Looking
+   up names, and the rules' meaning after reopening, are only tested.
+8. **A rename changes no record: proved in memory.** After reopening, it's only tested.
+9. **Runs act as if one came after the other: only tested.**
 
-Nothing is proved about time or memory, or about a run that panics.
+Some smaller things are proved too. Comparisons, `+` and `-` are exact on numbers of any size, and an
+index always lists exactly its table's rows. Altering a row keeps the values of the columns that are
+left. Outside a batch, dropping a rule removes that one and no other.
 
-| Proved | Also only tested |
-|-|-|
-| A batch that triggers none of a rule's checks adds no violation of it. An ordinary batch skips a rule only then. | That harmless changes trigger no check. |
-| For each violation that a batch adds, some changed row triggers a check whose planned lookups lead to it. | |
-| A query's planned lookups and tests let through exactly the rows that meet its condition, even with arithmetic or an `or` in a link. | That the lookups come in an order that works, and that a row which several of them find counts once. |
-| Comparisons, `+` and `-` give the exact answer, on numbers of any size. | `and`, `or`, `not`, counts and sums, as a query runs. |
-| An index always lists exactly its table's rows, each under its own values. | Reading rows out of an index. |
-| An ordinary batch is judged whole, against every rule. It's rejected exactly when a violation is found, and then nothing is saved. | |
-| An ordinary batch that changes anything is accepted only once the log has taken a single entry, with exactly the changes that were judged. | |
-| A statement that meets a duplicate key is rejected, and leaves nothing of its batch to commit. The rest of that batch isn't run. | Noticing the duplicate, and the loop that goes through a script's statements. |
-| Outside a batch, a new rule is saved and takes effect only if a full run of it found nothing. One that's refused leaves the rules as they were. | |
-| Outside a batch, dropping a rule removes the named one and no other, both at once and when the log is replayed. | |
-| A migration is judged against every rule that it leaves, with a full run of each new one. It's rejected exactly when a violation is found, and then nothing is saved. | That it creates and drops the right rules, and that old rules are checked from the right changes after an alteration. |
-| A migration is accepted only once the log has taken a single entry. That has each table's changes or all of its rows, and the text of each rule that's new or that a rename has changed. | That an altered or renamed table is saved whole. |
-| Replaying a migration keeps every rule that its entry doesn't list as dropped. | That the list is right, and that the rules in the entry come back. A rename saves the first rule that it rewrites, and every later one, as dropped and created again. |
-| In an altered row, an added column has its default, and each other column that's left has the value that it had. | That the right column is added or dropped, that every row is carried over, and the key. |
-| In memory, a rename leaves every table in its place, with its records, its kinds and its key. Every rule keeps its name and its place. | That the right table or column gets the new name, the rules' new text, and that no check is triggered. That the records and names are the same after reopening. |
+The proofs rely on the script being read correctly, which is only tested, and on the definition of a
+full run in [meaning](src/meaning.stet). They say nothing about what's printed, about time or memory,
+or about a run that panics. Nor do they cover writing the log afresh. Giving back space does that with
+the opt-out `Wal.implement`, which lets [store](src/store.stet), and no other module, run the log
+library's writer for itself.
 
-Checked as the program runs:
-- After a table is altered or dropped, each name in each rule still refers to the same table of the
-  same `from`, and after a rename to the same column too. It's proved that no such statement succeeds
-  without passing this check. Reopening repeats it, except for the rules that a rename saved again,
-  which are just compiled from their new text.
-- Each compiled query has its tables numbered in the way that the proofs assume.
+The tests cover the rest in these ways:
+- Random rules, batches and migrations are compared with a [plain model](src/plain.tests) on tables of
+  up to four rows, and with SQLite and a [second model](test/migrations.py) on larger ones.
+- For four typical rules, every one-row edit of every small database has to trigger a check only if it
+  can break the rule.
+- The [command's tests](src/command) run it on a simulated machine, with kills, power cuts, a failing
+  disk and two runs at once. Those include faults during a checkpoint and while space is given back.
+- The [scripts](test) run the built program on 100,000 enrollments, on rules with hundreds of millions
+  of violations, and with output that nobody reads. They also limit its work, its memory and the size
+  of its log, and run the examples on this page.
 
-Tested:
-- A batch or a new rule is rejected for exactly the violations that a full run finds, with the right
-  records and subquery values, and the tables then hold what they should. That's compared with a
-  [plain model](src/plain.tests) on random tables, rules and batches: up to nine rules at once, every
-  kind of column, compound keys and up to three tables to a query, through drops, rollbacks,
-  migrations, checkpoints and reopening. Its tables have at most four rows. The registrar's rules,
-  and random ones on larger tables, are also compared with SQLite. The registrar's are run on 100,000
-  enrollments.
-- Random migrations are accepted, rejected or refused as a [second model](test/migrations.py) says, and
-  leave the tables, keys, records and rules that it does, in that run and the next. SQLite tells it
-  what each name in a rule means, runs the rules, and rewrites them for a rename. A table of 100,000
-  rows is migrated too.
-- A search finds what `meaning` defines, on random rules.
-- Harmless changes trigger no check. For four typical rules, that's tried on every one-row edit of
-  every small database. Mirroring or negating a random rule's comparisons, to say the same thing,
-  doesn't change what triggers it. [NOTES.md](NOTES.md) says where the analysis stops.
-- If links connect all of a rule's tables, its checks scan nothing, and unrelated rows don't add to
-  their work. That's tried on random rules with every kind of link, on ones whose constants match
-  unrelated rows, and on timetables of 50,000 sections. Rule 6 in NOTES.md has the exact terms.
-- Of random batches, just those with no duplicate key are kept, in that run and the next.
-- Under nested totals over one large group, a batch's work grows in step with its rows. A batch or a
-  rule with hundreds of millions of violations still gets its rejection.
-- Rules on millions of pairs of rows take little memory. If one lets pairs off by either of their rows,
-  a batch's work grows in step with the rows. Shortcuts find the same violations as the plain model.
-- A kill, a power cut or a failing disk leaves the old state or the new one, and loses no batch that
-  was reported as committed, even during a checkpoint or while space is given back. It leaves no half
-  of a migration either.
-- However rows are removed, the log stays within a few times the size of a fresh one.
-- Two runs at once act as if one came after the other. One that has no change left keeps no other
-  waiting while its output is unread.
+To check it all, run `stet prove --thorough`, and then `stet test --thorough --scripts`.

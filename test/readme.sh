@@ -11,6 +11,6 @@ sed -n '/^```console/,/^```$/p' "$project/README.md" | grep -v -e '^```' -e '^$'
 [ -s expected ]
 sed -n 's/^\$ //p' expected | while read -r command; do
   echo "\$ $command"
-  sh -c "$command" || [ $? = 1 ]  # A rejection exits with 1.
+  sh -c "$command" 2>&1 || [ $? = 1 ]  # A rejection exits with 1.
 done > actual
 diff expected actual
