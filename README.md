@@ -242,8 +242,8 @@ seconds to every run,** even one that only reads, and most of all if those tests
    batch to commit. Noticing a duplicate, undoing a batch in memory and showing its records are only
    tested.
 5. **A committed batch survives a crash, whole: partly proved.** It's proved that a batch that changes
-   anything is accepted only once the log has taken it, as a single entry. Surviving the crash, and
-   reading the log back, are only tested.
+   anything is accepted only once the log has taken it, as a single entry. That the entry has all
+   of an altered table, that it survives the crash, and that it's read back are only tested.
 6. **Unrelated rows don't add to a check's work: only tested.** Rule 6 in NOTES.md has the exact terms.
 7. **No change to a table changes what a rule means: checked on every such change.** The program looks
    up each name in each rule again, and it's proved that the change fails unless they all pass. Looking
@@ -253,7 +253,8 @@ seconds to every run,** even one that only reads, and most of all if those tests
 
 Some smaller things are proved too. Comparisons, `+` and `-` are exact on numbers of any size, and an
 index always lists exactly its table's rows. Altering a row keeps the values of the columns that are
-left. Outside a batch, dropping a rule removes that one and no other.
+left, though it's only tested that every row is carried over. Outside a batch, dropping a rule removes
+that one and no other.
 
 The proofs rely on the script being read correctly, which is only tested, and on the definition of a
 full run in [meaning](src/meaning.stet). They say nothing about what's printed, about time or memory,
